@@ -1,0 +1,33 @@
+# Notes
+
+## Open questions
+- **Who may free a claim if its holder drops out?** For now, only the holder or a manager. Letting any administrator do it would be quicker at 3 am, but would weaken "only one administrator".
+- **May a server be stopped before one that it waits for?** For now it may, after a warning, and the log says so. A board that refused to record what had happened would mislead everyone else.
+- **May administrators enter readings?** For now they may, since the electrician may have only a radio or a satellite phone.
+- **Which of two readings from the same instant counts?** For now, the lower one.
+- **Can any number of servers be stopping at once?** The deadlines assume so, even if one administrator holds them all.
+
+## Rules that always hold
+Who may see and do what:
+
+| | Observer | Electrician | Administrator | Manager |
+|-|-|-|-|-|
+| See the board, the plan and past outages | yes | yes | yes | yes |
+| Enter a reading, or say that the power is back | | yes | yes | yes |
+| Change the plan, and read how to stop a server | | | yes | yes |
+| Claim a server, and report on it | | | yes | yes |
+| See email addresses, and invite or disable observers and electricians | | | yes | yes |
+| Free someone else's claim, and give out roles | | | | yes |
+
+- Nobody sees anything without an invitation.
+- A server's deadline leaves enough time for it and for everything that must stop after it, and is no earlier than that needs.
+- Servers never wait for each other in a circle, or for one that isn't in the plan.
+- The countdown runs from when the battery was read, and not from when the reading was entered.
+- An older reading that's entered late never replaces a newer one.
+- No reading is dated in the future, where it would block the true ones.
+- There's only one outage at a time.
+- Only one administrator holds a server. Nobody can take it from them, or claim it in another's name.
+- Only the administrator who holds a server can report on it.
+- An outage's log is only ever added to, and nothing about an outage changes once it has ended.
+
+## Other rules
