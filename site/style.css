@@ -1,12 +1,13 @@
 @import "stet/look";
 
-/* The build works out the page's colors from this one. `stet doc PAGE-PARTS.look` has the other settings, and the classes. */
+/* Hi-vis amber on warm grays. Red is kept for what's late. */
 @palette { color: #d97706; gray: warm; buttons: ink }
 
-.sign-in { width: 100%; max-width: 24rem; margin-inline: auto }
+.account { display: flex; gap: .5rem; align-items: center; color: inherit; text-decoration: none }
+
+.sign-in { width: 100%; max-width: 26rem; margin: 8vh auto 0 }
+.sign-in hgroup svg { width: 3rem; height: 3rem; color: var(--primary-text) }
 .signed-out { visibility: hidden }
-.sign-in-again { width: 26rem; border: 0; background: none; box-shadow: none }
-.sign-in-again[open] { display: grid; gap: 1rem }
-.sign-in-again > .row { order: -1 }
+.sign-in-again { width: 28rem; border: 0; background: none; box-shadow: none }
+.sign-in-again .sign-in { margin-top: 1rem }
 .sign-in-again::backdrop { background: var(--background) }
-fieldset[name=code] { display: contents }

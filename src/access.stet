@@ -1,8 +1,25 @@
-// Who may see and do what. Queries and mutations get their rows from these functions, and don't
-// test the user themselves.
+// Who may see and do what. Queries and mutations ask these functions, and don't test the user
+// themselves.
+import calls
 import server/backend { User }
 import ../share/plan { Plan }
+import ./roles { Role }
 import ./state { State }
+
+pub table Duty  | least_role: Role | refusal: Str {
+  report_power  | :electrician     | "Only an electrician or an administrator can report on the power."
+  change_plan   | :administrator   | "Only an administrator can change the plan."
+  stop_machines | :administrator   | "Only an administrator can claim or stop a server."
+  invite_people | :administrator   | "Only an administrator can invite people."
+  free_claims   | :manager         | "Only its holder or a manager can release a claim."
+  give_roles    | :manager         | "Only a manager can give out that role."
+}
+
+pub fn may(rank: Int, duty: Duty) -> Bool { rank >= duty.least_role.rank }
+
+pub fn permit(rank: Int, duty: Duty) {
+  if not may(rank, duty) { fail calls.forbidden(duty.refusal) }
+}
 
 // Everyone who has been invited may see the plan.
 pub fn plan(db: State, _user: User) -> Plan { db.plan }

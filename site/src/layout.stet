@@ -1,6 +1,9 @@
 // What the screens share.
+import avatar { Avatar }
 import icons { Icon }
 import router
+import widgets/dialog
+import widgets/toasts
 import ../../src/account
 import ./sign_in { SignInAgain }
 
@@ -21,7 +24,7 @@ pub view VisitorLayout(children: view()) in Layout { <main class="flow narrow">c
 
 // Goes around the screens that need an account.
 pub view Shell(children: view()) in Layout {
-  live name = await Server.account.my_name()
+  live me = await Server.account.me()
   live section = router.segments().first() else ""
 
   task live { await Server.follow_changes() }
@@ -33,14 +36,23 @@ pub view Shell(children: view()) in Layout {
         <a href="/" aria-current={if @section == "" { "page" }}>
           <Icon name={icons.timer}/>"Board"
         </a>
+        if @me.duties.has(:invite_people) {
+          <a href="/people" aria-current={if @section == "people" { "page" }}>
+            <Icon name={icons.users}/>"People"
+          </a>
+        }
       </nav>
       <div class="row">
-        <a href="/account">{@name}</a>
-        <button class="ghost" on.click={Server.sign_out("/")}>"Sign out"</button>
+        <a class="account" href="/account" aria-label="Your account">
+          <span class="wide-only">{@me.name}</span>
+          <Avatar name={@me.name}/>
+        </a>
       </div>
     </header>
     <main class="flow">children()</main>
   </div>
+  <dialog.ConfirmDialog/>
+  <toasts.ToastList/>
 }
 
 // An input and its label. If what's typed is refused, Stet puts the reason after the label, inside
