@@ -46,3 +46,6 @@ pub fn Plan.machine(self, id: Str) -> Machine? {
 pub fn Plan.names_of(self, ids: [Text]) -> List<Text> {
   @machines.filter(machine => ids.has(machine.id)).map(machine => Text(machine.name))
 }
+
+// When everything should be off, if the battery runs out at `empty_at`.
+pub fn Plan.cutoff(self, empty_at: Moment) -> Moment { empty_at - 1m * @margin }
