@@ -1,4 +1,5 @@
 // Signing in, and a user's own account. Nobody joins by themselves: people.stet invites them.
+import calls { Edit }
 import server/backend { Password, Session, Tx, User }
 import ./access { Duty }
 import ./roles { Role }
@@ -6,10 +7,10 @@ import ./state { database, State }
 
 pub type UserName = state.UserName
 
-pub fn name_of(db: State, user_id: Str) -> Text { db.names.get(user_id) else "" }
+pub fn name_of(db: State, user_id: Str) -> UserName { db.names.get(user_id) else "Someone" }
 
 // The page offers only what's in `duties`, and never tests the role itself.
-pub data Me { id: Text, name: Text, role: Role, duties: List<Duty> }
+pub data Me { id: Text, name: UserName, role: Role, duties: List<Duty> }
 
 export query me(user: User, db: State) -> Me {
   Me {
@@ -20,8 +21,10 @@ export query me(user: User, db: State) -> Me {
   }
 }
 
-export mutation rename(edit db: State, edit tx: Tx, name: UserName) {
+export mutation rename(edit db: State, edit tx: Tx, change: Edit<UserName>) -> UserName {
+  name = change.over(name_of(db, tx.user_id))
   db.names.put(tx.user_id, name)
+  name
 }
 
 export mutation sign_in(edit session: Session, email: Text, password: Password) by anyone {
