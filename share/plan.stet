@@ -37,7 +37,7 @@ pub fn is_in_order(machines: [Machine]) -> Bool {
   true
 }
 
-fn has_id(machines: [Machine], id: Str) -> Bool { machines.any(machine => machine.id == id) }
+pub fn has_id(machines: [Machine], id: Str) -> Bool { machines.any(machine => machine.id == id) }
 
 pub fn Plan.machine(self, id: Str) -> Machine? {
   @machines.first_where(machine => machine.id == id)

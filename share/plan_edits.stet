@@ -1,0 +1,57 @@
+// Changes to a plan, each of which gives a plan that's still in order, or fails with the reason.
+import unicode
+import ./plan { has_id, is_in_order, Machine, max_machines, Plan }
+
+pub type PlanProblem =
+  | full
+  | name_taken
+  | waits_for_unknown
+  | circle
+  | waited_for(names: List<Text>)
+
+// Adds a machine, or replaces the one that has its id.
+pub fn with_machine(plan: Plan, machine: Machine) -> Plan {
+  var machines = copy plan.machines
+  if machines.find_where(it => it.id == machine.id) is some(i) {
+    machines[i] = machine
+  } else {
+    machines.push(machine)
+  }
+
+  if machines.size > max_machines { fail PlanProblem.full }
+  name_key = unicode.name_key(machine.name)
+  if machines.count(it => unicode.name_key(it.name) == name_key) > 1 { fail PlanProblem.name_taken }
+  if not machine.waits_for.all(id => has_id(machines, id)) { fail PlanProblem.waits_for_unknown }
+
+  Plan { machines: put_in_order(machines), margin: plan.margin }
+}
+
+// Dropping a machine from the middle of a chain would quietly let its neighbors stop in any order.
+pub fn without_machine(plan: Plan, id: Str) -> Plan {
+  waiting = plan.machines.filter(it => it.waits_for.has(id)).map(it => Text(it.name))
+  if not waiting.is_empty() { fail PlanProblem.waited_for(waiting) }
+  Plan { machines: plan.machines.filter(it => it.id != id), margin: plan.margin }
+}
+
+// The machines that this one could wait for without making a circle: all but itself, and those that
+// have to stop after it.
+pub fn possible_to_wait_for(plan: Plan, id: Str) -> List<Machine> {
+  var ruled_out: List<Text> = [id]
+  for machine in plan.machines {
+    if machine.waits_for.any(other => ruled_out.has(other)) { ruled_out.push(machine.id) }
+  }
+
+  plan.machines.filter(machine => not ruled_out.has(machine.id))
+}
+
+fn put_in_order(take unplaced: List<Machine>) -> List<Machine> {
+  var ordered = List<Machine>(), placed = Set<Text>()
+  while not unplaced.is_empty() {
+    next = unplaced.find_where(machine => machine.waits_for.all(id => placed.has(id)))
+      else fail PlanProblem.circle
+    placed.add(unplaced[next].id)
+    ordered.push(unplaced.remove(next))
+  }
+
+  ordered
+}
