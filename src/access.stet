@@ -2,9 +2,10 @@
 // themselves.
 import calls
 import server/backend { User }
+import server/private_rows
 import ../share/plan { Plan }
 import ./roles { Role }
-import ./state { State }
+import ./state { InstructionsText, State }
 
 pub table Duty  | least_role: Role | refusal: Str {
   report_power  | :electrician     | "Only an electrician or an administrator can report on the power."
@@ -23,3 +24,12 @@ pub fn permit(rank: Int, duty: Duty) {
 
 // Everyone who has been invited may see the plan.
 pub fn plan(db: State, _user: User) -> Plan { db.plan }
+
+// How to stop a machine. It's blank for anyone who doesn't stop them.
+pub fn instructions(db: State, rank: Int, machine_id: Str) -> InstructionsText {
+  claim if rank < Role.administrator.rank { result == "" }
+
+  if not may(rank, :stop_machines) { return "" }
+  stored = db.instructions.get(machine_id) else return ""
+  stored.read(private_rows.read_as(stored.owner))?.text else ""
+}

@@ -1,7 +1,94 @@
 // Reading and changing the shutdown plan.
-import server/backend { User }
-import ../share/plan { Plan }
+import calls { CallError, Edit, Seen }
+import server/backend { Tx, User }
+import server/private_rows { Private }
+import ../share/plan { Machine, MachineName, MarginMinutes, max_machines, Plan, StopMinutes }
+import ../share/plan_edits { PlanProblem }
 import ./access
-import ./state { State }
+import ./state { Instructions, InstructionsText, State }
+
+// What an administrator enters for a machine.
+pub data Details {
+  name: MachineName,
+  minutes: StopMinutes,
+  waits_for: List<Text> = [],
+  instructions: InstructionsText = "",
+}
+
+fn Details.new(machine: Machine, instructions: InstructionsText) -> Details {
+  Details {
+    name: machine.name,
+    minutes: machine.minutes,
+    waits_for: machine.waits_for,
+    instructions,
+  }
+}
 
 export query current(user: User, db: State) -> Plan { access.plan(db, user) }
+
+export query details(user: User, db: State, id: Text) -> Details {
+  access.permit(user.role, :change_plan)
+  Details(find_machine(db, id), access.instructions(db, user.role, id))
+}
+
+// Returns the new machine's id.
+export mutation add(edit db: State, edit tx: Tx, entered: Details) -> Text {
+  access.permit(tx.role, :change_plan)
+  id = tx.new_id()
+  _ = save(edit db, id, entered)
+  id
+}
+
+export mutation update(edit db: State, edit tx: Tx, id: Text, change: Edit<Details>) -> Details {
+  access.permit(tx.role, :change_plan)
+  saved = Details(find_machine(db, id), access.instructions(db, tx.role, id))
+  save(edit db, id, change.over(saved))
+}
+
+export mutation remove(edit db: State, edit tx: Tx, seen: Seen<Machine>) {
+  access.permit(tx.role, :change_plan)
+  machine = find_machine(db, seen.value.id)
+  seen.check_unchanged(machine)
+  db.plan = plan_edits.without_machine(db.plan, machine.id) catch problem { fail refusal(problem) }
+  db.instructions.remove(machine.id)
+}
+
+export mutation set_margin(
+  edit db: State,
+  edit tx: Tx,
+  change: Edit<MarginMinutes>,
+) -> MarginMinutes {
+  access.permit(tx.role, :change_plan)
+  db.plan = Plan { ..db.plan, margin: change.over(db.plan.margin) }
+  db.plan.margin
+}
+
+pub fn find_machine(db: State, id: Str) -> Machine {
+  db.plan.machine(id) else fail calls.not_found("That server is no longer in the plan.")
+}
+
+// Returns the details as they were saved.
+fn save(edit db: State, id: Str, entered: Details) -> Details {
+  machine = Machine {
+    id,
+    name: entered.name.trim(),
+    minutes: entered.minutes,
+    waits_for: Set.of(entered.waits_for).into_list(),
+  }
+
+  db.plan = plan_edits.with_machine(db.plan, machine) catch problem { fail refusal(problem) }
+  db.instructions.put(id, Private("administrators", Instructions { text: entered.instructions }))
+  Details(machine, entered.instructions)
+}
+
+fn refusal(problem: PlanProblem) -> CallError {
+  match problem {
+    :full => calls.invalid("The plan can't have more than {max_machines} servers.")
+    :name_taken => calls.invalid("Another server has that name.", field: "name")
+    :waits_for_unknown => calls.invalid("A server that must stop first is no longer in the plan.")
+    :circle => calls.invalid("These servers would wait for each other, so none could stop.")
+    :waited_for(names) => calls.invalid(
+      "It must stop before {names.join(", ")}. Change that first, and then remove it."
+    )
+  }
+}

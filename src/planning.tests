@@ -1,10 +1,98 @@
-import server/scenarios { anonymous }
-import ./people { invited }
+import server/scenarios { TestClient, anonymous, kill, start }
 import ./main { play }
+import ./people { invited }
+
+pub data Room { dispatch: Text, database: Text, files: Text, storage: Text }
+
+// Most scenes use this plan. Dispatch has to start 20 minutes before the battery runs out, Database
+// 16, Files 9 and Storage 6.
+//
+//     Dispatch (4) → Database (10) → Storage (6)
+//                        Files (3) ↗
+pub fn add_room(administrator: TestClient) -> Room {
+  dispatch = add_machine(administrator, "Dispatch", 4, [])
+  files = add_machine(administrator, "Files", 3, [])
+  database = add_machine(administrator, "Database", 10, [dispatch])
+  storage = add_machine(administrator, "Storage", 6, [database, files])
+  Room { dispatch, database, files, storage }
+}
+
+pub fn add_machine(
+  administrator: TestClient,
+  name: Str,
+  minutes: Int,
+  waits_for: List<Text>,
+) -> Text {
+  entered = Details { name, minutes, waits_for, instructions: "ssh {name} poweroff" }
+  administrator.send(Server.planning.add(entered))
+}
+
+pub fn edit_machine(administrator: TestClient, id: Str, change: fn(edit Details)) {
+  was = administrator.send(Server.planning.details(id))
+  var edited = copy was
+  change(edit edited)
+  _ = administrator.send(Server.planning.update(id, Edit.of(was, edited)))
+}
+
+pub fn remove_machine(client: TestClient, id: Str) {
+  machine = client.send(Server.planning.current()).machine(id) else panic("it isn't in the plan")
+  client.send(Server.planning.remove(Seen.of(machine)))
+}
 
 test "a new server has an empty plan, which a visitor can't see" with scenarios {
   play(() => {
     expect invited("ann").send(Server.planning.current()).machines.is_empty()
     expect anonymous().send(Server.planning.current()) fails e and e.kind is :signed_out
+  })
+}
+
+test "the plan outlasts a crash" with scenarios {
+  play(() => {
+    ann = invited("ann", :administrator)
+    _ = add_room(ann)
+    before = ann.send(Server.planning.current())
+    kill()
+    start([])
+    expect before.machines.size == 4 and ann.send(Server.planning.current()) == before
+  })
+}
+
+test "nobody below an administrator can change the plan, or read instructions" with scenarios {
+  play(() => {
+    room = add_room(invited("ann", :administrator))
+    (ed, entered) =
+      (invited("ed", each(:observer, :electrician)), Details { name: "X", minutes: 1 })
+    expect ed.send(Server.planning.add(entered)) fails e and e.kind is :forbidden
+    expect ed.send(Server.planning.details(room.files)) fails e and e.kind is :forbidden
+    expect ed.send(Server.planning.update(room.files, Edit.of(entered, entered))) fails e
+      and e.kind is :forbidden
+    expect remove_machine(ed, room.storage) fails e and e.kind is :forbidden
+    expect ed.send(Server.planning.set_margin(Edit.of(0, 5))) fails e and e.kind is :forbidden
+  })
+}
+
+test "a change that would break the order is refused, with the reason" with scenarios {
+  play(() => {
+    ann = invited("ann", :administrator)
+    room = add_room(ann)
+    expect edit_machine(ann, room.dispatch, it => it.waits_for.push(room.storage)) fails e
+      and e.message == "These servers would wait for each other, so none could stop."
+    expect remove_machine(ann, room.database) fails e
+      and e.message == "It must stop before Storage. Change that first, and then remove it."
+
+    remove_machine(ann, room.storage)
+    expect add_machine(ann, "Switch", 1, [room.storage]) fails e
+      and e.message == "A server that must stop first is no longer in the plan."
+  })
+}
+
+test "a stale form can't undo another administrator's edit" with scenarios {
+  play(() => {
+    (ann, bo) = (invited("ann", :administrator), invited("bo", :administrator))
+    id = add_room(ann).files
+    was = bo.send(Server.planning.details(id))
+    edit_machine(ann, id, it => { it.minutes = 8 })
+    expect bo.send(Server.planning.update(id, Edit.of(was, Details { ..was, name: "NAS" }))) fails e
+      and e.code == "changed_elsewhere"
   })
 }

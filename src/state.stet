@@ -1,19 +1,28 @@
 // What the server saves, and the rules that it follows. Rows are held in memory, and each change is
 // synced to a log on disk before the reply is sent.
 import server/members
+import server/private_rows { Private }
 import server/saved_state
 import server/store
 import ../share/plan { Plan }
 import ./roles { Role }
+import ./state_rules
 
 // A form shows the message that follows each `where`.
 pub type UserName = Text
   where not it.is_blank() and it.char_count() <= 100, "Enter a name of up to 100 characters."
 
+pub type InstructionsText = Text
+  where it.char_count() <= 2_000, "Keep the instructions to 2,000 characters."
+
+// How to stop a machine. These are private, since they tend to name hosts and accounts.
+pub data Instructions { text: InstructionsText }
+
 pub type State {
   // By user id. Show these to others, and not email addresses.
   pub names: store.Table<Text, UserName> = store.Table(),
   pub plan: Plan = Plan {},
+  pub instructions: store.Table<Text, Private<Instructions>> = store.Table(),  // by machine id
 }
 
 pub State is store.Tables
@@ -36,16 +45,22 @@ pub State is saved_state.Stored {
   keeps_jobs = true
   staff_role = Role.administrator.rank  // The lowest rank for an export that takes `Staff`.
 
-  // This runs after every change, whichever mutation, job or sign-up made it. If a rule is broken,
-  // nothing is saved. To add a rule, copy one of these, and test it in state.tests.
+  // This runs after every change, and nothing is saved if a rule is broken. Each `proved require`
+  // has the prover show that no mutation ever breaks one.
   fn rules(before: State, after: State, edit tx: saved_state.Tx) {
-    // A new table won't compile until it's listed here. Give it a rule, or write `name: _`.
-    State { names, plan: _ } = after
+    // A new table won't compile until it's listed here. Give it a rule in state_rules.stet.
+    State { names: _, plan: _, instructions: _ } = after
 
-    only_own_name = names.all_changes(before.names, (member_id, _, _) => member_id == tx.user_id)
-    tx.guard_rule(
+    kept_names = tx.keeps_rule(
       "only an administrator can set someone else's name",
-      only_own_name or tx.role >= Role.administrator.rank,
+      state_rules.names_are_own(before, after, tx),
     )
+    proved require kept_names
+
+    kept_plan = tx.keeps_rule(
+      "only an administrator can change the plan",
+      state_rules.only_administrators_plan(before, after, tx),
+    )
+    proved require kept_plan
   }
 }

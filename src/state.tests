@@ -15,3 +15,12 @@ test "only an administrator can set someone else's name" {
   expect not is_allowed("bo", current => current.names.put("ann", "Ann"))
   expect is_allowed("bo", Role.administrator.rank, current => current.names.put("ann", "Ann"))
 }
+
+test "only an administrator can change the plan" {
+  role = each(Role.electrician, Role.administrator)
+  expect is_allowed("ann", role.rank, current => { current.plan = Plan { margin: 5 } })
+    == (role is :administrator)
+  stored = Private("administrators", Instructions { text: "Pull the plug." })
+  expect is_allowed("ann", role.rank, current => current.instructions.put("files", stored))
+    == (role is :administrator)
+}
