@@ -4,6 +4,9 @@
 @palette { color: #d97706; gray: warm; buttons: ink }
 
 .account { display: flex; gap: .5rem; align-items: center; color: inherit; text-decoration: none }
+.tight { --gap: .375rem }
+.short { flex: none; width: 8rem }
+.machine-form { max-width: 36rem }
 
 .sign-in { width: 100%; max-width: 26rem; margin: 8vh auto 0 }
 .sign-in hgroup svg { width: 3rem; height: 3rem; color: var(--primary-text) }

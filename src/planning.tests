@@ -1,3 +1,4 @@
+import test_tabs { css, role }
 import server/scenarios { TestClient, anonymous, kill, start }
 import ./main { play }
 import ./people { invited }
@@ -94,5 +95,67 @@ test "a stale form can't undo another administrator's edit" with scenarios {
     edit_machine(ann, id, it => { it.minutes = 8 })
     expect bo.send(Server.planning.update(id, Edit.of(was, Details { ..was, name: "NAS" }))) fails e
       and e.code == "changed_elsewhere"
+  })
+}
+
+// ## Through the page
+
+test "the plan shows how much battery each server needs, most first" with scenarios, test_tabs {
+  play(() => {
+    ann = invited("ann", :administrator)
+    _ = add_room(ann)
+    tab = ann.open_tab("/plan")
+    tab.type("Margin in minutes", "2")
+    tab.click("Save margin")
+    expect tab.texts(css(".stats dd")) == ["4", "22 min", "2 min"]
+    expect tab.texts(css("tbody tr")) == [
+      "Dispatch Nothing 4 min 22 min left",
+      "Database Dispatch 10 min 18 min left",
+      "Files Nothing 3 min 11 min left",
+      "Storage Files, Database 6 min 8 min left",
+    ]
+  })
+}
+
+test "an administrator adds a server, edits it and removes it" with scenarios, test_tabs {
+  play(() => {
+    ann = invited("ann", :administrator)
+    tab = ann.open_tab("/plan")
+    expect tab.is_visible("No servers have been listed yet.")
+    _ = add_machine(ann, "Files", 3, [])
+
+    tab.click("Add a server")
+    tab.type("Name", "Switch")
+    tab.type("Minutes it takes to stop", "0")
+    tab.type("Must stop first", "fil")
+    tab.click(role(:option, name: "Files"))
+    tab.click("Save")
+    expect tab.is_visible("Enter a whole number of minutes, from 1 to 240.")
+    tab.type("Minutes it takes to stop", "2")
+    tab.click("Save")
+    expect tab.texts(css("tbody tr"))
+      == ["Files Nothing 3 min 5 min left", "Switch Files 2 min 2 min left"]
+
+    tab.click(role(:link, name: "Switch"))
+    tab.type("Name", "files")
+    tab.click("Save")
+    expect tab.is_visible("Another server has that name.")
+    tab.type("Name", "Core switch")
+    tab.click("Save")
+
+    tab.click(role(:link, name: "Core switch"))
+    tab.click("Remove from plan")
+    tab.click("Remove")
+    expect tab.texts(css("tbody tr")) == ["Files Nothing 3 min 3 min left"]
+  })
+}
+
+test "an electrician can read the plan, and is offered no way to change it"
+    with scenarios, test_tabs {
+  play(() => {
+    _ = add_room(invited("ann", :administrator))
+    tab = invited("ed", :electrician).open_tab("/plan")
+    expect tab.count(css("tbody tr")) == 4 and tab.count(css("main a, main form")) == 0
+    expect not tab.received_text().contains("poweroff")
   })
 }

@@ -5,7 +5,9 @@ import site
 import ./layout { Layout }
 import ./account_screen
 import ./board_screen
+import ./machine_screens
 import ./people_screen
+import ./plan_screen
 import ./reset_screens
 import ./sign_in { SignInForm }
 

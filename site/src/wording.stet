@@ -1,0 +1,18 @@
+// How times are written on the page.
+import locale
+
+pub fn minutes(length: Duration) -> Text { "{length / 1m} min" }
+
+// As in "07:05". It doesn't switch to hours, since the battery's display doesn't.
+pub fn countdown(length: Duration) -> Text {
+  seconds = length.abs().seconds()
+  "{(seconds / 60).zero_pad(2)}:{(seconds % 60).zero_pad(2)}"
+}
+
+// The 24-hour time in the reader's own zone, rounded down so that a deadline is never overstated.
+pub fn time_of_day(at: Moment) -> Text {
+  minute = (at + (locale.utc_offset(at) else 0s)).seconds().floor_div(60).floor_mod(24 * 60)
+  "{(minute / 60).zero_pad(2)}:{(minute % 60).zero_pad(2)}"
+}
+
+expect countdown(425.9s) == "07:05" and countdown(-65s) == "01:05" and countdown(2h) == "120:00"
