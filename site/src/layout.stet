@@ -36,7 +36,9 @@ pub view Shell(children: view()) in Layout {
         <a href="/" aria-current={if @section == "" { "page" }}>
           <Icon name={icons.timer}/>"Board"
         </a>
-        <a href="/plan" aria-current={if @section == "plan" { "page" }}><Icon name={icons.server}/>"Plan"</a>
+        <a href="/plan" aria-current={if @section == "plan" { "page" }}>
+          <Icon name={icons.server}/>"Plan"
+        </a>
         if @me.duties.has(:invite_people) {
           <a href="/people" aria-current={if @section == "people" { "page" }}>
             <Icon name={icons.users}/>"People"

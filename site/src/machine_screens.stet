@@ -48,18 +48,29 @@ view EditMachineScreen(id: Text) at "/plan/servers/{id}" in Shell {
       router.push("/plan")
     }
   >
-    <MachineFields details={edit @draft} plan={@plan} choices={plan_edits.possible_to_wait_for(@plan, id)}/>
+    <MachineFields
+      details={edit @draft}
+      plan={@plan}
+      choices={plan_edits.possible_to_wait_for(@plan, id)}
+    />
   </form>
 }
 
 view MachineFields(edit details: Draft<Details>, plan: Plan, choices: [Machine]) {
   <Field label="Name" value={edit @details.name} required autocomplete="off"/>
-  <Field label="Minutes it takes to stop" value={edit @details.minutes} inputmode="numeric" required/>
+  <Field
+    label="Minutes it takes to stop"
+    value={edit @details.minutes}
+    inputmode="numeric"
+    required
+  />
   <WaitsForField ids={edit @details.waits_for} plan={plan} choices={choices}/>
   <label>
     "How to stop it"
     <textarea aria-label="How to stop it" rows="4" value={edit @details.instructions}></textarea>
-    <small>"Optional. Only administrators can read this, and it's shown to whoever claims the server."</small>
+    <small>
+      "Optional. Only administrators can read this, and it's shown to whoever claims the server."
+    </small>
   </label>
   <footer>
     <button class="primary">"Save"</button>
@@ -70,7 +81,8 @@ view MachineFields(edit details: Draft<Details>, plan: Plan, choices: [Machine])
 view WaitsForField(edit ids: Draft<List<Text>>, plan: Plan, choices: [Machine]) {
   var search = ""
   live chosen = (@ids.value() else []).map(id => option_for(plan, id))
-  live options = choices.filter(it => text_search.contains(it.name, @search)).map(it => option_for(plan, it.id))
+  live options =
+    choices.filter(it => text_search.contains(it.name, @search)).map(it => option_for(plan, it.id))
 
   <div class="stack tight">
     <label for="waits-for">"Must stop first"</label>
@@ -94,7 +106,11 @@ view RemoveButton(machine: Machine) {
 
   <button
     on.click={
-      if await dialog.confirm("Remove {machine.name} from the plan?", accept: "Remove", is_destructive: true) {
+      if await dialog.confirm(
+        "Remove {machine.name} from the plan?",
+        accept: "Remove",
+        is_destructive: true,
+      ) {
         await Server.planning.remove(@decision.seen)
         router.push("/plan")
       }

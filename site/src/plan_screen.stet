@@ -2,8 +2,8 @@
 import editing { Draft }
 import fields
 import icons { Icon }
-import widgets/toasts
 import extra/data_table
+import widgets/toasts
 import ../../share/deadlines
 import ../../share/plan { MarginMinutes, Plan }
 import ../../src/account
@@ -62,7 +62,8 @@ view PlanTable(plan: Plan, may_change: Bool) {
     data_table.column("minutes", "Takes"),
     data_table.column("battery_needed", "Start with", numeric: true),
   ]
-  live table = data_table.table(rows_for(plan), row => row.id, @columns, default_sort: "-battery_needed")
+  live table =
+    data_table.table(rows_for(plan), row => row.id, @columns, default_sort: "-battery_needed")
 
   <data_table.DataTable table={@table} label="Servers" empty="No servers have been listed yet.">
     view cell(row, field) {
@@ -82,7 +83,9 @@ view MarginForm(margin: MarginMinutes) {
 
   <section>
     <h2>"Safety margin"</h2>
-    <p class="muted">"A battery's display is only an estimate. A margin brings every deadline forward."</p>
+    <p class="muted">
+      "A battery's display is only an estimate. A margin brings every deadline forward."
+    </p>
     <form
       class="row"
       edits={edit @draft}
@@ -93,7 +96,8 @@ view MarginForm(margin: MarginMinutes) {
       }
     >
       <div class="input short">
-        <input aria-label="Margin in minutes" inputmode="numeric" value={edit @draft} required/>"min"
+        <input aria-label="Margin in minutes" inputmode="numeric" value={edit @draft} required/>
+        "min"
       </div>
       <button>"Save margin"</button>
     </form>
