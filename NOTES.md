@@ -31,3 +31,7 @@ Who may see and do what:
 - An outage's log is only ever added to, and nothing about an outage changes once it has ended.
 
 ## Other rules
+- A server that another waits for can't be removed until that's changed. No two servers share a name.
+- A plan has up to 200 servers, each of which takes 1 to 240 minutes. An optional safety margin, of up to an hour, brings every deadline forward.
+- The first reading starts an outage. A mistyped reading is corrected by sending a new one.
+- A reading is refused if it's over a day old, or if it would start an outage from before the last one ended. One that's up to 30 seconds ahead of the server's clock counts as read now.

@@ -4,6 +4,7 @@ import calls
 import server/backend { User }
 import server/private_rows
 import ../share/plan { Plan }
+import ./outage_rows { Outage }
 import ./roles { Role }
 import ./state { InstructionsText, State }
 
@@ -24,6 +25,9 @@ pub fn permit(rank: Int, duty: Duty) {
 
 // Everyone who has been invited may see the plan.
 pub fn plan(db: State, _user: User) -> Plan { db.plan }
+
+// The same goes for an outage, with its log.
+pub fn outage(db: State, _user: User) -> Outage? { db.outage }
 
 // How to stop a machine. It's blank for anyone who doesn't stop them.
 pub fn instructions(db: State, rank: Int, machine_id: Str) -> InstructionsText {

@@ -13,6 +13,7 @@ test "each route keeps users apart" with scenarios {
   access_test.run(play, set_up_users, [
     :shared("/_calls/reset/*"),
     :shared("/_calls/planning/current"),
+    :shared("/_calls/board/current"),
   ])
 }
 
@@ -49,7 +50,11 @@ fn set_up_users(name: Str) -> Customer {
   Customer {
     people: [user],
     staff: [copy manager, copy clerk],  // They may see every user's data.
-    staff_only: ["/_calls/people/*", "/_calls/planning/* except /_calls/planning/current"],
+    staff_only: [
+      "/_calls/people/*",
+      "/_calls/power/*",
+      "/_calls/planning/* except /_calls/planning/current",
+    ],
     refused: [(signed_out, "/_calls/account/me"), (clerk, only_for_managers)],
     leavers: [(leaver, manager.new_call(Server.people.set_disabled(leaver_id, true)))],
   }

@@ -5,6 +5,7 @@ import server/private_rows { Private }
 import server/saved_state
 import server/store
 import ../share/plan { Plan }
+import ./outage_rows { Event, Outage, PastOutage }
 import ./roles { Role }
 import ./state_rules
 
@@ -23,6 +24,9 @@ pub type State {
   pub names: store.Table<Text, UserName> = store.Table(),
   pub plan: Plan = Plan {},
   pub instructions: store.Table<Text, Private<Instructions>> = store.Table(),  // by machine id
+  pub outage: Outage? = none,
+  pub past_outages: store.Table<Text, PastOutage> = store.Table(),  // by id, so oldest first
+  pub log: store.Table<(Text, Text), Event> = store.Table(),  // by the outage's id, and its own
 }
 
 pub State is store.Tables
@@ -49,7 +53,7 @@ pub State is saved_state.Stored {
   // has the prover show that no mutation ever breaks one.
   fn rules(before: State, after: State, edit tx: saved_state.Tx) {
     // A new table won't compile until it's listed here. Give it a rule in state_rules.stet.
-    State { names: _, plan: _, instructions: _ } = after
+    State { names: _, plan: _, instructions: _, outage: _, past_outages: _, log: _ } = after
 
     kept_names = tx.keeps_rule(
       "only an administrator can set someone else's name",
@@ -62,5 +66,29 @@ pub State is saved_state.Stored {
       state_rules.only_administrators_plan(before, after, tx),
     )
     proved require kept_plan
+
+    kept_power = tx.keeps_rule(
+      "an observer can't report on the power",
+      state_rules.observers_only_watch(before, after, tx),
+    )
+    proved require kept_power
+
+    kept_newest = tx.keeps_rule(
+      "the countdown follows the newest reading",
+      state_rules.follows_newest_reading(before, after),
+    )
+    proved require kept_newest
+
+    kept_past = tx.keeps_rule(
+      "no reading is dated in the future",
+      state_rules.reading_is_not_ahead(before, after, tx),
+    )
+    proved require kept_past
+
+    kept_history = tx.keeps_rule(
+      "the record of an outage is only added to",
+      state_rules.history_is_kept(before, after, tx),
+    )
+    proved require kept_history
   }
 }

@@ -14,3 +14,37 @@ pub fn only_administrators_plan(before: State, after: State, tx: Tx) -> Bool {
     or (after.plan == before.plan
       and after.instructions.all_changes(before.instructions, (_, _, _) => false))
 }
+
+pub fn observers_only_watch(before: State, after: State, tx: Tx) -> Bool {
+  tx.role >= Role.electrician.rank or after.outage == before.outage
+}
+
+// The countdown never goes back to an older reading, and no reading that's logged is newer than
+// its.
+pub fn follows_newest_reading(before: State, after: State) -> Bool {
+  followed = after.outage?.reading else return true
+  if before.outage is some(earlier) and followed.read_at < earlier.reading.read_at { return false }
+
+  after.log.all_changes(before.log, (_, _, event) => match event?.what {
+    some(:reading(logged)) | some(:outdated_reading(logged)) => logged.read_at <= followed.read_at
+    else => true
+  })
+}
+
+pub fn reading_is_not_ahead(before: State, after: State, tx: Tx) -> Bool {
+  followed = after.outage?.reading else return true
+  before.outage?.reading == followed or followed.read_at <= tx.now
+}
+
+// Nothing is edited or removed. A new line in the log is for the outage that's going on, and says
+// truly who added it and when.
+pub fn history_is_kept(before: State, after: State, tx: Tx) -> Bool {
+  after.past_outages.all_old_rows(before.past_outages, _ => false)
+    and after.log.all_changes(before.log, (key, old_event, new_event) => {
+      old_event is none
+        and new_event is some(event)
+        and event.user_id == tx.user_id
+        and event.at == tx.now
+        and (before.outage?.id == key.0 or after.outage?.id == key.0)
+    })
+}

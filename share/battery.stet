@@ -1,0 +1,22 @@
+// Readings of the battery's display, and which of them the countdown follows.
+import json { Json }
+
+pub type BatteryMinutes = Int
+  where 0 <= it <= 1_440, "Enter the minutes on the display, from 0 to 1,440."
+
+// `read_at` is when someone looked at the display, which may be long before they could enter it.
+pub data Reading { minutes: BatteryMinutes, read_at: Moment }
+
+pub Reading is Json
+
+pub fn Reading.empty_at(self) -> Moment { @read_at + 1m * @minutes }
+
+// Of two readings from the same instant, the lower is the safer.
+pub fn Reading.replaces(self, current: Reading) -> Bool {
+  @read_at > current.read_at or (@read_at == current.read_at and @minutes < current.minutes)
+}
+
+// Whichever of two readings arrives first, the countdown ends up the same.
+pub proof fn order_of_entry_is_irrelevant(first: Reading, second: Reading) {
+  claim first == second or first.replaces(second) != second.replaces(first)
+}

@@ -1,0 +1,36 @@
+// What everyone watches. This sends only facts, from which the page works out the countdown and
+// what's late, so those go on even if the link to the site drops.
+import server/backend { User }
+import ../share/battery { Reading }
+import ../share/plan { Plan }
+import ./access
+import ./account
+import ./outage_log { LogEntry }
+import ./outage_rows { Outage }
+import ./state { State }
+
+pub data Board { plan: Plan, outage: LiveOutage? }
+
+pub data LiveOutage {
+  id: Text,
+  started_at: Moment,
+  reading: Reading,
+  reader: Text,
+  log: List<LogEntry>,
+}
+
+const log_entries_shown = 12
+
+export query current(user: User, db: State) -> Board {
+  Board { plan: access.plan(db, user), outage: access.outage(db, user).map(it => shown(db, it)) }
+}
+
+fn shown(db: State, outage: Outage) -> LiveOutage {
+  LiveOutage {
+    id: outage.id,
+    started_at: outage.started_at,
+    reading: outage.reading,
+    reader: account.name_of(db, outage.reader_id),
+    log: outage_log.newest(db, outage.id, log_entries_shown),
+  }
+}

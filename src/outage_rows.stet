@@ -1,0 +1,18 @@
+// What's saved about an outage.
+import json { Json }
+import ../share/battery { Reading }
+
+// The outage that's going on. `reading` is the one that the countdown follows.
+pub data Outage { id: Text, started_at: Moment, reading: Reading, reader_id: Text }
+
+pub data PastOutage { started_at: Moment, ended_at: Moment, last_reading: Reading }
+
+// A line in an outage's log.
+pub data Event { at: Moment, user_id: Text, what: Happening }
+
+pub type Happening =
+  | reading(Reading)
+  | outdated_reading(Reading)  // A newer one had already been entered.
+  | power_back
+
+pub Happening is Json

@@ -1,0 +1,95 @@
+// What the site reports: a battery reading, the first of which starts an outage, and that the power
+// is back.
+import calls
+import server/backend { Tx }
+import ../share/battery { BatteryMinutes, Reading }
+import ./access
+import ./outage_log
+import ./outage_rows { Outage, PastOutage }
+import ./state { State }
+
+// A page sets its clock by the server's, but only to within the time that a request takes.
+const clock_tolerance = 30s
+const max_reading_age = 24h
+
+// `outage_id` is the outage that the person's screen showed, if any. Returns whether the countdown
+// now follows this reading.
+export mutation enter_reading(
+  edit db: State,
+  edit tx: Tx,
+  outage_id: Text?,
+  minutes: BatteryMinutes,
+  read_at: Moment,
+) -> Bool {
+  access.permit(tx.role, :report_power)
+  check_time_of_reading(read_at, tx.now)
+  reading = Reading { minutes, read_at: min(read_at, tx.now) }
+
+  // Two people may both report that the power has failed. The second joins the first one's outage.
+  if db.outage is some(outage) { return follow_if_newer(edit db, edit tx, outage, reading) }
+
+  if outage_id is not none {
+    fail calls.invalid("The power has been reported back. If it's still off, send this again.")
+  }
+
+  start_outage(edit db, edit tx, reading)
+  true
+}
+
+export mutation end_outage(edit db: State, edit tx: Tx, outage_id: Text) {
+  access.permit(tx.role, :report_power)
+  outage = find_outage(db, outage_id)
+  outage_log.add(edit db, edit tx, :power_back)
+  db.past_outages.insert(outage.id, PastOutage {
+    started_at: outage.started_at,
+    ended_at: tx.now,
+    last_reading: outage.reading,
+  })
+
+  db.outage = none
+}
+
+// Keeps a press that was meant for one outage from landing on the next.
+pub fn find_outage(db: State, id: Str) -> Outage {
+  if db.outage is some(outage) and outage.id == id { return outage }
+  fail calls.invalid("That outage is over, since the power was reported back.")
+}
+
+fn check_time_of_reading(read_at: Moment, now: Moment) {
+  if read_at > now + clock_tolerance {
+    fail calls.invalid("That reading is dated in the future. Reload the page, and enter it again.")
+  }
+
+  if read_at < now - max_reading_age {
+    fail calls.invalid("That reading is over a day old. Read the display again.")
+  }
+}
+
+fn start_outage(edit db: State, edit tx: Tx, reading: Reading) {
+  previous = db.past_outages.all().reversed().limit(1).values()
+  if previous.any(past => reading.read_at < past.ended_at) {
+    fail calls.invalid(
+      "The power was reported back after that reading. If it's off, read the display again."
+    )
+  }
+
+  db.outage = Outage {
+    id: tx.new_id(),
+    started_at: reading.read_at,
+    reading,
+    reader_id: tx.user_id,
+  }
+
+  outage_log.add(edit db, edit tx, :reading(reading))
+}
+
+fn follow_if_newer(edit db: State, edit tx: Tx, outage: Outage, reading: Reading) -> Bool {
+  if not reading.replaces(outage.reading) {
+    outage_log.add(edit db, edit tx, :outdated_reading(reading))
+    return false
+  }
+
+  db.outage = Outage { ..outage, reading, reader_id: tx.user_id }
+  outage_log.add(edit db, edit tx, :reading(reading))
+  true
+}

@@ -1,0 +1,92 @@
+import calls { ExportCall }
+import tasks
+import server/scenarios { TestClient, anonymous, wait }
+import ./board { LiveOutage }
+import ./main { play }
+import ./people { invited }
+
+pub fn reading(minutes: Int, ago: Duration = 0s, outage_id: Text? = none) -> ExportCall<Bool> {
+  Server.power.enter_reading(outage_id, minutes, Clock.now() - ago)
+}
+
+pub fn live_outage(client: TestClient) -> LiveOutage {
+  client.send(Server.board.current()).outage else panic("there's no outage")
+}
+
+// Returns the outage's id.
+pub fn cut_power(client: TestClient, minutes: Int) -> Text {
+  _ = client.send(reading(minutes))
+  live_outage(client).id
+}
+
+test "an older reading that's entered late is logged, and changes nothing else" with scenarios {
+  play(() => {
+    ed = invited("ed", :electrician)
+    expect ed.send(reading(40, ago: 5m))
+    expect not ed.send(reading(each(10, 90), ago: 6m))
+    outage = live_outage(ed)
+    expect outage.reading.minutes == 40 and outage.log[0].what is :outdated_reading(_)
+    expect ed.send(reading(50, ago: 4m)) and live_outage(ed).reading.minutes == 50
+  })
+}
+
+test "people who report at once share one outage, which follows the newest reading" with scenarios {
+  play(() => {
+    crew = ["ed", "flo", "gus"].map(name => invited(name, :electrician))
+    simulate(only: [], () => {
+      _ = tasks.map_index(crew.size, i => crew[i].post_call(reading(30 + i, ago: 1m * i)))
+    })
+
+    outage = live_outage(crew[0])
+    expect outage.reading.minutes == 30 and outage.reader == "ed" and outage.log.size == 3
+  })
+}
+
+test "a reading can't be dated in the future, or days ago" with scenarios {
+  play(() => {
+    ed = invited("ed", :electrician)
+    expect ed.send(reading(40, ago: each(-1m, -9_000h))) fails e and e.message.contains("future")
+    expect ed.send(reading(40, ago: 25h)) fails e and e.message.contains("over a day old")
+
+    // A clock that's slightly fast doesn't block the reading that comes next.
+    expect ed.send(reading(40, ago: -20s))
+    wait(1s)
+    expect ed.send(reading(45))
+  })
+}
+
+test "a reading is saved once, even if the server crashes or its disk fails" with scenarios {
+  play(() => {
+    ed = invited("ed", :electrician)
+    (same_call, entered) = (ed.with_header("idempotency-key", "first"), reading(40))
+    _ = simulate(() => same_call.post_call(entered))
+    expect same_call.send(entered) and live_outage(ed).log.size == 1
+  })
+}
+
+test "what was meant for an outage that's over doesn't start or end another" with scenarios {
+  play(() => {
+    ed = invited("ed", :electrician)
+    first = cut_power(ed, 40)
+    wait(5m)
+    ed.send(Server.power.end_outage(first))
+    wait(1s)
+    expect ed.send(reading(35, outage_id: first)) fails e and e.message.contains("reported back")
+    expect ed.send(reading(37, ago: 2m)) fails e and e.message.contains("reported back")
+
+    second = cut_power(ed, 30)
+    expect ed.send(Server.power.end_outage(first)) fails e and e.message.contains("is over")
+    expect live_outage(ed).id == second and live_outage(ed).log.size == 1
+  })
+}
+
+test "an observer can only watch, and a visitor can't even do that" with scenarios {
+  play(() => {
+    (id, olive) = (cut_power(invited("ed", :electrician), 40), invited("olive"))
+    expect live_outage(olive).id == id
+    expect olive.send(reading(5)) fails e and e.kind is :forbidden
+    expect olive.send(Server.power.end_outage(id)) fails e and e.kind is :forbidden
+    expect anonymous().send(Server.board.current()) fails e and e.kind is :signed_out
+    expect anonymous().send(reading(5)) fails e and e.kind is :signed_out
+  })
+}
