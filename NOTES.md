@@ -35,3 +35,7 @@ Who may see and do what:
 - A plan has up to 200 servers, each of which takes 1 to 240 minutes. An optional safety margin, of up to an hour, brings every deadline forward.
 - The first reading starts an outage. A mistyped reading is corrected by sending a new one.
 - A reading is refused if it's over a day old, or if it would start an outage from before the last one ended. One that's up to 30 seconds ahead of the server's clock counts as read now.
+- Reporting that a server has started to stop is optional. Its holder can take back either report.
+- A released server counts as running again. Claims end with the outage, and the next one starts with every server running.
+- The plan can be changed during an outage, which moves the deadlines and is logged. A claimed server can't be removed.
+- A server that has stopped out of turn adds no time to others' deadlines. Those after it still wait for those before it.

@@ -1,9 +1,10 @@
 // Who may see and do what. Queries and mutations ask these functions, and don't test the user
 // themselves.
 import calls
-import server/backend { User }
+import server/backend { Tx, User }
 import server/private_rows
 import ../share/plan { Plan }
+import ../share/progress { Claim }
 import ./outage_rows { Outage }
 import ./roles { Role }
 import ./state { InstructionsText, State }
@@ -36,4 +37,25 @@ pub fn instructions(db: State, rank: Int, machine_id: Str) -> InstructionsText {
   if not may(rank, :stop_machines) { return "" }
   stored = db.instructions.get(machine_id) else return ""
   stored.read(private_rows.read_as(stored.owner))?.text else ""
+}
+
+pub fn own_claim(db: State, tx: Tx, machine_id: Str) -> Claim {
+  held = find_claim(db, tx, machine_id)
+  if held.holder_id != tx.user_id {
+    fail calls.forbidden("Someone else has claimed that server.")
+  }
+
+  held
+}
+
+pub fn claim_to_release(db: State, tx: Tx, machine_id: Str) -> Claim {
+  held = find_claim(db, tx, machine_id)
+  if held.holder_id != tx.user_id { permit(tx.role, :free_claims) }
+  held
+}
+
+fn find_claim(db: State, tx: Tx, machine_id: Str) -> Claim {
+  permit(tx.role, :stop_machines)
+  db.claims.get(machine_id)
+    else fail calls.invalid("That claim has been released, or the outage is over.")
 }

@@ -53,6 +53,7 @@ fn set_up_users(name: Str) -> Customer {
     staff_only: [
       "/_calls/people/*",
       "/_calls/power/*",
+      "/_calls/shutdown/*",
       "/_calls/planning/* except /_calls/planning/current",
     ],
     refused: [(signed_out, "/_calls/account/me"), (clerk, only_for_managers)],

@@ -3,6 +3,7 @@
 import server/backend { User }
 import ../share/battery { Reading }
 import ../share/plan { Plan }
+import ../share/progress { Claim }
 import ./access
 import ./account
 import ./outage_log { LogEntry }
@@ -16,6 +17,8 @@ pub data LiveOutage {
   started_at: Moment,
   reading: Reading,
   reader: Text,
+  claims: List<Claim>,
+  holders: Map<Text, Text>,  // names, by user id
   log: List<LogEntry>,
 }
 
@@ -26,11 +29,14 @@ export query current(user: User, db: State) -> Board {
 }
 
 fn shown(db: State, outage: Outage) -> LiveOutage {
+  claims = db.claims.all().values()
   LiveOutage {
     id: outage.id,
     started_at: outage.started_at,
     reading: outage.reading,
     reader: account.name_of(db, outage.reader_id),
+    claims,
+    holders: Map.of(claims, held => (held.holder_id, Text(account.name_of(db, held.holder_id)))),
     log: outage_log.newest(db, outage.id, log_entries_shown),
   }
 }

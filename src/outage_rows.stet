@@ -13,6 +13,21 @@ pub data Event { at: Moment, user_id: Text, what: Happening }
 pub type Happening =
   | reading(Reading)
   | outdated_reading(Reading)  // A newer one had already been entered.
+  | machine(step: Step, name: Text)
+  | margin_set(minutes: Int)
   | power_back
 
+pub type Step =
+  | added
+  | edited
+  | removed
+  | claimed
+  | released
+  | started
+  | started_out_of_turn
+  | stopped
+  | stopped_out_of_turn
+  | undone
+
 pub Happening is Json
+pub Step is Json

@@ -5,6 +5,7 @@ import server/private_rows { Private }
 import ../share/plan { Machine, MachineName, MarginMinutes, max_machines, Plan, StopMinutes }
 import ../share/plan_edits { PlanProblem }
 import ./access
+import ./outage_log
 import ./state { Instructions, InstructionsText, State }
 
 // What an administrator enters for a machine.
@@ -35,22 +36,33 @@ export query details(user: User, db: State, id: Text) -> Details {
 export mutation add(edit db: State, edit tx: Tx, entered: Details) -> Text {
   access.permit(tx.role, :change_plan)
   id = tx.new_id()
-  _ = save(edit db, id, entered)
+  saved = save(edit db, id, entered)
+  outage_log.add(edit db, edit tx, :machine(:added, saved.name))
   id
 }
 
 export mutation update(edit db: State, edit tx: Tx, id: Text, change: Edit<Details>) -> Details {
   access.permit(tx.role, :change_plan)
-  saved = Details(find_machine(db, id), access.instructions(db, tx.role, id))
-  save(edit db, id, change.over(saved))
+  previous = Details(find_machine(db, id), access.instructions(db, tx.role, id))
+  saved = save(edit db, id, change.over(previous))
+  if saved != previous {
+    outage_log.add(edit db, edit tx, :machine(:edited, saved.name))
+  }
+
+  saved
 }
 
 export mutation remove(edit db: State, edit tx: Tx, seen: Seen<Machine>) {
   access.permit(tx.role, :change_plan)
   machine = find_machine(db, seen.value.id)
   seen.check_unchanged(machine)
+  if db.claims.has(machine.id) {
+    fail calls.invalid("{machine.name} has been claimed in this outage, so it can't be removed.")
+  }
+
   db.plan = plan_edits.without_machine(db.plan, machine.id) catch problem { fail refusal(problem) }
   db.instructions.remove(machine.id)
+  outage_log.add(edit db, edit tx, :machine(:removed, machine.name))
 }
 
 export mutation set_margin(
@@ -59,8 +71,10 @@ export mutation set_margin(
   change: Edit<MarginMinutes>,
 ) -> MarginMinutes {
   access.permit(tx.role, :change_plan)
-  db.plan = Plan { ..db.plan, margin: change.over(db.plan.margin) }
-  db.plan.margin
+  margin = change.over(db.plan.margin)
+  db.plan = Plan { ..db.plan, margin }
+  outage_log.add(edit db, edit tx, :margin_set(margin))
+  margin
 }
 
 pub fn find_machine(db: State, id: Str) -> Machine {

@@ -47,6 +47,7 @@ export mutation end_outage(edit db: State, edit tx: Tx, outage_id: Text) {
   })
 
   db.outage = none
+  db.claims.clear()
 }
 
 // Keeps a press that was meant for one outage from landing on the next.

@@ -8,6 +8,7 @@ import ./people
 import ./planning
 import ./power
 import ./reset
+import ./shutdown
 import ./state { database }
 
 // To keep one user from filling the server, add `calls_per_tenant` (`stet doc OVERLOAD`).
@@ -25,6 +26,7 @@ pub fn add(edit router: backend.Router) {
   planning.add_routes(edit router)
   power.add_routes(edit router)
   reset.add_routes(edit router)
+  shutdown.add_routes(edit router)
   backend.add_sign_out(edit router, database)
   router.background(() => account_mail.send_links(database))
 }

@@ -5,6 +5,7 @@ import server/private_rows { Private }
 import server/saved_state
 import server/store
 import ../share/plan { Plan }
+import ../share/progress { Claim }
 import ./outage_rows { Event, Outage, PastOutage }
 import ./roles { Role }
 import ./state_rules
@@ -25,6 +26,7 @@ pub type State {
   pub plan: Plan = Plan {},
   pub instructions: store.Table<Text, Private<Instructions>> = store.Table(),  // by machine id
   pub outage: Outage? = none,
+  pub claims: store.Table<Text, Claim> = store.Table(),  // by machine id, so each has only one
   pub past_outages: store.Table<Text, PastOutage> = store.Table(),  // by id, so oldest first
   pub log: store.Table<(Text, Text), Event> = store.Table(),  // by the outage's id, and its own
 }
@@ -53,7 +55,8 @@ pub State is saved_state.Stored {
   // has the prover show that no mutation ever breaks one.
   fn rules(before: State, after: State, edit tx: saved_state.Tx) {
     // A new table won't compile until it's listed here. Give it a rule in state_rules.stet.
-    State { names: _, plan: _, instructions: _, outage: _, past_outages: _, log: _ } = after
+    State { names: _, plan: _, instructions: _, outage: _, claims: _, past_outages: _, log: _ } =
+      after
 
     kept_names = tx.keeps_rule(
       "only an administrator can set someone else's name",
@@ -90,5 +93,17 @@ pub State is saved_state.Stored {
       state_rules.history_is_kept(before, after, tx),
     )
     proved require kept_history
+
+    kept_claiming = tx.keeps_rule(
+      "only an administrator can claim a server, and only for themselves",
+      state_rules.claims_are_own(before, after, tx),
+    )
+    proved require kept_claiming
+
+    kept_holding = tx.keeps_rule(
+      "only its holder can change a claim",
+      state_rules.claims_are_respected(before, after, tx),
+    )
+    proved require kept_holding
   }
 }

@@ -20,10 +20,15 @@ fn event_by(user_id: Str, what: Happening = :power_back) -> Event {
   Event { at: noon, user_id, what }
 }
 
-// One outage is over, and another is going on, with a reading from five minutes ago.
+fn claim_by(holder_id: Str, machine_id: Str) -> Claim {
+  Claim { machine_id, holder_id, claimed_at: noon }
+}
+
+// One outage is over. Another has a reading from five minutes ago, and Ann has claimed a server.
 fn sample_state() -> State {
   var sample = State {}
   follow_reading(edit sample, 5m)
+  sample.claims.insert("files", claim_by("ann", "files"))
   sample.log.insert(("now", "1"), event_by("ed"))
   sample.past_outages.insert("past", PastOutage {
     started_at: noon - 3h,
@@ -80,4 +85,26 @@ test "the record of an outage is only added to" {
   expect not is_allowed("ed", :manager, current => current.log.put(("now", "2"), backdated))
   expect not is_allowed("ed", :manager, current => current.log.remove(("now", "1")))
   expect not is_allowed("ed", :manager, current => current.past_outages.remove("past"))
+}
+
+test "only an administrator can claim a server, and only for themselves" {
+  held = claim_by("bo", "mail")
+  expect is_allowed("bo", :administrator, current => current.claims.put("mail", held))
+  expect not is_allowed("bo", :electrician, current => current.claims.put("mail", held))
+  expect not is_allowed("meg", :manager, current => current.claims.put("mail", held))
+}
+
+test "only its holder can change a claim, though a manager can release it" {
+  stopped = Claim { ..claim_by("ann", "files"), stopped_at: noon }
+  expect is_allowed("ann", :administrator, current => current.claims.put("files", stopped))
+  expect not is_allowed("meg", :manager, current => current.claims.put("files", stopped))
+  expect not is_allowed(
+    "meg",
+    :manager,
+    current => current.claims.put("files", claim_by("meg", "files")),
+  )
+
+  expect is_allowed("ann", :administrator, current => current.claims.remove("files"))
+  expect is_allowed("meg", :manager, current => current.claims.remove("files"))
+  expect not is_allowed("bo", :administrator, current => current.claims.remove("files"))
 }

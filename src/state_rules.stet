@@ -48,3 +48,25 @@ pub fn history_is_kept(before: State, after: State, tx: Tx) -> Bool {
         and (before.outage?.id == key.0 or after.outage?.id == key.0)
     })
 }
+
+pub fn claims_are_own(before: State, after: State, tx: Tx) -> Bool {
+  after.claims.all_new_values(
+    before.claims,
+    held => held.holder_id,
+    holder_id => {
+      holder_id == tx.user_id and tx.role >= Role.administrator.rank and after.outage is not none
+    },
+  )
+}
+
+// A claim never passes from one person to another. It goes when its holder or a manager releases
+// it, or when the outage ends.
+pub fn claims_are_respected(before: State, after: State, tx: Tx) -> Bool {
+  after.claims.all_changes(before.claims, (_, old_claim, new_claim) => {
+    holder_id = old_claim?.holder_id else return true
+    match new_claim {
+      some(edited) => holder_id == tx.user_id and edited.holder_id == holder_id
+      none => holder_id == tx.user_id or tx.role >= Role.manager.rank or after.outage is none
+    }
+  })
+}

@@ -1,0 +1,121 @@
+import tasks
+import server/scenarios { TestClient, kill, start, wait }
+import ./account { signed_in }
+import ./main { play }
+import ./people { invited }
+import ./planning { Room, add_room, remove_machine }
+import ./power { cut_power, live_outage }
+
+// Ann and Bo are administrators.
+pub data Scene { ann: TestClient, bo: TestClient, room: Room, outage_id: Text }
+
+pub fn outage_scene(minutes: Int = 30) -> Scene {
+  (ann, bo) = (invited("ann", :administrator), invited("bo", :administrator))
+  room = add_room(ann)
+  Scene { ann, bo, room, outage_id: cut_power(invited("ed", :electrician), minutes) }
+}
+
+pub fn take_on(client: TestClient, id: Str) {
+  client.send(Server.shutdown.claim_machine(live_outage(client).id, id))
+}
+
+pub fn seen_claim(client: TestClient, id: Str) -> Seen<Claim> {
+  Seen.of(
+    live_outage(client).claims.first_where(held => held.machine_id == id) else panic("unclaimed")
+  )
+}
+
+pub fn stop(client: TestClient, id: Str, even_out_of_turn: Bool = false) {
+  take_on(client, id)
+  client.send(Server.shutdown.report_stopped(seen_claim(client, id), even_out_of_turn))
+}
+
+test "of four administrators who claim a server at once, just one gets it" with scenarios {
+  play(() => {
+    Scene { ann, bo, room, outage_id } = outage_scene()
+    rivals = [copy ann, copy bo, invited("cy", :administrator), signed_in("manager")]
+    claiming = Server.shutdown.claim_machine(outage_id, room.files)
+    simulate(only: [], () => {
+      won = tasks.map_index(rivals.size, i => rivals[i].post_call(claiming).status() == 200)
+      expect won.count(it => it) == 1
+      winner = rivals[won.find(true) else never].send(Server.account.me())
+      expect seen_claim(ann, room.files).value.holder_id == winner.id
+    })
+  })
+}
+
+test "nobody else can take a claim or report on it, even after a crash" with scenarios {
+  play(() => {
+    Scene { ann, bo, room, .. } = outage_scene()
+    take_on(ann, room.files)
+    kill()
+    start([])
+    seen = seen_claim(ann, room.files)
+    for other in [copy bo, signed_in("manager")] {
+      expect take_on(other, room.files) fails e and e.message == "ann has already claimed Files."
+      expect other.send(Server.shutdown.report_started(seen, true)) fails e and e.kind is :forbidden
+      expect other.send(Server.shutdown.report_stopped(seen, true)) fails e and e.kind is :forbidden
+      expect other.send(Server.shutdown.undo(seen)) fails e and e.kind is :forbidden
+    }
+
+    expect bo.send(Server.shutdown.release(seen)) fails e and e.kind is :forbidden
+    expect take_on(signed_in("ed"), room.dispatch) fails e and e.kind is :forbidden
+  })
+}
+
+test "a manager can free a claim, unless its holder has moved on since they looked" with scenarios {
+  play(() => {
+    Scene { ann, bo, room, .. } = outage_scene()
+    take_on(ann, room.files)
+    (manager, stale) = (signed_in("manager"), seen_claim(ann, room.files))
+    ann.send(Server.shutdown.report_started(stale, false))
+    expect manager.send(Server.shutdown.release(stale)) fails e and e.code == "changed_elsewhere"
+    manager.send(Server.shutdown.release(seen_claim(manager, room.files)))
+    take_on(bo, room.files)
+  })
+}
+
+test "stopping out of turn has to be deliberate, and doesn't clear the way for others"
+    with scenarios {
+  play(() => {
+    Scene { ann, room, .. } = outage_scene()
+    expect stop(ann, room.database) fails e and e.message == "Database has to wait for Dispatch."
+    stop(ann, room.database, even_out_of_turn: true)
+    expect live_outage(ann).log[0].what == :machine(:stopped_out_of_turn, "Database")
+
+    stop(ann, room.files)
+    expect stop(ann, room.storage) fails e and e.message == "Storage has to wait for Dispatch."
+    stop(ann, room.dispatch)
+    stop(ann, room.storage)
+    expect live_outage(ann).log[0].what == :machine(:stopped, "Storage")
+  })
+}
+
+test "a claimed server can't be removed from the plan" with scenarios {
+  play(() => {
+    Scene { ann, bo, room, .. } = outage_scene()
+    take_on(ann, room.storage)
+    expect remove_machine(bo, room.storage) fails e and e.message.contains("has been claimed")
+    ann.send(Server.shutdown.release(seen_claim(ann, room.storage)))
+    remove_machine(bo, room.storage)
+    expect live_outage(ann).log[0].what == :machine(:removed, "Storage")
+  })
+}
+
+test "claims end with their outage" with scenarios {
+  play(() => {
+    Scene { ann, room, outage_id, .. } = outage_scene()
+    take_on(ann, room.files)
+    stale = seen_claim(ann, room.files)
+    ann.send(Server.power.end_outage(outage_id))
+    wait(1m)
+    _ = cut_power(ann, 20)
+    expect live_outage(ann).claims.is_empty()
+    expect ann.send(Server.shutdown.claim_machine(outage_id, room.files)) fails e
+      and e.message.contains("is over")
+
+    take_on(ann, room.files)
+    expect ann.send(Server.shutdown.report_stopped(stale, false)) fails e
+      and e.code == "changed_elsewhere"
+  })
+}
