@@ -25,6 +25,7 @@ export mutation claim_machine(edit db: State, edit tx: Tx, outage_id: Text, id: 
 }
 
 // The machine then counts as running, whatever had been reported.
+// allow(mass-assignment): `seen` is only compared.
 export mutation release(edit db: State, edit tx: Tx, seen: Seen<Claim>) {
   id = seen.value.machine_id
   seen.check_unchanged(access.claim_to_release(db, tx, id))
@@ -33,6 +34,7 @@ export mutation release(edit db: State, edit tx: Tx, seen: Seen<Claim>) {
 }
 
 // `even_out_of_turn` says that the holder has been warned of what's still running.
+// allow(mass-assignment): `seen` is only compared.
 export mutation report_started(
   edit db: State,
   edit tx: Tx,
@@ -51,6 +53,7 @@ export mutation report_started(
   outage_log.add(edit db, edit tx, :machine(step, machine.name))
 }
 
+// allow(mass-assignment): `seen` is only compared.
 export mutation report_stopped(
   edit db: State,
   edit tx: Tx,
@@ -71,6 +74,7 @@ export mutation report_stopped(
 }
 
 // Takes back the holder's last report.
+// allow(mass-assignment): `seen` is only compared.
 export mutation undo(edit db: State, edit tx: Tx, seen: Seen<Claim>) {
   id = seen.value.machine_id
   var held = access.own_claim(db, tx, id)
