@@ -1,13 +1,22 @@
 // Works backward from when everything has to be off, to each machine's last safe starting time.
-import ./plan { Machine, Plan }
+import ./battery { Reading }
+import ./plan { Machine, max_stop_minutes, Plan }
+
+const micros_per_minute = 60_000_000
 
 pub data Deadline { start_by: Moment, stop_by: Moment }
 
 // A machine that has already stopped needs no more time.
 fn time_to_stop(machine: Machine, stopped: [Text]) -> Duration {
-  claim result.micros() == if stopped.has(machine.id) { 0 } else { machine.minutes * 60_000_000 }
+  claim result.micros()
+    == if stopped.has(machine.id) { 0 } else { machine.minutes * micros_per_minute }
 
   if stopped.has(machine.id) { 0s } else { 1m * machine.minutes }
+}
+
+// The deadlines that a reading gives.
+pub fn for_reading(plan: Plan, reading: Reading, stopped: [Text]) -> List<Deadline> {
+  work_backward(plan, plan.cutoff(reading.empty_at()), stopped)
 }
 
 // Returns a deadline for each of the plan's machines, in the plan's order. `stopped` has the ids of
@@ -16,6 +25,12 @@ pub fn work_backward(plan: Plan, cutoff: Moment, stopped: [Text]) -> List<Deadli
   claim result.size == plan.machines.size
   claim every i in 0..result.size { leaves_enough_time(plan, cutoff, stopped, result, i) }
   claim every i in 0..result.size { is_as_late_as_possible(plan, cutoff, result, i) }
+
+  // This shows that no deadline is so early that a Moment can't hold it.
+  claim every i in 0..result.size {
+    result[i].stop_by.micros()
+      >= cutoff.micros() - (result.size - 1 - i) * max_stop_minutes * micros_per_minute
+  }
 
   machines = plan.machines
   var deadlines = List.filled(machines.size, Deadline { start_by: cutoff, stop_by: cutoff })
@@ -59,6 +74,30 @@ spec fn is_as_late_as_possible(plan: Plan, cutoff: Moment, deadlines: [Deadline]
 
 spec fn must_follow(plan: Plan, later: Int, earlier: Int) -> Bool {
   plan.machines[later].waits_for.has(plan.machines[earlier].id)
+}
+
+// The harm to rule out is a crash. Take any chain of running machines, each of which has to wait
+// for the one before. If the first starts by its deadline, the battery outlasts them all by the
+// margin.
+pub proof fn battery_outlasts_every_chain(
+  plan: Plan,
+  reading: Reading,
+  stopped: [Text],
+  chain: [Size],
+) {
+  require reading.read_at >= Moment.epoch() and chain.size > 0
+  require every i in chain {
+    i < plan.machines.size and not stopped.has(plan.machines[i].id)
+  }
+
+  require every link in 1..chain.size { must_follow(plan, chain[link], chain[link - 1]) }
+  claim for_reading(plan, reading, stopped)[chain[0]].start_by.micros()
+      + (chain.sum(i => plan.machines[i].minutes) + plan.margin) * micros_per_minute
+    <= reading.read_at.micros() + reading.minutes * micros_per_minute
+
+  if chain.size > 1 {
+    battery_outlasts_every_chain(plan, reading, stopped, chain[1..])
+  }
 }
 
 // For each machine, how much battery has to be left when it starts to stop.
