@@ -39,3 +39,5 @@ Who may see and do what:
 - A released server counts as running again. Claims end with the outage, and the next one starts with every server running.
 - The plan can be changed during an outage, which moves the deadlines and is logged. A claimed server can't be removed.
 - A server that has stopped out of turn adds no time to others' deadlines. Those after it still wait for those before it.
+- A reading is timed from when it's typed, less any "minutes since it was read", and not from when it's sent. After ten minutes the board asks for a fresh one.
+- Times are on the 24-hour clock, in the reader's own zone, and are rounded down to the minute.

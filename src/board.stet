@@ -1,6 +1,6 @@
 // What everyone watches. This sends only facts, from which the page works out the countdown and
 // what's late, so those go on even if the link to the site drops.
-import server/backend { User }
+import server/backend { Now, User }
 import ../share/battery { Reading }
 import ../share/plan { Plan }
 import ../share/progress { Claim }
@@ -27,6 +27,8 @@ const log_entries_shown = 12
 export query current(user: User, db: State) -> Board {
   Board { plan: access.plan(db, user), outage: access.outage(db, user).map(it => shown(db, it)) }
 }
+
+export query time(_: User, now: Now) -> Moment { now }
 
 fn shown(db: State, outage: Outage) -> LiveOutage {
   claims = db.claims.all().values()

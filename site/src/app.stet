@@ -11,8 +11,8 @@ import ./plan_screen
 import ./reset_screens
 import ./sign_in { SignInForm }
 
-// The page's settings, which an ordinary app leaves as they are.
-const config = site.Config {}
+// A countdown that the server had drawn would be out of date by the time that it was shown.
+const config = site.Config { render: :in_browser }
 
 // This takes a screen's place if there's no such address, or if a query that the screen awaits is
 // refused.

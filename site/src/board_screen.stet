@@ -1,10 +1,87 @@
 // The first screen, which everyone watches during an outage.
-import ../../src/planning
+import icons { Icon }
+import widgets/dialog
+import ../../share/deadlines
+import ../../share/plan { Plan }
+import ../../src/account { Me }
+import ../../src/board { LiveOutage }
+import ../../src/power
+import ./countdown { Countdown }
 import ./layout { Shell }
+import ./log_list { LogList }
+import ./reading_form { ReadingForm }
+import ./wording
 
 view BoardScreen() at "/" in Shell {
-  live plan = await Server.planning.current()
+  live board = await Server.board.current()
+  live me = await Server.account.me()
 
-  <h1>"No outage reported"</h1>
-  <p>"The plan has {@plan.machines.size.with_noun("server", "servers")}."</p>
+  if @board.outage is some(outage) {
+    <OutageBoard key={outage.id} outage={outage} plan={@board.plan} me={@me}/>
+  } else {
+    <QuietBoard plan={@board.plan} me={@me}/>
+  }
+}
+
+view QuietBoard(plan: Plan, me: Me) {
+  <div class="panel dark">
+    <div class="stack quiet">
+      <Icon name={icons.battery_charging}/>
+      <h1>"No outage reported"</h1>
+      <p class="muted">
+        if plan.machines.is_empty() {
+          "No servers have been listed yet, so an outage would have a countdown but no deadlines."
+        } else {
+          "Stopping {plan.machines.size.with_noun("server", "servers")} in order needs "
+          <strong>{wording.minutes(deadlines.battery_needed(plan))}</strong>
+          " of battery."
+        }
+      </p>
+      <a href="/plan">"Open the shutdown plan"</a>
+    </div>
+    if me.duties.has(:report_power) {
+      <div class="stack">
+        <h2>"Has the power failed?"</h2>
+        <ReadingForm outage_id={none}/>
+      </div>
+    }
+  </div>
+}
+
+view OutageBoard(outage: LiveOutage, plan: Plan, me: Me) {
+  <div class="panel dark">
+    <Countdown reading={outage.reading} reader={outage.reader}/>
+    if me.duties.has(:report_power) {
+      <div class="stack">
+        <div class="row">
+          <h2>"New reading"</h2>
+          <PowerBackButton outage_id={outage.id}/>
+        </div>
+        <ReadingForm outage_id={outage.id}/>
+      </div>
+    }
+  </div>
+  <p>
+    "Everything should be off by {wording.time_of_day(plan.cutoff(outage.reading.empty_at()))}."
+  </p>
+  <section>
+    <header><h2>"Latest reports"</h2></header>
+    <LogList entries={outage.log}/>
+  </section>
+}
+
+view PowerBackButton(outage_id: Text) {
+  <button
+    class="small end"
+    on.click={
+      is_sure = await dialog.confirm(
+        "Is the power back?",
+        detail: "This ends the countdown and all claims, for everyone. It can't be undone.",
+        accept: "End the outage",
+      )
+      if is_sure { await Server.power.end_outage(outage_id) }
+    }
+  >
+    <Icon name={icons.plug_zap}/>"Power is back"
+  </button>
 }

@@ -5,6 +5,7 @@ import router
 import widgets/dialog
 import widgets/toasts
 import ../../src/account
+import ./clock
 import ./sign_in { SignInAgain }
 
 // Goes around every screen.
@@ -54,6 +55,7 @@ pub view Shell(children: view()) in Layout {
     </header>
     <main class="flow">children()</main>
   </div>
+  <clock.Clockwork/>
   <dialog.ConfirmDialog/>
   <toasts.ToastList/>
 }

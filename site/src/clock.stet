@@ -1,0 +1,53 @@
+// The server's time, so that everyone sees the same countdown even if their device's clock is
+// wrong.
+import ../../src/board
+
+// How far the server's clock is ahead of this device's.
+var offset = 0s
+var device_now = Clock.now()
+
+pub live now = @device_now + @offset
+
+pub fn on_server(device_time: Moment) -> Moment { device_time + @offset }
+
+// The clock runs while this is drawn.
+pub view Clockwork() {
+  task tick {
+    loop {
+      @device_now = Clock.now()
+      await sleep(1s)
+    }
+  }
+
+  task set_by_server {
+    loop {
+      sent_at = Clock.now()
+      server_time = await Server.board.time() catch _ {
+        // The offset that we have is the best there is until the server can be reached.
+        await sleep(5s)
+        continue
+      }
+
+      @offset = corrected(@offset, server_time, sent_at, Clock.now())
+      await sleep(1m)
+    }
+  }
+}
+
+// The server read its clock at some time between `sent_at` and `received_at`. This moves the offset
+// only as far as that demands, so a slow satellite link can't spoil a clock that's right.
+fn corrected(
+  current: Duration,
+  server_time: Moment,
+  sent_at: Moment,
+  received_at: Moment,
+) -> Duration {
+  max(server_time - received_at, min(current, server_time - sent_at))
+}
+
+test "a wrong clock is corrected, and a right one is left alone however slow the reply" {
+  start = Moment.epoch()
+  expect corrected(0s, start + 1s, start, start + 20s) == 0s
+  expect corrected(0s, start + 10m, start, start + 2s) == 10m - 2s
+  expect corrected(0s, start - 10m, start, start + 2s) == -10m
+}

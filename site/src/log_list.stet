@@ -1,0 +1,39 @@
+// An outage's log, in words.
+import ../../share/battery { Reading }
+import ../../src/outage_log { LogEntry }
+import ../../src/outage_rows { Happening }
+import ./wording
+
+pub view LogList(entries: [LogEntry]) {
+  <ol class="log">
+    for entry in entries {
+      <li>
+        <time>{wording.time_of_day(entry.at)}</time>
+        <p><strong>{entry.who}</strong>" {describe(entry.what)}."</p>
+      </li>
+    }
+  </ol>
+}
+
+fn describe(what: Happening) -> Text {
+  match what {
+    :reading(reading) => entered(reading)
+    :outdated_reading(reading) => "{entered(reading)}, but a newer reading still stands"
+    :machine(:added, name) => "added {name} to the plan"
+    :machine(:edited, name) => "changed the plan for {name}"
+    :machine(:removed, name) => "removed {name} from the plan"
+    :machine(:claimed, name) => "claimed {name}"
+    :machine(:released, name) => "released {name}"
+    :machine(:started, name) => "started to stop {name}"
+    :machine(:started_out_of_turn, name) => "started to stop {name}, out of turn"
+    :machine(:stopped, name) => "reported {name} stopped"
+    :machine(:stopped_out_of_turn, name) => "reported {name} stopped, out of turn"
+    :machine(:undone, name) => "took back their last report on {name}"
+    :margin_set(minutes) => "set the safety margin to {minutes} min"
+    :power_back => "reported the power back"
+  }
+}
+
+fn entered(reading: Reading) -> Text {
+  "entered {reading.minutes} min, read at {wording.time_of_day(reading.read_at)}"
+}

@@ -1,0 +1,6 @@
+/* Large enough to use by torchlight, with gloves on. */
+.reading-form { display: grid; grid-template-columns: 1fr 1fr; gap: .75rem; align-items: start }
+.reading-form > :not(div) { grid-column: 1 / -1 }
+label { font-size: .8125rem }
+input { height: 3.25rem; font-size: 1.5rem; font-weight: 600 }
+button { height: 3rem; width: 100%; font-size: 1rem }

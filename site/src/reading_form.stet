@@ -1,0 +1,74 @@
+// Entering what the battery's display says.
+import widgets/toasts
+import ../../share/battery { BatteryMinutes }
+import ../../src/power
+import ./clock
+import ./wording
+
+type MinutesAgo = Int where 0 <= it <= 720, "Enter a whole number of minutes, from 0 to 720."
+
+// A reading is timed from when it was typed, by the device's clock, since it may take minutes to
+// get through. These outlast the form, so that leaving the screen doesn't part a number from its
+// time.
+var typed_minutes = ""
+var typed_ago = ""
+var typed_at = Clock.now()
+
+fn time_of_reading(minutes_ago: Int) -> Moment { clock.on_server(@typed_at) - 1m * minutes_ago }
+
+// "Minutes ago" means the same on site and in the city, which a time of day wouldn't.
+pub view ReadingForm(outage_id: Text?) {
+  action send(minutes: BatteryMinutes, ago: MinutesAgo?) {
+    skip if running
+
+    is_followed = await Server.power.enter_reading(outage_id, minutes, time_of_reading(ago else 0))
+    (@typed_minutes, @typed_ago) = ("", "")
+    if is_followed {
+      toasts.show("The countdown now follows your reading.", kind: :success)
+    } else {
+      toasts.show(
+        "Logged, but there's a newer reading, so the countdown hasn't changed.",
+        kind: :warning,
+      )
+    }
+  }
+
+  <form class="reading-form" data-never-store="" on.submit={send(form)}>
+    <div>
+      <label>
+        "Minutes on the display"
+        <input
+          name="minutes"
+          inputmode="numeric"
+          autocomplete="off"
+          required
+          value={edit @typed_minutes}
+          on.input={@typed_at = Clock.now()}
+        />
+      </label>
+    </div>
+    <div>
+      <label>
+        "Minutes since it was read"
+        <input
+          name="ago"
+          inputmode="numeric"
+          autocomplete="off"
+          placeholder="0"
+          value={edit @typed_ago}
+          on.input={@typed_at = Clock.now()}
+        />
+      </label>
+    </div>
+    <button class="primary">
+      if outage_id is none { "Start the countdown" } else { "Send reading" }
+    </button>
+    <small class="muted">
+      if @typed_minutes.is_blank() {
+        "The countdown runs from when the display was read."
+      } else {
+        "This counts from {wording.time_of_day(time_of_reading(@typed_ago.to_int() else 0))}."
+      }
+    </small>
+  </form>
+}

@@ -1,0 +1,147 @@
+// The countdown and the form for readings, through the page. Each scene starts just after 09:00
+// UTC.
+import test_tabs { BrowserTab, css, open_blank_tab, role }
+import server/scenarios { becomes_true, move_clock, wait }
+import ./account { sign_in_by_form }
+import ./main { play }
+import ./people { invited }
+import ./planning { add_room }
+import ./power { cut_power, live_outage }
+
+with scenarios
+
+// The page ticks once a second, and each step of a scene takes a moment.
+fn shows_left(tab: BrowserTab, expected: Duration) -> Bool {
+  shown = tab.texts(role(:timer))
+  (minutes, seconds) = shown[0].cut(':')
+  left = 1m * (minutes.to_int() else never) + 1s * (seconds?.to_int() else never)
+  (left - expected).abs() <= 3s
+}
+
+test "the countdown runs from when the display was read, on everyone's screen" with test_tabs {
+  play(() => {
+    _ = add_room(invited("ann", :administrator))
+    (site, office) = (invited("ed", :electrician).open_tab("/"), invited("olive").open_tab("/"))
+    expect office.is_visible("Stopping 4 servers in order needs 20 min of battery.")
+    site.type("Minutes on the display", "40")
+    site.type("Minutes since it was read", "4")
+    expect site.is_visible("This counts from 08:56.")
+    site.click("Start the countdown")
+
+    expect becomes_true(2s, () => office.is_visible("The power is out"))
+    expect shows_left(site, 36m) and shows_left(office, 36m)
+    expect office.is_visible("Runs out at 09:36. Read as 40 min at 08:56, from ed.")
+    expect office.count(css("main form, main .stale")) == 0
+
+    wait(6m + 10s)
+    expect shows_left(office, 29m + 50s) and office.title() == "29 min of battery left"
+    expect office.is_visible(role(:img, name: "74% of the last reading is left"))
+    expect office.is_visible("That reading is 10 min old. It's time for a fresh one.")
+  })
+}
+
+test "someone whose reading is out of date is told so" with test_tabs {
+  play(() => {
+    _ = cut_power(invited("flo", :electrician), 20)
+    tab = invited("ed", :electrician).open_tab("/")
+    tab.type("Minutes on the display", "5000")
+    tab.click("Send reading")
+    expect tab.is_visible("Enter the minutes on the display, from 0 to 1,440.")
+    tab.type("Minutes on the display", "50")
+    tab.type("Minutes since it was read", "3")
+    tab.click("Send reading")
+    expect tab.has_text(css(".toast"), "there's a newer reading") and shows_left(tab, 20m)
+    expect tab.texts(css(".log p")) == [
+      "ed entered 50 min, read at 08:57, but a newer reading still stands.",
+      "flo entered 20 min, read at 09:00.",
+    ]
+  })
+}
+
+test "a reading that can't get through for five minutes keeps its time" with test_tabs {
+  play(() => {
+    tab = invited("ed", :electrician).open_tab("/")
+    tab.type("Minutes on the display", "30")
+    tab.set_network(:offline)
+    tab.click("Start the countdown")
+    wait(5m)
+    tab.set_network(:ok)
+    tab.click("Start the countdown")
+    expect shows_left(tab, 25m)
+  })
+}
+
+test "a typed reading isn't made to look fresh by going back, or by a reload" with test_tabs {
+  play(() => {
+    tab = invited("ed", :electrician).open_tab("/")
+    tab.type("Minutes on the display", "30")
+    tab.click("Plan")
+    wait(5m)
+    tab.back()
+    expect tab.is_visible("This counts from 09:00.")
+    tab.reload()
+    expect tab.value("Minutes on the display") == ""
+  })
+}
+
+test "a reading is logged once, whatever the network does" with test_tabs {
+  play(() => {
+    ed = invited("ed", :electrician)
+    tab = ed.open_tab("/")
+    tab.type("Minutes on the display", "30")
+    tab.set_network(each(:lost_request(1), :lost_reply(1), :repeat(5s)))
+    tab.click("Start the countdown")
+    wait(1m)
+    expect live_outage(ed).log.size == 1 and shows_left(tab, 29m)
+    expect tab.value("Minutes on the display") == ""
+  })
+}
+
+test "a device whose clock is wrong still times its reading and counts down truly" with test_tabs {
+  play(() => {
+    error = each(10m, -10m)
+    move_clock(error)
+    ed = invited("ed", :electrician)
+    tab = ed.open_tab("/")
+    tab.type("Minutes on the display", "30")
+    tab.click("Start the countdown")
+    expect shows_left(tab, 30m)
+    expect (ed.send(Server.board.time()) - live_outage(ed).reading.read_at) < 2s
+  })
+}
+
+test "the countdown goes on without the server, and stops at zero" with test_tabs {
+  play(() => {
+    ed = invited("ed", :electrician)
+    _ = cut_power(ed, each(0, 2))
+    tab = ed.open_tab("/")
+    tab.set_network(:offline)
+    wait(3m)
+    expect tab.texts(role(:timer)) == ["00:00"] and tab.has_text(css("main"), "Was due to run out")
+  })
+}
+
+test "times are in the reader's own zone" with test_tabs {
+  play(() => {
+    _ = cut_power(invited("ed", :electrician), 45)
+    tab = open_blank_tab()
+    tab.set_time_zone("Australia/Darwin")
+    tab.visit("/")
+    sign_in_by_form(tab, "ed", "a-password")
+    expect tab.is_visible("Runs out at 19:15. Read as 45 min at 18:30, from ed.")
+  })
+}
+
+test "an electrician ends the outage, once they've confirmed it" with test_tabs {
+  play(() => {
+    ed = invited("ed", :electrician)
+    _ = cut_power(ed, 30)
+    tab = ed.open_tab("/")
+    tab.click("Power is back")
+    tab.click("Cancel")
+    expect tab.is_visible("The power is out")
+    tab.click("Power is back")
+    tab.click("End the outage")
+    expect tab.is_visible("No outage reported")
+  })
+}
