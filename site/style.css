@@ -14,3 +14,35 @@
 .sign-in-again { width: 28rem; border: 0; background: none; box-shadow: none }
 .sign-in-again .sign-in { margin-top: 1rem }
 .sign-in-again::backdrop { background: var(--background) }
+
+/* The board's list of servers, whose headings and rows are drawn by different files. */
+.jobs { padding: 0; list-style: none }
+.job, .job-headings {
+  display: grid; gap: .5rem 1rem; align-items: center;
+  grid-template-columns: minmax(9rem, 1fr) 6.5rem 8rem minmax(8rem, 1.2fr) 14.5rem;
+  margin: 0; padding: .625rem .75rem;
+  border-bottom: 1px solid var(--border); border-left: 4px solid var(--job-color, transparent);
+}
+.job-headings { font-size: .75rem; color: var(--muted-foreground) }
+.job-headings > :last-child { text-align: end }
+.job-idle { --job-color: light-dark(#a8a29e, #78716c) }
+.job-active { --job-color: #3b82f6 }
+.job-warning { --job-color: #f59e0b }
+.job-danger { --job-color: #ef4444; background: #ef444412 }
+.job-success { --job-color: #22c55e }
+.badge.active { background: #3b82f622; color: light-dark(#1d4ed8, #93c5fd) }
+.job h3 { font-size: 1rem; overflow-wrap: anywhere }
+.job small { display: block; color: var(--muted-foreground) }
+.job-success :is(h3, strong) { color: var(--muted-foreground); font-weight: 500 }
+.job-time { font-variant-numeric: tabular-nums }
+.job-danger .job-time > * { color: var(--destructive) }
+.job-holder { display: flex; gap: .375rem; align-items: center; justify-content: end }
+
+@media (width < 62rem) {
+  .job-headings { display: none }
+  .job { grid-template-columns: 1fr auto auto }
+  .job-name { grid-column: span 2 }
+  .job-status { align-self: start; justify-self: end }
+  .job-track { grid-area: 2 / 1 / 3 / -1 }
+  .job-holder { grid-column: span 2 }
+}

@@ -1,10 +1,12 @@
+import calls { Edit }
 import tasks
-import server/scenarios { TestClient, kill, start, wait }
+import test_tabs { BrowserTab, css, role }
+import server/scenarios { TestClient, becomes_true, kill, start, wait }
 import ./account { signed_in }
 import ./main { play }
 import ./people { invited }
-import ./planning { Room, add_room, remove_machine }
-import ./power { cut_power, live_outage }
+import ./planning { Room, add_room, edit_machine, remove_machine }
+import ./power { cut_power, live_outage, reading }
 
 // Ann and Bo are administrators.
 pub data Scene { ann: TestClient, bo: TestClient, room: Room, outage_id: Text }
@@ -118,4 +120,77 @@ test "claims end with their outage" with scenarios {
     expect ann.send(Server.shutdown.report_stopped(stale, false)) fails e
       and e.code == "changed_elsewhere"
   })
+}
+
+// ## Through the page
+// Each scene's reading is from just after 09:00, so its 30 minutes run out at 09:30.
+
+fn deadlines_on(tab: BrowserTab) -> List<Text> { tab.texts(css(".job-time strong")) }
+fn statuses_on(tab: BrowserTab) -> List<Text> { tab.texts(css(".job-status")) }
+
+test "everyone sees each server's deadline, and what's running late" with scenarios, test_tabs {
+  play(() => {
+    Scene { ann, room, .. } = outage_scene()
+    tab = invited("olive").open_tab("/")
+    expect tab.texts(css(".job-name")) == [
+      "Dispatch Takes 4 min",
+      "Database Takes 10 min · waits for Dispatch",
+      "Files Takes 3 min",
+      "Storage Takes 6 min · waits for Files and Database",
+    ]
+    expect deadlines_on(tab)
+      == ["Start by 09:10", "Start by 09:14", "Start by 09:21", "Start by 09:24"]
+    expect statuses_on(tab) == ["Ready", "Waiting", "Ready", "Waiting"]
+
+    wait(2m + 30s)
+    stop(ann, room.files)
+    wait(2s)
+    expect tab.texts(css(".stats div")) == [
+      "Running late 0",
+      "Unclaimed 3",
+      "Stopped 1 of 4",
+      "All off, at best 09:22 7 min of battery to spare",
+    ]
+
+    wait(9m)
+    expect statuses_on(tab) == ["Late", "Will be late", "Stopped", "Will be late"]
+    expect tab.texts(css(".stats div")) == [
+      "Running late 1 Dispatch",
+      "Unclaimed 3",
+      "Stopped 1 of 4",
+      "All off, at best 09:31 2 min too late",
+    ]
+    timers = tab.texts(css(".job-time small"))
+    expect timers[0].starts_with("1m 3") and timers[0].ends_with("overdue")
+    expect timers[1].starts_with("2m 2") and timers[1].ends_with("to go")
+    expect deadlines_on(tab)[2] == "Off at 09:02" and tab.count(css(".job button")) == 0
+
+    tab.click(role(:button, name: each("Still running", "Unclaimed")))
+    expect tab.texts(css(".job h3")) == ["Dispatch", "Database", "Storage"]
+  })
+}
+
+test "the deadlines follow a new reading, an edit to the plan, and the margin"
+    with scenarios, test_tabs {
+  play(() => {
+    Scene { ann, room, .. } = outage_scene()
+    tab = ann.open_tab("/")
+    _ = ann.send(reading(50))
+    edit_machine(ann, room.storage, it => { it.minutes = 7 })
+    _ = ann.send(Server.planning.set_margin(Edit.of(0, 5)))
+    wait(2s)
+    expect deadlines_on(tab)
+      == ["Start by 09:24", "Start by 09:28", "Start by 09:35", "Start by 09:38"]
+
+    // Dispatch's bar is minutes 24 to 28 of 50, and the margin is the last 5.
+    expect tab.texts(css(".axis span")) == ["09:00", "Now", "09:50"]
+    expect first_row_style(tab, ".bar") == "left: 48%; width: 8%;"
+    expect first_row_style(tab, ".margin") == "width: 10%;"
+    wait(5m)
+    expect first_row_style(tab, ".elapsed").starts_with("width: 10")
+  })
+}
+
+fn first_row_style(tab: BrowserTab, selector: Str) -> Text {
+  tab.attribute(css(".job-headings + .job {selector}"), "style") else ""
 }

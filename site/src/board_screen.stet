@@ -10,6 +10,7 @@ import ./countdown { Countdown }
 import ./layout { Shell }
 import ./log_list { LogList }
 import ./reading_form { ReadingForm }
+import ./shutdown_order { ShutdownOrder }
 import ./wording
 
 view BoardScreen() at "/" in Shell {
@@ -61,9 +62,7 @@ view OutageBoard(outage: LiveOutage, plan: Plan, me: Me) {
       </div>
     }
   </div>
-  <p>
-    "Everything should be off by {wording.time_of_day(plan.cutoff(outage.reading.empty_at()))}."
-  </p>
+  <ShutdownOrder outage={outage} plan={plan} me={me}/>
   <section>
     <header><h2>"Latest reports"</h2></header>
     <LogList entries={outage.log}/>
