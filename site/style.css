@@ -37,6 +37,10 @@
 .job-time { font-variant-numeric: tabular-nums }
 .job-danger .job-time > * { color: var(--destructive) }
 .job-holder { display: flex; gap: .375rem; align-items: center; justify-content: end }
+.job-instructions {
+  grid-column: 1 / -1; padding: .5rem .75rem; border-radius: var(--radius); background: var(--muted);
+  font: .8125rem/1.5 ui-monospace, monospace; white-space: pre-wrap; overflow-wrap: anywhere;
+}
 
 @media (width < 62rem) {
   .job-headings { display: none }

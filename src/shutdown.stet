@@ -1,6 +1,6 @@
 // Claiming a machine during an outage, and reporting on it.
 import calls { Seen }
-import server/backend { Tx }
+import server/backend { Tx, User }
 import ../share/plan { Machine }
 import ../share/progress { Claim }
 import ./access
@@ -10,6 +10,13 @@ import ./outage_rows { Step }
 import ./planning { find_machine }
 import ./power
 import ./state { State }
+
+// How to stop each running machine that the user holds, by its id.
+export query my_instructions(user: User, db: State) -> Map<Text, Text> {
+  mine =
+    db.claims.all().values().filter(held => held.holder_id == user.id and held.stopped_at is none)
+  Map.of(mine, held => (held.machine_id, Text(access.instructions(db, user.role, held.machine_id))))
+}
 
 export mutation claim_machine(edit db: State, edit tx: Tx, outage_id: Text, id: Text) {
   access.permit(tx.role, :stop_machines)

@@ -194,3 +194,94 @@ test "the deadlines follow a new reading, an edit to the plan, and the margin"
 fn first_row_style(tab: BrowserTab, selector: Str) -> Text {
   tab.attribute(css(".job-headings + .job {selector}"), "style") else ""
 }
+
+// The page drops a second press that comes hard on the heels of the first.
+fn press(tab: BrowserTab, labels: [Str]) {
+  for label in labels {
+    wait(1s)
+    tab.click(label)
+  }
+}
+
+test "an administrator claims a server and stops it, while another watches"
+    with scenarios, test_tabs {
+  play(() => {
+    scene = outage_scene()
+    (ann, bo) = (scene.ann.open_tab("/"), scene.bo.open_tab("/"))
+    press(ann, ["Claim Dispatch", "Starting to stop Dispatch"])
+    wait(1m)
+    expect ann.is_visible("ssh Dispatch poweroff") and not bo.received_text().contains("poweroff")
+    expect statuses_on(bo)[0] == "Stopping" and deadlines_on(bo)[0] == "Finish by 09:14"
+    expect bo.texts(css(".job-holder"))[0].starts_with("ann") and bo.count(css(".job button")) == 3
+
+    press(ann, ["Stopped Dispatch", "Mine"])
+    expect statuses_on(bo) == ["Stopped", "Ready", "Ready", "Waiting"]
+    expect ann.texts(css(".job h3")) == ["Dispatch"]
+
+    for mistake in ["It hasn't stopped yet", "I haven't started yet", "Release my claim"] {
+      press(ann, ["More for Dispatch", mistake])
+    }
+
+    expect becomes_true(2s, () => bo.is_visible("Claim Dispatch"))
+    expect bo.texts(css(".log p")).reversed() == [
+      "ed entered 30 min, read at 09:00.",
+      "ann claimed Dispatch.",
+      "ann started to stop Dispatch.",
+      "ann reported Dispatch stopped.",
+      "ann took back their last report on Dispatch.",
+      "ann took back their last report on Dispatch.",
+      "ann released Dispatch.",
+    ]
+  })
+}
+
+test "of two who both see a server as free, the slower is told who has it"
+    with scenarios, test_tabs {
+  play(() => {
+    scene = outage_scene()
+    (ann, bo) = (scene.ann.open_tab("/"), scene.bo.open_tab("/"))
+    bo.set_network(:late_request(1s))
+    bo.click("Claim Files")
+    ann.click("Claim Files")
+    expect becomes_true(5s, () => bo.has_text(css("body"), "ann has already claimed Files."))
+    expect ann.is_visible("Stopped Files") and not bo.is_visible("Stopped Files")
+  })
+}
+
+test "a claim or a report whose reply is lost still counts, and only once"
+    with scenarios, test_tabs {
+  play(() => {
+    scene = outage_scene()
+    tab = scene.ann.open_tab("/")
+    for label in ["Claim Files", "Stopped Files"] {
+      tab.set_network(:lost_reply(1))
+      tab.click(label)
+      wait(10s)
+    }
+
+    expect statuses_on(tab)[2] == "Stopped" and live_outage(scene.ann).log.size == 3
+  })
+}
+
+test "stopping a server out of turn asks first" with scenarios, test_tabs {
+  play(() => {
+    tab = outage_scene().ann.open_tab("/")
+    report = each("Starting to stop Storage", "Stopped Storage")
+    press(tab, ["Claim Storage", report])
+    expect tab.is_visible("It should wait for Files and Database to stop.")
+    press(tab, ["Cancel"])
+    expect statuses_on(tab)[3] == "Waiting"
+    press(tab, [report, "Go ahead"])
+    expect tab.texts(css(".log p"))[0].ends_with("out of turn.")
+  })
+}
+
+test "a manager frees the claim of someone who has dropped out" with scenarios, test_tabs {
+  play(() => {
+    Scene { ann, room, .. } = outage_scene()
+    take_on(ann, room.files)
+    tab = signed_in("manager").open_tab("/")
+    press(tab, ["More for Files", "Release their claim", "Release"])
+    expect tab.is_visible("Claim Files")
+  })
+}

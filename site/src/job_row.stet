@@ -25,8 +25,8 @@ table tone(status: Status) -> Literal {
   :stopped                  => "success"
 }
 
-// `children` is who holds the server, with any buttons, and `footer` goes under the whole row.
-pub view JobRow(outlook: Outlook, scale: Scale, children: view(), footer: view()) {
+// `children` is who holds the server, with any buttons.
+pub view JobRow(outlook: Outlook, scale: Scale, instructions: Str, children: view()) {
   live job = outlook.job
 
   <li class="job job-{tone(outlook.status)}" tabindex="-1">
@@ -45,7 +45,7 @@ pub view JobRow(outlook: Outlook, scale: Scale, children: view(), footer: view()
     <div class="job-time"><Timing outlook={outlook}/></div>
     <div class="job-track"><Track scale={scale} outlook={outlook}/></div>
     <div class="job-holder">children()</div>
-    footer()
+    if not instructions.is_blank() { <p class="job-instructions">{instructions}</p> }
   </li>
 }
 

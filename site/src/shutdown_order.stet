@@ -4,7 +4,9 @@ import ../../share/forecast { Outlook }
 import ../../share/plan { Plan }
 import ../../src/account { Me }
 import ../../src/board { LiveOutage }
+import ../../src/shutdown
 import ./clock
+import ./job_controls { JobControls }
 import ./job_row { JobRow }
 import ./summary { Summary }
 import ./timeline { Axis, Scale }
@@ -34,6 +36,7 @@ fn by_urgency(plan: Plan) -> List<Int> {
 
 pub view ShutdownOrder(outage: LiveOutage, plan: Plan, me: Me) {
   var filter = Filter.everything
+  live instructions = Server.shutdown.my_instructions()
   live jobs = forecast.jobs(plan, outage.reading, outage.claims)
   live order = by_urgency(plan)
   live in_plan_order = forecast.work_forward(@jobs, clock.now)
@@ -64,8 +67,12 @@ pub view ShutdownOrder(outage: LiveOutage, plan: Plan, me: Me) {
           <span>"Administrator"</span>
         </li>
         for outlook in @shown key outlook.job.machine.id {
-          <JobRow outlook={outlook} scale={@scale}>
-            if outlook.job.held is some(held) { {outage.holders.get(held.holder_id) else ""} }
+          <JobRow
+            outlook={outlook}
+            scale={@scale}
+            instructions={@instructions?.get(outlook.job.machine.id) else ""}
+          >
+            <JobControls job={outlook.job} outage={outage} me={me}/>
           </JobRow>
         }
       </ol>
