@@ -34,6 +34,7 @@ pub view JobControls(job: Job, outage: LiveOutage, me: Me) {
 }
 
 view OwnClaim(job: Job, held: Claim) {
+  live decision = calls.deciding_on(held)
   live name = job.machine.name
   live is_out_of_turn = not held.has_begun() and not job.blockers.is_empty()
 
@@ -60,7 +61,7 @@ view OwnClaim(job: Job, held: Claim) {
     <button
       class.primary={not @is_out_of_turn}
       aria-label="Starting to stop {@name}"
-      on.click={await report_started(Seen.of(held), @is_out_of_turn)}
+      on.click={await report_started(@decision.seen, @is_out_of_turn)}
     >
       "Starting"
     </button>
@@ -69,7 +70,7 @@ view OwnClaim(job: Job, held: Claim) {
     <button
       class.primary={held.has_begun()}
       aria-label="Stopped {@name}"
-      on.click={await report_stopped(Seen.of(held), @is_out_of_turn)}
+      on.click={await report_stopped(@decision.seen, @is_out_of_turn)}
     >
       <Icon name={icons.check}/>"Stopped"
     </button>
@@ -79,12 +80,12 @@ view OwnClaim(job: Job, held: Claim) {
   <Menu class="ghost icon" aria-label="More for {@name}">
     view label() { <Icon name={icons.ellipsis}/> }
     if held.has_begun() {
-      <MenuItem on.click={await Server.shutdown.undo(Seen.of(held))}>
+      <MenuItem on.click={await Server.shutdown.undo(@decision.seen)}>
         if held.stopped_at is none { "I haven't started yet" } else { "It hasn't stopped yet" }
       </MenuItem>
     }
     if held.stopped_at is none {
-      <MenuItem on.click={await Server.shutdown.release(Seen.of(held))}>
+      <MenuItem on.click={await Server.shutdown.release(@decision.seen)}>
         "Release my claim"
       </MenuItem>
     }
@@ -92,6 +93,8 @@ view OwnClaim(job: Job, held: Claim) {
 }
 
 view OthersClaim(name: Str, held: Claim, holder: Str, may_release: Bool) {
+  live decision = calls.deciding_on(held)
+
   fn release(seen: Seen<Claim>) {
     is_sure = await dialog.confirm(
       "Release {holder}'s claim on {name}?",
@@ -107,7 +110,7 @@ view OthersClaim(name: Str, held: Claim, holder: Str, may_release: Bool) {
   if may_release {
     <Menu class="ghost icon" aria-label="More for {name}">
       view label() { <Icon name={icons.ellipsis}/> }
-      <MenuItem on.click={await release(Seen.of(held))}>"Release their claim"</MenuItem>
+      <MenuItem on.click={await release(@decision.seen)}>"Release their claim"</MenuItem>
     </Menu>
   }
 }
