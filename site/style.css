@@ -4,8 +4,10 @@
 @palette { color: #d97706; gray: warm; buttons: ink }
 
 .account { display: flex; gap: .5rem; align-items: center; color: inherit; text-decoration: none }
+td a.link { text-decoration: underline; font-weight: 500 }
 .tight { --gap: .375rem }
 .short { flex: none; width: 8rem }
+.people > li { gap: .75rem }
 .machine-form { max-width: 36rem }
 
 .sign-in { width: 100%; max-width: 26rem; margin: 8vh auto 0 }
@@ -31,14 +33,16 @@
 .job-danger { --job-color: #ef4444; background: #ef444412 }
 .job-success { --job-color: #22c55e }
 .badge.active { background: #3b82f622; color: light-dark(#1d4ed8, #93c5fd) }
-.job h3 { font-size: 1rem; overflow-wrap: anywhere }
-.job small { display: block; color: var(--muted-foreground) }
+.job .badge.danger { background: #dc2626; color: white }
+.job h3 { margin: 0; font-size: 1rem; overflow-wrap: anywhere }
+.job small { display: block; margin: 0; color: var(--muted-foreground) }
 .job-success :is(h3, strong) { color: var(--muted-foreground); font-weight: 500 }
 .job-time { font-variant-numeric: tabular-nums }
 .job-danger .job-time > * { color: var(--destructive) }
 .job-holder { display: flex; gap: .375rem; align-items: center; justify-content: end }
 .job-instructions {
-  grid-column: 1 / -1; padding: .5rem .75rem; border-radius: var(--radius); background: var(--muted);
+  grid-column: 1 / -1; max-width: none;
+  padding: .5rem .75rem; border-radius: var(--radius); background: var(--muted);
   font: .8125rem/1.5 ui-monospace, monospace; white-space: pre-wrap; overflow-wrap: anywhere;
 }
 

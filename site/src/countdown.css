@@ -4,6 +4,7 @@ h1 {
   display: flex; gap: .5rem; align-items: center;
   font-size: .875rem; letter-spacing: .08em; color: var(--charge);
 }
+p { margin: 0 }
 .figure { display: flex; flex-wrap: wrap; gap: 0 1rem; align-items: baseline }
 [role=timer] {
   font-size: clamp(4.5rem, 10vw, 6.5rem); font-weight: 700; line-height: .95; letter-spacing: -.03em;

@@ -17,7 +17,7 @@ view PeopleScreen() at "/people" in Shell {
   <h1>"People"</h1>
   <div class="columns">
     <section class="wide">
-      <ul class="list">
+      <ul class="list people">
         for person in @everyone {
           <PersonRow person={person} may_give_roles={@may_give_roles}/>
         }
@@ -47,9 +47,11 @@ view InviteForm(may_give_roles: Bool) {
         for role in @offered key role { <option value={role}>{role.title}</option> }
       </select>
     </label>
-    for role in @offered key role {
-      <small class="muted"><strong>"{role.title}. "</strong> {role.summary}</small>
-    }
+    <div class="stack tight">
+      for role in @offered key role {
+        <small class="muted"><strong>"{role.title}. "</strong> {role.summary}</small>
+      }
+    </div>
     <button class="primary">"Invite"</button>
   </form>
 }

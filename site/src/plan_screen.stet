@@ -68,7 +68,7 @@ view PlanTable(plan: Plan, may_change: Bool) {
   <data_table.DataTable table={@table} label="Servers" empty="No servers have been listed yet.">
     view cell(row, field) {
       match field {
-        "name" if may_change => <a class="row-link" href="/plan/servers/{row.id}">{row.name}</a>
+        "name" if may_change => <a class="link" href="/plan/servers/{row.id}">{row.name}</a>
         "minutes" => "{row.minutes} min"
         "waits_for" if row.waits_for.is_empty() => <span class="muted">"Nothing"</span>
         "battery_needed" => <strong>"{wording.minutes(row.battery_needed)} left"</strong>
@@ -97,7 +97,7 @@ view MarginForm(margin: MarginMinutes) {
     >
       <div class="input short">
         <input aria-label="Margin in minutes" inputmode="numeric" value={edit @draft} required/>
-        "min"
+        <span>"min"</span>
       </div>
       <button>"Save margin"</button>
     </form>

@@ -76,6 +76,10 @@ pub view ShutdownOrder(outage: LiveOutage, plan: Plan, me: Me) {
           </JobRow>
         }
       </ol>
+      <p class="muted">
+        "Until a server starts, its bar shows the last safe time in which to stop it."
+        if plan.margin > 0 { " The hatching is the {plan.margin} min safety margin." }
+      </p>
     }
   </section>
 }
