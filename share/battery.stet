@@ -11,6 +11,11 @@ pub Reading is Json
 
 pub fn Reading.empty_at(self) -> Moment { @read_at + 1m * @minutes }
 
+// A page's clock may be a tick behind a reading that has only just come, hence the upper limit.
+pub fn Reading.time_left(self, now: Moment) -> Duration {
+  (@empty_at() - now).clamp(0s, 1m * @minutes)
+}
+
 // Of two readings from the same instant, the lower is the safer.
 pub fn Reading.replaces(self, current: Reading) -> Bool {
   @read_at > current.read_at or (@read_at == current.read_at and @minutes < current.minutes)

@@ -145,3 +145,15 @@ test "an electrician ends the outage, once they've confirmed it" with test_tabs 
     expect tab.is_visible("No outage reported")
   })
 }
+
+test "an outage shows on other screens, and in the title of a hidden tab" with test_tabs {
+  play(() => {
+    ann = invited("ann", :administrator)
+    (hidden, planning) = (ann.open_tab("/"), ann.open_tab("/plan"))
+    hidden.hide()
+    _ = cut_power(invited("ed", :electrician), 30)
+    wait(25s)
+    expect hidden.title() == "29 min of battery left"
+    expect planning.has_text(css(".banner"), "The power is out, with 29m 3")
+  })
+}

@@ -15,3 +15,8 @@ p { margin: 0 }
 .gauge { height: .75rem; border-radius: .25rem; background: #ffffff1f; overflow: hidden }
 .gauge div { height: 100%; background: var(--charge) }
 .stale { color: var(--charge); font-weight: 600 }
+.banner {
+  display: flex; gap: .5rem; align-items: center; padding: .75rem 1rem; border-radius: var(--radius);
+  background: #fbbf24; color: #1c1917; font-weight: 600; font-variant-numeric: tabular-nums;
+  text-decoration: none;
+}

@@ -1,6 +1,7 @@
 // The time that's left, and the reading that it comes from.
 import icons { Icon }
 import ../../share/battery { Reading }
+import ../../src/board
 import ./clock
 import ./wording
 
@@ -9,9 +10,8 @@ const fresh_for = 10m
 const critical_below = 5m
 
 pub view Countdown(reading: Reading, reader: Str) {
-  // The page's clock may be a tick behind a reading that has only just come.
-  live age = max(0s, clock.now - reading.read_at)
-  live left = max(0s, 1m * reading.minutes - @age)
+  live age = clock.now - reading.read_at
+  live left = reading.time_left(clock.now)
   live percent = if reading.minutes == 0 { 0 } else { @left * 100 / (1m * reading.minutes) }
 
   <title>"{wording.minutes(@left)} of battery left"</title>
@@ -35,4 +35,16 @@ pub view Countdown(reading: Reading, reader: Str) {
       <p class="stale">"That reading is {wording.minutes(@age)} old. It's time for a fresh one."</p>
     }
   </div>
+}
+
+// Keeps an outage in view on the other screens.
+pub view OutageBanner() {
+  live current = Server.board.current()
+
+  if @current?.outage is some(outage) {
+    <a class="banner" href="/">
+      <Icon name={icons.zap_off}/>
+      "The power is out, with {wording.exact(outage.reading.time_left(clock.now))} of battery left."
+    </a>
+  }
 }

@@ -2,10 +2,12 @@
 import avatar { Avatar }
 import icons { Icon }
 import router
+import tab
 import widgets/dialog
 import widgets/toasts
 import ../../src/account
 import ./clock
+import ./countdown { OutageBanner }
 import ./sign_in { SignInAgain }
 
 // Goes around every screen.
@@ -30,6 +32,16 @@ pub view Shell(children: view()) in Layout {
 
   task live { await Server.follow_changes() }
 
+  // A hidden tab doesn't follow changes, but its title has to show a new outage or a lower reading.
+  task refresh_while_hidden {
+    run while not tab.visible
+
+    loop {
+      await sleep(15s)
+      Server.refresh()
+    }
+  }
+
   <div class="shell">
     <header>
       <a class="brand" href="/"><Icon name={icons.battery_low}/>"Minutes of Battery Left"</a>
@@ -53,7 +65,10 @@ pub view Shell(children: view()) in Layout {
         </a>
       </div>
     </header>
-    <main class="flow">children()</main>
+    <main class="flow">
+      if @section != "" { <OutageBanner/> }
+      children()
+    </main>
   </div>
   <clock.Clockwork/>
   <dialog.ConfirmDialog/>
