@@ -41,3 +41,4 @@ Who may see and do what:
 - A server that has stopped out of turn adds no time to others' deadlines. Those after it still wait for those before it.
 - A reading is timed from when it's typed, less any "minutes since it was read", and not from when it's sent. After ten minutes the board asks for a fresh one.
 - Times are on the 24-hour clock, in the reader's own zone, and are rounded down to the minute.
+- The board has an outage's last 12 log entries, and its report has the last 2,000. History lists the last 200 outages. Nothing older is deleted.

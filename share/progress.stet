@@ -15,6 +15,8 @@ pub Claim is Json
 
 pub fn Claim.has_begun(self) -> Bool { @started_at is not none or @stopped_at is not none }
 
+pub fn Claim.time_taken(self) -> Duration? { (try @stopped_at) - (try @started_at) }
+
 pub fn stopped_ids(claims: [Claim]) -> List<Text> {
   claims.filter(held => held.stopped_at is not none).map(held => held.machine_id)
 }

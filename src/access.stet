@@ -5,7 +5,7 @@ import server/backend { Tx, User }
 import server/private_rows
 import ../share/plan { Plan }
 import ../share/progress { Claim }
-import ./outage_rows { Outage }
+import ./outage_rows { Outage, PastOutage }
 import ./roles { Role }
 import ./state { InstructionsText, State }
 
@@ -29,6 +29,15 @@ pub fn plan(db: State, _user: User) -> Plan { db.plan }
 
 // The same goes for an outage, with its log.
 pub fn outage(db: State, _user: User) -> Outage? { db.outage }
+
+// Newest first, each with its id.
+pub fn past_outages(db: State, _user: User, limit: Int) -> List<(Text, PastOutage)> {
+  db.past_outages.all().reversed().limit(limit).to_list()
+}
+
+pub fn past_outage(db: State, _user: User, id: Str) -> PastOutage {
+  db.past_outages.get(id) else fail calls.not_found("There's no report on that outage.")
+}
 
 // How to stop a machine. It's blank for anyone who doesn't stop them.
 pub fn instructions(db: State, rank: Int, machine_id: Str) -> InstructionsText {

@@ -14,6 +14,7 @@ test "each route keeps users apart" with scenarios {
     :shared("/_calls/reset/*"),
     :shared("/_calls/planning/current"),
     :shared("/_calls/board/current"),
+    :shared("/_calls/history/*"),
   ])
 }
 

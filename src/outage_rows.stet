@@ -1,11 +1,21 @@
 // What's saved about an outage.
 import json { Json }
 import ../share/battery { Reading }
+import ../share/plan { Machine }
+import ../share/progress { Claim }
 
 // The outage that's going on. `reading` is the one that the countdown follows.
 pub data Outage { id: Text, started_at: Moment, reading: Reading, reader_id: Text }
 
-pub data PastOutage { started_at: Moment, ended_at: Moment, last_reading: Reading }
+pub data PastOutage {
+  started_at: Moment,
+  ended_at: Moment,
+  last_reading: Reading,
+  outcomes: List<Outcome>,
+}
+
+// A machine and its claim, as they were when the power came back.
+pub data Outcome { machine: Machine, held: Claim? }
 
 // A line in an outage's log.
 pub data Event { at: Moment, user_id: Text, what: Happening }

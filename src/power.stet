@@ -5,7 +5,7 @@ import server/backend { Tx }
 import ../share/battery { BatteryMinutes, Reading }
 import ./access
 import ./outage_log
-import ./outage_rows { Outage, PastOutage }
+import ./outage_rows { Outage, Outcome, PastOutage }
 import ./state { State }
 
 // A page sets its clock by the server's, but only to within the time that a request takes.
@@ -40,10 +40,12 @@ export mutation end_outage(edit db: State, edit tx: Tx, outage_id: Text) {
   access.permit(tx.role, :report_power)
   outage = find_outage(db, outage_id)
   outage_log.add(edit db, edit tx, :power_back)
+  outcomes = db.plan.machines.map(machine => Outcome { machine, held: db.claims.get(machine.id) })
   db.past_outages.insert(outage.id, PastOutage {
     started_at: outage.started_at,
     ended_at: tx.now,
     last_reading: outage.reading,
+    outcomes,
   })
 
   db.outage = none

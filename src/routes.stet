@@ -4,6 +4,7 @@ import server/http
 import ./account
 import ./account_mail
 import ./board
+import ./history
 import ./people
 import ./planning
 import ./power
@@ -22,6 +23,7 @@ pub fn config() -> http.Config {
 pub fn add(edit router: backend.Router) {
   account.add_routes(edit router)
   board.add_routes(edit router)
+  history.add_routes(edit router)
   people.add_routes(edit router)
   planning.add_routes(edit router)
   power.add_routes(edit router)

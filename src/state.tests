@@ -34,6 +34,7 @@ fn sample_state() -> State {
     started_at: noon - 3h,
     ended_at: noon - 2h,
     last_reading: reading_from(3h),
+    outcomes: [],
   })
 
   sample

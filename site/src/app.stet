@@ -5,6 +5,7 @@ import site
 import ./layout { Layout }
 import ./account_screen
 import ./board_screen
+import ./history_screens
 import ./machine_screens
 import ./people_screen
 import ./plan_screen

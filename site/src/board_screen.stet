@@ -5,8 +5,10 @@ import ../../share/deadlines
 import ../../share/plan { Plan }
 import ../../src/account { Me }
 import ../../src/board { LiveOutage }
+import ../../src/history
 import ../../src/power
 import ./countdown { Countdown }
+import ./history_screens { OutageTable }
 import ./layout { Shell }
 import ./log_list { LogList }
 import ./reading_form { ReadingForm }
@@ -21,6 +23,18 @@ view BoardScreen() at "/" in Shell {
     <OutageBoard key={outage.id} outage={outage} plan={@board.plan} me={@me}/>
   } else {
     <QuietBoard plan={@board.plan} me={@me}/>
+    <RecentOutages/>
+  }
+}
+
+view RecentOutages() {
+  live outages = Server.history.list()
+
+  if @outages is some(all) {
+    <section>
+      <h2>"Recent outages"</h2>
+      <OutageTable outages={all[..min(all.size, 5)]}/>
+    </section>
   }
 }
 

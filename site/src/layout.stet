@@ -52,6 +52,9 @@ pub view Shell(children: view()) in Layout {
         <a href="/plan" aria-current={if @section == "plan" { "page" }}>
           <Icon name={icons.server}/>"Plan"
         </a>
+        <a href="/outages" aria-current={if @section == "outages" { "page" }}>
+          <Icon name={icons.scroll_text}/>"History"
+        </a>
         if @me.duties.has(:invite_people) {
           <a href="/people" aria-current={if @section == "people" { "page" }}>
             <Icon name={icons.users}/>"People"

@@ -1,0 +1,70 @@
+// Outages that are over.
+import fields
+import time { Seconds }
+import server/backend { User }
+import ./access
+import ./account
+import ./outage_log { LogEntry }
+import ./outage_rows { Outcome, PastOutage }
+import ./state { State }
+
+pub data Overview { key id: Text, started_at: Moment, lasted: Seconds, stopped: Int, listed: Int }
+
+// `took` is none unless the machine's start and its stop were both reported.
+pub data MachineReport {
+  name: Text,
+  holder: Text?,
+  planned: Seconds,
+  took: Seconds?,
+  stopped_at: Moment?,
+}
+
+// The page shows these in tables.
+pub Overview is fields.Fields
+pub MachineReport is fields.Fields
+
+pub data Report {
+  overview: Overview,
+  battery_left: Seconds,  // when the power came back, going by the last reading
+  machines: List<MachineReport>,
+  log: List<LogEntry>,
+}
+
+// These keep a query's work from growing with the years.
+const outages_shown = 200
+const log_entries_shown = 2_000
+
+// Newest first.
+export query list(user: User, db: State) -> List<Overview> {
+  access.past_outages(db, user, outages_shown).map(((id, past)) => Overview(id, past))
+}
+
+export query report(user: User, db: State, id: Text) -> Report {
+  past = access.past_outage(db, user, id)
+  Report {
+    overview: Overview(id, past),
+    battery_left: past.last_reading.time_left(past.ended_at),
+    machines: past.outcomes.map(outcome => MachineReport(db, outcome)),
+    log: outage_log.newest(db, id, log_entries_shown).reversed(),
+  }
+}
+
+fn Overview.new(id: Str, past: PastOutage) -> Overview {
+  Overview {
+    id,
+    started_at: past.started_at,
+    lasted: past.ended_at - past.started_at,
+    stopped: past.outcomes.count(outcome => outcome.held?.stopped_at is not none),
+    listed: past.outcomes.size,
+  }
+}
+
+fn MachineReport.new(db: State, outcome: Outcome) -> MachineReport {
+  MachineReport {
+    name: outcome.machine.name,
+    holder: outcome.held.map(held => Text(account.name_of(db, held.holder_id))),
+    planned: 1m * outcome.machine.minutes,
+    took: outcome.held?.time_taken(),
+    stopped_at: outcome.held?.stopped_at,
+  }
+}
