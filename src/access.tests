@@ -1,40 +1,30 @@
+import calls { Seen }
 import server/access_test { Customer }
-import server/scenarios { anonymous }
+import server/scenarios { TestClient, anonymous }
 import server/two_worlds
+import ../share/progress { Claim }
 import ./account { signed_in }
 import ./main { play }
 import ./people { id_of, invited }
+import ./planning { Details, add_machine }
+import ./power { cut_power, reading }
+import ./shutdown { take_on }
 
-// This fails if a user can see or change what's another's, or use what's only for staff. It finds
-// each export by itself, so keep it when you replace the example. If the app is meant to share
-// something, list that here.
-test "each route keeps users apart" with scenarios {
+// This finds each export by itself, and fails if a role can use one that isn't listed for it.
+test "each role can use only its own routes" with scenarios {
   set_time_limit(5m)
   access_test.run(play, set_up_users, [
-    :shared("/_calls/reset/*"),
     :shared("/_calls/planning/current"),
     :shared("/_calls/board/current"),
     :shared("/_calls/history/*"),
   ])
 }
 
-// The test above lets a `:shared` route send anything. This one plays a scene twice, changing only
-// a secret, and fails if any route then sends an outsider something different. Copy it for each
-// thing that your app hides, such as a private title or a bid.
-test "only staff can tell what a member's email address is" with scenarios {
-  set_time_limit(5m)
-  two_worlds.run(play, worlds => {
-    (manager, bo) = (signed_in("manager"), invited("bo"))
-    _ = worlds.secretly_either(
-      owner: manager,
-      outsiders: [bo, anonymous()],
-      () => manager.post_call(Server.people.invite("Ann", "ann@example.com", :observer)),
-      () => manager.post_call(Server.people.invite("Ann", "amy@example.com", :observer)),
-    )
-  })
-}
+const not_for_observers = """
+  /_calls/* except /_calls/account/* /_calls/reset/* /_calls/session /_calls/sign_out
+  /_calls/board/* /_calls/history/* /_calls/planning/current
+  """
 
-// List what a lower role may use after `except`, so that a route that's added later is refused too.
 const only_for_managers = """
   /_calls/people/* except /_calls/people/list /_calls/people/invite /_calls/people/withdraw
   /_calls/people/set_disabled
@@ -43,21 +33,87 @@ const only_for_managers = """
 // This is called for each of two users, on one server. If the test can't make an export work, it
 // prints a line to add here, and a release waits for that.
 fn set_up_users(name: Str) -> Customer {
-  (user, signed_out, manager) = (invited(name), invited("old-{name}"), signed_in("manager"))
+  (observer, signed_out, manager) = (invited(name), invited("old-{name}"), signed_in("manager"))
   expect signed_out.post("/_calls/sign_out", "").status() == 204
-  (clerk, leaver) =
-    (invited("clerk-{name}", :administrator), invited("left-{name}", :administrator))
-  leaver_id = id_of(manager, "left-{name}")
+  electrician = invited("site-{name}", :electrician)
+  administrator = invited("city-{name}", :administrator)
+  leaver = invited("left-{name}", :administrator)
+  removal = manager.new_call(Server.people.set_disabled(id_of(manager, "left-{name}"), true))
+  set_up_outage(manager, name)
+
   Customer {
-    people: [user],
-    staff: [copy manager, copy clerk],  // They may see every user's data.
+    people: [copy observer],
+    staff: [copy manager, copy administrator],
     staff_only: [
       "/_calls/people/*",
       "/_calls/power/*",
       "/_calls/shutdown/*",
       "/_calls/planning/* except /_calls/planning/current",
     ],
-    refused: [(signed_out, "/_calls/account/me"), (clerk, only_for_managers)],
-    leavers: [(leaver, manager.new_call(Server.people.set_disabled(leaver_id, true)))],
+    refused: [
+      (signed_out, "/_calls/account/me /_calls/board/* /_calls/history/* /_calls/planning/*"),
+      (observer, not_for_observers),
+      (electrician, "{not_for_observers} /_calls/power/*"),
+      (administrator, only_for_managers),
+    ],
+    leavers: [(leaver, removal)],
   }
+}
+
+// Leaves one outage over, and another going on.
+fn set_up_outage(manager: TestClient, name: Str) {
+  first = add_machine(manager, "{name} app", 5, [])
+  _ = add_machine(manager, "{name} storage", 5, [first])
+  manager.send(Server.power.end_outage(cut_power(manager, 30)))
+  _ = manager.send(reading(25, outage_id: cut_power(manager, 30)))
+  take_on(manager, first)
+}
+
+// The test above lets a `:shared` route send anything. Those below play a scene twice, changing
+// only a secret, and fail if any route then sends an outsider something different.
+
+test "only administrators can tell what someone's email address is" with scenarios {
+  set_time_limit(5m)
+  two_worlds.run(play, worlds => {
+    (manager, ed) = (signed_in("manager"), invited("ed", :electrician))
+    _ = worlds.secretly_either(
+      owner: manager,
+      outsiders: [copy ed, anonymous()],
+      () => manager.post_call(Server.people.invite("Ann", "ann@example.com", :observer)),
+      () => manager.post_call(Server.people.invite("Ann", "amy@example.com", :observer)),
+    )
+    try_an_outage(ed, add_machine(manager, "Files", 3, []))
+  })
+}
+
+test "only administrators can tell what a server's instructions say" with scenarios {
+  set_time_limit(5m)
+  two_worlds.run(play, worlds => {
+    (manager, ed) = (signed_in("manager"), invited("ed", :electrician))
+    files = Details { name: "Files", minutes: 3 }
+    _ = worlds.secretly_either(
+      owner: manager,
+      outsiders: [copy ed, anonymous()],
+      () => manager.post_call(Server.planning.add(Details { ..files, instructions: "ssh root@a" })),
+      () => manager.post_call(Server.planning.add(Details { ..files, instructions: "ssh root@b" })),
+    )
+    try_an_outage(ed, ed.send(Server.planning.current()).machines[0].id)
+  })
+}
+
+// Makes the calls whose arguments two_worlds can't make up.
+fn try_an_outage(electrician: TestClient, machine_id: Str) {
+  outage_id = cut_power(electrician, 30)
+  seen = Seen.of(Claim { machine_id, holder_id: "", claimed_at: Moment.epoch() })
+  for call in [
+    Server.shutdown.claim_machine(outage_id, machine_id),
+    Server.shutdown.report_started(seen, true),
+    Server.shutdown.report_stopped(seen, true),
+    Server.shutdown.undo(seen),
+    Server.shutdown.release(seen),
+  ] {
+    expect electrician.send(call) fails e and e.kind is :forbidden
+  }
+
+  electrician.send(Server.power.end_outage(outage_id))
 }

@@ -13,6 +13,7 @@ import ./state { State }
 
 // How to stop each running machine that the user holds, by its id.
 export query my_instructions(user: User, db: State) -> Map<Text, Text> {
+  access.permit(user.role, :stop_machines)
   mine =
     db.claims.all().values().filter(held => held.holder_id == user.id and held.stopped_at is none)
   Map.of(mine, held => (held.machine_id, Text(access.instructions(db, user.role, held.machine_id))))

@@ -1,7 +1,11 @@
 // One server on the board.
 import locale
 import ../../share/forecast { Outlook, Status }
+import ../../src/account { Me }
+import ../../src/board { LiveOutage }
+import ../../src/shutdown
 import ./clock
+import ./job_controls { JobControls }
 import ./timeline { Scale, Track }
 import ./wording { exact, time_of_day }
 
@@ -25,8 +29,7 @@ table tone(status: Status) -> Literal {
   :stopped                  => "success"
 }
 
-// `children` is who holds the server, with any buttons.
-pub view JobRow(outlook: Outlook, scale: Scale, instructions: Str, children: view()) {
+pub view JobRow(outlook: Outlook, scale: Scale, outage: LiveOutage, me: Me) {
   live job = outlook.job
 
   <li class="job job-{tone(outlook.status)}" tabindex="-1">
@@ -44,8 +47,10 @@ pub view JobRow(outlook: Outlook, scale: Scale, instructions: Str, children: vie
     </div>
     <div class="job-time"><Timing outlook={outlook}/></div>
     <div class="job-track"><Track scale={scale} outlook={outlook}/></div>
-    <div class="job-holder">children()</div>
-    if not instructions.is_blank() { <p class="job-instructions">{instructions}</p> }
+    <div class="job-holder"><JobControls job={@job} outage={outage} me={me}/></div>
+    if @job.held?.holder_id == me.id and me.duties.has(:stop_machines) {
+      <Instructions machine_id={@job.machine.id}/>
+    }
   </li>
 }
 
@@ -64,4 +69,11 @@ view Timing(outlook: Outlook) {
       if left < 0s { "{exact(left)} overdue" } else { "{exact(left)} to go" }
     </small>
   }
+}
+
+view Instructions(machine_id: Str) {
+  live mine = Server.shutdown.my_instructions()  // The rows share one request.
+  live text = @mine?.get(machine_id) else ""
+
+  if not @text.is_blank() { <p class="job-instructions">{@text}</p> }
 }

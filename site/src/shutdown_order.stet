@@ -4,9 +4,7 @@ import ../../share/forecast { Outlook }
 import ../../share/plan { Plan }
 import ../../src/account { Me }
 import ../../src/board { LiveOutage }
-import ../../src/shutdown
 import ./clock
-import ./job_controls { JobControls }
 import ./job_row { JobRow }
 import ./summary { Summary }
 import ./timeline { Axis, Scale }
@@ -36,7 +34,6 @@ fn by_urgency(plan: Plan) -> List<Int> {
 
 pub view ShutdownOrder(outage: LiveOutage, plan: Plan, me: Me) {
   var filter = Filter.everything
-  live instructions = Server.shutdown.my_instructions()
   live jobs = forecast.jobs(plan, outage.reading, outage.claims)
   live order = by_urgency(plan)
   live in_plan_order = forecast.work_forward(@jobs, clock.now)
@@ -67,13 +64,7 @@ pub view ShutdownOrder(outage: LiveOutage, plan: Plan, me: Me) {
           <span>"Administrator"</span>
         </li>
         for outlook in @shown key outlook.job.machine.id {
-          <JobRow
-            outlook={outlook}
-            scale={@scale}
-            instructions={@instructions?.get(outlook.job.machine.id) else ""}
-          >
-            <JobControls job={outlook.job} outage={outage} me={me}/>
-          </JobRow>
+          <JobRow outlook={outlook} scale={@scale} outage={outage} me={me}/>
         }
       </ol>
       <p class="muted">
