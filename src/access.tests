@@ -8,7 +8,7 @@ import ./main { play }
 import ./people { id_of, invited }
 import ./planning { Details, add_machine }
 import ./power { cut_power, reading }
-import ./shutdown { take_on }
+import ./shutdown { seen_claim, stop, take_on }
 
 // This finds each export by itself, and fails if a role can use one that isn't listed for it.
 test "each role can use only its own routes" with scenarios {
@@ -67,6 +67,9 @@ fn set_up_outage(manager: TestClient, name: Str) {
   manager.send(Server.power.end_outage(cut_power(manager, 30)))
   _ = manager.send(reading(25, outage_id: cut_power(manager, 30)))
   take_on(manager, first)
+  manager.send(Server.shutdown.report_started(seen_claim(manager, first), false))
+  stop(manager, first)
+  manager.send(Server.shutdown.undo(seen_claim(manager, first)))
 }
 
 // The test above lets a `:shared` route send anything. Those below play a scene twice, changing
