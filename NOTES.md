@@ -42,3 +42,4 @@ Who may see and do what:
 - A reading is timed from when it's typed, less any "minutes since it was read", and not from when it's sent. After ten minutes the board asks for a fresh one.
 - Times are on the 24-hour clock, in the reader's own zone, and are rounded down to the minute.
 - The board has an outage's last 12 log entries, and its report has the last 2,000. History lists the last 200 outages. Nothing older is deleted.
+- Administrators and managers are mailed when an outage starts. A mail that's held up is dropped once the outage is over.

@@ -4,6 +4,7 @@ import calls
 import server/backend { Tx }
 import ../share/battery { BatteryMinutes, Reading }
 import ./access
+import ./alerts
 import ./outage_log
 import ./outage_rows { Outage, Outcome, PastOutage }
 import ./state { State }
@@ -76,12 +77,9 @@ fn start_outage(edit db: State, edit tx: Tx, reading: Reading) {
     )
   }
 
-  db.outage = Outage {
-    id: tx.new_id(),
-    started_at: reading.read_at,
-    reading,
-    reader_id: tx.user_id,
-  }
+  id = tx.new_id()
+  alerts.queue_for_administrators(edit tx, id)
+  db.outage = Outage { id, started_at: reading.read_at, reading, reader_id: tx.user_id }
 
   outage_log.add(edit db, edit tx, :reading(reading))
 }

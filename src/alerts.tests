@@ -1,0 +1,43 @@
+import server/scenarios { checkpoint, last_as_reply, set_peer, wait }
+import ./account { signed_in }
+import ./main { play }
+import ./people { id_of, invited }
+import ./planning { add_room }
+import ./power { cut_power, reading }
+
+with scenarios
+
+test "each administrator who can sign in is mailed once when an outage starts" {
+  play(() => {
+    _ = add_room(invited("ann", :administrator))
+    (ed, manager) = (invited("ed", :electrician), signed_in("manager"))
+    _ = invited("leaver", :administrator)
+    manager.send(Server.people.set_disabled(id_of(manager, "leaver"), true))
+
+    since = checkpoint()
+    _ = ed.send(reading(40, ago: 4m + 30s))
+    wait(1m)
+    _ = ed.send(reading(30))
+    wait(1m)
+    expect since.outgoing_calls("MAIL").size == 2
+    for name in ["ann", "manager"] {
+      body = last_as_reply(since.outgoing_calls("MAIL {name}@example.com")).body
+      expect body.contains("The server room has 35 min of battery left. The plan needs 20 min.")
+    }
+  })
+}
+
+test "a mail that's held up is sent later, unless the outage is over by then" {
+  play(() => {
+    (ed, is_over) = (invited("ed", :electrician), each(false, true))
+    set_peer("smtp", :down)
+    id = cut_power(ed, 40)
+    wait(1m)
+    if is_over { ed.send(Server.power.end_outage(id)) }
+
+    since = checkpoint()
+    set_peer("smtp", :ok)
+    wait(15m)
+    expect since.outgoing_calls("MAIL").size == if is_over { 0 } else { 1 }
+  })
+}
