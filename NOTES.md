@@ -33,7 +33,7 @@ Who may see and do what:
 ## Other rules
 - A server that another waits for can't be removed until that's changed. No two servers share a name.
 - A plan has up to 200 servers, each of which takes 1 to 240 minutes. An optional safety margin, of up to an hour, brings every deadline forward.
-- The first reading starts an outage. A mistyped reading is corrected by sending a new one.
+- The first reading starts an outage. A mistyped reading is corrected by sending a new one. The page asks first if one is over ten minutes more than twice what's expected.
 - A reading is refused if it's over a day old, or if it would start an outage from before the last one ended. One that's up to 30 seconds ahead of the server's clock counts as read now.
 - Reporting that a server has started to stop is optional. Its holder can take back either report.
 - A released server counts as running again. Claims end with the outage, and the next one starts with every server running.

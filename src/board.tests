@@ -157,3 +157,22 @@ test "an outage shows on other screens, and in the title of a hidden tab" with t
     expect planning.has_text(css(".banner"), "The power is out, with 29m 3")
   })
 }
+
+test "a reading that looks like a slip of the thumb has to be confirmed" with test_tabs {
+  play(() => {
+    ed = invited("ed", :electrician)
+    _ = cut_power(ed, 45)
+    tab = ed.open_tab("/")
+    tab.type("Minutes on the display", "440")
+    tab.click("Send reading")
+    expect tab.is_visible("Does the display really say 440 minutes?")
+    (answer, left) = each(("Cancel", 45m), ("Yes, send it", 440m))
+    tab.click(answer)
+    expect shows_left(tab, left)
+
+    wait(1s)
+    tab.type("Minutes on the display", "60")
+    tab.click("Send reading")
+    expect shows_left(tab, 60m)
+  })
+}

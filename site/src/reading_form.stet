@@ -1,6 +1,8 @@
 // Entering what the battery's display says.
+import widgets/dialog
 import widgets/toasts
-import ../../share/battery { BatteryMinutes }
+import ../../share/battery { BatteryMinutes, Reading }
+import ../../src/board { LiveOutage }
 import ../../src/power
 import ./clock
 import ./wording
@@ -16,24 +18,38 @@ var typed_at = Clock.now()
 
 fn time_of_reading(minutes_ago: Int) -> Moment { clock.on_server(@typed_at) - 1m * minutes_ago }
 
-// "Minutes ago" means the same on site and in the city, which a time of day wouldn't.
-pub view ReadingForm(outage_id: Text?) {
-  action send(minutes: BatteryMinutes, ago: MinutesAgo?) {
-    skip if running
+// A battery does last longer as servers stop. But 450 in place of 45 would hide all that's late.
+fn is_surprising(entered: Reading, followed: Reading) -> Bool {
+  entered.replaces(followed)
+    and 1m * entered.minutes > followed.time_left(entered.read_at) * 2 + 10m
+}
 
-    is_followed = await Server.power.enter_reading(outage_id, minutes, time_of_reading(ago else 0))
-    (@typed_minutes, @typed_ago) = ("", "")
-    if is_followed {
-      toasts.show("The countdown now follows your reading.", kind: :success)
-    } else {
-      toasts.show(
-        "Logged, but there's a newer reading, so the countdown hasn't changed.",
-        kind: :warning,
-      )
-    }
+action send(outage: LiveOutage?, minutes: BatteryMinutes, ago: MinutesAgo?) {
+  skip if running
+
+  entered = Reading { minutes, read_at: time_of_reading(ago else 0) }
+  if outage is some(current) and is_surprising(entered, current.reading) {
+    expected = wording.minutes(current.reading.time_left(entered.read_at))
+    is_sure = await dialog.confirm(
+      "Does the display really say {minutes} minutes?",
+      detail: "Going by the last reading, it would say about {expected}.",
+      accept: "Yes, send it",
+    )
+    if not is_sure { return }
   }
 
-  <form class="reading-form" data-never-store="" on.submit={send(form)}>
+  is_followed = await Server.power.enter_reading(outage?.id, minutes, entered.read_at)
+  (@typed_minutes, @typed_ago) = ("", "")
+  if is_followed {
+    toasts.show("The countdown now follows your reading.", kind: :success)
+  } else {
+    toasts.show("Logged, but there's a newer reading, which still stands.", kind: :warning)
+  }
+}
+
+// "Minutes since" means the same on site and in the city, which a time of day wouldn't.
+pub view ReadingForm(outage: LiveOutage?) {
+  <form class="reading-form" data-never-store="" on.submit={send(outage, form)}>
     <div>
       <label>
         "Minutes on the display"
@@ -61,7 +77,7 @@ pub view ReadingForm(outage_id: Text?) {
       </label>
     </div>
     <button class="primary">
-      if outage_id is none { "Start the countdown" } else { "Send reading" }
+      if outage is none { "Start the countdown" } else { "Send reading" }
     </button>
     <small class="muted">
       if @typed_minutes.is_blank() {
