@@ -8,6 +8,7 @@ td a.link { text-decoration: underline; font-weight: 500 }
 .tight { --gap: .375rem }
 .short { flex: none; width: 8rem }
 .people > li { gap: .75rem }
+form.card { align-content: start }
 .machine-form { max-width: 36rem }
 
 .sign-in { width: 100%; max-width: 26rem; margin: 8vh auto 0 }

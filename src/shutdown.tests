@@ -285,3 +285,20 @@ test "a manager frees the claim of someone who has dropped out" with scenarios, 
     expect tab.is_visible("Claim Files")
   })
 }
+
+test "the site is told when every server has stopped" with scenarios, test_tabs {
+  play(() => {
+    Scene { ann, room, .. } = outage_scene()
+    tab = signed_in("ed").open_tab("/")
+    for id in [room.dispatch, room.files, room.database, room.storage] {
+      expect not tab.is_visible("Every server has been reported stopped.")
+      wait(1m)
+      stop(ann, id)
+      wait(2s)
+    }
+
+    wait(5m)
+    expect tab.is_visible("Every server has been reported stopped.")
+    expect tab.texts(css(".stats div")).last() == "All off at 09:04 25 min of battery to spare"
+  })
+}

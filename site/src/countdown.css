@@ -7,8 +7,8 @@ h1 {
 p { margin: 0 }
 .figure { display: flex; flex-wrap: wrap; gap: 0 1rem; align-items: baseline }
 [role=timer] {
-  font-size: clamp(4.5rem, 10vw, 6.5rem); font-weight: 700; line-height: .95; letter-spacing: -.03em;
-  font-variant-numeric: tabular-nums; color: var(--charge);
+  font-size: clamp(4.5rem, 10vw, 6.5rem); font-weight: 700; line-height: .95;
+  letter-spacing: -.03em; font-variant-numeric: tabular-nums; color: var(--charge);
 }
 .unit, .source { color: var(--muted-foreground) }
 .source strong { color: var(--foreground) }
@@ -16,7 +16,8 @@ p { margin: 0 }
 .gauge div { height: 100%; background: var(--charge) }
 .stale { color: var(--charge); font-weight: 600 }
 .banner {
-  display: flex; gap: .5rem; align-items: center; padding: .75rem 1rem; border-radius: var(--radius);
+  display: flex; gap: .5rem; align-items: center;
+  padding: .75rem 1rem; border-radius: var(--radius);
   background: #fbbf24; color: #1c1917; font-weight: 600; font-variant-numeric: tabular-nums;
   text-decoration: none;
 }

@@ -1,4 +1,5 @@
 // Every server's deadline and progress during an outage.
+import locale
 import ../../share/deadlines
 import ../../share/forecast { Outlook }
 import ../../share/plan { Plan }
@@ -42,7 +43,9 @@ pub view ShutdownOrder(outage: LiveOutage, plan: Plan, me: Me) {
   live empty_at = outage.reading.empty_at()
   live scale = Scale(outage.reading, plan.cutoff(@empty_at), @outlooks, clock.now)
 
-  if not plan.machines.is_empty() { <Summary outlooks={@outlooks} empty_at={@empty_at}/> }
+  if not plan.machines.is_empty() {
+    <Summary outlooks={@outlooks} empty_at={@empty_at} margin={1m * plan.margin}/>
+  }
   <section>
     <header>
       <h2>"Shutdown order"</h2>
@@ -70,6 +73,7 @@ pub view ShutdownOrder(outage: LiveOutage, plan: Plan, me: Me) {
       <p class="muted">
         "Until a server starts, its bar shows the last safe time in which to stop it."
         if plan.margin > 0 { " The hatching is the {plan.margin} min safety margin." }
+        " Times are in your own zone, {locale.zone_name() else "UTC"}."
       </p>
     }
   </section>

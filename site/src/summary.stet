@@ -3,13 +3,16 @@ import locale
 import ../../share/forecast { Outlook }
 import ./wording
 
-pub view Summary(outlooks: [Outlook], empty_at: Moment) {
+pub view Summary(outlooks: [Outlook], empty_at: Moment, margin: Duration) {
   live late = outlooks.filter(it => it.status.is_late()).map(it => Text(it.job.machine.name))
   live stopped = outlooks.count(it => it.status is :stopped)
   live is_done = @stopped == outlooks.size
   live all_off_at = outlooks.map(it => it.off_at).max() else empty_at
   live spare = empty_at - @all_off_at
 
+  if @is_done {
+    <div class="alert success" role="status">"Every server has been reported stopped."</div>
+  }
   <dl class="stats">
     <div>
       <dt>"Running late"</dt>
@@ -26,7 +29,9 @@ pub view Summary(outlooks: [Outlook], empty_at: Moment) {
       if @spare < 0s {
         <dd class="danger">"{wording.minutes(@spare.abs().round_up(1m))} too late"</dd>
       } else {
-        <dd class="success">"{wording.minutes(@spare)} of battery to spare"</dd>
+        <dd class={if @spare < margin { "warning" } else { "success" }}>
+          "{wording.minutes(@spare)} of battery to spare"
+        </dd>
       }
     </div>
   </dl>
