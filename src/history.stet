@@ -61,9 +61,9 @@ fn Overview.new(id: Str, past: PastOutage) -> Overview {
 
 fn MachineReport.new(db: State, outcome: Outcome) -> MachineReport {
   MachineReport {
-    name: outcome.machine.name,
+    name: outcome.name,
     holder: outcome.held.map(held => Text(account.name_of(db, held.holder_id))),
-    planned: 1m * outcome.machine.minutes,
+    planned: 1m * outcome.minutes,
     took: outcome.held?.time_taken(),
     stopped_at: outcome.held?.stopped_at,
   }

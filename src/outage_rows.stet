@@ -1,7 +1,6 @@
 // What's saved about an outage.
 import json { Json }
 import ../share/battery { Reading }
-import ../share/plan { Machine }
 import ../share/progress { Claim }
 
 // The outage that's going on. `reading` is the one that the countdown follows.
@@ -15,7 +14,7 @@ pub data PastOutage {
 }
 
 // A machine and its claim, as they were when the power came back.
-pub data Outcome { machine: Machine, held: Claim? }
+pub data Outcome { name: Text, minutes: Int, held: Claim? }
 
 // A line in an outage's log.
 pub data Event { at: Moment, user_id: Text, what: Happening }

@@ -41,7 +41,12 @@ export mutation end_outage(edit db: State, edit tx: Tx, outage_id: Text) {
   access.permit(tx.role, :report_power)
   outage = find_outage(db, outage_id)
   outage_log.add(edit db, edit tx, :power_back)
-  outcomes = db.plan.machines.map(machine => Outcome { machine, held: db.claims.get(machine.id) })
+  outcomes = db.plan.machines.map(machine => Outcome {
+    name: machine.name,
+    minutes: machine.minutes,
+    held: db.claims.get(machine.id),
+  })
+
   db.past_outages.insert(outage.id, PastOutage {
     started_at: outage.started_at,
     ended_at: tx.now,
