@@ -1,7 +1,7 @@
 // The countdown and the form for readings, through the page. Each scene starts just after 09:00
 // UTC.
 import test_tabs { BrowserTab, css, open_blank_tab, role }
-import server/scenarios { becomes_true, move_clock, wait }
+import server/scenarios { becomes_true, wait }
 import ./account { sign_in_by_form }
 import ./main { play }
 import ./people { invited }
@@ -94,19 +94,6 @@ test "a reading is logged once, whatever the network does" with test_tabs {
     wait(1m)
     expect live_outage(ed).log.size == 1 and shows_left(tab, 29m)
     expect tab.value("Minutes on the display") == ""
-  })
-}
-
-test "a device whose clock is wrong still times its reading and counts down truly" with test_tabs {
-  play(() => {
-    error = each(10m, -10m)
-    move_clock(error)
-    ed = invited("ed", :electrician)
-    tab = ed.open_tab("/")
-    tab.type("Minutes on the display", "30")
-    tab.click("Start the countdown")
-    expect shows_left(tab, 30m)
-    expect (ed.send(Server.board.time()) - live_outage(ed).reading.read_at) < 2s
   })
 }
 

@@ -57,7 +57,7 @@ view QuietBoard(plan: Plan, me: Me) {
     if me.duties.has(:report_power) {
       <div class="stack">
         <h2>"Has the power failed?"</h2>
-        <ReadingForm outage={none}/>
+        <ReadingForm/>
       </div>
     }
   </div>
@@ -72,7 +72,7 @@ view OutageBoard(outage: LiveOutage, plan: Plan, me: Me) {
           <h2>"New reading"</h2>
           <PowerBackButton outage_id={outage.id}/>
         </div>
-        <ReadingForm outage={outage}/>
+        <ReadingForm outage_id={outage.id} followed={outage.reading}/>
       </div>
     }
   </div>

@@ -2,7 +2,6 @@
 import widgets/dialog
 import widgets/toasts
 import ../../share/battery { BatteryMinutes, Reading }
-import ../../src/board { LiveOutage }
 import ../../src/power
 import ./clock
 import ./wording
@@ -24,12 +23,12 @@ fn is_surprising(entered: Reading, followed: Reading) -> Bool {
     and 1m * entered.minutes > followed.time_left(entered.read_at) * 2 + 10m
 }
 
-action send(outage: LiveOutage?, minutes: BatteryMinutes, ago: MinutesAgo?) {
+action send(outage_id: Text?, followed: Reading?, minutes: BatteryMinutes, ago: MinutesAgo?) {
   skip if running
 
   entered = Reading { minutes, read_at: time_of_reading(ago else 0) }
-  if outage is some(current) and is_surprising(entered, current.reading) {
-    expected = wording.minutes(current.reading.time_left(entered.read_at))
+  if followed is some(current) and is_surprising(entered, current) {
+    expected = wording.minutes(current.time_left(entered.read_at))
     is_sure = await dialog.confirm(
       "Does the display really say {minutes} minutes?",
       detail: "Going by the last reading, it would say about {expected}.",
@@ -38,7 +37,7 @@ action send(outage: LiveOutage?, minutes: BatteryMinutes, ago: MinutesAgo?) {
     if not is_sure { return }
   }
 
-  is_followed = await Server.power.enter_reading(outage?.id, minutes, entered.read_at)
+  is_followed = await Server.power.enter_reading(outage_id, minutes, entered.read_at)
   (@typed_minutes, @typed_ago) = ("", "")
   if is_followed {
     toasts.show("The countdown now follows your reading.", kind: :success)
@@ -48,8 +47,8 @@ action send(outage: LiveOutage?, minutes: BatteryMinutes, ago: MinutesAgo?) {
 }
 
 // "Minutes since" means the same on site and in the city, which a time of day wouldn't.
-pub view ReadingForm(outage: LiveOutage?) {
-  <form class="reading-form" data-never-store="" on.submit={send(outage, form)}>
+pub view ReadingForm(outage_id: Text? = none, followed: Reading? = none) {
+  <form class="reading-form" data-never-store="" on.submit={send(outage_id, followed, form)}>
     <div>
       <label>
         "Minutes on the display"
@@ -77,7 +76,7 @@ pub view ReadingForm(outage: LiveOutage?) {
       </label>
     </div>
     <button class="primary">
-      if outage is none { "Start the countdown" } else { "Send reading" }
+      if outage_id is none { "Start the countdown" } else { "Send reading" }
     </button>
     <small class="muted">
       if @typed_minutes.is_blank() {
