@@ -302,3 +302,31 @@ test "the site is told when every server has stopped" with scenarios, test_tabs 
     expect tab.texts(css(".stats div")).last() == "All off at 09:04 25 min of battery to spare"
   })
 }
+
+test "the counts, filters and bars tell a claimed server from a stopped one"
+    with scenarios, test_tabs {
+  play(() => {
+    // With 10 minutes of battery, Dispatch should have started at 08:50, and Database at 08:54.
+    Scene { ann, bo, room, .. } = outage_scene(minutes: 10)
+    take_on(ann, room.dispatch)
+    ann.send(Server.shutdown.report_started(seen_claim(ann, room.dispatch), false))
+    stop(bo, room.files)
+    take_on(bo, room.storage)
+
+    tab = ann.open_tab("/")
+    expect tab.texts(css(".stats div"))[..3]
+      == ["Running late 2 Dispatch and Database", "Unclaimed 1", "Stopped 1 of 4"]
+    expect statuses_on(tab) == ["Stopping late", "Late", "Stopped", "Will be late"]
+
+    // The scale starts at Database's bar, since Dispatch's now runs from 09:00 to 09:04.
+    expect tab.texts(css(".axis span")) == ["08:54", "Now", "09:10"]
+    expect first_row_style(tab, ".bar") == "left: 37.5%; width: 25%;"
+
+    tab.click(role(:button, name: "Still running"))
+    expect tab.texts(css(".job h3")) == ["Dispatch", "Database", "Storage"]
+    tab.click(role(:button, name: "Unclaimed"))
+    expect tab.texts(css(".job h3")) == ["Database"]
+    tab.click(role(:button, name: "Mine"))
+    expect tab.texts(css(".job h3")) == ["Dispatch"]
+  })
+}
