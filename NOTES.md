@@ -28,7 +28,7 @@ Who may see and do what:
 - There's only one outage at a time.
 - Only one administrator holds a server. Nobody can take it from them, or claim it in another's name.
 - Only the administrator who holds a server can report on it.
-- An outage's log is only ever added to, and nothing about an outage changes once it has ended.
+- An outage's log is only ever added to, and its record doesn't change once it has ended. People are shown by their current names.
 
 ## Other rules
 - A server that another waits for can't be removed until that's changed. No two servers share a name.
@@ -43,3 +43,4 @@ Who may see and do what:
 - Times are on the 24-hour clock, in the reader's own zone, and are rounded down to the minute.
 - The board has an outage's last 12 log entries, and its report has the last 2,000. History lists the last 200 outages. Nothing older is deleted.
 - Administrators and managers are mailed when an outage starts. A mail that's held up is dropped once the outage is over.
+- A server is "Late" once its start time has passed, and "Stopping late" if it has started but can't finish in time. It's "Will be late" if what it waits for can't be off by its start time, and "Start now" in the last three minutes before that time.
