@@ -76,9 +76,13 @@ spec fn must_follow(plan: Plan, later: Int, earlier: Int) -> Bool {
   plan.machines[later].waits_for.has(plan.machines[earlier].id)
 }
 
-// The harm to rule out is a crash. Take any chain of running machines, each of which has to wait
-// for the one before. If the first starts by its deadline, the battery outlasts them all by the
-// margin.
+spec fn minutes_to_go(machine: Machine, stopped: [Text]) -> Int {
+  if stopped.has(machine.id) { 0 } else { machine.minutes }
+}
+
+// The harm to rule out is a crash. Take any chain of machines, each of which has to wait for the
+// one before. If the first starts by its deadline, the battery outlasts all that are still running
+// by the margin, even if some between them have stopped out of turn.
 pub proof fn battery_outlasts_every_chain(
   plan: Plan,
   reading: Reading,
@@ -86,13 +90,10 @@ pub proof fn battery_outlasts_every_chain(
   chain: [Size],
 ) {
   require reading.read_at >= Moment.epoch() and chain.size > 0
-  require every i in chain {
-    i < plan.machines.size and not stopped.has(plan.machines[i].id)
-  }
-
+  require every i in chain { i < plan.machines.size }
   require every link in 1..chain.size { must_follow(plan, chain[link], chain[link - 1]) }
   claim for_reading(plan, reading, stopped)[chain[0]].start_by.micros()
-      + (chain.sum(i => plan.machines[i].minutes) + plan.margin) * micros_per_minute
+      + (chain.sum(i => minutes_to_go(plan.machines[i], stopped)) + plan.margin) * micros_per_minute
     <= reading.read_at.micros() + reading.minutes * micros_per_minute
 
   if chain.size > 1 {

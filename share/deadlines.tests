@@ -1,4 +1,5 @@
-import ./plan { generated_plan, machine }
+import ./battery { BatteryMinutes }
+import ./plan { generated_plan, machine, MarginMinutes }
 
 const noon = Moment.epoch() + 12h
 
@@ -34,18 +35,26 @@ test "a plan needs enough battery for its longest chain and its margin" {
 }
 
 // Tries every chain, with no regard for the plan's order.
-fn longest_chain(plan: Plan, first: Machine) -> Int {
+fn longest_chain(plan: Plan, first: Machine, stopped: [Text]) -> Int {
   var longest = 0
   for other in plan.machines {
-    if other.waits_for.has(first.id) { longest = max(longest, longest_chain(plan, other)) }
+    if other.waits_for.has(first.id) { longest = max(longest, longest_chain(plan, other, stopped)) }
   }
 
-  first.minutes + longest
+  if stopped.has(first.id) { longest } else { first.minutes + longest }
 }
 
-test "deadlines match a search of every chain" (shape: List<(u8, u8)>) {
-  plan = generated_plan(shape)
-  for i, deadline in work_backward(plan, noon, []) {
-    expect noon - deadline.start_by == 1m * longest_chain(plan, plan.machines[i])
+test "deadlines match a search of every chain" (
+  shape: List<(u8, u8)>,
+  margin: MarginMinutes,
+  minutes: BatteryMinutes,
+  stopped_places: List<u8>,
+) {
+  plan = Plan { ..generated_plan(shape), margin }
+  for stopped in [List<Text>(), stopped_places.map(place => Text("m{place % 9}"))] {
+    for i, deadline in for_reading(plan, Reading { minutes, read_at: noon }, stopped) {
+      needed = longest_chain(plan, plan.machines[i], stopped) + margin
+      expect deadline.start_by == noon + 1m * (minutes - needed)
+    }
   }
 }
