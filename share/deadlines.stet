@@ -1,8 +1,8 @@
 // Works backward from when everything has to be off, to each machine's last safe starting time.
 import ./battery { Reading }
-import ./plan { Machine, max_stop_minutes, Plan }
+import ./plan { Machine, max_stop_minutes, must_follow, Plan }
 
-const micros_per_minute = 60_000_000
+pub const micros_per_minute = 60_000_000
 
 pub data Deadline { start_by: Moment, stop_by: Moment }
 
@@ -70,10 +70,6 @@ spec fn is_as_late_as_possible(plan: Plan, cutoff: Moment, deadlines: [Deadline]
   deadlines[i].stop_by == cutoff or any j in 0..deadlines.size {
     must_follow(plan, j, i) and deadlines[i].stop_by == deadlines[j].start_by
   }
-}
-
-spec fn must_follow(plan: Plan, later: Int, earlier: Int) -> Bool {
-  plan.machines[later].waits_for.has(plan.machines[earlier].id)
 }
 
 spec fn minutes_to_go(machine: Machine, stopped: [Text]) -> Int {

@@ -37,6 +37,31 @@ pub fn is_in_order(machines: [Machine]) -> Bool {
   true
 }
 
+// Whether the machine at one place in the plan lists the one at another as having to stop first.
+pub spec fn must_follow(plan: Plan, later: Int, earlier: Int) -> Bool {
+  require 0 <= later < plan.machines.size and 0 <= earlier < plan.machines.size
+
+  plan.machines[later].waits_for.has(plan.machines[earlier].id)
+}
+
+// Whether it has to wait for that one, either directly or through any number of others.
+pub spec fn comes_after(plan: Plan, later: Int, earlier: Int) -> Bool {
+  decreases max(later, 0)
+
+  0 <= earlier < later < plan.machines.size and any before in earlier..later {
+    must_follow(plan, later, before) and (before == earlier or comes_after(plan, before, earlier))
+  }
+}
+
+// Each machine waits only for machines that are listed above it, so no chain leads back to its
+// start, and `comes_after` misses none.
+pub proof fn has_no_circle(plan: Plan, later: Size, earlier: Size) {
+  require later < plan.machines.size and earlier < plan.machines.size
+  claim if must_follow(plan, later, earlier) { earlier < later }
+  claim if plan.machines[later].id == plan.machines[earlier].id { earlier == later }
+  claim every id in plan.machines[later].waits_for { any machine in plan.machines { machine.id == id } }
+}
+
 pub fn has_id(machines: [Machine], id: Str) -> Bool { machines.any(machine => machine.id == id) }
 
 pub fn Plan.machine(self, id: Str) -> Machine? {
