@@ -1,6 +1,11 @@
 // Readings of the battery's display, and which of them the countdown follows.
 import json { Json }
 
+pub const micros_per_minute = 60_000_000
+
+// From 1970 to past the year 10,000. Far beyond those, sums of times are clamped.
+pub spec fn is_realistic(at: Moment) -> Bool { 0 <= at.micros() <= 1 << 58 }
+
 pub type BatteryMinutes = Int
   where 0 <= it <= 1_440, "Enter the minutes on the display, from 0 to 1,440."
 
@@ -13,6 +18,11 @@ pub fn Reading.empty_at(self) -> Moment { @read_at + 1m * @minutes }
 
 // A page's clock may be a tick behind a reading that has only just come, hence the upper limit.
 pub fn Reading.time_left(self, now: Moment) -> Duration {
+  claim if is_realistic(@read_at) {
+    spec elapsed = max(now.micros() - @read_at.micros(), 0)
+    result.micros() == max(@minutes * micros_per_minute - elapsed, 0)
+  }
+
   (@empty_at() - now).clamp(0s, 1m * @minutes)
 }
 

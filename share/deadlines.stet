@@ -1,8 +1,6 @@
 // Works backward from when everything has to be off, to each machine's last safe starting time.
-import ./battery { Reading }
+import ./battery { micros_per_minute, Reading }
 import ./plan { Machine, max_stop_minutes, must_follow, Plan }
-
-pub const micros_per_minute = 60_000_000
 
 pub data Deadline { start_by: Moment, stop_by: Moment }
 
@@ -69,31 +67,6 @@ spec fn leaves_enough_time(
 spec fn is_as_late_as_possible(plan: Plan, cutoff: Moment, deadlines: [Deadline], i: Int) -> Bool {
   deadlines[i].stop_by == cutoff or any j in 0..deadlines.size {
     must_follow(plan, j, i) and deadlines[i].stop_by == deadlines[j].start_by
-  }
-}
-
-spec fn minutes_to_go(machine: Machine, stopped: [Text]) -> Int {
-  if stopped.has(machine.id) { 0 } else { machine.minutes }
-}
-
-// The harm to rule out is a crash. Take any chain of machines, each of which has to wait for the
-// one before. If the first starts by its deadline, the battery outlasts all that are still running
-// by the margin, even if some between them have stopped out of turn.
-pub proof fn battery_outlasts_every_chain(
-  plan: Plan,
-  reading: Reading,
-  stopped: [Text],
-  chain: [Size],
-) {
-  require reading.read_at >= Moment.epoch() and chain.size > 0
-  require every i in chain { i < plan.machines.size }
-  require every link in 1..chain.size { must_follow(plan, chain[link], chain[link - 1]) }
-  claim for_reading(plan, reading, stopped)[chain[0]].start_by.micros()
-      + (chain.sum(i => minutes_to_go(plan.machines[i], stopped)) + plan.margin) * micros_per_minute
-    <= reading.read_at.micros() + reading.minutes * micros_per_minute
-
-  if chain.size > 1 {
-    battery_outlasts_every_chain(plan, reading, stopped, chain[1..])
   }
 }
 

@@ -69,6 +69,8 @@ pub fn Plan.machine(self, id: Str) -> Machine? {
 }
 
 pub fn Plan.names_of(self, ids: [Text]) -> List<Text> {
+  claim result.is_empty() == every machine in @machines { not ids.has(machine.id) }
+
   @machines.filter(machine => ids.has(machine.id)).map(machine => Text(machine.name))
 }
 
