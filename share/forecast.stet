@@ -24,8 +24,9 @@ pub type Status =
 
 pub fn Status.is_late(self) -> Bool { self is :late | :stopping_late }
 
-// `off_at` is when the machine stopped, or else the soonest that it can.
-pub data Outlook { job: Job, status: Status, off_at: Moment }
+// `free_at` is the soonest that all before the machine can be off. `off_at` is when it stopped, or
+// else the soonest that it can.
+pub data Outlook { job: Job, status: Status, free_at: Moment, off_at: Moment }
 
 // In the plan's order. The lemmas below say what the deadlines and the blockers amount to.
 pub fn jobs(plan: Plan, reading: Reading, claims: [Claim]) -> List<Job> {
@@ -141,16 +142,107 @@ pub proof fn battery_outlasts_every_chain(
 
 // Supposes that from now on every machine starts as soon as it may, and takes its listed time.
 pub fn work_forward(in_order: [Job], now: Moment) -> List<Outlook> {
+  claim result.size == in_order.size
+  claim every i, outlook in result { outlook.job == in_order[i] }
+  claim every outlook in result {
+    is_off_time_right(outlook, now)
+      and is_status_right(outlook.job, outlook.status, outlook.off_at, now)
+  }
+
+  claim if in_order.all_distinct(job => job.machine.id) {
+    every i in 0..result.size { is_free_time_right(result[i], result[..i], now) }
+  }
+
   // When each machine will be off, along with all that should have stopped before it.
   var clear_at = Map<Text, Moment>(), outlooks = List<Outlook>()
-  for job in in_order {
-    free_at = job.machine.waits_for.filter_map(id => clear_at.get(id)).max() else now
+  for at, job in in_order {
+    invariant outlooks.size == at and every i, outlook in outlooks { outlook.job == in_order[i] }
+    invariant every outlook in outlooks {
+      is_off_time_right(outlook, now)
+        and is_status_right(outlook.job, outlook.status, outlook.off_at, now)
+    }
+
+    invariant every outlook in outlooks { outlook.free_at >= now }
+    invariant every id, clear in clear_at {
+      any outlook in outlooks {
+        outlook.job.machine.id == id and clear == max(outlook.free_at, outlook.off_at)
+      }
+    }
+
+    invariant if in_order.all_distinct(it => it.machine.id) {
+      every outlook in outlooks {
+        clear_at.get(outlook.job.machine.id) == max(outlook.free_at, outlook.off_at)
+      }
+    }
+
+    invariant if in_order.all_distinct(it => it.machine.id) {
+      every i in 0..at { is_free_time_right(outlooks[i], outlooks[..i], now) }
+    }
+
+    free_at = latest_of(job.machine.waits_for, clear_at) else now
     off_at = job.soonest_off(free_at, now)
     clear_at[job.machine.id] = max(free_at, off_at)
-    outlooks.push(Outlook { job, status: job.status(off_at, now), off_at })
+    outlooks.push(Outlook { job, status: job.status(off_at, now), free_at, off_at })
   }
 
   outlooks
+}
+
+fn latest_of(ids: [Text], times: Map<Text, Moment>) -> Moment? {
+  claim every id in ids {
+    if times.get(id) is some(time) { result is some(latest) and time <= latest }
+  }
+
+  claim if result is some(latest) {
+    any id in ids { times.get(id) == latest }
+  }
+
+  ids.filter_map(id => times.get(id)).max()
+}
+
+// A machine is free once each that it waits for is off, and so is whatever that one waits for.
+spec fn is_free_time_right(outlook: Outlook, earlier: [Outlook], now: Moment) -> Bool {
+  Outlook { job, free_at, .. } = outlook
+  free_at >= now
+    and (every other in earlier {
+      if job.machine.waits_for.has(other.job.machine.id) {
+        free_at >= max(other.free_at, other.off_at)
+      }
+    })
+    and (free_at == now or any other in earlier {
+      job.machine.waits_for.has(other.job.machine.id)
+        and free_at == max(other.free_at, other.off_at)
+    })
+}
+
+spec fn is_off_time_right(outlook: Outlook, now: Moment) -> Bool {
+  takes = 1m * outlook.job.machine.minutes
+  match (outlook.job.held?.started_at, outlook.job.held?.stopped_at) {
+    (_, some(stopped_at)) => outlook.off_at == stopped_at
+    (some(started_at), none) => outlook.off_at == max(now, started_at + takes)
+    (none, none) => outlook.off_at == max(now, outlook.free_at + takes)
+  }
+}
+
+// What each status means, in the terms of NOTES.md.
+spec fn is_status_right(job: Job, status: Status, off_at: Moment, now: Moment) -> Bool {
+  Deadline { start_by, stop_by } = job.deadline
+  (started_at, is_off) = (job.held?.started_at, job.held?.stopped_at is not none)
+  is_untouched = started_at is none and not is_off
+  is_on_course = is_untouched and now <= start_by and off_at <= stop_by
+  takes = 1m * job.machine.minutes
+  match status {
+    :stopped => is_off
+    :late => is_untouched and now > start_by
+    :held_up => is_untouched and now <= start_by and off_at > stop_by
+    :waiting => is_on_course and not job.blockers.is_empty()
+    :due => is_on_course and job.blockers.is_empty() and start_by - now <= 3m
+    :ready => is_on_course and job.blockers.is_empty() and start_by - now > 3m
+    :stopping_late => started_at is not none and not is_off and off_at > stop_by
+    :slow => started_at is some(since) and not is_off and off_at <= stop_by and now > since + takes
+    :stopping =>
+      started_at is some(since) and not is_off and off_at <= stop_by and now <= since + takes
+  }
 }
 
 fn Job.soonest_off(self, free_at: Moment, now: Moment) -> Moment {
@@ -162,6 +254,7 @@ fn Job.status(self, off_at: Moment, now: Moment) -> Status {
   // Nothing looks fine if it's going to miss its deadline, or looks off unless it's reported so.
   claim if off_at > @deadline.stop_by { result is :held_up | :late | :stopping_late | :stopped }
   claim (result is :stopped) == (@held?.stopped_at is not none)
+  claim is_status_right(self, result, off_at, now)
 
   if @held?.stopped_at is not none { return :stopped }
 
