@@ -1,7 +1,9 @@
 // Works forward from the present, to see which machines are late and which soon will be.
+part proofs/forecast
+
 import ./battery { is_realistic, micros_per_minute, Reading }
 import ./deadlines { Deadline }
-import ./plan { comes_after, Machine, must_follow, Plan }
+import ./plan { comes_after, has_no_circle, Machine, must_follow, Plan }
 import ./progress { Claim, is_reported_stopped }
 
 // A machine that's free to stop is due once its deadline is this close.
@@ -28,7 +30,8 @@ pub fn Status.is_late(self) -> Bool { self is :late | :stopping_late }
 // else the soonest that it can.
 pub data Outlook { job: Job, status: Status, free_at: Moment, off_at: Moment }
 
-// In the plan's order. The lemmas below say what the deadlines and the blockers amount to.
+// In the plan's order. The lemmas in proofs/forecast.stet say what the deadlines and the blockers
+// amount to.
 pub fn jobs(plan: Plan, reading: Reading, claims: [Claim]) -> List<Job> {
   claim result.size == plan.machines.size
   claim every i, job in result {
@@ -61,82 +64,6 @@ spec fn has_own_claim(job: Job, claims: [Claim]) -> Bool {
   match job.held {
     some(held) => held.machine_id == job.machine.id and claims.has(held)
     none => every other in claims { other.machine_id != job.machine.id }
-  }
-}
-
-// A job waits for something just while anything before it, however far back, is still running.
-pub proof fn waits_until_all_before_have_stopped(
-  plan: Plan,
-  reading: Reading,
-  claims: [Claim],
-  i: Size,
-) {
-  require i < plan.machines.size
-  claim jobs(plan, reading, claims)[i].blockers.is_empty() == every j in 0..i {
-    if comes_after(plan, i, j) { is_reported_stopped(claims, plan.machines[j].id) }
-  }
-
-  spec stopped = progress.stopped_ids(claims)
-  spec running = progress.blockers(plan, plan.machines[i], stopped)
-  prove if running.size > 0 {
-    any other in plan.machines { other.id == running[0] }
-  }
-
-  prove plan.names_of(running).is_empty() == running.is_empty()
-  progress.is_clear_once_all_before_have_stopped(plan, stopped, i)
-}
-
-spec fn minutes_to_go(machine: Machine, claims: [Claim]) -> Int {
-  if is_reported_stopped(claims, machine.id) { 0 } else { machine.minutes }
-}
-
-// When everything should be off, in microseconds. It's worked out afresh, and not by the code that
-// it checks.
-spec fn cutoff_micros(plan: Plan, reading: Reading) -> Int {
-  reading.read_at.micros() + (reading.minutes - plan.margin) * micros_per_minute
-}
-
-// A machine that starts by its deadline is off by the cutoff, and before any that waits for it has
-// to start. Any later, and it would miss one or the other.
-pub proof fn deadline_is_last_safe_time(plan: Plan, reading: Reading, claims: [Claim], i: Size) {
-  require reading.read_at >= Moment.epoch() and i < plan.machines.size
-
-  spec all = jobs(plan, reading, claims)
-  spec stop_by = all[i].deadline.stop_by
-  claim all[i].deadline.start_by.micros()
-      + minutes_to_go(plan.machines[i], claims) * micros_per_minute
-    == stop_by.micros()
-  claim stop_by.micros() <= cutoff_micros(plan, reading)
-  claim every j in 0..all.size {
-    if must_follow(plan, j, i) { stop_by <= all[j].deadline.start_by }
-  }
-
-  claim if is_realistic(reading.read_at) {
-    stop_by.micros() == cutoff_micros(plan, reading) or any j in 0..all.size {
-      must_follow(plan, j, i) and stop_by == all[j].deadline.start_by
-    }
-  }
-}
-
-// The harm to rule out is a crash. Take any chain of machines, each of which has to wait for the
-// one before. If the first starts by the deadline on the board, the battery outlasts all that are
-// still running by the margin, even if some between them have stopped out of turn.
-pub proof fn battery_outlasts_every_chain(
-  plan: Plan,
-  reading: Reading,
-  claims: [Claim],
-  chain: [Size],
-) {
-  require reading.read_at >= Moment.epoch() and chain.size > 0
-  require every i in chain { i < plan.machines.size }
-  require every link in 1..chain.size { must_follow(plan, chain[link], chain[link - 1]) }
-  claim jobs(plan, reading, claims)[chain[0]].deadline.start_by.micros()
-      + (chain.sum(i => minutes_to_go(plan.machines[i], claims)) + plan.margin) * micros_per_minute
-    <= reading.read_at.micros() + reading.minutes * micros_per_minute
-
-  deadline_is_last_safe_time(plan, reading, claims, chain[0])
-  if chain.size > 1 {
-    battery_outlasts_every_chain(plan, reading, claims, chain[1..])
   }
 }
 

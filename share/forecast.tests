@@ -55,6 +55,12 @@ test "a machine still waits for what's behind one that stopped out of turn" {
   expect storage.job.blockers == ["app"] and storage.off_at == noon + 12m
 }
 
+test "a machine that's stopping out of turn is allowed its full time until it has stopped" {
+  outlooks = outlooks_at(11m, [started("database", 5m)])
+  expect outlooks[0].status is :late and outlooks[2].off_at == noon + 21m
+  expect statuses_at(11m, [stopped("database", 10m)])[0] is :ready
+}
+
 test "something is late just when the rest can't all be off before the battery runs out" (
   shape: List<(u8, u8)>,
   minutes: u8,
