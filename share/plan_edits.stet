@@ -11,6 +11,24 @@ pub type PlanProblem =
 
 // Adds a machine, or replaces the one that has its id.
 pub fn with_machine(plan: Plan, machine: Machine) -> Plan {
+  claim if succeeds {
+    result.machines.has(machine) and result.margin == plan.margin
+  }
+
+  claim if succeeds {
+    every other in plan.machines { other.id == machine.id or result.machines.has(other) }
+  }
+
+  claim if succeeds {
+    every listed in result.machines { listed == machine or plan.machines.has(listed) }
+  }
+
+  claim if succeeds {
+    every listed in result.machines {
+      listed == machine or unicode.name_key(listed.name) != unicode.name_key(machine.name)
+    }
+  }
+
   var machines = copy plan.machines
   if machines.find_where(it => it.id == machine.id) is some(i) {
     machines[i] = machine
@@ -28,6 +46,16 @@ pub fn with_machine(plan: Plan, machine: Machine) -> Plan {
 
 // Dropping a machine from the middle of a chain would quietly let its neighbors stop in any order.
 pub fn without_machine(plan: Plan, id: Str) -> Plan {
+  claim fails == any other in plan.machines { other.waits_for.has(id) }
+  claim if succeeds { result.margin == plan.margin }
+  claim if succeeds {
+    every other in plan.machines { other.id == id or result.machines.has(other) }
+  }
+
+  claim if succeeds {
+    every listed in result.machines { listed.id != id and plan.machines.has(listed) }
+  }
+
   waiting = plan.machines.filter(it => it.waits_for.has(id)).map(it => Text(it.name))
   if not waiting.is_empty() { fail PlanProblem.waited_for(waiting) }
   Plan { machines: plan.machines.filter(it => it.id != id), margin: plan.margin }
@@ -45,8 +73,12 @@ pub fn possible_to_wait_for(plan: Plan, id: Str) -> List<Machine> {
 }
 
 fn put_in_order(take unplaced: List<Machine>) -> List<Machine> {
+  claim if succeeds { is_permutation(result, old unplaced) }
+
   var ordered = List<Machine>(), placed = Set<Text>()
   while not unplaced.is_empty() {
+    invariant is_permutation(ordered + unplaced, old unplaced)
+
     next = unplaced.find_where(machine => machine.waits_for.all(id => placed.has(id)))
       else fail PlanProblem.circle
     placed.add(unplaced[next].id)
