@@ -59,7 +59,9 @@ pub proof fn has_no_circle(plan: Plan, later: Size, earlier: Size) {
   require later < plan.machines.size and earlier < plan.machines.size
   claim if must_follow(plan, later, earlier) { earlier < later }
   claim if plan.machines[later].id == plan.machines[earlier].id { earlier == later }
-  claim every id in plan.machines[later].waits_for { any machine in plan.machines { machine.id == id } }
+  claim every id in plan.machines[later].waits_for {
+    any machine in plan.machines { machine.id == id }
+  }
 }
 
 pub fn has_id(machines: [Machine], id: Str) -> Bool { machines.any(machine => machine.id == id) }

@@ -7,6 +7,7 @@ import ./access
 import ./alerts
 import ./outage_log
 import ./outage_rows { Outage, Outcome, PastOutage }
+import ./roles { Role }
 import ./state { State }
 
 // A page sets its clock by the server's, but only to within the time that a request takes.
@@ -22,6 +23,32 @@ export mutation enter_reading(
   minutes: BatteryMinutes,
   read_at: Moment,
 ) -> Bool {
+  spec entered = Reading { minutes, read_at: min(read_at, (old tx).now) }
+  spec is_timely = (old tx).now - 24h <= read_at <= (old tx).now + 30s
+
+  // During an outage, a timely reading from an electrician or above is never turned away.
+  claim if (old db).outage is not none {
+    succeeds == ((old tx).role >= Role.electrician.rank and is_timely)
+  }
+
+  // Nor is the first of an outage, if it was read since the last one ended.
+  claim if (old tx).role >= Role.electrician.rank and is_timely and outage_id is none {
+    succeeds or any past in (old db).past_outages.entries() { entered.read_at < past.1.ended_at }
+  }
+
+  // The countdown follows just what was entered, or else stays as it was, and the reply says which.
+  claim if succeeds {
+    if result { db.outage?.reading == entered } else { db.outage == (old db).outage }
+  }
+
+  claim if succeeds {
+    result == match (old db).outage?.reading {
+      some(was) =>
+        entered.read_at > was.read_at or (entered.read_at == was.read_at and minutes < was.minutes)
+      none => true
+    }
+  }
+
   access.permit(tx.role, :report_power)
   check_time_of_reading(read_at, tx.now)
   reading = Reading { minutes, read_at: min(read_at, tx.now) }

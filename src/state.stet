@@ -81,6 +81,12 @@ pub State is saved_state.Stored {
     )
     proved require kept_newest
 
+    kept_logged = tx.keeps_rule(
+      "the countdown only follows a reading that's in the log",
+      state_rules.countdown_is_logged(before, after, tx),
+    )
+    proved require kept_logged
+
     kept_past = tx.keeps_rule(
       "no reading is dated in the future",
       state_rules.reading_is_not_ahead(before, after, tx),

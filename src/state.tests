@@ -1,23 +1,30 @@
 // These tests break each rule in `State.rules` on purpose. The mutations never do, so nothing else
-// would notice if a rule were weakened or removed.
+// would notice if a rule were weakened or removed. Each names the rule that should refuse its
+// change, so that it can't pass because another one did.
 import ../share/battery { Reading }
 import ./outage_rows { Happening }
 
 const noon = Moment.epoch() + 12h
 
-fn reading_from(ago: Duration) -> Reading { Reading { minutes: 40, read_at: noon - ago } }
-
-fn follow_reading(edit current: State, ago: Duration) {
-  current.outage = Outage {
-    id: "now",
-    started_at: noon - 1h,
-    reading: reading_from(ago),
-    reader_id: "ed",
-  }
+fn reading_from(ago: Duration, minutes: Int = 40) -> Reading {
+  Reading { minutes, read_at: noon - ago }
 }
 
-fn event_by(user_id: Str, what: Happening = :power_back) -> Event {
+fn follow(edit current: State, reading: Reading, reader_id: Str = "ed") {
+  current.outage = Outage { id: "now", started_at: noon - 1h, reading, reader_id }
+}
+
+fn event_by(user_id: Str, what: Happening = :margin_set(5)) -> Event {
   Event { at: noon, user_id, what }
+}
+
+fn log_by_ed(edit current: State, what: Happening) {
+  current.log.put(("now", "2"), event_by("ed", what))
+}
+
+fn enter(edit current: State, reading: Reading) {
+  follow(edit current, reading)
+  log_by_ed(edit current, :reading(reading))
 }
 
 fn claim_by(holder_id: Str, machine_id: Str) -> Claim {
@@ -27,7 +34,7 @@ fn claim_by(holder_id: Str, machine_id: Str) -> Claim {
 // One outage is over. Another has a reading from five minutes ago, and Ann has claimed a server.
 fn sample_state() -> State {
   var sample = State {}
-  follow_reading(edit sample, 5m)
+  follow(edit sample, reading_from(5m))
   sample.claims.insert("files", claim_by("ann", "files"))
   sample.log.insert(("now", "1"), event_by("ed"))
   sample.past_outages.insert("past", PastOutage {
@@ -40,72 +47,105 @@ fn sample_state() -> State {
   sample
 }
 
-// Returns whether the rules let this person make this edit to the sample, at noon.
-fn is_allowed(user_id: Str, role: Role, make_edit: fn(edit State)) -> Bool {
+// Returns the first rule that stops this person from making this edit to the sample, at noon.
+fn refusal(user_id: Str, role: Role, make_edit: fn(edit State)) -> Text? {
   before = sample_state()
   var after = copy before, tx = saved_state.fake_tx(user_id, noon, role.rank)
   make_edit(edit after)
   saved_state.run_rules(before, after, edit tx)
-  tx.broken_rule is none
+  tx.broken_rule.map(rule => Text(rule.text()))
 }
 
 test "only an administrator can set someone else's name" {
-  expect is_allowed("ann", :observer, current => current.names.put("ann", "Ann"))
-  expect not is_allowed("bo", :observer, current => current.names.put("ann", "Ann"))
-  expect is_allowed("bo", Role.administrator, current => current.names.put("ann", "Ann"))
+  rule = "only an administrator can set someone else's name"
+  expect refusal("ann", :observer, it => it.names.put("ann", "Ann")) is none
+  expect refusal("bo", :observer, it => it.names.put("ann", "Ann")) == rule
+  expect refusal("bo", :administrator, it => it.names.put("ann", "Ann")) is none
 }
 
 test "only an administrator can change the plan" {
   role = each(Role.electrician, Role.administrator)
-  expect is_allowed("ann", role, current => { current.plan = Plan { margin: 5 } })
-    == (role is :administrator)
+  rule: Text? = if role is :electrician {
+    "only an administrator can change the plan"
+  } else {
+    none
+  }
+
+  expect refusal("ann", role, it => { it.plan = Plan { ..it.plan, margin: 5 } }) == rule
   stored = Private("administrators", Instructions { text: "Pull the plug." })
-  expect is_allowed("ann", role, current => current.instructions.put("files", stored))
-    == (role is :administrator)
+  expect refusal("ann", role, it => it.instructions.put("files", stored)) == rule
 }
 
 test "an observer can't report on the power" {
   role = each(Role.observer, Role.electrician)
-  expect is_allowed("ed", role, current => follow_reading(edit current, 1m))
-    == (role is :electrician)
-  expect is_allowed("ed", role, current => { current.outage = none }) == (role is :electrician)
+  rule: Text? = if role is :observer { "an observer can't report on the power" } else { none }
+  expect refusal("ed", role, it => enter(edit it, reading_from(1m))) == rule
+  expect refusal("ed", role, it => { it.outage = none }) == rule
 }
 
-test "the countdown follows the newest reading, which isn't in the future" {
-  expect not is_allowed("ed", :manager, current => follow_reading(edit current, each(6m, -1s)))
-  ignored = event_by("ed", :outdated_reading(reading_from(1m)))
-  expect not is_allowed("ed", :manager, current => current.log.put(("now", "2"), ignored))
+test "the countdown follows the newest reading, or the lower of two from one instant" {
+  rule = "the countdown follows the newest reading"
+  for better in [reading_from(1m, minutes: 90), reading_from(5m, minutes: 39)] {
+    expect refusal("ed", :manager, it => enter(edit it, better)) is none
+    expect refusal("ed", :manager, it => log_by_ed(edit it, :outdated_reading(better))) == rule
+    expect refusal("ed", :manager, it => log_by_ed(edit it, :reading(better))) == rule
+  }
+
+  for worse in [reading_from(6m, minutes: 10), reading_from(5m, minutes: 41)] {
+    expect refusal("ed", :manager, it => enter(edit it, worse)) == rule
+    expect refusal("ed", :manager, it => log_by_ed(edit it, :outdated_reading(worse))) is none
+    expect refusal("ed", :manager, it => log_by_ed(edit it, :reading(worse))) == rule
+  }
+}
+
+test "the countdown only follows a reading that's in the log, under its reader's name" {
+  (rule, newer) = ("the countdown only follows a reading that's in the log", reading_from(1m))
+  expect refusal("ed", :manager, it => follow(edit it, newer)) == rule
+  expect refusal("ed", :manager, it => {
+    follow(edit it, newer)
+    log_by_ed(edit it, :outdated_reading(Reading { ..newer, minutes: 45 }))
+  }) == rule
+
+  expect refusal("ed", :manager, it => {
+    enter(edit it, newer)
+    follow(edit it, newer, reader_id: "flo")
+  }) == rule
+}
+
+test "no reading is dated in the future" {
+  expect refusal("ed", :manager, it => enter(edit it, reading_from(0s))) is none
+  expect refusal("ed", :manager, it => enter(edit it, reading_from(-1s)))
+    == "no reading is dated in the future"
 }
 
 test "the record of an outage is only added to" {
-  expect is_allowed("ed", :manager, current => current.log.put(("now", "2"), event_by("ed")))
-  expect not is_allowed("bo", :manager, current => current.log.put(("now", "2"), event_by("ed")))
-  expect not is_allowed("bo", :manager, current => current.log.put(("now", "1"), event_by("bo")))
-  expect not is_allowed("ed", :manager, current => current.log.put(("past", "2"), event_by("ed")))
+  rule = "the record of an outage is only added to"
+  expect refusal("ed", :manager, it => it.log.put(("now", "2"), event_by("ed"))) is none
+  expect refusal("bo", :manager, it => it.log.put(("now", "2"), event_by("ed"))) == rule
+  expect refusal("bo", :manager, it => it.log.put(("now", "1"), event_by("bo"))) == rule
+  expect refusal("ed", :manager, it => it.log.put(("past", "2"), event_by("ed"))) == rule
   backdated = Event { ..event_by("ed"), at: noon - 1m }
-  expect not is_allowed("ed", :manager, current => current.log.put(("now", "2"), backdated))
-  expect not is_allowed("ed", :manager, current => current.log.remove(("now", "1")))
-  expect not is_allowed("ed", :manager, current => current.past_outages.remove("past"))
+  expect refusal("ed", :manager, it => it.log.put(("now", "2"), backdated)) == rule
+  expect refusal("ed", :manager, it => it.log.remove(("now", "1"))) == rule
+  expect refusal("ed", :manager, it => it.past_outages.remove("past")) == rule
 }
 
 test "only an administrator can claim a server, and only for themselves" {
+  rule = "only an administrator can claim a server, and only for themselves"
   held = claim_by("bo", "mail")
-  expect is_allowed("bo", :administrator, current => current.claims.put("mail", held))
-  expect not is_allowed("bo", :electrician, current => current.claims.put("mail", held))
-  expect not is_allowed("meg", :manager, current => current.claims.put("mail", held))
+  expect refusal("bo", :administrator, it => it.claims.put("mail", held)) is none
+  expect refusal("bo", :electrician, it => it.claims.put("mail", held)) == rule
+  expect refusal("meg", :manager, it => it.claims.put("mail", held)) == rule
 }
 
 test "only its holder can change a claim, though a manager can release it" {
+  rule = "only its holder can change a claim"
   stopped = Claim { ..claim_by("ann", "files"), stopped_at: noon }
-  expect is_allowed("ann", :administrator, current => current.claims.put("files", stopped))
-  expect not is_allowed("meg", :manager, current => current.claims.put("files", stopped))
-  expect not is_allowed(
-    "meg",
-    :manager,
-    current => current.claims.put("files", claim_by("meg", "files")),
-  )
+  expect refusal("ann", :administrator, it => it.claims.put("files", stopped)) is none
+  expect refusal("meg", :manager, it => it.claims.put("files", stopped)) == rule
+  expect refusal("meg", :manager, it => it.claims.put("files", claim_by("meg", "files"))) == rule
 
-  expect is_allowed("ann", :administrator, current => current.claims.remove("files"))
-  expect is_allowed("meg", :manager, current => current.claims.remove("files"))
-  expect not is_allowed("bo", :administrator, current => current.claims.remove("files"))
+  expect refusal("ann", :administrator, it => it.claims.remove("files")) is none
+  expect refusal("meg", :manager, it => it.claims.remove("files")) is none
+  expect refusal("bo", :administrator, it => it.claims.remove("files")) == rule
 }

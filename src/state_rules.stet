@@ -1,6 +1,8 @@
 // What `State.rules` asks of every change. These don't use access.stet, so that one slip can't get
 // past both.
 import server/saved_state { Tx }
+import ../share/battery { Reading }
+import ./outage_rows { Happening }
 import ./roles { Role }
 import ./state { State }
 
@@ -19,16 +21,42 @@ pub fn observers_only_watch(before: State, after: State, tx: Tx) -> Bool {
   tx.role >= Role.electrician.rank or after.outage == before.outage
 }
 
-// The countdown never goes back to an older reading, and no reading that's logged is newer than
-// its.
+// The countdown never goes back to an older reading, or up to a higher one from the same instant.
+// Nor is a reading logged that it should have followed and doesn't.
 pub fn follows_newest_reading(before: State, after: State) -> Bool {
-  followed = after.outage?.reading else return true
-  if before.outage is some(earlier) and followed.read_at < earlier.reading.read_at { return false }
+  followed = after.outage?.reading else (before.outage?.reading else return true)
+  if before.outage is some(earlier) and not prevails(followed, earlier.reading) { return false }
 
   after.log.all_changes(before.log, (_, _, event) => match event?.what {
-    some(:reading(logged)) | some(:outdated_reading(logged)) => logged.read_at <= followed.read_at
+    some(:reading(logged)) => logged == followed
+    some(:outdated_reading(logged)) => prevails(followed, logged)
     else => true
   })
+}
+
+// This doesn't use `Reading.replaces`, which it's here to check.
+fn prevails(followed: Reading, other: Reading) -> Bool {
+  if followed.read_at == other.read_at {
+    followed.minutes <= other.minutes
+  } else {
+    followed.read_at > other.read_at
+  }
+}
+
+// The countdown only starts or moves with a line in the log that has the same reading, and the
+// board names the person who entered it.
+pub fn countdown_is_logged(before: State, after: State, tx: Tx) -> Bool {
+  outage = after.outage else return true
+  before.outage == outage
+    or (outage.reader_id == tx.user_id and logs(before, after, outage.id, :reading(outage.reading)))
+}
+
+// Whether the change adds this line to that outage's log.
+fn logs(before: State, after: State, outage_id: Str, what: Happening) -> Bool {
+  not after.log.all_changes(
+    before.log,
+    (key, _, event) => key.0 != outage_id or event?.what != what,
+  )
 }
 
 pub fn reading_is_not_ahead(before: State, after: State, tx: Tx) -> Bool {
