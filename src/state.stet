@@ -99,6 +99,18 @@ pub State is saved_state.Stored {
     )
     proved require kept_history
 
+    kept_ending = tx.keeps_rule(
+      "an outage only ends with a record in History",
+      state_rules.outages_end_on_record(before, after),
+    )
+    proved require kept_ending
+
+    kept_records = tx.keeps_rule(
+      "a record shows an outage as it ended",
+      state_rules.records_are_true(before, after, tx),
+    )
+    proved require kept_records
+
     kept_claiming = tx.keeps_rule(
       "only an administrator can claim a server, and only for themselves",
       state_rules.claims_are_own(before, after, tx),

@@ -2,7 +2,8 @@
 // would notice if a rule were weakened or removed. Each names the rule that should refuse its
 // change, so that it can't pass because another one did.
 import ../share/battery { Reading }
-import ./outage_rows { Happening }
+import ../share/plan { machine }
+import ./outage_rows { Happening, Outcome }
 
 const noon = Moment.epoch() + 12h
 
@@ -33,7 +34,7 @@ fn claim_by(holder_id: Str, machine_id: Str) -> Claim {
 
 // One outage is over. Another has a reading from five minutes ago, and Ann has claimed a server.
 fn sample_state() -> State {
-  var sample = State {}
+  var sample = State { plan: Plan { machines: [machine("files", 3), machine("mail", 5)] } }
   follow(edit sample, reading_from(5m))
   sample.claims.insert("files", claim_by("ann", "files"))
   sample.log.insert(("now", "1"), event_by("ed"))
@@ -45,6 +46,25 @@ fn sample_state() -> State {
   })
 
   sample
+}
+
+fn true_record() -> PastOutage {
+  PastOutage {
+    started_at: noon - 1h,
+    ended_at: noon,
+    last_reading: reading_from(5m),
+    outcomes: [
+      Outcome { name: "files", minutes: 3, held: claim_by("ann", "files") },
+      Outcome { name: "mail", minutes: 5, held: none },
+    ],
+  }
+}
+
+fn end_outage(edit current: State, record: PastOutage = true_record()) {
+  log_by_ed(edit current, :power_back)
+  current.past_outages.put("now", record)
+  current.outage = none
+  current.claims.remove("files")
 }
 
 // Returns the first rule that stops this person from making this edit to the sample, at noon.
@@ -80,7 +100,7 @@ test "an observer can't report on the power" {
   role = each(Role.observer, Role.electrician)
   rule: Text? = if role is :observer { "an observer can't report on the power" } else { none }
   expect refusal("ed", role, it => enter(edit it, reading_from(1m))) == rule
-  expect refusal("ed", role, it => { it.outage = none }) == rule
+  expect refusal("ed", role, it => end_outage(edit it)) == rule
 }
 
 test "the countdown follows the newest reading, or the lower of two from one instant" {
@@ -128,6 +148,47 @@ test "the record of an outage is only added to" {
   expect refusal("ed", :manager, it => it.log.put(("now", "2"), backdated)) == rule
   expect refusal("ed", :manager, it => it.log.remove(("now", "1"))) == rule
   expect refusal("ed", :manager, it => it.past_outages.remove("past")) == rule
+}
+
+test "an outage only ends with a record in History, and can't be swapped for another" {
+  rule = "an outage only ends with a record in History"
+  expect refusal("ed", :electrician, it => {
+    end_outage(edit it)
+    it.past_outages.remove("now")
+  }) == rule
+
+  expect refusal("ed", :electrician, it => {
+    end_outage(edit it)
+    it.log.remove(("now", "2"))
+  }) == rule
+
+  (id, started_at) = each(("next", noon - 1h), ("now", noon - 1m))
+  expect refusal("ed", :electrician, it => {
+    it.outage = Outage { id, started_at, reading: reading_from(1m), reader_id: "ed" }
+    it.log.put((id, "2"), event_by("ed", :reading(reading_from(1m))))
+  }) == rule
+}
+
+test "a record shows an outage as it ended" {
+  (rule, record) = ("a record shows an outage as it ended", true_record())
+  (files, mail) = (record.outcomes[0], record.outcomes[1])
+  for wrong in [
+    PastOutage { ..record, started_at: noon - 2h },
+    PastOutage { ..record, ended_at: noon - 1m },
+    PastOutage { ..record, last_reading: reading_from(6m) },
+    PastOutage { ..record, outcomes: [files] },
+    PastOutage { ..record, outcomes: [Outcome { ..files, held: none }, mail] },
+    PastOutage { ..record, outcomes: [files, Outcome { ..mail, minutes: 6 }] },
+    PastOutage { ..record, outcomes: [files, Outcome { ..mail, name: "web" }] },
+  ] {
+    expect refusal("ed", :electrician, it => end_outage(edit it, record: wrong)) == rule
+  }
+
+  expect refusal("ed", :electrician, it => it.past_outages.put("now", record)) == rule
+  expect refusal("ed", :electrician, it => {
+    end_outage(edit it)
+    it.past_outages.put("made up", record)
+  }) == rule
 }
 
 test "only an administrator can claim a server, and only for themselves" {

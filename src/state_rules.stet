@@ -2,7 +2,7 @@
 // past both.
 import server/saved_state { Tx }
 import ../share/battery { Reading }
-import ./outage_rows { Happening }
+import ./outage_rows { Happening, PastOutage }
 import ./roles { Role }
 import ./state { State }
 
@@ -75,6 +75,41 @@ pub fn history_is_kept(before: State, after: State, tx: Tx) -> Bool {
         and event.at == tx.now
         and (before.outage?.id == key.0 or after.outage?.id == key.0)
     })
+}
+
+// An outage keeps its id and its start, so another can't take its place. It ends only with a line in
+// its log, and a new record in History.
+pub fn outages_end_on_record(before: State, after: State) -> Bool {
+  earlier = before.outage else return true
+  match after.outage {
+    some(outage) => outage.id == earlier.id and outage.started_at == earlier.started_at
+    none => logs(before, after, earlier.id, :power_back)
+      and after.past_outages.has(earlier.id)
+      and not before.past_outages.has(earlier.id)
+  }
+}
+
+// A new record is of the outage that has just ended, and has each server and claim as they stood.
+pub fn records_are_true(before: State, after: State, tx: Tx) -> Bool {
+  after.past_outages.all_changes(before.past_outages, (id, _, new_record) => {
+    record = new_record else return true
+    before.outage is some(ended)
+      and after.outage is none
+      and id == ended.id
+      and record.started_at == ended.started_at
+      and record.ended_at == tx.now
+      and record.last_reading == ended.reading
+      and has_each_outcome(record, before)
+  })
+}
+
+fn has_each_outcome(record: PastOutage, before: State) -> Bool {
+  machines = before.plan.machines
+  record.outcomes.size == machines.size and every i, outcome in record.outcomes {
+    outcome.name == machines[i].name
+      and outcome.minutes == machines[i].minutes
+      and outcome.held == before.claims.get(machines[i].id)
+  }
 }
 
 pub fn claims_are_own(before: State, after: State, tx: Tx) -> Bool {
