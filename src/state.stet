@@ -33,6 +33,19 @@ pub type State {
 
 pub State is store.Tables
 
+// Each claim is under the id of its own server, which is in the plan, and there's an outage.
+pub spec fn State.is_valid(self) -> Bool {
+  every id: Text {
+    if @claims.row(id) is some(held) {
+      held.machine_id == id
+        and @outage is not none
+        and any machine in @plan.machines { machine.id == id }
+    }
+  }
+}
+
+pub proof fn new_state_is_valid() { claim State {}.is_valid() }
+
 pub const database = saved_state.Database<State>.new()
 
 // Users sign in with an email address that they've shown is theirs. Their session is in a cookie.
@@ -122,5 +135,37 @@ pub State is saved_state.Stored {
       state_rules.claims_are_respected(before, after, tx),
     )
     proved require kept_holding
+  }
+
+  // These are kept in the same way, and a start also tests them on rows that another release saved.
+  fn invariants(before: State, after: State, edit checks: saved_state.Checks) {
+    kept_keys = checks.keeps_rule(
+      "a claim is saved under its own server's id",
+      state_rules.claims_match_their_keys(before, after),
+    )
+    proved require kept_keys
+
+    kept_listing = checks.keeps_rule(
+      "a claimed server is in the plan",
+      state_rules.claimed_machines_are_listed(before, after),
+    )
+    proved require kept_listing
+
+    kept_lapsing = checks.keeps_rule(
+      "claims end with their outage",
+      state_rules.claims_end_with_outage(before, after),
+    )
+    proved require kept_lapsing
+
+    // This points the proof of a start at the rows that it finds, all of which count as new.
+    proved require if checks.have_passed() {
+      every id: Text {
+        if after.claims.row(id) is some(held) and before.claims.row(id) is none {
+          held.machine_id == id
+        }
+      }
+    }
+
+    proved require if before.is_valid() and checks.have_passed() { after.is_valid() }
   }
 }

@@ -1,4 +1,4 @@
-// These tests break each rule in `State.rules` on purpose. The mutations never do, so nothing else
+// These tests break each rule and invariant on purpose. The mutations never do, so nothing else
 // would notice if a rule were weakened or removed. Each names the rule that should refuse its
 // change, so that it can't pass because another one did.
 import ../share/battery { Reading }
@@ -209,4 +209,27 @@ test "only its holder can change a claim, though a manager can release it" {
   expect refusal("ann", :administrator, it => it.claims.remove("files")) is none
   expect refusal("meg", :manager, it => it.claims.remove("files")) is none
   expect refusal("bo", :administrator, it => it.claims.remove("files")) == rule
+}
+
+test "a claim is saved under its own server's id, so the board can't show two holders" {
+  rule = "a claim is saved under its own server's id"
+  expect refusal("bo", :administrator, it => it.claims.put("mail", claim_by("bo", "files"))) == rule
+  expect refusal("ann", :administrator, it => it.claims.put("files", claim_by("ann", "mail")))
+    == rule
+}
+
+test "a claimed server is in the plan" {
+  rule = "a claimed server is in the plan"
+  expect refusal("bo", :administrator, it => it.claims.put("web", claim_by("bo", "web"))) == rule
+  expect refusal("bo", :manager, it => { it.plan = Plan { machines: [machine("mail", 5)] } })
+    == rule
+  expect refusal("bo", :manager, it => { it.plan = Plan { machines: [machine("files", 3)] } })
+    is none
+}
+
+test "claims end with their outage" {
+  expect refusal("ed", :electrician, it => {
+    end_outage(edit it)
+    it.claims.put("files", claim_by("ann", "files"))
+  }) == "claims end with their outage"
 }

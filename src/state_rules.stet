@@ -1,7 +1,8 @@
-// What `State.rules` asks of every change. These don't use access.stet, so that one slip can't get
-// past both.
+// What `State.rules` and `State.invariants` ask of every change. These don't use access.stet, so
+// that one slip can't get past both.
 import server/saved_state { Tx }
 import ../share/battery { Reading }
+import ../share/plan { has_id }
 import ./outage_rows { Happening, PastOutage }
 import ./roles { Role }
 import ./state { State }
@@ -77,8 +78,8 @@ pub fn history_is_kept(before: State, after: State, tx: Tx) -> Bool {
     })
 }
 
-// An outage keeps its id and its start, so another can't take its place. It ends only with a line in
-// its log, and a new record in History.
+// An outage keeps its id and its start, so another can't take its place. It ends only with a line
+// in its log, and a new record in History.
 pub fn outages_end_on_record(before: State, after: State) -> Bool {
   earlier = before.outage else return true
   match after.outage {
@@ -132,4 +133,36 @@ pub fn claims_are_respected(before: State, after: State, tx: Tx) -> Bool {
       none => holder_id == tx.user_id or tx.role >= Role.manager.rank or after.outage is none
     }
   })
+}
+
+// ## Invariants
+// These look only at what has changed. Together they keep `State.is_valid` true.
+
+// The table allows one claim for each key, and the board goes by `machine_id`, so the two must
+// agree.
+pub fn claims_match_their_keys(before: State, after: State) -> Bool {
+  after.claims.all_changes(before.claims, (id, old_claim, new_claim) => {
+    match (old_claim, new_claim) {
+      (_, none) => true
+      (none, some(added)) => added.machine_id == id
+      (some(held), some(edited)) => edited.machine_id == held.machine_id
+    }
+  })
+}
+
+// This can be broken by adding a claim, or by removing a server.
+pub fn claimed_machines_are_listed(before: State, after: State) -> Bool {
+  after.claims.all_changes(
+    before.claims,
+    (id, old_claim, _) => old_claim is not none or has_id(after.plan.machines, id),
+  )
+    and before.plan.machines.all(
+      machine => not after.claims.has(machine.id) or has_id(after.plan.machines, machine.id)
+    )
+}
+
+pub fn claims_end_with_outage(before: State, after: State) -> Bool {
+  if after.outage is not none { return true }
+  if before.outage is not none { return after.claims.size() == 0 }
+  after.claims.all_changes(before.claims, (_, old_claim, _) => old_claim is not none)
 }
