@@ -25,6 +25,20 @@ pub data LiveOutage {
 const log_entries_shown = 12
 
 export query current(user: User, db: State) -> Board {
+  // The page is sent what's saved.
+  claim succeeds and result.plan == db.plan
+  claim succeeds
+    and result.outage?.id == db.outage?.id
+    and result.outage?.reading == db.outage?.reading
+  claim if succeeds and result.outage is some(sent) {
+    sent.claims == db.claims.entries().map(row => row.1)
+  }
+
+  // So it never shows two holders of one server.
+  claim if succeeds and db.is_valid() and result.outage is some(sent) {
+    sent.claims.all_distinct(held => held.machine_id)
+  }
+
   Board { plan: access.plan(db, user), outage: access.outage(db, user).map(it => shown(db, it)) }
 }
 

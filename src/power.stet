@@ -65,6 +65,9 @@ export mutation enter_reading(
 }
 
 export mutation end_outage(edit db: State, edit tx: Tx, outage_id: Text) {
+  claim succeeds == ((old tx).role >= Role.electrician.rank and (old db).outage?.id == outage_id)
+  claim if succeeds { db.outage is none }
+
   access.permit(tx.role, :report_power)
   outage = find_outage(db, outage_id)
   outage_log.add(edit db, edit tx, :power_back)

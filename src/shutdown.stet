@@ -1,7 +1,7 @@
 // Claiming a machine during an outage, and reporting on it.
 import calls { Seen }
 import server/backend { Tx, User }
-import ../share/plan { Machine }
+import ../share/plan { comes_after, has_id, Machine }
 import ../share/progress { Claim }
 import ./access
 import ./account
@@ -9,6 +9,7 @@ import ./outage_log
 import ./outage_rows { Step }
 import ./planning { find_machine }
 import ./power
+import ./roles { Role }
 import ./state { State }
 
 // How to stop each running machine that the user holds, by its id.
@@ -20,6 +21,17 @@ export query my_instructions(user: User, db: State) -> Map<Text, Text> {
 }
 
 export mutation claim_machine(edit db: State, edit tx: Tx, outage_id: Text, id: Text) {
+  // An administrator gets any listed server that nobody else holds.
+  claim succeeds
+    == (is_administrator(old tx)
+      and (old db).outage?.id == outage_id
+      and has_id((old db).plan.machines, id)
+      and ((old db).claims.row(id)?.holder_id else (old tx).user_id) == (old tx).user_id)
+  claim if succeeds {
+    db.claims.row(id)?.holder_id == (old tx).user_id
+      and db.claims.differs_only_at((old db).claims, id)
+  }
+
   access.permit(tx.role, :stop_machines)
   _ = power.find_outage(db, outage_id)
   machine = find_machine(db, id)
@@ -35,6 +47,12 @@ export mutation claim_machine(edit db: State, edit tx: Tx, outage_id: Text, id: 
 // The machine then counts as running, whatever had been reported.
 // allow(mass-assignment): `seen` is only compared.
 export mutation release(edit db: State, edit tx: Tx, seen: Seen<Claim>) {
+  claim if (old db).is_valid() and is_own_and_current(old db, old tx, seen.value) { succeeds }
+  claim if succeeds {
+    db.claims.row(seen.value.machine_id) is none
+      and db.claims.differs_only_at((old db).claims, seen.value.machine_id)
+  }
+
   id = seen.value.machine_id
   seen.check_unchanged(access.claim_to_release(db, tx, id))
   db.claims.remove(id)
@@ -49,6 +67,16 @@ export mutation report_started(
   seen: Seen<Claim>,
   even_out_of_turn: Bool,
 ) {
+  claim if (old db).is_valid()
+      and is_own_and_current(old db, old tx, seen.value)
+      and not seen.value.has_begun() {
+    succeeds == (even_out_of_turn or is_its_turn(old db, seen.value.machine_id))
+  }
+
+  claim if succeeds {
+    saves(old db, db, Claim { ..seen.value, started_at: (old tx).now })
+  }
+
   id = seen.value.machine_id
   held = access.own_claim(db, tx, id)
   seen.check_unchanged(held)
@@ -68,6 +96,17 @@ export mutation report_stopped(
   seen: Seen<Claim>,
   even_out_of_turn: Bool,
 ) {
+  claim if (old db).is_valid()
+      and is_own_and_current(old db, old tx, seen.value)
+      and seen.value.stopped_at is none {
+    succeeds
+      == (even_out_of_turn or seen.value.has_begun() or is_its_turn(old db, seen.value.machine_id))
+  }
+
+  claim if succeeds {
+    saves(old db, db, Claim { ..seen.value, stopped_at: (old tx).now })
+  }
+
   id = seen.value.machine_id
   held = access.own_claim(db, tx, id)
   seen.check_unchanged(held)
@@ -84,6 +123,15 @@ export mutation report_stopped(
 // Takes back the holder's last report.
 // allow(mass-assignment): `seen` is only compared.
 export mutation undo(edit db: State, edit tx: Tx, seen: Seen<Claim>) {
+  claim if (old db).is_valid() and is_own_and_current(old db, old tx, seen.value) {
+    succeeds == seen.value.has_begun()
+  }
+
+  claim if succeeds {
+    spec kept_start = if seen.value.stopped_at is none { none } else { seen.value.started_at }
+    saves(old db, db, Claim { ..seen.value, started_at: kept_start, stopped_at: none })
+  }
+
   id = seen.value.machine_id
   var held = access.own_claim(db, tx, id)
   seen.check_unchanged(held)
@@ -96,10 +144,59 @@ export mutation undo(edit db: State, edit tx: Tx, seen: Seen<Claim>) {
 
 // Returns whether all that the machine waits for has stopped.
 fn check_turn(db: State, machine: Machine, even_out_of_turn: Bool) -> Bool {
-  running = progress.blockers(db.plan, machine, progress.stopped_ids(db.claims.all().values()))
+  proved require db.plan.machines.has(machine)
+  claim if db.is_valid() {
+    succeeds == (even_out_of_turn or is_its_turn(db, machine.id))
+  }
+
+  claim if db.is_valid() and succeeds { result == is_its_turn(db, machine.id) }
+
+  stopped = progress.stopped_ids(db.claims.all().values())
+  running = progress.blockers(db.plan, machine, stopped)
+  prove if db.is_valid() {
+    every id: Text {
+      stopped.has(id) == (db.claims.row(id)?.stopped_at is not none)
+    }
+  }
+
+  prove every i, listed in db.plan.machines {
+    if listed.id == machine.id {
+      running.is_empty() == every j in 0..i {
+        if comes_after(db.plan, i, j) { stopped.has(db.plan.machines[j].id) }
+      }
+    }
+  } by {
+    prove listed == machine
+    progress.is_clear_once_all_before_have_stopped(db.plan, stopped, i)
+  }
+
   if not running.is_empty() and not even_out_of_turn {
     fail calls.invalid("{machine.name} has to wait for {db.plan.names_of(running).join(", ")}.")
   }
 
   running.is_empty()
+}
+
+spec fn is_administrator(tx: Tx) -> Bool { tx.role >= Role.administrator.rank }
+
+// The caller holds this claim, and it hasn't changed since they saw it.
+spec fn is_own_and_current(db: State, tx: Tx, held: Claim) -> Bool {
+  is_administrator(tx) and held.holder_id == tx.user_id and db.claims.row(held.machine_id) == held
+}
+
+spec fn saves(before: State, after: State, held: Claim) -> Bool {
+  after.claims.row(held.machine_id) == held
+    and after.claims.differs_only_at(before.claims, held.machine_id)
+}
+
+// All that has to stop before this machine, however far up the chain, has been reported stopped.
+spec fn is_its_turn(db: State, id: Str) -> Bool {
+  machines = db.plan.machines
+  every i in 0..machines.size {
+    if machines[i].id == id {
+      every j in 0..i {
+        if comes_after(db.plan, i, j) { db.claims.row(machines[j].id)?.stopped_at is not none }
+      }
+    }
+  }
 }

@@ -135,6 +135,12 @@ pub State is saved_state.Stored {
       state_rules.claims_are_respected(before, after, tx),
     )
     proved require kept_holding
+
+    kept_dating = tx.keeps_rule(
+      "a claim or a report is dated when it's made",
+      state_rules.reports_are_dated_now(before, after, tx),
+    )
+    proved require kept_dating
   }
 
   // These are kept in the same way, and a start also tests them on rows that another release saved.

@@ -203,12 +203,26 @@ test "only its holder can change a claim, though a manager can release it" {
   rule = "only its holder can change a claim"
   stopped = Claim { ..claim_by("ann", "files"), stopped_at: noon }
   expect refusal("ann", :administrator, it => it.claims.put("files", stopped)) is none
+  expect refusal("ann", :electrician, it => it.claims.put("files", stopped)) == rule
   expect refusal("meg", :manager, it => it.claims.put("files", stopped)) == rule
   expect refusal("meg", :manager, it => it.claims.put("files", claim_by("meg", "files"))) == rule
 
   expect refusal("ann", :administrator, it => it.claims.remove("files")) is none
   expect refusal("meg", :manager, it => it.claims.remove("files")) is none
   expect refusal("bo", :administrator, it => it.claims.remove("files")) == rule
+}
+
+test "a claim or a report is dated when it's made" {
+  (held, other_time) = (claim_by("ann", "files"), noon + each(-1m, 1m))
+  for wrong in [
+    Claim { ..held, claimed_at: other_time },
+    Claim { ..held, started_at: other_time },
+    Claim { ..held, stopped_at: other_time },
+    Claim { ..held, machine_id: "mail", claimed_at: other_time },
+  ] {
+    expect refusal("ann", :administrator, it => it.claims.put(wrong.machine_id, wrong))
+      == "a claim or a report is dated when it's made"
+  }
 }
 
 test "a claim is saved under its own server's id, so the board can't show two holders" {

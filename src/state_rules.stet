@@ -123,16 +123,32 @@ pub fn claims_are_own(before: State, after: State, tx: Tx) -> Bool {
   )
 }
 
-// A claim never passes from one person to another. It goes when its holder or a manager releases
-// it, or when the outage ends.
+// A claim never passes from one person to another, and its holder can only report while they're an
+// administrator. It goes when its holder or a manager releases it, or when the outage ends.
 pub fn claims_are_respected(before: State, after: State, tx: Tx) -> Bool {
   after.claims.all_changes(before.claims, (_, old_claim, new_claim) => {
     holder_id = old_claim?.holder_id else return true
     match new_claim {
-      some(edited) => holder_id == tx.user_id and edited.holder_id == holder_id
+      some(edited) => holder_id == tx.user_id
+        and edited.holder_id == holder_id
+        and tx.role >= Role.administrator.rank
       none => holder_id == tx.user_id or tx.role >= Role.manager.rank or after.outage is none
     }
   })
+}
+
+// A report can be taken back, but not given another time, which could hide that a server is late.
+pub fn reports_are_dated_now(before: State, after: State, tx: Tx) -> Bool {
+  after.claims.all_changes(before.claims, (_, old_claim, new_claim) => {
+    held = new_claim else return true
+    held.claimed_at == (old_claim?.claimed_at else tx.now)
+      and is_kept_or_now(held.started_at, old_claim?.started_at, tx.now)
+      and is_kept_or_now(held.stopped_at, old_claim?.stopped_at, tx.now)
+  })
+}
+
+fn is_kept_or_now(reported: Moment?, previous: Moment?, now: Moment) -> Bool {
+  reported is none or reported == (previous else now)
 }
 
 // ## Invariants
