@@ -6,7 +6,7 @@ import ../share/progress { Claim }
 import ./account { signed_in }
 import ./main { play }
 import ./people { id_of, invited }
-import ./planning { Details, add_machine }
+import ./planning { Details, add_machine, edit_machine }
 import ./power { cut_power, reading }
 import ./shutdown { seen_claim, stop, take_on }
 
@@ -101,6 +101,29 @@ test "only administrators can tell what a server's instructions say" with scenar
       () => manager.post_call(Server.planning.add(Details { ..files, instructions: "ssh root@b" })),
     )
     try_an_outage(ed, ed.send(Server.planning.current()).machines[0].id)
+  })
+}
+
+// privacy.stet doesn't cover a write that copies them, as into the log or an outage's record.
+test "instructions that are written during an outage stay out of its log and its report"
+    with scenarios {
+  set_time_limit(5m)
+  two_worlds.run(play, worlds => {
+    (manager, ed) = (signed_in("manager"), invited("ed", :electrician))
+    _ = cut_power(ed, 30)
+    first = Details { name: "Files", minutes: 3, instructions: "ssh root@a" }
+    second = Details { ..first, instructions: "ssh root@b" }
+    _ = worlds.secretly_either(
+      owner: manager,
+      outsiders: [copy ed, anonymous()],
+      () => manager.post_call(Server.planning.add(first)),
+      () => manager.post_call(Server.planning.add(second)),
+    )
+
+    id = ed.send(Server.planning.current()).machines[0].id
+    edit_machine(manager, id, it => { it.minutes = 4 })
+    stop(manager, id)
+    try_an_outage(ed, id)
   })
 }
 
