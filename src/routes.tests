@@ -1,0 +1,198 @@
+// Runs generated outages on the real server and on a plain model of NOTES.md, and compares them
+// after each step. The proofs are about one call. This covers who the caller is taken to be, the
+// log, History, and what outlasts a crash.
+import calls { Seen }
+import server/scenarios { TestClient, kill, start, wait }
+import ../share/battery { Reading }
+import ../share/progress { Claim }
+import ./account { signed_in }
+import ./main { play }
+import ./outage_rows { Happening, Step }
+import ./people { invited }
+import ./planning { add_machine }
+import ./power { live_outage }
+
+// Ed is an electrician, and Ann and Bo are administrators.
+type Person = ann | bo | manager | ed
+
+// Each waits for the one before it.
+type Box = app | database | storage
+
+type Few = Int where 0 <= it <= 2
+type Report = take | release | start | stop | undo
+
+type Action =
+  | read(who: Person, minutes: Few, ago: Few)
+  | report(who: Person, about: Box, what: Report, is_warned: Bool)
+  | power_back
+  | crash
+
+type Actions = List<Action> where it.size <= 24
+
+data Hold { who: Person, has_started: Bool = false, has_stopped: Bool = false }
+
+type Model {
+  reading: Reading,
+  reader: Person,
+  holds: Map<Box, Hold> = Map(),
+  log: List<(Text, Happening)> = [],
+}
+
+fn Model.add_to_log(edit self, who: Person, what: Happening) {
+  @log.push((if who is :manager { "Manager" } else { who.name }, what))
+}
+
+// Returns whether the countdown follows it.
+fn Model.read(edit self, who: Person, entered: Reading) -> Bool {
+  is_followed = (entered.read_at, -entered.minutes) > (@reading.read_at, -@reading.minutes)
+  if is_followed { (@reading, @reader) = (entered, who) }
+  @add_to_log(who, if is_followed { :reading(entered) } else { :outdated_reading(entered) })
+  is_followed
+}
+
+// Returns whether it's accepted.
+fn Model.report(edit self, who: Person, about: Box, what: Report, is_warned: Bool) -> Bool {
+  if who is :ed { return false }
+  var hold = @holds.get(about) else {
+    if what is not :take { return false }
+    @holds[about] = Hold { who }
+    @add_to_log(who, :machine(:claimed, about.name))
+    return true
+  }
+
+  if hold.who != who and not (what is :release and who is :manager) { return false }
+  is_turn = Box.all[..Int(about)].all(earlier => @holds.get(earlier)?.has_stopped == true)
+  step: Step = match what {
+    :take => return true
+    :release => :released
+    :start => {
+      if hold.has_started or hold.has_stopped or not (is_turn or is_warned) { return false }
+      hold.has_started = true
+      if is_turn { :started } else { :started_out_of_turn }
+    }
+    :stop => {
+      if hold.has_stopped or not (is_turn or is_warned or hold.has_started) { return false }
+      hold.has_stopped = true
+      if is_turn { :stopped } else { :stopped_out_of_turn }
+    }
+    :undo => {
+      if not hold.has_started and not hold.has_stopped { return false }
+      if hold.has_stopped { hold.has_stopped = false } else { hold.has_started = false }
+      :undone
+    }
+  }
+
+  if what is :release { _ = @holds.swap_remove(about) } else { @holds[about] = hold }
+  @add_to_log(who, :machine(step, about.name))
+  true
+}
+
+// A refusal has to be the server's own, and not a broken rule or a panic.
+fn send_report(client: TestClient, id: Str, what: Report, is_warned: Bool) -> Bool {
+  outage = live_outage(client)
+  unclaimed = Claim { machine_id: id, holder_id: "", claimed_at: Moment.epoch() }
+  seen = Seen.of(outage.claims.first_where(held => held.machine_id == id) else unclaimed)
+  status = client.post_call(match what {
+    :take => Server.shutdown.claim_machine(outage.id, id)
+    :release => Server.shutdown.release(seen)
+    :start => Server.shutdown.report_started(seen, is_warned)
+    :stop => Server.shutdown.report_stopped(seen, is_warned)
+    :undo => Server.shutdown.undo(seen)
+  }).status()
+
+  expect status < 500
+  status == 200
+}
+
+fn begin_outage(ed: TestClient) -> Model {
+  wait(5m)
+  first = Reading { minutes: 1, read_at: Clock.now().round_down(1m) - 1m }
+  expect ed.send(Server.power.enter_reading(none, first.minutes, first.read_at))
+  Model { reading: first, reader: :ed, log: [("ed", :reading(first))] }
+}
+
+fn compare_board(client: TestClient, ids: [Text], model: Model) {
+  outage = live_outage(client)
+  expect outage.reading == model.reading and outage.reader.lower_ascii() == model.reader.name
+  expect outage.log.map(it => (it.who, it.what)) == model.log.reversed()[..min(model.log.size, 12)]
+  expect outage.claims.size == model.holds.size
+  for about, hold in model.holds {
+    held = outage.claims.first_where(it => it.machine_id == ids[Int(about)]) else panic("unclaimed")
+    expect outage.holders.get(held.holder_id)?.lower_ascii() == hold.who.name
+    expect (held.started_at is not none, held.stopped_at is not none)
+      == (hold.has_started, hold.has_stopped)
+  }
+}
+
+fn end_and_compare_report(ed: TestClient, edit model: Model) {
+  id = live_outage(ed).id
+  ed.send(Server.power.end_outage(id))
+  model.add_to_log(:ed, :power_back)
+  report = ed.send(Server.history.report(id))
+  expect report.log.map(it => (it.who, it.what)) == model.log
+  for about in Box.all {
+    (shown, hold) = (report.machines[Int(about)], model.holds.get(about))
+    expect shown.name == about.name
+      and shown.holder?.lower_ascii() == hold.map(it => Text(it.who.name))
+    expect (shown.stopped_at is not none) == (hold?.has_stopped == true)
+  }
+}
+
+fn run_on_both(actions: [Action]) {
+  clients = [
+    invited("ann", :administrator), invited("bo", :administrator), signed_in("manager"),
+    invited("ed", :electrician),
+  ]
+  ed = copy clients[Int(Person.ed)]
+  var ids = List<Text>()
+  for about in Box.all {
+    ids.push(add_machine(clients[0], about.name, 5, ids[max(ids.size - 1, 0)..]))
+  }
+
+  var model = begin_outage(ed)
+  for action in actions {
+    match action {
+      :read(who, minutes, ago) => {
+        entered = Reading { minutes, read_at: Clock.now().round_down(1m) - 1m * ago }
+        call = Server.power.enter_reading(live_outage(ed).id, minutes, entered.read_at)
+        expect clients[Int(who)].send(call) == model.read(who, entered)
+      }
+      :report(who, about, what, is_warned) => {
+        expect send_report(clients[Int(who)], ids[Int(about)], what, is_warned)
+          == model.report(who, about, what, is_warned)
+      }
+      :power_back => {
+        end_and_compare_report(ed, edit model)
+        model = begin_outage(ed)
+      }
+      :crash => {
+        kill()
+        start([])
+      }
+    }
+
+    compare_board(ed, ids, model)
+  }
+
+  end_and_compare_report(ed, edit model)
+}
+
+test "the server agrees with a plain model of an outage" (actions: Actions) with scenarios {
+  set_time_limit(5m)
+  play(() => run_on_both(actions))
+}
+
+type Reports = List<(Box, Report, Bool)> where it.size <= 24
+
+// Actions by anyone seldom get as far as a stop, since most are refused.
+test "the server agrees with the model when one administrator holds everything" (reports: Reports)
+    with scenarios {
+  set_time_limit(5m)
+  claiming = Box.all.map(about => Action.report(:ann, about, :take, false))
+  play(
+    () => run_on_both(
+      claiming
+        + reports.map(((about, what, is_warned)) => Action.report(:ann, about, what, is_warned))
+    )
+  )
+}
