@@ -1,12 +1,14 @@
-import calls { Edit }
+import calls { Edit, ExportCall }
 import tasks
 import test_tabs { BrowserTab, css, role }
 import server/scenarios { TestClient, becomes_true, kill, start, wait }
 import ./account { signed_in }
 import ./main { play }
-import ./people { invited }
+import ./people { id_of, invited }
 import ./planning { Room, add_room, edit_machine, remove_machine }
 import ./power { cut_power, live_outage, reading }
+import ./board
+import ./history
 
 // Ann and Bo are administrators.
 pub data Scene { ann: TestClient, bo: TestClient, room: Room, outage_id: Text }
@@ -43,6 +45,78 @@ test "of four administrators who claim a server at once, just one gets it" with 
       winner = rivals[won.find(true) else never].send(Server.account.me())
       expect seen_claim(ann, room.files).value.holder_id == winner.id
     })
+  })
+}
+
+// Sends each call from its own client at once, and returns which were accepted.
+fn race(calls_by_client: [(TestClient, ExportCall<()>)]) -> List<Bool> {
+  statuses = tasks.map_index(calls_by_client.size, i => {
+    (client, call) = calls_by_client[i]
+    client.post_call(call).status()
+  })
+
+  expect statuses.all(status => status < 500)
+  statuses.map(status => status == 200)
+}
+
+test "a server that's claimed as it's removed is one or the other" with scenarios {
+  play(() => {
+    Scene { ann, bo, room, outage_id } = outage_scene()
+    storage = bo.send(Server.planning.current()).machine(room.storage) else never
+    claiming = Server.shutdown.claim_machine(outage_id, room.storage)
+    removing = Server.planning.remove(Seen.of(storage))
+    simulate(only: [], () => {
+      [is_claimed, is_removed] = race([(ann, claiming), (bo, removing)]) else never
+      board = ann.send(Server.board.current())
+      expect is_claimed != is_removed
+      expect board.outage?.claims.size == Int(is_claimed)
+        and board.plan.machines.size == 4 - Int(is_removed)
+    })
+  })
+}
+
+test "a stop that's reported as the power comes back is in the record, or else refused"
+    with scenarios {
+  play(() => {
+    Scene { ann, bo, room, outage_id } = outage_scene()
+    take_on(ann, room.files)
+    stopping = Server.shutdown.report_stopped(seen_claim(ann, room.files), false)
+    simulate(only: [], () => {
+      [is_stopped, is_over] =
+        race([(ann, stopping), (bo, Server.power.end_outage(outage_id))]) else never
+      expect is_over
+        and bo.send(Server.history.report(outage_id)).overview.stopped == Int(is_stopped)
+    })
+  })
+}
+
+test "a manager can't wipe out a stop that's reported as they free the claim" with scenarios {
+  play(() => {
+    Scene { ann, room, .. } = outage_scene()
+    take_on(ann, room.files)
+    (manager, seen) = (signed_in("manager"), seen_claim(ann, room.files))
+    simulate(only: [], () => {
+      [is_stopped, is_freed] = race([
+        (ann, Server.shutdown.report_stopped(seen, false)),
+        (manager, Server.shutdown.release(seen)),
+      ]) else never
+      expect is_stopped != is_freed
+      expect live_outage(ann).claims.count(held => held.stopped_at is not none) == Int(is_stopped)
+    })
+  })
+}
+
+test "a holder who is demoted can't report, and keeps the claim until it's freed" with scenarios {
+  play(() => {
+    Scene { ann, bo, room, .. } = outage_scene()
+    take_on(ann, room.files)
+    (manager, seen) = (signed_in("manager"), seen_claim(ann, room.files))
+    manager.send(Server.people.set_role(id_of(manager, "ann"), :electrician))
+    expect ann.send(Server.shutdown.report_stopped(seen, true)) fails e and e.kind is :forbidden
+    expect ann.send(Server.shutdown.my_instructions()) fails e and e.kind is :forbidden
+    expect take_on(bo, room.files) fails e and e.message == "ann has already claimed Files."
+    manager.send(Server.shutdown.release(seen))
+    take_on(bo, room.files)
   })
 }
 
