@@ -244,6 +244,76 @@ test "everyone sees each server's deadline, and what's running late" with scenar
   })
 }
 
+// Waits until this long after the battery was read.
+fn wait_until(client: TestClient, elapsed: Duration) {
+  wait(live_outage(client).reading.read_at + elapsed - Clock.now())
+}
+
+// The first row's status, and the class that gives it its color.
+fn first_badge(tab: BrowserTab) -> (Text, Text) {
+  badge = css(".job-headings + .job .badge")
+  (tab.texts(badge)[0], tab.attribute(badge, "class") else "")
+}
+
+test "a server turns to Start now and then to Late, within seconds of the time"
+    with scenarios, test_tabs {
+  play(() => {
+    // With 24 minutes of battery, Dispatch has to start by 09:04.
+    ann = outage_scene(minutes: 24).ann
+    tab = ann.open_tab("/")
+    for (elapsed, label, tone) in [
+      (1m - 2s, "Ready", "active"),
+      (1m + 2s, "Start now", "warning"),
+      (4m - 2s, "Start now", "warning"),
+      (4m + 2s, "Late", "danger"),
+    ] {
+      wait_until(ann, elapsed)
+      expect first_badge(tab) == (label, "badge {tone}")
+    }
+  })
+}
+
+test "a server that's stopping turns slow, and then late, within seconds of the time"
+    with scenarios, test_tabs {
+  play(() => {
+    // With 21 minutes of battery, Dispatch has to be off by 09:05. It takes four minutes.
+    Scene { ann, room, .. } = outage_scene(minutes: 21)
+    take_on(ann, room.dispatch)
+    wait_until(ann, 30s)
+    ann.send(Server.shutdown.report_started(seen_claim(ann, room.dispatch), false))
+    tab = ann.open_tab("/")
+    for (elapsed, label, tone) in [
+      (4m + 28s, "Stopping", "active"),
+      (4m + 32s, "Slow to stop", "warning"),
+      (5m - 2s, "Slow to stop", "warning"),
+      (5m + 2s, "Stopping late", "danger"),
+    ] {
+      wait_until(ann, elapsed)
+      expect first_badge(tab) == (label, "badge {tone}")
+    }
+
+    expect tab.texts(css(".job-time small"))[0].starts_with("4m 3")
+  })
+}
+
+test "the summary warns once the margin is being used, and counts all that's late"
+    with scenarios, test_tabs {
+  play(() => {
+    ann = outage_scene(minutes: 26).ann
+    _ = ann.send(Server.planning.set_margin(Edit.of(0, 5)))
+    tab = ann.open_tab("/")
+    expect tab.texts(css(".stats dd.success")) == ["5 min of battery to spare"]
+    wait_until(ann, 1m + 2s)
+    expect tab.texts(css(".stats dd.warning")) == ["4 min of battery to spare"]
+    expect tab.count(css(".countdown.critical")) == 0
+
+    _ = ann.send(reading(4))
+    wait(2s)
+    expect tab.texts(css(".stats div"))[0] == "Running late 4 Dispatch and 3 more"
+    expect tab.count(css(".countdown.critical")) == 1
+  })
+}
+
 test "the deadlines follow a new reading, an edit to the plan, and the margin"
     with scenarios, test_tabs {
   play(() => {
