@@ -13,6 +13,8 @@ test "each administrator who can sign in is mailed once when an outage starts" {
     (ed, manager) = (invited("ed", :electrician), signed_in("manager"))
     _ = invited("leaver", :administrator)
     manager.send(Server.people.set_disabled(id_of(manager, "leaver"), true))
+    manager.send(Server.people.invite("Newcomer", "newcomer@example.com", :administrator))
+    wait(1m)
 
     since = checkpoint()
     _ = ed.send(reading(40, ago: 4m + 30s))
@@ -39,5 +41,24 @@ test "a mail that's held up is sent later, unless the outage is over by then" {
     set_peer("smtp", :ok)
     wait(15m)
     expect since.outgoing_calls("MAIL").size == if is_over { 0 } else { 1 }
+  })
+}
+
+test "a mail that's held up isn't sent for a later outage, or to someone who was demoted" {
+  play(() => {
+    (ed, manager) = (invited("ed", :electrician), signed_in("manager"))
+    _ = invited("ann", :administrator)
+    set_peer("smtp", :down)
+    ed.send(Server.power.end_outage(cut_power(ed, 40)))
+    wait(1s)
+    _ = cut_power(ed, 40)
+    manager.send(Server.people.set_role(id_of(manager, "ann"), :observer))
+    wait(1s)
+
+    since = checkpoint()
+    set_peer("smtp", :ok)
+    wait(15m)
+    expect since.outgoing_calls("MAIL").size == 1
+    expect since.outgoing_calls("MAIL manager@example.com").size == 1
   })
 }

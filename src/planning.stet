@@ -2,7 +2,9 @@
 import calls { CallError, Edit, Seen }
 import server/backend { Tx, User }
 import server/private_rows { Private }
-import ../share/plan { Machine, MachineName, MarginMinutes, max_machines, Plan, StopMinutes }
+import ../share/plan {
+  has_id, Machine, MachineName, MarginMinutes, max_machines, Plan, StopMinutes,
+}
 import ../share/plan_edits { PlanProblem }
 import ./access
 import ./outage_log
@@ -53,6 +55,10 @@ export mutation update(edit db: State, edit tx: Tx, id: Text, change: Edit<Detai
 }
 
 export mutation remove(edit db: State, edit tx: Tx, seen: Seen<Machine>) {
+  claim if succeeds {
+    not has_id(db.plan.machines, seen.value.id) and db.instructions.row(seen.value.id) is none
+  }
+
   access.permit(tx.role, :change_plan)
   machine = find_machine(db, seen.value.id)
   seen.check_unchanged(machine)

@@ -2,6 +2,7 @@ import test_tabs { css, role }
 import server/scenarios { TestClient, anonymous, kill, start }
 import ./main { play }
 import ./people { invited }
+import ./power { cut_power, live_outage }
 
 pub data Room { dispatch: Text, database: Text, files: Text, storage: Text }
 
@@ -95,6 +96,22 @@ test "a stale form can't undo another administrator's edit" with scenarios {
     edit_machine(ann, id, it => { it.minutes = 8 })
     expect bo.send(Server.planning.update(id, Edit.of(was, Details { ..was, name: "NAS" }))) fails e
       and e.code == "changed_elsewhere"
+  })
+}
+
+test "each change to the plan during an outage is logged" with scenarios {
+  play(() => {
+    ann = invited("ann", :administrator)
+    _ = cut_power(ann, 30)
+    id = add_machine(ann, "Files", 3, [])
+    edit_machine(ann, id, it => { it.name = "NAS" })
+    edit_machine(ann, id, _ => {})
+    _ = ann.send(Server.planning.set_margin(Edit.of(0, 5)))
+    remove_machine(ann, id)
+    expect live_outage(ann).log.reversed()[1..].map(it => it.what) == [
+      :machine(:added, "Files"), :machine(:edited, "NAS"), :margin_set(5),
+      :machine(:removed, "NAS"),
+    ]
   })
 }
 

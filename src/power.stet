@@ -49,6 +49,8 @@ export mutation enter_reading(
     }
   }
 
+  claim if succeeds and (old db).outage is none { db.outage?.started_at == entered.read_at }
+
   access.permit(tx.role, :report_power)
   check_time_of_reading(read_at, tx.now)
   reading = Reading { minutes, read_at: min(read_at, tx.now) }

@@ -30,6 +30,17 @@ test "an older reading that's entered late is logged, and changes nothing else" 
   })
 }
 
+test "of two readings from the same instant the lower counts, whichever comes first"
+    with scenarios {
+  play(() => {
+    (ed, read_at) = (invited("ed", :electrician), Clock.now().round_down(1s) - 1m)
+    (first, second) = each((30, 31), (31, 30))
+    expect ed.send(Server.power.enter_reading(none, first, read_at))
+    expect ed.send(Server.power.enter_reading(none, second, read_at)) == (second == 30)
+    expect live_outage(ed).reading.minutes == 30
+  })
+}
+
 test "people who report at once share one outage, which follows the newest reading" with scenarios {
   play(() => {
     crew = ["ed", "flo", "gus"].map(name => invited(name, :electrician))
@@ -77,6 +88,11 @@ test "what was meant for an outage that's over doesn't start or end another" wit
     second = cut_power(ed, 30)
     expect ed.send(Server.power.end_outage(first)) fails e and e.message.contains("is over")
     expect live_outage(ed).id == second and live_outage(ed).log.size == 1
+
+    // This is from after the first outage, but during the second.
+    wait(5m)
+    ed.send(Server.power.end_outage(second))
+    expect ed.send(reading(27, ago: 2m)) fails e and e.message.contains("reported back")
   })
 }
 

@@ -178,6 +178,18 @@ test "a claimed server can't be removed from the plan" with scenarios {
   })
 }
 
+test "an administrator is sent the instructions for the running servers that they hold"
+    with scenarios {
+  play(() => {
+    Scene { ann, bo, room, .. } = outage_scene()
+    take_on(ann, room.dispatch)
+    stop(ann, room.files)
+    take_on(bo, room.storage)
+    sent = ann.send(Server.shutdown.my_instructions())
+    expect sent.size == 1 and sent.get(room.dispatch) == "ssh Dispatch poweroff"
+  })
+}
+
 test "claims end with their outage" with scenarios {
   play(() => {
     Scene { ann, room, outage_id, .. } = outage_scene()
