@@ -49,8 +49,12 @@ test "a mail that's held up isn't sent for a later outage, or to someone who was
     (ed, manager) = (invited("ed", :electrician), signed_in("manager"))
     _ = invited("ann", :administrator)
     set_peer("smtp", :down)
-    ed.send(Server.power.end_outage(cut_power(ed, 40)))
-    wait(1s)
+    first = cut_power(ed, 40)
+    wait(1m)
+
+    // The gap is too short for the mail to be tried again, and dropped, while the power is on.
+    ed.send(Server.power.end_outage(first))
+    wait(10ms)
     _ = cut_power(ed, 40)
     manager.send(Server.people.set_role(id_of(manager, "ann"), :observer))
     wait(1s)

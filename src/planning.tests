@@ -104,8 +104,8 @@ test "each change to the plan during an outage is logged" with scenarios {
     ann = invited("ann", :administrator)
     _ = cut_power(ann, 30)
     id = add_machine(ann, "Files", 3, [])
-    edit_machine(ann, id, it => { it.name = "NAS" })
     edit_machine(ann, id, _ => {})
+    edit_machine(ann, id, it => { it.name = "NAS" })
     _ = ann.send(Server.planning.set_margin(Edit.of(0, 5)))
     remove_machine(ann, id)
     expect live_outage(ann).log.reversed()[1..].map(it => it.what) == [
