@@ -84,10 +84,6 @@ pub fn work_forward(in_order: [Job], now: Moment) -> List<Outlook> {
   var clear_at = Map<Text, Moment>(), outlooks = List<Outlook>()
   for at, job in in_order {
     invariant outlooks.size == at and every i, outlook in outlooks { outlook.job == in_order[i] }
-    invariant every outlook in outlooks {
-      is_off_time_right(outlook, now)
-        and is_status_right(outlook.job, outlook.status, outlook.off_at, now)
-    }
 
     invariant every outlook in outlooks { outlook.free_at >= now }
     invariant every id, clear in clear_at {

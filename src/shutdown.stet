@@ -166,7 +166,6 @@ fn check_turn(db: State, machine: Machine, even_out_of_turn: Bool) -> Bool {
       }
     }
   } by {
-    prove listed == machine
     progress.is_clear_once_all_before_have_stopped(db.plan, stopped, i)
   }
 

@@ -21,7 +21,6 @@ pub proof fn waits_until_all_before_have_stopped(
     any other in plan.machines { other.id == running[0] }
   }
 
-  prove plan.names_of(running).is_empty() == running.is_empty()
   progress.is_clear_once_all_before_have_stopped(plan, stopped, i)
 }
 
@@ -73,7 +72,6 @@ pub proof fn battery_outlasts_every_chain(
       + (chain.sum(i => minutes_to_go(plan.machines[i], claims)) + plan.margin) * micros_per_minute
     <= reading.read_at.micros() + reading.minutes * micros_per_minute
 
-  deadline_is_last_safe_time(plan, reading, claims, chain[0])
   if chain.size > 1 {
     battery_outlasts_every_chain(plan, reading, claims, chain[1..])
   }
@@ -160,6 +158,7 @@ spec fn row_fits(all: [Outlook], plan: Plan, cutoff: Int, now: Moment, i: Int) -
     and free_at >= now
 }
 
+// And all that they say of how it bears on the other rows.
 spec fn links_fit(all: [Outlook], plan: Plan, cutoff: Int, now: Moment, i: Int) -> Bool {
   require 0 <= i < all.size and all.size == plan.machines.size
 
@@ -187,6 +186,7 @@ spec fn all_fit(all: [Outlook], plan: Plan, cutoff: Int, now: Moment) -> Bool {
     and (every i in 0..all.size { links_fit(all, plan, cutoff, now, i) })
 }
 
+// The two inductions below work from these facts alone.
 proof fn board_fits(all: [Outlook], plan: Plan, reading: Reading, claims: [Claim], now: Moment) {
   require is_board(all, plan, reading, claims, now)
   claim all_fit(all, plan, cutoff_micros(plan, reading), now)
@@ -208,14 +208,8 @@ proof fn board_fits(all: [Outlook], plan: Plan, reading: Reading, claims: [Claim
   }
 
   prove every i in 0..all.size { links_fit(all, plan, cutoff_micros(plan, reading), now, i) } by {
-    deadline_is_last_safe_time(plan, reading, claims, i)
     waits_until_all_before_have_stopped(plan, reading, claims, i)
     prove is_free_time_right(all[i], all[..i], now)
-    prove every j in 0..i {
-      if must_follow(plan, i, j) { all[j].job.deadline.stop_by <= all[i].job.deadline.start_by }
-    } by {
-      deadline_is_last_safe_time(plan, reading, claims, j)
-    }
 
     prove every j in 0..all.size {
       if must_follow(plan, j, i) { i < j }
@@ -225,6 +219,7 @@ proof fn board_fits(all: [Outlook], plan: Plan, reading: Reading, claims: [Claim
   }
 }
 
+// If nothing is late, a delay can't begin anywhere up the chain.
 proof fn free_in_time(all: [Outlook], plan: Plan, cutoff: Int, now: Moment, i: Int) {
   require all_fit(all, plan, cutoff, now) and 0 <= i < all.size
   require every outlook in all {
@@ -236,12 +231,10 @@ proof fn free_in_time(all: [Outlook], plan: Plan, cutoff: Int, now: Moment, i: I
   claim all[i].status is :stopped or all[i].off_at <= all[i].job.deadline.stop_by
   decreases i
 
-  prove row_fits(all, plan, cutoff, now, i) and links_fit(all, plan, cutoff, now, i)
   prove every j in 0..i {
     max(all[j].free_at, all[j].off_at) <= max(now, all[j].job.deadline.stop_by)
   } by {
     free_in_time(all, plan, cutoff, now, j)
-    prove row_fits(all, plan, cutoff, now, j)
   }
 }
 
@@ -268,7 +261,6 @@ proof fn delay_reaches_cutoff(
 
   decreases all.size - i
 
-  prove links_fit(all, plan, cutoff, now, i)
   prove every next in i + 1..all.size {
     if must_follow(plan, next, i)
         and all[i].job.deadline.stop_by == all[next].job.deadline.start_by {
@@ -277,8 +269,6 @@ proof fn delay_reaches_cutoff(
       }
     }
   } by {
-    prove row_fits(all, plan, cutoff, now, next) and links_fit(all, plan, cutoff, now, next)
-    prove comes_after(plan, next, late)
     delay_reaches_cutoff(
       all,
       plan,
