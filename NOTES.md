@@ -5,6 +5,7 @@
 - **May a server be stopped before one that it waits for?** For now it may, after a warning, and the log says so. A board that refused to record what had happened would mislead everyone else.
 - **May administrators enter readings?** For now they may, since the electrician may have only a radio or a satellite phone.
 - **Which of two readings from the same instant counts?** For now, the lower one.
+- **Should a server that's stopping out of turn still add its time to the deadlines before it?** For now it adds all of it, until it's reported stopped. That errs early: one that it should have waited for can show as "Late" while the summary has battery to spare.
 - **Can any number of servers be stopping at once?** The deadlines assume so, even if one administrator holds them all.
 
 ## Rules that always hold
@@ -24,10 +25,12 @@ Who may see and do what:
 - Servers never wait for each other in a circle, or for one that isn't in the plan.
 - The countdown runs from when the battery was read, and not from when the reading was entered.
 - An older reading that's entered late never replaces a newer one.
+- The countdown only follows a reading that someone entered, and that's in the log.
 - No reading is dated in the future, where it would block the true ones.
-- There's only one outage at a time.
+- There's only one outage at a time, and it ends only with a record in History.
 - Only one administrator holds a server. Nobody can take it from them, or claim it in another's name.
-- Only the administrator who holds a server can report on it.
+- Only the administrator who holds a server can report on it, and a report is dated when it's made.
+- A claimed server is in the plan, and no claim outlasts its outage.
 - An outage's log is only ever added to, and its record doesn't change once it has ended. People are shown by their current names.
 
 ## Other rules
@@ -36,11 +39,12 @@ Who may see and do what:
 - The first reading starts an outage. A mistyped reading is corrected by sending a new one. The page asks first if one is over ten minutes more than twice what's expected.
 - A reading is refused if it's over a day old, or if it would start an outage from before the last one ended. One that's up to 30 seconds ahead of the server's clock counts as read now.
 - Reporting that a server has started to stop is optional. Its holder can take back either report.
-- A released server counts as running again. Claims end with the outage, and the next one starts with every server running.
+- A released server counts as running again, and each outage starts with every server running.
+- A holder who is demoted or disabled can't report, and keeps their claims until a manager frees them.
 - The plan can be changed during an outage, which moves the deadlines and is logged. A claimed server can't be removed.
 - A server that has stopped out of turn adds no time to others' deadlines. Those after it still wait for those before it.
 - A reading is timed from when it's typed, less any "minutes since it was read", and not from when it's sent. After ten minutes the board asks for a fresh one.
 - Times are on the 24-hour clock, in the reader's own zone, and are rounded down to the minute.
 - The board has an outage's last 12 log entries, and its report has the last 2,000. History lists the last 200 outages. Nothing older is deleted.
 - Administrators and managers are mailed when an outage starts. A mail that's held up is dropped once the outage is over.
-- A server is "Late" once its start time has passed, and "Stopping late" if it has started but can't finish in time. It's "Will be late" if what it waits for can't be off by its start time, and "Start now" in the last three minutes before that time.
+- A server is "Late" once its start time has passed, and "Stopping late" if it has started but can't finish in time. It's "Will be late" if what it waits for can't be off by its start time, and "Start now" in the last three minutes before that time, if it's waiting for nothing. Otherwise it's "Waiting" or "Ready". Once started it's "Stopping", and "Slow to stop" if it has overrun its listed time but can still finish in time.

@@ -7,27 +7,48 @@ A power outage board for a mine's server room. An electrician on site types in t
 Sign in with those at http://127.0.0.1:8081, list the servers under Plan, and invite the others under People. Mail is printed until you set up a relay. It needs Node 22.15 or later. NOTES.md has the roles, the rules and the open questions.
 
 ## What's proved, and what's tested
-`stet prove --thorough` shows these for every plan and reading:
-- A server's deadline leaves enough time for it, and for every chain of running servers that must follow it, before the battery runs out. That's counted from when the battery was read, and supposes that each takes its listed time.
-- No deadline is earlier than that and the safety margin need.
+`stet prove --thorough` shows what follows. The proofs about the server take Stet's store and its sign-in on trust, and a claim says nothing of a call that panics.
 
-It shows these for every change that the server can save, taking Stet's store on trust:
-- An older reading never replaces a newer one, no reading that's logged is newer than the countdown's, and the countdown's isn't dated in the future.
-- A server has at most one holder, who claimed it themselves as an administrator or a manager. Nobody else can report on it. Until the outage ends, only they or a manager can release it.
+**The board's figures,** for every plan and set of claims, and any reading from 1970 to the year 10,000. They suppose that each server takes its listed time.
+- Each server is paired with its own claim and deadline, and counts as stopped only once it's reported so.
+- A server's deadline leaves enough time for it, and for every chain that must follow it, before the battery runs out. That includes a chain through a server that stopped out of turn. No deadline is earlier than that and the safety margin need.
+- The deadlines and the countdown run from when the battery was read.
+- Each status is given just when NOTES.md says, so a server that's on time is never "Late". Its forecast time off is the soonest that it and all before it allow.
+- A server waits for something just while anything before it, however far back, is still running.
+- If the board counts none as late, every running server can be off in time. This leaves out a stop that's dated after the page's clock.
+- If it shows one as late, or as going to be, then some server can't be off in time. This leaves out a board with a server that's still stopping out of turn.
+
+These stop at `forecast.jobs`, `forecast.work_forward` and `Reading.time_left`. That the page gives them the right facts and draws their answers is only tested.
+
+**Every change that the server can save,** by any route. These are also checked at run time.
+- The countdown never moves to an older reading, or to a higher one from the same instant, and no logged reading is a better one to follow. It isn't dated in the future.
+- The countdown only starts or moves with a line in the log that has the same reading, under the name of whoever made the change.
+- An outage can't be replaced by another. It ends only with a line in its log and a record in History, which has its times, its last reading, and each server and claim as they stood.
+- A server has at most one holder, who claimed it themselves as an administrator or a manager. Only they can report on it, while they keep that role, and a report is dated when it's made. Until the outage ends, only they or a manager can release it.
+- Each claim is saved under its own server's id, that server is in the plan, and no claim outlasts its outage. A new release also checks these on the saved rows before it starts.
 - Nobody below an administrator can change the plan, and an observer can't start or end an outage, or move its countdown.
 - Log entries and the records of past outages are never edited or removed.
 
-That a plan has no circle is checked whenever one is made or loaded.
+**Today's routes.** A route that's added later needs claims of its own.
+- A reading from an electrician or above is accepted if it's within the last day and isn't meant for an outage that's over. The countdown follows just what was entered if that's the newest, and otherwise stays as it was. They can end the outage that's going on.
+- An administrator's claim on a free server is accepted. So is its holder's report, undo or release, from an up-to-date screen, and it changes no other claim. A report has to be confirmed just when something before that server is still running, unless it's the stop of one that has started.
+- The board is sent the saved plan, reading and claims, and never two claims on one server.
+- A server's instructions make no difference to what a query tells anyone below an administrator, even in a refusal. That covers the queries that src/privacy.stet lists. They're deleted with their server.
+- The function that edits a plan loses or alters no other server, and doesn't give this one another's name. The one that removes a server refuses just if another waits for it.
 
-The rest is only tested, by `stet test --thorough --scripts`, which also needs Python 3. That includes:
-- All that the page does, such as timing a reading, setting its clock by the server's, and drawing the deadlines.
-- The forecast of what's late, and the warning about stopping out of turn.
-- That a valid reading, claim or edit is accepted, and saved once as it was entered, through races, lost replies and crashes.
-- Who can see what, and the mail. The one function that can open a server's instructions is proved to give them only to administrators and managers. That it's told the caller's true role is tested.
+**Checked at run time.** A plan's order is checked whenever one is made or loaded. It's proved that a plan which passes has no circle, and that no server in it waits for one that's missing.
+
+**Only tested,** by `stet test --thorough --scripts`, which also needs Python 3:
+- All that the page does, such as timing a reading, setting its clock by the server's, and showing each deadline and warning when it should.
+- The names of the servers that one waits for, and the "battery needed" figures.
+- That a valid edit to the plan is accepted and saved as it was entered, that a manager can free a claim, and that a reading from before the last outage ended can't start another.
+- What the log says of claims, reports and edits, and what History shows. Generated outages are compared with a plain model, in src/routes.tests.
+- That a change is saved once through races, lost replies and crashes.
+- That each route is told the caller's true role, who can see what, and the mail. Email addresses are kept from outsiders, and no write copies instructions to where they could see them.
 
 ## The code
 The code calls one of the mine's servers a *machine*.
-- share/ has the arithmetic, which both sides use. Start with plan.stet, deadlines.stet and forecast.stet.
+- share/ has the arithmetic, which both sides use. Start with plan.stet, deadlines.stet and forecast.stet. What the board promises is in share/proofs/forecast.stet.
 - src/ is the server. state.stet has what's saved, state_rules.stet the rules, and access.stet who may do what.
 - site/ is the page, which starts in site/src/app.stet.
 
