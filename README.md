@@ -9,7 +9,7 @@ Sign in with those at http://127.0.0.1:8081, list the servers under Plan, and in
 ## What's proved, and what's tested
 `stet prove --thorough` shows what follows. The proofs about the server take Stet's store and its sign-in on trust, and a claim says nothing of a call that panics.
 
-**The board's figures,** for every plan and set of claims, and any reading from 1970 to the year 10,000. They suppose that each server takes its listed time.
+**The board's figures,** for every plan and set of claims, and any reading from 1970 to the year 10,000. They suppose that each server takes its listed time, and "in time" allows for the safety margin.
 - Each server is paired with its own claim and deadline, and counts as stopped only once it's reported so.
 - A server's deadline leaves enough time for it, and for every chain that must follow it, before the battery runs out. That includes a chain through a server that stopped out of turn. No deadline is earlier than that and the safety margin need.
 - The deadlines and the countdown run from when the battery was read.
@@ -30,7 +30,7 @@ These stop at `forecast.jobs`, `forecast.work_forward` and `Reading.time_left`. 
 - Log entries and the records of past outages are never edited or removed.
 
 **Today's routes.** A route that's added later needs claims of its own.
-- A reading from an electrician or above is accepted if it's within the last day and isn't meant for an outage that's over. The countdown follows just what was entered if that's the newest, and otherwise stays as it was. They can end the outage that's going on.
+- A reading from an electrician or above is accepted if it's from the last day. To start an outage, it also has to be from since the last one ended, and not be meant for one that's over. The countdown follows just what was entered if that's the newest, and otherwise stays as it was. An electrician or above can end the outage that's going on.
 - An administrator's claim on a free server is accepted. So is its holder's report, undo or release, from an up-to-date screen, and it changes no other claim. A report has to be confirmed just when something before that server is still running, unless it's the stop of one that has started.
 - The board is sent the saved plan, reading and claims, and never two claims on one server.
 - A server's instructions make no difference to what a query tells anyone below an administrator, even in a refusal. That covers the queries that src/privacy.stet lists. They're deleted with their server.
