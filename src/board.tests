@@ -84,6 +84,34 @@ test "a typed reading isn't made to look fresh by going back, or by a reload" wi
   })
 }
 
+test "correcting a digit doesn't let an old reading replace a newer one" with test_tabs {
+  play(() => {
+    (ed, flo) = (invited("ed", :electrician), invited("flo", :electrician))
+    tab = ed.open_tab("/")
+    tab.type("Minutes on the display", "43")
+    tab.type("Minutes since it was read", "2")
+    wait(1m)
+    _ = cut_power(flo, 20)
+    wait(5m)
+    tab.type("Minutes on the display", "34")
+    tab.click("Send reading")
+    expect live_outage(ed).reader == "flo" and shows_left(tab, 15m)
+    expect tab.texts(css(".log p"))[0]
+      == "ed entered 34 min, read at 08:58, but a newer reading still stands."
+  })
+}
+
+test "the form says when a reading counts from, however its age is spaced" with test_tabs {
+  play(() => {
+    tab = invited("ed", :electrician).open_tab("/")
+    tab.type("Minutes on the display", "40")
+    tab.type("Minutes since it was read", each("5 ", " 5"))
+    expect tab.is_visible("This counts from 08:55.")
+    tab.click("Start the countdown")
+    expect shows_left(tab, 35m)
+  })
+}
+
 test "a reading is logged once, whatever the network does" with test_tabs {
   play(() => {
     ed = invited("ed", :electrician)
