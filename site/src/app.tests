@@ -1,14 +1,22 @@
 // In a scene the page's clock always agrees with the server's, so this uses a fake server.
+import json { Json }
 import test_server { TestRequest, TestResponse, text_response }
-import test_tabs { open_tab, role }
+import test_tabs { open_tab, role, wait }
+import time
 
-// Its time is 09:30, when the device's is 09:00. The battery was read as 40 minutes at 09:20.
-type LaterServer { sent_reading: Text = "" }
+// It starts at 09:30, when the device says 09:00. The battery was read as 40 minutes at 09:20.
+type LaterServer { started: MonotonicTime, sent_reading: Text = "" }
+
+fn LaterServer.new() -> LaterServer { LaterServer { started: Clock.monotonic() } }
+
+fn true_time(started: MonotonicTime) -> Moment {
+  (time.parse("2027-03-01T09:30:00.500Z") else never) + (Clock.monotonic() - started)
+}
 
 LaterServer is Server {
   fn handle(edit self, request: TestRequest) -> TestResponse? {
     match request.path {
-      "/_calls/board/time" => json_reply(`"2027-03-01T09:30:00.500Z"`)
+      "/_calls/board/time" => json_reply(json.encode(true_time(@started)))
       "/_calls/board/current" => json_reply(board_reply)
       "/_calls/account/me" => json_reply(electrician)
       "/_calls/session" => json_reply(`{"account": "ed"}`)
@@ -32,10 +40,66 @@ const board_reply = `{"plan": {"machines": [], "margin": 0}, "outage": {"id": "1
   + `"reading": {"minutes": 40, "read_at": "2027-03-01T09:20:00.000Z"}}}`
 
 test "a device whose clock is wrong counts down and times its reading by the server's"
-    with test_tabs, Server = LaterServer {} {
+    with test_tabs, Server = LaterServer() {
   tab = open_tab("/")
   expect tab.texts(role(:timer)) == ["29:59"]
   tab.type("Minutes on the display", "25")
   tab.click("Send reading")
   expect Server.sent_reading.contains("2027-03-01T09:30:00")
+}
+
+data SentReading { read_at: Moment }
+
+SentReading is Json
+
+// What someone may do between reading the display and getting that through.
+type Delay =
+  | waits
+  | gives_its_age
+  | corrects_a_digit
+  | starts_an_age_and_deletes_it
+  | reads_it_again(leaves_a_zero: Bool)
+  | visits_another_screen
+
+type Delays = List<Delay> where it.size <= 10
+
+const minutes_field = "Minutes on the display"
+const age_field = "Minutes since it was read"
+
+// The person types only what's true as they type it.
+test "a reading is sent with the time when the display was read, whatever comes between" (
+  delays: Delays,
+) with test_tabs, Server = LaterServer() {
+  tab = open_tab("/")
+  var read_at = true_time(Server.started), has_age = false
+  tab.type(minutes_field, "9")
+  for delay in delays {
+    wait(1m)
+    age = (true_time(Server.started) - read_at) / 1m
+    match delay {
+      :waits => {}
+      :gives_its_age => {
+        tab.type(age_field, "{age}")
+        has_age = true
+      }
+      // With no age, a new number can only be taken for a new reading.
+      :corrects_a_digit => if has_age { tab.type(minutes_field, "{age % 10}") }
+      :starts_an_age_and_deletes_it => if not has_age {
+        tab.type(age_field, "1")
+        tab.type(age_field, "")
+      }
+      :reads_it_again(leaves_a_zero) => {
+        (read_at, has_age) = (true_time(Server.started), false)
+        tab.type(age_field, if leaves_a_zero { "0" } else { "" })
+        tab.type(minutes_field, "{age % 10}")
+      }
+      :visits_another_screen => {
+        tab.click("Your account")
+        tab.back()
+      }
+    }
+  }
+
+  tab.click("Send reading")
+  expect (json.decode<SentReading>(Server.sent_reading).read_at - read_at).abs() <= 2s
 }
