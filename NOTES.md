@@ -43,7 +43,7 @@ Who may see and do what:
 - A holder who is demoted or disabled can't report, and keeps their claims until a manager frees them.
 - The plan can be changed during an outage, which moves the deadlines and is logged. A claimed server can't be removed.
 - A server that has stopped out of turn adds no time to others' deadlines. Those after it still wait for those before it.
-- A reading is timed from when it's typed, less any "minutes since it was read", and not from when it's sent. After ten minutes the board asks for a fresh one.
+- A reading is timed from when it's typed, and not from when it's sent. A "minutes since it was read" above 0 counts back from when that was typed, even if the number is changed later. After ten minutes the board asks for a fresh one.
 - Times are on the 24-hour clock, in the reader's own zone, and are rounded down to the minute.
 - The board has an outage's last 12 log entries, and its report has the last 2,000. History lists the last 200 outages. Nothing older is deleted.
 - Administrators and managers are mailed when an outage starts. A mail that's held up is dropped once the outage is over.

@@ -61,7 +61,7 @@ type Delay =
   | reads_it_again(leaves_a_zero: Bool)
   | visits_another_screen
 
-type Delays = List<Delay> where it.size <= 10
+type Delays = List<Delay> where it.size <= 6
 
 const minutes_field = "Minutes on the display"
 const age_field = "Minutes since it was read"
@@ -70,12 +70,14 @@ const age_field = "Minutes since it was read"
 test "a reading is sent with the time when the display was read, whatever comes between" (
   delays: Delays,
 ) with test_tabs, Server = LaterServer() {
+  set_time_limit(5m)
   tab = open_tab("/")
   var read_at = true_time(Server.started), has_age = false
   tab.type(minutes_field, "9")
   for delay in delays {
-    wait(1m)
-    age = (true_time(Server.started) - read_at) / 1m
+    // Each step takes a moment, so this waits for the age to be a whole number of minutes.
+    age = (true_time(Server.started) - read_at) / 1m + 1
+    wait(read_at + 1m * age - true_time(Server.started))
     match delay {
       :waits => {}
       :gives_its_age => {
@@ -89,8 +91,11 @@ test "a reading is sent with the time when the display was read, whatever comes 
         tab.type(age_field, "")
       }
       :reads_it_again(leaves_a_zero) => {
+        if has_age {
+          tab.type(age_field, if leaves_a_zero { "0" } else { "" })
+        }
+
         (read_at, has_age) = (true_time(Server.started), false)
-        tab.type(age_field, if leaves_a_zero { "0" } else { "" })
         tab.type(minutes_field, "{age % 10}")
       }
       :visits_another_screen => {

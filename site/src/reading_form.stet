@@ -13,9 +13,21 @@ type MinutesAgo = Int where 0 <= it <= 720, "Enter a whole number of minutes, fr
 // time.
 var typed_minutes = ""
 var typed_ago = ""
-var typed_at = Clock.now()
+var minutes_typed_at = Clock.now()
+var ago_typed_at = Clock.now()
 
-fn time_of_reading(minutes_ago: Int) -> Moment { clock.on_server(@typed_at) - 1m * minutes_ago }
+// An age was true when it was typed, so correcting the number later doesn't make it any fresher.
+fn time_of_reading(minutes_ago: MinutesAgo) -> Moment {
+  typed_at = if minutes_ago == 0 { @minutes_typed_at } else { @ago_typed_at }
+  clock.on_server(typed_at) - 1m * minutes_ago
+}
+
+// None until the fields say enough to tell.
+fn time_as_typed() -> Moment? {
+  if @typed_minutes.is_blank() { return none }
+  ago = if @typed_ago.is_blank() { 0 } else { try @typed_ago.trim().to_int() }
+  time_of_reading(try MinutesAgo.of(ago))
+}
 
 // A battery does last longer as servers stop. But 450 in place of 45 would hide all that's late.
 fn is_surprising(entered: Reading, followed: Reading) -> Bool {
@@ -58,7 +70,7 @@ pub view ReadingForm(outage_id: Text? = none, followed: Reading? = none) {
           autocomplete="off"
           required
           value={edit @typed_minutes}
-          on.input={@typed_at = Clock.now()}
+          on.input={@minutes_typed_at = Clock.now()}
         />
       </label>
     </div>
@@ -71,7 +83,7 @@ pub view ReadingForm(outage_id: Text? = none, followed: Reading? = none) {
           autocomplete="off"
           placeholder="0"
           value={edit @typed_ago}
-          on.input={@typed_at = Clock.now()}
+          on.input={@ago_typed_at = Clock.now()}
         />
       </label>
     </div>
@@ -79,10 +91,10 @@ pub view ReadingForm(outage_id: Text? = none, followed: Reading? = none) {
       if outage_id is none { "Start the countdown" } else { "Send reading" }
     </button>
     <small class="muted">
-      if @typed_minutes.is_blank() {
-        "The countdown runs from when the display was read."
+      if time_as_typed() is some(read_at) {
+        "This counts from {wording.time_of_day(read_at)}."
       } else {
-        "This counts from {wording.time_of_day(time_of_reading(@typed_ago.to_int() else 0))}."
+        "The countdown runs from when the display was read."
       }
     </small>
   </form>
