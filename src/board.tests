@@ -1,7 +1,7 @@
 // The countdown and the form for readings, through the page. Each scene starts just after 09:00
 // UTC.
 import test_tabs { BrowserTab, css, open_blank_tab, role }
-import server/scenarios { becomes_true, wait }
+import server/scenarios { becomes_true, move_clock, wait }
 import ./account { sign_in_by_form }
 import ./main { play }
 import ./people { invited }
@@ -133,6 +133,20 @@ test "the countdown goes on without the server, and stops at zero" with test_tab
     tab.set_network(:offline)
     wait(3m)
     expect tab.texts(role(:timer)) == ["00:00"] and tab.has_text(css("main"), "Was due to run out")
+  })
+}
+
+// move_clock moves the server's clock too, so the tab is kept from asking for it.
+test "setting a device's clock back adds no time to the countdown" with test_tabs {
+  play(() => {
+    ed = invited("ed", :electrician)
+    _ = cut_power(ed, 30)
+    tab = ed.open_tab("/")
+    tab.set_network(:offline)
+    wait(5m)
+    move_clock(-3m)
+    wait(2s)
+    expect shows_left(tab, 25m - 2s)
   })
 }
 
