@@ -150,6 +150,42 @@ test "setting a device's clock back adds no time to the countdown" with test_tab
   })
 }
 
+// A device that has been asleep sees its date jump forward, and that time has really passed.
+type ClockEvent = runs | sleeps | is_set_back
+type Minutes = Int where 1 <= it <= 20
+type ClockEvents = List<(ClockEvent, Minutes)> where it.size <= 6
+
+test "the page keeps the true time, whatever happens to the device's clock" (events: ClockEvents)
+    with test_tabs {
+  set_time_limit(5m)
+  play(() => {
+    ed = invited("ed", :electrician)
+    _ = cut_power(ed, 200)
+    tab = ed.open_tab("/")
+    tab.set_network(:offline)
+    var skipped = 0m
+    started = Clock.monotonic()
+    for (event, minutes) in events {
+      match event {
+        :runs => {}
+        :sleeps => {
+          move_clock(1m * minutes)
+          skipped += 1m * minutes
+        }
+        :is_set_back => move_clock(-1m * minutes)
+      }
+
+      wait(2s)
+      expect shows_left(tab, 200m - skipped - (Clock.monotonic() - started))
+      tab.type("Minutes on the display", "{minutes}")
+      minute = skipped / 1m
+      expect tab.is_visible(
+        "This counts from {(9 + minute / 60).zero_pad(2)}:{(minute % 60).zero_pad(2)}."
+      )
+    }
+  })
+}
+
 test "times are in the reader's own zone" with test_tabs {
   play(() => {
     _ = cut_power(invited("ed", :electrician), 45)
