@@ -2,33 +2,46 @@
 // wrong.
 import ../../src/board
 
-// How far the server's clock is ahead of this device's.
+// How far the server's clock is ahead of `device_time`.
 var offset = 0s
 var device_now = Clock.now()
 
 pub live now = @device_now + @offset
 
-pub fn on_server(device_time: Moment) -> Moment { device_time + @offset }
+pub fn on_server(on_device: Moment) -> Moment { on_device + @offset }
+
+var last_look = (Clock.now(), Clock.monotonic())
+var set_back_by = 0s
+
+// The device's time, as it would be if its clock had never been set back. The monotonic clock alone
+// won't do, since it may stop while the device sleeps.
+pub fn device_time() -> Moment {
+  (date, ticks) = (Clock.now(), Clock.monotonic())
+  lost = (ticks - @last_look.1) - (date - @last_look.0)
+  if lost > 1s { @set_back_by += lost }  // Less is only the two clocks' rounding.
+  @last_look = (date, ticks)
+  date + @set_back_by
+}
 
 // The clock runs while this is drawn.
 pub view Clockwork() {
   task tick {
     loop {
-      @device_now = Clock.now()
+      @device_now = device_time()
       await sleep(1s)
     }
   }
 
   task set_by_server {
     loop {
-      sent_at = Clock.now()
+      sent_at = device_time()
       server_time = await Server.board.time() catch _ {
         // The offset that we have is the best there is until the server can be reached.
         await sleep(5s)
         continue
       }
 
-      @offset = corrected(@offset, server_time, sent_at, Clock.now())
+      @offset = corrected(@offset, server_time, sent_at, device_time())
       await sleep(1m)
     }
   }

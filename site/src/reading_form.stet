@@ -70,7 +70,7 @@ pub view ReadingForm(outage_id: Text? = none, followed: Reading? = none) {
           autocomplete="off"
           required
           value={edit @typed_minutes}
-          on.input={@minutes_typed_at = Clock.now()}
+          on.input={@minutes_typed_at = clock.device_time()}
         />
       </label>
     </div>
@@ -83,7 +83,7 @@ pub view ReadingForm(outage_id: Text? = none, followed: Reading? = none) {
           autocomplete="off"
           placeholder="0"
           value={edit @typed_ago}
-          on.input={@ago_typed_at = Clock.now()}
+          on.input={@ago_typed_at = clock.device_time()}
         />
       </label>
     </div>
