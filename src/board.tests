@@ -6,7 +6,7 @@ import ./account { sign_in_by_form }
 import ./main { play }
 import ./people { invited }
 import ./planning { add_room }
-import ./power { cut_power, live_outage }
+import ./power { cut_power, live_outage, reading }
 
 with scenarios
 
@@ -205,6 +205,26 @@ test "an electrician ends the outage, once they've confirmed it" with test_tabs 
     tab.click("Power is back")
     tab.click("Cancel")
     expect tab.is_visible("The power is out")
+    tab.click("Power is back")
+    tab.click("End the outage")
+    expect tab.is_visible("No outage reported")
+  })
+}
+
+test "saying that the power is back doesn't wipe out a reading that came after" with test_tabs {
+  play(() => {
+    (ed, flo) = (invited("ed", :electrician), invited("flo", :electrician))
+    _ = cut_power(ed, 30)
+    tab = ed.open_tab("/")
+    tab.click("Power is back")
+    wait(2m)
+    _ = flo.send(reading(12))
+    wait(2s)
+    tab.click("End the outage")
+    expect tab.is_visible("The power is out") and shows_left(tab, 12m - 2s)
+
+    // Having seen that reading, they can still end it.
+    wait(1s)
     tab.click("Power is back")
     tab.click("End the outage")
     expect tab.is_visible("No outage reported")
