@@ -7,7 +7,7 @@ import ./account { signed_in }
 import ./main { play }
 import ./people { id_of, invited }
 import ./planning { Details, add_machine, edit_machine }
-import ./power { cut_power, reading }
+import ./power { cut_power, power_back, reading }
 import ./shutdown { seen_claim, stop, take_on }
 
 // This finds each export by itself, and fails if a role can use one that isn't listed for it.
@@ -64,7 +64,7 @@ fn set_up_users(name: Str) -> Customer {
 fn set_up_outage(manager: TestClient, name: Str) {
   first = add_machine(manager, "{name} app", 5, [])
   _ = add_machine(manager, "{name} storage", 5, [first])
-  manager.send(Server.power.end_outage(cut_power(manager, 30)))
+  manager.send(power_back(manager, cut_power(manager, 30)))
   _ = manager.send(reading(25, outage_id: cut_power(manager, 30)))
   take_on(manager, first)
   manager.send(Server.shutdown.report_started(seen_claim(manager, first), false))
@@ -141,5 +141,5 @@ fn try_an_outage(electrician: TestClient, machine_id: Str) {
     expect electrician.send(call) fails e and e.kind is :forbidden
   }
 
-  electrician.send(Server.power.end_outage(outage_id))
+  electrician.send(power_back(electrician, outage_id))
 }

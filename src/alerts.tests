@@ -3,7 +3,7 @@ import ./account { signed_in }
 import ./main { play }
 import ./people { id_of, invited }
 import ./planning { add_room }
-import ./power { cut_power, reading }
+import ./power { cut_power, power_back, reading }
 
 with scenarios
 
@@ -35,7 +35,7 @@ test "a mail that's held up is sent later, unless the outage is over by then" {
     set_peer("smtp", :down)
     id = cut_power(ed, 40)
     wait(1m)
-    if is_over { ed.send(Server.power.end_outage(id)) }
+    if is_over { ed.send(power_back(ed, id)) }
 
     since = checkpoint()
     set_peer("smtp", :ok)
@@ -53,7 +53,7 @@ test "a mail that's held up isn't sent for a later outage, or to someone who was
     wait(1m)
 
     // The gap is too short for the mail to be tried again, and dropped, while the power is on.
-    ed.send(Server.power.end_outage(first))
+    ed.send(power_back(ed, first))
     wait(10ms)
     _ = cut_power(ed, 40)
     manager.send(Server.people.set_role(id_of(manager, "ann"), :observer))

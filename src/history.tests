@@ -3,7 +3,7 @@ import server/scenarios { anonymous, kill, start, wait }
 import ./main { play }
 import ./people { invited }
 import ./planning { edit_machine, remove_machine }
-import ./power { cut_power }
+import ./power { cut_power, power_back }
 import ./shutdown { Scene, outage_scene, seen_claim, stop, take_on }
 
 test "a report shows what happened, whatever becomes of the plan" with scenarios, test_tabs {
@@ -17,7 +17,7 @@ test "a report shows what happened, whatever becomes of the plan" with scenarios
     stop(ann, room.dispatch)
     take_on(bo, room.database)
     wait(7m)
-    ann.send(Server.power.end_outage(outage_id))
+    ann.send(power_back(ann, outage_id))
 
     edit_machine(ann, room.dispatch, it => { it.minutes = 6 })
     remove_machine(ann, room.storage)
@@ -47,7 +47,7 @@ test "past outages are listed newest first" with scenarios, test_tabs {
     for length in [3m, 5m] {
       id = cut_power(ed, 30)
       wait(length + 1s)
-      ed.send(Server.power.end_outage(id))
+      ed.send(power_back(ed, id))
       wait(1m)
     }
 

@@ -1,6 +1,6 @@
 // What the site reports: a battery reading, the first of which starts an outage, and that the power
 // is back.
-import calls
+import calls { Seen }
 import server/backend { Tx }
 import ../share/battery { BatteryMinutes, Reading }
 import ./access
@@ -66,8 +66,13 @@ export mutation enter_reading(
   true
 }
 
-export mutation end_outage(edit db: State, edit tx: Tx, outage_id: Text) {
-  claim succeeds == ((old tx).role >= Role.electrician.rank and (old db).outage?.id == outage_id)
+// `seen` is the reading that was on the person's screen when they said that the power was back.
+export mutation end_outage(edit db: State, edit tx: Tx, outage_id: Text, seen: Seen<Reading>) {
+  // Nobody ends a countdown that they haven't seen, since the power may have failed again.
+  claim succeeds
+    == ((old tx).role >= Role.electrician.rank
+      and (old db).outage?.id == outage_id
+      and (old db).outage?.reading == seen.value)
   claim if succeeds { db.outage is none }
 
   access.permit(tx.role, :report_power)

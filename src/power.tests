@@ -1,4 +1,4 @@
-import calls { ExportCall }
+import calls { ExportCall, Seen }
 import tasks
 import server/scenarios { TestClient, anonymous, wait }
 import ./board { LiveOutage }
@@ -11,6 +11,11 @@ pub fn reading(minutes: Int, ago: Duration = 0s, outage_id: Text? = none) -> Exp
 
 pub fn live_outage(client: TestClient) -> LiveOutage {
   client.send(Server.board.current()).outage else panic("there's no outage")
+}
+
+// What the client would send from an up-to-date screen.
+pub fn power_back(client: TestClient, outage_id: Str) -> ExportCall<()> {
+  Server.power.end_outage(outage_id, Seen.of(live_outage(client).reading))
 }
 
 // Returns the outage's id.
@@ -80,18 +85,18 @@ test "what was meant for an outage that's over doesn't start or end another" wit
     ed = invited("ed", :electrician)
     first = cut_power(ed, 40)
     wait(5m)
-    ed.send(Server.power.end_outage(first))
+    ed.send(power_back(ed, first))
     wait(1s)
     expect ed.send(reading(35, outage_id: first)) fails e and e.message.contains("reported back")
     expect ed.send(reading(37, ago: 2m)) fails e and e.message.contains("reported back")
 
     second = cut_power(ed, 30)
-    expect ed.send(Server.power.end_outage(first)) fails e and e.message.contains("is over")
+    expect ed.send(power_back(ed, first)) fails e and e.message.contains("is over")
     expect live_outage(ed).id == second and live_outage(ed).log.size == 1
 
     // This is from after the first outage, but during the second.
     wait(5m)
-    ed.send(Server.power.end_outage(second))
+    ed.send(power_back(ed, second))
     expect ed.send(reading(27, ago: 2m)) fails e and e.message.contains("reported back")
   })
 }
@@ -101,7 +106,7 @@ test "an observer can only watch, and a visitor can't even do that" with scenari
     (id, olive) = (cut_power(invited("ed", :electrician), 40), invited("olive"))
     expect live_outage(olive).id == id
     expect olive.send(reading(5)) fails e and e.kind is :forbidden
-    expect olive.send(Server.power.end_outage(id)) fails e and e.kind is :forbidden
+    expect olive.send(power_back(olive, id)) fails e and e.kind is :forbidden
     expect anonymous().send(Server.board.current()) fails e and e.kind is :signed_out
     expect anonymous().send(reading(5)) fails e and e.kind is :signed_out
   })

@@ -10,7 +10,7 @@ import ./main { play }
 import ./outage_rows { Happening, Step }
 import ./people { invited }
 import ./planning { add_machine }
-import ./power { live_outage }
+import ./power { live_outage, power_back }
 
 // Ed is an electrician, and Ann and Bo are administrators.
 type Person = ann | bo | manager | ed
@@ -126,7 +126,7 @@ fn compare_board(client: TestClient, ids: [Text], model: Model) {
 
 fn end_and_compare_report(ed: TestClient, edit model: Model) {
   id = live_outage(ed).id
-  ed.send(Server.power.end_outage(id))
+  ed.send(power_back(ed, id))
   model.add_to_log(:ed, :power_back)
   report = ed.send(Server.history.report(id))
   expect report.log.map(it => (it.who, it.what)) == model.log

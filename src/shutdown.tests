@@ -6,7 +6,7 @@ import ./account { signed_in }
 import ./main { play }
 import ./people { id_of, invited }
 import ./planning { Room, add_room, edit_machine, remove_machine }
-import ./power { cut_power, live_outage, reading }
+import ./power { cut_power, live_outage, power_back, reading }
 import ./board
 import ./history
 
@@ -81,9 +81,9 @@ test "a stop that's reported as the power comes back is in the record, or else r
     Scene { ann, bo, room, outage_id } = outage_scene()
     take_on(ann, room.files)
     stopping = Server.shutdown.report_stopped(seen_claim(ann, room.files), false)
+    ending = power_back(bo, outage_id)
     simulate(only: [], () => {
-      [is_stopped, is_over] =
-        race([(ann, stopping), (bo, Server.power.end_outage(outage_id))]) else never
+      [is_stopped, is_over] = race([(ann, stopping), (bo, ending)]) else never
       expect is_over
         and bo.send(Server.history.report(outage_id)).overview.stopped == Int(is_stopped)
     })
@@ -195,7 +195,7 @@ test "claims end with their outage" with scenarios {
     Scene { ann, room, outage_id, .. } = outage_scene()
     take_on(ann, room.files)
     stale = seen_claim(ann, room.files)
-    ann.send(Server.power.end_outage(outage_id))
+    ann.send(power_back(ann, outage_id))
     wait(1m)
     _ = cut_power(ann, 20)
     expect live_outage(ann).claims.is_empty()

@@ -1,6 +1,8 @@
 // The first screen, which everyone watches during an outage.
+import calls { Seen }
 import icons { Icon }
 import widgets/dialog
+import ../../share/battery { Reading }
 import ../../share/deadlines
 import ../../share/plan { Plan }
 import ../../src/account { Me }
@@ -70,7 +72,7 @@ view OutageBoard(outage: LiveOutage, plan: Plan, me: Me) {
       <div class="stack">
         <div class="row">
           <h2>"New reading"</h2>
-          <PowerBackButton outage_id={outage.id}/>
+          <PowerBackButton outage_id={outage.id} reading={outage.reading}/>
         </div>
         <ReadingForm outage_id={outage.id} followed={outage.reading}/>
       </div>
@@ -83,16 +85,17 @@ view OutageBoard(outage: LiveOutage, plan: Plan, me: Me) {
   </section>
 }
 
-view PowerBackButton(outage_id: Text) {
+view PowerBackButton(outage_id: Text, reading: Reading) {
   <button
     class="small end"
     on.click={
+      seen = Seen.of(reading)
       is_sure = await dialog.confirm(
         "Is the power back?",
         detail: "This ends the countdown and all claims, for everyone. It can't be undone.",
         accept: "End the outage",
       )
-      if is_sure { await Server.power.end_outage(outage_id) }
+      if is_sure { await Server.power.end_outage(outage_id, seen) }
     }
   >
     <Icon name={icons.plug_zap}/>"Power is back"

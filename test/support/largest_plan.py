@@ -51,7 +51,8 @@ def fill_plan():
 
 def stop_everything(ids):
     call("power/enter_reading", minutes=1440, read_at=call("board/time"))
-    outage_id = call("board/current")["outage"]["id"]
+    outage = call("board/current")["outage"]
+    outage_id = outage["id"]
     for machine_id in ids:
         call("shutdown/claim_machine", outage_id=outage_id, id=machine_id)
 
@@ -59,7 +60,7 @@ def stop_everything(ids):
     for machine_id in ids:
         call("shutdown/report_stopped", seen=claims[machine_id], even_out_of_turn=False)
 
-    call("power/end_outage", outage_id=outage_id)
+    call("power/end_outage", outage_id=outage_id, seen=outage["reading"])
     return call("history/report", id=outage_id)["overview"]
 
 
