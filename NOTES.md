@@ -28,6 +28,7 @@ Who may see and do what:
 - The countdown only follows a reading that someone entered, and that's in the log.
 - No reading is dated in the future, where it would block the true ones.
 - There's only one outage at a time, and it ends only with a record in History.
+- "Power is back" is refused if the countdown has moved to another reading since it was pressed.
 - Only one administrator holds a server. Nobody can take it from them, or claim it in another's name.
 - Only the administrator who holds a server can report on it, and a report is dated when it's made.
 - A claimed server is in the plan, and no claim outlasts its outage.

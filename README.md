@@ -30,7 +30,7 @@ These stop at `forecast.jobs`, `forecast.work_forward` and `Reading.time_left`. 
 - Log entries and the records of past outages are never edited or removed.
 
 **Today's routes.** A route that's added later needs claims of its own.
-- A reading from an electrician or above is accepted if it's from the last day. To start an outage, it also has to be from since the last one ended, and not be meant for one that's over. The countdown follows just what was entered if that's the newest, and otherwise stays as it was. An electrician or above can end the outage that's going on.
+- A reading from an electrician or above is accepted if it's from the last day. To start an outage, it also has to be from since the last one ended, and not be meant for one that's over. The countdown follows just what was entered if that's the newest, and otherwise stays as it was. An electrician or above can end the outage that's going on, just if they send the reading that the countdown follows. That the page sends the one that they saw is only tested.
 - An administrator's claim on a free server is accepted. So is its holder's report, undo or release, from an up-to-date screen, and it changes no other claim. A report has to be confirmed just when something before that server is still running, unless it's the stop of one that has started.
 - The board is sent the saved plan, reading and claims, and never two claims on one server.
 - A server's instructions make no difference to what a query tells anyone below an administrator, even in a refusal. That covers the queries that src/privacy.stet lists. They're deleted with their server.

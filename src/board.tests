@@ -222,10 +222,12 @@ test "saying that the power is back doesn't wipe out a reading that came after" 
     wait(2s)
     tab.click("End the outage")
     expect tab.is_visible("The power is out") and shows_left(tab, 12m - 2s)
+    expect tab.has_text(css("body"), "A new reading has just come in")
 
     // Having seen that reading, they can still end it.
     wait(1s)
     tab.click("Power is back")
+    expect tab.has_text(role(:dialog), "The latest reading was taken at 09:02.")
     tab.click("End the outage")
     expect tab.is_visible("No outage reported")
   })

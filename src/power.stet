@@ -77,6 +77,11 @@ export mutation end_outage(edit db: State, edit tx: Tx, outage_id: Text, seen: S
 
   access.permit(tx.role, :report_power)
   outage = find_outage(db, outage_id)
+  seen.check_unchanged(
+    outage.reading,
+    message: "A new reading has just come in, so the countdown goes on. Check that the power is still back.",
+  )
+
   outage_log.add(edit db, edit tx, :power_back)
   outcomes = db.plan.machines.map(machine => Outcome {
     name: machine.name,

@@ -101,6 +101,25 @@ test "what was meant for an outage that's over doesn't start or end another" wit
   })
 }
 
+test "a reading that's sent as the power is reported back keeps the countdown, or is refused"
+    with scenarios {
+  play(() => {
+    (ed, flo) = (invited("ed", :electrician), invited("flo", :electrician))
+    id = cut_power(ed, 30)
+    wait(1m)
+    (ending, reading_again) = (power_back(ed, id), reading(12, outage_id: id))
+    simulate(only: [], () => {
+      [is_over, is_followed] = tasks.map_index(2, i => {
+        (if i == 0 { ed.post_call(ending) } else { flo.post_call(reading_again) }).status() == 200
+      }) else never
+
+      expect is_over != is_followed
+      expect ed.send(Server.board.current()).outage?.reading.minutes
+        == if is_over { none } else { some(12) }
+    })
+  })
+}
+
 test "an observer can only watch, and a visitor can't even do that" with scenarios {
   play(() => {
     (id, olive) = (cut_power(invited("ed", :electrician), 40), invited("olive"))

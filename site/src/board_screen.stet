@@ -89,10 +89,12 @@ view PowerBackButton(outage_id: Text, reading: Reading) {
   <button
     class="small end"
     on.click={
+      // allow(unchecked-edit): readings keep coming as they watch, and the question names this one.
       seen = Seen.of(reading)
+      latest = "The latest reading was taken at {wording.time_of_day(reading.read_at)}."
       is_sure = await dialog.confirm(
         "Is the power back?",
-        detail: "This ends the countdown and all claims, for everyone. It can't be undone.",
+        detail: "{latest} This ends the countdown and all claims, for everyone. It can't be undone.",
         accept: "End the outage",
       )
       if is_sure { await Server.power.end_outage(outage_id, seen) }
