@@ -44,6 +44,21 @@ test "a mail that's held up is sent later, unless the outage is over by then" {
   })
 }
 
+test "everyone is mailed soon after the relay is back, however long it was down" {
+  play(() => {
+    ed = invited("ed", :electrician)
+    for name in ["ann", "bo", "cy"] { _ = invited(name, :administrator) }
+    set_peer("smtp", :down)
+    _ = cut_power(ed, 40)
+    wait(each(10s, 1m, 3m, 5m, 9m, 20m))
+
+    since = checkpoint()
+    set_peer("smtp", :ok)
+    wait(30s)
+    expect since.outgoing_calls("MAIL").size == 4
+  })
+}
+
 test "a mail that's held up isn't sent for a later outage, or to someone who was demoted" {
   play(() => {
     (ed, manager) = (invited("ed", :electrician), signed_in("manager"))
