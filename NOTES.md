@@ -47,5 +47,5 @@ Who may see and do what:
 - A reading is timed from when it's typed, and not from when it's sent. A "minutes since it was read" above 0 counts back from when that was typed, even if the number is changed later. After ten minutes the board asks for a fresh one.
 - Times are on the 24-hour clock, in the reader's own zone, and are rounded down to the minute.
 - The board has an outage's last 12 log entries, and its report has the last 2,000. History lists the last 200 outages. Nothing older is deleted.
-- Administrators and managers are mailed when an outage starts. A mail that's held up is dropped once the outage is over.
+- Administrators and managers are mailed when an outage starts. A mail that's held up is tried again at least every 15 seconds or so, and is dropped once the outage is over.
 - A server is "Late" once its start time has passed, and "Stopping late" if it has started but can't finish in time. It's "Will be late" if what it waits for can't be off by its start time, and "Start now" in the last three minutes before that time, if it's waiting for nothing. Otherwise it's "Waiting" or "Ready". Once started it's "Stopping", and "Slow to stop" if it has overrun its listed time but can still finish in time.

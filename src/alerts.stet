@@ -37,7 +37,15 @@ fn should_hear(member: Member) -> Bool {
 // Runs until the server stops. `account_mail.send_links` logs what's wrong with the settings.
 pub fn send_queued() {
   (mailer, site_url) = account_mail.read_settings() catch _ { return }
-  Alerts {}.run_calls(database, :one_peer, job => send(mailer, site_url, job.value))
+
+  // The usual waits between tries grow to ten minutes, which a battery can't spare.
+  options = jobs.Options { waits: jobs.doubling(1s, 15s) }
+  Alerts {}.run_calls(
+    database,
+    :one_peer,
+    job => send(mailer, site_url, job.value),
+    options: options,
+  )
 }
 
 // If this fails it's tried again, so it looks afresh at whether the mail is still wanted.
