@@ -1,4 +1,4 @@
-import server/scenarios { checkpoint, last_as_reply, set_peer, wait }
+import server/scenarios { checkpoint, last_as_reply, set_peer, start, wait }
 import ./account { signed_in }
 import ./main { play }
 import ./people { id_of, invited }
@@ -79,5 +79,16 @@ test "a mail that's held up isn't sent for a later outage, or to someone who was
     wait(15m)
     expect since.outgoing_calls("MAIL").size == 1
     expect since.outgoing_calls("MAIL manager@example.com").size == 1
+  })
+}
+
+test "if a mail setting is wrong, the log says that no alarm will go out, and the board still works" {
+  play(() => {
+    (ed, since) = (invited("ed", :electrician), checkpoint())
+    start([each("SMTP=no-port", "MAIL_FROM=nobody", "SITE_URL=nowhere")])
+    _ = cut_power(ed, 40)
+    wait(1m)
+    expect since.outgoing_calls("MAIL").is_empty()
+    expect since.was_logged("administrators won't be told of an outage")
   })
 }
