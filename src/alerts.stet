@@ -1,6 +1,7 @@
 // Mails the administrators when an outage starts, since they won't be watching the board.
 import error
 import json { Json }
+import logging
 import smtp
 import server/backend { Tx }
 import server/jobs
@@ -34,9 +35,12 @@ fn should_hear(member: Member) -> Bool {
   access.may(member.role, :stop_machines) and not member.disabled and not member.invited
 }
 
-// Runs until the server stops. `account_mail.send_links` logs what's wrong with the settings.
+// Runs until the server stops.
 pub fn send_queued() {
-  (mailer, site_url) = account_mail.read_settings() catch _ { return }
+  (mailer, site_url) = account_mail.read_settings() catch e {
+    logging.warn("administrators won't be told of an outage, since mail can't be sent: {e}")
+    return
+  }
 
   // The usual waits between tries grow to ten minutes, which a battery can't spare.
   options = jobs.Options { waits: jobs.doubling(1s, 15s) }
