@@ -1,11 +1,13 @@
 # Notes
 
 ## Open questions
+- **What if nobody presses "Power is back"?** For now the outage stays open, and the next power failure's reading joins it, even days later. Then nobody is mailed, and servers that have been restarted still show as stopped, so the board can say "Every server has been reported stopped" while they're all running. A reading that comes long after the battery was due to run out could ask whether it's a new outage, or start one. That needs a time after which old stops can't be trusted, which would also wipe the true ones of a long outage.
+- **May two people have the same name, or change theirs?** For now they may, and the board and the log show only current names. So one administrator can look like another, even in past reports. Names could be made unique, or be changed only by a manager.
 - **Who may free a claim if its holder drops out?** For now, only the holder or a manager. Letting any administrator do it would be quicker at 3 am, but would weaken "only one administrator".
 - **May a server be stopped before one that it waits for?** For now it may, after a warning, and the log says so. A board that refused to record what had happened would mislead everyone else.
 - **May administrators enter readings?** For now they may, since the electrician may have only a radio or a satellite phone.
 - **Which of two readings from the same instant counts?** For now, the lower one.
-- **Should a server that's stopping out of turn still add its time to the deadlines before it?** For now it adds all of it, until it's reported stopped. That errs early: one that it should have waited for can show as "Late" while the summary has battery to spare.
+- **Should a server that's stopping out of turn still add its time to the deadlines before it?** For now it adds all of it, until it's reported stopped. That errs early: one that it should have waited for can show as "Late" while the summary has battery to spare. Counting only the time that it has left would end that, but if its holder then took the start back, the true deadline might already have passed.
 - **Can any number of servers be stopping at once?** The deadlines assume so, even if one administrator holds them all.
 
 ## Rules that always hold
@@ -35,7 +37,7 @@ Who may see and do what:
 - An outage's log is only ever added to, and its record doesn't change once it has ended. People are shown by their current names.
 
 ## Other rules
-- A server that another waits for can't be removed until that's changed. No two servers share a name.
+- A server that another waits for can't be removed until that's changed. No two servers share a name, whatever its case. Names that differ only by an extra space inside, or by an invisible character, count as different.
 - A plan has up to 200 servers, each of which takes 1 to 240 minutes. An optional safety margin, of up to an hour, brings every deadline forward.
 - The first reading starts an outage. A mistyped reading is corrected by sending a new one. The page asks first if one is over ten minutes more than twice what's expected.
 - A reading is refused if it's over a day old, or if it would start an outage from before the last one ended. One that's up to 30 seconds ahead of the server's clock counts as read now.

@@ -18,10 +18,10 @@ Sign in with those at http://127.0.0.1:8081, list the servers under Plan, and in
 - If the board counts none as late, every running server can be off in time. This leaves out a stop that's dated after the page's clock.
 - If it shows one as late, or as going to be, then some server can't be off in time. This leaves out a board with a server that's still stopping out of turn.
 
-These stop at `forecast.jobs`, `forecast.work_forward` and `Reading.time_left`. That the page gives them the right facts and draws their answers is only tested.
+These stop at `forecast.jobs`, `forecast.work_forward` and `Reading.time_left`. That the page gives them the right facts and draws their answers is only tested. They take a reported stop as true until the outage is ended, however old it is (see the first question in NOTES.md).
 
 **Every change that the server can save,** by any route. These are also checked at run time.
-- The countdown never moves to an older reading, or to a higher one from the same instant, and no logged reading is a better one to follow. It isn't dated in the future.
+- The countdown never moves to an older reading, or to a higher one from the same instant, and no logged reading is a better one to follow. It isn't dated in the future. This goes by the time that a reading is sent with, and that the page sends the true one is only tested.
 - The countdown only starts or moves with a line in the log that has the same reading, under the name of whoever made the change.
 - An outage can't be replaced by another. It ends only with a line in its log and a record in History, which has its times, its last reading, and each server and claim as they stood.
 - A server has at most one holder, who claimed it themselves as an administrator or a manager. Only they can report on it, while they keep that role, and a report is dated when it's made. Until the outage ends, only they or a manager can release it.
@@ -39,7 +39,7 @@ These stop at `forecast.jobs`, `forecast.work_forward` and `Reading.time_left`. 
 **Checked at run time.** A plan's order is checked whenever one is made or loaded. It's proved that a plan which passes has no circle, and that no server in it waits for one that's missing.
 
 **Only tested,** by `stet test --thorough --scripts`, which also needs Python 3:
-- All that the page does, such as timing a reading, setting its clock by the server's, and showing each deadline and warning when it should.
+- All that the page does, such as timing a reading, keeping the server's time when a device sleeps or its clock is set back, and showing each deadline and warning when it should.
 - The names of the servers that one waits for, and the "battery needed" figures.
 - That a valid edit to the plan is accepted and saved as it was entered, that a manager can free a claim, and that a reading from before the last outage ended can't start another.
 - What the log says of claims, reports and edits, and what History shows. Generated outages are compared with a plain model, in src/routes.tests.
@@ -59,7 +59,7 @@ The page uses Stet's look, data_table, dialog, menus, toasts and MultiSelect. It
 - relative_time, which goes by the device's clock.
 
 ## Putting it online
-Host it away from the mine, so that it doesn't run on the battery that it's counting down. Stet's pages are experimental.
+Host it away from the mine, so that it doesn't run on the battery that it's counting down. Keep that host's clock right, since every countdown goes by it, and setting it back during an outage adds time. Stet's pages are experimental.
 
 For a hosting service, run `stet release --verify --target x86_64-linux-gnu` and then `stet deploy docker`, which adds a Dockerfile and out/backup. Ship everything in out/, and give it these settings. `stet doc DEPLOY BACKUPS` has the rest.
 - HOST=0.0.0.0 serves other machines, and PORT is 8080 by default. HOSTS lists the names that people call it by, separated by commas, such as battery.example.com. The server refuses any other, apart from an address or a local name such as localhost.
