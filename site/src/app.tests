@@ -74,18 +74,19 @@ test "a reading is sent with the time when the display was read, whatever comes 
   tab = open_tab("/")
   var read_at = true_time(Server.started), has_age = false
   tab.type(minutes_field, "9")
-  for delay in delays {
-    // Each step takes a moment, so this waits for the age to be a whole number of minutes.
-    age = (true_time(Server.started) - read_at) / 1m + 1
-    wait(read_at + 1m * age - true_time(Server.started))
+  for i, delay in delays {
+    wait(4s)
     match delay {
       :waits => {}
       :gives_its_age => {
+        // The field takes whole minutes, so this waits until one is exactly true.
+        age = (true_time(Server.started) - read_at) / 1m + 1
+        wait(read_at + 1m * age - true_time(Server.started))
         tab.type(age_field, "{age}")
         has_age = true
       }
       // With no age, a new number can only be taken for a new reading.
-      :corrects_a_digit => if has_age { tab.type(minutes_field, "{age % 10}") }
+      :corrects_a_digit => if has_age { tab.type(minutes_field, "{i}") }
       :starts_an_age_and_deletes_it => if not has_age {
         tab.type(age_field, "1")
         tab.type(age_field, "")
@@ -96,7 +97,7 @@ test "a reading is sent with the time when the display was read, whatever comes 
         }
 
         (read_at, has_age) = (true_time(Server.started), false)
-        tab.type(minutes_field, "{age % 10}")
+        tab.type(minutes_field, "{i}")
       }
       :visits_another_screen => {
         tab.click("Your account")
