@@ -3,12 +3,6 @@
 ## Open questions
 - **What if nobody presses "Power is back"?** For now the outage stays open, and the next power failure's reading joins it, even days later. Then nobody is mailed, and servers that have been restarted still show as stopped, so the board can say "Every server has been reported stopped" while they're all running. A reading that comes long after the battery was due to run out could ask whether it's a new outage, or start one. That needs a time after which old stops can't be trusted, which would also wipe the true ones of a long outage.
 - **May two people have the same name, or change theirs?** For now they may, and the board and the log show only current names. So one administrator can look like another, even in past reports. Names could be made unique, or be changed only by a manager.
-- **Who may free a claim if its holder drops out?** For now, only the holder or a manager. Letting any administrator do it would be quicker at 3 am, but would weaken "only one administrator".
-- **May a server be stopped before one that it waits for?** For now it may, after a warning, and the log says so. A board that refused to record what had happened would mislead everyone else.
-- **May administrators enter readings?** For now they may, since the electrician may have only a radio or a satellite phone.
-- **Which of two readings from the same instant counts?** For now, the lower one.
-- **Should a server that's stopping out of turn still add its time to the deadlines before it?** For now it adds all of it, until it's reported stopped. That errs early: one that it should have waited for can show as "Late" while the summary has battery to spare. Counting only the time that it has left would end that, but if its holder then took the start back, the true deadline might already have passed.
-- **Can any number of servers be stopping at once?** The deadlines assume so, even if one administrator holds them all.
 
 ## Rules that always hold
 Who may see and do what:
@@ -26,12 +20,12 @@ Who may see and do what:
 - A server's deadline leaves enough time for it and for everything that must stop after it, and is no earlier than that needs.
 - Servers never wait for each other in a circle, or for one that isn't in the plan.
 - The countdown runs from when the battery was read, and not from when the reading was entered.
-- An older reading that's entered late never replaces a newer one.
+- An older reading that's entered late never replaces a newer one. Of two from the same instant, the lower counts.
 - The countdown only follows a reading that someone entered, and that's in the log.
 - No reading is dated in the future, where it would block the true ones.
 - There's only one outage at a time, and it ends only with a record in History.
 - "Power is back" is refused if the countdown has moved to another reading since it was pressed.
-- Only one administrator holds a server. Nobody can take it from them, or claim it in another's name.
+- Only one administrator holds a server. Nobody can take it from them, or claim it in another's name. Only they or a manager can free it.
 - Only the administrator who holds a server can report on it, and a report is dated when it's made.
 - A claimed server is in the plan, and no claim outlasts its outage.
 - An outage's log is only ever added to, and its record doesn't change once it has ended. People are shown by their current names.
@@ -40,12 +34,16 @@ Who may see and do what:
 - A server that another waits for can't be removed until that's changed. No two servers share a name, whatever its case. Names that differ only by an extra space inside, or by an invisible character, count as different.
 - A plan has up to 200 servers, each of which takes 1 to 240 minutes. An optional safety margin, of up to an hour, brings every deadline forward.
 - The first reading starts an outage. A mistyped reading is corrected by sending a new one. The page asks first if one is over ten minutes more than twice what's expected.
+- Administrators may enter readings, since the electrician may have only a radio. There's no limit on how many an outage has.
 - A reading is refused if it's over a day old, or if it would start an outage from before the last one ended. One that's up to 30 seconds ahead of the server's clock counts as read now.
 - Reporting that a server has started to stop is optional. Its holder can take back either report.
 - A released server counts as running again, and each outage starts with every server running.
 - A holder who is demoted or disabled can't report, and keeps their claims until a manager frees them.
 - The plan can be changed during an outage, which moves the deadlines and is logged. A claimed server can't be removed.
-- A server that has stopped out of turn adds no time to others' deadlines. Those after it still wait for those before it.
+- Any number of servers can be stopping at once, even if one administrator holds them all, and the deadlines assume so.
+- A server may be stopped before one that it waits for, after a warning, and the log says so.
+- One that's stopping out of turn adds all of its time to the deadlines before it, since its start could be taken back. So one of those can show as "Late" while the summary has battery to spare.
+- Once it has stopped out of turn, it adds no time to others' deadlines. Those after it still wait for those before it.
 - A reading is timed from when it's typed, and not from when it's sent. A "minutes since it was read" above 0 counts back from when that was typed, even if the number is changed later. After ten minutes the board asks for a fresh one.
 - Times are on the 24-hour clock, in the reader's own zone, and are rounded down to the minute.
 - The board has an outage's last 12 log entries, and its report has the last 2,000. History lists the last 200 outages. Nothing older is deleted.
