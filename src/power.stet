@@ -14,6 +14,12 @@ import ./state { State }
 const clock_tolerance = 30s
 const max_reading_age = 24h
 
+pub type Choice = new_failure | same_outage
+
+// What a reading's sender said when asked whether it's of a new power failure. `last` is the
+// reading that the question named.
+pub data Answer { last: Reading, choice: Choice }
+
 // `outage_id` is the outage that the person's screen showed, if any. Returns whether the countdown
 // now follows this reading.
 export mutation enter_reading(
@@ -22,9 +28,16 @@ export mutation enter_reading(
   outage_id: Text?,
   minutes: BatteryMinutes,
   read_at: Moment,
+  answer: Answer? = none,
 ) -> Bool {
   spec entered = Reading { minutes, read_at: min(read_at, (old tx).now) }
   spec is_timely = (old tx).now - 24h <= read_at <= (old tx).now + 30s
+  spec last = (old db).outage?.reading
+  spec is_after_gap = last.map(it => entered.read_at > it.read_at + 30m) == true
+  spec chosen = if is_after_gap and answer?.last == last { answer?.choice } else { none }
+
+  // Only its sender can say which outage a reading belongs to, if it's long after the countdown's.
+  claim if is_after_gap and chosen is none { identical(db, old db) }
 
   // During an outage, a timely reading from an electrician or above is never turned away.
   claim if (old db).outage is not none {
