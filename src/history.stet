@@ -8,7 +8,8 @@ import ./outage_log { LogEntry }
 import ./outage_rows { Outcome, PastOutage }
 import ./state { State }
 
-pub data Overview { key id: Text, started_at: Moment, lasted: Seconds, stopped: Int, listed: Int }
+// `lasted` is none if nobody reported the power back.
+pub data Overview { key id: Text, started_at: Moment, lasted: Seconds?, stopped: Int, listed: Int }
 
 // `took` is none unless the machine's start and its stop were both reported.
 pub data MachineReport {
@@ -25,7 +26,7 @@ pub MachineReport is fields.Fields
 
 pub data Report {
   overview: Overview,
-  battery_left: Seconds,  // when the power came back, going by the last reading
+  battery_left: Seconds?,  // when the power was reported back, going by the last reading
   machines: List<MachineReport>,
   log: List<LogEntry>,
 }
@@ -43,7 +44,7 @@ export query report(user: User, db: State, id: Text) -> Report {
   past = access.past_outage(db, user, id)
   Report {
     overview: Overview(id, past),
-    battery_left: past.last_reading.time_left(past.ended_at),
+    battery_left: past.ended_at.map(end => past.last_reading.time_left(end)),
     machines: past.outcomes.map(outcome => MachineReport(db, outcome)),
     log: outage_log.newest(db, id, log_entries_shown).reversed(),
   }
@@ -53,7 +54,7 @@ fn Overview.new(id: Str, past: PastOutage) -> Overview {
   Overview {
     id,
     started_at: past.started_at,
-    lasted: past.ended_at - past.started_at,
+    lasted: past.ended_at.map(end => end - past.started_at),
     stopped: past.outcomes.count(outcome => outcome.held?.stopped_at is not none),
     listed: past.outcomes.size,
   }

@@ -8,12 +8,12 @@ pub data Outage { id: Text, started_at: Moment, reading: Reading, reader_id: Tex
 
 pub data PastOutage {
   started_at: Moment,
-  ended_at: Moment,
+  ended_at: Moment?,  // none if a new power failure closed it, since nobody knows when it ended
   last_reading: Reading,
   outcomes: List<Outcome>,
 }
 
-// A machine and its claim, as they were when the power came back.
+// A machine and its claim, as they were when the outage was ended or closed.
 pub data Outcome { name: Text, minutes: Int, held: Claim? }
 
 // A line in an outage's log.
@@ -25,6 +25,7 @@ pub type Happening =
   | machine(step: Step, name: Text)
   | margin_set(minutes: Int)
   | power_back
+  | new_failure(read_at: Moment)  // This closed the outage, and the next one began then.
 
 pub type Step =
   | added

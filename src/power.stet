@@ -46,7 +46,9 @@ export mutation enter_reading(
 
   // Nor is the first of an outage, if it was read since the last one ended.
   claim if (old tx).role >= Role.electrician.rank and is_timely and outage_id is none {
-    succeeds or any past in (old db).past_outages.entries() { entered.read_at < past.1.ended_at }
+    succeeds or any past in (old db).past_outages.entries() {
+      past.1.ended_at is some(end) and entered.read_at < end
+    }
   }
 
   // The countdown follows just what was entered, or else stays as it was, and the reply says which.
@@ -131,7 +133,7 @@ fn check_time_of_reading(read_at: Moment, now: Moment) {
 
 fn start_outage(edit db: State, edit tx: Tx, reading: Reading) {
   previous = db.past_outages.all().reversed().limit(1).values()
-  if previous.any(past => reading.read_at < past.ended_at) {
+  if previous.any(past => past.ended_at is some(end) and reading.read_at < end) {
     fail calls.invalid(
       "The power was reported back after that reading. If it's off, read the display again."
     )

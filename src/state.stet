@@ -118,6 +118,12 @@ pub State is saved_state.Stored {
     )
     proved require kept_ending
 
+    kept_gap = tx.keeps_rule(
+      "an outage is only replaced by one that starts over 30 minutes after its last reading",
+      state_rules.is_replaced_only_after_gap(before, after),
+    )
+    proved require kept_gap
+
     kept_records = tx.keeps_rule(
       "a record shows an outage as it ended",
       state_rules.records_are_true(before, after, tx),

@@ -32,10 +32,10 @@ fn claim_by(holder_id: Str, machine_id: Str) -> Claim {
   Claim { machine_id, holder_id, claimed_at: noon }
 }
 
-// One outage is over. Another has a reading from five minutes ago, and Ann has claimed a server.
-fn sample_state() -> State {
+// One outage is over. Another is going on, and Ann has claimed a server.
+fn sample_state(last_read: Duration) -> State {
   var sample = State { plan: Plan { machines: [machine("files", 3), machine("mail", 5)] } }
-  follow(edit sample, reading_from(5m))
+  follow(edit sample, reading_from(last_read))
   sample.claims.insert("files", claim_by("ann", "files"))
   sample.log.insert(("now", "1"), event_by("ed"))
   sample.past_outages.insert("past", PastOutage {
@@ -67,9 +67,19 @@ fn end_outage(edit current: State, record: PastOutage = true_record()) {
   current.claims.remove("files")
 }
 
+// Closes the outage for a new power failure, which was read at noon.
+fn replace_outage(edit current: State, ended_at: Moment? = none, started_at: Moment = noon) {
+  (last_reading, reading) = (current.outage?.reading else never, reading_from(0s))
+  log_by_ed(edit current, :new_failure(started_at))
+  current.past_outages.put("now", PastOutage { ..true_record(), ended_at, last_reading })
+  current.claims.remove("files")
+  current.outage = Outage { id: "next", started_at, reading, reader_id: "ed" }
+  current.log.put(("next", "3"), event_by("ed", :reading(reading)))
+}
+
 // Returns the first rule that stops this person from making this edit to the sample, at noon.
-fn refusal(user_id: Str, role: Role, make_edit: fn(edit State)) -> Text? {
-  before = sample_state()
+fn refusal(user_id: Str, role: Role, make_edit: fn(edit State), last_read: Duration = 5m) -> Text? {
+  before = sample_state(last_read)
   var after = copy before, tx = saved_state.fake_tx(user_id, noon, role.rank)
   make_edit(edit after)
   saved_state.run_rules(before, after, edit tx)
@@ -101,6 +111,7 @@ test "an observer can't report on the power" {
   rule: Text? = if role is :observer { "an observer can't report on the power" } else { none }
   expect refusal("ed", role, it => enter(edit it, reading_from(1m))) == rule
   expect refusal("ed", role, it => end_outage(edit it)) == rule
+  expect refusal("ed", role, it => replace_outage(edit it), last_read: 31m) == rule
 }
 
 test "the countdown follows the newest reading, or the lower of two from one instant" {
@@ -150,8 +161,18 @@ test "the record of an outage is only added to" {
   expect refusal("ed", :manager, it => it.past_outages.remove("past")) == rule
 }
 
-test "an outage only ends with a record in History, and can't be swapped for another" {
+test "an outage only ends with a record in History, even if another takes its place" {
   rule = "an outage only ends with a record in History"
+  expect refusal("ed", :electrician, it => {
+    replace_outage(edit it)
+    it.past_outages.remove("now")
+  }) == rule
+
+  expect refusal("ed", :electrician, it => {
+    replace_outage(edit it)
+    log_by_ed(edit it, :power_back)
+  }) == rule
+
   expect refusal("ed", :electrician, it => {
     end_outage(edit it)
     it.past_outages.remove("now")
@@ -169,12 +190,20 @@ test "an outage only ends with a record in History, and can't be swapped for ano
   }) == rule
 }
 
+test "an outage is only replaced by one that starts over 30 minutes after its last reading" {
+  rule = "an outage is only replaced by one that starts over 30 minutes after its last reading"
+  expect refusal("ed", :electrician, it => replace_outage(edit it), last_read: 30m + 1ms) is none
+  expect refusal("ed", :electrician, it => replace_outage(edit it), last_read: 30m) == rule
+  expect refusal("ed", :electrician, it => replace_outage(edit it, started_at: noon + 1h)) == rule
+}
+
 test "a record shows an outage as it ended" {
   (rule, record) = ("a record shows an outage as it ended", true_record())
   (files, mail) = (record.outcomes[0], record.outcomes[1])
   for wrong in [
     PastOutage { ..record, started_at: noon - 2h },
     PastOutage { ..record, ended_at: noon - 1m },
+    PastOutage { ..record, ended_at: none },
     PastOutage { ..record, last_reading: reading_from(6m) },
     PastOutage { ..record, outcomes: [files] },
     PastOutage { ..record, outcomes: [Outcome { ..files, held: none }, mail] },
@@ -184,6 +213,8 @@ test "a record shows an outage as it ended" {
     expect refusal("ed", :electrician, it => end_outage(edit it, record: wrong)) == rule
   }
 
+  expect refusal("ed", :electrician, it => replace_outage(edit it, ended_at: noon), last_read: 31m)
+    == rule
   expect refusal("ed", :electrician, it => it.past_outages.put("now", record)) == rule
   expect refusal("ed", :electrician, it => {
     end_outage(edit it)
@@ -246,4 +277,9 @@ test "claims end with their outage" {
     end_outage(edit it)
     it.claims.put("files", claim_by("ann", "files"))
   }) == "claims end with their outage"
+
+  expect refusal("ed", :electrician, it => {
+    replace_outage(edit it)
+    it.claims.put("files", claim_by("ann", "files"))
+  }, last_read: 31m) == "claims end with their outage"
 }

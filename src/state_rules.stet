@@ -78,27 +78,44 @@ pub fn history_is_kept(before: State, after: State, tx: Tx) -> Bool {
     })
 }
 
-// An outage keeps its id and its start, so another can't take its place. It ends only with a line
-// in its log, and a new record in History.
+// Whether the change ends the outage that was going on, or puts another in its place.
+fn ends_outage(before: State, after: State) -> Bool {
+  before.outage is some(earlier) and after.outage?.id != earlier.id
+}
+
+// An outage keeps its start. It ends only with a line in its log that says why, and a new record in
+// History.
 pub fn outages_end_on_record(before: State, after: State) -> Bool {
   earlier = before.outage else return true
-  match after.outage {
-    some(outage) => outage.id == earlier.id and outage.started_at == earlier.started_at
-    none => logs(before, after, earlier.id, :power_back)
-      and after.past_outages.has(earlier.id)
-      and not before.past_outages.has(earlier.id)
+  reason: Happening = match after.outage {
+    some(outage) if outage.id == earlier.id => return outage.started_at == earlier.started_at
+    some(next) => :new_failure(next.started_at)
+    none => :power_back
   }
+
+  logs(before, after, earlier.id, reason)
+    and after.past_outages.has(earlier.id)
+    and not before.past_outages.has(earlier.id)
+}
+
+// The new outage starts at its first reading.
+pub fn is_replaced_only_after_gap(before: State, after: State) -> Bool {
+  (some(earlier), some(next)) = (before.outage, after.outage) else return true
+  next.id == earlier.id
+    or (next.started_at == next.reading.read_at and next.started_at > earlier.reading.read_at + 30m)
 }
 
 // A new record is of the outage that has just ended, and has each server and claim as they stood.
+// It has an end just if the power was reported back.
 pub fn records_are_true(before: State, after: State, tx: Tx) -> Bool {
+  ended_at: Moment? = if after.outage is none { tx.now } else { none }
   after.past_outages.all_changes(before.past_outages, (id, _, new_record) => {
     record = new_record else return true
     before.outage is some(ended)
-      and after.outage is none
+      and ends_outage(before, after)
       and id == ended.id
       and record.started_at == ended.started_at
-      and record.ended_at == tx.now
+      and record.ended_at == ended_at
       and record.last_reading == ended.reading
       and has_each_outcome(record, before)
   })
@@ -132,7 +149,7 @@ pub fn claims_are_respected(before: State, after: State, tx: Tx) -> Bool {
       some(edited) => holder_id == tx.user_id
         and edited.holder_id == holder_id
         and tx.role >= Role.administrator.rank
-      none => holder_id == tx.user_id or tx.role >= Role.manager.rank or after.outage is none
+      none => holder_id == tx.user_id or tx.role >= Role.manager.rank or ends_outage(before, after)
     }
   })
 }
@@ -178,7 +195,7 @@ pub fn claimed_machines_are_listed(before: State, after: State) -> Bool {
 }
 
 pub fn claims_end_with_outage(before: State, after: State) -> Bool {
+  if ends_outage(before, after) { return after.claims.size() == 0 }
   if after.outage is not none { return true }
-  if before.outage is not none { return after.claims.size() == 0 }
   after.claims.all_changes(before.claims, (_, old_claim, _) => old_claim is not none)
 }

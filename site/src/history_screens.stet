@@ -1,13 +1,14 @@
 // The list of past outages, and the report on one.
-import locale
 import extra/data_table
 import ../../src/history { MachineReport, Overview }
 import ./layout { Shell }
 import ./log_list { LogList }
 import ./wording
 
-fn start_of(overview: Overview) -> Text {
-  "{locale.moment_date(overview.started_at)} at {wording.time_of_day(overview.started_at)}"
+fn start_of(overview: Overview) -> Text { wording.date_and_time(overview.started_at) }
+
+fn length_of(overview: Overview) -> Text {
+  overview.lasted.map(wording.minutes) else "End not reported"
 }
 
 view HistoryScreen() at "/outages" in Shell {
@@ -30,7 +31,7 @@ pub view OutageTable(outages: List<Overview>) {
     view cell(outage, field) {
       match field {
         "started_at" => <a class="link" href="/outages/{outage.id}">{start_of(outage)}</a>
-        "lasted" => "{wording.minutes(outage.lasted)}"
+        "lasted" => "{length_of(outage)}"
         else => "{outage.stopped} of {outage.listed}"
       }
     }
@@ -45,9 +46,11 @@ view ReportScreen(id: Text) at "/outages/{id}" in Shell {
   <title>"Outage report"</title>
   <h1>"Outage of {start_of(@overview)}"</h1>
   <dl class="stats">
-    <div><dt>"Lasted"</dt><dd>{wording.minutes(@overview.lasted)}</dd></div>
+    <div><dt>"Lasted"</dt><dd>{length_of(@overview)}</dd></div>
     <div><dt>"Servers stopped"</dt><dd>"{@overview.stopped} of {@overview.listed}"</dd></div>
-    <div><dt>"Countdown at the end"</dt><dd>{wording.minutes(@report.battery_left)}</dd></div>
+    if @report.battery_left is some(left) {
+      <div><dt>"Countdown at the end"</dt><dd>{wording.minutes(left)}</dd></div>
+    }
   </dl>
   <section>
     <h2>"Servers"</h2>

@@ -31,6 +31,8 @@ fn describe(what: Happening) -> Text {
     :machine(:undone, name) => "took back their last report on {name}"
     :margin_set(minutes) => "set the safety margin to {minutes} min"
     :power_back => "reported the power back"
+    :new_failure(read_at) =>
+      "closed this outage, since there was a new power failure on {wording.date_and_time(read_at)}"
   }
 }
 

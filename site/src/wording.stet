@@ -21,5 +21,7 @@ pub fn time_of_day(at: Moment) -> Text {
   "{(minute / 60).zero_pad(2)}:{(minute % 60).zero_pad(2)}"
 }
 
+pub fn date_and_time(at: Moment) -> Text { "{locale.moment_date(at)} at {time_of_day(at)}" }
+
 expect countdown(425.9s) == "07:05" and countdown(-65s) == "01:05" and countdown(2h) == "120:00"
 expect exact(425.9s) == "7m 05s" and exact(-9s) == "0m 09s"
