@@ -1,7 +1,6 @@
 # Notes
 
 ## Open questions
-- **What if nobody presses "Power is back"?** For now the outage stays open, and the next power failure's reading joins it, even days later. Then nobody is mailed, and servers that have been restarted still show as stopped, so the board can say "Every server has been reported stopped" while they're all running. A reading that comes long after the battery was due to run out could ask whether it's a new outage, or start one. That needs a time after which old stops can't be trusted, which would also wipe the true ones of a long outage.
 - **May two people have the same name, or change theirs?** For now they may, and the board and the log show only current names. So one administrator can look like another, even in past reports. Names could be made unique, or be changed only by a manager.
 
 ## Rules that always hold
@@ -23,7 +22,8 @@ Who may see and do what:
 - An older reading that's entered late never replaces a newer one. Of two from the same instant, the lower counts.
 - The countdown only follows a reading that someone entered, and that's in the log.
 - No reading is dated in the future, where it would block the true ones.
-- There's only one outage at a time, and it ends only with a record in History.
+- A reading taken over 30 minutes after the countdown's never joins or closes that outage unless its sender chose so.
+- There's only one outage at a time, and it ends only with a record in History. Every outage that starts is mailed.
 - "Power is back" is refused if the countdown has moved to another reading since it was pressed.
 - Only one administrator holds a server. Nobody can take it from them, or claim it in another's name. Only they or a manager can free it.
 - Only the administrator who holds a server can report on it, and a report is dated when it's made.
@@ -34,6 +34,9 @@ Who may see and do what:
 - A server that another waits for can't be removed until that's changed. No two servers share a name, whatever its case. Names that differ only by an extra space inside, or by an invisible character, count as different.
 - A plan has up to 200 servers, each of which takes 1 to 240 minutes. An optional safety margin, of up to an hour, brings every deadline forward.
 - The first reading starts an outage. A mistyped reading is corrected by sending a new one. The page asks first if one is over ten minutes more than twice what's expected.
+- The sender of a reading that was taken over 30 minutes after the countdown's is asked "Is this a new power failure?", with the date and time of that one. Until they answer, nothing is saved and what they typed stays. Answering doesn't change the reading's time. This question gives the number and what was expected, and takes the place of the one about a mistyped reading.
+- "Same outage" keeps every claim and report. "New power failure" closes the old outage and starts another from the reading, both or neither. The old one goes to History as it stood, with "End not reported" and no countdown at its end, and its log says who closed it and why.
+- An answer counts for nothing if the countdown has moved to another reading since the question was asked. The sender is then told that their reading joined the outage that's going on, or is asked again if it's over 30 minutes after that reading too.
 - Administrators may enter readings, since the electrician may have only a radio. There's no limit on how many an outage has.
 - A reading is refused if it's over a day old, or if it would start an outage from before the last one ended. One that's up to 30 seconds ahead of the server's clock counts as read now.
 - Reporting that a server has started to stop is optional. Its holder can take back either report.

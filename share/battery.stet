@@ -31,6 +31,9 @@ pub fn Reading.replaces(self, current: Reading) -> Bool {
   @read_at > current.read_at or (@read_at == current.read_at and @minutes < current.minutes)
 }
 
+// After this long, the power may have come back and failed again without anyone saying so.
+pub fn Reading.is_long_after(self, last: Reading) -> Bool { @read_at > last.read_at + 30m }
+
 // Whichever of two readings arrives first, the countdown ends up the same.
 pub proof fn order_of_entry_is_irrelevant(first: Reading, second: Reading) {
   claim first == second or first.replaces(second) != second.replaces(first)

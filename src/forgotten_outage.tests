@@ -1,12 +1,61 @@
 // A reading that comes long after the last one, when nobody has said that the power was back.
-import server/scenarios { wait }
+import test_tabs { BrowserTab, css }
+import time
+import server/scenarios { Checkpoint, TestClient, checkpoint, wait }
+import ../share/battery { Reading }
+import ./board { LiveOutage }
 import ./main { play }
 import ./people { invited }
 import ./planning { add_machine }
-import ./power { live_outage, reading }
+import ./power { Question, Receipt, live_outage, reading }
 import ./shutdown { stop }
+import ./history
 
-test "a reading that comes the next day doesn't join the old outage unasked" with scenarios {
+with scenarios
+
+fn march(day: Int, time_of_day: Str) -> Moment {
+  time.parse("2027-03-0{day}T{time_of_day}Z") else panic("not a time")
+}
+
+fn wait_until(at: Moment) { wait(at - Clock.now()) }
+
+data Forgotten {
+  ann: TestClient,
+  bo: TestClient,
+  ed: TestClient,
+  outage: LiveOutage,
+  mail: Checkpoint,
+}
+
+// Ed read 45 minutes at 09:00 on 1 March, and Ann has reported Database stopped.
+fn forgotten_outage() -> Forgotten {
+  (ann, bo) = (invited("ann", :administrator), invited("bo", :administrator))
+  (ed, database) = (invited("ed", :electrician), add_machine(ann, "Database", 10, []))
+  _ = ed.send(Server.power.enter_reading(none, 45, march(1, "09:00:00")))
+  stop(ann, database)
+  wait(1m)
+  Forgotten { ann, bo, ed, outage: live_outage(ed), mail: checkpoint() }
+}
+
+fn send_reading(tab: BrowserTab, minutes: Str) {
+  tab.type("Minutes on the display", minutes)
+  tab.click("Send reading")
+}
+
+fn runs_out_at(tab: BrowserTab, time_of_day: Str) -> Bool {
+  tab.has_text(css(".source"), "Runs out at {time_of_day}.")
+}
+
+fn each_administrator_was_mailed_once(since: Checkpoint) -> Bool {
+  wait(1m)
+  since.outgoing_calls("MAIL").size == 3
+    and ["ann", "bo", "manager"].all(name => since.outgoing_calls("MAIL {name}@").size == 1)
+}
+
+const question = "Is this a new power failure?"
+const joined = "Your reading joined the outage that's going on."
+
+test "a reading that comes the next day doesn't join the old outage unasked" {
   play(() => {
     (ann, ed) = (invited("ann", :administrator), invited("ed", :electrician))
     database = add_machine(ann, "Database", 10, [])
@@ -16,5 +65,136 @@ test "a reading that comes the next day doesn't join the old outage unasked" wit
     wait(20h)
     _ = ed.send(reading(40, outage_id: each(none, some(before.id))))
     expect live_outage(ed) == before
+  })
+}
+
+test "a new power failure starts afresh, and sends the old outage to History" with test_tabs {
+  play(() => {
+    Forgotten { ed, outage, mail, .. } = forgotten_outage()
+    wait_until(march(4, "14:00:01"))
+    tab = ed.open_tab("/")
+    tab.type("Minutes since it was read", "2")
+    send_reading(tab, "40")
+    expect tab.is_visible(question)
+    expect tab.is_visible("The last reading was taken on Mar 1, 2027 at 09:00.")
+    wait(1m)
+    expect live_outage(ed) == outage and mail.outgoing_calls("MAIL").is_empty()
+
+    tab.click("New power failure")
+    expect runs_out_at(tab, "14:38") and tab.value("Minutes on the display") == ""
+    expect tab.has_text(css(".toast"), "The countdown now follows your reading.")
+    expect live_outage(ed).claims.is_empty() and tab.has_text(css(".job-time"), "14:28")
+    expect tab.has_text(css("main"), "0 of 1")
+    expect tab.texts(css(".log p")) == ["ed entered 40 min, read at 13:58."]
+    expect each_administrator_was_mailed_once(mail)
+
+    tab.click("History")
+    expect tab.texts(css("tbody tr")) == ["Mar 1, 2027 at 09:00 End not reported 1 of 1"]
+    tab.click("Mar 1, 2027 at 09:00")
+    expect tab.texts(css(".stats dd")) == ["End not reported", "1 of 1"]
+    expect tab.texts(css("tbody tr")) == ["Database ann 09:00 10 min Not timed"]
+    expect tab.texts(css(".log p")).last()
+      == "ed closed this outage, since there was a new power failure on Mar 4, 2027 at 13:58."
+  })
+}
+
+test "dismissing the question saves nothing, and the same outage keeps its reports" with test_tabs {
+  play(() => {
+    Forgotten { ed, outage, mail, .. } = forgotten_outage()
+    wait_until(march(1, "09:50:01"))
+    tab = ed.open_tab("/")
+    send_reading(tab, "20")
+    if each(true, false) { tab.click("Cancel") } else { tab.press("escape") }
+    expect not tab.is_visible(question) and live_outage(ed) == outage
+    expect tab.value("Minutes on the display") == "20"
+
+    wait(2m)
+    tab.click("Send reading")
+    tab.click("Same outage")
+    expect runs_out_at(tab, "10:10")
+    expect live_outage(ed).id == outage.id and live_outage(ed).claims == outage.claims
+    wait(1m)
+    expect mail.outgoing_calls("MAIL").is_empty() and ed.send(Server.history.list()).is_empty()
+  })
+}
+
+test "the question goes by when the two were read, and not by when they were sent" {
+  play(() => {
+    Forgotten { ed, outage, .. } = forgotten_outage()
+    later = Reading { minutes: 15, read_at: march(1, "09:30:01") }
+    (read_at, sent_at, expected) = each(
+      ("09:30:00", "09:45:00", Receipt.followed),
+      ("09:30:01", "09:45:00", Receipt.unsaved(Question { entered: later, last: outage.reading })),
+      ("08:20:00", "11:00:00", Receipt.outdated),
+    )
+    wait_until(march(1, sent_at))
+    expect ed.send(Server.power.enter_reading(outage.id, 15, march(1, read_at))) == expected
+  })
+}
+
+test "two people who both say that it's a new failure start one outage" with test_tabs {
+  play(() => {
+    Forgotten { bo, ed, mail, .. } = forgotten_outage()
+    wait_until(march(4, "14:00:01"))
+    (site, office) = (ed.open_tab("/"), bo.open_tab("/"))
+    send_reading(site, "40")
+    wait(1m)
+    send_reading(office, "38")
+    (first, second) = each((site, office), (office, site))
+    first.click("New power failure")
+    wait(5s)
+    second.click("New power failure")
+    expect second.has_text(css(".toast"), joined) and not first.has_text(css("body"), joined)
+    wait(2s)
+    expect runs_out_at(site, "14:39") and runs_out_at(office, "14:39")
+    expect ed.send(Server.history.list()).size == 1 and each_administrator_was_mailed_once(mail)
+  })
+}
+
+test "an answer closes nothing once the countdown has moved on" with test_tabs {
+  play(() => {
+    Forgotten { bo, ed, outage, .. } = forgotten_outage()
+    wait_until(march(4, "14:00:01"))
+    (site, office) = (ed.open_tab("/"), bo.open_tab("/"))
+    send_reading(site, "40")
+    wait(1m)
+    send_reading(office, "38")
+    office.click("Same outage")
+    wait(5s)
+    site.click("New power failure")
+    expect site.has_text(css(".toast"), joined) and runs_out_at(site, "14:39")
+    expect site.texts(css(".log p"))[0]
+      == "ed entered 40 min, read at 14:00, but a newer reading still stands."
+    expect live_outage(ed).id == outage.id and ed.send(Server.history.list()).is_empty()
+  })
+}
+
+test "the question shows up a slip of the thumb" with test_tabs {
+  play(() => {
+    Forgotten { ed, .. } = forgotten_outage()
+    wait_until(march(1, "09:30:05"))
+    tab = ed.open_tab("/")
+    send_reading(tab, "140")
+    expect tab.is_visible(
+      "Yours says 140 min at 09:30. Going by the last one, it would say about 14 min."
+    )
+  })
+}
+
+test "a screen that has missed a reading doesn't ask, and still checks for a slip" with test_tabs {
+  play(() => {
+    Forgotten { bo, ed, .. } = forgotten_outage()
+    wait_until(march(1, "09:29:55"))
+    tab = ed.open_tab("/")
+    tab.set_network(:offline)
+    _ = bo.send(reading(20))
+    wait(10s)
+    expect runs_out_at(tab, "09:45")
+    if each(false, true) { tab.set_network(:ok) }
+    send_reading(tab, "140")
+    tab.set_network(:ok)
+    wait(3s)
+    tab.click("Yes, send it")
+    expect runs_out_at(tab, "11:50")
   })
 }

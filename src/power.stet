@@ -14,14 +14,22 @@ import ./state { State }
 const clock_tolerance = 30s
 const max_reading_age = 24h
 
+// Is `entered` of a new power failure? `last` is the reading that the countdown follows.
+pub data Question { entered: Reading, last: Reading }
+
 pub type Choice = new_failure | same_outage
 
-// What a reading's sender said when asked whether it's of a new power failure. `last` is the
-// reading that the question named.
+// `last` is the reading that the question named.
 pub data Answer { last: Reading, choice: Choice }
 
-// `outage_id` is the outage that the person's screen showed, if any. Returns whether the countdown
-// now follows this reading.
+// What became of a reading.
+pub type Receipt =
+  | followed
+  | outdated                   // It's logged, but the countdown follows a newer one.
+  | joined(is_followed: Bool)  // Its answer was set aside, since the countdown had moved on.
+  | unsaved(Question)
+
+// `outage_id` is the outage that the person's screen showed, if any.
 export mutation enter_reading(
   edit db: State,
   edit tx: Tx,
@@ -29,7 +37,7 @@ export mutation enter_reading(
   minutes: BatteryMinutes,
   read_at: Moment,
   answer: Answer? = none,
-) -> Bool {
+) -> Receipt {
   spec entered = Reading { minutes, read_at: min(read_at, (old tx).now) }
   spec is_timely = (old tx).now - 24h <= read_at <= (old tx).now + 30s
   spec last = (old db).outage?.reading
@@ -38,6 +46,29 @@ export mutation enter_reading(
 
   // Only its sender can say which outage a reading belongs to, if it's long after the countdown's.
   claim if is_after_gap and chosen is none { identical(db, old db) }
+  claim if succeeds {
+    if is_after_gap and chosen is none {
+      result is :unsaved(asked) and asked.entered == entered and asked.last == last
+    } else {
+      result is not :unsaved(_)
+    }
+  }
+
+  // It starts an outage just if there's none, or if its sender chose to, and that one is mailed.
+  spec starts_outage = last is none or chosen == some(:new_failure)
+  claim if succeeds and starts_outage {
+    db.outage is some(started)
+      and started.id != (old db).outage?.id
+      and started.started_at == entered.read_at
+      and alerts.queue_for_administrators(outage_id: started.id) returned _
+  }
+
+  // Otherwise the outage goes on with every claim and report, and nobody is mailed.
+  claim if not starts_outage {
+    db.outage?.id == (old db).outage?.id
+      and identical(db.claims, (old db).claims)
+      and alerts.queue_for_administrators never called
+  }
 
   // During an outage, a timely reading from an electrician or above is never turned away.
   claim if (old db).outage is not none {
@@ -53,32 +84,48 @@ export mutation enter_reading(
 
   // The countdown follows just what was entered, or else stays as it was, and the reply says which.
   claim if succeeds {
-    if result { db.outage?.reading == entered } else { db.outage == (old db).outage }
+    if result is :followed | :joined(true) {
+      db.outage?.reading == entered
+    } else {
+      db.outage == (old db).outage
+    }
   }
 
-  claim if succeeds {
-    result == match (old db).outage?.reading {
+  claim if succeeds and result is not :unsaved(_) {
+    (result is :followed | :joined(true)) == match last {
       some(was) =>
         entered.read_at > was.read_at or (entered.read_at == was.read_at and minutes < was.minutes)
       none => true
     }
   }
 
-  claim if succeeds and (old db).outage is none { db.outage?.started_at == entered.read_at }
-
   access.permit(tx.role, :report_power)
   check_time_of_reading(read_at, tx.now)
   reading = Reading { minutes, read_at: min(read_at, tx.now) }
-
-  // Two people may both report that the power has failed. The second joins the first one's outage.
-  if db.outage is some(outage) { return follow_if_newer(edit db, edit tx, outage, reading) }
-
-  if outage_id is not none {
-    fail calls.invalid("The power has been reported back. If it's still off, send this again.")
+  outage = db.outage else {
+    check_power_is_still_off(db, outage_id, reading)
+    start_outage(edit db, edit tx, reading)
+    return :followed
   }
 
-  start_outage(edit db, edit tx, reading)
-  true
+  is_overtaken = answer is some(given) and given.last != outage.reading
+  if reading.is_long_after(outage.reading) {
+    if answer is none or is_overtaken {
+      return :unsaved(Question { entered: reading, last: outage.reading })
+    }
+
+    if answer?.choice is some(:new_failure) {
+      outage_log.add(edit db, edit tx, :new_failure(reading.read_at))
+      move_to_history(edit db, outage, none)
+      start_outage(edit db, edit tx, reading)
+      return :followed
+    }
+  }
+
+  // Two people may both report that the power has failed. The second joins the first one's outage.
+  is_followed = follow_if_newer(edit db, edit tx, outage, reading)
+  if is_overtaken { return :joined(is_followed) }
+  if is_followed { :followed } else { :outdated }
 }
 
 // `seen` is the reading that was on the person's screen when they said that the power was back.
@@ -98,6 +145,20 @@ export mutation end_outage(edit db: State, edit tx: Tx, outage_id: Text, seen: S
   )
 
   outage_log.add(edit db, edit tx, :power_back)
+  move_to_history(edit db, outage, tx.now)
+}
+
+// Keeps a press that was meant for one outage from landing on the next.
+pub fn find_outage(db: State, id: Str) -> Outage {
+  if db.outage is some(outage) and outage.id == id { return outage }
+  if db.past_outages.get(id) is some(past) and past.ended_at is none {
+    fail calls.invalid("That outage is over, since a new power failure was reported.")
+  }
+
+  fail calls.invalid("That outage is over, since the power was reported back.")
+}
+
+fn move_to_history(edit db: State, outage: Outage, ended_at: Moment?) {
   outcomes = db.plan.machines.map(machine => Outcome {
     name: machine.name,
     minutes: machine.minutes,
@@ -106,19 +167,13 @@ export mutation end_outage(edit db: State, edit tx: Tx, outage_id: Text, seen: S
 
   db.past_outages.insert(outage.id, PastOutage {
     started_at: outage.started_at,
-    ended_at: tx.now,
+    ended_at,
     last_reading: outage.reading,
     outcomes,
   })
 
   db.outage = none
   db.claims.clear()
-}
-
-// Keeps a press that was meant for one outage from landing on the next.
-pub fn find_outage(db: State, id: Str) -> Outage {
-  if db.outage is some(outage) and outage.id == id { return outage }
-  fail calls.invalid("That outage is over, since the power was reported back.")
 }
 
 fn check_time_of_reading(read_at: Moment, now: Moment) {
@@ -131,14 +186,20 @@ fn check_time_of_reading(read_at: Moment, now: Moment) {
   }
 }
 
-fn start_outage(edit db: State, edit tx: Tx, reading: Reading) {
+fn check_power_is_still_off(db: State, outage_id: Text?, reading: Reading) {
+  if outage_id is not none {
+    fail calls.invalid("The power has been reported back. If it's still off, send this again.")
+  }
+
   previous = db.past_outages.all().reversed().limit(1).values()
   if previous.any(past => past.ended_at is some(end) and reading.read_at < end) {
     fail calls.invalid(
       "The power was reported back after that reading. If it's off, read the display again."
     )
   }
+}
 
+fn start_outage(edit db: State, edit tx: Tx, reading: Reading) {
   id = tx.new_id()
   alerts.queue_for_administrators(edit tx, id)
   db.outage = Outage { id, started_at: reading.read_at, reading, reader_id: tx.user_id }

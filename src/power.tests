@@ -5,7 +5,7 @@ import ./board { LiveOutage }
 import ./main { play }
 import ./people { invited }
 
-pub fn reading(minutes: Int, ago: Duration = 0s, outage_id: Text? = none) -> ExportCall<Bool> {
+pub fn reading(minutes: Int, ago: Duration = 0s, outage_id: Text? = none) -> ExportCall<Receipt> {
   Server.power.enter_reading(outage_id, minutes, Clock.now() - ago)
 }
 
@@ -27,11 +27,11 @@ pub fn cut_power(client: TestClient, minutes: Int) -> Text {
 test "an older reading that's entered late is logged, and changes nothing else" with scenarios {
   play(() => {
     ed = invited("ed", :electrician)
-    expect ed.send(reading(40, ago: 5m))
-    expect not ed.send(reading(each(10, 90), ago: 6m))
+    expect ed.send(reading(40, ago: 5m)) is :followed
+    expect ed.send(reading(each(10, 90), ago: 6m)) is :outdated
     outage = live_outage(ed)
     expect outage.reading.minutes == 40 and outage.log[0].what is :outdated_reading(_)
-    expect ed.send(reading(50, ago: 4m)) and live_outage(ed).reading.minutes == 50
+    expect ed.send(reading(50, ago: 4m)) is :followed and live_outage(ed).reading.minutes == 50
   })
 }
 
@@ -40,8 +40,9 @@ test "of two readings from the same instant the lower counts, whichever comes fi
   play(() => {
     (ed, read_at) = (invited("ed", :electrician), Clock.now().round_down(1s) - 1m)
     (first, second) = each((30, 31), (31, 30))
-    expect ed.send(Server.power.enter_reading(none, first, read_at))
-    expect ed.send(Server.power.enter_reading(none, second, read_at)) == (second == 30)
+    expect ed.send(Server.power.enter_reading(none, first, read_at)) is :followed
+    expect ed.send(Server.power.enter_reading(none, second, read_at))
+      == if second == 30 { :followed } else { :outdated }
     expect live_outage(ed).reading.minutes == 30
   })
 }
@@ -65,9 +66,9 @@ test "a reading can't be dated in the future, or days ago" with scenarios {
     expect ed.send(reading(40, ago: 25h)) fails e and e.message.contains("over a day old")
 
     // A clock that's slightly fast doesn't block the reading that comes next.
-    expect ed.send(reading(40, ago: -20s))
+    expect ed.send(reading(40, ago: -20s)) is :followed
     wait(1s)
-    expect ed.send(reading(45))
+    expect ed.send(reading(45)) is :followed
   })
 }
 
@@ -76,7 +77,7 @@ test "a reading is saved once, even if the server crashes or its disk fails" wit
     ed = invited("ed", :electrician)
     (same_call, entered) = (ed.with_header("idempotency-key", "first"), reading(40))
     _ = simulate(() => same_call.post_call(entered))
-    expect same_call.send(entered) and live_outage(ed).log.size == 1
+    expect same_call.send(entered) is :followed and live_outage(ed).log.size == 1
   })
 }
 

@@ -10,7 +10,7 @@ import ./main { play }
 import ./outage_rows { Happening, Step }
 import ./people { invited }
 import ./planning { add_machine }
-import ./power { live_outage, power_back }
+import ./power { Receipt, live_outage, power_back }
 
 // Ed is an electrician, and Ann and Bo are administrators.
 type Person = ann | bo | manager | ed
@@ -42,12 +42,11 @@ fn Model.add_to_log(edit self, who: Person, what: Happening) {
   @log.push((if who is :manager { "Manager" } else { who.name }, what))
 }
 
-// Returns whether the countdown follows it.
-fn Model.read(edit self, who: Person, entered: Reading) -> Bool {
+fn Model.read(edit self, who: Person, entered: Reading) -> Receipt {
   is_followed = (entered.read_at, -entered.minutes) > (@reading.read_at, -@reading.minutes)
   if is_followed { (@reading, @reader) = (entered, who) }
   @add_to_log(who, if is_followed { :reading(entered) } else { :outdated_reading(entered) })
-  is_followed
+  if is_followed { :followed } else { :outdated }
 }
 
 // Returns whether it's accepted.
@@ -107,7 +106,7 @@ fn send_report(client: TestClient, id: Str, what: Report, is_warned: Bool) -> Bo
 fn begin_outage(ed: TestClient) -> Model {
   wait(5m)
   first = Reading { minutes: 1, read_at: Clock.now().round_down(1m) - 1m }
-  expect ed.send(Server.power.enter_reading(none, first.minutes, first.read_at))
+  expect ed.send(Server.power.enter_reading(none, first.minutes, first.read_at)) is :followed
   Model { reading: first, reader: :ed, log: [("ed", :reading(first))] }
 }
 

@@ -22,7 +22,7 @@ LaterServer is Server {
       "/_calls/session" => json_reply(`{"account": "ed"}`)
       "/_calls/power/enter_reading" => {
         @sent_reading = request.bytes().utf8_lossy()
-        json_reply("true")
+        json_reply(`"followed"`)
       }
       else => none
     }

@@ -10,6 +10,7 @@ import ../../src/board { LiveOutage }
 import ../../src/history
 import ../../src/power
 import ./countdown { Countdown }
+import ./failure_question { FailureQuestion }
 import ./history_screens { OutageTable }
 import ./layout { Shell }
 import ./log_list { LogList }
@@ -27,6 +28,7 @@ view BoardScreen() at "/" in Shell {
     <QuietBoard plan={@board.plan} me={@me}/>
     <RecentOutages/>
   }
+  <FailureQuestion/>
 }
 
 view RecentOutages() {

@@ -2,8 +2,10 @@
 import widgets/dialog
 import widgets/toasts
 import ../../share/battery { BatteryMinutes, Reading }
-import ../../src/power
+import ../../src/board
+import ../../src/power { Answer }
 import ./clock
+import ./failure_question
 import ./wording
 
 type MinutesAgo = Int where 0 <= it <= 720, "Enter a whole number of minutes, from 0 to 720."
@@ -35,11 +37,21 @@ fn is_surprising(entered: Reading, followed: Reading) -> Bool {
     and 1m * entered.minutes > followed.time_left(entered.read_at) * 2 + 10m
 }
 
+// The reading to check a new one against. That's none if the server is going to ask about it, since
+// its question gives both numbers. The screen may be too far behind to tell.
+fn to_check_against(entered: Reading, shown: Reading?) -> Reading? {
+  if not entered.is_long_after(try shown) { return shown }
+  latest = await Server.board.current() catch _ { return shown }
+  last = try latest.outage?.reading
+  if entered.is_long_after(last) { none } else { last }
+}
+
 action send(outage_id: Text?, followed: Reading?, minutes: BatteryMinutes, ago: MinutesAgo?) {
   skip if running
 
   entered = Reading { minutes, read_at: time_of_reading(ago else 0) }
-  if followed is some(current) and is_surprising(entered, current) {
+  if await to_check_against(entered, followed) is some(current)
+      and is_surprising(entered, current) {
     expected = wording.minutes(current.time_left(entered.read_at))
     is_sure = await dialog.confirm(
       "Does the display really say {minutes} minutes?",
@@ -49,12 +61,24 @@ action send(outage_id: Text?, followed: Reading?, minutes: BatteryMinutes, ago: 
     if not is_sure { return }
   }
 
-  is_followed = await Server.power.enter_reading(outage_id, minutes, entered.read_at)
+  var receipt = await Server.power.enter_reading(outage_id, minutes, entered.read_at, none)
+  while copy receipt is :unsaved(question) {
+    choice = await failure_question.ask(question) else return
+    answer = Answer { last: question.last, choice }
+    receipt = await Server.power.enter_reading(outage_id, minutes, question.entered.read_at, answer)
+  }
+
   (@typed_minutes, @typed_ago) = ("", "")
-  if is_followed {
-    toasts.show("The countdown now follows your reading.", kind: :success)
+  joined = if receipt is :joined(_) {
+    "Your reading joined the outage that's going on. "
   } else {
-    toasts.show("Logged, but there's a newer reading, which still stands.", kind: :warning)
+    ""
+  }
+
+  if receipt is :followed | :joined(true) {
+    toasts.show("{joined}The countdown now follows your reading.", kind: :success)
+  } else {
+    toasts.show("{joined}Logged, but there's a newer reading, which still stands.", kind: :warning)
   }
 }
 
