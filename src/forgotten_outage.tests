@@ -1,4 +1,6 @@
 // A reading that comes long after the last one, when nobody has said that the power was back.
+import calls { ExportCall }
+import tasks
 import test_tabs { BrowserTab, css }
 import time
 import server/scenarios { Checkpoint, TestClient, checkpoint, wait }
@@ -7,7 +9,7 @@ import ./board { LiveOutage }
 import ./main { play }
 import ./people { invited }
 import ./planning { add_machine }
-import ./power { Question, Receipt, live_outage, reading }
+import ./power { Answer, Question, Receipt, live_outage, power_back, reading }
 import ./shutdown { stop }
 import ./history
 
@@ -196,5 +198,83 @@ test "a screen that has missed a reading doesn't ask, and still checks for a sli
     wait(3s)
     tab.click("Yes, send it")
     expect runs_out_at(tab, "11:50")
+  })
+}
+
+test "an answer is saved once and keeps its reading's time, whatever the network does"
+    with test_tabs {
+  play(() => {
+    Forgotten { ed, mail, .. } = forgotten_outage()
+    wait_until(march(4, "14:00:01"))
+    tab = ed.open_tab("/")
+    send_reading(tab, "40")
+    tab.set_network(each(:lost_request(1), :lost_reply(1), :repeat(5s)))
+    tab.click("New power failure")
+    expect each_administrator_was_mailed_once(mail)
+    expect runs_out_at(tab, "14:40") and live_outage(ed).log.size == 1
+  })
+}
+
+test "an answer that comes after the power is reported back is refused" with test_tabs {
+  play(() => {
+    Forgotten { bo, ed, outage, .. } = forgotten_outage()
+    wait_until(march(4, "14:00:01"))
+    tab = ed.open_tab("/")
+    send_reading(tab, "40")
+    bo.send(power_back(bo, outage.id))
+    wait(5s)
+    tab.click(each("New power failure", "Same outage"))
+    expect tab.has_text(css("body"), "The power has been reported back.")
+    expect tab.is_visible("No outage reported") and tab.value("Minutes on the display") == "40"
+  })
+}
+
+// Answers the question about the scene's first reading.
+fn new_failure(outage: LiveOutage, minutes: Int, ago: Duration = 0s) -> ExportCall<Receipt> {
+  answer = Answer { last: outage.reading, choice: :new_failure }
+  Server.power.enter_reading(outage.id, minutes, Clock.now() - ago, answer)
+}
+
+test "three answers at the same moment start one outage, which follows the newest reading" {
+  play(() => {
+    Forgotten { ann, bo, ed, outage, mail } = forgotten_outage()
+    wait(20h)
+    crew = [copy ed, copy ann, copy bo]
+    simulate(only: [], () => {
+      receipts =
+        tasks.map_index(crew.size, i => crew[i].send(new_failure(outage, 30 + i, ago: 1m * i)))
+      expect receipts.count(it => it is :followed) == 1
+        and receipts.count(it => it is :joined(_)) == 2
+    })
+
+    expect live_outage(ed).reading.minutes == 30 and live_outage(ed).log.size == 3
+    expect ed.send(Server.history.list()).size == 1 and each_administrator_was_mailed_once(mail)
+  })
+}
+
+test "a crash or a failed disk leaves the old outage, or else its record and the new one" {
+  play(() => {
+    Forgotten { ed, outage, .. } = forgotten_outage()
+    wait(1h)
+    _ = simulate(() => ed.post_call(new_failure(outage, 40)))
+    (current, records) = (live_outage(ed), ed.send(Server.history.list()).map(it => it.id))
+    if records.is_empty() {
+      expect current == outage
+    } else {
+      expect records == [outage.id] and current.reading.minutes == 40 and current.claims.is_empty()
+    }
+  })
+}
+
+test "a press that was meant for the closed outage doesn't land on the new one" {
+  play(() => {
+    Forgotten { ann, ed, outage, .. } = forgotten_outage()
+    wait(1h)
+    expect ed.send(new_failure(outage, 40)) is :followed
+    claiming = Server.shutdown.claim_machine(outage.id, outage.claims[0].machine_id)
+    for call in [claiming, power_back(ann, outage.id)] {
+      expect ann.send(call) fails e
+        and e.message == "That outage is over, since a new power failure was reported."
+    }
   })
 }

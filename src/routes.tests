@@ -1,8 +1,8 @@
 // Runs generated outages on the real server and on a plain model of NOTES.md, and compares them
 // after each step. The proofs are about one call. This covers who the caller is taken to be, the
-// log, History, and what outlasts a crash.
+// log, History, the mail, and what outlasts a crash.
 import calls { Seen }
-import server/scenarios { TestClient, kill, start, wait }
+import server/scenarios { TestClient, checkpoint, kill, start, wait }
 import ../share/battery { Reading }
 import ../share/progress { Claim }
 import ./account { signed_in }
@@ -10,7 +10,7 @@ import ./main { play }
 import ./outage_rows { Happening, Step }
 import ./people { invited }
 import ./planning { add_machine }
-import ./power { Receipt, live_outage, power_back }
+import ./power { Answer, Choice, Question, Receipt, live_outage, power_back }
 
 // Ed is an electrician, and Ann and Bo are administrators.
 type Person = ann | bo | manager | ed
@@ -23,6 +23,8 @@ type Report = take | release | start | stop | undo
 
 type Action =
   | read(who: Person, minutes: Few, ago: Few)
+  | answer(who: Person, choice: Choice)
+  | pause(over_29_minutes_by: Few)
   | report(who: Person, about: Box, what: Report, is_warned: Bool)
   | power_back
   | crash
@@ -38,15 +40,35 @@ type Model {
   log: List<(Text, Happening)> = [],
 }
 
+fn Model.new(who: Person, first: Reading) -> Model {
+  var model = Model { reading: first, reader: who }
+  model.add_to_log(who, :reading(first))
+  model
+}
+
 fn Model.add_to_log(edit self, who: Person, what: Happening) {
   @log.push((if who is :manager { "Manager" } else { who.name }, what))
 }
 
-fn Model.read(edit self, who: Person, entered: Reading) -> Receipt {
+// Returns the receipt, and the outage that the reading closed, if any.
+fn Model.read(edit self, who: Person, entered: Reading, answer: Answer?) -> (Receipt, Model?) {
+  choice = if answer?.last == @reading { answer?.choice } else { none }
+  if entered.read_at - @reading.read_at > 30m {
+    if choice is none {
+      return (:unsaved(Question { entered, last: @reading }), none)
+    }
+
+    if choice is some(:new_failure) {
+      @add_to_log(who, :new_failure(entered.read_at))
+      return (:followed, replace(edit self, Model(who, entered)))
+    }
+  }
+
   is_followed = (entered.read_at, -entered.minutes) > (@reading.read_at, -@reading.minutes)
   if is_followed { (@reading, @reader) = (entered, who) }
   @add_to_log(who, if is_followed { :reading(entered) } else { :outdated_reading(entered) })
-  if is_followed { :followed } else { :outdated }
+  if answer is not none and choice is none { return (:joined(is_followed), none) }
+  (if is_followed { :followed } else { :outdated }, none)
 }
 
 // Returns whether it's accepted.
@@ -107,7 +129,8 @@ fn begin_outage(ed: TestClient) -> Model {
   wait(5m)
   first = Reading { minutes: 1, read_at: Clock.now().round_down(1m) - 1m }
   expect ed.send(Server.power.enter_reading(none, first.minutes, first.read_at)) is :followed
-  Model { reading: first, reader: :ed, log: [("ed", :reading(first))] }
+  wait(100ms)
+  Model(:ed, first)
 }
 
 fn compare_board(client: TestClient, ids: [Text], model: Model) {
@@ -127,7 +150,13 @@ fn end_and_compare_report(ed: TestClient, edit model: Model) {
   id = live_outage(ed).id
   ed.send(power_back(ed, id))
   model.add_to_log(:ed, :power_back)
-  report = ed.send(Server.history.report(id))
+  compare_report(ed, id, model, is_end_reported: true)
+}
+
+fn compare_report(client: TestClient, id: Str, model: Model, is_end_reported: Bool) {
+  report = client.send(Server.history.report(id))
+  expect (report.overview.lasted is not none, report.battery_left is not none)
+    == (is_end_reported, is_end_reported)
   expect report.log.map(it => (it.who, it.what)) == model.log
   for about in Box.all {
     (shown, hold) = (report.machines[Int(about)], model.holds.get(about))
@@ -135,6 +164,25 @@ fn end_and_compare_report(ed: TestClient, edit model: Model) {
       and shown.holder?.lower_ascii() == hold.map(it => Text(it.who.name))
     expect (shown.stopped_at is not none) == (hold?.has_stopped == true)
   }
+}
+
+// Returns the question that its sender is left with, if any.
+fn send_reading(
+  client: TestClient,
+  edit model: Model,
+  who: Person,
+  entered: Reading,
+  answer: Answer?,
+) -> Question? {
+  id = live_outage(client).id
+  (receipt, closed) = model.read(who, entered, answer)
+  expect client.send(Server.power.enter_reading(id, entered.minutes, entered.read_at, answer))
+    == receipt
+  if closed is some(old_outage) {
+    compare_report(client, id, old_outage, is_end_reported: false)
+  }
+
+  if receipt is :unsaved(question) { question } else { none }
 }
 
 fn run_on_both(actions: [Action]) {
@@ -148,14 +196,20 @@ fn run_on_both(actions: [Action]) {
     ids.push(add_machine(clients[0], about.name, 5, ids[max(ids.size - 1, 0)..]))
   }
 
-  var model = begin_outage(ed)
+  since = checkpoint()
+  var model = begin_outage(ed), questions = List<Question?>.filled(Person.all.size, none)
   for action in actions {
     match action {
       :read(who, minutes, ago) => {
         entered = Reading { minutes, read_at: Clock.now().round_down(1m) - 1m * ago }
-        call = Server.power.enter_reading(live_outage(ed).id, minutes, entered.read_at)
-        expect clients[Int(who)].send(call) == model.read(who, entered)
+        questions[Int(who)] = send_reading(clients[Int(who)], edit model, who, entered, none)
       }
+      :answer(who, choice) => if questions[Int(who)].take() is some(asked) {
+        answer = Answer { last: asked.last, choice }
+        questions[Int(who)] =
+          send_reading(clients[Int(who)], edit model, who, asked.entered, answer)
+      }
+      :pause(extra) => wait(29m + 1m * extra)
       :report(who, about, what, is_warned) => {
         expect send_report(clients[Int(who)], ids[Int(about)], what, is_warned)
           == model.report(who, about, what, is_warned)
@@ -171,9 +225,11 @@ fn run_on_both(actions: [Action]) {
     }
 
     compare_board(ed, ids, model)
+    wait(100ms)  // for the mail, which is dropped once its outage is over
   }
 
   end_and_compare_report(ed, edit model)
+  expect since.outgoing_calls("MAIL ann@").size == ed.send(Server.history.list()).size
 }
 
 test "the server agrees with a plain model of an outage" (actions: Actions) with scenarios {
@@ -194,4 +250,25 @@ test "the server agrees with the model when one administrator holds everything" 
         + reports.map(((about, what, is_warned)) => Action.report(:ann, about, what, is_warned))
     )
   )
+}
+
+// Ed and Bo each send a reading after a pause, and then either may answer.
+type Answers = List<(Bool, Choice)> where it.size <= 2
+type Gaps = List<(Few, Few, Few, Answers)> where it.size <= 6
+
+// Actions by anyone seldom get as far as an answer, let alone one that's out of date.
+test "the server agrees with the model when readings are far apart" (gaps: Gaps) with scenarios {
+  set_time_limit(5m)
+  var actions = List<Action>()
+  for (extra, ed_ago, bo_ago, answers) in gaps {
+    actions.append([
+      :report(:ann, :app, :take, false), :report(:ann, :app, :stop, false), :pause(extra),
+      :read(:ed, 2, ed_ago), :pause(extra), :read(:bo, 1, bo_ago),
+    ])
+    for (is_ed, choice) in answers {
+      actions.push(:answer(if is_ed { :ed } else { :bo }, choice))
+    }
+  }
+
+  play(() => run_on_both(actions))
 }
