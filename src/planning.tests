@@ -88,6 +88,22 @@ test "a change that would break the order is refused, with the reason" with scen
   })
 }
 
+test "a second server can't be given a name that looks like the first's, or a blank one"
+    with scenarios {
+  play(() => {
+    ann = invited("ann", :administrator)
+    _ = add_machine(ann, "Mail relay", 5, [])
+    other = add_machine(ann, "Mailrelay", 5, [])
+    (name, reason) = each(
+      ("mail  relay", "Another server has that name."),
+      ("Mail relay\u{200b}", "Another server has that name."),
+      ("\u{ad}\u{200e}", "Enter a name of up to 60 characters."),
+    )
+    expect add_machine(ann, name, 5, []) fails e and e.message == reason
+    expect edit_machine(ann, other, it => { it.name = name }) fails e and e.message == reason
+  })
+}
+
 test "a stale form can't undo another administrator's edit" with scenarios {
   play(() => {
     (ann, bo) = (invited("ann", :administrator), invited("bo", :administrator))
