@@ -252,23 +252,35 @@ test "the server agrees with the model when one administrator holds everything" 
   )
 }
 
-// Ed and Bo each send a reading after a pause, and then either may answer.
-type Answers = List<(Bool, Choice)> where it.size <= 2
-type Gaps = List<(Few, Few, Few, Answers)> where it.size <= 6
+// Ed and Bo each send a reading after a pause, and then they answer.
+data Gap { extra: Few, ago: Few, is_ed_first: Bool, choices: (Choice, Choice) }
+type Gaps = List<Gap> where it.size <= 6
 
 // Actions by anyone seldom get as far as an answer, let alone one that's out of date.
 test "the server agrees with the model when readings are far apart" (gaps: Gaps) with scenarios {
   set_time_limit(5m)
   var actions = List<Action>()
-  for (extra, ed_ago, bo_ago, answers) in gaps {
+  for gap in gaps {
+    (first, second) = if gap.is_ed_first { (Person.ed, Person.bo) } else { (Person.bo, Person.ed) }
     actions.append([
-      :report(:ann, :app, :take, false), :report(:ann, :app, :stop, false), :pause(extra),
-      :read(:ed, 2, ed_ago), :pause(extra), :read(:bo, 1, bo_ago),
+      :report(:ann, :app, :take, false), :report(:ann, :app, :stop, false), :pause(gap.extra),
+      :read(:ed, 2, gap.ago), :pause(gap.extra), :read(:bo, 1, 0), :answer(first, gap.choices.0),
+      :answer(second, gap.choices.1),
     ])
-    for (is_ed, choice) in answers {
-      actions.push(:answer(if is_ed { :ed } else { :bo }, choice))
-    }
   }
 
   play(() => run_on_both(actions))
+}
+
+test "an answer that's set aside is asked for again, if the gap is still long" with scenarios {
+  (first, second) = (each(Choice.all), each(Choice.all))
+  play(() => run_on_both([
+    :pause(2),
+    :read(:ed, 2, 0),
+    :pause(2),
+    :read(:bo, 1, 0),
+    :answer(:ed, first),
+    :answer(:bo, second),
+    :answer(:bo, second),
+  ]))
 }
