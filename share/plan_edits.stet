@@ -1,5 +1,6 @@
 // Changes to a plan, each of which gives a plan that's still in order, or fails with the reason.
 import unicode
+import ./names
 import ./plan { has_id, is_in_order, Machine, max_machines, Plan }
 
 pub type PlanProblem =
@@ -23,9 +24,10 @@ pub fn with_machine(plan: Plan, machine: Machine) -> Plan {
     every listed in result.machines { listed == machine or plan.machines.has(listed) }
   }
 
-  claim if succeeds {
-    every listed in result.machines {
-      listed == machine or unicode.name_key(listed.name) != unicode.name_key(machine.name)
+  // A name that the machine already has stays, even if an earlier release let another share it.
+  claim if succeeds and plan.machine(machine.id)?.name != machine.name {
+    not names.is_blank(machine.name) and every listed in result.machines {
+      listed == machine or names.key(listed.name) != names.key(machine.name)
     }
   }
 

@@ -82,6 +82,12 @@ pub State is saved_state.Stored {
     )
     proved require kept_plan
 
+    kept_machine_names = tx.keeps_rule(
+      "no server is given a blank name, or another's",
+      state_rules.machine_names_are_distinct(before, after),
+    )
+    proved require kept_machine_names
+
     kept_power = tx.keeps_rule(
       "an observer can't report on the power",
       state_rules.observers_only_watch(before, after, tx),

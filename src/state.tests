@@ -2,7 +2,7 @@
 // would notice if a rule were weakened or removed. Each names the rule that should refuse its
 // change, so that it can't pass because another one did.
 import ../share/battery { Reading }
-import ../share/plan { machine }
+import ../share/plan { Machine, machine }
 import ./outage_rows { Happening, Outcome }
 
 const noon = Moment.epoch() + 12h
@@ -104,6 +104,16 @@ test "only an administrator can change the plan" {
   expect refusal("ann", role, it => { it.plan = Plan { ..it.plan, margin: 5 } }) == rule
   stored = Private("administrators", Instructions { text: "Pull the plug." })
   expect refusal("ann", role, it => it.instructions.put("files", stored)) == rule
+}
+
+test "no server is given a blank name, or another's" {
+  rule = "no server is given a blank name, or another's"
+  (files, id) = (machine("files", 3), each("mail", "new"))
+  for (name, expected) in [(" FILES\u{200b}", some(rule)), ("\u{ad}", some(rule)), ("NAS", none)] {
+    renamed = Machine { ..machine(id, 5), name }
+    expect refusal("ann", :manager, it => { it.plan = Plan { machines: [files, renamed] } })
+      == expected
+  }
 }
 
 test "an observer can't report on the power" {

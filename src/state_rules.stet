@@ -2,6 +2,7 @@
 // that one slip can't get past both.
 import server/saved_state { Tx }
 import ../share/battery { Reading }
+import ../share/names
 import ../share/plan { has_id }
 import ./outage_rows { Happening, PastOutage }
 import ./roles { Role }
@@ -16,6 +17,16 @@ pub fn only_administrators_plan(before: State, after: State, tx: Tx) -> Bool {
   tx.role >= Role.administrator.rank
     or (after.plan == before.plan
       and after.instructions.all_changes(before.instructions, (_, _, _) => false))
+}
+
+// This leaves alone the names that an earlier release saved.
+pub fn machine_names_are_distinct(before: State, after: State) -> Bool {
+  after.plan.machines.all(machine => {
+    before.plan.machines.any(was => was.id == machine.id and was.name == machine.name)
+      or (not names.is_blank(machine.name) and after.plan.machines.all(
+        other => other.id == machine.id or names.key(other.name) != names.key(machine.name)
+      ))
+  })
 }
 
 pub fn observers_only_watch(before: State, after: State, tx: Tx) -> Bool {
