@@ -1,10 +1,10 @@
 // Changes to a plan, each of which gives a plan that's still in order, or fails with the reason.
-import unicode
 import ./names
 import ./plan { has_id, is_in_order, Machine, max_machines, Plan }
 
 pub type PlanProblem =
   | full
+  | name_blank
   | name_taken
   | waits_for_unknown
   | circle
@@ -39,8 +39,7 @@ pub fn with_machine(plan: Plan, machine: Machine) -> Plan {
   }
 
   if machines.size > max_machines { fail PlanProblem.full }
-  name_key = unicode.name_key(machine.name)
-  if machines.count(it => unicode.name_key(it.name) == name_key) > 1 { fail PlanProblem.name_taken }
+  if plan.machine(machine.id)?.name != machine.name { check_new_name(plan, machine) }
   if not machine.waits_for.all(id => has_id(machines, id)) { fail PlanProblem.waits_for_unknown }
 
   Plan { machines: put_in_order(machines), margin: plan.margin }
@@ -72,6 +71,14 @@ pub fn possible_to_wait_for(plan: Plan, id: Str) -> List<Machine> {
   }
 
   plan.machines.filter(machine => not ruled_out.has(machine.id))
+}
+
+fn check_new_name(plan: Plan, machine: Machine) {
+  if names.is_blank(machine.name) { fail PlanProblem.name_blank }
+  key = names.key(machine.name)
+  if plan.machines.any(other => other.id != machine.id and names.key(other.name) == key) {
+    fail PlanProblem.name_taken
+  }
 }
 
 fn put_in_order(take unplaced: List<Machine>) -> List<Machine> {

@@ -28,6 +28,26 @@ test "a name is taken whatever its capitals" {
   expect with_machine(chain(), twin) fails PlanProblem.name_taken
 }
 
+test "a machine can take another form of its own name" {
+  renamed = Machine { ..machine("app", 4), name: "APP\u{200b}" }
+  expect with_machine(chain(), renamed).machine("app") == renamed
+}
+
+test "names that an earlier release saved block no other edit, and can't be copied" {
+  saved = [("one", "Mail relay"), ("two", "mail  relay"), ("three", "\u{ad}")]
+  plan = Plan { machines: saved.map(((id, name)) => Machine { ..machine(id, 5), name }) }
+  for listed in plan.machines {
+    edited = Machine { ..listed, minutes: 9 }
+    expect with_machine(plan, edited).machine(listed.id) == edited
+  }
+
+  expect with_machine(plan, machine("files", 3)).machines.size == 4
+  expect with_machine(plan, Machine {
+    ..plan.machines[1],
+    name: "Mail relay",
+  }) fails PlanProblem.name_taken
+}
+
 test "a full plan can be edited, but not added to" {
   full = Plan { machines: List.filled_by(max_machines, i => machine("m{i}", 1)) }
   expect with_machine(full, machine("m7", 9)).machine("m7")?.minutes == 9

@@ -104,6 +104,7 @@ fn save(edit db: State, id: Str, entered: Details) -> Details {
 fn refusal(problem: PlanProblem) -> CallError {
   match problem {
     :full => calls.invalid("The plan can't have more than {max_machines} servers.")
+    :name_blank => calls.invalid("Enter a name of up to 60 characters.", field: "name")
     :name_taken => calls.invalid("Another server has that name.", field: "name")
     :waits_for_unknown => calls.invalid("A server that must stop first is no longer in the plan.")
     :circle => calls.invalid("These servers would wait for each other, so none could stop.")

@@ -79,7 +79,10 @@ fn replace_outage(edit current: State, ended_at: Moment? = none, started_at: Mom
 
 // Returns the first rule that stops this person from making this edit to the sample, at noon.
 fn refusal(user_id: Str, role: Role, make_edit: fn(edit State), last_read: Duration = 5m) -> Text? {
-  before = sample_state(last_read)
+  refusal_from(sample_state(last_read), user_id, role, make_edit)
+}
+
+fn refusal_from(before: State, user_id: Str, role: Role, make_edit: fn(edit State)) -> Text? {
   var after = copy before, tx = saved_state.fake_tx(user_id, noon, role.rank)
   make_edit(edit after)
   saved_state.run_rules(before, after, edit tx)
@@ -114,6 +117,13 @@ test "no server is given a blank name, or another's" {
     expect refusal("ann", :manager, it => { it.plan = Plan { machines: [files, renamed] } })
       == expected
   }
+}
+
+test "servers that were saved with the same name can still be edited" {
+  (first, second) = (machine("Mail relay", 5), machine("mail  relay", 5))
+  before = State { plan: Plan { machines: [first, second] } }
+  edited = Plan { machines: [first, Machine { ..second, minutes: 9 }] }
+  expect refusal_from(before, "ann", :administrator, it => { it.plan = edited }) is none
 }
 
 test "an observer can't report on the power" {
