@@ -1,4 +1,5 @@
 // Scenes get their users from `signed_in`, and from `invited` in people.tests.
+import calls { ExportCall }
 import test_tabs { BrowserTab, open_tab }
 import server/scenarios { Checkpoint, TestClient, anonymous, as_user, becomes_true, last_as_reply }
 import ./main { play }
@@ -45,5 +46,25 @@ test "people can change the name that others see" with scenarios, test_tabs {
     tab.type("Your name", "Meg Doyle")
     tab.click("Change name")
     expect signed_in("manager").send(Server.account.me()).name == "Meg Doyle"
+  })
+}
+
+fn renaming(client: TestClient, name: Str) -> ExportCall<UserName> {
+  Server.account.rename(Edit.of(client.send(Server.account.me()).name, name))
+}
+
+const taken = "Someone else has that name."
+
+test "nobody can take another person's name, or be invited under it" with scenarios {
+  play(() => {
+    (ann, bo) = (invited("ann", :administrator), invited("bo", :administrator))
+    _ = ann.send(renaming(ann, "Ann Lee"))
+    name = each("Ann Lee", " ann  LEE ", "Ann Lee\u{200b}", "Ann\u{a0}Lee")
+    for other in [copy bo, invited("olive")] {
+      expect other.send(renaming(other, name)) fails e and e.message == taken
+    }
+
+    expect bo.send(Server.people.invite(name, "cy@example.com", :observer)) fails e
+      and e.message == taken
   })
 }
