@@ -76,6 +76,12 @@ pub State is saved_state.Stored {
     )
     proved require kept_names
 
+    kept_user_names = tx.keeps_rule(
+      "nobody is given a blank name, or someone else's",
+      state_rules.user_names_are_distinct(before, after),
+    )
+    proved require kept_user_names
+
     kept_plan = tx.keeps_rule(
       "only an administrator can change the plan",
       state_rules.only_administrators_plan(before, after, tx),

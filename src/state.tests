@@ -96,6 +96,20 @@ test "only an administrator can set someone else's name" {
   expect refusal("bo", :administrator, it => it.names.put("ann", "Ann")) is none
 }
 
+test "nobody is given a blank name, or someone else's" {
+  rule = "nobody is given a blank name, or someone else's"
+  var before = State {}
+  for (id, name) in [("ann", "Ann"), ("olive", "ann"), ("bo", "Bo")] { before.names.put(id, name) }
+
+  id = each("bo", "new")
+  expect refusal_from(before, "meg", :manager, it => it.names.put(id, " ANN\u{200b}")) == rule
+  expect refusal_from(before, "meg", :manager, it => it.names.put(id, "\u{ad}")) == rule
+
+  // Two who were saved with the same name block nothing else.
+  expect refusal_from(before, "meg", :manager, it => it.names.put(id, "Sam")) is none
+  expect refusal_from(before, "olive", :observer, it => it.names.put("olive", "ann")) is none
+}
+
 test "only an administrator can change the plan" {
   role = each(Role.electrician, Role.administrator)
   rule: Text? = if role is :electrician {

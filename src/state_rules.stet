@@ -13,6 +13,17 @@ pub fn names_are_own(before: State, after: State, tx: Tx) -> Bool {
     or after.names.all_changes(before.names, (user_id, _, _) => user_id == tx.user_id)
 }
 
+// This leaves alone the names that an earlier release saved.
+pub fn user_names_are_distinct(before: State, after: State) -> Bool {
+  after.names.all_changes(before.names, (user_id, old_name, new_name) => {
+    name = new_name else return true
+    old_name == name
+      or (not names.is_blank(name) and after.names.all().to_list().all(
+        ((other_id, other)) => other_id == user_id or names.key(other) != names.key(name)
+      ))
+  })
+}
+
 pub fn only_administrators_plan(before: State, after: State, tx: Tx) -> Bool {
   tx.role >= Role.administrator.rank
     or (after.plan == before.plan
