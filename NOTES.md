@@ -1,7 +1,6 @@
 # Notes
 
 ## Open questions
-- **May two people have the same name, or change theirs?** For now they may, and the board and the log show only current names. So one administrator can look like another, even in past reports. Names could be made unique, or be changed only by a manager.
 
 ## Rules that always hold
 Who may see and do what:
@@ -27,13 +26,15 @@ Who may see and do what:
 - "Power is back" is refused if the countdown has moved to another reading since it was pressed.
 - Only one administrator holds a server. Nobody can take it from them, or claim it in another's name. Only they or a manager can free it.
 - Only the administrator who holds a server can report on it, and a report is dated when it's made.
-- Nobody can give a server's name to a second server.
+- Nobody can take a name that's in use, or give one to a second server.
 - A claimed server is in the plan, and no claim outlasts its outage.
 - An outage's log is only ever added to, and its record doesn't change once it has ended. People are shown by their current names.
 
 ## Other rules
 - A server that another waits for can't be removed until that's changed.
 - Two names are the same if they differ only by case, by invisible characters, by spaces at the ends, or by the kind or number of spaces between words. Characters that are drawn as a gap, such as the blank Braille cell, count as spaces. A name with nothing visible in it is blank, and is refused.
+- People may change their own names. A name that another person has is refused, on a rename or an invitation, with "Someone else has that name." Invited and disabled people count, and a name is free again once its owner changes it or their invitation is withdrawn.
+- A manager who's added at start-up is called "Manager", or else the first of "Manager 2", "Manager 3" and so on that's free.
 - Names that are already saved stay as they are, and block no other edit. A name is checked whenever it's changed at all, so of two that were saved alike, neither can be changed to another form of that name.
 - A plan has up to 200 servers, each of which takes 1 to 240 minutes. An optional safety margin, of up to an hour, brings every deadline forward.
 - The first reading starts an outage. A mistyped reading is corrected by sending a new one. The page asks first if one is over ten minutes more than twice what's expected.

@@ -1,6 +1,7 @@
 // Signing in, and a user's own account. Nobody joins by themselves: people.stet invites them.
 import calls { Edit }
 import server/backend { Password, Session, Tx, User }
+import ../share/names
 import ./access { Duty }
 import ./roles { Role }
 import ./state { database, State }
@@ -8,6 +9,24 @@ import ./state { database, State }
 pub type UserName = state.UserName
 
 pub fn name_of(db: State, user_id: Str) -> UserName { db.names.get(user_id) else "Someone" }
+
+// Someone may keep the name that they have, even if an earlier release let another share it.
+pub fn set_name(edit db: State, user_id: Str, name: UserName) {
+  if db.names.get(user_id) == name { return }
+  if names.is_blank(name) { fail calls.invalid("Enter a name of up to 100 characters.") }
+
+  if is_taken(db, user_id, name) { fail calls.invalid("Someone else has that name.") }
+
+  db.names.put(user_id, name)
+}
+
+// Whether anyone but this user has the name. Invited and disabled people count.
+pub fn is_taken(db: State, user_id: Str, name: Str) -> Bool {
+  key = names.key(name)
+  db.names.all()
+    .to_list()
+    .any(((other_id, other)) => other_id != user_id and names.key(other) == key)
+}
 
 // The page offers only what's in `duties`, and never tests the role itself.
 pub data Me { id: Text, name: UserName, role: Role, duties: List<Duty> }
@@ -23,7 +42,7 @@ export query me(user: User, db: State) -> Me {
 
 export mutation rename(edit db: State, edit tx: Tx, change: Edit<UserName>) -> UserName {
   name = change.over(name_of(db, tx.user_id))
-  db.names.put(tx.user_id, name)
+  set_name(edit db, tx.user_id, name)
   name
 }
 

@@ -1,9 +1,12 @@
 // Scenes get their users from `signed_in`, and from `invited` in people.tests.
 import calls { ExportCall }
+import tasks
 import test_tabs { BrowserTab, open_tab }
-import server/scenarios { Checkpoint, TestClient, anonymous, as_user, becomes_true, last_as_reply }
+import server/scenarios {
+  Checkpoint, TestClient, anonymous, as_user, becomes_true, checkpoint, last_as_reply, start, wait,
+}
 import ./main { play }
-import ./people { invited }
+import ./people { id_of, invited }
 
 // Returns the code in the newest mail to them, which starts with that or with a link that ends in
 // it.
@@ -67,4 +70,88 @@ test "nobody can take another person's name, or be invited under it" with scenar
     expect bo.send(Server.people.invite(name, "cy@example.com", :observer)) fails e
       and e.message == taken
   })
+}
+
+test "a name can be close to another's, and stays taken once its owner is disabled" with scenarios {
+  play(() => {
+    (ann, bo, manager) = (invited("ann"), invited("bo"), signed_in("manager"))
+    _ = ann.send(renaming(ann, "Ann Lee"))
+    expect bo.send(renaming(bo, "Ann Leigh")) == "Ann Leigh"
+    expect ann.send(renaming(ann, "ANN LEE")) == "ANN LEE"
+    manager.send(Server.people.set_disabled(id_of(manager, "ann"), true))
+    expect bo.send(renaming(bo, "Ann Lee")) fails e and e.message == taken
+
+    // The name that she gave up is free.
+    expect bo.send(renaming(bo, "ann")) == "ann"
+  })
+}
+
+test "an invitation holds its name until it's withdrawn, and can be sent again" with scenarios {
+  play(() => {
+    (bo, manager) = (invited("bo"), signed_in("manager"))
+    for name in ["Cy", "Cy", "CY"] {
+      manager.send(Server.people.invite(name, "cy@example.com", :observer))
+    }
+
+    expect bo.send(renaming(bo, "Cy")) fails e and e.message == taken
+    expect manager.send(Server.people.invite("Bo", "cy@example.com", :observer)) fails e
+      and e.message == taken
+    manager.send(Server.people.withdraw(id_of(manager, "cy")))
+    expect bo.send(renaming(bo, "Cy")) == "Cy"
+  })
+}
+
+test "of those who ask for a name at the same moment, just one gets it" with scenarios {
+  play(() => {
+    (bo, ed, manager) = (invited("bo"), invited("ed"), signed_in("manager"))
+    requests = [
+      bo.new_call(renaming(bo, "Sam")),
+      ed.new_call(renaming(ed, "Sam")),
+      manager.new_call(Server.people.invite("sam", "sam@example.com", :observer)),
+    ]
+    simulate(only: [], () => {
+      replies = tasks.map_index(requests.size, i => requests[i].send())
+      expect replies.count(it => it.status() < 300) == 1
+        and replies.count(it => it.contains(taken)) == 2
+    })
+
+    expect manager.send(Server.people.list()).count(it => it.name.lower_ascii() == "sam") == 1
+  })
+}
+
+test "a manager who's added at start-up gets a name that nobody else has" with scenarios {
+  play(() => {
+    bo = invited("bo")
+    _ = bo.send(renaming(bo, "manager  2"))
+    start(["ADMIN_EMAIL=meg@example.com"])
+    expect signed_in("meg").send(Server.account.me()).name == "Manager 3"
+  })
+}
+
+test "the forms say why a name is refused, and a refused invitation sends nothing"
+    with scenarios, test_tabs {
+  play(() => {
+    (_, manager, since) = (invited("ann"), signed_in("manager"), checkpoint())
+    (name, reason) = each(("ANN ", taken), ("\u{ad}", "Enter a name of up to 100 characters."))
+    tab = manager.open_tab("/account")
+    tab.type("Your name", name)
+    tab.click("Change name")
+    expect tab.is_visible(reason) and manager.send(Server.account.me()).name == "Manager"
+
+    tab.click("People")
+    tab.type("Their name", name)
+    tab.type("Their email", "cy@example.com")
+    tab.click("Invite")
+    expect tab.is_visible(reason) and manager.send(Server.people.list()).size == 2
+    wait(1m)
+    expect since.outgoing_calls("MAIL").is_empty()
+  })
+}
+
+test "two people who were saved with the same name can each keep it, or leave it" {
+  var db = State {}
+  for (id, name) in [("ann", "Ann"), ("bo", "ann")] { db.names.put(id, name) }
+  expect set_name(edit db, "bo", "ann") succeeds
+  expect set_name(edit db, "bo", "Ann") fails e and e.message == taken
+  expect set_name(edit db, "bo", "Bo") succeeds
 }

@@ -21,8 +21,18 @@ pub fn add_first_manager() {
     "ADMIN_PASSWORD",
     database,
     Role.manager.rank,
-    (draft, manager) => { draft.state.names.insert(manager.id, "Manager") },
+    (draft, manager) => name_manager(edit draft.state, manager.id),
   )
+}
+
+fn name_manager(edit db: State, id: Str) {
+  var name: UserName = "Manager", number = 1
+  while account.is_taken(db, id, name) {
+    number += 1
+    name = "Manager {number}"
+  }
+
+  db.names.insert(id, name)
 }
 
 pub data Person {
@@ -63,7 +73,7 @@ Invitation is backend.Change {
     if @role.rank >= Role.administrator.rank { access.permit(staff.role, :give_roles) }
     member = password_reset.invite(edit tx, @email, members.as_staff(staff), database)
     members.set_role(edit tx, member.id, @role.rank, members.as_staff(staff), database)
-    db.names.put(member.id, @name)
+    account.set_name(edit db, member.id, @name)
   }
 }
 
