@@ -12,16 +12,27 @@ pub fn name_of(db: State, user_id: Str) -> UserName { db.names.get(user_id) else
 
 // Someone may keep the name that they have, even if an earlier release let another share it.
 pub fn set_name(edit db: State, user_id: Str, name: UserName) {
+  claim succeeds
+    == ((old db).names.row(user_id) == name
+      or not (names.is_blank(name) or is_taken(old db, user_id, name)))
+  claim if succeeds {
+    db.names.row(user_id) == name and db.names.differs_only_at((old db).names, user_id)
+  }
+
   if db.names.get(user_id) == name { return }
   if names.is_blank(name) { fail calls.invalid("Enter a name of up to 100 characters.") }
-
   if is_taken(db, user_id, name) { fail calls.invalid("Someone else has that name.") }
-
   db.names.put(user_id, name)
 }
 
 // Whether anyone but this user has the name. Invited and disabled people count.
 pub fn is_taken(db: State, user_id: Str, name: Str) -> Bool {
+  claim result == any other_id: Text {
+    other_id != user_id
+      and db.names.row(other_id) is some(other)
+      and names.key(other) == names.key(name)
+  }
+
   key = names.key(name)
   db.names.all()
     .to_list()

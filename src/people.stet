@@ -32,7 +32,7 @@ fn name_manager(edit db: State, id: Str) {
     name = "Manager {number}"
   }
 
-  db.names.insert(id, name)
+  account.set_name(edit db, id, name) catch _ { panic("a free name was refused") }
 }
 
 pub data Person {

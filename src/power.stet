@@ -54,6 +54,11 @@ export mutation enter_reading(
     }
   }
 
+  // Someone whose answer was out of date is told if their reading joined the outage.
+  claim if succeeds and last is not none and not is_after_gap {
+    (result is :joined(_)) == (answer is not none and answer?.last != last)
+  }
+
   // It starts an outage just if there's none, or if its sender chose to, and that one is mailed.
   spec starts_outage = last is none or chosen == some(:new_failure)
   claim if succeeds and starts_outage {
@@ -201,6 +206,7 @@ fn check_power_is_still_off(db: State, outage_id: Text?, reading: Reading) {
 
 fn start_outage(edit db: State, edit tx: Tx, reading: Reading) {
   id = tx.new_id()
+  if db.past_outages.has(id) { panic("the store gave out an id twice") }
   alerts.queue_for_administrators(edit tx, id)
   db.outage = Outage { id, started_at: reading.read_at, reading, reader_id: tx.user_id }
 

@@ -18,9 +18,10 @@ pub fn user_names_are_distinct(before: State, after: State) -> Bool {
   after.names.all_changes(before.names, (user_id, old_name, new_name) => {
     name = new_name else return true
     old_name == name
-      or (not names.is_blank(name) and after.names.all().to_list().all(
-        ((other_id, other)) => other_id == user_id or names.key(other) != names.key(name)
-      ))
+      or (not names.is_blank(name)
+        and after.names.all()
+          .to_list()
+          .all(((other_id, other)) => other_id == user_id or names.key(other) != names.key(name)))
   })
 }
 
@@ -34,9 +35,10 @@ pub fn only_administrators_plan(before: State, after: State, tx: Tx) -> Bool {
 pub fn machine_names_are_distinct(before: State, after: State) -> Bool {
   after.plan.machines.all(machine => {
     before.plan.machines.any(was => was.id == machine.id and was.name == machine.name)
-      or (not names.is_blank(machine.name) and after.plan.machines.all(
-        other => other.id == machine.id or names.key(other.name) != names.key(machine.name)
-      ))
+      or (not names.is_blank(machine.name)
+        and after.plan.machines.all(
+          other => other.id == machine.id or names.key(other.name) != names.key(machine.name)
+        ))
   })
 }
 
