@@ -1,4 +1,8 @@
-"""Lists 200 servers, each of which waits for all those before it, and stops them in order."""
+"""Lists 200 servers, each of which waits for all those before it, and stops them in order.
+
+Then a new power failure closes that outage, and the power comes back.
+"""
+import datetime
 import json
 import os
 import socket
@@ -50,7 +54,8 @@ def fill_plan():
 
 
 def stop_everything(ids):
-    call("power/enter_reading", minutes=1440, read_at=call("board/time"))
+    an_hour_ago = datetime.datetime.now(datetime.timezone.utc) - datetime.timedelta(hours=1)
+    call("power/enter_reading", minutes=1440, read_at=an_hour_ago.isoformat())
     outage = call("board/current")["outage"]
     outage_id = outage["id"]
     for machine_id in ids:
@@ -60,8 +65,20 @@ def stop_everything(ids):
     for machine_id in ids:
         call("shutdown/report_stopped", seen=claims[machine_id], even_out_of_turn=False)
 
-    call("power/end_outage", outage_id=outage_id, seen=outage["reading"])
-    return call("history/report", id=outage_id)["overview"]
+    return outage
+
+
+def fail_again(outage):
+    answer = {"last": outage["reading"], "choice": "new_failure"}
+    call("power/enter_reading", minutes=1440, read_at=call("board/time"), answer=answer)
+    return call("board/current")["outage"]
+
+
+def end_with_everything_claimed(outage, ids):
+    for machine_id in ids:
+        call("shutdown/claim_machine", outage_id=outage["id"], id=machine_id)
+
+    call("power/end_outage", outage_id=outage["id"], seen=outage["reading"])
 
 
 with tempfile.TemporaryDirectory() as data:
@@ -70,8 +87,10 @@ with tempfile.TemporaryDirectory() as data:
     try:
         wait_until_serving()
         call("account/sign_in", email=EMAIL, password=PASSWORD)
-        overview = stop_everything(fill_plan())
-        assert overview["stopped"] == overview["listed"] == MAX_MACHINES, overview
+        ids = fill_plan()
+        end_with_everything_claimed(fail_again(stop_everything(ids)), ids)
+        counts = [(past["stopped"], past["listed"]) for past in call("history/list")]
+        assert counts == [(0, MAX_MACHINES), (MAX_MACHINES, MAX_MACHINES)], counts
     finally:
         server.terminate()
         server.wait()
