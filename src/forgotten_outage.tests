@@ -33,7 +33,7 @@ data Forgotten {
 fn forgotten_outage() -> Forgotten {
   (ann, bo) = (invited("ann", :administrator), invited("bo", :administrator))
   (ed, database) = (invited("ed", :electrician), add_machine(ann, "Database", 10, []))
-  _ = ed.send(Server.power.enter_reading(none, 45, march(1, "09:00:00")))
+  _ = ed.send(Server.power.enter_reading(none, 45, march(1, "09:00:00"), none))
   stop(ann, database)
   wait(1m)
   Forgotten { ann, bo, ed, outage: live_outage(ed), mail: checkpoint() }
@@ -130,7 +130,7 @@ test "the question goes by when the two were read, and not by when they were sen
       ("08:20:00", "11:00:00", Receipt.outdated),
     )
     wait_until(march(1, sent_at))
-    expect ed.send(Server.power.enter_reading(outage.id, 15, march(1, read_at))) == expected
+    expect ed.send(Server.power.enter_reading(outage.id, 15, march(1, read_at), none)) == expected
   })
 }
 
@@ -276,5 +276,15 @@ test "a press that was meant for the closed outage doesn't land on the new one" 
       expect ann.send(call) fails e
         and e.message == "That outage is over, since a new power failure was reported."
     }
+  })
+}
+
+test "a tab from a release that couldn't ask is told to reload, and not that it has saved" {
+  play(() => {
+    Forgotten { ed, .. } = forgotten_outage()
+    wait(1h)
+    old_address = "/_calls/power/enter_reading?stet-names=329a14.3ed29d"
+    reply = ed.post(old_address, "\{\"minutes\": 40, \"read_at\": \"{Clock.now()}\"}")
+    expect reply.text_at("kind") == "out_of_date"
   })
 }

@@ -29,14 +29,15 @@ pub type Receipt =
   | joined(is_followed: Bool)  // Its answer was set aside, since the countdown had moved on.
   | unsaved(Question)
 
-// `outage_id` is the outage that the person's screen showed, if any.
+// `outage_id` is the outage that the person's screen showed, if any. `answer` has no default, so
+// that a page which can't ask the question is told to reload, and doesn't take :unsaved for a save.
 export mutation enter_reading(
   edit db: State,
   edit tx: Tx,
   outage_id: Text?,
   minutes: BatteryMinutes,
   read_at: Moment,
-  answer: Answer? = none,
+  answer: Answer?,
 ) -> Receipt {
   spec entered = Reading { minutes, read_at: min(read_at, (old tx).now) }
   spec is_timely = (old tx).now - 24h <= read_at <= (old tx).now + 30s

@@ -6,7 +6,7 @@ import ./main { play }
 import ./people { invited }
 
 pub fn reading(minutes: Int, ago: Duration = 0s, outage_id: Text? = none) -> ExportCall<Receipt> {
-  Server.power.enter_reading(outage_id, minutes, Clock.now() - ago)
+  Server.power.enter_reading(outage_id, minutes, Clock.now() - ago, none)
 }
 
 pub fn live_outage(client: TestClient) -> LiveOutage {
@@ -40,8 +40,8 @@ test "of two readings from the same instant the lower counts, whichever comes fi
   play(() => {
     (ed, read_at) = (invited("ed", :electrician), Clock.now().round_down(1s) - 1m)
     (first, second) = each((30, 31), (31, 30))
-    expect ed.send(Server.power.enter_reading(none, first, read_at)) is :followed
-    expect ed.send(Server.power.enter_reading(none, second, read_at))
+    expect ed.send(Server.power.enter_reading(none, first, read_at, none)) is :followed
+    expect ed.send(Server.power.enter_reading(none, second, read_at, none))
       == if second == 30 { :followed } else { :outdated }
     expect live_outage(ed).reading.minutes == 30
   })

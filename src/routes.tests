@@ -128,7 +128,7 @@ fn send_report(client: TestClient, id: Str, what: Report, is_warned: Bool) -> Bo
 fn begin_outage(ed: TestClient) -> Model {
   wait(5m)
   first = Reading { minutes: 1, read_at: Clock.now().round_down(1m) - 1m }
-  expect ed.send(Server.power.enter_reading(none, first.minutes, first.read_at)) is :followed
+  expect ed.send(Server.power.enter_reading(none, first.minutes, first.read_at, none)) is :followed
   wait(100ms)
   Model(:ed, first)
 }
