@@ -1,6 +1,7 @@
 # Notes
 
 ## Open questions
+- **Should a name be refused if it has a character that reverses the text after it?** For now that character is ignored like any other invisible one. So "eeL nnA" after U+202E counts as a different name from "Ann Lee", though a browser draws it the same. It takes intent, as look-alike letters do.
 
 ## Rules that always hold
 Who may see and do what:
@@ -22,7 +23,7 @@ Who may see and do what:
 - The countdown only follows a reading that someone entered, and that's in the log.
 - No reading is dated in the future, where it would block the true ones.
 - A reading taken over 30 minutes after the countdown's never joins or closes that outage unless its sender chose so.
-- There's only one outage at a time, and it ends only with a record in History. Every outage that starts is mailed.
+- There's only one outage at a time, and it ends only with a record in History. Every outage that starts is mailed, unless it's over before the mail can go.
 - "Power is back" is refused if the countdown has moved to another reading since it was pressed.
 - Only one administrator holds a server. Nobody can take it from them, or claim it in another's name. Only they or a manager can free it.
 - Only the administrator who holds a server can report on it, and a report is dated when it's made.

@@ -6,6 +6,10 @@ A power outage board for a mine's server room. An electrician on site types in t
 
 Sign in with those at http://127.0.0.1:8081, list the servers under Plan, and invite the others under People. Mail is printed until you set up a relay. It needs Node 22.15 or later. NOTES.md has the roles, the rules and the open questions.
 
+Two limits:
+- A reading that's taken over 30 minutes after the countdown's brings up "Is this a new power failure?". A second failure within those 30 minutes still joins the first, unless "Power is back" is pressed.
+- Nobody can take a name that's in use, but look-alike letters, such as a Latin and a Cyrillic A, count as different.
+
 ## What's proved, and what's tested
 `stet prove --thorough` shows what follows. The proofs about the server take Stet's store and its sign-in on trust, and a claim says nothing of a call that panics.
 
@@ -18,29 +22,35 @@ Sign in with those at http://127.0.0.1:8081, list the servers under Plan, and in
 - If the board counts none as late, every running server can be off in time. This leaves out a stop that's dated after the page's clock.
 - If it shows one as late, or as going to be, then some server can't be off in time. This leaves out a board with a server that's still stopping out of turn.
 
-These stop at `forecast.jobs`, `forecast.work_forward` and `Reading.time_left`. That the page gives them the right facts and draws their answers is only tested. They take a reported stop as true until the outage is ended, however old it is (see the first question in NOTES.md).
+These stop at `forecast.jobs`, `forecast.work_forward` and `Reading.time_left`. That the page gives them the right facts and draws their answers is only tested. They take a reported stop as true until the outage is ended or closed, however old it is.
 
 **Every change that the server can save,** by any route. These are also checked at run time.
 - The countdown never moves to an older reading, or to a higher one from the same instant, and no logged reading is a better one to follow. It isn't dated in the future. This goes by the time that a reading is sent with, and that the page sends the true one is only tested.
 - The countdown only starts or moves with a line in the log that has the same reading, under the name of whoever made the change.
-- An outage can't be replaced by another. It ends only with a line in its log and a record in History, which has its times, its last reading, and each server and claim as they stood.
+- An outage ends only with a line in its log and a record in History, which has its start, its last reading, and each server and claim as they stood. The record has an end time just if the power was reported back. Another outage can take its place only by starting over 30 minutes after its last reading, and then has no claims.
 - A server has at most one holder, who claimed it themselves as an administrator or a manager. Only they can report on it, while they keep that role, and a report is dated when it's made. Until the outage ends, only they or a manager can release it.
 - Each claim is saved under its own server's id, that server is in the plan, and no claim outlasts its outage. A new release also checks these on the saved rows before it starts.
 - Nobody below an administrator can change the plan, and an observer can't start or end an outage, or move its countdown.
+- No person is given a blank name or another person's, and no server a blank name or another server's. Names that don't change are left alone. Telling whether a name is blank, and whether two are the same, is only tested.
 - Log entries and the records of past outages are never edited or removed.
 
 **Today's routes.** A route that's added later needs claims of its own.
-- A reading from an electrician or above is accepted if it's from the last day. To start an outage, it also has to be from since the last one ended, and not be meant for one that's over. The countdown follows just what was entered if that's the newest, and otherwise stays as it was. An electrician or above can end the outage that's going on, just if they send the reading that the countdown follows. That the page sends the one that they saw is only tested.
+- A reading from an electrician or above is never refused if it's from the last day, except that to start an outage when there's none, it also has to be from since the last one ended, and not be meant for one that's over. Once it's saved, the countdown follows just what was entered if that's the newest, and otherwise stays as it was.
+- A reading that was taken over 30 minutes after the countdown's changes nothing, and gets the question, unless it comes with an answer that names the countdown's reading. No other reading gets the question. Only such an answer of "New power failure" closes the outage, and otherwise the outage keeps every claim and report. If a reading is saved with an answer that's out of date, the reply says that it joined. That the page asks, and sends what the person chose, is only tested.
+- A reading that starts an outage queues its mail, and no other does. Whom that goes to, and sending it, are only tested.
+- An electrician or above can end the outage that's going on, just if they send the reading that the countdown follows. That the page sends the one that they saw is only tested.
 - An administrator's claim on a free server is accepted. So is its holder's report, undo or release, from an up-to-date screen, and it changes no other claim. A report has to be confirmed just when something before that server is still running, unless it's the stop of one that has started.
 - The board is sent the saved plan, reading and claims, and never two claims on one server.
 - A server's instructions make no difference to what a query tells anyone below an administrator, even in a refusal. That covers the queries that src/privacy.stet lists. They're deleted with their server.
-- The function that edits a plan loses or alters no other server, and doesn't give this one another's name. The one that removes a server refuses just if another waits for it.
+- The function that edits a plan loses or alters no other server. The one that removes a server refuses just if another waits for it.
+- The function that sets a person's name refuses just if it's a new one that's blank or someone else's, and changes nobody else's.
 
 **Checked at run time.** A plan's order is checked whenever one is made or loaded. It's proved that a plan which passes has no circle, and that no server in it waits for one that's missing.
 
 **Only tested,** by `stet test --thorough --scripts`, which also needs Python 3:
 - All that the page does, such as timing a reading, keeping the server's time when a device sleeps or its clock is set back, and showing each deadline and warning when it should.
 - The names of the servers that one waits for, and the "battery needed" figures.
+- That a manager who's added at start-up gets in, and that a withdrawn invitation frees its name.
 - That a valid edit to the plan is accepted and saved as it was entered, that a manager can free a claim, and that a reading from before the last outage ended can't start another.
 - What the log says of claims, reports and edits, and what History shows. Generated outages are compared with a plain model, in src/routes.tests.
 - That a change is saved once through races, lost replies and crashes.
@@ -59,7 +69,7 @@ The page uses Stet's look, data_table, dialog, menus, toasts and MultiSelect. It
 - relative_time, which goes by the device's clock.
 
 ## Putting it online
-Host it away from the mine, so that it doesn't run on the battery that it's counting down. Keep that host's clock right, since every countdown goes by it, and setting it back during an outage adds time. Stet's pages are experimental.
+Host it away from the mine, so that it doesn't run on the battery that it's counting down. Keep that host's clock right, since every countdown goes by it, and setting it back during an outage adds time. Stet's pages are experimental. After a deploy, have the people on site reload the page, since an old tab may have its reading refused until they do.
 
 For a hosting service, run `stet release --verify --target x86_64-linux-gnu` and then `stet deploy docker`, which adds a Dockerfile and out/backup. Ship everything in out/, and give it these settings. `stet doc DEPLOY BACKUPS` has the rest.
 - HOST=0.0.0.0 serves other machines, and PORT is 8080 by default. HOSTS lists the names that people call it by, separated by commas, such as battery.example.com. The server refuses any other, apart from an address or a local name such as localhost.
