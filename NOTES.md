@@ -1,22 +1,24 @@
 # Notes
 
 ## Open questions
-- **Should a name be refused if it has a character that reverses the text after it?** For now that character is ignored like any other invisible one. So "eeL nnA" after U+202E counts as a different name from "Ann Lee", though a browser draws it the same. It takes intent, as look-alike letters do.
+- **Should a countdown that touched zero, and was then raised by a newer reading, make every server "Unsure"?** For now only the countdown as "Power is back" is pressed counts, since a newer reading shows that the battery lasted, and is also how a mistyped 0 is corrected.
 
 ## Rules that always hold
 Who may see and do what:
 
 | | Observer | Electrician | Administrator | Manager |
 |-|-|-|-|-|
-| See the board, the plan and past outages | yes | yes | yes | yes |
+| See the board, the restart list, the plan and past outages | yes | yes | yes | yes |
 | Enter a reading, or say that the power is back | | yes | yes | yes |
-| Change the plan, and read how to stop a server | | | yes | yes |
-| Claim a server, and report on it | | | yes | yes |
+| Change the plan, and read how to stop or start a server | | | yes | yes |
+| Claim a server and report on it, or say that one that's "Still off" is running | | | yes | yes |
 | See email addresses, and invite or disable observers and electricians | | | yes | yes |
-| Free someone else's claim, and give out roles | | | | yes |
+| Free someone else's claim, say that all are running, and give out roles | | | | yes |
 
 - Nobody sees anything without an invitation.
-- A server's deadline leaves enough time for it and for everything that must stop after it, and is no earlier than that needs.
+- A server's deadline leaves enough time for it and for everything that must stop after it, of those that count as running, and is no earlier than that needs.
+- A server begins an outage as stopped only if it was reported stopped, and nobody has since claimed it for restarting or said that it's running.
+- A server on a restart list is never forgotten. It's on every later list until it's reported running or removed, or a "New power failure" is declared.
 - Servers never wait for each other in a circle, or for one that isn't in the plan.
 - The countdown runs from when the battery was read, and not from when the reading was entered.
 - An older reading that's entered late never replaces a newer one. Of two from the same instant, the lower counts.
@@ -25,16 +27,17 @@ Who may see and do what:
 - A reading taken over 30 minutes after the countdown's never joins or closes that outage unless its sender chose so.
 - There's only one outage at a time, and it ends only with a record in History. Every outage that starts is mailed, unless it's over before the mail can go.
 - "Power is back" is refused if the countdown has moved to another reading since it was pressed.
-- Only one administrator holds a server. Nobody can take it from them, or claim it in another's name. Only they or a manager can free it.
+- Only one administrator holds a server, in an outage or on a restart list. Nobody can take it from them, or claim it in another's name. Only they or a manager can free it.
 - Only the administrator who holds a server can report on it, and a report is dated when it's made.
 - Nobody can take a name that's in use, or give one to a second server.
-- A claimed server is in the plan, and no claim outlasts its outage.
-- An outage's log is only ever added to, and its record doesn't change once it has ended. People are shown by their current names.
+- A claimed server is in the plan, and no claim outlasts its outage or its restart list. A press that was meant for one that has ended is refused.
+- An outage's log and its restart's log are only ever added to. Its record and its own log don't change once it has ended. People are shown by their current names.
 
 ## Other rules
 - A server that another waits for can't be removed until that's changed.
 - Two names are the same if they differ only by case, by invisible characters, by spaces at the ends, or by the kind or number of spaces between words. Characters that are drawn as a gap, such as the blank Braille cell, count as spaces. A name with nothing visible in it is blank, and is refused.
 - People may change their own names. A name that another person has is refused, on a rename or an invitation, with "Someone else has that name." Invited and disabled people count, and a name is free again once its owner changes it or their invitation is withdrawn.
+- A new or changed name, of a person or a server, is refused if it has U+202E in it, which reverses the text after it.
 - A manager who's added at start-up is called "Manager", or else the first of "Manager 2", "Manager 3" and so on that's free.
 - Names that are already saved stay as they are, and block no other edit. A name is checked whenever it's changed at all, so of two that were saved alike, neither can be changed to another form of that name.
 - A plan has up to 200 servers, each of which takes 1 to 240 minutes. An optional safety margin, of up to an hour, brings every deadline forward.
@@ -45,15 +48,31 @@ Who may see and do what:
 - Administrators may enter readings, since the electrician may have only a radio. There's no limit on how many an outage has.
 - A reading is refused if it's over a day old, or if it would start an outage from before the last one ended. One that's up to 30 seconds ahead of the server's clock counts as read now.
 - Reporting that a server has started to stop is optional. Its holder can take back either report.
-- A released server counts as running again, and each outage starts with every server running.
+- A server that's released during an outage counts as running again.
 - A holder who is demoted or disabled can't report, and keeps their claims until a manager frees them.
-- The plan can be changed during an outage, which moves the deadlines and is logged. A claimed server can't be removed.
+- The plan can be changed during an outage or a restart, which moves the deadlines or the order, and is logged. A claimed server can't be removed.
 - Any number of servers can be stopping at once, even if one administrator holds them all, and the deadlines assume so.
 - A server may be stopped before one that it waits for, after a warning, and the log says so.
 - One that's stopping out of turn adds all of its time to the deadlines before it, since its start could be taken back. So one of those can show as "Late" while the summary has battery to spare.
 - Once it has stopped out of turn, it adds no time to others' deadlines. Those after it still wait for those before it.
 - A reading is timed from when it's typed, and not from when it's sent. A "minutes since it was read" above 0 counts back from when that was typed, even if the number is changed later. After ten minutes the board asks for a fresh one.
 - Times are on the 24-hour clock, in the reader's own zone, and are rounded down to the minute.
-- The board has an outage's last 12 log entries, and its report has the last 2,000. History lists the last 200 outages. Nothing older is deleted.
+- The board has the last 12 log entries of an outage or a restart, and the report has the last 2,000 of each. History lists the last 200 outages. Nothing older is deleted.
 - Administrators and managers are mailed when an outage starts. A mail that's held up is tried again at least every 15 seconds or so, and is dropped once the outage is over.
 - A server is "Late" once its start time has passed, and "Stopping late" if it has started but can't finish in time. It's "Will be late" if what it waits for can't be off by its start time, and "Start now" in the last three minutes before that time, if it's waiting for nothing. Otherwise it's "Waiting" or "Ready". Once started it's "Stopping", and "Slow to stop" if it has overrun its listed time but can still finish in time.
+
+### The restart list
+- "Power is back" lists a server as "Off" if it counted as stopped, and as "Unsure" if it was only stopping, or was left unfinished on the previous list. If the countdown is at zero, every server is listed as "Unsure". If none is listed there's no list, and outages that ended before there were lists have none.
+- Administrators and managers are mailed the listed servers' names once. A mail that's held up is dropped once its list has ended.
+- Servers are shown, and start, in the reverse of the plan as it now stands. One is "Waiting" while any listed server that must stop after it, however indirectly, isn't back up, and the board names all of those. Otherwise it's "Ready".
+- Each begins unclaimed. Its holder is shown how to start it, reports "Back up", and can take that back while the list is open. Reporting out of turn needs a warning, and the log says so.
+- A server stays claimed once it's back up. As in an outage, releasing it takes back its report.
+- Removing a server from the plan takes it off the list. One that's added isn't listed.
+- The list ends when all on it are back up, even if that's because the last of the others was removed, or when a manager confirms "All are running". The outage's report then gives that time. It has the restart's log however the list ended.
+- A reading starts an outage as usual, which ends the list and its claims.
+
+### Still off
+- A server begins an outage as "Still off" just if it was listed as "Off", nobody has claimed it on that list, no manager has said that all are running, and the reading was taken at most 30 minutes after "Power is back". A claim counts even if it was released. Every other server counts as running.
+- It has no holder, can't be claimed, and isn't counted as unclaimed. It counts as stopped on the board, in the deadlines and in History, where it's marked "Still off".
+- Any administrator can report "It's running". That's logged, counts as back up, and makes it an ordinary unclaimed server.
+- "New power failure" starts with every server running, and forgets what was off or unfinished.
