@@ -1,4 +1,4 @@
-// When two names, of people or of servers, count as the same.
+// When two names, of people or of servers, count as the same, and which can't be given at all.
 import unicode
 
 // Two names have the same key if they differ only by case, by invisible characters, by spaces at
@@ -13,6 +13,13 @@ pub fn key(name: Str) -> Text {
 }
 
 pub fn is_blank(name: Str) -> Bool { key(name).is_empty() }
+
+// U+202E has the text after it drawn backward, so a name with a different key could pass for
+// someone else's.
+pub fn has_override(name: Str) -> Bool { name.contains("\u{202e}") }
+
+pub const override_refusal =
+  "That name has a hidden character (U+202E) that reverses text. Type it afresh."
 
 // The Hangul fillers and the blank Braille cell aren't spaces to Unicode, but are drawn as gaps.
 fn looks_like_a_space(c: Char) -> Bool {

@@ -5,6 +5,7 @@ import ./plan { has_id, is_in_order, Machine, max_machines, Plan }
 pub type PlanProblem =
   | full
   | name_blank
+  | name_has_override
   | name_taken
   | waits_for_unknown
   | circle
@@ -26,9 +27,11 @@ pub fn with_machine(plan: Plan, machine: Machine) -> Plan {
 
   // A name that the machine already has stays, even if an earlier release let another share it.
   claim if succeeds and plan.machine(machine.id)?.name != machine.name {
-    not names.is_blank(machine.name) and every listed in result.machines {
-      listed == machine or names.key(listed.name) != names.key(machine.name)
-    }
+    not names.is_blank(machine.name)
+      and not names.has_override(machine.name)
+      and every listed in result.machines {
+        listed == machine or names.key(listed.name) != names.key(machine.name)
+      }
   }
 
   var machines = copy plan.machines
@@ -75,6 +78,7 @@ pub fn possible_to_wait_for(plan: Plan, id: Str) -> List<Machine> {
 
 fn check_new_name(plan: Plan, machine: Machine) {
   if names.is_blank(machine.name) { fail PlanProblem.name_blank }
+  if names.has_override(machine.name) { fail PlanProblem.name_has_override }
   key = names.key(machine.name)
   if plan.machines.any(other => other.id != machine.id and names.key(other.name) == key) {
     fail PlanProblem.name_taken

@@ -48,6 +48,14 @@ test "names that an earlier release saved block no other edit, and can't be copi
   }) fails PlanProblem.name_taken
 }
 
+test "a name that was saved with U+202E can stay, but can't be changed to another with it" {
+  saved = machine("\u{202e}eeL nnA", 5)
+  (plan, edited) = (Plan { machines: [saved] }, Machine { ..saved, minutes: 9 })
+  expect with_machine(plan, edited).machines == [edited]
+  renamed = Machine { ..saved, name: "\u{202e}eeL nna" }
+  expect with_machine(plan, renamed) fails PlanProblem.name_has_override
+}
+
 test "a full plan can be edited, but not added to" {
   full = Plan { machines: List.filled_by(max_machines, i => machine("m{i}", 1)) }
   expect with_machine(full, machine("m7", 9)).machine("m7")?.minutes == 9

@@ -14,13 +14,14 @@ pub fn name_of(db: State, user_id: Str) -> UserName { db.names.get(user_id) else
 pub fn set_name(edit db: State, user_id: Str, name: UserName) {
   claim succeeds
     == ((old db).names.row(user_id) == name
-      or not (names.is_blank(name) or is_taken(old db, user_id, name)))
+      or not (names.is_blank(name) or names.has_override(name) or is_taken(old db, user_id, name)))
   claim if succeeds {
     db.names.row(user_id) == name and db.names.differs_only_at((old db).names, user_id)
   }
 
   if db.names.get(user_id) == name { return }
   if names.is_blank(name) { fail calls.invalid("Enter a name of up to 100 characters.") }
+  if names.has_override(name) { fail calls.invalid(names.override_refusal) }
   if is_taken(db, user_id, name) { fail calls.invalid("Someone else has that name.") }
   db.names.put(user_id, name)
 }

@@ -72,6 +72,21 @@ test "nobody can take another person's name, or be invited under it" with scenar
   })
 }
 
+test "nobody can take a name with U+202E in it, or be invited under one" with scenarios {
+  play(() => {
+    (bo, name) = (invited("bo", :administrator), each("\u{202e}eeL nnA", "Ann \u{202e}eeL"))
+    expect bo.send(renaming(bo, name)) fails e and e.message == names.override_refusal
+    expect bo.send(Server.people.invite(name, "cy@example.com", :observer)) fails e
+      and e.message == names.override_refusal
+  })
+}
+
+test "someone who was saved with U+202E in their name can keep it" {
+  var db = State {}
+  db.names.put("bo", "\u{202e}eeL nnA")
+  expect set_name(edit db, "bo", "\u{202e}eeL nnA") succeeds
+}
+
 test "a name can be close to another's, and stays taken once its owner is disabled" with scenarios {
   play(() => {
     (ann, bo, manager) = (invited("ann"), invited("bo"), signed_in("manager"))

@@ -2,6 +2,7 @@
 import calls { CallError, Edit, Seen }
 import server/backend { Tx, User }
 import server/private_rows { Private }
+import ../share/names
 import ../share/plan {
   has_id, Machine, MachineName, MarginMinutes, max_machines, Plan, StopMinutes,
 }
@@ -105,11 +106,12 @@ fn refusal(problem: PlanProblem) -> CallError {
   match problem {
     :full => calls.invalid("The plan can't have more than {max_machines} servers.")
     :name_blank => calls.invalid("Enter a name of up to 60 characters.", field: "name")
+    :name_has_override => calls.invalid(names.override_refusal, field: "name")
     :name_taken => calls.invalid("Another server has that name.", field: "name")
     :waits_for_unknown => calls.invalid("A server that must stop first is no longer in the plan.")
     :circle => calls.invalid("These servers would wait for each other, so none could stop.")
-    :waited_for(names) => calls.invalid(
-      "It must stop before {names.join(", ")}. Change that first, and then remove it."
+    :waited_for(waiting) => calls.invalid(
+      "It must stop before {waiting.join(", ")}. Change that first, and then remove it."
     )
   }
 }

@@ -97,6 +97,7 @@ test "a second server can't be given a name that looks like the first's, or a bl
     (name, reason) = each(
       ("mail  relay", "Another server has that name."),
       ("Mail relay\u{200b}", "Another server has that name."),
+      ("\u{202e}eeL nnA", names.override_refusal),
       ("\u{ad}\u{200e}", "Enter a name of up to 60 characters."),
     )
     expect add_machine(ann, name, 5, []) fails e and e.message == reason

@@ -94,6 +94,12 @@ pub State is saved_state.Stored {
     )
     proved require kept_machine_names
 
+    kept_direction = tx.keeps_rule(
+      "no person or server is given a name with U+202E in it",
+      state_rules.new_names_have_no_override(before, after),
+    )
+    proved require kept_direction
+
     kept_power = tx.keeps_rule(
       "an observer can't report on the power",
       state_rules.observers_only_watch(before, after, tx),

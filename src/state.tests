@@ -140,6 +140,16 @@ test "servers that were saved with the same name can still be edited" {
   expect refusal_from(before, "ann", :administrator, it => { it.plan = edited }) is none
 }
 
+test "no person or server is given a name with U+202E in it, but one that has it can stay" {
+  (rule, name) = ("no person or server is given a name with U+202E in it", "\u{202e}eeL nnA")
+  reversed = Plan { machines: [machine(name, 5)] }
+  expect refusal_from(State {}, "bo", :manager, it => it.names.put("bo", name)) == rule
+  expect refusal_from(State {}, "bo", :manager, it => { it.plan = reversed }) == rule
+
+  edited = Plan { machines: [machine(name, 9)] }
+  expect refusal_from(State { plan: reversed }, "bo", :manager, it => { it.plan = edited }) is none
+}
+
 test "an observer can't report on the power" {
   role = each(Role.observer, Role.electrician)
   rule: Text? = if role is :observer { "an observer can't report on the power" } else { none }

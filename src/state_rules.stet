@@ -42,6 +42,15 @@ pub fn machine_names_are_distinct(before: State, after: State) -> Bool {
   })
 }
 
+// This leaves alone the names that an earlier release saved.
+pub fn new_names_have_no_override(before: State, after: State) -> Bool {
+  after.names.all_new_values(before.names, name => name, name => not names.has_override(name))
+    and after.plan.machines.all(machine => {
+      before.plan.machines.any(was => was.id == machine.id and was.name == machine.name)
+        or not names.has_override(machine.name)
+    })
+}
+
 pub fn observers_only_watch(before: State, after: State, tx: Tx) -> Bool {
   tx.role >= Role.electrician.rank or after.outage == before.outage
 }
