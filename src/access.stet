@@ -7,7 +7,7 @@ import ../share/plan { Plan }
 import ../share/progress { Claim }
 import ./outage_rows { Outage, PastOutage }
 import ./roles { Role }
-import ./state { InstructionsText, State }
+import ./state { Instructions, State }
 
 pub table Duty  | least_role: Role | refusal: Str {
   report_power  | :electrician     | "Only an electrician or an administrator can report on the power."
@@ -39,13 +39,14 @@ pub fn past_outage(db: State, _user: User, id: Str) -> PastOutage {
   db.past_outages.get(id) else fail calls.not_found("There's no report on that outage.")
 }
 
-// How to stop a machine. It's blank for anyone who doesn't stop them.
-pub fn instructions(db: State, rank: Int, machine_id: Str) -> InstructionsText {
-  claim if rank < Role.administrator.rank { result == "" }
+// How to stop and start a machine. They're blank for anyone who doesn't stop them.
+pub fn instructions(db: State, rank: Int, machine_id: Str) -> Instructions {
+  claim if rank < Role.administrator.rank { result.to_stop == "" and result.to_start == "" }
 
-  if not may(rank, :stop_machines) { return "" }
-  stored = db.instructions.get(machine_id) else return ""
-  stored.read(private_rows.read_as(stored.owner))?.text else ""
+  blank = Instructions { to_stop: "" }
+  if not may(rank, :stop_machines) { return blank }
+  stored = db.instructions.get(machine_id) else return blank
+  stored.read(private_rows.read_as(stored.owner)) else blank
 }
 
 pub fn own_claim(db: State, tx: Tx, machine_id: Str) -> Claim {

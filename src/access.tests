@@ -97,8 +97,16 @@ test "only administrators can tell what a server's instructions say" with scenar
     _ = worlds.secretly_either(
       owner: manager,
       outsiders: [copy ed, anonymous()],
-      () => manager.post_call(Server.planning.add(Details { ..files, instructions: "ssh root@a" })),
-      () => manager.post_call(Server.planning.add(Details { ..files, instructions: "ssh root@b" })),
+      () => manager.post_call(Server.planning.add(Details {
+        ..files,
+        instructions: "ssh root@a",
+        start_instructions: "wake a",
+      })),
+      () => manager.post_call(Server.planning.add(Details {
+        ..files,
+        instructions: "ssh root@b",
+        start_instructions: "wake b",
+      })),
     )
     try_an_outage(ed, ed.send(Server.planning.current()).machines[0].id)
   })
@@ -111,8 +119,14 @@ test "instructions that are written during an outage stay out of its log and its
   two_worlds.run(play, worlds => {
     (manager, ed) = (signed_in("manager"), invited("ed", :electrician))
     _ = cut_power(ed, 30)
-    first = Details { name: "Files", minutes: 3, instructions: "ssh root@a" }
-    second = Details { ..first, instructions: "ssh root@b" }
+    first = Details {
+      name: "Files",
+      minutes: 3,
+      instructions: "ssh root@a",
+      start_instructions: "wake a",
+    }
+
+    second = Details { ..first, instructions: "ssh root@b", start_instructions: "wake b" }
     _ = worlds.secretly_either(
       owner: manager,
       outsiders: [copy ed, anonymous()],

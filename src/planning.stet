@@ -17,14 +17,16 @@ pub data Details {
   minutes: StopMinutes,
   waits_for: List<Text> = [],
   instructions: InstructionsText = "",
+  start_instructions: InstructionsText = "",
 }
 
-fn Details.new(machine: Machine, instructions: InstructionsText) -> Details {
+fn Details.new(machine: Machine, instructions: Instructions) -> Details {
   Details {
     name: machine.name,
     minutes: machine.minutes,
     waits_for: machine.waits_for,
-    instructions,
+    instructions: instructions.to_stop,
+    start_instructions: instructions.to_start,
   }
 }
 
@@ -98,8 +100,13 @@ fn save(edit db: State, id: Str, entered: Details) -> Details {
   }
 
   db.plan = plan_edits.with_machine(db.plan, machine) catch problem { fail refusal(problem) }
-  db.instructions.put(id, Private("administrators", Instructions { text: entered.instructions }))
-  Details(machine, entered.instructions)
+  instructions = Instructions {
+    to_stop: entered.instructions,
+    to_start: entered.start_instructions,
+  }
+
+  db.instructions.put(id, Private("administrators", instructions))
+  Details(machine, instructions)
 }
 
 fn refusal(problem: PlanProblem) -> CallError {

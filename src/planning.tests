@@ -25,7 +25,14 @@ pub fn add_machine(
   minutes: Int,
   waits_for: List<Text>,
 ) -> Text {
-  entered = Details { name, minutes, waits_for, instructions: "ssh {name} poweroff" }
+  entered = Details {
+    name,
+    minutes,
+    waits_for,
+    instructions: "ssh {name} poweroff",
+    start_instructions: "ipmi {name} poweron",
+  }
+
   administrator.send(Server.planning.add(entered))
 }
 
@@ -184,6 +191,20 @@ test "an administrator adds a server, edits it and removes it" with scenarios, t
   })
 }
 
+test "a server's two sets of instructions are edited apart" with scenarios, test_tabs {
+  play(() => {
+    ann = invited("ann", :administrator)
+    id = add_room(ann).files
+    tab = ann.open_tab("/plan/servers/{id}")
+    expect tab.value("How to start it") == "ipmi Files poweron"
+    tab.type("How to start it", "Press the button.")
+    tab.click("Save")
+    saved = ann.send(Server.planning.details(id))
+    expect (saved.instructions, saved.start_instructions)
+      == ("ssh Files poweroff", "Press the button.")
+  })
+}
+
 test "an electrician can read the plan, and is offered no way to change it"
     with scenarios, test_tabs {
   play(() => {
@@ -191,5 +212,6 @@ test "an electrician can read the plan, and is offered no way to change it"
     tab = invited("ed", :electrician).open_tab("/plan")
     expect tab.count(css("tbody tr")) == 4 and tab.count(css("main a, main form")) == 0
     expect not tab.received_text().contains("poweroff")
+      and not tab.received_text().contains("poweron")
   })
 }

@@ -17,7 +17,10 @@ export query my_instructions(user: User, db: State) -> Map<Text, Text> {
   access.permit(user.role, :stop_machines)
   mine =
     db.claims.all().values().filter(held => held.holder_id == user.id and held.stopped_at is none)
-  Map.of(mine, held => (held.machine_id, Text(access.instructions(db, user.role, held.machine_id))))
+  Map.of(
+    mine,
+    held => (held.machine_id, Text(access.instructions(db, user.role, held.machine_id).to_stop)),
+  )
 }
 
 export mutation claim_machine(edit db: State, edit tx: Tx, outage_id: Text, id: Text) {

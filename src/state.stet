@@ -17,8 +17,11 @@ pub type UserName = Text
 pub type InstructionsText = Text
   where it.char_count() <= 2_000, "Keep the instructions to 2,000 characters."
 
-// How to stop a machine. These are private, since they tend to name hosts and accounts.
-pub data Instructions { text: InstructionsText }
+// How to stop a machine, and how to start it. These are private, since they tend to name hosts and
+// accounts.
+pub data Instructions { to_stop: InstructionsText, to_start: InstructionsText = "" }
+
+pub Instructions is store.Row { to_stop as "text" }
 
 pub type State {
   // By user id. Show these to others, and not email addresses.

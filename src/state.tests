@@ -119,7 +119,7 @@ test "only an administrator can change the plan" {
   }
 
   expect refusal("ann", role, it => { it.plan = Plan { ..it.plan, margin: 5 } }) == rule
-  stored = Private("administrators", Instructions { text: "Pull the plug." })
+  stored = Private("administrators", Instructions { to_stop: "Pull the plug." })
   expect refusal("ann", role, it => it.instructions.put("files", stored)) == rule
 }
 

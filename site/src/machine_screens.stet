@@ -72,6 +72,15 @@ view MachineFields(edit details: Draft<Details>, plan: Plan, choices: [Machine])
       "Optional. Only administrators can read this, and it's shown to whoever claims the server."
     </small>
   </label>
+  <label>
+    "How to start it"
+    <textarea
+      aria-label="How to start it"
+      rows="4"
+      value={edit @details.start_instructions}
+    ></textarea>
+    <small>"Optional, and just as private. It's shown to whoever brings the server back up."</small>
+  </label>
   <footer>
     <button class="primary">"Save"</button>
     <button type="button" on.click={router.push("/plan")}>"Cancel"</button>
