@@ -1,0 +1,50 @@
+// The machines that have to be brought back up after an outage, and the order in which they can be.
+import json { Json }
+import ./plan { Machine, Plan }
+
+pub type Condition = off | unsure
+
+pub data RestartClaim { holder_id: Text, claimed_at: Moment, back_up_at: Moment? = none }
+
+// A machine's place on the restart list. `was_claimed` outlasts a release, since its holder may
+// have started the machine first.
+pub data Listing { condition: Condition, was_claimed: Bool = false, held: RestartClaim? = none }
+  where held is none or was_claimed
+
+// Everyone who is signed in may see all of the list.
+pub Condition is Json
+pub RestartClaim is Json
+pub Listing is Json
+
+pub fn Listing.is_back_up(self) -> Bool { @held?.back_up_at is not none }
+
+// `blockers` has the names of the machines that it's waiting for.
+pub data Start { machine: Machine, listing: Listing, blockers: List<Text> }
+
+// The listed machines, in the reverse of the plan's order. `listed` is by machine id.
+pub fn starts(plan: Plan, listed: Map<Text, Listing>) -> List<Start> {
+  var found = List<Start>()
+  for machine in reverse plan.machines {
+    listing = listed.get(machine.id) else continue
+    found.push(Start { machine, listing, blockers: blockers(plan, machine.id, listed) })
+  }
+
+  found
+}
+
+// The names of the listed machines that must stop after this one, and aren't back up. A chain
+// counts even where it goes through machines that are running.
+pub fn blockers(plan: Plan, id: Str, listed: Map<Text, Listing>) -> List<Text> {
+  var chain = Set.of([Text(id)]), awaited = List<Text>()
+  for machine in plan.machines {
+    if not machine.waits_for.any(earlier => chain.has(earlier)) { continue }
+    chain.add(machine.id)
+    if is_unfinished(listed, machine.id) { awaited.push(machine.name) }
+  }
+
+  awaited
+}
+
+fn is_unfinished(listed: Map<Text, Listing>, id: Str) -> Bool {
+  listed.get(id) is some(listing) and not listing.is_back_up()
+}
