@@ -5,7 +5,7 @@ import server/backend { Tx, User }
 import server/private_rows
 import ../share/plan { Plan }
 import ../share/progress { Claim }
-import ./outage_rows { Outage, PastOutage }
+import ./outage_rows { Outage, PastOutage, Restart }
 import ./roles { Role }
 import ./state { Instructions, State }
 
@@ -29,6 +29,9 @@ pub fn plan(db: State, _user: User) -> Plan { db.plan }
 
 // The same goes for an outage, with its log.
 pub fn outage(db: State, _user: User) -> Outage? { db.outage }
+
+// And for the restart list.
+pub fn restart(db: State, _user: User) -> Restart? { db.restart }
 
 // Newest first, each with its id.
 pub fn past_outages(db: State, _user: User, limit: Int) -> List<(Text, PastOutage)> {

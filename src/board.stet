@@ -4,13 +4,14 @@ import server/backend { Now, User }
 import ../share/battery { Reading }
 import ../share/plan { Plan }
 import ../share/progress { Claim }
+import ../share/restart_order { Listing }
 import ./access
 import ./account
 import ./outage_log { LogEntry }
-import ./outage_rows { Outage }
+import ./outage_rows { Outage, Restart }
 import ./state { State }
 
-pub data Board { plan: Plan, outage: LiveOutage? }
+pub data Board { plan: Plan, outage: LiveOutage?, restart: LiveRestart? }
 
 pub data LiveOutage {
   id: Text,
@@ -19,6 +20,13 @@ pub data LiveOutage {
   reader: Text,
   claims: List<Claim>,
   holders: Map<Text, Text>,  // names, by user id
+  log: List<LogEntry>,
+}
+
+pub data LiveRestart {
+  outage_id: Text,
+  opened_at: Moment,
+  listed: Map<Text, Listing>,  // by machine id
   log: List<LogEntry>,
 }
 
@@ -39,7 +47,11 @@ export query current(user: User, db: State) -> Board {
     sent.claims.all_distinct(held => held.machine_id)
   }
 
-  Board { plan: access.plan(db, user), outage: access.outage(db, user).map(it => shown(db, it)) }
+  Board {
+    plan: access.plan(db, user),
+    outage: access.outage(db, user).map(it => shown(db, it)),
+    restart: access.restart(db, user).map(it => shown_restart(db, it)),
+  }
 }
 
 export query time(_: User, now: Now) -> Moment { now }
@@ -54,5 +66,14 @@ fn shown(db: State, outage: Outage) -> LiveOutage {
     claims,
     holders: Map.of(claims, held => (held.holder_id, Text(account.name_of(db, held.holder_id)))),
     log: outage_log.newest(db, outage.id, log_entries_shown),
+  }
+}
+
+fn shown_restart(db: State, restart: Restart) -> LiveRestart {
+  LiveRestart {
+    outage_id: restart.outage_id,
+    opened_at: restart.opened_at,
+    listed: db.listed.all().to_map(),
+    log: outage_log.newest_of_restart(db, restart.outage_id, log_entries_shown),
   }
 }

@@ -1,4 +1,4 @@
-// What's saved about an outage.
+// What's saved about an outage, and the restart that follows it.
 import json { Json }
 import ../share/battery { Reading }
 import ../share/progress { Claim }
@@ -16,7 +16,10 @@ pub data PastOutage {
 // A machine and its claim, as they were when the outage was ended or closed.
 pub data Outcome { name: Text, minutes: Int, held: Claim? }
 
-// A line in an outage's log.
+// The restart list that's open. `opened_at` is when the power was reported back.
+pub data Restart { outage_id: Text, opened_at: Moment }
+
+// A line in the log of an outage, or of its restart.
 pub data Event { at: Moment, user_id: Text, what: Happening }
 
 pub type Happening =
@@ -26,6 +29,9 @@ pub type Happening =
   | margin_set(minutes: Int)
   | power_back
   | new_failure(read_at: Moment)  // This closed the outage, and the next one began then.
+  | list_opened(servers: Int)
+  | list_interrupted  // A reading started another outage.
+  | all_back_up
 
 pub type Step =
   | added

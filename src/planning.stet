@@ -9,6 +9,7 @@ import ../share/plan {
 import ../share/plan_edits { PlanProblem }
 import ./access
 import ./outage_log
+import ./restart_list
 import ./state { Instructions, InstructionsText, State }
 
 // What an administrator enters for a machine.
@@ -71,7 +72,9 @@ export mutation remove(edit db: State, edit tx: Tx, seen: Seen<Machine>) {
 
   db.plan = plan_edits.without_machine(db.plan, machine.id) catch problem { fail refusal(problem) }
   db.instructions.remove(machine.id)
+  db.listed.remove(machine.id)
   outage_log.add(edit db, edit tx, :machine(:removed, machine.name))
+  restart_list.end_if_all_back_up(edit db, edit tx)
 }
 
 export mutation set_margin(

@@ -7,6 +7,7 @@ import ./access
 import ./alerts
 import ./outage_log
 import ./outage_rows { Outage, Outcome, PastOutage }
+import ./restart_list
 import ./roles { Role }
 import ./state { State }
 
@@ -110,6 +111,7 @@ export mutation enter_reading(
   reading = Reading { minutes, read_at: min(read_at, tx.now) }
   outage = db.outage else {
     check_power_is_still_off(db, outage_id, reading)
+    restart_list.interrupt(edit db, edit tx)
     start_outage(edit db, edit tx, reading)
     return :followed
   }
@@ -122,7 +124,9 @@ export mutation enter_reading(
 
     if answer?.choice is some(:new_failure) {
       outage_log.add(edit db, edit tx, :new_failure(reading.read_at))
-      move_to_history(edit db, outage, none)
+      add_to_history(edit db, outage, none)
+      clear_outage(edit db)
+      db.listed.clear()  // Days may have passed, so nothing that's known of a machine still holds.
       start_outage(edit db, edit tx, reading)
       return :followed
     }
@@ -151,7 +155,10 @@ export mutation end_outage(edit db: State, edit tx: Tx, outage_id: Text, seen: S
   )
 
   outage_log.add(edit db, edit tx, :power_back)
-  move_to_history(edit db, outage, tx.now)
+  add_to_history(edit db, outage, tx.now)
+  restart_list.draw_up(edit db, tx.now >= outage.reading.empty_at())
+  clear_outage(edit db)
+  restart_list.open(edit db, edit tx, outage.id)
 }
 
 // Keeps a press that was meant for one outage from landing on the next.
@@ -164,7 +171,7 @@ pub fn find_outage(db: State, id: Str) -> Outage {
   fail calls.invalid("That outage is over, since the power was reported back.")
 }
 
-fn move_to_history(edit db: State, outage: Outage, ended_at: Moment?) {
+fn add_to_history(edit db: State, outage: Outage, ended_at: Moment?) {
   outcomes = db.plan.machines.map(machine => Outcome {
     name: machine.name,
     minutes: machine.minutes,
@@ -177,7 +184,9 @@ fn move_to_history(edit db: State, outage: Outage, ended_at: Moment?) {
     last_reading: outage.reading,
     outcomes,
   })
+}
 
+fn clear_outage(edit db: State) {
   db.outage = none
   db.claims.clear()
 }

@@ -6,7 +6,8 @@ import server/saved_state
 import server/store
 import ../share/plan { Plan }
 import ../share/progress { Claim }
-import ./outage_rows { Event, Outage, PastOutage }
+import ../share/restart_order { Listing }
+import ./outage_rows { Event, Outage, PastOutage, Restart }
 import ./roles { Role }
 import ./state_rules
 
@@ -32,6 +33,14 @@ pub type State {
   pub claims: store.Table<Text, Claim> = store.Table(),  // by machine id, so each has only one
   pub past_outages: store.Table<Text, PastOutage> = store.Table(),  // by id, so oldest first
   pub log: store.Table<(Text, Text), Event> = store.Table(),  // by the outage's id, and its own
+  pub restart: Restart? = none,
+
+  // By machine id. These are the open restart list's rows, or during an outage, those that were
+  // left unfinished on the last one.
+  pub listed: store.Table<Text, Listing> = store.Table(),
+
+  // Keyed like `log`, and kept apart so that an outage's own log never changes once it has ended.
+  pub restart_log: store.Table<(Text, Text), Event> = store.Table(),
 }
 
 pub State is store.Tables
@@ -70,8 +79,18 @@ pub State is saved_state.Stored {
   // has the prover show that no mutation ever breaks one.
   fn rules(before: State, after: State, edit tx: saved_state.Tx) {
     // A new table won't compile until it's listed here. Give it a rule in state_rules.stet.
-    State { names: _, plan: _, instructions: _, outage: _, claims: _, past_outages: _, log: _ } =
-      after
+    State {
+      names: _,
+      plan: _,
+      instructions: _,
+      outage: _,
+      claims: _,
+      past_outages: _,
+      log: _,
+      restart: _,
+      listed: _,
+      restart_log: _,
+    } = after
 
     kept_names = tx.keeps_rule(
       "only an administrator can set someone else's name",

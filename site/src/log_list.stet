@@ -1,4 +1,4 @@
-// An outage's log, in words.
+// The log of an outage or a restart, in words.
 import ../../share/battery { Reading }
 import ../../src/outage_log { LogEntry }
 import ../../src/outage_rows { Happening }
@@ -33,6 +33,10 @@ fn describe(what: Happening) -> Text {
     :power_back => "reported the power back"
     :new_failure(read_at) =>
       "closed this outage, since there was a new power failure on {wording.date_and_time(read_at)}"
+    :list_opened(servers) =>
+      "opened the restart list, with {servers.with_noun("server", "servers")}"
+    :list_interrupted => "ended the list, since the power had failed again"
+    :all_back_up => "finished the list, with every server on it back up"
   }
 }
 
