@@ -46,12 +46,16 @@ form.card { align-content: start }
   padding: .5rem .75rem; border-radius: var(--radius); background: var(--muted);
   font: .8125rem/1.5 ui-monospace, monospace; white-space: pre-wrap; overflow-wrap: anywhere;
 }
+.starts > li { grid-template-columns: minmax(9rem, 1fr) 6.5rem 6.5rem 14.5rem }
 
 @media (width < 62rem) {
   .job-headings { display: none }
-  .job { grid-template-columns: 1fr auto auto }
+  .job, .starts > li { grid-template-columns: 1fr auto auto }
   .job-name { grid-column: span 2 }
   .job-status { align-self: start; justify-self: end }
   .job-track { grid-area: 2 / 1 / 3 / -1 }
   .job-holder { grid-column: span 2 }
+  .starts .job-name { grid-column: span 1 }
+  .starts .job-condition { align-self: start }
+  .starts .job-holder { grid-column: 1 / -1 }
 }

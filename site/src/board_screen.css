@@ -8,4 +8,5 @@
 .panel .stack { --gap: .75rem }
 .quiet :global(svg) { width: 3rem; height: 3rem; color: #4ade80 }
 .quiet h1 { font-size: 2.25rem }
+.progress { font-size: 1.5rem; font-weight: 600; color: #fbbf24 }
 .quiet strong { color: var(--foreground) }

@@ -6,7 +6,7 @@ import ../../share/battery { Reading }
 import ../../share/deadlines
 import ../../share/plan { Plan }
 import ../../src/account { Me }
-import ../../src/board { LiveOutage }
+import ../../src/board { LiveOutage, LiveRestart }
 import ../../src/history
 import ../../src/power
 import ./countdown { Countdown }
@@ -15,6 +15,7 @@ import ./history_screens { OutageTable }
 import ./layout { Shell }
 import ./log_list { LogList }
 import ./reading_form { ReadingForm }
+import ./restart_board { RestartBoard }
 import ./shutdown_order { ShutdownOrder }
 import ./wording
 
@@ -25,7 +26,16 @@ view BoardScreen() at "/" in Shell {
   if @board.outage is some(outage) {
     <OutageBoard key={outage.id} outage={outage} plan={@board.plan} me={@me}/>
   } else {
-    <QuietBoard plan={@board.plan} me={@me}/>
+    <PowerOnPanel me={@me}>
+      if @board.restart is some(restart) {
+        <Restarting restart={restart}/>
+      } else {
+        <AllQuiet plan={@board.plan}/>
+      }
+    </PowerOnPanel>
+    if @board.restart is some(restart) {
+      <RestartBoard key={restart.outage_id} restart={restart} plan={@board.plan}/>
+    }
     <RecentOutages/>
   }
   <FailureQuestion/>
@@ -42,20 +52,12 @@ view RecentOutages() {
   }
 }
 
-view QuietBoard(plan: Plan, me: Me) {
+// Goes around what the board says while there's no outage.
+view PowerOnPanel(me: Me, children: view()) {
   <div class="panel dark">
     <div class="stack quiet">
       <Icon name={icons.battery_charging}/>
-      <h1>"No outage reported"</h1>
-      <p class="muted">
-        if plan.machines.is_empty() {
-          "No servers have been listed yet, so an outage would have a countdown but no deadlines."
-        } else {
-          "Stopping {plan.machines.size.with_noun("server", "servers")} in order needs "
-          <strong>{wording.minutes(deadlines.battery_needed(plan))}</strong>
-          " of battery."
-        }
-      </p>
+      children()
       <a href="/plan">"Open the shutdown plan"</a>
     </div>
     if me.duties.has(:report_power) {
@@ -65,6 +67,25 @@ view QuietBoard(plan: Plan, me: Me) {
       </div>
     }
   </div>
+}
+
+view AllQuiet(plan: Plan) {
+  <h1>"No outage reported"</h1>
+  <p class="muted">
+    if plan.machines.is_empty() {
+      "No servers have been listed yet, so an outage would have a countdown but no deadlines."
+    } else {
+      "Stopping {plan.machines.size.with_noun("server", "servers")} in order needs "
+      <strong>{wording.minutes(deadlines.battery_needed(plan))}</strong>
+      " of battery."
+    }
+  </p>
+}
+
+view Restarting(restart: LiveRestart) {
+  <h1>"The power is back"</h1>
+  <p class="progress" role="status">{restart_board.progress_of(restart)}</p>
+  <p class="muted">"It was reported back on {wording.date_and_time(restart.opened_at)}."</p>
 }
 
 view OutageBoard(outage: LiveOutage, plan: Plan, me: Me) {
