@@ -1,4 +1,5 @@
-// Mails the administrators when an outage starts, since they won't be watching the board.
+// Mails the administrators when an outage starts or a restart list opens, since they won't be
+// watching the board.
 import error
 import json { Json }
 import logging
@@ -11,10 +12,13 @@ import ../share/deadlines
 import ./access
 import ./account_mail
 import ./mail_settings { Mailer }
-import ./state { database }
+import ./state { database, State }
 
-data Alert { outage_id: Text, member_id: Text }
+pub type Topic = outage | restart
 
+data Alert { outage_id: Text, member_id: Text, topic: Topic = :outage }
+
+pub Topic is Json
 Alert is Json { is_saved = true }
 
 data Alerts {}
@@ -24,10 +28,10 @@ Alerts is jobs.Queue {
   Value = Alert
 }
 
-pub fn queue_for_administrators(edit tx: Tx, outage_id: Str) {
+pub fn queue_for_administrators(edit tx: Tx, topic: Topic, outage_id: Str) {
   recipients = tx.members.list().items.filter(should_hear)
   for member in recipients {
-    Alerts {}.add(edit tx, member.id, Alert { outage_id, member_id: member.id })
+    Alerts {}.add(edit tx, member.id, Alert { outage_id, member_id: member.id, topic })
   }
 }
 
@@ -52,19 +56,39 @@ pub fn send_queued() {
   )
 }
 
+data Message { subject: Text, text: Text }
+
 // If this fails it's tried again, so it looks afresh at whether the mail is still wanted.
 fn send(mailer: Mailer, site_url: Href, alert: Alert) {
-  outage = copy (database.state().outage else return)
+  wanted = match alert.topic {
+    :outage => about_outage(database.state(), alert.outage_id, Clock.now(), site_url)
+    :restart => about_restart(database.state(), alert.outage_id, site_url)
+  }
+
+  message = wanted else return
   member = database.members().get(alert.member_id) else return
-  if outage.id != alert.outage_id or not should_hear(member) { return }
+  if not should_hear(member) { return }
 
   address =
     smtp.Address.parse_international(member.name) else fail jobs.give_up(error.other("bad address"))
-  left = outage.reading.time_left(Clock.now()) / 1m
-  needed = deadlines.battery_needed(database.state().plan) / 1m
-  message = smtp.Mail {
+  email = smtp.Mail {
     sender: smtp.Mailbox { name: "", address: mailer.sender },
     to: [smtp.Mailbox { name: "", address }],
+    subject: message.subject,
+    text: message.text,
+  }
+
+  with mail.Transport = mailer.relay { jobs.require_sent(mail.try_send("", email)) }
+}
+
+// None once the outage is over.
+fn about_outage(db: State, outage_id: Str, now: Moment, site_url: Href) -> Message? {
+  outage = try db.outage
+  if outage.id != outage_id { return none }
+
+  left = outage.reading.time_left(now) / 1m
+  needed = deadlines.battery_needed(db.plan) / 1m
+  Message {
     subject: "The power is out: {left} min of battery left",
     text: """
       The server room has {left} min of battery left. The plan needs {needed} min.
@@ -72,6 +96,21 @@ fn send(mailer: Mailer, site_url: Href, alert: Alert) {
       Claim your servers at {site_url}
       """,
   }
+}
 
-  with mail.Transport = mailer.relay { jobs.require_sent(mail.try_send("", message)) }
+// None once the list has ended, when it could have someone start a server during the next outage.
+fn about_restart(db: State, outage_id: Str, site_url: Href) -> Message? {
+  if db.restart?.outage_id != outage_id { return none }
+
+  listed = db.plan.names_of(db.listed.all().keys()).reversed()
+  Message {
+    subject: "The power is back: {listed.size.with_noun("server", "servers")} on the restart list",
+    text: """
+      The power is back. These servers are on the restart list:
+
+      {listed.map(name => "- {name}").join("\n")}
+
+      See which are ready, and claim yours, at {site_url}
+      """,
+  }
 }

@@ -4,6 +4,8 @@ import ./main { play }
 import ./people { id_of, invited }
 import ./planning { add_room }
 import ./power { cut_power, power_back, reading }
+import ./restart_list { Mine, restart_scene, restore_power, untouched_outage }
+import ./shutdown { stop }
 
 with scenarios
 
@@ -90,5 +92,52 @@ test "if a mail setting is wrong, the log says that no alarm will go out, and th
     wait(1m)
     expect since.outgoing_calls("MAIL").is_empty()
     expect since.was_logged("administrators won't be told of an outage")
+  })
+}
+
+test "each administrator is mailed the restart list's names once" {
+  play(() => {
+    since = checkpoint()
+    _ = restart_scene()
+    wait(1h)
+    expect since.outgoing_calls("MAIL ed@").size == 1  // his invitation
+    for name in ["ann", "bo", "manager"] {
+      bodies = since.outgoing_calls("MAIL {name}@").map(it => last_as_reply([it]).body)
+      [body] = bodies.filter(it => it.contains("restart list")) else panic("not just one")
+      expect body.lines().filter(it => it.starts_with("- "))
+        == ["- Database", "- Files", "- Dispatch"]
+    }
+  })
+}
+
+test "nobody is mailed if there's no restart list" {
+  play(() => {
+    ed = untouched_outage().ed
+    wait(1m)
+    since = checkpoint()
+    restore_power(ed)
+    wait(1h)
+    expect since.outgoing_calls("MAIL").is_empty()
+  })
+}
+
+test "a list's mail that's held up is sent later, unless the power has failed again" {
+  play(() => {
+    Mine { ann, ed, room, .. } = untouched_outage()
+    stop(ann, room.files)
+    wait(1m)
+    set_peer("smtp", :down)
+    restore_power(ed)
+    wait(1m)
+    has_failed_again = each(false, true)
+    if has_failed_again { _ = cut_power(ed, 20) }
+    wait(1s)
+
+    since = checkpoint()
+    set_peer("smtp", :ok)
+    wait(15m)
+    expect since.outgoing_calls("MAIL").size == 3
+    expect last_as_reply(since.outgoing_calls("MAIL ann@")).body
+      .contains(if has_failed_again { "battery left" } else { "- Files" })
   })
 }

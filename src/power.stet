@@ -67,7 +67,7 @@ export mutation enter_reading(
     db.outage is some(started)
       and started.id != (old db).outage?.id
       and started.started_at == entered.read_at
-      and alerts.queue_for_administrators(outage_id: started.id) returned _
+      and alerts.queue_for_administrators(topic: :outage, outage_id: started.id) returned _
   }
 
   // Otherwise the outage goes on with every claim and report, and nobody is mailed.
@@ -217,7 +217,7 @@ fn check_power_is_still_off(db: State, outage_id: Text?, reading: Reading) {
 fn start_outage(edit db: State, edit tx: Tx, reading: Reading) {
   id = tx.new_id()
   if db.past_outages.has(id) { panic("the store gave out an id twice") }
-  alerts.queue_for_administrators(edit tx, id)
+  alerts.queue_for_administrators(edit tx, :outage, id)
   db.outage = Outage { id, started_at: reading.read_at, reading, reader_id: tx.user_id }
 
   outage_log.add(edit db, edit tx, :reading(reading))

@@ -2,6 +2,7 @@
 // outage, and the list after that is drawn up from them.
 import server/backend { Tx }
 import ../share/restart_order { Condition, Listing }
+import ./alerts
 import ./outage_log
 import ./outage_rows { Happening, Restart }
 import ./state { State }
@@ -28,6 +29,7 @@ pub fn open(edit db: State, edit tx: Tx, outage_id: Str) {
   if db.listed.size() == 0 { return }
   db.restart = Restart { outage_id, opened_at: tx.now }
   outage_log.add(edit db, edit tx, :list_opened(db.listed.size()))
+  alerts.queue_for_administrators(edit tx, :restart, outage_id)
 }
 
 pub fn end_if_all_back_up(edit db: State, edit tx: Tx) {

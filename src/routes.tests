@@ -2,7 +2,7 @@
 // after each step. The proofs are about one call. This covers who the caller is taken to be, the
 // log, History, the mail, and what outlasts a crash.
 import calls { Seen }
-import server/scenarios { TestClient, checkpoint, kill, start, wait }
+import server/scenarios { TestClient, checkpoint, kill, last_as_reply, start, wait }
 import ../share/battery { Reading }
 import ../share/progress { Claim }
 import ./account { signed_in }
@@ -229,7 +229,8 @@ fn run_on_both(actions: [Action]) {
   }
 
   end_and_compare_report(ed, edit model)
-  expect since.outgoing_calls("MAIL ann@").size == ed.send(Server.history.list()).size
+  mails = since.outgoing_calls("MAIL ann@").map(it => last_as_reply([it]).body)
+  expect mails.count(it => it.contains("battery left")) == ed.send(Server.history.list()).size
 }
 
 test "the server agrees with a plain model of an outage" (actions: Actions) with scenarios {
