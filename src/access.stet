@@ -5,17 +5,20 @@ import server/backend { Tx, User }
 import server/private_rows
 import ../share/plan { Plan }
 import ../share/progress { Claim }
+import ../share/restart_order { Listing, RestartClaim }
 import ./outage_rows { Outage, PastOutage, Restart }
 import ./roles { Role }
 import ./state { Instructions, State }
 
-pub table Duty  | least_role: Role | refusal: Str {
-  report_power  | :electrician     | "Only an electrician or an administrator can report on the power."
-  change_plan   | :administrator   | "Only an administrator can change the plan."
-  stop_machines | :administrator   | "Only an administrator can claim or stop a server."
-  invite_people | :administrator   | "Only an administrator can invite people."
-  free_claims   | :manager         | "Only its holder or a manager can release a claim."
-  give_roles    | :manager         | "Only a manager can give out that role."
+pub table Duty   | least_role: Role | refusal: Str {
+  report_power   | :electrician     | "Only an electrician or an administrator can report on the power."
+  change_plan    | :administrator   | "Only an administrator can change the plan."
+  stop_machines  | :administrator   | "Only an administrator can claim or stop a server."
+  start_machines | :administrator   | "Only an administrator can claim or start a server."
+  invite_people  | :administrator   | "Only an administrator can invite people."
+  free_claims    | :manager         | "Only its holder or a manager can release a claim."
+  end_restart    | :manager         | "Only a manager can say that all are running."
+  give_roles     | :manager         | "Only a manager can give out that role."
 }
 
 pub fn may(rank: Int, duty: Duty) -> Bool { rank >= duty.least_role.rank }
@@ -71,4 +74,23 @@ fn find_claim(db: State, tx: Tx, machine_id: Str) -> Claim {
   permit(tx.role, :stop_machines)
   db.claims.get(machine_id)
     else fail calls.invalid("That claim has been released, or the outage is over.")
+}
+
+pub fn own_restart_claim(tx: Tx, listing: Listing) -> RestartClaim {
+  held = find_restart_claim(listing)
+  if held.holder_id != tx.user_id {
+    fail calls.forbidden("Someone else has claimed that server.")
+  }
+
+  held
+}
+
+pub fn restart_claim_to_release(tx: Tx, listing: Listing) -> RestartClaim {
+  held = find_restart_claim(listing)
+  if held.holder_id != tx.user_id { permit(tx.role, :free_claims) }
+  held
+}
+
+fn find_restart_claim(listing: Listing) -> RestartClaim {
+  listing.held else fail calls.invalid("That claim has been released.")
 }

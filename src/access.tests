@@ -3,11 +3,13 @@ import server/access_test { Customer }
 import server/scenarios { TestClient, anonymous }
 import server/two_worlds
 import ../share/progress { Claim }
+import ../share/restart_order { RestartClaim }
 import ./account { signed_in }
 import ./main { play }
 import ./people { id_of, invited }
-import ./planning { Details, add_machine, edit_machine }
+import ./planning { Details, add_machine, edit_machine, remove_machine }
 import ./power { cut_power, power_back, reading }
+import ./restart { bring_up, releasing, undoing }
 import ./shutdown { seen_claim, stop, take_on }
 
 // This finds each export by itself, and fails if a role can use one that isn't listed for it.
@@ -47,6 +49,7 @@ fn set_up_users(name: Str) -> Customer {
     staff_only: [
       "/_calls/people/*",
       "/_calls/power/*",
+      "/_calls/restart/*",
       "/_calls/shutdown/*",
       "/_calls/planning/* except /_calls/planning/current",
     ],
@@ -55,16 +58,36 @@ fn set_up_users(name: Str) -> Customer {
       (observer, not_for_observers),
       (electrician, "{not_for_observers} /_calls/power/*"),
       (administrator, only_for_managers),
+      (administrator, "/_calls/restart/confirm_all_running"),
     ],
     leavers: [(leaver, removal)],
   }
 }
 
-// Leaves one outage over, and another going on.
+// Everyone shares one plan, and a restart list's mail names its servers. So the user's name, by
+// which the test knows a leak, goes only in a server's instructions.
+fn add_own_machine(manager: TestClient, name: Str, waits_for: List<Text>) -> Text {
+  manager.send(Server.planning.add(Details {
+    name: "Server {manager.send(Server.planning.current()).machines.size}",
+    minutes: 5,
+    waits_for,
+    instructions: "ssh {name} poweroff",
+    start_instructions: "ipmi {name} poweron",
+  }))
+}
+
+// Leaves one outage over, with its restart, and another going on.
 fn set_up_outage(manager: TestClient, name: Str) {
-  first = add_machine(manager, "{name} app", 5, [])
-  _ = add_machine(manager, "{name} storage", 5, [first])
-  manager.send(power_back(manager, cut_power(manager, 30)))
+  first = add_own_machine(manager, name, [])
+  _ = add_own_machine(manager, name, [first])
+  remove_machine(manager, add_own_machine(manager, name, []))
+  ended = cut_power(manager, 0)
+  manager.send(power_back(manager, ended))
+  bring_up(manager, first, even_out_of_turn: true)
+  manager.send(undoing(manager, first))
+  manager.send(releasing(manager, first))
+  manager.send(Server.restart.confirm_all_running(ended))
+
   _ = manager.send(reading(25, outage_id: cut_power(manager, 30)))
   take_on(manager, first)
   manager.send(Server.shutdown.report_started(seen_claim(manager, first), false))
@@ -145,12 +168,18 @@ test "instructions that are written during an outage stay out of its log and its
 fn try_an_outage(electrician: TestClient, machine_id: Str) {
   outage_id = cut_power(electrician, 30)
   seen = Seen.of(Claim { machine_id, holder_id: "", claimed_at: Moment.epoch() })
+  seen_listed = Seen.of(RestartClaim { holder_id: "", claimed_at: Moment.epoch() })
   for call in [
     Server.shutdown.claim_machine(outage_id, machine_id),
     Server.shutdown.report_started(seen, true),
     Server.shutdown.report_stopped(seen, true),
     Server.shutdown.undo(seen),
     Server.shutdown.release(seen),
+    Server.restart.claim_machine(outage_id, machine_id),
+    Server.restart.report_back_up(outage_id, machine_id, seen_listed, true),
+    Server.restart.undo(outage_id, machine_id, seen_listed),
+    Server.restart.release(outage_id, machine_id, seen_listed),
+    Server.restart.confirm_all_running(outage_id),
   ] {
     expect electrician.send(call) fails e and e.kind is :forbidden
   }

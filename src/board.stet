@@ -27,6 +27,7 @@ pub data LiveRestart {
   outage_id: Text,
   opened_at: Moment,
   listed: Map<Text, Listing>,  // by machine id
+  holders: Map<Text, Text>,    // names, by user id
   log: List<LogEntry>,
 }
 
@@ -70,10 +71,12 @@ fn shown(db: State, outage: Outage) -> LiveOutage {
 }
 
 fn shown_restart(db: State, restart: Restart) -> LiveRestart {
+  claims = db.listed.all().values().filter_map(listing => listing.held)
   LiveRestart {
     outage_id: restart.outage_id,
     opened_at: restart.opened_at,
     listed: db.listed.all().to_map(),
+    holders: Map.of(claims, held => (held.holder_id, Text(account.name_of(db, held.holder_id)))),
     log: outage_log.newest_of_restart(db, restart.outage_id, log_entries_shown),
   }
 }

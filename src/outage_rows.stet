@@ -32,6 +32,7 @@ pub type Happening =
   | list_opened(servers: Int)
   | list_interrupted  // A reading started another outage.
   | all_back_up
+  | all_running  // A manager said so.
 
 pub type Step =
   | added
@@ -44,6 +45,8 @@ pub type Step =
   | stopped
   | stopped_out_of_turn
   | undone
+  | back_up
+  | back_up_out_of_turn
 
 pub Happening is Json
 pub Step is Json

@@ -70,6 +70,12 @@ export mutation remove(edit db: State, edit tx: Tx, seen: Seen<Machine>) {
     fail calls.invalid("{machine.name} has been claimed in this outage, so it can't be removed.")
   }
 
+  if db.listed.get(machine.id)?.held is not none {
+    fail calls.invalid(
+      "{machine.name} has been claimed on the restart list, so it can't be removed."
+    )
+  }
+
   db.plan = plan_edits.without_machine(db.plan, machine.id) catch problem { fail refusal(problem) }
   db.instructions.remove(machine.id)
   db.listed.remove(machine.id)

@@ -9,6 +9,7 @@ import ./account { Me }
 import ./board { Board }
 import ./history { Overview, Report }
 import ./planning { Details }
+import ./restart
 import ./roles { Role }
 import ./shutdown
 import ./state { Instructions, State }
@@ -20,6 +21,7 @@ pub type Query =
   | plan
   | details(id: Text)
   | my_instructions
+  | my_start_instructions
   | past_outages
   | report(id: Text)
 
@@ -41,6 +43,7 @@ fn reply_to(user: User, db: State, asked: Query) -> Reply {
     :plan => :plan(planning.current(user, db))
     :details(id) => :details(planning.details(user, db, id))
     :my_instructions => :my_instructions(shutdown.my_instructions(user, db))
+    :my_start_instructions => :my_instructions(restart.my_instructions(user, db))
     :past_outages => :past_outages(history.list(user, db))
     :report(id) => :report(history.report(user, db, id))
   } catch failure {

@@ -38,7 +38,8 @@ pub fn end_if_all_back_up(edit db: State, edit tx: Tx) {
   }
 }
 
-fn finish(edit db: State, edit tx: Tx, reason: Happening) {
+// Ends the list with every machine running.
+pub fn finish(edit db: State, edit tx: Tx, reason: Happening) {
   outage_log.add(edit db, edit tx, reason)
   db.restart = none
   db.listed.clear()

@@ -10,6 +10,7 @@ import ./people
 import ./planning
 import ./power
 import ./reset
+import ./restart
 import ./shutdown
 import ./state { database }
 
@@ -29,6 +30,7 @@ pub fn add(edit router: backend.Router) {
   planning.add_routes(edit router)
   power.add_routes(edit router)
   reset.add_routes(edit router)
+  restart.add_routes(edit router)
   shutdown.add_routes(edit router)
   backend.add_sign_out(edit router, database)
   router.background(() => account_mail.send_links(database))

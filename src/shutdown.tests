@@ -49,7 +49,7 @@ test "of four administrators who claim a server at once, just one gets it" with 
 }
 
 // Sends each call from its own client at once, and returns which were accepted.
-fn race(calls_by_client: [(TestClient, ExportCall<()>)]) -> List<Bool> {
+pub fn race(calls_by_client: [(TestClient, ExportCall<()>)]) -> List<Bool> {
   statuses = tasks.map_index(calls_by_client.size, i => {
     (client, call) = calls_by_client[i]
     client.post_call(call).status()

@@ -28,6 +28,8 @@ fn describe(what: Happening) -> Text {
     :machine(:started_out_of_turn, name) => "started to stop {name}, out of turn"
     :machine(:stopped, name) => "reported {name} stopped"
     :machine(:stopped_out_of_turn, name) => "reported {name} stopped, out of turn"
+    :machine(:back_up, name) => "reported {name} back up"
+    :machine(:back_up_out_of_turn, name) => "reported {name} back up, out of turn"
     :machine(:undone, name) => "took back their last report on {name}"
     :margin_set(minutes) => "set the safety margin to {minutes} min"
     :power_back => "reported the power back"
@@ -37,6 +39,7 @@ fn describe(what: Happening) -> Text {
       "opened the restart list, with {servers.with_noun("server", "servers")}"
     :list_interrupted => "ended the list, since the power had failed again"
     :all_back_up => "finished the list, with every server on it back up"
+    :all_running => "confirmed that all are running, which ended the list"
   }
 }
 

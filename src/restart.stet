@@ -1,0 +1,114 @@
+// Claiming a machine on the restart list, and reporting on it. Each call names the list by its
+// outage's id, so that a press that was meant for one list can't land on the next.
+import calls { Seen }
+import server/backend { Tx, User }
+import ../share/restart_order { Listing, RestartClaim }
+import ./access
+import ./account
+import ./outage_log
+import ./outage_rows { Step }
+import ./planning { find_machine }
+import ./restart_list
+import ./state { State }
+
+// How to start each machine that the user holds and that isn't back up, by its id.
+export query my_instructions(user: User, db: State) -> Map<Text, Text> {
+  access.permit(user.role, :start_machines)
+  mine = db.listed.all()
+    .to_list()
+    .filter(((_, listing)) => listing.held?.holder_id == user.id and not listing.is_back_up())
+  Map.of(mine, ((id, _)) => (id, Text(access.instructions(db, user.role, id).to_start)))
+}
+
+export mutation claim_machine(edit db: State, edit tx: Tx, outage_id: Text, id: Text) {
+  listing = find_listing(db, tx, outage_id, id)
+  machine = find_machine(db, id)
+  if listing.held is some(held) {
+    if held.holder_id == tx.user_id { return }
+    fail calls.invalid("{account.name_of(db, held.holder_id)} has already claimed {machine.name}.")
+  }
+
+  claimed = RestartClaim { holder_id: tx.user_id, claimed_at: tx.now }
+  set_claim(edit db, id, listing, claimed)
+  outage_log.add(edit db, edit tx, :machine(:claimed, machine.name))
+}
+
+// The machine then isn't back up, whatever had been reported.
+// allow(mass-assignment): `seen` is only compared.
+export mutation release(
+  edit db: State,
+  edit tx: Tx,
+  outage_id: Text,
+  id: Text,
+  seen: Seen<RestartClaim>,
+) {
+  listing = find_listing(db, tx, outage_id, id)
+  seen.check_unchanged(access.restart_claim_to_release(tx, listing))
+  set_claim(edit db, id, listing, none)
+  outage_log.add(edit db, edit tx, :machine(:released, find_machine(db, id).name))
+}
+
+// `even_out_of_turn` says that the holder has been warned of what isn't back up.
+// allow(mass-assignment): `seen` is only compared.
+export mutation report_back_up(
+  edit db: State,
+  edit tx: Tx,
+  outage_id: Text,
+  id: Text,
+  seen: Seen<RestartClaim>,
+  even_out_of_turn: Bool,
+) {
+  listing = find_listing(db, tx, outage_id, id)
+  held = access.own_restart_claim(tx, listing)
+  seen.check_unchanged(held)
+  if listing.is_back_up() { fail calls.invalid("You've already reported that.") }
+
+  machine = find_machine(db, id)
+  awaited = restart_order.blockers(db.plan, id, db.listed.all().to_map())
+  if not awaited.is_empty() and not even_out_of_turn {
+    fail calls.invalid("{machine.name} has to wait for {awaited.join(", ")}.")
+  }
+
+  set_claim(edit db, id, listing, RestartClaim { ..held, back_up_at: tx.now })
+  step = if awaited.is_empty() { Step.back_up } else { Step.back_up_out_of_turn }
+  outage_log.add(edit db, edit tx, :machine(step, machine.name))
+  restart_list.end_if_all_back_up(edit db, edit tx)
+}
+
+// Takes back the holder's report.
+// allow(mass-assignment): `seen` is only compared.
+export mutation undo(
+  edit db: State,
+  edit tx: Tx,
+  outage_id: Text,
+  id: Text,
+  seen: Seen<RestartClaim>,
+) {
+  listing = find_listing(db, tx, outage_id, id)
+  held = access.own_restart_claim(tx, listing)
+  seen.check_unchanged(held)
+  if not listing.is_back_up() { fail calls.invalid("You haven't reported anything yet.") }
+
+  set_claim(edit db, id, listing, RestartClaim { ..held, back_up_at: none })
+  outage_log.add(edit db, edit tx, :machine(:undone, find_machine(db, id).name))
+}
+
+export mutation confirm_all_running(edit db: State, edit tx: Tx, outage_id: Text) {
+  access.permit(tx.role, :end_restart)
+  check_list_is_open(db, outage_id)
+  restart_list.finish(edit db, edit tx, :all_running)
+}
+
+fn check_list_is_open(db: State, outage_id: Str) {
+  if db.restart?.outage_id != outage_id { fail calls.invalid("That restart list has ended.") }
+}
+
+fn find_listing(db: State, tx: Tx, outage_id: Str, id: Str) -> Listing {
+  access.permit(tx.role, :start_machines)
+  check_list_is_open(db, outage_id)
+  db.listed.get(id) else fail calls.not_found("That server isn't on the restart list.")
+}
+
+fn set_claim(edit db: State, id: Str, listing: Listing, held: RestartClaim?) {
+  db.listed.put(id, Listing { ..listing, was_claimed: true, held })
+}

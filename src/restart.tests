@@ -1,0 +1,176 @@
+// Claims and reports on the restart list. Its scenes are described in restart_list.tests.
+import calls { ExportCall }
+import server/scenarios { TestClient, kill, start, wait }
+import ./account { signed_in }
+import ./main { play }
+import ./people { id_of }
+import ./planning { remove_machine }
+import ./power { cut_power }
+import ./restart_list {
+  Mine, conditions, live_list, restart_scene, restore_power, untouched_outage,
+}
+import ./shutdown { race, stop }
+
+with scenarios
+
+pub fn take_up(client: TestClient, id: Str) {
+  client.send(Server.restart.claim_machine(live_list(client).outage_id, id))
+}
+
+fn seen_on_list(client: TestClient, id: Str) -> Seen<RestartClaim> {
+  Seen.of(live_list(client).listed.get(id)?.held else panic("unclaimed"))
+}
+
+// These are what the client would send from an up-to-date screen.
+pub fn releasing(client: TestClient, id: Str) -> ExportCall<()> {
+  Server.restart.release(live_list(client).outage_id, id, seen_on_list(client, id))
+}
+
+pub fn reporting_up(client: TestClient, id: Str, even_out_of_turn: Bool = false) -> ExportCall<()> {
+  outage_id = live_list(client).outage_id
+  Server.restart.report_back_up(outage_id, id, seen_on_list(client, id), even_out_of_turn)
+}
+
+pub fn undoing(client: TestClient, id: Str) -> ExportCall<()> {
+  Server.restart.undo(live_list(client).outage_id, id, seen_on_list(client, id))
+}
+
+pub fn bring_up(client: TestClient, id: Str, even_out_of_turn: Bool = false) {
+  take_up(client, id)
+  client.send(reporting_up(client, id, even_out_of_turn: even_out_of_turn))
+}
+
+test "of two administrators who claim a listed server at once, just one gets it" {
+  play(() => {
+    Mine { ann, bo, room, outage_id, .. } = restart_scene()
+    claiming = Server.restart.claim_machine(outage_id, room.database)
+    simulate(only: [], () => {
+      [has_ann_won, has_bo_won] = race([(ann, claiming), (bo, claiming)]) else never
+      expect has_ann_won != has_bo_won
+      expect live_list(ann).holders.values() == [if has_ann_won { "ann" } else { "bo" }]
+    })
+  })
+}
+
+test "nobody else can take a listed server or report on it, even after a crash" {
+  play(() => {
+    Mine { ann, bo, ed, room, .. } = restart_scene()
+    take_up(ann, room.files)
+    kill()
+    start([])
+    for other in [copy bo, signed_in("manager")] {
+      expect take_up(other, room.files) fails e and e.message == "ann has already claimed Files."
+      expect other.send(reporting_up(other, room.files)) fails e and e.kind is :forbidden
+      expect other.send(undoing(other, room.files)) fails e and e.kind is :forbidden
+    }
+
+    expect bo.send(releasing(bo, room.files)) fails e and e.kind is :forbidden
+    expect take_up(ed, room.database) fails e and e.kind is :forbidden
+    expect take_up(bo, room.storage) fails e
+      and e.message == "That server isn't on the restart list."
+  })
+}
+
+test "a demoted holder can't report, and a manager frees the server unless they've missed a report" {
+  play(() => {
+    Mine { ann, bo, room, .. } = restart_scene()
+    take_up(ann, room.files)
+    (manager, stale) = (signed_in("manager"), releasing(ann, room.files))
+    ann.send(reporting_up(ann, room.files))
+    manager.send(Server.people.set_role(id_of(manager, "ann"), :electrician))
+    expect ann.send(undoing(ann, room.files)) fails e and e.kind is :forbidden
+    expect manager.send(stale) fails e and e.code == "changed_elsewhere"
+    manager.send(releasing(manager, room.files))
+    expect live_list(bo).listed.get(room.files) == Listing { condition: :off, was_claimed: true }
+  })
+}
+
+test "reporting out of turn has to be deliberate, and is logged as such" {
+  play(() => {
+    Mine { ann, room, .. } = restart_scene()
+    expect bring_up(ann, room.dispatch) fails e
+      and e.message == "Dispatch has to wait for Database."
+    bring_up(ann, room.dispatch, even_out_of_turn: true)
+    expect live_list(ann).log[0].what == :machine(:back_up_out_of_turn, "Dispatch")
+    bring_up(ann, room.database, even_out_of_turn: each(false, true))
+    expect live_list(ann).log[0].what == :machine(:back_up, "Database")
+  })
+}
+
+test "a server that's back up is left off the next list, unless that was taken back" {
+  play(() => {
+    Mine { ann, ed, room, .. } = restart_scene()
+    for id in [room.database, room.files] { bring_up(ann, id) }
+    ann.send(undoing(ann, room.files))
+    wait(1h)
+    _ = cut_power(ed, 30)
+    restore_power(ed)
+    expect conditions(ed) == ["Files unsure", "Dispatch unsure"]
+  })
+}
+
+test "only a manager can say that all are running, and nothing is then carried over" {
+  play(() => {
+    Mine { ann, bo, ed, room, outage_id } = restart_scene()
+    take_up(bo, room.database)
+    confirming = Server.restart.confirm_all_running(outage_id)
+    expect ann.send(confirming) fails e and e.kind is :forbidden
+    signed_in("manager").send(confirming)
+    expect conditions(ed) is none
+    wait(1m)
+    _ = cut_power(ed, 30)
+    restore_power(ed)
+    expect conditions(ed) is none
+  })
+}
+
+test "a press that was meant for an ended list doesn't land on the next" {
+  play(() => {
+    Mine { ed, room, outage_id, .. } = restart_scene()
+    manager = signed_in("manager")
+    take_up(manager, room.files)
+    stale = [
+      Server.restart.claim_machine(outage_id, room.database),
+      Server.restart.confirm_all_running(outage_id),
+      reporting_up(manager, room.files),
+      undoing(manager, room.files),
+      releasing(manager, room.files),
+    ]
+    wait(1m)
+    _ = cut_power(ed, 30)
+    if each(false, true) { restore_power(ed) }
+    for call in stale {
+      expect manager.send(call) fails e and e.message == "That restart list has ended."
+    }
+  })
+}
+
+test "a server waits for one beyond a running server, until that's released and removed" {
+  play(() => {
+    Mine { ann, bo, ed, room, .. } = untouched_outage()
+    stop(ann, room.dispatch)
+    stop(ann, room.storage, even_out_of_turn: true)
+    restore_power(ed)
+    expect bring_up(ann, room.dispatch) fails e and e.message == "Dispatch has to wait for Storage."
+
+    take_up(bo, room.storage)
+    expect remove_machine(ann, room.storage) fails e and e.message.contains("has been claimed")
+    bo.send(releasing(bo, room.storage))
+    remove_machine(ann, room.storage)
+    expect conditions(ed) == ["Dispatch off"] and live_list(ed).listed.size == 1
+    ann.send(reporting_up(ann, room.dispatch))
+    expect conditions(ed) is none
+  })
+}
+
+test "an administrator is sent how to start the servers that they hold and that aren't up" {
+  play(() => {
+    Mine { ann, bo, ed, room, .. } = restart_scene()
+    take_up(ann, room.dispatch)
+    bring_up(ann, room.files)
+    take_up(bo, room.database)
+    sent = ann.send(Server.restart.my_instructions())
+    expect sent.size == 1 and sent.get(room.dispatch) == "ipmi Dispatch poweron"
+    expect ed.send(Server.restart.my_instructions()) fails e and e.kind is :forbidden
+  })
+}
