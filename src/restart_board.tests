@@ -1,9 +1,14 @@
 // The restart list, through the page. Its scenes are described in restart_list.tests.
 import test_tabs { BrowserTab, css }
 import server/scenarios { wait }
+import ./account { signed_in }
 import ./main { play }
 import ./planning { edit_machine }
-import ./restart_list { Mine, restart_scene, restore_power, untouched_outage }
+import ./restart { take_up }
+import ./restart_list {
+  Mine, live_list, restart_scene, restore_power, untouched_outage, wait_until,
+}
+import ./shutdown { press, statuses_on }
 
 with scenarios, test_tabs
 
@@ -48,5 +53,78 @@ test "after a flat battery every server is listed, and the order follows an edit
     wait(2s)
     expect rows_on(tab)[..2]
       == ["Files Unsure Ready Unclaimed", "Storage Waits for Files Unsure Waiting Unclaimed"]
+  })
+}
+
+test "the servers are brought up in turn, and the list then ends" {
+  set_time_limit(2m)
+  play(() => {
+    mine = restart_scene()
+    (ann, bo, ed) = (mine.ann.open_tab("/"), mine.bo.open_tab("/"), mine.ed.open_tab("/"))
+    press(bo, ["Claim Database"])
+    press(ann, ["Claim Dispatch", "Back up Dispatch"])
+    expect ann.is_visible("It should wait for Database to be back up.")
+    press(ann, ["Cancel", "Claim Files"])
+    expect statuses_on(ed) == ["Ready", "Ready", "Waiting"]
+    expect bo.texts(css(".job-instructions")) == ["ipmi Database poweron"]
+    expect not ed.received_text().contains("poweron") and not ann.is_visible("All are running")
+
+    wait_until("09:20:00")
+    press(bo, ["Back up Database"])
+    wait(2s)
+    expect statuses_on(ed) == ["Back up", "Ready", "Ready"] and ed.is_visible("1 of 3 back up")
+    expect rows_on(ed)[0].starts_with("Database Since 09:20 Unsure Back up bo")
+
+    wait_until("09:21:00")
+    press(ann, ["Back up Files"])
+    wait_until("09:25:00")
+    press(ann, ["Back up Dispatch"])
+    wait(2s)
+    expect ed.is_visible("No outage reported") and rows_on(ed).is_empty()
+  })
+}
+
+test "a holder reports out of turn, takes that back, and releases the server" {
+  play(() => {
+    tab = restart_scene().ann.open_tab("/")
+    press(tab, ["Claim Dispatch", "Back up Dispatch", "Go ahead"])
+    expect tab.is_visible("1 of 3 back up")
+    for mistake in ["It isn't back up yet", "Release my claim"] {
+      press(tab, ["More for Dispatch", mistake])
+    }
+
+    expect tab.is_visible("0 of 3 back up") and tab.is_visible("Claim Dispatch")
+    expect tab.texts(css(".log p")).reversed()[1..] == [
+      "ann claimed Dispatch.",
+      "ann reported Dispatch back up, out of turn.",
+      "ann took back their last report on Dispatch.",
+      "ann released Dispatch.",
+    ]
+  })
+}
+
+test "a claim or a report on the list counts once, even if its reply is lost" {
+  play(() => {
+    ann = restart_scene().ann
+    tab = ann.open_tab("/")
+    for label in ["Claim Files", "Back up Files"] {
+      tab.set_network(:lost_reply(1))
+      tab.click(label)
+      wait(10s)
+    }
+
+    expect statuses_on(tab)[1] == "Back up" and live_list(ann).log.size == 3
+  })
+}
+
+test "a manager frees a listed server, or confirms that all are running while one is held" {
+  play(() => {
+    Mine { bo, room, .. } = restart_scene(power_back_at: "09:30:00")
+    for id in [room.storage, room.files] { take_up(bo, id) }
+    tab = signed_in("manager").open_tab("/")
+    press(tab, ["More for Files", "Release their claim", "Release", "All are running", "Cancel"])
+    expect tab.is_visible("Claim Files") and tab.is_visible("0 of 4 back up")
+    press(tab, ["All are running", "End the list"])
+    expect tab.is_visible("No outage reported")
   })
 }

@@ -211,8 +211,8 @@ test "claims end with their outage" with scenarios {
 // ## Through the page
 // Each scene's reading is from just after 09:00, so its 30 minutes run out at 09:30.
 
-fn deadlines_on(tab: BrowserTab) -> List<Text> { tab.texts(css(".job-time strong")) }
-fn statuses_on(tab: BrowserTab) -> List<Text> { tab.texts(css(".job-status")) }
+pub fn deadlines_on(tab: BrowserTab) -> List<Text> { tab.texts(css(".job-time strong")) }
+pub fn statuses_on(tab: BrowserTab) -> List<Text> { tab.texts(css(".job-status")) }
 
 test "everyone sees each server's deadline, and what's running late" with scenarios, test_tabs {
   play(() => {
@@ -352,7 +352,7 @@ fn first_row_style(tab: BrowserTab, selector: Str) -> Text {
 }
 
 // The page drops a second press that comes hard on the heels of the first.
-fn press(tab: BrowserTab, labels: [Str]) {
+pub fn press(tab: BrowserTab, labels: [Str]) {
   for label in labels {
     wait(1s)
     tab.click(label)

@@ -34,7 +34,7 @@ view BoardScreen() at "/" in Shell {
       }
     </PowerOnPanel>
     if @board.restart is some(restart) {
-      <RestartBoard key={restart.outage_id} restart={restart} plan={@board.plan}/>
+      <RestartBoard key={restart.outage_id} list={restart} plan={@board.plan} me={@me}/>
     }
     <RecentOutages/>
   }

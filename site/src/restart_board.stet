@@ -2,8 +2,11 @@
 import locale
 import ../../share/plan { Plan }
 import ../../share/restart_order { Start }
+import ../../src/account { Me }
 import ../../src/board { LiveRestart }
+import ../../src/restart
 import ./log_list { LogList }
+import ./restart_controls { AllRunningButton, RestartControls }
 import ./wording
 
 table Status | label: Str | tone: Literal {
@@ -17,15 +20,18 @@ fn status_of(start: Start) -> Status {
   if start.blockers.is_empty() { :ready } else { :waiting }
 }
 
-pub fn progress_of(restart: LiveRestart) -> Text {
-  "{restart.listed.count((_, listing) => listing.is_back_up())} of {restart.listed.size} back up"
+pub fn progress_of(list: LiveRestart) -> Text {
+  "{list.listed.count((_, listing) => listing.is_back_up())} of {list.listed.size} back up"
 }
 
-pub view RestartBoard(restart: LiveRestart, plan: Plan) {
-  live starts = restart_order.starts(plan, restart.listed)
+pub view RestartBoard(list: LiveRestart, plan: Plan, me: Me) {
+  live starts = restart_order.starts(plan, list.listed)
 
   <section>
-    <header><h2>"Restart list"</h2></header>
+    <header>
+      <h2>"Restart list"</h2>
+      if me.duties.has(:end_restart) { <AllRunningButton outage_id={list.outage_id}/> }
+    </header>
     <ol class="jobs starts">
       <li class="job-headings" aria-hidden="true">
         <span>"Server"</span>
@@ -34,7 +40,7 @@ pub view RestartBoard(restart: LiveRestart, plan: Plan) {
         <span>"Administrator"</span>
       </li>
       for start in @starts key start.machine.id {
-        <StartRow start={start}/>
+        <StartRow start={start} list={list} me={me}/>
       }
     </ol>
     <p class="muted">
@@ -43,11 +49,11 @@ pub view RestartBoard(restart: LiveRestart, plan: Plan) {
   </section>
   <section>
     <header><h2>"Latest reports"</h2></header>
-    <LogList entries={restart.log}/>
+    <LogList entries={list.log}/>
   </section>
 }
 
-view StartRow(start: Start) {
+view StartRow(start: Start, list: LiveRestart, me: Me) {
   live status = status_of(start)
 
   <li class="job job-{@status.tone}" tabindex="-1">
@@ -66,6 +72,16 @@ view StartRow(start: Start) {
       }
     </div>
     <div class="job-status"><span class="badge {@status.tone}">{@status.label}</span></div>
-    <div class="job-holder"><span class="muted">"Unclaimed"</span></div>
+    <div class="job-holder"><RestartControls start={start} list={list} me={me}/></div>
+    if start.listing.held?.holder_id == me.id and me.duties.has(:start_machines) {
+      <Instructions machine_id={start.machine.id}/>
+    }
   </li>
+}
+
+view Instructions(machine_id: Str) {
+  live mine = Server.restart.my_instructions()  // The rows share one request.
+  live text = @mine?.get(machine_id) else ""
+
+  if not @text.is_blank() { <p class="job-instructions">{@text}</p> }
 }
