@@ -29,6 +29,8 @@ pub data Report {
   battery_left: Seconds?,  // when the power was reported back, going by the last reading
   machines: List<MachineReport>,
   log: List<LogEntry>,
+  restart_log: List<LogEntry>,  // empty if there was no restart list
+  all_back_up_at: Moment?,
 }
 
 // These keep a query's work from growing with the years.
@@ -42,11 +44,14 @@ export query list(user: User, db: State) -> List<Overview> {
 
 export query report(user: User, db: State, id: Text) -> Report {
   past = access.past_outage(db, user, id)
+  restart_log = outage_log.newest_of_restart(db, id, log_entries_shown).reversed()
   Report {
     overview: Overview(id, past),
     battery_left: past.ended_at.map(end => past.last_reading.time_left(end)),
     machines: past.outcomes.map(outcome => MachineReport(db, outcome)),
     log: outage_log.newest(db, id, log_entries_shown).reversed(),
+    all_back_up_at: restart_log.last_where(entry => entry.what is :all_back_up | :all_running)?.at,
+    restart_log,
   }
 }
 

@@ -1,4 +1,5 @@
 // The list of past outages, and the report on one.
+import locale
 import extra/data_table
 import ../../src/history { MachineReport, Overview }
 import ./layout { Shell }
@@ -56,10 +57,23 @@ view ReportScreen(id: Text) at "/outages/{id}" in Shell {
     <h2>"Servers"</h2>
     <MachineTable machines={@report.machines}/>
   </section>
-  <section>
+  <section class="outage-log">
     <h2>"Log"</h2>
     <LogList entries={@report.log}/>
   </section>
+  if not @report.restart_log.is_empty() {
+    <section class="restart-log">
+      <h2>"Restart"</h2>
+      if @report.all_back_up_at is some(at) {
+        <p>
+          <strong>
+            "All were back up at {wording.time_of_day(at)} on {locale.moment_date(at)}."
+          </strong>
+        </p>
+      }
+      <LogList entries={@report.restart_log}/>
+    </section>
+  }
 }
 
 view MachineTable(machines: List<MachineReport>) {
