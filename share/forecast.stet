@@ -4,14 +4,27 @@ part proofs/forecast
 import ./battery { is_realistic, micros_per_minute, Reading }
 import ./deadlines { Deadline }
 import ./plan { comes_after, has_no_circle, Machine, must_follow, Plan }
-import ./progress { Claim, is_reported_stopped }
+import ./progress { Claim, counts_as_stopped }
 
 // A machine that's free to stop is due once its deadline is this close.
 const due_within = 3m
 
+// The machines that were already off at `since`, when the outage began, and haven't been started.
+pub data StillOff { ids: List<Text>, since: Moment }
+
 // A machine's part in an outage, which changes only when someone reports something. `blockers` has
 // the names of the running machines that it's waiting for.
-pub data Job { machine: Machine, held: Claim?, deadline: Deadline, blockers: List<Text> }
+pub data Job {
+  machine: Machine,
+  held: Claim?,
+  still_off_since: Moment?,
+  deadline: Deadline,
+  blockers: List<Text>,
+}
+
+pub fn Job.is_still_off(self) -> Bool { @still_off_since is not none }
+
+pub fn Job.is_unclaimed(self) -> Bool { @held is none and not @is_still_off() }
 
 pub type Status =
   | waiting
@@ -32,26 +45,30 @@ pub data Outlook { job: Job, status: Status, free_at: Moment, off_at: Moment }
 
 // In the plan's order. The lemmas in proofs/forecast.stet say what the deadlines and the blockers
 // amount to.
-pub fn jobs(plan: Plan, reading: Reading, claims: [Claim]) -> List<Job> {
+pub fn jobs(plan: Plan, reading: Reading, claims: [Claim], still_off: StillOff) -> List<Job> {
   claim result.size == plan.machines.size
   claim every i, job in result {
-    job.machine == plan.machines[i] and has_own_claim(job, claims)
+    job.machine == plan.machines[i]
+      and has_own_claim(job, claims)
+      and job.still_off_since
+        == if still_off.ids.has(job.machine.id) { some(still_off.since) } else { none }
   }
 
-  spec off = progress.stopped_ids(claims)
+  spec off = progress.stopped_ids(claims, still_off.ids)
   claim every i, job in result { job.deadline == deadlines.for_reading(plan, reading, off)[i] }
   claim every i, job in result {
     progress.blockers(plan, plan.machines[i], off) returns _
       and job.blockers == plan.names_of(progress.blockers(plan, plan.machines[i], off))
   }
 
-  stopped = progress.stopped_ids(claims)
+  stopped = progress.stopped_ids(claims, still_off.ids)
   var found = List<Job>()
   for i, deadline in deadlines.for_reading(plan, reading, stopped) {
     machine = plan.machines[i]
     found.push(Job {
       machine,
       held: claims.first_where(held => held.machine_id == machine.id),
+      still_off_since: if still_off.ids.has(machine.id) { still_off.since } else { none },
       deadline,
       blockers: plan.names_of(progress.blockers(plan, machine, stopped)),
     })
@@ -140,6 +157,7 @@ spec fn is_free_time_right(outlook: Outlook, earlier: [Outlook], now: Moment) ->
 
 spec fn is_off_time_right(outlook: Outlook, now: Moment) -> Bool {
   takes = 1m * outlook.job.machine.minutes
+  if outlook.job.still_off_since is some(since) { return outlook.off_at == since }
   match (outlook.job.held?.started_at, outlook.job.held?.stopped_at) {
     (_, some(stopped_at)) => outlook.off_at == stopped_at
     (some(started_at), none) => outlook.off_at == max(now, started_at + takes)
@@ -150,7 +168,8 @@ spec fn is_off_time_right(outlook: Outlook, now: Moment) -> Bool {
 // What each status means, in the terms of NOTES.md.
 spec fn is_status_right(job: Job, status: Status, off_at: Moment, now: Moment) -> Bool {
   Deadline { start_by, stop_by } = job.deadline
-  (started_at, is_off) = (job.held?.started_at, job.held?.stopped_at is not none)
+  (started_at, is_off) =
+    (job.held?.started_at, job.still_off_since is not none or job.held?.stopped_at is not none)
   is_untouched = started_at is none and not is_off
   is_on_course = is_untouched and now <= start_by and off_at <= stop_by
   takes = 1m * job.machine.minutes
@@ -169,6 +188,7 @@ spec fn is_status_right(job: Job, status: Status, off_at: Moment, now: Moment) -
 }
 
 fn Job.soonest_off(self, free_at: Moment, now: Moment) -> Moment {
+  if @still_off_since is some(since) { return since }
   if @held?.stopped_at is some(stopped_at) { return stopped_at }
   max(now, (@held?.started_at else free_at) + 1m * @machine.minutes)
 }
@@ -176,10 +196,10 @@ fn Job.soonest_off(self, free_at: Moment, now: Moment) -> Moment {
 fn Job.status(self, off_at: Moment, now: Moment) -> Status {
   // Nothing looks fine if it's going to miss its deadline, or looks off unless it's reported so.
   claim if off_at > @deadline.stop_by { result is :held_up | :late | :stopping_late | :stopped }
-  claim (result is :stopped) == (@held?.stopped_at is not none)
+  claim (result is :stopped) == (@still_off_since is not none or @held?.stopped_at is not none)
   claim is_status_right(self, result, off_at, now)
 
-  if @held?.stopped_at is not none { return :stopped }
+  if @is_still_off() or @held?.stopped_at is not none { return :stopped }
 
   will_miss = off_at > @deadline.stop_by
   if @held?.started_at is some(started_at) {

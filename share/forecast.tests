@@ -3,7 +3,7 @@ import ./plan { generated_plan, machine }
 const noon = Moment.epoch() + 12h
 
 // With 30 minutes of battery at noon, these have to start by 12:10, 12:14 and 12:24.
-fn outlooks_at(elapsed: Duration, claims: [Claim]) -> List<Outlook> {
+fn outlooks_at(elapsed: Duration, claims: [Claim], still_off: List<Text> = []) -> List<Outlook> {
   plan = Plan {
     machines: [
       machine("app", 4),
@@ -12,7 +12,13 @@ fn outlooks_at(elapsed: Duration, claims: [Claim]) -> List<Outlook> {
     ],
   }
 
-  work_forward(jobs(plan, Reading { minutes: 30, read_at: noon }, claims), noon + elapsed)
+  work_forward(
+    jobs(plan, Reading { minutes: 30, read_at: noon }, claims, StillOff {
+      ids: still_off,
+      since: noon,
+    }),
+    noon + elapsed,
+  )
 }
 
 fn statuses_at(elapsed: Duration, claims: [Claim] = []) -> List<Status> {
@@ -61,19 +67,38 @@ test "a machine that's stopping out of turn is allowed its full time until it ha
   expect statuses_at(11m, [stopped("database", 10m)])[0] is :ready
 }
 
+test "a machine that's still off needs no time, and holds nothing up" {
+  outlooks = outlooks_at(11m, [], still_off: ["app"])
+  expect outlooks.map(it => it.status) == [:stopped, :due, :waiting]
+  expect outlooks.map(it => it.job.is_unclaimed()) == [false, true, true]
+
+  // What comes after it still waits for what comes before it.
+  outlooks_around = outlooks_at(11m, [], still_off: ["database"])
+  expect outlooks_around[0].job.deadline.start_by == noon + 20m
+  expect outlooks_around[2].job.blockers == ["app"]
+}
+
 test "something is late just when the rest can't all be off before the battery runs out" (
   shape: List<(u8, u8)>,
   minutes: u8,
   elapsed: u8,
   stopped_bits: u16,
+  still_off_bits: u16,
 ) {
   (plan, reading) = (generated_plan(shape), Reading { minutes: Int(minutes) * 4, read_at: noon })
-  var claims = List<Claim>()
+  var claims = List<Claim>(), still_off = List<Text>()
   for i, listed in plan.machines {
-    if (Int(stopped_bits) >> i) & 1 == 1 { claims.push(stopped(listed.id, 0s)) }
+    if (Int(stopped_bits) >> i) & 1 == 1 {
+      claims.push(stopped(listed.id, 0s))
+    } else if (Int(still_off_bits) >> i) & 1 == 1 {
+      still_off.push(listed.id)
+    }
   }
 
-  outlooks = work_forward(jobs(plan, reading, claims), noon + 1m * Int(elapsed))
+  outlooks = work_forward(
+    jobs(plan, reading, claims, StillOff { ids: still_off, since: noon }),
+    noon + 1m * Int(elapsed),
+  )
   expect outlooks.any(it => it.status.is_late())
     == outlooks.any(it => it.off_at > reading.empty_at())
 }

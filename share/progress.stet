@@ -19,15 +19,16 @@ pub fn Claim.has_begun(self) -> Bool { @started_at is not none or @stopped_at is
 
 pub fn Claim.time_taken(self) -> Duration? { (try @stopped_at) - (try @started_at) }
 
-pub fn stopped_ids(claims: [Claim]) -> List<Text> {
-  claim every id: Text { result.has(id) == is_reported_stopped(claims, id) }
+// `still_off` has the ids of the machines that haven't been started since the last outage.
+pub fn stopped_ids(claims: [Claim], still_off: [Text]) -> List<Text> {
+  claim every id: Text { result.has(id) == counts_as_stopped(claims, still_off, id) }
 
-  claims.filter(held => held.stopped_at is not none).map(held => held.machine_id)
+  claims.filter(held => held.stopped_at is not none).map(held => held.machine_id) + still_off
 }
 
 // A machine that's claimed, or has only started to stop, is still running.
-pub spec fn is_reported_stopped(claims: [Claim], id: Str) -> Bool {
-  any held in claims { held.machine_id == id and held.stopped_at is not none }
+pub spec fn counts_as_stopped(claims: [Claim], still_off: [Text], id: Str) -> Bool {
+  still_off.has(id) or any held in claims { held.machine_id == id and held.stopped_at is not none }
 }
 
 // The running machines that this one is waiting for. If one has stopped out of turn, whatever that

@@ -154,7 +154,7 @@ fn check_turn(db: State, machine: Machine, even_out_of_turn: Bool) -> Bool {
 
   claim if db.is_valid() and succeeds { result == is_its_turn(db, machine.id) }
 
-  stopped = progress.stopped_ids(db.claims.all().values())
+  stopped = progress.stopped_ids(db.claims.all().values(), [])
   running = progress.blockers(db.plan, machine, stopped)
   prove if db.is_valid() {
     every id: Text {

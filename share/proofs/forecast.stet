@@ -1,4 +1,5 @@
-// What the board promises, from the plan, the reading and the claims that it's sent.
+// What the board promises, from what it's sent: the plan, the reading, the claims and what's still
+// off.
 part of forecast
 
 // ## Deadlines
@@ -8,14 +9,17 @@ pub proof fn waits_until_all_before_have_stopped(
   plan: Plan,
   reading: Reading,
   claims: [Claim],
+  still_off: StillOff,
   i: Size,
 ) {
   require i < plan.machines.size
-  claim jobs(plan, reading, claims)[i].blockers.is_empty() == every j in 0..i {
-    if comes_after(plan, i, j) { is_reported_stopped(claims, plan.machines[j].id) }
+  claim jobs(plan, reading, claims, still_off)[i].blockers.is_empty() == every j in 0..i {
+    if comes_after(plan, i, j) {
+      counts_as_stopped(claims, still_off.ids, plan.machines[j].id)
+    }
   }
 
-  spec stopped = progress.stopped_ids(claims)
+  spec stopped = progress.stopped_ids(claims, still_off.ids)
   spec running = progress.blockers(plan, plan.machines[i], stopped)
   prove if running.size > 0 {
     any other in plan.machines { other.id == running[0] }
@@ -24,8 +28,8 @@ pub proof fn waits_until_all_before_have_stopped(
   progress.is_clear_once_all_before_have_stopped(plan, stopped, i)
 }
 
-spec fn minutes_to_go(machine: Machine, claims: [Claim]) -> Int {
-  if is_reported_stopped(claims, machine.id) { 0 } else { machine.minutes }
+spec fn minutes_to_go(machine: Machine, claims: [Claim], still_off: StillOff) -> Int {
+  if counts_as_stopped(claims, still_off.ids, machine.id) { 0 } else { machine.minutes }
 }
 
 // When everything should be off, in microseconds. It's worked out afresh, and not by the code that
@@ -36,13 +40,19 @@ spec fn cutoff_micros(plan: Plan, reading: Reading) -> Int {
 
 // A machine that starts by its deadline is off by the cutoff, and before any that waits for it has
 // to start. Any later, and it would miss one or the other.
-pub proof fn deadline_is_last_safe_time(plan: Plan, reading: Reading, claims: [Claim], i: Size) {
+pub proof fn deadline_is_last_safe_time(
+  plan: Plan,
+  reading: Reading,
+  claims: [Claim],
+  still_off: StillOff,
+  i: Size,
+) {
   require reading.read_at >= Moment.epoch() and i < plan.machines.size
 
-  spec all = jobs(plan, reading, claims)
+  spec all = jobs(plan, reading, claims, still_off)
   spec stop_by = all[i].deadline.stop_by
   claim all[i].deadline.start_by.micros()
-      + minutes_to_go(plan.machines[i], claims) * micros_per_minute
+      + minutes_to_go(plan.machines[i], claims, still_off) * micros_per_minute
     == stop_by.micros()
   claim stop_by.micros() <= cutoff_micros(plan, reading)
   claim every j in 0..all.size {
@@ -63,17 +73,19 @@ pub proof fn battery_outlasts_every_chain(
   plan: Plan,
   reading: Reading,
   claims: [Claim],
+  still_off: StillOff,
   chain: [Size],
 ) {
   require reading.read_at >= Moment.epoch() and chain.size > 0
   require every i in chain { i < plan.machines.size }
   require every link in 1..chain.size { must_follow(plan, chain[link], chain[link - 1]) }
-  claim jobs(plan, reading, claims)[chain[0]].deadline.start_by.micros()
-      + (chain.sum(i => minutes_to_go(plan.machines[i], claims)) + plan.margin) * micros_per_minute
+  claim jobs(plan, reading, claims, still_off)[chain[0]].deadline.start_by.micros()
+      + (chain.sum(i => minutes_to_go(plan.machines[i], claims, still_off)) + plan.margin)
+        * micros_per_minute
     <= reading.read_at.micros() + reading.minutes * micros_per_minute
 
   if chain.size > 1 {
-    battery_outlasts_every_chain(plan, reading, claims, chain[1..])
+    battery_outlasts_every_chain(plan, reading, claims, still_off, chain[1..])
   }
 }
 
@@ -85,14 +97,15 @@ spec fn is_board(
   plan: Plan,
   reading: Reading,
   claims: [Claim],
+  still_off: StillOff,
   now: Moment,
 ) -> Bool {
   opaque
   is_realistic(reading.read_at)
     and claims.all_distinct(held => held.machine_id)
-    and jobs(plan, reading, claims) returns _
-    and work_forward(jobs(plan, reading, claims), now) returns _
-    and all == work_forward(jobs(plan, reading, claims), now)
+    and jobs(plan, reading, claims, still_off) returns _
+    and work_forward(jobs(plan, reading, claims, still_off), now) returns _
+    and all == work_forward(jobs(plan, reading, claims, still_off), now)
 }
 
 // The harm to rule out is a calm board while a server is heading for a crash. If it counts none as
@@ -102,17 +115,18 @@ pub proof fn calm_means_safe(
   plan: Plan,
   reading: Reading,
   claims: [Claim],
+  still_off: StillOff,
   now: Moment,
   i: Size,
 ) {
-  require is_board(all, plan, reading, claims, now) and i < all.size
+  require is_board(all, plan, reading, claims, still_off, now) and i < all.size
   require every outlook in all {
     not outlook.status.is_late() and (outlook.status is not :stopped or outlook.off_at <= now)
   }
 
   claim all[i].status is :stopped or all[i].off_at.micros() <= cutoff_micros(plan, reading)
 
-  board_fits(all, plan, reading, claims, now)
+  board_fits(all, plan, reading, claims, still_off, now)
   free_in_time(all, plan, cutoff_micros(plan, reading), now, i)
 }
 
@@ -124,10 +138,11 @@ pub proof fn alarm_means_danger(
   plan: Plan,
   reading: Reading,
   claims: [Claim],
+  still_off: StillOff,
   now: Moment,
   i: Size,
 ) {
-  require is_board(all, plan, reading, claims, now) and i < all.size
+  require is_board(all, plan, reading, claims, still_off, now) and i < all.size
   require all[i].status.is_late() or all[i].status is :held_up
   require every outlook in all {
     if outlook.status is :stopping | :slow | :stopping_late { outlook.job.blockers.is_empty() }
@@ -137,7 +152,7 @@ pub proof fn alarm_means_danger(
     outlook.status is not :stopped and outlook.off_at.micros() > cutoff_micros(plan, reading)
   }
 
-  board_fits(all, plan, reading, claims, now)
+  board_fits(all, plan, reading, claims, still_off, now)
   delay_reaches_cutoff(all, plan, cutoff_micros(plan, reading), now, i, i)
 }
 
@@ -187,11 +202,18 @@ spec fn all_fit(all: [Outlook], plan: Plan, cutoff: Int, now: Moment) -> Bool {
 }
 
 // The two inductions below work from these facts alone.
-proof fn board_fits(all: [Outlook], plan: Plan, reading: Reading, claims: [Claim], now: Moment) {
-  require is_board(all, plan, reading, claims, now)
+proof fn board_fits(
+  all: [Outlook],
+  plan: Plan,
+  reading: Reading,
+  claims: [Claim],
+  still_off: StillOff,
+  now: Moment,
+) {
+  require is_board(all, plan, reading, claims, still_off, now)
   claim all_fit(all, plan, cutoff_micros(plan, reading), now)
 
-  spec listed = jobs(plan, reading, claims)
+  spec listed = jobs(plan, reading, claims, still_off)
   prove all == work_forward(listed, now)
   prove all.size == plan.machines.size and listed.size == all.size
   prove every i in 0..all.size {
@@ -200,15 +222,15 @@ proof fn board_fits(all: [Outlook], plan: Plan, reading: Reading, claims: [Claim
 
   prove listed.all_distinct(job => job.machine.id)
   prove every i in 0..all.size {
-    (all[i].status is :stopped) == is_reported_stopped(claims, plan.machines[i].id)
+    (all[i].status is :stopped) == counts_as_stopped(claims, still_off.ids, plan.machines[i].id)
   }
 
   prove every i in 0..all.size { row_fits(all, plan, cutoff_micros(plan, reading), now, i) } by {
-    deadline_is_last_safe_time(plan, reading, claims, i)
+    deadline_is_last_safe_time(plan, reading, claims, still_off, i)
   }
 
   prove every i in 0..all.size { links_fit(all, plan, cutoff_micros(plan, reading), now, i) } by {
-    waits_until_all_before_have_stopped(plan, reading, claims, i)
+    waits_until_all_before_have_stopped(plan, reading, claims, still_off, i)
     prove is_free_time_right(all[i], all[..i], now)
 
     prove every j in 0..all.size {

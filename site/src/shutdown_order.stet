@@ -1,7 +1,7 @@
 // Every server's deadline and progress during an outage.
 import locale
 import ../../share/deadlines
-import ../../share/forecast { Outlook }
+import ../../share/forecast { Outlook, StillOff }
 import ../../share/plan { Plan }
 import ../../src/account { Me }
 import ../../src/board { LiveOutage }
@@ -35,7 +35,11 @@ fn by_urgency(plan: Plan) -> List<Int> {
 
 pub view ShutdownOrder(outage: LiveOutage, plan: Plan, me: Me) {
   var filter = Filter.everything
-  live jobs = forecast.jobs(plan, outage.reading, outage.claims)
+  live jobs = forecast.jobs(plan, outage.reading, outage.claims, StillOff {
+    ids: [],
+    since: outage.started_at,
+  })
+
   live order = by_urgency(plan)
   live in_plan_order = forecast.work_forward(@jobs, clock.now)
   live outlooks = @order.map(i => copy @in_plan_order[i])
