@@ -175,6 +175,7 @@ fn try_an_outage(electrician: TestClient, machine_id: Str) {
     Server.shutdown.report_stopped(seen, true),
     Server.shutdown.undo(seen),
     Server.shutdown.release(seen),
+    Server.shutdown.report_running(outage_id, machine_id),
     Server.restart.claim_machine(outage_id, machine_id),
     Server.restart.report_back_up(outage_id, machine_id, seen_listed, true),
     Server.restart.undo(outage_id, machine_id, seen_listed),

@@ -9,6 +9,7 @@ import ./access
 import ./account
 import ./outage_log { LogEntry }
 import ./outage_rows { Outage, Restart }
+import ./restart_list
 import ./state { State }
 
 pub data Board { plan: Plan, outage: LiveOutage?, restart: LiveRestart? }
@@ -19,6 +20,7 @@ pub data LiveOutage {
   reading: Reading,
   reader: Text,
   claims: List<Claim>,
+  still_off: List<Text>,     // machine ids
   holders: Map<Text, Text>,  // names, by user id
   log: List<LogEntry>,
 }
@@ -65,6 +67,7 @@ fn shown(db: State, outage: Outage) -> LiveOutage {
     reading: outage.reading,
     reader: account.name_of(db, outage.reader_id),
     claims,
+    still_off: restart_list.still_off_ids(db),
     holders: Map.of(claims, held => (held.holder_id, Text(account.name_of(db, held.holder_id)))),
     log: outage_log.newest(db, outage.id, log_entries_shown),
   }

@@ -225,7 +225,7 @@ test "an answer that comes after the power is reported back is refused" with tes
     wait(5s)
     tab.click(each("New power failure", "Same outage"))
     expect tab.has_text(css("body"), "The power has been reported back.")
-    expect tab.is_visible("No outage reported") and tab.value("Minutes on the display") == "40"
+    expect tab.is_visible("The power is back") and tab.value("Minutes on the display") == "40"
   })
 }
 

@@ -18,6 +18,7 @@ pub data MachineReport {
   planned: Seconds,
   took: Seconds?,
   stopped_at: Moment?,
+  is_still_off: Bool,
 }
 
 // The page shows these in tables.
@@ -60,7 +61,9 @@ fn Overview.new(id: Str, past: PastOutage) -> Overview {
     id,
     started_at: past.started_at,
     lasted: past.ended_at.map(end => end - past.started_at),
-    stopped: past.outcomes.count(outcome => outcome.held?.stopped_at is not none),
+    stopped: past.outcomes.count(
+      outcome => outcome.is_still_off or outcome.held?.stopped_at is not none
+    ),
     listed: past.outcomes.size,
   }
 }
@@ -72,5 +75,6 @@ fn MachineReport.new(db: State, outcome: Outcome) -> MachineReport {
     planned: 1m * outcome.minutes,
     took: outcome.held?.time_taken(),
     stopped_at: outcome.held?.stopped_at,
+    is_still_off: outcome.is_still_off,
   }
 }

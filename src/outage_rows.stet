@@ -14,7 +14,7 @@ pub data PastOutage {
 }
 
 // A machine and its claim, as they were when the outage was ended or closed.
-pub data Outcome { name: Text, minutes: Int, held: Claim? }
+pub data Outcome { name: Text, minutes: Int, held: Claim?, is_still_off: Bool = false }
 
 // The restart list that's open. `opened_at` is when the power was reported back.
 pub data Restart { outage_id: Text, opened_at: Moment }
@@ -47,6 +47,7 @@ pub type Step =
   | undone
   | back_up
   | back_up_out_of_turn
+  | running  // It had been taken for still off.
 
 pub Happening is Json
 pub Step is Json

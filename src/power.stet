@@ -111,7 +111,7 @@ export mutation enter_reading(
   reading = Reading { minutes, read_at: min(read_at, tx.now) }
   outage = db.outage else {
     check_power_is_still_off(db, outage_id, reading)
-    restart_list.interrupt(edit db, edit tx)
+    restart_list.interrupt(edit db, edit tx, reading.read_at)
     start_outage(edit db, edit tx, reading)
     return :followed
   }
@@ -176,6 +176,7 @@ fn add_to_history(edit db: State, outage: Outage, ended_at: Moment?) {
     name: machine.name,
     minutes: machine.minutes,
     held: db.claims.get(machine.id),
+    is_still_off: restart_list.is_still_off(db, machine.id),
   })
 
   db.past_outages.insert(outage.id, PastOutage {

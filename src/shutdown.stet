@@ -9,6 +9,7 @@ import ./outage_log
 import ./outage_rows { Step }
 import ./planning { find_machine }
 import ./power
+import ./restart_list
 import ./roles { Role }
 import ./state { State }
 
@@ -24,11 +25,12 @@ export query my_instructions(user: User, db: State) -> Map<Text, Text> {
 }
 
 export mutation claim_machine(edit db: State, edit tx: Tx, outage_id: Text, id: Text) {
-  // An administrator gets any listed server that nobody else holds.
+  // An administrator gets any server in the plan that nobody else holds, unless it's still off.
   claim succeeds
     == (is_administrator(old tx)
       and (old db).outage?.id == outage_id
       and has_id((old db).plan.machines, id)
+      and not is_still_off(old db, id)
       and ((old db).claims.row(id)?.holder_id else (old tx).user_id) == (old tx).user_id)
   claim if succeeds {
     db.claims.row(id)?.holder_id == (old tx).user_id
@@ -38,6 +40,10 @@ export mutation claim_machine(edit db: State, edit tx: Tx, outage_id: Text, id: 
   access.permit(tx.role, :stop_machines)
   _ = power.find_outage(db, outage_id)
   machine = find_machine(db, id)
+  if restart_list.is_still_off(db, id) {
+    fail calls.invalid("{machine.name} is still off. If it isn't, report that it's running first.")
+  }
+
   if db.claims.get(id) is some(held) {
     if held.holder_id == tx.user_id { return }
     fail calls.invalid("{account.name_of(db, held.holder_id)} has already claimed {machine.name}.")
@@ -45,6 +51,19 @@ export mutation claim_machine(edit db: State, edit tx: Tx, outage_id: Text, id: 
 
   db.claims.insert(id, Claim { machine_id: id, holder_id: tx.user_id, claimed_at: tx.now })
   outage_log.add(edit db, edit tx, :machine(:claimed, machine.name))
+}
+
+// For a machine that was taken for still off. It's then like any other that's unclaimed.
+export mutation report_running(edit db: State, edit tx: Tx, outage_id: Text, id: Text) {
+  access.permit(tx.role, :stop_machines)
+  _ = power.find_outage(db, outage_id)
+  machine = find_machine(db, id)
+  if not restart_list.is_still_off(db, id) {
+    fail calls.invalid("{machine.name} is no longer marked as still off.")
+  }
+
+  db.listed.remove(id)
+  outage_log.add(edit db, edit tx, :machine(:running, machine.name))
 }
 
 // The machine then counts as running, whatever had been reported.
@@ -154,12 +173,10 @@ fn check_turn(db: State, machine: Machine, even_out_of_turn: Bool) -> Bool {
 
   claim if db.is_valid() and succeeds { result == is_its_turn(db, machine.id) }
 
-  stopped = progress.stopped_ids(db.claims.all().values(), [])
+  stopped = progress.stopped_ids(db.claims.all().values(), restart_list.still_off_ids(db))
   running = progress.blockers(db.plan, machine, stopped)
   prove if db.is_valid() {
-    every id: Text {
-      stopped.has(id) == (db.claims.row(id)?.stopped_at is not none)
-    }
+    every id: Text { stopped.has(id) == is_stopped(db, id) }
   }
 
   prove every i, listed in db.plan.machines {
@@ -191,13 +208,19 @@ spec fn saves(before: State, after: State, held: Claim) -> Bool {
     and after.claims.differs_only_at(before.claims, held.machine_id)
 }
 
-// All that has to stop before this machine, however far up the chain, has been reported stopped.
+spec fn is_still_off(db: State, id: Str) -> Bool { db.listed.row(id)?.condition == some(:off) }
+
+spec fn is_stopped(db: State, id: Str) -> Bool {
+  db.claims.row(id)?.stopped_at is not none or is_still_off(db, id)
+}
+
+// All that has to stop before this machine, however far up the chain, counts as stopped.
 spec fn is_its_turn(db: State, id: Str) -> Bool {
   machines = db.plan.machines
   every i in 0..machines.size {
     if machines[i].id == id {
       every j in 0..i {
-        if comes_after(db.plan, i, j) { db.claims.row(machines[j].id)?.stopped_at is not none }
+        if comes_after(db.plan, i, j) { is_stopped(db, machines[j].id) }
       }
     }
   }

@@ -91,6 +91,7 @@ view MachineTable(machines: List<MachineReport>) {
       match field {
         "name" => "{machine.name}"
         "holder" => "{machine.holder else "Nobody"}"
+        "stopped_at" if machine.is_still_off => "Still off"
         "stopped_at" => "{machine.stopped_at.map(wording.time_of_day) else "Not stopped"}"
         "planned" => "{wording.minutes(machine.planned)}"
         else => <TimeTaken machine={machine}/>

@@ -23,6 +23,14 @@ pub view JobControls(job: Job, outage: LiveOutage, me: Me) {
       holder={outage.holders.get(held.holder_id) else ""}
       may_release={me.duties.has(:free_claims)}
     />
+    none if job.is_still_off() => if me.duties.has(:stop_machines) {
+      <button
+        aria-label="It's running: {job.machine.name}"
+        on.click={await Server.shutdown.report_running(outage.id, job.machine.id)}
+      >
+        "It's running"
+      </button>
+    }
     none if me.duties.has(:stop_machines) => <button
       aria-label="Claim {job.machine.name}"
       on.click={await Server.shutdown.claim_machine(outage.id, job.machine.id)}

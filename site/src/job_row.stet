@@ -43,7 +43,9 @@ pub view JobRow(outlook: Outlook, scale: Scale, outage: LiveOutage, me: Me) {
       </small>
     </div>
     <div class="job-status">
-      <span class="badge {tone(outlook.status)}">{label(outlook.status)}</span>
+      <span class="badge {tone(outlook.status)}">
+        if @job.is_still_off() { "Still off" } else { {label(outlook.status)} }
+      </span>
     </div>
     <div class="job-time"><Timing outlook={outlook}/></div>
     <div class="job-track"><Track scale={scale} outlook={outlook}/></div>
@@ -57,7 +59,9 @@ pub view JobRow(outlook: Outlook, scale: Scale, outage: LiveOutage, me: Me) {
 view Timing(outlook: Outlook) {
   deadline = outlook.job.deadline
 
-  if outlook.status is :stopped {
+  if outlook.job.is_still_off() {
+    <strong>"Not restarted"</strong>
+  } else if outlook.status is :stopped {
     <strong>"Off at {time_of_day(outlook.off_at)}"</strong>
   } else if outlook.job.held?.started_at is some(started_at) {
     <strong>"Finish by {time_of_day(deadline.stop_by)}"</strong>

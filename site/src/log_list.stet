@@ -30,6 +30,7 @@ fn describe(what: Happening) -> Text {
     :machine(:stopped_out_of_turn, name) => "reported {name} stopped, out of turn"
     :machine(:back_up, name) => "reported {name} back up"
     :machine(:back_up_out_of_turn, name) => "reported {name} back up, out of turn"
+    :machine(:running, name) => "reported that {name} is running"
     :machine(:undone, name) => "took back their last report on {name}"
     :margin_set(minutes) => "set the safety margin to {minutes} min"
     :power_back => "reported the power back"

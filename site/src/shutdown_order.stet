@@ -21,7 +21,7 @@ fn Filter.shows(self, outlook: Outlook, my_id: Str) -> Bool {
   match self {
     :everything => true
     :running => outlook.status is not :stopped
-    :unclaimed => outlook.job.held is none
+    :unclaimed => outlook.job.is_unclaimed()
     :mine => outlook.job.held?.holder_id == my_id
   }
 }
@@ -36,7 +36,7 @@ fn by_urgency(plan: Plan) -> List<Int> {
 pub view ShutdownOrder(outage: LiveOutage, plan: Plan, me: Me) {
   var filter = Filter.everything
   live jobs = forecast.jobs(plan, outage.reading, outage.claims, StillOff {
-    ids: [],
+    ids: outage.still_off,
     since: outage.started_at,
   })
 

@@ -19,7 +19,7 @@ pub view Summary(outlooks: [Outlook], empty_at: Moment, margin: Duration) {
       <dd class.danger={not @late.is_empty()}>"{@late.size}"</dd>
       <dd class.danger={not @late.is_empty()} aria-live="assertive">{first_few(@late)}</dd>
     </div>
-    <div><dt>"Unclaimed"</dt><dd>"{outlooks.count(it => it.job.held is none)}"</dd></div>
+    <div><dt>"Unclaimed"</dt><dd>"{outlooks.count(it => it.job.is_unclaimed())}"</dd></div>
     <div><dt>"Stopped"</dt><dd class.success={@is_done}>"{@stopped} of {outlooks.size}"</dd></div>
     <div>
       <dt>
