@@ -4,6 +4,7 @@ import server/scenarios { wait }
 import ./account { signed_in }
 import ./main { play }
 import ./planning { edit_machine }
+import ./power { cut_power }
 import ./restart { take_up }
 import ./restart_list {
   Mine, live_list, restart_scene, restore_power, untouched_outage, wait_until,
@@ -73,7 +74,7 @@ test "the servers are brought up in turn, and the list then ends" {
     press(bo, ["Back up Database"])
     wait(2s)
     expect statuses_on(ed) == ["Back up", "Ready", "Ready"] and ed.is_visible("1 of 3 back up")
-    expect rows_on(ed)[0].starts_with("Database Since 09:20 Unsure Back up bo")
+    expect rows_on(ed)[0].starts_with("Database Up since 09:20 Unsure Back up bo")
 
     wait_until("09:21:00")
     press(ann, ["Back up Files"])
@@ -126,5 +127,22 @@ test "a manager frees a listed server, or confirms that all are running while on
     expect tab.is_visible("Claim Files") and tab.is_visible("0 of 4 back up")
     press(tab, ["All are running", "End the list"])
     expect tab.is_visible("No outage reported")
+  })
+}
+
+test "a question that was asked about one list can't be answered for the next" {
+  play(() => {
+    Mine { ed, room, .. } = restart_scene()
+    manager = signed_in("manager")
+    take_up(manager, room.dispatch)
+    tab = manager.open_tab("/")
+    (button, answer) = each(("All are running", "End the list"), ("Back up Dispatch", "Go ahead"))
+    press(tab, [button])
+    expect tab.is_visible(answer)
+    _ = cut_power(ed, 18)
+    restore_power(ed)
+    take_up(manager, room.dispatch)
+    wait(2s)
+    expect not tab.is_visible(answer) and tab.is_visible("0 of 3 back up")
   })
 }

@@ -85,7 +85,7 @@ view AllQuiet(plan: Plan) {
 view Restarting(restart: LiveRestart) {
   <h1>"The power is back"</h1>
   <p class="progress" role="status">{restart_board.progress_of(restart)}</p>
-  <p class="muted">"It was reported back on {wording.date_and_time(restart.opened_at)}."</p>
+  <p class="muted">"The outage ended on {wording.date_and_time(restart.opened_at)}."</p>
 }
 
 view OutageBoard(outage: LiveOutage, plan: Plan, me: Me) {

@@ -44,7 +44,7 @@ pub view RestartBoard(list: LiveRestart, plan: Plan, me: Me) {
       }
     </ol>
     <p class="muted">
-      "Work from the top. A server that's listed as Unsure may be running or off, so check it first."
+      "Claim a server before you start it. One that's Unsure may be running or off, so check first."
     </p>
   </section>
   <section>
@@ -60,7 +60,7 @@ view StartRow(start: Start, list: LiveRestart, me: Me) {
     <div class="job-name">
       <h3>{start.machine.name}</h3>
       if start.listing.held?.back_up_at is some(at) {
-        <small>"Since {wording.time_of_day(at)}"</small>
+        <small>"Up since {wording.time_of_day(at)}"</small>
       } else if @status is :waiting {
         <small>"Waits for {locale.list(start.blockers)}"</small>
       }
