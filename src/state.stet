@@ -8,6 +8,7 @@ import ../share/plan { Plan }
 import ../share/progress { Claim }
 import ../share/restart_order { Listing }
 import ./outage_rows { Event, Outage, PastOutage, Restart }
+import ./restart_rules
 import ./roles { Role }
 import ./state_rules
 
@@ -45,8 +46,27 @@ pub type State {
 
 pub State is store.Tables
 
+pub spec fn State.is_valid(self) -> Bool { @has_valid_claims() and @has_valid_list() }
+
+// Each listed machine is in the plan. Either the list is open, or there's an outage, in which the
+// list has no claims and nobody holds a machine that's still off.
+pub spec fn State.has_valid_list(self) -> Bool {
+  (@outage is none or @restart is none) and every id: Text {
+    if @listed.row(id) is some(listing) {
+      (any machine in @plan.machines { machine.id == id })
+        and if @outage is none {
+          @restart is not none
+        } else {
+          listing.held is none
+            and (listing.condition is :unsure
+              or (not listing.was_claimed and @claims.row(id) is none))
+        }
+    }
+  }
+}
+
 // Each claim is under the id of its own server, which is in the plan, and there's an outage.
-pub spec fn State.is_valid(self) -> Bool {
+pub spec fn State.has_valid_claims(self) -> Bool {
   every id: Text {
     if @claims.row(id) is some(held) {
       held.machine_id == id
@@ -187,6 +207,42 @@ pub State is saved_state.Stored {
       state_rules.reports_are_dated_now(before, after, tx),
     )
     proved require kept_dating
+
+    kept_off = tx.keeps_rule(
+      "a server is only taken for off if it was reported stopped, and not claimed since",
+      restart_rules.off_means_reported_stopped(before, after, tx),
+    )
+    proved require kept_off
+
+    kept_recent = tx.keeps_rule(
+      "a server is only still off within 30 minutes of the power coming back",
+      restart_rules.still_off_only_soon_after(before, after),
+    )
+    proved require kept_recent
+
+    kept_remembering = tx.keeps_rule(
+      "a listed server is never forgotten",
+      restart_rules.listed_machines_are_remembered(before, after, tx),
+    )
+    proved require kept_remembering
+
+    kept_restarting = tx.keeps_rule(
+      "only its holder can make or change a claim on the restart list",
+      restart_rules.claims_are_own_and_respected(before, after, tx),
+    )
+    proved require kept_restarting
+
+    kept_opening = tx.keeps_rule(
+      "a restart list opens as its outage ends",
+      restart_rules.lists_follow_their_outage(before, after, tx),
+    )
+    proved require kept_opening
+
+    kept_restart_log = tx.keeps_rule(
+      "a restart's log is only added to",
+      restart_rules.log_is_kept(before, after, tx),
+    )
+    proved require kept_restart_log
   }
 
   // These are kept in the same way, and a start also tests them on rows that another release saved.
@@ -208,6 +264,18 @@ pub State is saved_state.Stored {
       state_rules.claims_end_with_outage(before, after),
     )
     proved require kept_lapsing
+
+    kept_rows = checks.keeps_rule(
+      "a listed server is in the plan, and its list is open unless there's an outage",
+      restart_rules.rows_are_on_a_list(after),
+    )
+    proved require kept_rows
+
+    kept_unclaimed = checks.keeps_rule(
+      "a list's claims end with it, and a server that's still off has none",
+      restart_rules.still_off_is_unclaimed(after),
+    )
+    proved require kept_unclaimed
 
     // This points the proof of a start at the rows that it finds, all of which count as new.
     proved require if checks.have_passed() {

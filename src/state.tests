@@ -5,7 +5,7 @@ import ../share/battery { Reading }
 import ../share/plan { Machine, machine }
 import ./outage_rows { Happening, Outcome }
 
-const noon = Moment.epoch() + 12h
+pub const noon = Moment.epoch() + 12h
 
 fn reading_from(ago: Duration, minutes: Int = 40) -> Reading {
   Reading { minutes, read_at: noon - ago }
@@ -15,7 +15,7 @@ fn follow(edit current: State, reading: Reading, reader_id: Str = "ed") {
   current.outage = Outage { id: "now", started_at: noon - 1h, reading, reader_id }
 }
 
-fn event_by(user_id: Str, what: Happening = :margin_set(5)) -> Event {
+pub fn event_by(user_id: Str, what: Happening = :margin_set(5)) -> Event {
   Event { at: noon, user_id, what }
 }
 
@@ -28,12 +28,12 @@ fn enter(edit current: State, reading: Reading) {
   log_by_ed(edit current, :reading(reading))
 }
 
-fn claim_by(holder_id: Str, machine_id: Str) -> Claim {
+pub fn claim_by(holder_id: Str, machine_id: Str) -> Claim {
   Claim { machine_id, holder_id, claimed_at: noon }
 }
 
 // One outage is over. Another is going on, and Ann has claimed a server.
-fn sample_state(last_read: Duration) -> State {
+pub fn sample_state(last_read: Duration) -> State {
   var sample = State { plan: Plan { machines: [machine("files", 3), machine("mail", 5)] } }
   follow(edit sample, reading_from(last_read))
   sample.claims.insert("files", claim_by("ann", "files"))
@@ -48,7 +48,7 @@ fn sample_state(last_read: Duration) -> State {
   sample
 }
 
-fn true_record() -> PastOutage {
+pub fn true_record() -> PastOutage {
   PastOutage {
     started_at: noon - 1h,
     ended_at: noon,
@@ -60,7 +60,7 @@ fn true_record() -> PastOutage {
   }
 }
 
-fn end_outage(edit current: State, record: PastOutage = true_record()) {
+pub fn end_outage(edit current: State, record: PastOutage = true_record()) {
   log_by_ed(edit current, :power_back)
   current.past_outages.put("now", record)
   current.outage = none
@@ -68,7 +68,7 @@ fn end_outage(edit current: State, record: PastOutage = true_record()) {
 }
 
 // Closes the outage for a new power failure, which was read at noon.
-fn replace_outage(edit current: State, ended_at: Moment? = none, started_at: Moment = noon) {
+pub fn replace_outage(edit current: State, ended_at: Moment? = none, started_at: Moment = noon) {
   (last_reading, reading) = (current.outage?.reading else never, reading_from(0s))
   log_by_ed(edit current, :new_failure(started_at))
   current.past_outages.put("now", PastOutage { ..true_record(), ended_at, last_reading })
@@ -82,7 +82,7 @@ fn refusal(user_id: Str, role: Role, make_edit: fn(edit State), last_read: Durat
   refusal_from(sample_state(last_read), user_id, role, make_edit)
 }
 
-fn refusal_from(before: State, user_id: Str, role: Role, make_edit: fn(edit State)) -> Text? {
+pub fn refusal_from(before: State, user_id: Str, role: Role, make_edit: fn(edit State)) -> Text? {
   var after = copy before, tx = saved_state.fake_tx(user_id, noon, role.rank)
   make_edit(edit after)
   saved_state.run_rules(before, after, edit tx)
@@ -250,6 +250,7 @@ test "a record shows an outage as it ended" {
     PastOutage { ..record, ended_at: none },
     PastOutage { ..record, last_reading: reading_from(6m) },
     PastOutage { ..record, outcomes: [files] },
+    PastOutage { ..record, outcomes: [files, Outcome { ..mail, is_still_off: true }] },
     PastOutage { ..record, outcomes: [Outcome { ..files, held: none }, mail] },
     PastOutage { ..record, outcomes: [files, Outcome { ..mail, minutes: 6 }] },
     PastOutage { ..record, outcomes: [files, Outcome { ..mail, name: "web" }] },

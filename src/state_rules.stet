@@ -52,7 +52,10 @@ pub fn new_names_have_no_override(before: State, after: State) -> Bool {
 }
 
 pub fn observers_only_watch(before: State, after: State, tx: Tx) -> Bool {
-  tx.role >= Role.electrician.rank or after.outage == before.outage
+  tx.role >= Role.electrician.rank
+    or (after.outage == before.outage
+      and after.restart == before.restart
+      and after.listed.all_changes(before.listed, (_, _, _) => false))
 }
 
 // The countdown never goes back to an older reading, or up to a higher one from the same instant.
@@ -86,7 +89,7 @@ pub fn countdown_is_logged(before: State, after: State, tx: Tx) -> Bool {
 }
 
 // Whether the change adds this line to that outage's log.
-fn logs(before: State, after: State, outage_id: Str, what: Happening) -> Bool {
+pub fn logs(before: State, after: State, outage_id: Str, what: Happening) -> Bool {
   not after.log.all_changes(
     before.log,
     (key, _, event) => key.0 != outage_id or event?.what != what,
@@ -112,7 +115,7 @@ pub fn history_is_kept(before: State, after: State, tx: Tx) -> Bool {
 }
 
 // Whether the change ends the outage that was going on, or puts another in its place.
-fn ends_outage(before: State, after: State) -> Bool {
+pub fn ends_outage(before: State, after: State) -> Bool {
   before.outage is some(earlier) and after.outage?.id != earlier.id
 }
 
@@ -160,6 +163,7 @@ fn has_each_outcome(record: PastOutage, before: State) -> Bool {
     outcome.name == machines[i].name
       and outcome.minutes == machines[i].minutes
       and outcome.held == before.claims.get(machines[i].id)
+      and outcome.is_still_off == (before.listed.get(machines[i].id)?.condition == some(:off))
   }
 }
 
@@ -197,7 +201,7 @@ pub fn reports_are_dated_now(before: State, after: State, tx: Tx) -> Bool {
   })
 }
 
-fn is_kept_or_now(reported: Moment?, previous: Moment?, now: Moment) -> Bool {
+pub fn is_kept_or_now(reported: Moment?, previous: Moment?, now: Moment) -> Bool {
   reported is none or reported == (previous else now)
 }
 
