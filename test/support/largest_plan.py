@@ -1,6 +1,7 @@
 """Lists 200 servers, each of which waits for all those before it, and stops them in order.
 
-Then a new power failure closes that outage, and the power comes back.
+Then a new power failure closes that outage, and the power comes back. They're all stopped once
+more, are still off through another outage, and are brought back up in order.
 """
 import datetime
 import json
@@ -49,14 +50,21 @@ def fill_plan():
     ids = []
     for number in range(MAX_MACHINES):
         entered = {"name": f"{number:060}", "minutes": 240, "waits_for": ids, "instructions": "x" * 2000}
+        entered["start_instructions"] = "y" * 2000
         ids.append(call("planning/add", entered=entered))
     return ids
 
 
-def stop_everything(ids):
-    an_hour_ago = datetime.datetime.now(datetime.timezone.utc) - datetime.timedelta(hours=1)
-    call("power/enter_reading", minutes=1440, read_at=an_hour_ago.isoformat())
-    outage = call("board/current")["outage"]
+def cut_power(read_at):
+    call("power/enter_reading", minutes=1440, read_at=read_at)
+    return call("board/current")["outage"]
+
+
+def restore_power(outage):
+    call("power/end_outage", outage_id=outage["id"], seen=outage["reading"])
+
+
+def stop_everything(outage, ids):
     outage_id = outage["id"]
     for machine_id in ids:
         call("shutdown/claim_machine", outage_id=outage_id, id=machine_id)
@@ -78,7 +86,28 @@ def end_with_everything_claimed(outage, ids):
     for machine_id in ids:
         call("shutdown/claim_machine", outage_id=outage["id"], id=machine_id)
 
-    call("power/end_outage", outage_id=outage["id"], seen=outage["reading"])
+    restore_power(outage)
+
+
+def stay_off_through_an_outage(ids):
+    outage = cut_power(call("board/time"))
+    assert sorted(outage["still_off"]) == sorted(ids)
+    call("shutdown/report_running", outage_id=outage["id"], id=ids[0])
+    restore_power(outage)
+
+
+def bring_everything_up(ids):
+    outage_id = call("board/current")["restart"]["outage_id"]
+    for machine_id in ids:
+        call("restart/claim_machine", outage_id=outage_id, id=machine_id)
+
+    assert call("restart/my_instructions") == {machine_id: "y" * 2000 for machine_id in ids}
+    listed = call("board/current")["restart"]["listed"]
+    for machine_id in reversed(ids):
+        seen = listed[machine_id]["held"]
+        call("restart/report_back_up", outage_id=outage_id, id=machine_id, seen=seen, even_out_of_turn=False)
+
+    assert call("history/report", id=outage_id)["all_back_up_at"]
 
 
 with tempfile.TemporaryDirectory() as data:
@@ -88,9 +117,15 @@ with tempfile.TemporaryDirectory() as data:
         wait_until_serving()
         call("account/sign_in", email=EMAIL, password=PASSWORD)
         ids = fill_plan()
-        end_with_everything_claimed(fail_again(stop_everything(ids)), ids)
+        an_hour_ago = datetime.datetime.now(datetime.timezone.utc) - datetime.timedelta(hours=1)
+        first = stop_everything(cut_power(an_hour_ago.isoformat()), ids)
+        end_with_everything_claimed(fail_again(first), ids)
+        restore_power(stop_everything(cut_power(call("board/time")), ids))
+        stay_off_through_an_outage(ids)
+        bring_everything_up(ids[1:])
         counts = [(past["stopped"], past["listed"]) for past in call("history/list")]
-        assert counts == [(0, MAX_MACHINES), (MAX_MACHINES, MAX_MACHINES)], counts
+        stopped = [MAX_MACHINES - 1, MAX_MACHINES, 0, MAX_MACHINES]
+        assert counts == [(count, MAX_MACHINES) for count in stopped], counts
     finally:
         server.terminate()
         server.wait()
