@@ -54,6 +54,7 @@ pub fn jobs(plan: Plan, reading: Reading, claims: [Claim], still_off: StillOff) 
         == if still_off.ids.has(job.machine.id) { some(still_off.since) } else { none }
   }
 
+  claim progress.stopped_ids(claims, still_off.ids) returns _
   spec off = progress.stopped_ids(claims, still_off.ids)
   claim every i, job in result { job.deadline == deadlines.for_reading(plan, reading, off)[i] }
   claim every i, job in result {

@@ -45,6 +45,17 @@ export query current(user: User, db: State) -> Board {
     sent.claims == db.claims.entries().map(row => row.1)
   }
 
+  claim if succeeds and result.outage is some(sent) {
+    every id: Text {
+      sent.still_off.has(id) == (db.listed.row(id)?.condition == some(:off))
+    }
+  }
+
+  claim succeeds and result.restart?.outage_id == db.restart?.outage_id
+  claim if succeeds and result.restart is some(sent) {
+    every id: Text { sent.listed.get(id) == db.listed.row(id) }
+  }
+
   // So it never shows two holders of one server.
   claim if succeeds and db.is_valid() and result.outage is some(sent) {
     sent.claims.all_distinct(held => held.machine_id)

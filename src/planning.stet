@@ -63,6 +63,8 @@ export mutation remove(edit db: State, edit tx: Tx, seen: Seen<Machine>) {
     not has_id(db.plan.machines, seen.value.id) and db.instructions.row(seen.value.id) is none
   }
 
+  claim if (old db).listed.row(seen.value.id)?.held is not none { fails }
+
   access.permit(tx.role, :change_plan)
   machine = find_machine(db, seen.value.id)
   seen.check_unchanged(machine)

@@ -77,6 +77,19 @@ export mutation enter_reading(
       and alerts.queue_for_administrators never called
   }
 
+  // It ends the restart list, and a new power failure forgets that list's servers.
+  claim if succeeds and (old db).is_valid() {
+    db.restart is none and every id: Text {
+      db.listed.row(id) == match (old db).restart {
+        some(list) => restart_list.row_after_list(
+          (old db).listed.row(id),
+          entered.read_at <= list.opened_at + 30m,
+        )
+        none => if starts_outage { none } else { (old db).listed.row(id) }
+      }
+    }
+  }
+
   // During an outage, a timely reading from an electrician or above is never turned away.
   claim if (old db).outage is not none {
     succeeds == ((old tx).role >= Role.electrician.rank and is_timely)
@@ -146,6 +159,24 @@ export mutation end_outage(edit db: State, edit tx: Tx, outage_id: Text, seen: S
       and (old db).outage?.id == outage_id
       and (old db).outage?.reading == seen.value)
   claim if succeeds { db.outage is none }
+
+  // The restart list has just the servers that it should.
+  spec has_run_out = (old tx).now >= seen.value.read_at + 1m * seen.value.minutes
+  claim if succeeds {
+    every machine in db.plan.machines {
+      db.listed.row(machine.id) == restart_list.row_after_outage(old db, machine.id, has_run_out)
+    }
+  }
+
+  // It's opened and mailed just if it has any.
+  claim if succeeds and (old db).is_valid() {
+    if db.listed.size() > 0 {
+      db.restart?.outage_id == outage_id
+        and alerts.queue_for_administrators(topic: :restart, outage_id: outage_id) returned _
+    } else {
+      db.restart is none and alerts.queue_for_administrators never called
+    }
+  }
 
   access.permit(tx.role, :report_power)
   outage = find_outage(db, outage_id)

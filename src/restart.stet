@@ -9,6 +9,7 @@ import ./outage_log
 import ./outage_rows { Step }
 import ./planning { find_machine }
 import ./restart_list
+import ./roles { Role }
 import ./state { State }
 
 // How to start each machine that the user holds and that isn't back up, by its id.
@@ -21,6 +22,19 @@ export query my_instructions(user: User, db: State) -> Map<Text, Text> {
 }
 
 export mutation claim_machine(edit db: State, edit tx: Tx, outage_id: Text, id: Text) {
+  // An administrator gets any listed server that nobody else holds.
+  claim if (old db).is_valid() {
+    succeeds
+      == (may_act(old db, old tx, outage_id)
+        and (old db).listed.row(id) is some(was)
+        and (was.held?.holder_id else (old tx).user_id) == (old tx).user_id)
+  }
+
+  claim if succeeds {
+    db.listed.row(id)?.held?.holder_id == (old tx).user_id
+      and db.listed.differs_only_at((old db).listed, id)
+  }
+
   listing = find_listing(db, tx, outage_id, id)
   machine = find_machine(db, id)
   if listing.held is some(held) {
@@ -42,6 +56,11 @@ export mutation release(
   id: Text,
   seen: Seen<RestartClaim>,
 ) {
+  claim if is_own_and_current(old db, old tx, outage_id, id, seen.value) { succeeds }
+  claim if succeeds {
+    may_act(old db, old tx, outage_id) and saves(old db, db, id, none)
+  }
+
   listing = find_listing(db, tx, outage_id, id)
   seen.check_unchanged(access.restart_claim_to_release(tx, listing))
   set_claim(edit db, id, listing, none)
@@ -58,6 +77,27 @@ export mutation report_back_up(
   seen: Seen<RestartClaim>,
   even_out_of_turn: Bool,
 ) {
+  claim if is_own_and_current(old db, old tx, outage_id, id, seen.value)
+      and seen.value.back_up_at is none {
+    succeeds
+      == (even_out_of_turn
+        or restart_order.is_its_turn((old db).plan, id, (old db).listed.all().to_map()))
+  }
+
+  // The list ends just if this was the last.
+  spec was_last = every other: Text {
+    if other != id and (old db).listed.row(other) is some(row) { row.held?.back_up_at is not none }
+  }
+
+  claim if succeeds {
+    may_act(old db, old tx, outage_id)
+      and if was_last {
+        db.restart is none and db.listed.size() == 0
+      } else {
+        saves(old db, db, id, RestartClaim { ..seen.value, back_up_at: (old tx).now })
+      }
+  }
+
   listing = find_listing(db, tx, outage_id, id)
   held = access.own_restart_claim(tx, listing)
   seen.check_unchanged(held)
@@ -84,6 +124,15 @@ export mutation undo(
   id: Text,
   seen: Seen<RestartClaim>,
 ) {
+  claim if is_own_and_current(old db, old tx, outage_id, id, seen.value) {
+    succeeds == (seen.value.back_up_at is not none)
+  }
+
+  claim if succeeds {
+    may_act(old db, old tx, outage_id)
+      and saves(old db, db, id, RestartClaim { ..seen.value, back_up_at: none })
+  }
+
   listing = find_listing(db, tx, outage_id, id)
   held = access.own_restart_claim(tx, listing)
   seen.check_unchanged(held)
@@ -94,6 +143,10 @@ export mutation undo(
 }
 
 export mutation confirm_all_running(edit db: State, edit tx: Tx, outage_id: Text) {
+  claim succeeds
+    == ((old tx).role >= Role.manager.rank and (old db).restart?.outage_id == outage_id)
+  claim if succeeds { db.restart is none and db.listed.size() == 0 }
+
   access.permit(tx.role, :end_restart)
   check_list_is_open(db, outage_id)
   restart_list.finish(edit db, edit tx, :all_running)
@@ -111,4 +164,28 @@ fn find_listing(db: State, tx: Tx, outage_id: Str, id: Str) -> Listing {
 
 fn set_claim(edit db: State, id: Str, listing: Listing, held: RestartClaim?) {
   db.listed.put(id, Listing { ..listing, was_claimed: true, held })
+}
+
+// The caller is an administrator, and the list that they meant is open.
+spec fn may_act(db: State, tx: Tx, outage_id: Str) -> Bool {
+  tx.role >= Role.administrator.rank and db.restart?.outage_id == outage_id
+}
+
+// The caller holds this claim, and it hasn't changed since they saw it.
+spec fn is_own_and_current(db: State, tx: Tx, outage_id: Str, id: Str, held: RestartClaim) -> Bool {
+  db.is_valid()
+    and may_act(db, tx, outage_id)
+    and held.holder_id == tx.user_id
+    and db.listed.row(id)?.held == held
+}
+
+// The list stays open, and only this machine's claim changes.
+spec fn saves(before: State, after: State, id: Str, held: RestartClaim?) -> Bool {
+  after.restart == before.restart
+    and after.listed.differs_only_at(before.listed, id)
+    and before.listed.row(id) is some(was)
+    and after.listed.row(id) is some(row)
+    and row.held == held
+    and row.condition == was.condition
+    and row.was_claimed
 }

@@ -32,7 +32,13 @@ pub fn still_off_only_soon_after(before: State, after: State) -> Bool {
   started = after.outage else return true
   before.outage?.id == started.id
     or (before.restart is some(list) and started.reading.read_at <= list.opened_at + 30m)
-    or after.listed.all().to_list().all(((_, listing)) => listing.condition is :unsure)
+    or is_none_off(after)
+}
+
+fn is_none_off(db: State) -> Bool {
+  claim result == every id: Text { db.listed.row(id)?.condition != some(:off) }
+
+  db.listed.all().to_list().all(((_, listing)) => listing.condition is :unsure)
 }
 
 pub fn listed_machines_are_remembered(before: State, after: State, tx: Tx) -> Bool {

@@ -55,6 +55,19 @@ export mutation claim_machine(edit db: State, edit tx: Tx, outage_id: Text, id: 
 
 // For a machine that was taken for still off. It's then like any other that's unclaimed.
 export mutation report_running(edit db: State, edit tx: Tx, outage_id: Text, id: Text) {
+  claim if (old db).is_valid() {
+    succeeds
+      == (is_administrator(old tx)
+        and (old db).outage?.id == outage_id
+        and is_still_off(old db, id))
+  }
+
+  claim if succeeds {
+    db.listed.row(id) is none
+      and db.listed.differs_only_at((old db).listed, id)
+      and identical(db.claims, (old db).claims)
+  }
+
   access.permit(tx.role, :stop_machines)
   _ = power.find_outage(db, outage_id)
   machine = find_machine(db, id)

@@ -208,30 +208,6 @@ pub State is saved_state.Stored {
     )
     proved require kept_dating
 
-    kept_off = tx.keeps_rule(
-      "a server is only taken for off if it was reported stopped, and not claimed since",
-      restart_rules.off_means_reported_stopped(before, after, tx),
-    )
-    proved require kept_off
-
-    kept_recent = tx.keeps_rule(
-      "a server is only still off within 30 minutes of the power coming back",
-      restart_rules.still_off_only_soon_after(before, after),
-    )
-    proved require kept_recent
-
-    kept_remembering = tx.keeps_rule(
-      "a listed server is never forgotten",
-      restart_rules.listed_machines_are_remembered(before, after, tx),
-    )
-    proved require kept_remembering
-
-    kept_restarting = tx.keeps_rule(
-      "only its holder can make or change a claim on the restart list",
-      restart_rules.claims_are_own_and_respected(before, after, tx),
-    )
-    proved require kept_restarting
-
     kept_opening = tx.keeps_rule(
       "a restart list opens as its outage ends",
       restart_rules.lists_follow_their_outage(before, after, tx),
@@ -243,6 +219,33 @@ pub State is saved_state.Stored {
       restart_rules.log_is_kept(before, after, tx),
     )
     proved require kept_restart_log
+
+    // The proofs of the rest start from a valid state, which `invariants` sees to.
+    is_off_true = restart_rules.off_means_reported_stopped(before, after, tx)
+    tx.guard_rule(
+      "a server is only taken for off if it was reported stopped, and not claimed since",
+      is_off_true,
+    )
+
+    is_off_recent = restart_rules.still_off_only_soon_after(before, after)
+    tx.guard_rule(
+      "a server is only still off within 30 minutes of the power coming back",
+      is_off_recent,
+    )
+
+    is_remembered = restart_rules.listed_machines_are_remembered(before, after, tx)
+    tx.guard_rule("a listed server is never forgotten", is_remembered)
+
+    is_by_holder = restart_rules.claims_are_own_and_respected(before, after, tx)
+    tx.guard_rule("only its holder can make or change a claim on the restart list", is_by_holder)
+
+    if not tx.skips_proof {
+      proved require if before.is_valid() { is_off_true }
+      proved require if before.is_valid() { is_off_recent }
+      proved require if before.is_valid() { is_remembered }
+      proved require if before.is_valid() { is_by_holder }
+      proved require if before.is_valid() { after.has_valid_list() }
+    }
   }
 
   // These are kept in the same way, and a start also tests them on rows that another release saved.
@@ -265,17 +268,16 @@ pub State is saved_state.Stored {
     )
     proved require kept_lapsing
 
-    kept_rows = checks.keeps_rule(
+    // The end of `rules` proves that no change breaks these two.
+    checks.guard_rule(
       "a listed server is in the plan, and its list is open unless there's an outage",
       restart_rules.rows_are_on_a_list(after),
     )
-    proved require kept_rows
 
-    kept_unclaimed = checks.keeps_rule(
+    checks.guard_rule(
       "a list's claims end with it, and a server that's still off has none",
       restart_rules.still_off_is_unclaimed(after),
     )
-    proved require kept_unclaimed
 
     // This points the proof of a start at the rows that it finds, all of which count as new.
     proved require if checks.have_passed() {
