@@ -1,6 +1,7 @@
 # Notes
 
 ## Open questions
+- **Should U+202B be refused in a name too, and others that set the text's direction?** For now only U+202E is. "eeL nnA" after U+202B, with U+200F between its letters, is still drawn as "Ann Lee" and counts as a different name. Such characters also have honest uses in Arabic and Hebrew names.
 - **Should a countdown that touched zero, and was then raised by a newer reading, make every server "Unsure"?** For now only the countdown as "Power is back" is pressed counts, since a newer reading shows that the battery lasted, and is also how a mistyped 0 is corrected.
 
 ## Rules that always hold
@@ -69,7 +70,7 @@ Who may see and do what:
 - A server stays claimed once it's back up. As in an outage, releasing it takes back its report.
 - Removing a server from the plan takes it off the list. One that's added isn't listed.
 - The list ends when all on it are back up, even if that's because the last of the others was removed, or when a manager confirms "All are running". The outage's report then gives that time. It has the restart's log however the list ended.
-- A reading starts an outage as usual, which ends the list and its claims.
+- A reading starts an outage as usual, which ends the list and its claims. A claim that only arrives after that is refused, and doesn't keep its server from being "Still off".
 
 ### Still off
 - A server begins an outage as "Still off" just if it was listed as "Off", nobody has claimed it on that list, no manager has said that all are running, and the reading was taken at most 30 minutes after "Power is back". A claim counts even if it was released. Every other server counts as running.

@@ -1,20 +1,22 @@
 # Minutes of Battery Left
 
-A power outage board for a mine's server room. An electrician on site types in the minutes on the battery's display, and the board works backward to give each server a last safe time to start stopping. Administrators in the city are mailed, claim servers and report them stopped, while everyone sees what's running late. Afterward, a report compares how long each server took with the plan.
+A power outage board for a mine's server room. An electrician on site types in the minutes on the battery's display, and the board works backward to give each server a last safe time to start stopping. Administrators in the city are mailed, claim servers and report them stopped, while everyone sees what's running late. When the power is back, a restart list shows what to start and in what order, and if it fails again soon, the board remembers what's still off. Afterward, a report compares how long each server took with the plan.
 
     ADMIN_EMAIL=you@example.com ADMIN_PASSWORD=a-long-password stet run --watch
 
 Sign in with those at http://127.0.0.1:8081, list the servers under Plan, and invite the others under People. Mail is printed until you set up a relay. It needs Node 22.15 or later. NOTES.md has the roles, the rules and the open questions.
 
-Two limits:
+Its limits:
 - A reading that's taken over 30 minutes after the countdown's brings up "Is this a new power failure?". A second failure within those 30 minutes still joins the first, unless "Power is back" is pressed.
-- Nobody can take a name that's in use, but look-alike letters, such as a Latin and a Cyrillic A, count as different.
+- "New power failure" starts with every server running, and forgets what was off.
+- A server that's started without a claim can be taken for "Still off", and is then given no time to stop. So claim a server before you start it, and press "It's running" if the board has it wrong.
+- Nobody can take a name that's in use, but look-alike letters, such as a Latin and a Cyrillic A, count as different. U+202E is refused, but other characters that set the text's direction aren't.
 
 ## What's proved, and what's tested
 `stet prove --thorough` shows what follows. The proofs about the server take Stet's store and its sign-in on trust, and a claim says nothing of a call that panics.
 
 **The board's figures,** for every plan and set of claims, and any reading from 1970 to the year 10,000. They suppose that each server takes its listed time, and "in time" allows for the safety margin.
-- Each server is paired with its own claim and deadline, and counts as stopped only once it's reported so.
+- Each server is paired with its own claim and deadline, and counts as stopped only if it's reported so or is still off.
 - A server's deadline leaves enough time for it, and for every chain that must follow it, before the battery runs out. That includes a chain through a server that stopped out of turn. No deadline is earlier than that and the safety margin need.
 - The deadlines and the countdown run from when the battery was read.
 - Each status is given just when NOTES.md says, so a server that's on time is never "Late". Its forecast time off is the soonest that it and all before it allow.
@@ -22,28 +24,38 @@ Two limits:
 - If the board counts none as late, every running server can be off in time. This leaves out a stop that's dated after the page's clock.
 - If it shows one as late, or as going to be, then some server can't be off in time. This leaves out a board with a server that's still stopping out of turn.
 
-These stop at `forecast.jobs`, `forecast.work_forward` and `Reading.time_left`. That the page gives them the right facts and draws their answers is only tested. They take a reported stop as true until the outage is ended or closed, however old it is.
+These stop at `forecast.jobs`, `forecast.work_forward` and `Reading.time_left`. That the page gives them the right facts and draws their answers is only tested. They take a reported stop as true until the outage is ended or closed, however old it is, and "Still off" as true until someone says otherwise.
+
+**The restart list's order,** for every plan and list. This stops at `restart_order.starts`.
+- Each listed server in the plan has one row, and the rows are in the reverse of the plan's order.
+- A server waits just while any listed server that must stop after it, however indirectly, isn't back up.
 
 **Every change that the server can save,** by any route. These are also checked at run time.
 - The countdown never moves to an older reading, or to a higher one from the same instant, and no logged reading is a better one to follow. It isn't dated in the future. This goes by the time that a reading is sent with, and that the page sends the true one is only tested.
 - The countdown only starts or moves with a line in the log that has the same reading, under the name of whoever made the change.
-- An outage ends only with a line in its log and a record in History, which has its start, its last reading, and each server and claim as they stood. The record has an end time just if the power was reported back. Another outage can take its place only by starting over 30 minutes after its last reading, and then has no claims.
+- An outage ends only with a line in its log and a record in History, which has its start, its last reading, and each server, claim and "Still off" as they stood. The record has an end time just if the power was reported back. Another outage can take its place only by starting over 30 minutes after its last reading, and then has no claims.
 - A server has at most one holder, who claimed it themselves as an administrator or a manager. Only they can report on it, while they keep that role, and a report is dated when it's made. Until the outage ends, only they or a manager can release it.
 - Each claim is saved under its own server's id, that server is in the plan, and no claim outlasts its outage. A new release also checks these on the saved rows before it starts.
-- Nobody below an administrator can change the plan, and an observer can't start or end an outage, or move its countdown.
-- No person is given a blank name or another person's, and no server a blank name or another server's. Names that don't change are left alone. Telling whether a name is blank, and whether two are the same, is only tested.
-- Log entries and the records of past outages are never edited or removed.
+- A claim on the restart list has one holder in the same way, and ends with its list. A list only opens as its outage ends.
+- A server only comes to be listed as "Off" if it was reported stopped and the countdown hadn't reached zero. It only begins an outage as "Still off" if nobody has claimed it since, and the reading is from at most 30 minutes after the power came back. Nobody holds it then.
+- A listed server stays listed, through any number of outages, until it's reported back up or running, a manager says that all are running, it's removed from the plan, or a new power failure is declared. Whenever there's no outage, it's on an open list.
+- Nobody below an administrator can change the plan, and an observer can't start or end an outage, move its countdown, or change the restart list.
+- No person is given a blank name or another person's, and no server a blank name or another server's. Nor is either given one with U+202E in it. Names that don't change are left alone. Telling whether a name is blank or has that character, and whether two are the same, is only tested.
+- Log entries and the records of past outages are never edited or removed, and nothing is added to an outage's own log once it has ended.
 
 **Today's routes.** A route that's added later needs claims of its own.
 - A reading from an electrician or above is never refused if it's from the last day, except that to start an outage when there's none, it also has to be from since the last one ended, and not be meant for one that's over. Once it's saved, the countdown follows just what was entered if that's the newest, and otherwise stays as it was.
 - A reading that was taken over 30 minutes after the countdown's changes nothing, and gets the question, unless it comes with an answer that names the countdown's reading. No other reading gets the question. Only such an answer of "New power failure" closes the outage, and otherwise the outage keeps every claim and report. If a reading is saved with an answer that's out of date, the reply says that it joined. That the page asks, and sends what the person chose, is only tested.
 - A reading that starts an outage queues its mail, and no other does. Whom that goes to, and sending it, are only tested.
 - An electrician or above can end the outage that's going on, just if they send the reading that the countdown follows. That the page sends the one that they saw is only tested.
-- An administrator's claim on a free server is accepted. So is its holder's report, undo or release, from an up-to-date screen, and it changes no other claim. A report has to be confirmed just when something before that server is still running, unless it's the stop of one that has started.
-- The board is sent the saved plan, reading and claims, and never two claims on one server.
-- A server's instructions make no difference to what a query tells anyone below an administrator, even in a refusal. That covers the queries that src/privacy.stet lists. They're deleted with their server.
+- Ending an outage lists just the servers that NOTES.md says, each as "Off" or "Unsure" as it says, and unclaimed. It opens the list and queues its mail just if any is listed.
+- A reading that ends a list drops the servers that are back up, and marks as "Still off" just those that NOTES.md says. "New power failure" drops them all. An administrator's "It's running" is accepted just for a server that's still off in the outage that they meant, and drops that one alone.
+- On the restart list, an administrator's claim on a free server is accepted, as is its holder's report, undo or release from an up-to-date screen. A report has to be confirmed just when the server is waiting, and ends the list just if it's the last. Only a manager can say that all are running, which drops every server. Each of these is refused if it was meant for another list, and a server can't be removed while it's claimed.
+- In an outage, an administrator's claim on a free server is accepted, unless that's still off. So is its holder's report, undo or release, from an up-to-date screen, and it changes no other claim. A report has to be confirmed just when something before that server is still running, unless it's the stop of one that has started.
+- The board is sent the saved plan, reading, claims, restart list and servers that are still off, and never two claims on one server.
+- A server's instructions, for stopping or for starting, make no difference to what a query tells anyone below an administrator, even in a refusal. That covers the queries that src/privacy.stet lists. They're deleted with their server.
 - The function that edits a plan loses or alters no other server. The one that removes a server refuses just if another waits for it.
-- The function that sets a person's name refuses just if it's a new one that's blank or someone else's, and changes nobody else's.
+- The function that sets a person's name refuses just if it's a new one that's blank, has U+202E in it or is someone else's, and changes nobody else's.
 
 **Checked at run time.** A plan's order is checked whenever one is made or loaded. It's proved that a plan which passes has no circle, and that no server in it waits for one that's missing.
 
@@ -52,24 +64,25 @@ These stop at `forecast.jobs`, `forecast.work_forward` and `Reading.time_left`. 
 - The names of the servers that one waits for, and the "battery needed" figures.
 - That a manager who's added at start-up gets in, and that a withdrawn invitation frees its name.
 - That a valid edit to the plan is accepted and saved as it was entered, that a manager can free a claim, and that a reading from before the last outage ended can't start another.
-- What the log says of claims, reports and edits, and what History shows. Generated outages are compared with a plain model, in src/routes.tests.
+- That removing the last unfinished server ends a restart list, and that a holder is shown the right instructions.
+- What the logs say of claims, reports and edits, and what History shows, including when all were back up. Generated outages and restarts are compared with a plain model, in src/routes.tests.
 - That a change is saved once through races, lost replies and crashes.
 - That each route is told the caller's true role, who can see what, and the mail. Email addresses are kept from outsiders, and no write copies instructions to where they could see them.
 
 ## The code
 The code calls one of the mine's servers a *machine*.
-- share/ has the arithmetic, which both sides use. Start with plan.stet, deadlines.stet and forecast.stet. What the board promises is in share/proofs/forecast.stet.
-- src/ is the server. state.stet has what's saved, state_rules.stet the rules, and access.stet who may do what.
+- share/ has the arithmetic, which both sides use. Start with plan.stet, deadlines.stet, forecast.stet and restart_order.stet. What the board promises is in share/proofs/forecast.stet.
+- src/ is the server. state.stet has what's saved, state_rules.stet and restart_rules.stet the rules, and access.stet who may do what.
 - site/ is the page, which starts in site/src/app.stet.
 
 The page uses Stet's look, data_table, dialog, menus, toasts and MultiSelect. It leaves these parts out:
-- data_table for the board's servers, which are a timeline with a shared axis and instructions under a row, and whose order shouldn't change. People is the starter's plain list.
+- data_table for the board's servers, which are a timeline with a shared axis and instructions under a row, and whose order shouldn't change. The restart list has the same rows, without the timeline. People is the starter's plain list.
 - sortable and tree_view, since the order is worked out, and a server can wait for several others.
 - tabs, since the board's buttons only filter one list.
 - relative_time, which goes by the device's clock.
 
 ## Putting it online
-Host it away from the mine, so that it doesn't run on the battery that it's counting down. Keep that host's clock right, since every countdown goes by it, and setting it back during an outage adds time. Stet's pages are experimental. After a deploy, have the people on site reload the page, since an old tab may have its reading refused until they do.
+Host it away from the mine, so that it doesn't run on the battery that it's counting down. Keep that host's clock right, since every countdown goes by it, and setting it back during an outage adds time. Stet's pages are experimental. After a deploy, have the people on site reload the page, since an old tab may have its reading refused until they do. Administrators should reload too, since an old tab shows neither the restart list nor what's still off.
 
 For a hosting service, run `stet release --verify --target x86_64-linux-gnu` and then `stet deploy docker`, which adds a Dockerfile and out/backup. Ship everything in out/, and give it these settings. `stet doc DEPLOY BACKUPS` has the rest.
 - HOST=0.0.0.0 serves other machines, and PORT is 8080 by default. HOSTS lists the names that people call it by, separated by commas, such as battery.example.com. The server refuses any other, apart from an address or a local name such as localhost.
