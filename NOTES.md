@@ -1,8 +1,7 @@
 # Notes
 
 ## Open questions
-- **Should U+202B be refused in a name too, and others that set the text's direction?** For now only U+202E is. "eeL nnA" after U+202B, with U+200F between its letters, is still drawn as "Ann Lee" and counts as a different name. Such characters also have honest uses in Arabic and Hebrew names.
-- **Should a countdown that touched zero, and was then raised by a newer reading, make every server "Unsure"?** For now only the countdown as "Power is back" is pressed counts, since a newer reading shows that the battery lasted, and is also how a mistyped 0 is corrected.
+None.
 
 ## Rules that always hold
 Who may see and do what:
@@ -10,11 +9,11 @@ Who may see and do what:
 | | Observer | Electrician | Administrator | Manager |
 |-|-|-|-|-|
 | See the board, the restart list, the plan and past outages | yes | yes | yes | yes |
-| Enter a reading, or say that the power is back | | yes | yes | yes |
+| Enter a reading, correct one of their own, or say that the power is back | | yes | yes | yes |
 | Change the plan, and read how to stop or start a server | | | yes | yes |
 | Claim a server and report on it, or say that one that's "Still off" is running | | | yes | yes |
 | See email addresses, and invite or disable observers and electricians | | | yes | yes |
-| Free someone else's claim, say that all are running, and give out roles | | | | yes |
+| Correct someone else's reading, free someone else's claim, say that all are running, and give out roles | | | | yes |
 
 - Nobody sees anything without an invitation.
 - A server's deadline leaves enough time for it and for everything that must stop after it, of those that count as running, and is no earlier than that needs.
@@ -23,11 +22,14 @@ Who may see and do what:
 - Servers never wait for each other in a circle, or for one that isn't in the plan.
 - The countdown runs from when the battery was read, and not from when the reading was entered.
 - An older reading that's entered late never replaces a newer one. Of two from the same instant, the lower counts.
-- The countdown only follows a reading that someone entered, and that's in the log.
+- The countdown only follows a reading that someone entered, and that's in the log. It goes by each reading's number as it was last corrected.
+- Only the person who entered a reading, while they may enter readings, or a manager, can correct it. Its time never changes.
+- Every correction is in the log, with who made it and both numbers.
+- A correction changes no claim, and no report on a server.
 - No reading is dated in the future, where it would block the true ones.
 - A reading taken over 30 minutes after the countdown's never joins or closes that outage unless its sender chose so.
 - There's only one outage at a time, and it ends only with a record in History. Every outage that starts is mailed, unless it's over before the mail can go.
-- "Power is back" is refused if the countdown has moved to another reading since it was pressed.
+- "Power is back" is refused if the countdown has moved to another reading since it was pressed, or its reading has been corrected since.
 - Only one administrator holds a server, in an outage or on a restart list. Nobody can take it from them, or claim it in another's name. Only they or a manager can free it.
 - Only the administrator who holds a server can report on it, and a report is dated when it's made.
 - Nobody can take a name that's in use, or give one to a second server.
@@ -38,14 +40,14 @@ Who may see and do what:
 - A server that another waits for can't be removed until that's changed.
 - Two names are the same if they differ only by case, by invisible characters, by spaces at the ends, or by the kind or number of spaces between words. Characters that are drawn as a gap, such as the blank Braille cell, count as spaces. A name with nothing visible in it is blank, and is refused.
 - People may change their own names. A name that another person has is refused, on a rename or an invitation, with "Someone else has that name." Invited and disabled people count, and a name is free again once its owner changes it or their invitation is withdrawn.
-- A new or changed name, of a person or a server, is refused if it has U+202E in it, which reverses the text after it.
+- A new or changed name, of a person or a server, is refused if it has U+202E in it, which reverses the text after it. Other characters that set the text's direction are allowed.
 - A manager who's added at start-up is called "Manager", or else the first of "Manager 2", "Manager 3" and so on that's free.
 - Names that are already saved stay as they are, and block no other edit. A name is checked whenever it's changed at all, so of two that were saved alike, neither can be changed to another form of that name.
 - A plan has up to 200 servers, each of which takes 1 to 240 minutes. An optional safety margin, of up to an hour, brings every deadline forward.
-- The first reading starts an outage. A mistyped reading is corrected by sending a new one. The page asks first if one is over ten minutes more than twice what's expected.
+- The first reading starts an outage. The page asks first if a new one is over ten minutes more than twice what's expected.
 - The sender of a reading that was taken over 30 minutes after the countdown's is asked "Is this a new power failure?", with the date and time of that one. Until they answer, nothing is saved and what they typed stays. Answering doesn't change the reading's time. This question gives the number and what was expected, and takes the place of the one about a mistyped reading.
 - "Same outage" keeps every claim and report. "New power failure" closes the old outage and starts another from the reading, both or neither. The old one goes to History as it stood, with "End not reported" and no countdown at its end, and its log says who closed it and why.
-- An answer counts for nothing if the countdown has moved to another reading since the question was asked. The sender is then told that their reading joined the outage that's going on, or is asked again if it's over 30 minutes after that reading too.
+- An answer counts for nothing if the countdown has moved to another reading since the question was asked, or its reading has been corrected since. The sender is then told that their reading joined the outage that's going on, or is asked again if it's over 30 minutes after that reading too.
 - Administrators may enter readings, since the electrician may have only a radio. There's no limit on how many an outage has.
 - A reading is refused if it's over a day old, or if it would start an outage from before the last one ended. One that's up to 30 seconds ahead of the server's clock counts as read now.
 - Reporting that a server has started to stop is optional. Its holder can take back either report.
@@ -62,10 +64,19 @@ Who may see and do what:
 - Administrators and managers are mailed when an outage starts. A mail that's held up is tried again at least every 15 seconds or so, and is dropped once the outage is over.
 - A server is "Late" once its start time has passed, and "Stopping late" if it has started but can't finish in time. It's "Will be late" if what it waits for can't be off by its start time, and "Start now" in the last three minutes before that time, if it's waiting for nothing. Otherwise it's "Waiting" or "Ready". Once started it's "Stopping", and "Slow to stop" if it has overrun its listed time but can still finish in time.
 
+### Correcting a reading
+- "Correct" is beside the countdown, and on each reading in the board's log, for those who may use it. It shows the reading's present number and its time, and asks only for the right number, from 0 to 1,440.
+- The countdown is then worked out as if that number had been entered. So correcting an older reading doesn't move it, and of two from one instant the lower still counts. The person is told if the countdown follows another reading.
+- The reading stays its sender's, whoever corrects it, and its own line in the log keeps the number that was sent. Nobody is mailed.
+- A reading can be corrected any number of times, until its outage is over. Giving the number that it already has does nothing.
+- A correction is refused if the reading no longer has the number that its sender was shown, so that one which is held up can't undo a later one. They can send it again.
+
 ### The restart list
-- "Power is back" lists a server as "Off" if it counted as stopped, and as "Unsure" if it was only stopping, or was left unfinished on the previous list. If the countdown is at zero, every server is listed as "Unsure". If none is listed there's no list, and outages that ended before there were lists have none.
+- "Power is back" lists a server as "Off" if it counted as stopped, and as "Unsure" if it was only stopping, or was left unfinished on the previous list. If the countdown is at zero just then, every server is listed as "Unsure". It makes no difference that it touched zero earlier, and was raised by a newer reading or a correction. If none is listed there's no list, and outages that ended before there were lists have none.
 - Administrators and managers are mailed the listed servers' names once. A mail that's held up is dropped once its list has ended.
-- Servers are shown, and start, in the reverse of the plan as it now stands. One is "Waiting" while any listed server that must stop after it, however indirectly, isn't back up, and the board names all of those. Otherwise it's "Ready".
+- Servers are shown, and start, in the reverse of the plan as it now stands. One is "Waiting" while any listed server that must stop after it, however indirectly, isn't back up. Otherwise it's "Ready".
+- A waiting server's row names those that it waits for, in the list's order. If there are more than three, it names the highest three and says how many more there are. The warning about reporting out of turn names them all.
+- A row leaves out "Off" or "Unsure" while its server is back up.
 - Each begins unclaimed. Its holder is shown how to start it, reports "Back up", and can take that back while the list is open. Reporting out of turn needs a warning, and the log says so.
 - A server stays claimed once it's back up. As in an outage, releasing it takes back its report.
 - Removing a server from the plan takes it off the list. One that's added isn't listed.
