@@ -3,7 +3,8 @@ import test_tabs { BrowserTab, css }
 import server/scenarios { wait }
 import ./account { signed_in }
 import ./main { play }
-import ./planning { edit_machine }
+import ./people { invited }
+import ./planning { add_machine, edit_machine }
 import ./power { cut_power }
 import ./restart { take_up }
 import ./restart_list {
@@ -46,7 +47,7 @@ test "after a flat battery every server is listed, and the order follows an edit
       "Storage Unsure Ready Unclaimed",
       "Database Waits for Storage Unsure Waiting Unclaimed",
       "Files Waits for Storage Unsure Waiting Unclaimed",
-      "Dispatch Waits for Database and Storage Unsure Waiting Unclaimed",
+      "Dispatch Waits for Storage and Database Unsure Waiting Unclaimed",
     ]
 
     edit_machine(ann, room.storage, it => { it.waits_for = [room.database] })
@@ -54,6 +55,36 @@ test "after a flat battery every server is listed, and the order follows an edit
     wait(2s)
     expect rows_on(tab)[..2]
       == ["Files Unsure Ready Unclaimed", "Storage Waits for Files Unsure Waiting Unclaimed"]
+  })
+}
+
+test "a row names the highest three that it waits for, and has no condition while it's back up" {
+  play(() => {
+    ann = invited("ann", :administrator)
+    var previous = List<Text>()
+    for name in ["A", "B", "C", "D", "E", "F"] { previous = [add_machine(ann, name, 1, previous)] }
+    _ = cut_power(ann, 0)
+    restore_power(ann)
+    tab = ann.open_tab("/")
+    at_first: List<Text> = [
+      "F",
+      "E Waits for F",
+      "D Waits for F and E",
+      "C Waits for F, E, and D",
+      "B Waits for F, E, D, and 1 more",
+      "A Waits for F, E, D, and 2 more",
+    ]
+    expect tab.texts(css(".job-name")) == at_first
+
+    press(tab, ["Claim F", "Back up F"])
+    expect tab.texts(css(".job-condition"))
+      == ["", "Unsure", "Unsure", "Unsure", "Unsure", "Unsure"]
+    expect tab.texts(css(".job-name"))[4..]
+      == ["B Waits for E, D, and C", "A Waits for E, D, C, and 1 more"]
+
+    press(tab, ["More for F", "It isn't back up yet"])
+    expect tab.texts(css(".job-condition")) == List<Text>.filled(6, "Unsure")
+    expect tab.texts(css(".job-name")) == at_first
   })
 }
 
@@ -74,7 +105,7 @@ test "the servers are brought up in turn, and the list then ends" {
     press(bo, ["Back up Database"])
     wait(2s)
     expect statuses_on(ed) == ["Back up", "Ready", "Ready"] and ed.is_visible("1 of 3 back up")
-    expect rows_on(ed)[0].starts_with("Database Up since 09:20 Unsure Back up bo")
+    expect rows_on(ed)[0].starts_with("Database Up since 09:20 Back up bo")
 
     wait_until("09:21:00")
     press(ann, ["Back up Files"])
@@ -90,6 +121,7 @@ test "a holder reports out of turn, takes that back, and releases the server" {
     tab = restart_scene().ann.open_tab("/")
     press(tab, ["Claim Dispatch", "Back up Dispatch", "Go ahead"])
     expect tab.is_visible("1 of 3 back up")
+    expect tab.texts(css(".job-condition")) == ["Unsure", "Off", ""]
     for mistake in ["It isn't back up yet", "Release my claim"] {
       press(tab, ["More for Dispatch", mistake])
     }

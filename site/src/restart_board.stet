@@ -20,6 +20,19 @@ fn status_of(start: Start) -> Status {
   if start.blockers.is_empty() { :ready } else { :waiting }
 }
 
+const names_shown = 3
+
+// `blockers` is in the plan's order, which is the reverse of the list's.
+fn highest_of(blockers: [Text]) -> Text {
+  var named = blockers.reversed()
+  if named.size > names_shown {
+    named.truncate(names_shown)
+    named.push("{blockers.size - names_shown} more")
+  }
+
+  locale.list(named)
+}
+
 pub fn progress_of(list: LiveRestart) -> Text {
   "{list.listed.count((_, listing) => listing.is_back_up())} of {list.listed.size} back up"
 }
@@ -62,13 +75,15 @@ view StartRow(start: Start, list: LiveRestart, me: Me) {
       if start.listing.held?.back_up_at is some(at) {
         <small>"Up since {wording.time_of_day(at)}"</small>
       } else if @status is :waiting {
-        <small>"Waits for {locale.list(start.blockers)}"</small>
+        <small>"Waits for {highest_of(start.blockers)}"</small>
       }
     </div>
     <div class="job-condition">
-      match start.listing.condition {
-        :off => <span class="badge">"Off"</span>
-        :unsure => <span class="badge warning">"Unsure"</span>
+      if @status is not :back_up {
+        match start.listing.condition {
+          :off => <span class="badge">"Off"</span>
+          :unsure => <span class="badge warning">"Unsure"</span>
+        }
       }
     </div>
     <div class="job-status"><span class="badge {@status.tone}">{@status.label}</span></div>
