@@ -3,10 +3,12 @@
 import calls
 import server/backend { Tx, User }
 import server/private_rows
+import ../share/battery { Reading }
 import ../share/plan { Plan }
 import ../share/progress { Claim }
 import ../share/restart_order { Listing, RestartClaim }
 import ./outage_rows { Outage, PastOutage, Restart }
+import ./readings { LoggedReading }
 import ./roles { Role }
 import ./state { Instructions, State }
 
@@ -17,6 +19,7 @@ pub table Duty   | least_role: Role | refusal: Str {
   start_machines | :administrator   | "Only an administrator can claim or start a server."
   invite_people  | :administrator   | "Only an administrator can invite people."
   free_claims    | :manager         | "Only its holder or a manager can release a claim."
+  correct_others | :manager         | "Only the person who entered a reading, or a manager, can correct it."
   end_restart    | :manager         | "Only a manager can say that all are running."
   give_roles     | :manager         | "Only a manager can give out that role."
 }
@@ -53,6 +56,19 @@ pub fn instructions(db: State, rank: Int, machine_id: Str) -> Instructions {
   if not may(rank, :stop_machines) { return blank }
   stored = db.instructions.get(machine_id) else return blank
   stored.read(private_rows.read_as(stored.owner)) else blank
+}
+
+pub fn may_correct(user_id: Str, rank: Int, logged: LoggedReading) -> Bool {
+  may(rank, if logged.reader_id == user_id { :report_power } else { :correct_others })
+}
+
+pub fn reading_to_correct(db: State, tx: Tx, outage_id: Str, id: Str) -> Reading {
+  logged = readings.find(db, outage_id, id) else fail calls.not_found("There's no such reading.")
+  if not may_correct(tx.user_id, tx.role, logged) {
+    fail calls.forbidden(Duty.correct_others.refusal)
+  }
+
+  logged.reading
 }
 
 pub fn own_claim(db: State, tx: Tx, machine_id: Str) -> Claim {

@@ -5,6 +5,7 @@ import server/two_worlds
 import ../share/progress { Claim }
 import ../share/restart_order { RestartClaim }
 import ./account { signed_in }
+import ./correcting { correction }
 import ./main { play }
 import ./people { id_of, invited }
 import ./planning { Details, add_machine, edit_machine, remove_machine }
@@ -47,6 +48,7 @@ fn set_up_users(name: Str) -> Customer {
     people: [copy observer],
     staff: [copy manager, copy administrator],
     staff_only: [
+      "/_calls/correcting/*",
       "/_calls/people/*",
       "/_calls/power/*",
       "/_calls/restart/*",
@@ -56,7 +58,7 @@ fn set_up_users(name: Str) -> Customer {
     refused: [
       (signed_out, "/_calls/account/me /_calls/board/* /_calls/history/* /_calls/planning/*"),
       (observer, not_for_observers),
-      (electrician, "{not_for_observers} /_calls/power/*"),
+      (electrician, "{not_for_observers} /_calls/correcting/* /_calls/power/*"),
       (administrator, only_for_managers),
       (administrator, "/_calls/restart/confirm_all_running"),
     ],
@@ -89,6 +91,7 @@ fn set_up_outage(manager: TestClient, name: Str) {
   manager.send(Server.restart.confirm_all_running(ended))
 
   _ = manager.send(reading(25, outage_id: cut_power(manager, 30)))
+  _ = manager.send(correction(manager, 26))
   take_on(manager, first)
   manager.send(Server.shutdown.report_started(seen_claim(manager, first), false))
   stop(manager, first)
@@ -185,5 +188,6 @@ fn try_an_outage(electrician: TestClient, machine_id: Str) {
     expect electrician.send(call) fails e and e.kind is :forbidden
   }
 
+  _ = electrician.send(correction(electrician, 29))
   electrician.send(power_back(electrician, outage_id))
 }

@@ -9,6 +9,7 @@ import ./access
 import ./account
 import ./outage_log { LogEntry }
 import ./outage_rows { Outage, Restart }
+import ./readings
 import ./restart_list
 import ./state { State }
 
@@ -18,6 +19,7 @@ pub data LiveOutage {
   id: Text,
   started_at: Moment,
   reading: Reading,
+  reading_id: Text?,  // of its line in the log, which may be too far back to be in `log`
   reader: Text,
   claims: List<Claim>,
   still_off: List<Text>,     // machine ids
@@ -76,6 +78,7 @@ fn shown(db: State, outage: Outage) -> LiveOutage {
     id: outage.id,
     started_at: outage.started_at,
     reading: outage.reading,
+    reading_id: readings.followed_id(db, outage),
     reader: account.name_of(db, outage.reader_id),
     claims,
     still_off: restart_list.still_off_ids(db),

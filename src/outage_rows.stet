@@ -1,6 +1,6 @@
 // What's saved about an outage, and the restart that follows it.
 import json { Json }
-import ../share/battery { Reading }
+import ../share/battery { BatteryMinutes, Reading }
 import ../share/progress { Claim }
 
 // The outage that's going on. `reading` is the one that the countdown follows.
@@ -25,6 +25,7 @@ pub data Event { at: Moment, user_id: Text, what: Happening }
 pub type Happening =
   | reading(Reading)
   | outdated_reading(Reading)  // A newer one had already been entered.
+  | correction(reading_id: Text, was: Reading, minutes: BatteryMinutes)
   | machine(step: Step, name: Text)
   | margin_set(minutes: Int)
   | power_back

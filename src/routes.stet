@@ -5,6 +5,7 @@ import ./account
 import ./account_mail
 import ./alerts
 import ./board
+import ./correcting
 import ./history
 import ./people
 import ./planning
@@ -25,6 +26,7 @@ pub fn config() -> http.Config {
 pub fn add(edit router: backend.Router) {
   account.add_routes(edit router)
   board.add_routes(edit router)
+  correcting.add_routes(edit router)
   history.add_routes(edit router)
   people.add_routes(edit router)
   planning.add_routes(edit router)

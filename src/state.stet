@@ -4,9 +4,11 @@ import server/members
 import server/private_rows { Private }
 import server/saved_state
 import server/store
+import ../share/battery { BatteryMinutes }
 import ../share/plan { Plan }
 import ../share/progress { Claim }
 import ../share/restart_order { Listing }
+import ./correction_rules
 import ./outage_rows { Event, Outage, PastOutage, Restart }
 import ./restart_rules
 import ./roles { Role }
@@ -42,6 +44,9 @@ pub type State {
 
   // Keyed like `log`, and kept apart so that an outage's own log never changes once it has ended.
   pub restart_log: store.Table<(Text, Text), Event> = store.Table(),
+
+  // The number that a reading was last corrected to, under its key in `log`, which is never edited.
+  pub corrections: store.Table<(Text, Text), BatteryMinutes> = store.Table(),
 }
 
 pub State is store.Tables
@@ -110,6 +115,7 @@ pub State is saved_state.Stored {
       restart: _,
       listed: _,
       restart_log: _,
+      corrections: _,
     } = after
 
     kept_names = tx.keeps_rule(
@@ -159,6 +165,30 @@ pub State is saved_state.Stored {
       state_rules.countdown_is_logged(before, after, tx),
     )
     proved require kept_logged
+
+    kept_correcting = tx.keeps_rule(
+      "only the person who entered a reading, or a manager, can correct it",
+      correction_rules.are_by_reader_or_manager(before, after, tx),
+    )
+    proved require kept_correcting
+
+    kept_correction_log = tx.keeps_rule(
+      "every correction is in the log, with both numbers",
+      correction_rules.are_logged(before, after),
+    )
+    proved require kept_correction_log
+
+    kept_servers = tx.keeps_rule(
+      "a correction changes no claim, and no report on a server",
+      correction_rules.leave_servers_alone(before, after),
+    )
+    proved require kept_servers
+
+    kept_corrected = tx.keeps_rule(
+      "a corrected countdown keeps its time, and follows the lowest reading from then",
+      correction_rules.countdown_follows(before, after),
+    )
+    proved require kept_corrected
 
     kept_past = tx.keeps_rule(
       "no reading is dated in the future",

@@ -4,6 +4,7 @@ import server/saved_state { Tx }
 import ../share/battery { Reading }
 import ../share/names
 import ../share/plan { has_id }
+import ./correction_rules { corrects_countdown }
 import ./outage_rows { Happening, PastOutage }
 import ./roles { Role }
 import ./state { State }
@@ -59,10 +60,14 @@ pub fn observers_only_watch(before: State, after: State, tx: Tx) -> Bool {
 }
 
 // The countdown never goes back to an older reading, or up to a higher one from the same instant.
-// Nor is a reading logged that it should have followed and doesn't.
+// Nor is a reading logged that it should have followed and doesn't. Where a correction moves it is
+// left to `correction_rules.countdown_follows`, here and in `countdown_is_logged`.
 pub fn follows_newest_reading(before: State, after: State) -> Bool {
   followed = after.outage?.reading else (before.outage?.reading else return true)
-  if before.outage is some(earlier) and not prevails(followed, earlier.reading) { return false }
+  if before.outage is some(earlier)
+      and not (prevails(followed, earlier.reading) or corrects_countdown(before, after)) {
+    return false
+  }
 
   after.log.all_changes(before.log, (_, _, event) => match event?.what {
     some(:reading(logged)) => logged == followed
@@ -86,6 +91,7 @@ pub fn countdown_is_logged(before: State, after: State, tx: Tx) -> Bool {
   outage = after.outage else return true
   before.outage == outage
     or (outage.reader_id == tx.user_id and logs(before, after, outage.id, :reading(outage.reading)))
+    or corrects_countdown(before, after)
 }
 
 // Whether the change adds this line to that outage's log.
@@ -98,7 +104,7 @@ pub fn logs(before: State, after: State, outage_id: Str, what: Happening) -> Boo
 
 pub fn reading_is_not_ahead(before: State, after: State, tx: Tx) -> Bool {
   followed = after.outage?.reading else return true
-  before.outage?.reading == followed or followed.read_at <= tx.now
+  before.outage?.reading.read_at == followed.read_at or followed.read_at <= tx.now
 }
 
 // Nothing is edited or removed. A new line in the log is for the outage that's going on, and says

@@ -19,6 +19,7 @@ fn describe(what: Happening) -> Text {
   match what {
     :reading(reading) => entered(reading)
     :outdated_reading(reading) => "{entered(reading)}, but a newer reading still stands"
+    :correction(_, was, minutes) => "corrected the reading of {wording.time_of_day(was.read_at)} from {was.minutes} to {minutes} min"
     :machine(:added, name) => "added {name} to the plan"
     :machine(:edited, name) => "changed the plan for {name}"
     :machine(:removed, name) => "removed {name} from the plan"

@@ -1,0 +1,79 @@
+// What `State.rules` asks of a change that corrects a reading. These don't use access.stet or
+// readings.stet, so that one slip can't get past both.
+import server/saved_state { Tx }
+import ../share/battery { Reading }
+import ./roles { Role }
+import ./state { State }
+import ./state_rules
+
+// What that line of the log now says that the display showed. It's none unless it's a reading.
+pub fn reading_in(db: State, key: (Text, Text)) -> Reading? {
+  match db.log.get(key)?.what {
+    some(:reading(sent)) | some(:outdated_reading(sent)) => Reading {
+      minutes: db.corrections.get(key) else sent.minutes,
+      read_at: sent.read_at,
+    }
+    else => none
+  }
+}
+
+pub fn are_by_reader_or_manager(before: State, after: State, tx: Tx) -> Bool {
+  after.corrections.all_changes(before.corrections, (key, _, _) => {
+    tx.role >= Role.manager.rank
+      or (tx.role >= Role.electrician.rank and before.log.get(key)?.user_id == tx.user_id)
+  })
+}
+
+// Each is to a reading of the outage that's going on, and has a line in its log with both numbers.
+// Nor is there a line for one that wasn't made.
+pub fn are_logged(before: State, after: State) -> Bool {
+  after.corrections.all_changes(before.corrections, (key, _, new_minutes) => {
+    (some(was), some(minutes)) = (reading_in(before, key), new_minutes) else return false
+    before.outage?.id == key.0
+      and state_rules.logs(
+        before,
+        after,
+        key.0,
+        :correction(reading_id: key.1, was: was, minutes: minutes),
+      )
+  })
+    and after.log.all_changes(before.log, (key, _, event) => {
+      some(:correction(id, was, minutes)) = event?.what else return true
+      minutes != was.minutes
+        and reading_in(before, (key.0, id)) == was
+        and reading_in(after, (key.0, id)) == Reading { ..was, minutes }
+    })
+}
+
+pub fn leave_servers_alone(before: State, after: State) -> Bool {
+  after.corrections.all_changes(before.corrections, (_, _, _) => false)
+    or (after.outage?.id == before.outage?.id
+      and after.claims.all_changes(before.claims, (_, _, _) => false)
+      and after.listed.all_changes(before.listed, (_, _, _) => false))
+}
+
+// Whether the change corrects the countdown's reading, or another from the same instant.
+pub fn corrects_countdown(before: State, after: State) -> Bool {
+  outage = before.outage else return false
+  not after.corrections.all_changes(
+    before.corrections,
+    (key, _, _) => reading_in(before, key)?.read_at != outage.reading.read_at,
+  )
+}
+
+// It then keeps its time, and follows the lowest reading from that instant, under the name of the
+// person who entered it.
+pub fn countdown_follows(before: State, after: State) -> Bool {
+  if not corrects_countdown(before, after) { return true }
+  outage = after.outage else return false
+  followed = outage.reading
+  keys = after.log.all().under(outage.id).keys()
+  before.outage?.reading.read_at == followed.read_at
+    and keys.any(
+      key => reading_in(after, key) == followed and after.log.get(key)?.user_id == outage.reader_id
+    )
+    and keys.all(key => {
+      other = reading_in(after, key) else return true
+      other.read_at != followed.read_at or other.minutes >= followed.minutes
+    })
+}
