@@ -25,6 +25,10 @@ pub data LiveOutage {
   still_off: List<Text>,     // machine ids
   holders: Map<Text, Text>,  // names, by user id
   log: List<LogEntry>,
+
+  // Of the readings that the board mentions, those that this user may correct. They're by id, and
+  // have their present numbers.
+  correctable: Map<Text, Reading>,
 }
 
 pub data LiveRestart {
@@ -65,25 +69,34 @@ export query current(user: User, db: State) -> Board {
 
   Board {
     plan: access.plan(db, user),
-    outage: access.outage(db, user).map(it => shown(db, it)),
+    outage: access.outage(db, user).map(it => shown(db, user, it)),
     restart: access.restart(db, user).map(it => shown_restart(db, it)),
   }
 }
 
 export query time(_: User, now: Now) -> Moment { now }
 
-fn shown(db: State, outage: Outage) -> LiveOutage {
+fn shown(db: State, user: User, outage: Outage) -> LiveOutage {
   claims = db.claims.all().values()
+  reading_id = readings.followed_id(db, outage)
+  log = outage_log.newest(db, outage.id, log_entries_shown)
+  var mentioned = log.map(entry => if entry.what is :correction(id, _, _) { id } else { entry.id })
+  if reading_id is some(id) { mentioned.push(id) }
+  correctable = mentioned
+    .filter_map(id => readings.find(db, outage.id, id))
+    .filter(logged => access.may_correct(user.id, user.role, logged))
+
   LiveOutage {
     id: outage.id,
     started_at: outage.started_at,
     reading: outage.reading,
-    reading_id: readings.followed_id(db, outage),
+    reading_id,
     reader: account.name_of(db, outage.reader_id),
     claims,
     still_off: restart_list.still_off_ids(db),
     holders: Map.of(claims, held => (held.holder_id, Text(account.name_of(db, held.holder_id)))),
-    log: outage_log.newest(db, outage.id, log_entries_shown),
+    log,
+    correctable: Map.of(correctable, logged => (logged.id, logged.reading)),
   }
 }
 

@@ -180,9 +180,15 @@ export mutation end_outage(edit db: State, edit tx: Tx, outage_id: Text, seen: S
 
   access.permit(tx.role, :report_power)
   outage = find_outage(db, outage_id)
+  news = if seen.value.read_at == outage.reading.read_at {
+    "The reading has just changed"
+  } else {
+    "A new reading has just come in"
+  }
+
   seen.check_unchanged(
     outage.reading,
-    message: "A new reading has just come in, so the countdown goes on. Check that the power is still back.",
+    message: "{news}, so the countdown goes on. Check that the power is still back.",
   )
 
   outage_log.add(edit db, edit tx, :power_back)

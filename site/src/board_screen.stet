@@ -9,6 +9,7 @@ import ../../src/account { Me }
 import ../../src/board { LiveOutage, LiveRestart }
 import ../../src/history
 import ../../src/power
+import ./correction_dialog { Chosen, CorrectButton, CorrectionDialog }
 import ./countdown { Countdown }
 import ./failure_question { FailureQuestion }
 import ./history_screens { OutageTable }
@@ -89,8 +90,14 @@ view Restarting(restart: LiveRestart) {
 }
 
 view OutageBoard(outage: LiveOutage, plan: Plan, me: Me) {
+  var correcting: Chosen? = none
+
   <div class="panel dark">
-    <Countdown reading={outage.reading} reader={outage.reader}/>
+    <Countdown reading={outage.reading} reader={outage.reader}>
+      if outage.reading_id is some(id) and outage.correctable.has(id) {
+        <CorrectButton on.click={@correcting = Chosen { id, reading: outage.reading }}/>
+      }
+    </Countdown>
     if me.duties.has(:report_power) {
       <div class="stack">
         <div class="row">
@@ -104,8 +111,15 @@ view OutageBoard(outage: LiveOutage, plan: Plan, me: Me) {
   <ShutdownOrder outage={outage} plan={plan} me={me}/>
   <section>
     <header><h2>"Latest reports"</h2></header>
-    <LogList entries={outage.log}/>
+    <LogList
+      entries={outage.log}
+      correctable={outage.correctable}
+      on.correct={@correcting = value}
+    />
   </section>
+  if @correcting is some(chosen) {
+    <CorrectionDialog outage={outage} chosen={chosen} on.close={@correcting = none}/>
+  }
 }
 
 view PowerBackButton(outage_id: Text, reading: Reading) {

@@ -9,7 +9,8 @@ import ./wording
 const fresh_for = 10m
 const critical_below = 5m
 
-pub view Countdown(reading: Reading, reader: Str) {
+// `children` goes beside the words about the reading.
+pub view Countdown(reading: Reading, reader: Str, children: view()) {
   live age = clock.now - reading.read_at
   live left = reading.time_left(clock.now)
   live percent = if reading.minutes == 0 { 0 } else { @left * 100 / (1m * reading.minutes) }
@@ -24,13 +25,16 @@ pub view Countdown(reading: Reading, reader: Str) {
     <div class="gauge" role="img" aria-label="{@percent}% of the last reading is left">
       <div style.width="{@percent}%"></div>
     </div>
-    <p class="source">
-      <strong>
-        if @left > 0s { "Runs out at " } else { "Was due to run out at " }
-        "{wording.time_of_day(reading.empty_at())}. "
-      </strong>
-      "Read as {reading.minutes} min at {wording.time_of_day(reading.read_at)}, from {reader}."
-    </p>
+    <div class="row">
+      <p class="source">
+        <strong>
+          if @left > 0s { "Runs out at " } else { "Was due to run out at " }
+          "{wording.time_of_day(reading.empty_at())}. "
+        </strong>
+        "Read as {reading.minutes} min at {wording.time_of_day(reading.read_at)}, from {reader}."
+      </p>
+      children()
+    </div>
     if @age >= fresh_for {
       <p class="stale">"That reading is {wording.minutes(@age)} old. It's time for a fresh one."</p>
     }

@@ -2,14 +2,22 @@
 import ../../share/battery { Reading }
 import ../../src/outage_log { LogEntry }
 import ../../src/outage_rows { Happening }
+import ./correction_dialog { Chosen, CorrectButton }
 import ./wording
 
-pub view LogList(entries: [LogEntry]) {
+// `correctable` has the readings that get a button, by their entry's id.
+pub view LogList(entries: [LogEntry], correctable: Map<Text, Reading> = Map(), on.correct: Chosen) {
   <ol class="log">
     for entry in entries {
       <li>
         <time>{wording.time_of_day(entry.at)}</time>
         <p><strong>{entry.who}</strong>" {describe(entry.what)}."</p>
+        if correctable.get(entry.id) is some(reading) {
+          <CorrectButton
+            aria-label="Correct the reading of {reading.minutes} min at {wording.time_of_day(reading.read_at)}"
+            on.click={on.correct(Chosen { id: entry.id, reading })}
+          />
+        }
       </li>
     }
   </ol>
