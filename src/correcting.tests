@@ -1,11 +1,12 @@
 // Correcting a reading, through the server. Most scenes go on from the ticket's: Ed read 30 minutes
 // at 09:00:00, and Ann claimed Dispatch. At 09:05:00 he read 24 but sent 4, and it's now 09:06:00.
 import calls { ExportCall }
+import tasks
 import server/scenarios { TestClient, anonymous, checkpoint, kill, start, wait }
 import ./account { signed_in }
 import ./main { play }
 import ./people { id_of, invited }
-import ./power { Answer, cut_power, live_outage }
+import ./power { Answer, live_outage, power_back }
 import ./restart_list { Mine, at, conditions, restore_power, untouched_outage, wait_until }
 import ./shutdown { stop, take_on }
 import ./history
@@ -174,5 +175,64 @@ test "the restart list and the report go by the corrected reading, and a late co
     report = ed.send(Server.history.report(outage_id))
     expect report.log.count(entry => entry.what is :correction(_, _, _)) == 1
     expect report.battery_left.map(left => left / 1m) == 16
+  })
+}
+
+// Ed has sent 4, and there's nothing else.
+fn lone_reading() -> TestClient {
+  ed = invited("ed", :electrician)
+  send_reading(ed, 4, "09:00:00")
+  ed
+}
+
+test "of two corrections at once one is saved, and a reading that's sent with them is followed" {
+  play(() => {
+    (ed, manager, flo) = (lone_reading(), signed_in("manager"), invited("flo", :electrician))
+    (eds, managers) = (correction(ed, 24), correction(ed, 42))
+    newer = Server.power.enter_reading(none, 23, at("09:00:01"), none)
+    wait(1s)
+    simulate(only: [], () => {
+      replies = tasks.map_index(3, i => match i {
+        0 => ed.post_call(eds)
+        1 => manager.post_call(managers)
+        else => flo.post_call(newer)
+      })
+
+      expect replies.map(reply => reply.status()).sorted() == [200, 200, 400]
+      expect replies.count(reply => reply.body.contains("has just been corrected")) == 1
+      expect runs_out(ed) == at("09:23:01")
+      expect corrections(ed)
+        == [if replies[0].status() == 200 { "ed 4 to 24" } else { "Manager 4 to 42" }]
+    })
+  })
+}
+
+test "a correction that's sent as the power is reported back keeps the countdown, or is refused" {
+  play(() => {
+    (ed, flo) = (lone_reading(), invited("flo", :electrician))
+    id = live_outage(ed).id
+    (ending, correcting) = (power_back(flo, id), correction(ed, 24))
+    simulate(only: [], () => {
+      [is_over, is_corrected] = tasks.map_index(2, i => {
+        (if i == 0 { flo.post_call(ending) } else { ed.post_call(correcting) }).status() == 200
+      }) else never
+
+      expect is_over != is_corrected
+      if is_over {
+        expect ed.send(Server.history.report(id)).log.size == 2
+      } else {
+        expect corrections(ed) == ["ed 4 to 24"]
+      }
+    })
+  })
+}
+
+test "a correction is saved once, even if the server crashes or its disk fails" {
+  play(() => {
+    ed = lone_reading()
+    (same_call, correcting) = (ed.with_header("idempotency-key", "first"), correction(ed, 24))
+    _ = simulate(() => same_call.post_call(correcting))
+    expect (live_outage(ed).reading.minutes == 24) == (corrections(ed) == ["ed 4 to 24"])
+    expect same_call.send(correcting) and corrections(ed) == ["ed 4 to 24"]
   })
 }

@@ -34,6 +34,7 @@ table Lull  | length: Duration {
 type Action =
   | read(who: Person, minutes: Few, ago: Few)
   | answer(who: Person, choice: Choice)
+  | correct(who: Person, newest_but: Few, minutes: Few)
   | pause(over_29_minutes_by: Few)
   | report(who: Person, about: Box, what: Report, is_warned: Bool)
   | power_back(reports: ListReports, lull: Lull)
@@ -43,9 +44,13 @@ type Actions = List<Action> where it.size <= 24
 
 data Hold { who: Person, has_started: Bool = false, has_stopped: Bool = false }
 
+// A reading, with the number that it now has. `id` is the server's, and is noted once it's saved.
+data Entered { reader: Person, reading: Reading, id: Text = "" }
+
 type Model {
   reading: Reading,
   reader: Person,
+  entered: List<Entered>,
   holds: Map<Box, Hold> = Map(),
   log: List<(Text, Happening)> = [],
   still_off: Set<Box> = Set(),
@@ -53,7 +58,12 @@ type Model {
 }
 
 fn Model.new(who: Person, first: Reading) -> Model {
-  var model = Model { reading: first, reader: who }
+  var model = Model {
+    reading: first,
+    reader: who,
+    entered: [Entered { reader: who, reading: first }],
+  }
+
   model.add_to_log(who, :reading(first))
   model
 }
@@ -84,9 +94,31 @@ fn Model.read(edit self, who: Person, entered: Reading, answer: Answer?) -> (Rec
 
   is_followed = (entered.read_at, -entered.minutes) > (@reading.read_at, -@reading.minutes)
   if is_followed { (@reading, @reader) = (entered, who) }
+  @entered.push(Entered { reader: who, reading: entered })
   @add_to_log(who, if is_followed { :reading(entered) } else { :outdated_reading(entered) })
   if answer is not none and choice is none { return (:joined(is_followed), none) }
   (if is_followed { :followed } else { :outdated }, none)
+}
+
+fn may_correct(who: Person, entered: Entered) -> Bool { who is :manager or who == entered.reader }
+
+// Returns whether it's accepted.
+fn Model.correct(edit self, who: Person, index: Int, minutes: Int) -> Bool {
+  was = copy @entered[index]
+  if not may_correct(who, was) { return false }
+  if was.reading.minutes == minutes { return true }
+  @entered[index].reading.minutes = minutes
+  @add_to_log(who, :correction(was.id, was.reading, minutes))
+
+  // It's as if every reading had been sent with the number that it has now.
+  (@reading, @reader) = (@entered[0].reading, @entered[0].reader)
+  for next in @entered {
+    if (next.reading.read_at, -next.reading.minutes) > (@reading.read_at, -@reading.minutes) {
+      (@reading, @reader) = (next.reading, next.reader)
+    }
+  }
+
+  true
 }
 
 // Returns whether it's accepted.
@@ -279,12 +311,20 @@ fn begin_outage(ed: TestClient, lull: Lull) -> Model {
   first = Reading { minutes: 1, read_at: Clock.now().round_down(1m) - 1m }
   expect ed.send(Server.power.enter_reading(none, first.minutes, first.read_at, none)) is :followed
   wait(100ms)
-  Model(:ed, first)
+  var model = Model(:ed, first)
+  note_reading_id(ed, edit model)
+  model
+}
+
+fn note_reading_id(client: TestClient, edit model: Model) {
+  model.entered[model.entered.size - 1].id = live_outage(client).log[0].id
 }
 
 fn compare_board(client: TestClient, ids: [Text], model: Model) {
   outage = live_outage(client)
   expect outage.reading == model.reading and outage.reader.lower_ascii() == model.reader.name
+  followed = model.entered.first_where(it => it.id == outage.reading_id) else panic("not entered")
+  expect (followed.reading, followed.reader) == (model.reading, model.reader)
   expect outage.log.map(it => (it.who, it.what)) == model.log.reversed()[..min(model.log.size, 12)]
   expect outage.still_off == Box.all.filter(it => model.still_off.has(it)).map(it => ids[Int(it)])
   expect outage.claims.size == model.holds.size
@@ -339,7 +379,26 @@ fn send_reading(
     compare_report(client, id, old_outage, is_end_reported: false)
   }
 
-  if receipt is :unsaved(question) { question } else { none }
+  if receipt is :unsaved(question) { return question }
+  note_reading_id(client, edit model)
+  none
+}
+
+fn send_correction(client: TestClient, edit model: Model, who: Person, index: Int, minutes: Int) {
+  (outage, target) = (live_outage(client), copy model.entered[index])
+  for entered in model.entered {
+    if entered.id != outage.reading_id and outage.log.all(line => line.id != entered.id) {
+      continue
+    }
+
+    expect outage.correctable.get(entered.id)
+      == if may_correct(who, entered) { some(entered.reading) } else { none }
+  }
+
+  correcting =
+    Server.correcting.correct_reading(outage.id, target.id, Seen.of(target.reading), minutes)
+  expect client.post_call(correcting).status()
+    == if model.correct(who, index, minutes) { 200 } else { 403 }
 }
 
 fn run_on_both(actions: [Action]) {
@@ -366,6 +425,10 @@ fn run_on_both(actions: [Action]) {
         answer = Answer { last: asked.last, choice }
         questions[Int(who)] =
           send_reading(clients[Int(who)], edit model, who, asked.entered, answer)
+      }
+      :correct(who, newest_but, minutes) => {
+        index = max(model.entered.size - 1 - newest_but, 0)
+        send_correction(clients[Int(who)], edit model, who, index, minutes)
       }
       :pause(extra) => wait(29m + 1m * extra)
       :report(who, about, what, is_warned) => {
@@ -456,6 +519,37 @@ test "an answer that's set aside is asked for again, if the gap is still long" w
     :answer(:ed, first),
     :answer(:bo, second),
     :answer(:bo, second),
+  ]))
+}
+
+// Someone sends a reading, and then they or a manager try to correct a recent one.
+data Slip { who: Person, sent: Few, ago: Few, is_by_manager: Bool, newest_but: Few, right: Few }
+type Slips = List<Slip> where it.size <= 8
+
+// Actions by anyone seldom correct one of several readings from the same instant.
+test "the server agrees with the model when readings are corrected" (slips: Slips) with scenarios {
+  set_time_limit(5m)
+  var actions: List<Action> = [:report(:ann, :app, :take, false), :report(:ann, :app, :stop, false)]
+  for slip in slips {
+    corrector = if slip.is_by_manager { Person.manager } else { slip.who }
+    actions.append([
+      :read(slip.who, slip.sent, slip.ago),
+      :correct(corrector, slip.newest_but, slip.right),
+    ])
+  }
+
+  play(() => run_on_both(actions))
+}
+
+test "an answer is asked for again, if the reading that it named has been corrected"
+    with scenarios {
+  choice = each(Choice.all)
+  play(() => run_on_both([
+    :pause(2),
+    :read(:bo, 2, 0),
+    :correct(:ed, 0, 2),
+    :answer(:bo, choice),
+    :answer(:bo, choice),
   ]))
 }
 
