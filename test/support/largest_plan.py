@@ -1,7 +1,8 @@
 """Lists 200 servers, each of which waits for all those before it, and stops them in order.
 
 Then a new power failure closes that outage, and the power comes back. They're all stopped once
-more, are still off through another outage, and are brought back up in order.
+more, are still off through another outage, and are brought back up in order. A reading is
+corrected from behind a long log of others from the same instant.
 """
 import datetime
 import json
@@ -15,6 +16,7 @@ import urllib.error
 import urllib.request
 
 MAX_MACHINES = 200
+TIED_READINGS = 1000  # There's no limit on these.
 EMAIL, PASSWORD = "manager@example.com", "a-long-test-password"
 
 
@@ -76,6 +78,23 @@ def stop_everything(outage, ids):
     return outage
 
 
+def correct(outage, minutes):
+    return call("correcting/correct_reading", outage_id=outage["id"], id=outage["reading_id"], seen=outage["reading"], minutes=minutes)
+
+
+def correct_among_ties(outage):
+    assert correct(outage, 0)
+    for _ in range(TIED_READINGS):
+        call("power/enter_reading", minutes=1439, read_at=outage["reading"]["read_at"])
+
+    before = call("board/current")["outage"]
+    assert before["correctable"][outage["reading_id"]]["minutes"] == 0
+    assert not correct(before, 1440)
+    after = call("board/current")["outage"]
+    assert after["reading"]["minutes"] == 1439 and after["claims"] == before["claims"]
+    return after
+
+
 def fail_again(outage):
     answer = {"last": outage["reading"], "choice": "new_failure"}
     call("power/enter_reading", minutes=1440, read_at=call("board/time"), answer=answer)
@@ -119,7 +138,7 @@ with tempfile.TemporaryDirectory() as data:
         ids = fill_plan()
         an_hour_ago = datetime.datetime.now(datetime.timezone.utc) - datetime.timedelta(hours=1)
         first = stop_everything(cut_power(an_hour_ago.isoformat()), ids)
-        end_with_everything_claimed(fail_again(first), ids)
+        end_with_everything_claimed(fail_again(correct_among_ties(first)), ids)
         restore_power(stop_everything(cut_power(call("board/time")), ids))
         stay_off_through_an_outage(ids)
         bring_everything_up(ids[1:])
