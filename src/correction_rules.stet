@@ -2,6 +2,7 @@
 // readings.stet, so that one slip can't get past both.
 import server/saved_state { Tx }
 import ../share/battery { Reading }
+import ./outage_rows { Outage }
 import ./roles { Role }
 import ./state { State }
 import ./state_rules
@@ -66,14 +67,31 @@ pub fn corrects_countdown(before: State, after: State) -> Bool {
 pub fn countdown_follows(before: State, after: State) -> Bool {
   if not corrects_countdown(before, after) { return true }
   outage = after.outage else return false
-  followed = outage.reading
-  keys = after.log.all().under(outage.id).keys()
-  before.outage?.reading.read_at == followed.read_at
-    and keys.any(
-      key => reading_in(after, key) == followed and after.log.get(key)?.user_id == outage.reader_id
-    )
-    and keys.all(key => {
-      other = reading_in(after, key) else return true
-      other.read_at != followed.read_at or other.minutes >= followed.minutes
-    })
+  before.outage?.reading.read_at == outage.reading.read_at
+    and is_in_log(after, outage)
+    and is_lowest_of_its_instant(after, outage)
+}
+
+fn is_in_log(db: State, outage: Outage) -> Bool {
+  claim result == any id: Text {
+    reading_in(db, (outage.id, id)) == outage.reading
+      and db.log.row((outage.id, id))?.user_id == outage.reader_id
+  }
+
+  db.log.all().under(outage.id).keys().any(key => {
+    reading_in(db, key) == outage.reading and db.log.get(key)?.user_id == outage.reader_id
+  })
+}
+
+fn is_lowest_of_its_instant(db: State, outage: Outage) -> Bool {
+  claim result == every id: Text {
+    if reading_in(db, (outage.id, id)) is some(other) and other.read_at == outage.reading.read_at {
+      other.minutes >= outage.reading.minutes
+    }
+  }
+
+  db.log.all().under(outage.id).keys().all(key => {
+    other = reading_in(db, key) else return true
+    other.read_at != outage.reading.read_at or other.minutes >= outage.reading.minutes
+  })
 }

@@ -1,5 +1,6 @@
 // The readings in an outage's log, as they stand after any corrections.
 import ../share/battery { Reading }
+import ./correction_rules { reading_in }
 import ./outage_rows { Outage }
 import ./state { State }
 
@@ -16,12 +17,37 @@ pub fn find(db: State, outage_id: Str, id: Str) -> LoggedReading? {
 
 // Of the readings from one instant, this is the one that counts. Of equals, it's the first.
 pub fn lowest_at(db: State, outage_id: Str, read_at: Moment) -> LoggedReading? {
-  db.log.all()
-    .under(outage_id)
-    .keys()
-    .filter_map(key => find(db, outage_id, key.1))
-    .filter(logged => logged.reading.read_at == read_at)
-    .min_by(logged => logged.reading.minutes)
+  claim if result is some(lowest) {
+    reading_in(db, (outage_id, lowest.id)) == lowest.reading
+      and db.log.row((outage_id, lowest.id))?.user_id == lowest.reader_id
+      and lowest.reading.read_at == read_at
+  }
+
+  claim every id: Text {
+    if reading_in(db, (outage_id, id)) is some(other) and other.read_at == read_at {
+      result is some(lowest) and lowest.reading.minutes <= other.minutes
+    }
+  }
+
+  keys = db.log.all().under(outage_id).keys()
+  var found: LoggedReading? = none
+  for done, key in keys {
+    invariant if found is some(lowest) {
+      find(db, outage_id, lowest.id) == lowest and lowest.reading.read_at == read_at
+    }
+
+    invariant every i in 0..done {
+      if reading_in(db, keys[i]) is some(other) and other.read_at == read_at {
+        found is some(lowest) and lowest.reading.minutes <= other.minutes
+      }
+    }
+
+    logged = find(db, outage_id, key.1) else continue
+    if logged.reading.read_at != read_at { continue }
+    if found.map(lowest => logged.reading.replaces(lowest.reading)) else true { found = logged }
+  }
+
+  found
 }
 
 // The id of the reading that the countdown follows.
