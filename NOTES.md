@@ -69,7 +69,7 @@ Who may see and do what:
 - The countdown is then worked out as if that number had been entered. So correcting an older reading doesn't move it, and of two from one instant the lower still counts. The person is told if the countdown follows another reading.
 - The reading stays its sender's, whoever corrects it, and its own line in the log keeps the number that was sent. Nobody is mailed.
 - A reading can be corrected any number of times, until its outage is over. Giving the number that it already has does nothing.
-- A correction is refused if the reading no longer has the number that its sender was shown, so that one which is held up can't undo a later one. They can send it again.
+- A correction is stopped if someone else has changed that number since its sender was shown it, unless they agree. The sender is told, and can send it again.
 
 ### The restart list
 - "Power is back" lists a server as "Off" if it counted as stopped, and as "Unsure" if it was only stopping, or was left unfinished on the previous list. If the countdown is at zero just then, every server is listed as "Unsure". It makes no difference that it touched zero earlier, and was raised by a newer reading or a correction. If none is listed there's no list, and outages that ended before there were lists have none.

@@ -1,15 +1,16 @@
 # Minutes of Battery Left
 
-A power outage board for a mine's server room. An electrician on site types in the minutes on the battery's display, and the board works backward to give each server a last safe time to start stopping. Administrators in the city are mailed, claim servers and report them stopped, while everyone sees what's running late. When the power is back, a restart list shows what to start and in what order, and if it fails again soon, the board remembers what's still off. Afterward, a report compares how long each server took with the plan.
+A power outage board for a mine's server room. An electrician on site types in the minutes on the battery's display, and the board works backward to give each server a last safe time to start stopping. A mistyped number can be corrected. Administrators in the city are mailed, claim servers and report them stopped, while everyone sees what's running late. When the power is back, a restart list shows what to start and in what order, and if it fails again soon, the board remembers what's still off. Afterward, a report compares how long each server took with the plan.
 
     ADMIN_EMAIL=you@example.com ADMIN_PASSWORD=a-long-password stet run --watch
 
-Sign in with those at http://127.0.0.1:8081, list the servers under Plan, and invite the others under People. Mail is printed until you set up a relay. It needs Node 22.15 or later. NOTES.md has the roles, the rules and the open questions.
+Sign in with those at http://127.0.0.1:8081, list the servers under Plan, and invite the others under People. Mail is printed until you set up a relay. It needs Node 22.15 or later. NOTES.md has the roles, the rules and any open questions.
 
 Its limits:
 - A reading that's taken over 30 minutes after the countdown's brings up "Is this a new power failure?". A second failure within those 30 minutes still joins the first, unless "Power is back" is pressed.
 - "New power failure" starts with every server running, and forgets what was off.
 - A server that's started without a claim can be taken for "Still off", and is then given no time to stop. So claim a server before you start it, and press "It's running" if the board has it wrong.
+- A reading's time can't be corrected, and "Correct" is only offered for the countdown's reading and those in the board's last 12 log entries.
 - Nobody can take a name that's in use, but look-alike letters, such as a Latin and a Cyrillic A, count as different. U+202E is refused, but other characters that set the text's direction aren't.
 
 ## What's proved, and what's tested
@@ -31,8 +32,11 @@ These stop at `forecast.jobs`, `forecast.work_forward` and `Reading.time_left`. 
 - A server waits just while any listed server that must stop after it, however indirectly, isn't back up.
 
 **Every change that the server can save,** by any route. These are also checked at run time.
-- The countdown never moves to an older reading, or to a higher one from the same instant, and no logged reading is a better one to follow. It isn't dated in the future. This goes by the time that a reading is sent with, and that the page sends the true one is only tested.
-- The countdown only starts or moves with a line in the log that has the same reading, under the name of whoever made the change.
+- The countdown never moves to an older reading. Nor does it move to a higher one from the same instant, unless a reading from then is corrected. No logged reading is a better one to follow, going by their corrected numbers. It isn't dated in the future. This goes by the time that a reading is sent with, and that the page sends the true one is only tested.
+- The countdown only starts or moves with a line in the log that has the same reading, under the name of whoever made the change, or else with a correction to a reading from its own instant. It then keeps its time, and follows the lowest reading from that instant, under its sender's name.
+- A reading is only corrected during its outage, by a manager, or by the person who entered it while they may enter readings.
+- Every correction has a line in the log, with who made it and both numbers. No such line is added unless the number changed just so.
+- A correction changes no claim, no report on a server and no "Still off", and doesn't end the outage.
 - An outage ends only with a line in its log and a record in History, which has its start, its last reading, and each server, claim and "Still off" as they stood. The record has an end time just if the power was reported back. Another outage can take its place only by starting over 30 minutes after its last reading, and then has no claims.
 - A server has at most one holder, who claimed it themselves as an administrator or a manager. Only they can report on it, while they keep that role, and a report is dated when it's made. Until the outage ends, only they or a manager can release it.
 - Each claim is saved under its own server's id, that server is in the plan, and no claim outlasts its outage. A new release also checks these on the saved rows before it starts.
@@ -47,6 +51,7 @@ These stop at `forecast.jobs`, `forecast.work_forward` and `Reading.time_left`. 
 - A reading from an electrician or above is never refused if it's from the last day, except that to start an outage when there's none, it also has to be from since the last one ended, and not be meant for one that's over. Once it's saved, the countdown follows just what was entered if that's the newest, and otherwise stays as it was.
 - A reading that was taken over 30 minutes after the countdown's changes nothing, and gets the question, unless it comes with an answer that names the countdown's reading. No other reading gets the question. Only such an answer of "New power failure" closes the outage, and otherwise the outage keeps every claim and report. If a reading is saved with an answer that's out of date, the reply says that it joined. That the page asks, and sends what the person chose, is only tested.
 - A reading that starts an outage queues its mail, and no other does. Whom that goes to, and sending it, are only tested.
+- A correction from someone who may make it is refused only if its outage is over, or if it would replace a number other than the one that they say they saw. It gives that reading the number that was sent, keeps its time, corrects no other and queues no mail. Giving the number that it already has changes nothing. Who is offered "Correct", and that the page sends the reading that they chose, are only tested.
 - An electrician or above can end the outage that's going on, just if they send the reading that the countdown follows. That the page sends the one that they saw is only tested.
 - Ending an outage lists just the servers that NOTES.md says, each as "Off" or "Unsure" as it says, and unclaimed. It opens the list and queues its mail just if any is listed.
 - A reading that ends a list drops the servers that are back up, and marks as "Still off" just those that NOTES.md says. "New power failure" drops them all. An administrator's "It's running" is accepted just for a server that's still off in the outage that they meant, and drops that one alone.
@@ -65,14 +70,14 @@ These stop at `forecast.jobs`, `forecast.work_forward` and `Reading.time_left`. 
 - That a manager who's added at start-up gets in, and that a withdrawn invitation frees its name.
 - That a valid edit to the plan is accepted and saved as it was entered, that a manager can free a claim, and that a reading from before the last outage ended can't start another.
 - That removing the last unfinished server ends a restart list, and that a holder is shown the right instructions.
-- What the logs say of claims, reports and edits, and what History shows, including when all were back up. Generated outages and restarts are compared with a plain model, in src/routes.tests.
+- What the logs say of claims, reports and edits, and what History shows, including when all were back up. Generated outages, corrections and restarts are compared with a plain model, in src/routes.tests.
 - That a change is saved once through races, lost replies and crashes.
 - That each route is told the caller's true role, who can see what, and the mail. Email addresses are kept from outsiders, and no write copies instructions to where they could see them.
 
 ## The code
 The code calls one of the mine's servers a *machine*.
 - share/ has the arithmetic, which both sides use. Start with plan.stet, deadlines.stet, forecast.stet and restart_order.stet. What the board promises is in share/proofs/forecast.stet.
-- src/ is the server. state.stet has what's saved, state_rules.stet and restart_rules.stet the rules, and access.stet who may do what.
+- src/ is the server. state.stet has what's saved, state_rules.stet, correction_rules.stet and restart_rules.stet the rules, and access.stet who may do what.
 - site/ is the page, which starts in site/src/app.stet.
 
 The page uses Stet's look, data_table, dialog, menus, toasts and MultiSelect. It leaves these parts out:
@@ -82,7 +87,7 @@ The page uses Stet's look, data_table, dialog, menus, toasts and MultiSelect. It
 - relative_time, which goes by the device's clock.
 
 ## Putting it online
-Host it away from the mine, so that it doesn't run on the battery that it's counting down. Keep that host's clock right, since every countdown goes by it, and setting it back during an outage adds time. Stet's pages are experimental. After a deploy, have the people on site reload the page, since an old tab may have its reading refused until they do. Administrators should reload too, since an old tab shows neither the restart list nor what's still off.
+Host it away from the mine, so that it doesn't run on the battery that it's counting down. Keep that host's clock right, since every countdown goes by it, and setting it back during an outage adds time. Stet's pages are experimental. After a deploy, have the people on site reload the page, since an old tab may have its reading refused until they do. Everyone else should reload too, since an old tab can't show what a release adds, such as a correction in the log.
 
 For a hosting service, run `stet release --verify --target x86_64-linux-gnu` and then `stet deploy docker`, which adds a Dockerfile and out/backup. Ship everything in out/, and give it these settings. `stet doc DEPLOY BACKUPS` has the rest.
 - HOST=0.0.0.0 serves other machines, and PORT is 8080 by default. HOSTS lists the names that people call it by, separated by commas, such as battery.example.com. The server refuses any other, apart from an address or a local name such as localhost.
