@@ -51,7 +51,7 @@ These stop at `forecast.jobs`, `forecast.work_forward` and `Reading.time_left`. 
 - A reading from an electrician or above is never refused if it's from the last day, except that to start an outage when there's none, it also has to be from since the last one ended, and not be meant for one that's over. Once it's saved, the countdown follows just what was entered if that's the newest, and otherwise stays as it was.
 - A reading that was taken over 30 minutes after the countdown's changes nothing, and gets the question, unless it comes with an answer that names the countdown's reading. No other reading gets the question. Only such an answer of "New power failure" closes the outage, and otherwise the outage keeps every claim and report. If a reading is saved with an answer that's out of date, the reply says that it joined. That the page asks, and sends what the person chose, is only tested.
 - A reading that starts an outage queues its mail, and no other does. Whom that goes to, and sending it, are only tested.
-- A correction from someone who may make it is refused only if its outage is over, or if it would replace a number other than the one that they say they saw. It gives that reading the number that was sent, keeps its time, corrects no other and queues no mail. Giving the number that it already has changes nothing. Who is offered "Correct", and that the page sends the reading that they chose, are only tested.
+- A correction to a number from 0 to 1,440, from someone who may make it, is refused only if its outage is over, or if it would replace a number other than the one that they say they saw. It gives that reading the number that was sent, keeps its time, corrects no other and queues no mail. Giving the number that it already has changes nothing. Who is offered "Correct", and that the page sends the reading that they chose, are only tested.
 - An electrician or above can end the outage that's going on, just if they send the reading that the countdown follows. That the page sends the one that they saw is only tested.
 - Ending an outage lists just the servers that NOTES.md says, each as "Off" or "Unsure" as it says, and unclaimed. It opens the list and queues its mail just if any is listed.
 - A reading that ends a list drops the servers that are back up, and marks as "Still off" just those that NOTES.md says. "New power failure" drops them all. An administrator's "It's running" is accepted just for a server that's still off in the outage that they meant, and drops that one alone.
