@@ -16,43 +16,48 @@ Its limits:
 ## What's proved, and what's tested
 `stet prove --thorough` shows what follows. The proofs about the server take Stet's store and its sign-in on trust, and a claim says nothing of a call that panics.
 
-**The board's figures,** for every plan and set of claims, and any reading from 1970 to the year 10,000. They suppose that each server takes its listed time, and "in time" allows for the safety margin.
+**The board's figures,** for every plan and set of claims, and any reading from 1970 to the year 10,000. They suppose that each server takes its listed time, and that one which has overrun it is about to finish. "In time" allows for the safety margin.
 - Each server is paired with its own claim and deadline, and counts as stopped only if it's reported so or is still off.
 - A server's deadline leaves enough time for it, and for every chain that must follow it, before the battery runs out. That includes a chain through a server that stopped out of turn. No deadline is earlier than that and the safety margin need.
 - The deadlines and the countdown run from when the battery was read.
-- Each status is given just when NOTES.md says, so a server that's on time is never "Late". Its forecast time off is the soonest that it and all before it allow.
+- Each status is given just when NOTES.md says, so a server is never "Late" before its deadline. The forecast of when it will be off is the soonest that's possible.
 - A server waits for something just while anything before it, however far back, is still running.
 - If the board counts none as late, every running server can be off in time. This leaves out a stop that's dated after the page's clock.
-- If it shows one as late, or as going to be, then some server can't be off in time. This leaves out a board with a server that's still stopping out of turn.
+- If it shows one as late, or as going to be, then some server can't be off in time, unless one is stopping out of turn.
 
-These stop at `forecast.jobs`, `forecast.work_forward` and `Reading.time_left`. That the page gives them the right facts and draws their answers is only tested. They take a reported stop as true until the outage is ended or closed, however old it is, and "Still off" as true until someone says otherwise.
+A server that's stopping out of turn still counts for its full time. So the deadlines before it can be earlier than they need be, and can show a false "Late".
 
-**The restart list's order,** for every plan and list. This stops at `restart_order.starts`.
+These proofs are of the arithmetic, in `forecast.jobs`, `forecast.work_forward` and `Reading.time_left`. That the page gives it the right facts and draws its answers is only tested. The figures take a reported stop as true until the outage is ended or closed, however old it is, and "Still off" as true until someone says otherwise.
+
+**The restart list's order,** for every plan and list. This too is only the arithmetic, in `restart_order.starts`.
 - Each listed server in the plan has one row, and the rows are in the reverse of the plan's order.
 - A server waits just while any listed server that must stop after it, however indirectly, isn't back up.
 
 **Every change that the server can save,** by any route. These are also checked at run time.
-- The countdown never moves to an older reading. Nor does it move to a higher one from the same instant, unless a reading from then is corrected. No logged reading is a better one to follow, going by their corrected numbers. It isn't dated in the future. This goes by the time that a reading is sent with, and that the page sends the true one is only tested.
-- The countdown only starts or moves with a line in the log that has the same reading, under the name of whoever made the change, or else with a correction to a reading from its own instant. It then keeps its time, and follows the lowest reading from that instant, under its sender's name.
+- The countdown follows the newest reading in the outage's log, with its number as last corrected. Of two from the same instant, it follows the lower. It never moves to an older reading, or to one that's dated in the future. That the page sends a reading's true time is only tested.
+- The countdown only starts or moves when a reading is logged or corrected. A correction never changes its time, and the reading stays its sender's.
 - A reading is only corrected during its outage, by a manager, or by the person who entered it while they may enter readings.
-- Every correction has a line in the log, with who made it and both numbers. No such line is added unless the number changed just so.
+- Every correction has a line in the log, with who made it and both numbers. The log has no correction that wasn't made.
 - A correction changes no claim, no report on a server and no "Still off", and doesn't end the outage.
 - An outage ends only with a line in its log and a record in History, which has its start, its last reading, and each server, claim and "Still off" as they stood. The record has an end time just if the power was reported back. Another outage can take its place only by starting over 30 minutes after its last reading, and then has no claims.
 - A server has at most one holder, who claimed it themselves as an administrator or a manager. Only they can report on it, while they keep that role, and a report is dated when it's made. Until the outage ends, only they or a manager can release it.
 - Each claim is saved under its own server's id, that server is in the plan, and no claim outlasts its outage. A new release also checks these on the saved rows before it starts.
 - A claim on the restart list has one holder in the same way, and ends with its list. A list only opens as its outage ends.
-- A server only comes to be listed as "Off" if it was reported stopped and the countdown hadn't reached zero. It only begins an outage as "Still off" if nobody has claimed it since, and the reading is from at most 30 minutes after the power came back. Nobody holds it then.
+- A server only comes to be listed as "Off" if it was reported stopped, and the countdown was above zero when "Power is back" was pressed. It may have touched zero earlier. This is proved until someone claims the server on the list. That claiming it leaves "Off" or "Unsure" as it was is only tested.
+- A server only begins an outage as "Still off" if it was listed as "Off", nobody has claimed it since, and the reading is from at most 30 minutes after "Power is back". Nobody holds it then.
 - A listed server stays listed, through any number of outages, until it's reported back up or running, a manager says that all are running, it's removed from the plan, or a new power failure is declared. Whenever there's no outage, it's on an open list.
 - Nobody below an administrator can change the plan, and an observer can't start or end an outage, move its countdown, or change the restart list.
 - No person is given a blank name or another person's, and no server a blank name or another server's. Nor is either given one with U+202E in it. Names that don't change are left alone. Telling whether a name is blank or has that character, and whether two are the same, is only tested.
 - Log entries and the records of past outages are never edited or removed, and nothing is added to an outage's own log once it has ended.
 
 **Today's routes.** A route that's added later needs claims of its own.
-- A reading from an electrician or above is never refused if it's from the last day, except that to start an outage when there's none, it also has to be from since the last one ended, and not be meant for one that's over. Once it's saved, the countdown follows just what was entered if that's the newest, and otherwise stays as it was.
-- A reading that was taken over 30 minutes after the countdown's changes nothing, and gets the question, unless it comes with an answer that names the countdown's reading. No other reading gets the question. Only such an answer of "New power failure" closes the outage, and otherwise the outage keeps every claim and report. If a reading is saved with an answer that's out of date, the reply says that it joined. That the page asks, and sends what the person chose, is only tested.
+- During an outage, a reading from an electrician or above is never refused if it's from the last day. Nor is one that starts an outage, unless it was taken before the last one ended, or was meant for one that's over.
+- Once a reading is saved, the countdown follows just what was entered if that's the newest, and otherwise stays as it was.
+- A reading gets "Is this a new power failure?" just if it was taken over 30 minutes after the countdown's, and it changes nothing until that's answered. Only "New power failure" closes the outage, which otherwise keeps every claim and report.
+- That answer only counts if the countdown's reading has the same number and time as when it was asked. Otherwise the sender is asked again, or is told that their reading joined the outage. That the page asks, and sends what the person chose, is only tested.
 - A reading that starts an outage queues its mail, and no other does. Whom that goes to, and sending it, are only tested.
-- A correction to a number from 0 to 1,440, from someone who may make it, is refused only if its outage is over, or if it would replace a number other than the one that they say they saw. It gives that reading the number that was sent, keeps its time, corrects no other and queues no mail. Giving the number that it already has changes nothing. Who is offered "Correct", and that the page sends the reading that they chose, are only tested.
-- An electrician or above can end the outage that's going on, just if they send the reading that the countdown follows. That the page sends the one that they saw is only tested.
+- A correction to a number from 0 to 1,440, from someone who may make it, is refused by the server only if its outage is over, or if it would replace a number that they hadn't seen. It gives that reading the number that was sent, keeps its time, corrects no other and queues no mail. Giving the number that it already has changes nothing. The page's part is only tested: who is offered "Correct", the number that it shows, and what it sends.
+- An electrician or above can end an outage just if the countdown's reading has the same number and time as the one that they saw. That the page sends the one that they saw is only tested.
 - Ending an outage lists just the servers that NOTES.md says, each as "Off" or "Unsure" as it says, and unclaimed. It opens the list and queues its mail just if any is listed.
 - A reading that ends a list drops the servers that are back up, and marks as "Still off" just those that NOTES.md says. "New power failure" drops them all. An administrator's "It's running" is accepted just for a server that's still off in the outage that they meant, and drops that one alone.
 - On the restart list, an administrator's claim on a free server is accepted, as is its holder's report, undo or release from an up-to-date screen. A report has to be confirmed just when the server is waiting, and ends the list just if it's the last. Only a manager can say that all are running, which drops every server. Each of these is refused if it was meant for another list, and a server can't be removed while it's claimed.
@@ -70,6 +75,7 @@ These stop at `forecast.jobs`, `forecast.work_forward` and `Reading.time_left`. 
 - That a manager who's added at start-up gets in, and that a withdrawn invitation frees its name.
 - That a valid edit to the plan is accepted and saved as it was entered, that a manager can free a claim, and that a reading from before the last outage ended can't start another.
 - That removing the last unfinished server ends a restart list, and that a holder is shown the right instructions.
+- Whose name is shown beside a reading, a claim or a line in a log.
 - What the logs say of claims, reports and edits, and what History shows, including when all were back up. Generated outages, corrections and restarts are compared with a plain model, in src/routes.tests.
 - That a change is saved once through races, lost replies and crashes.
 - That each route is told the caller's true role, who can see what, and the mail. Email addresses are kept from outsiders, and no write copies instructions to where they could see them.
