@@ -1,0 +1,60 @@
+// "Must stop first", in the form for a server.
+import test_tabs { css, role }
+import server/scenarios
+import ./main { play }
+import ./people { invited }
+import ./planning { add_room }
+import ./power { cut_power }
+import ./shutdown { deadlines_on, statuses_on }
+
+with scenarios, test_tabs
+
+const waits_field = "Must stop first"
+const refusal = "Pick a server from the list, or clear this."
+
+test "a server isn't added while one that it waits for is typed but not picked" {
+  play(() => {
+    ann = invited("ann", :administrator)
+    _ = add_room(ann)
+    tab = ann.open_tab("/plan/new")
+    tab.type("Name", "Mail")
+    tab.type("Minutes it takes to stop", "5")
+    tab.type(waits_field, "Storage")
+    tab.press("tab")
+    tab.click("Save")
+    expect ann.send(Server.planning.current()).machines.size == 4
+    expect tab.texts(css(".field-error")) == [refusal]
+    expect ["Name", "Minutes it takes to stop", waits_field].map(field => tab.value(field))
+      == ["Mail", "5", "Storage"]
+
+    tab.click(waits_field)
+    tab.click(role(:option, name: "Storage"))
+    tab.click("Save")
+    expect tab.texts(css(".stats dd"))[..2] == ["5", "25 min"]
+
+    _ = cut_power(ann, 22)
+    tab.click("Board")
+    expect tab.texts(css(".job h3")) == ["Dispatch", "Database", "Files", "Storage", "Mail"]
+    expect deadlines_on(tab)
+      == ["08:57", "09:01", "09:08", "09:11", "09:17"].map(time => "Start by {time}")
+    expect statuses_on(tab)[0] == "Late"
+  })
+}
+
+test "an edit isn't saved with stray text in the field, but spaces count as empty" {
+  play(() => {
+    ann = invited("ann", :administrator)
+    room = add_room(ann)
+    tab = ann.open_tab("/plan/servers/{room.storage}")
+    tab.type("Minutes it takes to stop", "7")
+    tab.type(waits_field, "zzz")
+    tab.press("enter")
+    expect ann.send(Server.planning.details(room.storage)).minutes == 6
+    expect tab.texts(css(".field-error")) == [refusal]
+
+    tab.type(waits_field, each(" ", "\u{a0}\u{3000}"))
+    tab.click("Save")
+    saved = ann.send(Server.planning.details(room.storage))
+    expect saved.minutes == 7 and saved.waits_for == [room.database, room.files]
+  })
+}
