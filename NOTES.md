@@ -19,6 +19,7 @@ Who may see and do what:
 - A server's deadline leaves enough time for it and for everything that must stop after it, of those that count as running, and is no earlier than that needs.
 - A server begins an outage as stopped only if it was reported stopped, and nobody has since claimed it for restarting or said that it's running.
 - A server on a restart list is never forgotten. It's on every later list until it's reported running or removed, or a "New power failure" is declared.
+- A server is never saved without a wait that its form was showing.
 - Servers never wait for each other in a circle, or for one that isn't in the plan.
 - The countdown runs from when the battery was read, and not from when the reading was entered.
 - An older reading that's entered late never replaces a newer one. Of two from the same instant, the lower counts.
@@ -38,6 +39,7 @@ Who may see and do what:
 
 ## Other rules
 - A server that another waits for can't be removed until that's changed.
+- A server isn't added or edited while "Must stop first" holds text that hasn't been picked. The field says "Pick a server from the list, or clear this.", and all that was typed stays. Spaces alone count as empty.
 - Two names are the same if they differ only by case, by invisible characters, by spaces at the ends, or by the kind or number of spaces between words. Characters that are drawn as a gap, such as the blank Braille cell, count as spaces. A name with nothing visible in it is blank, and is refused.
 - People may change their own names. A name that another person has is refused, on a rename or an invitation, with "Someone else has that name." Invited and disabled people count, and a name is free again once its owner changes it or their invitation is withdrawn.
 - A new or changed name, of a person or a server, is refused if it has U+202E in it, which reverses the text after it. Other characters that set the text's direction are allowed.

@@ -5,6 +5,7 @@ import router
 import text_search
 import widgets/combobox { MultiSelect, Option }
 import widgets/dialog
+import ../../share/names
 import ../../share/plan { Machine, Plan }
 import ../../share/plan_edits
 import ../../src/planning { Details }
@@ -99,6 +100,10 @@ view WaitsForField(edit ids: Draft<List<Text>>, plan: Plan, choices: [Machine]) 
       id="waits-for"
       chosen={@chosen}
       options={@options}
+      form-part={edit @ids}
+      form-problem={
+        if not names.is_blank(@search) { "Pick a server from the list, or clear this." }
+      }
       on.search={@search = value}
       on.change={@ids.set(value.map(option => option.value))}
     />
