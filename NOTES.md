@@ -33,6 +33,7 @@ Who may see and do what:
 - "Power is back" is refused if the countdown has moved to another reading since it was pressed, or its reading has been corrected since.
 - Only one administrator holds a server, in an outage or on a restart list. Nobody can take it from them, or claim it in another's name. Only they or a manager can free it.
 - Only the administrator who holds a server can report on it, and a report is dated when it's made.
+- Pressing twice on one spot never makes a report that the first press didn't.
 - Nobody can take a name that's in use, or give one to a second server.
 - A claimed server is in the plan, and no claim outlasts its outage or its restart list. A press that was meant for one that has ended is refused.
 - An outage's log and its restart's log are only ever added to. Its record and its own log don't change once it has ended. People are shown by their current names.
@@ -53,6 +54,7 @@ Who may see and do what:
 - Administrators may enter readings, since the electrician may have only a radio. There's no limit on how many an outage has.
 - A reading is refused if it's over a day old, or if it would start an outage from before the last one ended. One that's up to 30 seconds ahead of the server's clock counts as read now.
 - Reporting that a server has started to stop is optional. Its holder can take back either report.
+- On the board, a second press on the same spot is ignored until two seconds after the first one's result is shown, if it would claim, release or report on a server, or say yes to a question. The same spot is within 24 pixels on the screen, or for the keyboard, wherever the page has left the focus. A press anywhere else works at once. So does any press after the person has pressed something that reports nothing, such as a menu's button or Cancel, unless the first is still unanswered.
 - A server that's released during an outage counts as running again.
 - A holder who is demoted or disabled can't report, and keeps their claims until a manager frees them.
 - The plan can be changed during an outage or a restart, which moves the deadlines or the order, and is logged. A claimed server can't be removed.

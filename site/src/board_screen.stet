@@ -17,6 +17,7 @@ import ./layout { Shell }
 import ./log_list { LogList }
 import ./reading_form { ReadingForm }
 import ./restart_board { RestartBoard }
+import ./second_press { SecondPressGuard }
 import ./shutdown_order { ShutdownOrder }
 import ./wording
 
@@ -40,6 +41,7 @@ view BoardScreen() at "/" in Shell {
     <RecentOutages/>
   }
   <FailureQuestion/>
+  <SecondPressGuard/>
 }
 
 view RecentOutages() {
@@ -134,7 +136,9 @@ view PowerBackButton(outage_id: Text, reading: Reading) {
         detail: "{latest} This ends the countdown and all claims, for everyone. It can't be undone.",
         accept: "End the outage",
       )
-      if is_sure { await Server.power.end_outage(outage_id, seen) }
+      if is_sure {
+        await second_press.guard(() => await Server.power.end_outage(outage_id, seen))
+      }
     }
   >
     <Icon name={icons.plug_zap}/>"Power is back"

@@ -7,6 +7,7 @@ import ../../share/battery { BatteryMinutes, Reading }
 import ../../src/board { LiveOutage }
 import ../../src/correcting
 import ./layout { Field }
+import ./second_press
 import ./wording
 
 // The reading whose "Correct" was pressed, as it was then.
@@ -23,7 +24,9 @@ pub view CorrectionDialog(outage: LiveOutage, chosen: Chosen, on.close) {
   live decision = calls.deciding_on(@reading)
 
   fn send(seen: Seen<Reading>, minutes: BatteryMinutes) {
-    is_followed = await Server.correcting.correct_reading(outage.id, chosen.id, seen, minutes)
+    is_followed = await second_press.guard(
+      () => await Server.correcting.correct_reading(outage.id, chosen.id, seen, minutes)
+    )
     if is_followed {
       toasts.show("The countdown follows that reading, of {minutes} min.", kind: :success)
     } else {

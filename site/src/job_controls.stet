@@ -10,6 +10,7 @@ import ../../share/progress { Claim }
 import ../../src/account { Me }
 import ../../src/board { LiveOutage }
 import ../../src/shutdown
+import ./second_press
 
 pub view JobControls(job: Job, outage: LiveOutage, me: Me) {
   match job.held {
@@ -26,14 +27,22 @@ pub view JobControls(job: Job, outage: LiveOutage, me: Me) {
     none if job.is_still_off() => if me.duties.has(:stop_machines) {
       <button
         aria-label="It's running: {job.machine.name}"
-        on.click={await Server.shutdown.report_running(outage.id, job.machine.id)}
+        on.click={
+          await second_press.guard(
+            () => await Server.shutdown.report_running(outage.id, job.machine.id)
+          )
+        }
       >
         "It's running"
       </button>
     }
     none if me.duties.has(:stop_machines) => <button
       aria-label="Claim {job.machine.name}"
-      on.click={await Server.shutdown.claim_machine(outage.id, job.machine.id)}
+      on.click={
+        await second_press.guard(
+          () => await Server.shutdown.claim_machine(outage.id, job.machine.id)
+        )
+      }
     >
       <Icon name={icons.hand}/>"Claim"
     </button>
@@ -57,12 +66,12 @@ view OwnClaim(job: Job, held: Claim) {
 
   fn report_started(seen: Seen<Claim>, needs_warning: Bool) {
     if needs_warning and not await confirm_out_of_turn() { return }
-    await Server.shutdown.report_started(seen, needs_warning)
+    await second_press.guard(() => await Server.shutdown.report_started(seen, needs_warning))
   }
 
   fn report_stopped(seen: Seen<Claim>, needs_warning: Bool) {
     if needs_warning and not await confirm_out_of_turn() { return }
-    await Server.shutdown.report_stopped(seen, needs_warning)
+    await second_press.guard(() => await Server.shutdown.report_stopped(seen, needs_warning))
   }
 
   if not held.has_begun() {
@@ -88,12 +97,16 @@ view OwnClaim(job: Job, held: Claim) {
   <Menu class="ghost icon" aria-label="More for {@name}">
     view label() { <Icon name={icons.ellipsis}/> }
     if held.has_begun() {
-      <MenuItem on.click={await Server.shutdown.undo(@decision.seen)}>
+      <MenuItem
+        on.click={await second_press.guard(() => await Server.shutdown.undo(@decision.seen))}
+      >
         if held.stopped_at is none { "I haven't started yet" } else { "It hasn't stopped yet" }
       </MenuItem>
     }
     if held.stopped_at is none {
-      <MenuItem on.click={await Server.shutdown.release(@decision.seen)}>
+      <MenuItem
+        on.click={await second_press.guard(() => await Server.shutdown.release(@decision.seen))}
+      >
         "Release my claim"
       </MenuItem>
     }
@@ -110,7 +123,9 @@ view OthersClaim(name: Str, held: Claim, holder: Str, may_release: Bool) {
       accept: "Release",
       is_destructive: true,
     )
-    if is_sure { await Server.shutdown.release(seen) }
+    if is_sure {
+      await second_press.guard(() => await Server.shutdown.release(seen))
+    }
   }
 
   <span>{holder}</span>

@@ -6,6 +6,7 @@ import ../../src/board
 import ../../src/power { Answer }
 import ./clock
 import ./failure_question
+import ./second_press
 import ./wording
 
 type MinutesAgo = Int where 0 <= it <= 720, "Enter a whole number of minutes, from 0 to 720."
@@ -50,7 +51,7 @@ action send(outage_id: Text?, followed: Reading?, minutes: BatteryMinutes, ago: 
   skip if running
 
   entered = Reading { minutes, read_at: time_of_reading(ago else 0) }
-  if await to_check_against(entered, followed) is some(current)
+  if await second_press.guard(() => await to_check_against(entered, followed)) is some(current)
       and is_surprising(entered, current) {
     expected = wording.minutes(current.time_left(entered.read_at))
     is_sure = await dialog.confirm(
@@ -61,11 +62,15 @@ action send(outage_id: Text?, followed: Reading?, minutes: BatteryMinutes, ago: 
     if not is_sure { return }
   }
 
-  var receipt = await Server.power.enter_reading(outage_id, minutes, entered.read_at, none)
+  var receipt = await second_press.guard(
+    () => await Server.power.enter_reading(outage_id, minutes, entered.read_at, none)
+  )
   while copy receipt is :unsaved(question) {
     choice = await failure_question.ask(question) else return
     answer = Answer { last: question.last, choice }
-    receipt = await Server.power.enter_reading(outage_id, minutes, question.entered.read_at, answer)
+    receipt = await second_press.guard(
+      () => await Server.power.enter_reading(outage_id, minutes, question.entered.read_at, answer)
+    )
   }
 
   (@typed_minutes, @typed_ago) = ("", "")

@@ -10,6 +10,7 @@ import ../../share/restart_order { RestartClaim, Start }
 import ../../src/account { Me }
 import ../../src/board { LiveRestart }
 import ../../src/restart
+import ./second_press
 
 pub view RestartControls(start: Start, list: LiveRestart, me: Me) {
   match start.listing.held {
@@ -27,7 +28,11 @@ pub view RestartControls(start: Start, list: LiveRestart, me: Me) {
     />
     none if me.duties.has(:start_machines) => <button
       aria-label="Claim {start.machine.name}"
-      on.click={await Server.restart.claim_machine(list.outage_id, start.machine.id)}
+      on.click={
+        await second_press.guard(
+          () => await Server.restart.claim_machine(list.outage_id, start.machine.id)
+        )
+      }
     >
       <Icon name={icons.hand}/>"Claim"
     </button>
@@ -52,7 +57,9 @@ view OwnClaim(outage_id: Text, start: Start, held: RestartClaim) {
 
   fn report_back_up(seen: Seen<RestartClaim>, needs_warning: Bool) {
     if needs_warning and not await confirm_out_of_turn() { return }
-    await Server.restart.report_back_up(outage_id, @id, seen, needs_warning)
+    await second_press.guard(
+      () => await Server.restart.report_back_up(outage_id, @id, seen, needs_warning)
+    )
   }
 
   if held.back_up_at is none {
@@ -69,11 +76,21 @@ view OwnClaim(outage_id: Text, start: Start, held: RestartClaim) {
   <Menu class="ghost icon" aria-label="More for {@name}">
     view label() { <Icon name={icons.ellipsis}/> }
     if held.back_up_at is none {
-      <MenuItem on.click={await Server.restart.release(outage_id, @id, @decision.seen)}>
+      <MenuItem
+        on.click={
+          await second_press.guard(
+            () => await Server.restart.release(outage_id, @id, @decision.seen)
+          )
+        }
+      >
         "Release my claim"
       </MenuItem>
     } else {
-      <MenuItem on.click={await Server.restart.undo(outage_id, @id, @decision.seen)}>
+      <MenuItem
+        on.click={
+          await second_press.guard(() => await Server.restart.undo(outage_id, @id, @decision.seen))
+        }
+      >
         "It isn't back up yet"
       </MenuItem>
     }
@@ -96,7 +113,9 @@ view OthersClaim(
       accept: "Release",
       is_destructive: true,
     )
-    if is_sure { await Server.restart.release(outage_id, machine.id, seen) }
+    if is_sure {
+      await second_press.guard(() => await Server.restart.release(outage_id, machine.id, seen))
+    }
   }
 
   <span>{holder}</span>
@@ -117,7 +136,9 @@ pub view AllRunningButton(outage_id: Text) {
         detail: "This ends the restart list and all claims, for everyone. It can't be undone.",
         accept: "End the list",
       )
-      if is_sure { await Server.restart.confirm_all_running(outage_id) }
+      if is_sure {
+        await second_press.guard(() => await Server.restart.confirm_all_running(outage_id))
+      }
     }
   >
     <Icon name={icons.check_check}/>"All are running"
