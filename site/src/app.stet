@@ -2,6 +2,7 @@
 // import that file here.
 import calls { CallError }
 import site
+import ./clock { DeviceDate, SystemDate }
 import ./layout { Layout }
 import ./account_screen
 import ./board_screen
@@ -14,6 +15,8 @@ import ./sign_in { SignInForm }
 
 // A countdown that the server had drawn would be out of date by the time that it was shown.
 const config = site.Config { render: :in_browser }
+
+with DeviceDate = SystemDate {}
 
 // This takes a screen's place if there's no such address, or if a query that the screen awaits is
 // refused.

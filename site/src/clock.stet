@@ -2,21 +2,32 @@
 // wrong.
 import ../../src/board
 
+// The date that the device shows. It's a port so that a test can change it, and not the server's.
+pub port DeviceDate {
+  now() -> Moment
+}
+
+pub data SystemDate {}
+
+pub SystemDate is DeviceDate {
+  fn now(self) -> Moment { Clock.now() }
+}
+
 // How far the server's clock is ahead of `device_time`.
 var offset = 0s
-var device_now = Clock.now()
+var device_now = DeviceDate.now()
 
 pub live now = @device_now + @offset
 
 pub fn on_server(on_device: Moment) -> Moment { on_device + @offset }
 
-var last_look = (Clock.now(), Clock.monotonic())
+var last_look = (DeviceDate.now(), Clock.monotonic())
 var set_back_by = 0s
 
 // The device's time, as it would be if its clock had never been set back. The monotonic clock alone
 // won't do, since it may stop while the device sleeps.
 pub fn device_time() -> Moment {
-  (date, ticks) = (Clock.now(), Clock.monotonic())
+  (date, ticks) = (DeviceDate.now(), Clock.monotonic())
   lost = (ticks - @last_look.1) - (date - @last_look.0)
   if lost > 1s { @set_back_by += lost }  // Less is only the two clocks' rounding.
   @last_look = (date, ticks)
