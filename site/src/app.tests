@@ -29,13 +29,13 @@ LaterServer is Server {
   }
 }
 
-fn json_reply(body: Str) -> TestResponse {
+pub fn json_reply(body: Str) -> TestResponse {
   TestResponse { ..text_response(200, body), headers: [("content-type", "application/json")] }
 }
 
-const electrician = `{"id": "ed", "name": "Ed", "role": "electrician", "duties": ["report_power"]}`
+pub const electrician = `{"id": "ed", "name": "Ed", "role": "electrician", "duties": ["report_power"]}`
 
-const board_reply = `{"plan": {"machines": [], "margin": 0}, "outage": {"id": "1", "reader": "Ed", `
+pub const board_reply = `{"plan": {"machines": [], "margin": 0}, "outage": {"id": "1", "reader": "Ed", `
   + `"started_at": "2027-03-01T09:20:00.000Z", "claims": [], "holders": {}, "log": [], `
   + `"still_off": [], "correctable": {}, `
   + `"reading": {"minutes": 40, "read_at": "2027-03-01T09:20:00.000Z"}}}`
@@ -49,9 +49,9 @@ test "a device whose clock is wrong counts down and times its reading by the ser
   expect Server.sent_reading.contains("2027-03-01T09:30:00")
 }
 
-data SentReading { read_at: Moment }
+pub data SentReading { read_at: Moment }
 
-SentReading is Json
+pub SentReading is Json
 
 // What someone may do between reading the display and getting that through.
 type Delay =
@@ -64,8 +64,8 @@ type Delay =
 
 type Delays = List<Delay> where it.size <= 6
 
-const minutes_field = "Minutes on the display"
-const age_field = "Minutes since it was read"
+pub const minutes_field = "Minutes on the display"
+pub const age_field = "Minutes since it was read"
 
 // The person types only what's true as they type it.
 test "a reading is sent with the time when the display was read, whatever comes between" (
