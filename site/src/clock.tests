@@ -2,9 +2,9 @@
 // device's clock without the server's, so this uses a fake server.
 import json
 import test_server { TestRequest, TestResponse }
-import test_tabs { open_tab, role, wait }
+import test_tabs { BrowserTab, css, open_tab, role, wait }
 import time
-import ./app { SentReading, board_reply, electrician, json_reply, minutes_field }
+import ./app { SentReading, age_field, board_reply, electrician, json_reply, minutes_field }
 
 with test_tabs, Server = TrueServer {}, DeviceDate = WrongDate {}
 
@@ -90,4 +90,97 @@ test "the countdown is put right as soon as the device's clock jumps" {
   DeviceDate.ahead_by = 0s
   wait(2s)
   expect tab.texts(role(:timer)) == ["34:47"]
+}
+
+type Minutes = Int where 1 <= it <= 20
+
+type Mishap =
+  | waits_a_minute
+  | sleeps(Minutes)
+  | is_set(by: Minutes, is_forward: Bool)
+  | is_set_while_asleep(length: Minutes, by: Minutes, is_forward: Bool)
+  | loses_the_link
+  | regains_the_link
+
+type Mishaps = List<Mishap> where it.size <= 4
+
+fn Mishap.is_sleep(self) -> Bool { self is :sleeps(_) | :is_set_while_asleep(_, _, _) }
+fn Mishap.moves_the_date(self) -> Bool { @is_sleep() or self is :is_set(_, _) }
+
+// The odd seconds keep a change from hiding a sleep exactly, which no page could notice.
+fn set_clock(by: Minutes, is_forward: Bool) {
+  DeviceDate.ahead_by += (1m * by + 17s) * (if is_forward { 1 } else { -1 })
+}
+
+fn go_through(tab: BrowserTab, mishaps: [Mishap]) {
+  for mishap in mishaps {
+    wait(2s)
+    match mishap {
+      :waits_a_minute => wait(1m)
+      :sleeps(length) => sleep_for(1m * length)
+      :is_set(by, is_forward) => set_clock(by, is_forward)
+      :is_set_while_asleep(length, by, is_forward) => {
+        sleep_for(1m * length)
+        set_clock(by, is_forward)
+      }
+      :loses_the_link => tab.set_network(:offline, optional: true)
+      :regains_the_link => tab.set_network(:ok)
+    }
+  }
+}
+
+fn asks_for_a_fresh_reading(tab: BrowserTab) -> Bool {
+  Server.sent.is_empty() and tab.has_text(css(".field-error"), "Read the display again")
+}
+
+test "a reading is sent with its true time or not at all, whatever the device's clock does" (
+  before: Mishaps,
+  after: Mishaps,
+  has_age: Bool,
+) {
+  set_time_limit(5m)
+  tab = open_tab("/")
+  go_through(tab, before)
+  read_at = true_now() - (if has_age { 3m } else { 0m })
+  tab.type(minutes_field, "9")
+  if has_age { tab.type(age_field, "3") }
+  go_through(tab, after)
+  tab.set_network(:ok)
+  tab.click("Send reading")
+  if was_sent_once_as(read_at) { return }
+
+  // The only excuse is a sleep that could have come on either side of the typing.
+  expect Server.sent.is_empty()
+  expect (before + after).any(it => it.is_sleep())
+    and [before, after].all(side => side.any(it => it.moves_the_date()))
+  expect asks_for_a_fresh_reading(tab)
+  wait(1s)
+  tab.type(minutes_field, "8")
+  tab.type(age_field, "")
+  tab.click("Send reading")
+  expect was_sent_once_as(true_now())
+}
+
+test "a sleep that the clock hides doesn't misdate a reading" {
+  DeviceDate.ahead_by = 10m
+  tab = open_tab("/")
+  wait(5s)
+  Server.slept += 10m  // The clock is put right meanwhile, so its date doesn't jump.
+  tab.type(minutes_field, "9")
+  wait(1s)
+  tab.click("Send reading")
+  expect asks_for_a_fresh_reading(tab)
+}
+
+test "a reading that's typed on waking waits for the link, as any other does" {
+  tab = open_tab("/")
+  tab.set_network(:offline)
+  sleep_for(10m)
+  read_at = true_now()
+  tab.type(minutes_field, "9")
+  tab.click("Send reading")
+  wait(20s)
+  tab.set_network(:ok)
+  wait(5s)
+  expect was_sent_once_as(read_at)
 }
