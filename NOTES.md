@@ -22,6 +22,7 @@ Who may see and do what:
 - A server is never saved without a wait that its form was showing.
 - Servers never wait for each other in a circle, or for one that isn't in the plan.
 - The countdown runs from when the battery was read, and not from when the reading was entered.
+- A change to a device's clock never changes the time that a reading is saved with. Time that the device spends asleep still counts.
 - An older reading that's entered late never replaces a newer one. Of two from the same instant, the lower counts.
 - The countdown only follows a reading that someone entered, and that's in the log. It goes by each reading's number as it was last corrected.
 - Only the person who entered a reading, while they may enter readings, or a manager, can correct it. Its time never changes.

@@ -10,6 +10,8 @@ Its limits:
 - A reading that's taken over 30 minutes after the countdown's brings up "Is this a new power failure?". A second failure within those 30 minutes still joins the first, unless "Power is back" is pressed.
 - "New power failure" starts with every server running, and forgets what was off.
 - A server that's started without a claim can be taken for "Still off", and is then given no time to stop. So claim a server before you start it, and press "It's running" if the board has it wrong.
+- A device can't tell a sleep from a change to its clock, so the page asks the server. If the device slept, and its date jumped both before and after a number was typed with no answer from the server in between, the page can't tell when that was. It refuses the reading and asks for a fresh one. It does the same if the server's times from before and after the typing don't add up, as when the server's own clock was changed.
+- A reading is timed to within a few seconds, plus what a request to the server takes. A clock that's set back during a sleep, by just the length of that sleep, hides it from the page, which can then misdate a reading if it can't reach the server or there's another jump. While it can't reach the server, a jump forward also shortens that device's own countdown.
 - A reading's time can't be corrected, and "Correct" is only offered for the countdown's reading and those in the board's last 12 log entries.
 - Nobody can take a name that's in use, but look-alike letters, such as a Latin and a Cyrillic A, count as different. U+202E is refused, but other characters that set the text's direction aren't.
 

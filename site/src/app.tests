@@ -33,12 +33,14 @@ pub fn json_reply(body: Str) -> TestResponse {
   TestResponse { ..text_response(200, body), headers: [("content-type", "application/json")] }
 }
 
-pub const electrician = `{"id": "ed", "name": "Ed", "role": "electrician", "duties": ["report_power"]}`
+pub const electrician =
+  `{"id": "ed", "name": "Ed", "role": "electrician", "duties": ["report_power"]}`
 
-pub const board_reply = `{"plan": {"machines": [], "margin": 0}, "outage": {"id": "1", "reader": "Ed", `
-  + `"started_at": "2027-03-01T09:20:00.000Z", "claims": [], "holders": {}, "log": [], `
-  + `"still_off": [], "correctable": {}, `
-  + `"reading": {"minutes": 40, "read_at": "2027-03-01T09:20:00.000Z"}}}`
+pub const board_reply =
+  `{"plan": {"machines": [], "margin": 0}, "outage": {"id": "1", "reader": "Ed", `
+    + `"started_at": "2027-03-01T09:20:00.000Z", "claims": [], "holders": {}, "log": [], `
+    + `"still_off": [], "correctable": {}, `
+    + `"reading": {"minutes": 40, "read_at": "2027-03-01T09:20:00.000Z"}}}`
 
 test "a device whose clock is wrong counts down and times its reading by the server's"
     with test_tabs, Server = LaterServer() {

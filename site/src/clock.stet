@@ -1,6 +1,7 @@
 // The server's time, so that everyone sees the same countdown even if their device's clock is
 // wrong.
 import ../../src/board
+import ./timing { Check, Look, Stamp }
 
 // The date that the device shows. It's a port so that a test can change it, and not the server's.
 pub port DeviceDate {
@@ -19,19 +20,72 @@ var device_now = DeviceDate.now()
 
 pub live now = @device_now + @offset
 
-pub fn on_server(on_device: Moment) -> Moment { on_device + @offset }
-
 var last_look = (DeviceDate.now(), Clock.monotonic())
 var set_back_by = 0s
+var jumps = 0
 
 // The device's time, as it would be if its clock had never been set back. The monotonic clock alone
 // won't do, since it may stop while the device sleeps.
-pub fn device_time() -> Moment {
+fn device_time() -> Moment {
   (date, ticks) = (DeviceDate.now(), Clock.monotonic())
   lost = (ticks - @last_look.1) - (date - @last_look.0)
-  if lost > 1s { @set_back_by += lost }  // Less is only the two clocks' rounding.
+  if lost.abs() > 1s {  // Less is only the two clocks' rounding.
+    @set_back_by += max(lost, 0s)
+    @jumps += 1
+  }
+
   @last_look = (date, ticks)
   date + @set_back_by
+}
+
+fn look() -> (Look, Moment) {
+  on_device = device_time()
+  (Look { jumps: @jumps, ticks: @last_look.1 }, on_device)
+}
+
+// The last day's, since no older reading is accepted.
+var checks: List<Check> = []
+
+// An answer that takes longer says too little about when it was given.
+const slowest_check = 30s
+
+fn check_with_server() {
+  (sent, sent_at) = look()
+  server_time = await Server.board.time()
+  (received, received_at) = look()
+  @offset = corrected(@offset, server_time, sent_at, received_at)
+  if received.jumps == sent.jumps and received.ticks - sent.ticks <= slowest_check {
+    @checks.retain(check => received.ticks - check.received.ticks <= 24h)
+    @checks.push(Check { sent, received, server_time })
+  }
+}
+
+pub var page_opened = Stamp {
+  look: Look { jumps: 0, ticks: Clock.monotonic() },
+  guess: DeviceDate.now(),
+}
+
+// Notes this moment, so that `time_of` can give it later.
+pub fn stamp() -> Stamp {
+  (seen, on_device) = look()
+  Stamp { look: seen, guess: on_device + @offset }
+}
+
+// The server's time at the stamp, if that's known. Call `confirm` before relying on it.
+pub fn time_of(stamp: Stamp) -> Moment? { timing.time_of(stamp, @checks) }
+
+// Asks the server for its time, unless that's been done since these stamps were made. If it can't
+// be reached and the stamps can't be timed without it, this keeps trying for as long as a save
+// does.
+pub fn confirm(stamps: [Stamp]) {
+  give_up_at = Clock.monotonic() + 30s
+  while not stamps.all(made => @checks.any(check => check.sent >= made.look)) {
+    await check_with_server() catch failure {
+      if stamps.all(made => time_of(made) is not none) { return }
+      if Clock.monotonic() >= give_up_at { fail failure }
+      await sleep(1s)
+    }
+  }
 }
 
 // The clock runs while this is drawn.
@@ -44,15 +98,15 @@ pub view Clockwork() {
   }
 
   task set_by_server {
+    restart on @jumps
+
     loop {
-      sent_at = device_time()
-      server_time = await Server.board.time() catch _ {
+      await check_with_server() catch _ {
         // The offset that we have is the best there is until the server can be reached.
         await sleep(5s)
         continue
       }
 
-      @offset = corrected(@offset, server_time, sent_at, device_time())
       await sleep(1m)
     }
   }

@@ -41,10 +41,14 @@ fn at(time_of_day: Str) -> Moment {
 
 fn true_now() -> Moment { Clock.now() + Server.slept }
 
-// A long wait overshoots, since each of the page's calls to a fake takes a moment.
-fn wait_until(time_of_day: Str) {
-  while true_now() < at(time_of_day) { wait(min(at(time_of_day) - true_now(), 10s)) }
+// The fakes' clock only catches up with the page's between steps, so a longer step would look to
+// the page like a jump.
+fn pass(length: Duration) {
+  end = true_now() + length
+  while true_now() < end { wait(min(end - true_now(), 500ms)) }
 }
+
+fn wait_until(time_of_day: Str) { pass(at(time_of_day) - true_now()) }
 
 fn sleep_for(length: Duration) {
   Server.slept += length
@@ -56,6 +60,7 @@ fn was_sent_once_as(read_at: Moment) -> Bool {
 }
 
 test "a reading keeps its time if a slow clock is put right just before or after it's typed" {
+  set_time_limit(2m)
   DeviceDate.ahead_by = -10m
   tab = open_tab("/")
   is_put_right_first = each(false, true)
@@ -74,21 +79,23 @@ test "a reading keeps its time if a slow clock is put right just before or after
 }
 
 test "time that the device spends asleep still counts" {
+  set_time_limit(2m)
   tab = open_tab("/")
   wait_until("09:05:00")
   tab.type(minutes_field, "12")
-  wait(10s)
+  pass(10s)
   sleep_for(9m + 50s)
   tab.click("Send reading")
   expect was_sent_once_as(at("09:05:00"))
 }
 
 test "the countdown is put right as soon as the device's clock jumps" {
+  set_time_limit(2m)
   DeviceDate.ahead_by = -10m
   tab = open_tab("/")
   wait_until("09:05:10.500")
   DeviceDate.ahead_by = 0s
-  wait(2s)
+  pass(2s)
   expect tab.texts(role(:timer)) == ["34:47"]
 }
 
@@ -114,9 +121,9 @@ fn set_clock(by: Minutes, is_forward: Bool) {
 
 fn go_through(tab: BrowserTab, mishaps: [Mishap]) {
   for mishap in mishaps {
-    wait(2s)
+    pass(2s)
     match mishap {
-      :waits_a_minute => wait(1m)
+      :waits_a_minute => pass(1m)
       :sleeps(length) => sleep_for(1m * length)
       :is_set(by, is_forward) => set_clock(by, is_forward)
       :is_set_while_asleep(length, by, is_forward) => {
@@ -154,7 +161,7 @@ test "a reading is sent with its true time or not at all, whatever the device's 
   expect (before + after).any(it => it.is_sleep())
     and [before, after].all(side => side.any(it => it.moves_the_date()))
   expect asks_for_a_fresh_reading(tab)
-  wait(1s)
+  pass(1s)
   tab.type(minutes_field, "8")
   tab.type(age_field, "")
   tab.click("Send reading")
@@ -164,10 +171,10 @@ test "a reading is sent with its true time or not at all, whatever the device's 
 test "a sleep that the clock hides doesn't misdate a reading" {
   DeviceDate.ahead_by = 10m
   tab = open_tab("/")
-  wait(5s)
+  pass(5s)
   Server.slept += 10m  // The clock is put right meanwhile, so its date doesn't jump.
   tab.type(minutes_field, "9")
-  wait(1s)
+  pass(1s)
   tab.click("Send reading")
   expect asks_for_a_fresh_reading(tab)
 }
@@ -179,8 +186,8 @@ test "a reading that's typed on waking waits for the link, as any other does" {
   read_at = true_now()
   tab.type(minutes_field, "9")
   tab.click("Send reading")
-  wait(20s)
+  pass(20s)
   tab.set_network(:ok)
-  wait(5s)
+  pass(5s)
   expect was_sent_once_as(read_at)
 }

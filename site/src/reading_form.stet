@@ -1,4 +1,5 @@
 // Entering what the battery's display says.
+import calls
 import widgets/dialog
 import widgets/toasts
 import ../../share/battery { BatteryMinutes, Reading }
@@ -7,29 +8,40 @@ import ../../src/power { Answer }
 import ./clock
 import ./failure_question
 import ./second_press
+import ./timing { Stamp }
 import ./wording
 
 type MinutesAgo = Int where 0 <= it <= 720, "Enter a whole number of minutes, from 0 to 720."
 
-// A reading is timed from when it was typed, by the device's clock, since it may take minutes to
-// get through. These outlast the form, so that leaving the screen doesn't part a number from its
-// time.
+// A reading is timed from when it was typed, since it may take minutes to get through. These
+// outlast the form, so that leaving the screen doesn't part a number from its time.
 var typed_minutes = ""
 var typed_ago = ""
-var minutes_typed_at = Clock.now()
-var ago_typed_at = Clock.now()
+var minutes_typed_at = clock.page_opened
+var ago_typed_at = clock.page_opened
 
 // An age was true when it was typed, so correcting the number later doesn't make it any fresher.
+fn counted_from(minutes_ago: MinutesAgo) -> Stamp {
+  if minutes_ago == 0 { @minutes_typed_at } else { @ago_typed_at }
+}
+
 fn time_of_reading(minutes_ago: MinutesAgo) -> Moment {
-  typed_at = if minutes_ago == 0 { @minutes_typed_at } else { @ago_typed_at }
-  clock.on_server(typed_at) - 1m * minutes_ago
+  stamp = counted_from(minutes_ago)
+  await clock.confirm([stamp])
+  typed_at = clock.time_of(stamp) else fail calls.invalid(
+    "This device can't tell when that was typed. Read the display again, and type it afresh.",
+    field: "minutes",
+  )
+
+  typed_at - 1m * minutes_ago
 }
 
 // None until the fields say enough to tell.
 fn time_as_typed() -> Moment? {
   if @typed_minutes.is_blank() { return none }
-  ago = if @typed_ago.is_blank() { 0 } else { try @typed_ago.trim().to_int() }
-  time_of_reading(try MinutesAgo.of(ago))
+  ago = try MinutesAgo.of(if @typed_ago.is_blank() { 0 } else { try @typed_ago.trim().to_int() })
+  stamp = counted_from(ago)
+  (clock.time_of(stamp) else stamp.guess) - 1m * ago
 }
 
 // A battery does last longer as servers stop. But 450 in place of 45 would hide all that's late.
@@ -50,7 +62,8 @@ fn to_check_against(entered: Reading, shown: Reading?) -> Reading? {
 action send(outage_id: Text?, followed: Reading?, minutes: BatteryMinutes, ago: MinutesAgo?) {
   skip if running
 
-  entered = Reading { minutes, read_at: time_of_reading(ago else 0) }
+  read_at = await second_press.guard(() => await time_of_reading(ago else 0))
+  entered = Reading { minutes, read_at }
   if await second_press.guard(() => await to_check_against(entered, followed)) is some(current)
       and is_surprising(entered, current) {
     expected = wording.minutes(current.time_left(entered.read_at))
@@ -63,7 +76,7 @@ action send(outage_id: Text?, followed: Reading?, minutes: BatteryMinutes, ago: 
   }
 
   var receipt = await second_press.guard(
-    () => await Server.power.enter_reading(outage_id, minutes, entered.read_at, none)
+    () => await Server.power.enter_reading(outage_id, minutes, read_at, none)
   )
   while copy receipt is :unsaved(question) {
     choice = await failure_question.ask(question) else return
@@ -99,7 +112,7 @@ pub view ReadingForm(outage_id: Text? = none, followed: Reading? = none) {
           autocomplete="off"
           required
           value={edit @typed_minutes}
-          on.input={@minutes_typed_at = clock.device_time()}
+          on.input={@minutes_typed_at = clock.stamp()}
         />
       </label>
     </div>
@@ -112,7 +125,7 @@ pub view ReadingForm(outage_id: Text? = none, followed: Reading? = none) {
           autocomplete="off"
           placeholder="0"
           value={edit @typed_ago}
-          on.input={@ago_typed_at = clock.device_time()}
+          on.input={@ago_typed_at = clock.stamp()}
         />
       </label>
     </div>
