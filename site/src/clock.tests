@@ -191,3 +191,51 @@ test "a reading that's typed on waking waits for the link, as any other does" {
   pass(5s)
   expect was_sent_once_as(read_at)
 }
+
+type Entry = types_a_number | types_an_age | types_a_zero | clears_the_age
+
+// A few of these come to just under two minutes, or just over.
+table Pause    | length: Duration {
+  brief        | 1s
+  short        | 50s
+  long         | 65s
+  asleep       | 65s
+  clock_change | 1s
+}
+
+type Entries = List<(Pause, Entry)> where it.size <= 5
+
+test "a number is never dated by an age from over two minutes before it" (entries: Entries) {
+  set_time_limit(5m)
+  tab = open_tab("/")
+  tab.type(minutes_field, "9")
+  tab.type(age_field, "1")
+  var number_at = true_now(), age_at: Moment? = true_now()
+  for (pause, entry) in entries {
+    if pause is :asleep { sleep_for(pause.length) } else { pass(pause.length) }
+    if pause is :clock_change { set_clock(10, true) }
+    match entry {
+      :types_a_number => tab.type(minutes_field, "8")
+      :types_an_age => tab.type(age_field, "1")
+      :types_a_zero => tab.type(age_field, "0")
+      :clears_the_age => {
+        tab.type(age_field, "0")
+        tab.type(age_field, "")
+      }
+    }
+
+    if entry is :types_a_number {
+      number_at = true_now()
+    } else {
+      age_at = if entry is :types_an_age { true_now() } else { none }
+    }
+  }
+
+  tab.click("Send reading")
+  if age_at is some(typed_at) and number_at - typed_at > 2m {
+    expect Server.sent.is_empty()
+    expect tab.texts(css(".field-error")) == ["Check how long ago this was read."]
+  } else {
+    expect was_sent_once_as(age_at.map(typed_at => typed_at - 1m) else number_at)
+  }
+}
