@@ -63,7 +63,8 @@ Who may see and do what:
 - A server may be stopped before one that it waits for, after a warning, and the log says so.
 - One that's stopping out of turn adds all of its time to the deadlines before it, since its start could be taken back. So one of those can show as "Late" while the summary has battery to spare.
 - Once it has stopped out of turn, it adds no time to others' deadlines. Those after it still wait for those before it.
-- A reading is timed from when it's typed, and not from when it's sent. A "minutes since it was read" above 0 counts back from when that was typed, even if the number is changed later. After ten minutes the board asks for a fresh one.
+- A reading is timed from when it's typed, and not from when it's sent. A "minutes since it was read" above 0 counts back from when that was typed, even if the number is changed in the next two minutes. After ten minutes the board asks for a fresh one.
+- If that age is above 0 and the number was last changed over two minutes after it, or the page can't tell when the age was typed before it, the reading is refused with "Check how long ago this was read." Both fields stay, and it goes once the age is typed again or cleared.
 - Times are on the 24-hour clock, in the reader's own zone, and are rounded down to the minute.
 - The board has the last 12 log entries of an outage or a restart, and the report has the last 2,000 of each. History lists the last 200 outages. Nothing older is deleted.
 - Administrators and managers are mailed when an outage starts. A mail that's held up is tried again at least every 15 seconds or so, and is dropped once the outage is over.

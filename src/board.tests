@@ -92,8 +92,9 @@ test "correcting a digit doesn't let an old reading replace a newer one" with te
     tab.type("Minutes since it was read", "2")
     wait(1m)
     _ = cut_power(flo, 20)
-    wait(5m)
+    wait(50s)
     tab.type("Minutes on the display", "34")
+    wait(4m + 10s)
     tab.click("Send reading")
     expect live_outage(ed).reader == "flo" and shows_left(tab, 15m)
     expect tab.texts(css(".log p"))[0]

@@ -25,15 +25,27 @@ fn counted_from(minutes_ago: MinutesAgo) -> Stamp {
   if minutes_ago == 0 { @minutes_typed_at } else { @ago_typed_at }
 }
 
+// A number that's changed later than this may be a fresh reading, and not a mended typo.
+const age_holds_for = 2m
+
 fn time_of_reading(minutes_ago: MinutesAgo) -> Moment {
-  stamp = counted_from(minutes_ago)
-  await clock.confirm([stamp])
-  typed_at = clock.time_of(stamp) else fail calls.invalid(
+  (number, start) = (@minutes_typed_at, counted_from(minutes_ago))
+  await clock.confirm([number, start])
+  if number.look > start.look {
+    changed_at = when_typed(number)
+    if clock.time_of(start).map(age_at => changed_at - age_at > age_holds_for) else true {
+      fail calls.invalid("Check how long ago this was read.", field: "ago")
+    }
+  }
+
+  when_typed(start) - 1m * minutes_ago
+}
+
+fn when_typed(stamp: Stamp) -> Moment {
+  clock.time_of(stamp) else fail calls.invalid(
     "This device can't tell when that was typed. Read the display again, and type it afresh.",
     field: "minutes",
   )
-
-  typed_at - 1m * minutes_ago
 }
 
 // None until the fields say enough to tell.
