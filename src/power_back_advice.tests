@@ -1,0 +1,64 @@
+// What someone is told if their reading arrives after "Power is back". Ed read 30 minutes at
+// 09:00:00.
+import test_tabs { BrowserTab, css }
+import server/scenarios { wait }
+import ./main { play }
+import ./power { live_outage }
+import ./restart_list { Mine, at, restore_power, untouched_outage, wait_until }
+
+with scenarios, test_tabs
+
+const minutes_field = "Minutes on the display"
+
+// The advice that's anywhere on the screen.
+fn advice_on(tab: BrowserTab) -> List<Text> {
+  offered: List<Text> = ["read the display again", "send this again"]
+  offered.filter(advice => tab.has_text(css("body"), advice))
+}
+
+// Presses the button on a screen that's out of date, just before the link comes back.
+fn send_late(tab: BrowserTab) {
+  tab.click("Send reading")
+  tab.set_network(:ok)
+  wait(10s)
+}
+
+test "a reading from before the power came back is met with a request for a fresh one" {
+  set_time_limit(2m)
+  play(() => {
+    Mine { ann, ed, .. } = untouched_outage()
+    wait_until("09:05:00")
+    tab = ed.open_tab("/")
+    tab.set_network(:offline)
+    tab.type(minutes_field, "14")
+    wait_until("09:06:00")
+    restore_power(ann)
+    send_late(tab)
+    expect advice_on(tab) == ["read the display again"]
+
+    wait_until("09:07:00.500")
+    tab.type(minutes_field, "12")
+    tab.click("Start the countdown")
+    expect tab.has_text(css(".source"), "Runs out at 09:19.") and advice_on(tab).is_empty()
+  })
+}
+
+test "a reading from after the power came back can be sent again" {
+  set_time_limit(2m)
+  play(() => {
+    Mine { ann, ed, .. } = untouched_outage()
+    wait_until("09:05:00")
+    tab = ed.open_tab("/")
+    tab.set_network(:offline)
+    wait_until("09:06:00")
+    restore_power(ann)
+    wait_until("09:06:30")
+    tab.type(minutes_field, "14")
+    send_late(tab)
+    expect advice_on(tab) == ["send this again"]
+
+    tab.click("Start the countdown")
+    expect (live_outage(ed).reading.empty_at() - at("09:20:30")).abs() < 1s
+    expect advice_on(tab).is_empty()
+  })
+}
