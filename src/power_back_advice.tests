@@ -1,9 +1,10 @@
 // What someone is told if their reading arrives after "Power is back". Ed read 30 minutes at
 // 09:00:00.
 import test_tabs { BrowserTab, css }
-import server/scenarios { wait }
+import server/scenarios { TestClient, wait }
 import ./main { play }
-import ./power { live_outage }
+import ./people { invited }
+import ./power { cut_power, live_outage }
 import ./restart_list { Mine, at, restore_power, untouched_outage, wait_until }
 
 with scenarios, test_tabs
@@ -61,4 +62,49 @@ test "a reading from after the power came back can be sent again" {
     expect (live_outage(ed).reading.empty_at() - at("09:20:30")).abs() < 1s
     expect advice_on(tab).is_empty()
   })
+}
+
+type Minutes = Int where 0 <= it <= 4
+
+// How long each outage lasts, and how long the power then stays on.
+type Outages = List<(Minutes, Minutes)> where 1 <= it.size <= 2
+
+test "someone is only told to send a reading again if it's then accepted" (
+  outages: Outages,
+  age: Minutes,
+  saw_an_outage: Bool,
+) {
+  play(() => {
+    ed = invited("ed", :electrician)
+    var ids = List<Text>(), back_at = Clock.now()
+    for (off_for, on_for) in outages {
+      ids.push(cut_power(ed, 30))
+      wait(1m * off_for)
+      restore_power(ed)
+      back_at = Clock.now()
+      wait(1m * on_for + 1s)
+    }
+
+    read_at = Clock.now() - 1m * age
+    seen = if saw_an_outage { ids.first() } else { none }
+    advice = refusal_of(ed, seen, read_at) else {
+      expect read_at > back_at and not saw_an_outage
+      return
+    }
+
+    if advice.contains("send this again") {
+      expect refusal_of(ed, none, read_at) is none
+    } else {
+      expect advice.contains("read the display again") and read_at < back_at
+      expect refusal_of(ed, none, Clock.now()) is none
+    }
+  })
+}
+
+fn refusal_of(client: TestClient, outage_id: Text?, read_at: Moment) -> Text? {
+  _ = client.send(Server.power.enter_reading(outage_id, 14, read_at, none)) catch refusal {
+    return refusal.message
+  }
+
+  none
 }
