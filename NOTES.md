@@ -54,6 +54,7 @@ Who may see and do what:
 - An answer counts for nothing if the countdown has moved to another reading since the question was asked, or its reading has been corrected since. The sender is then told that their reading joined the outage that's going on, or is asked again if it's over 30 minutes after that reading too.
 - Administrators may enter readings, since the electrician may have only a radio. There's no limit on how many an outage has.
 - A reading is refused if it's over a day old, or if it would start an outage from before the last one ended. One that's up to 30 seconds ahead of the server's clock counts as read now.
+- If a reading arrives after "Power is back" and was taken before it, its sender is told to read the display again. If it was taken since, on a screen that still showed the outage, they're told to send it again, which then starts an outage. Either message goes when they next send a reading.
 - Reporting that a server has started to stop is optional. Its holder can take back either report.
 - On the board, a second press on the same spot is ignored until two seconds after the first one's result is shown, if it would claim, release or report on a server, or say yes to a question. The same spot is within 24 pixels on the screen, or for the keyboard, wherever the page has left the focus. A press anywhere else works at once. So does any press after the person has pressed something that reports nothing, such as a menu's button or Cancel, unless the first is still unanswered.
 - A server that's released during an outage counts as running again.

@@ -3,6 +3,9 @@ import json { Json }
 
 pub const micros_per_minute = 60_000_000
 
+// Marks the refusal of a reading that came after "Power is back", for the page to find.
+pub const power_back_code = "power_is_back"
+
 // From 1970 to past the year 10,000. Far beyond those, sums of times are clamped.
 pub spec fn is_realistic(at: Moment) -> Bool { 0 <= at.micros() <= 1 << 58 }
 

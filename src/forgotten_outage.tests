@@ -224,7 +224,7 @@ test "an answer that comes after the power is reported back is refused" with tes
     bo.send(power_back(bo, outage.id))
     wait(5s)
     tab.click(each("New power failure", "Same outage"))
-    expect tab.has_text(css("body"), "The power has been reported back.")
+    expect tab.has_text(css("body"), "The power was reported back after that reading.")
     expect tab.is_visible("The power is back") and tab.value("Minutes on the display") == "40"
   })
 }

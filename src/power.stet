@@ -240,15 +240,17 @@ fn check_time_of_reading(read_at: Moment, now: Moment) {
 }
 
 fn check_power_is_still_off(db: State, outage_id: Text?, reading: Reading) {
-  if outage_id is not none {
-    fail calls.invalid("The power has been reported back. If it's still off, send this again.")
-  }
-
   previous = db.past_outages.all().reversed().limit(1).values()
   if previous.any(past => past.ended_at is some(end) and reading.read_at < end) {
     fail calls.invalid(
       "The power was reported back after that reading. If it's off, read the display again."
-    )
+    ).with_code(battery.power_back_code)
+  }
+
+  // This comes last, since its advice is only good if nothing else would refuse the reading.
+  if outage_id is not none {
+    fail calls.invalid("The power has been reported back. If it's still off, send this again.")
+      .with_code(battery.power_back_code)
   }
 }
 

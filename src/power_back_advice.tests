@@ -1,7 +1,7 @@
 // What someone is told if their reading arrives after "Power is back". Ed read 30 minutes at
 // 09:00:00.
 import test_tabs { BrowserTab, css }
-import server/scenarios { TestClient, wait }
+import server/scenarios { TestClient, becomes_true, wait }
 import ./main { play }
 import ./people { invited }
 import ./power { cut_power, live_outage }
@@ -21,7 +21,8 @@ fn advice_on(tab: BrowserTab) -> List<Text> {
 fn send_late(tab: BrowserTab) {
   tab.click("Send reading")
   tab.set_network(:ok)
-  wait(10s)
+  expect becomes_true(10s, () => not advice_on(tab).is_empty())
+  wait(each(600ms, 20s))
 }
 
 test "a reading from before the power came back is met with a request for a fresh one" {

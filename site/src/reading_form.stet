@@ -1,5 +1,6 @@
 // Entering what the battery's display says.
 import calls
+import notices
 import widgets/dialog
 import widgets/toasts
 import ../../share/battery { BatteryMinutes, Reading }
@@ -71,9 +72,17 @@ fn to_check_against(entered: Reading, shown: Reading?) -> Reading? {
   if entered.is_long_after(last) { none } else { last }
 }
 
+// A refusal that ends the outage on this screen outlasts its form, so the next form can't clear it.
+fn clear_old_advice() {
+  for notice in notices.all {
+    if notice.code == battery.power_back_code { notice.choose(:dismiss) }
+  }
+}
+
 action send(outage_id: Text?, followed: Reading?, minutes: BatteryMinutes, ago: MinutesAgo?) {
   skip if running
 
+  clear_old_advice()
   read_at = await second_press.guard(() => await time_of_reading(ago else 0))
   entered = Reading { minutes, read_at }
   if await second_press.guard(() => await to_check_against(entered, followed)) is some(current)
