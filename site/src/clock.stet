@@ -74,12 +74,19 @@ pub fn stamp() -> Stamp {
 // The server's time at the stamp, if that's known. Call `confirm` before relying on it.
 pub fn time_of(stamp: Stamp) -> Moment? { timing.time_of(stamp, @checks) }
 
+fn is_confirmed(stamp: Stamp) -> Bool { @checks.any(check => check.sent >= stamp.look) }
+
+// The same, with the page's guess standing in until the server has been asked.
+pub fn likely_time_of(stamp: Stamp) -> Moment? {
+  if is_confirmed(stamp) { time_of(stamp) } else { time_of(stamp) else stamp.guess }
+}
+
 // Asks the server for its time, unless that's been done since these stamps were made. If it can't
 // be reached and the stamps can't be timed without it, this keeps trying for as long as a save
 // does.
 pub fn confirm(stamps: [Stamp]) {
   give_up_at = Clock.monotonic() + 30s
-  while not stamps.all(made => @checks.any(check => check.sent >= made.look)) {
+  while not stamps.all(made => is_confirmed(made)) {
     await check_with_server() catch failure {
       if stamps.all(made => time_of(made) is not none) { return }
       if Clock.monotonic() >= give_up_at { fail failure }

@@ -137,7 +137,9 @@ fn go_through(tab: BrowserTab, mishaps: [Mishap]) {
 }
 
 fn asks_for_a_fresh_reading(tab: BrowserTab) -> Bool {
-  Server.sent.is_empty() and tab.has_text(css(".field-error"), "Read the display again")
+  Server.sent.is_empty()
+    and tab.has_text(css(".field-error"), "Read the display again")
+    and not tab.has_text(css(".reading-form"), "This counts from")
 }
 
 test "a reading is sent with its true time or not at all, whatever the device's clock does" (

@@ -53,8 +53,7 @@ fn when_typed(stamp: Stamp) -> Moment {
 fn time_as_typed() -> Moment? {
   if @typed_minutes.is_blank() { return none }
   ago = try MinutesAgo.of(if @typed_ago.is_blank() { 0 } else { try @typed_ago.trim().to_int() })
-  stamp = counted_from(ago)
-  (clock.time_of(stamp) else stamp.guess) - 1m * ago
+  clock.likely_time_of(counted_from(ago)).map(typed_at => typed_at - 1m * ago)
 }
 
 // A battery does last longer as servers stop. But 450 in place of 45 would hide all that's late.
@@ -72,7 +71,8 @@ fn to_check_against(entered: Reading, shown: Reading?) -> Reading? {
   if entered.is_long_after(last) { none } else { last }
 }
 
-// A refusal that ends the outage on this screen outlasts its form, so the next form can't clear it.
+// The outage's form goes as its refusal arrives. That's then shown as a notice, which the next form
+// doesn't clear by itself.
 fn clear_old_advice() {
   for notice in notices.all {
     if notice.code == battery.power_back_code { notice.choose(:dismiss) }
