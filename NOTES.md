@@ -56,7 +56,7 @@ Who may see and do what:
 - A reading is refused if it's over a day old, or if it would start an outage from before the last one ended. One that's up to 30 seconds ahead of the server's clock counts as read now.
 - If a reading arrives after "Power is back" and was taken before it, its sender is told to read the display again. If it was taken since, on a screen that still showed the outage, they're told to send it again, which then starts an outage. Either message goes when they next send a reading.
 - Reporting that a server has started to stop is optional. Its holder can take back either report.
-- On the board, a second press on the same spot is ignored until two seconds after the first one's result is shown, if it would claim, release or report on a server, or say yes to a question. The same spot is within 24 pixels on the screen, or for the keyboard, wherever the page has left the focus. A press anywhere else works at once. So does any press after the person has pressed something that reports nothing, such as a menu's button or Cancel, unless the first is still unanswered.
+- On the board, a second press on the same spot is ignored until two seconds after the first one's result is shown, if it would claim, release or report on a server, or say yes to a question. The same spot is within 24 pixels on the screen, or for the keyboard, wherever the page has left the focus. A press anywhere else works at once. So does any press after the person has pressed something that reports nothing, such as a menu's button or Cancel, unless the first is still unanswered. Sending a reading or a correction is never held up, so a reading can be sent again at once.
 - A server that's released during an outage counts as running again.
 - A holder who is demoted or disabled can't report, and keeps their claims until a manager frees them.
 - The plan can be changed during an outage or a restart, which moves the deadlines or the order, and is logged. A claimed server can't be removed.
@@ -65,7 +65,7 @@ Who may see and do what:
 - One that's stopping out of turn adds all of its time to the deadlines before it, since its start could be taken back. So one of those can show as "Late" while the summary has battery to spare.
 - Once it has stopped out of turn, it adds no time to others' deadlines. Those after it still wait for those before it.
 - A reading is timed from when it's typed, and not from when it's sent. A "minutes since it was read" above 0 counts back from when that was typed, even if the number is changed in the next two minutes. After ten minutes the board asks for a fresh one.
-- If that age is above 0 and the number was last changed over two minutes after it, or the page can't tell when the age was typed before it, the reading is refused with "Check how long ago this was read." Both fields stay, and it goes once the age is typed again or cleared.
+- If that age is above 0 and the number was last changed over two minutes after it, or was changed after an age that the page can't time, the reading is refused with "Check how long ago this was read." Both fields stay, and it goes once the age is typed again or cleared.
 - Times are on the 24-hour clock, in the reader's own zone, and are rounded down to the minute.
 - The board has the last 12 log entries of an outage or a restart, and the report has the last 2,000 of each. History lists the last 200 outages. Nothing older is deleted.
 - Administrators and managers are mailed when an outage starts. A mail that's held up is tried again at least every 15 seconds or so, and is dropped once the outage is over.

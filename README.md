@@ -71,8 +71,9 @@ These proofs are of the arithmetic, in `forecast.jobs`, `forecast.work_forward` 
 
 **Checked at run time.** A plan's order is checked whenever one is made or loaded. It's proved that a plan which passes has no circle, and that no server in it waits for one that's missing.
 
-**Only tested,** by `stet test --thorough --scripts`, which also needs Python 3:
-- All that the page does, such as timing a reading, keeping the server's time when a device sleeps or its clock is set back, and showing each deadline and warning when it should.
+**Only tested,** by `stet test --thorough --scripts`, which also needs Python 3 and Chromium:
+- All that the page does, such as timing a reading, keeping the server's time when a device sleeps or its clock is changed, and showing each deadline and warning when it should. That includes refusing a leftover age, saving just the waits that a form shows, and ignoring a second press on one spot.
+- That someone is only told to send a reading again if it's then accepted.
 - The names of the servers that one waits for, and the "battery needed" figures.
 - That a manager who's added at start-up gets in, and that a withdrawn invitation frees its name.
 - That a valid edit to the plan is accepted and saved as it was entered, that a manager can free a claim, and that a reading from before the last outage ended can't start another.
@@ -86,7 +87,7 @@ These proofs are of the arithmetic, in `forecast.jobs`, `forecast.work_forward` 
 The code calls one of the mine's servers a *machine*.
 - share/ has the arithmetic, which both sides use. Start with plan.stet, deadlines.stet, forecast.stet and restart_order.stet. What the board promises is in share/proofs/forecast.stet.
 - src/ is the server. state.stet has what's saved, state_rules.stet, correction_rules.stet and restart_rules.stet the rules, and access.stet who may do what.
-- site/ is the page, which starts in site/src/app.stet.
+- site/ is the page, which starts in site/src/app.stet. timing.stet works out when a reading was typed, and second_press.stet guards the board's buttons.
 
 The page uses Stet's look, data_table, dialog, menus, toasts and MultiSelect. It leaves these parts out:
 - data_table for the board's servers, which are a timeline with a shared axis and instructions under a row, and whose order shouldn't change. The restart list has the same rows, without the timeline. People is the starter's plain list.
