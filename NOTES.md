@@ -31,7 +31,7 @@ Who may see and do what:
 - No reading is dated in the future, where it would block the true ones.
 - A reading taken over 30 minutes after the countdown's never joins or closes that outage unless its sender chose so.
 - There's only one outage at a time, and it ends only with a record in History. Every outage that starts is mailed, unless it's over before the mail can go.
-- "Power is back" is refused if the countdown has moved to another reading since it was pressed, or its reading has been corrected since.
+- "Power is back" is refused if the countdown has moved to another reading since it was pressed, or its reading now has another number. A correction that's changed back doesn't stop it.
 - Only one administrator holds a server, in an outage or on a restart list. Nobody can take it from them, or claim it in another's name. Only they or a manager can free it.
 - Only the administrator who holds a server can report on it, and a report is dated when it's made.
 - Pressing twice on one spot never makes a report that the first press didn't.
@@ -51,7 +51,7 @@ Who may see and do what:
 - The first reading starts an outage. The page asks first if a new one is over ten minutes more than twice what's expected.
 - The sender of a reading that was taken over 30 minutes after the countdown's is asked "Is this a new power failure?", with the date and time of that one. Until they answer, nothing is saved and what they typed stays. Answering doesn't change the reading's time. This question gives the number and what was expected, and takes the place of the one about a mistyped reading.
 - "Same outage" keeps every claim and report. "New power failure" closes the old outage and starts another from the reading, both or neither. The old one goes to History as it stood, with "End not reported" and no countdown at its end, and its log says who closed it and why.
-- An answer counts for nothing if the countdown has moved to another reading since the question was asked, or its reading has been corrected since. The sender is then told that their reading joined the outage that's going on, or is asked again if it's over 30 minutes after that reading too.
+- An answer counts for nothing if the countdown has moved to another reading since the question was asked, or its reading now has another number. A correction that's changed back doesn't stop it. The sender is then told that their reading joined the outage that's going on, or is asked again if it's over 30 minutes after that reading too.
 - Administrators may enter readings, since the electrician may have only a radio. There's no limit on how many an outage has.
 - A reading is refused if it's over a day old, or if it would start an outage from before the last one ended. One that's up to 30 seconds ahead of the server's clock counts as read now.
 - If a reading arrives after "Power is back" and was taken before it, its sender is told to read the display again. If it was taken since, on a screen that still showed the outage, they're told to send it again, which then starts an outage. Either message goes when they next send a reading.
@@ -76,7 +76,7 @@ Who may see and do what:
 - The countdown is then worked out as if that number had been entered. So correcting an older reading doesn't move it, and of two from one instant the lower still counts. The person is told if the countdown follows another reading.
 - The reading stays its sender's, whoever corrects it, and its own line in the log keeps the number that was sent. Nobody is mailed.
 - A reading can be corrected any number of times, until its outage is over. Giving the number that it already has does nothing.
-- A correction is stopped if someone else has changed that number since its sender was shown it, unless they agree. The sender is told, and can send it again.
+- A correction is stopped if someone else has changed that number since its sender was shown it. The sender is told, and can send it again. The server accepts one that agrees with the change, but an open "Correct" dialog refuses even the number that someone else has just corrected to. That dialog can't be saved at all if their correction, and the reading, have left the board.
 
 ### The restart list
 - "Power is back" lists a server as "Off" if it counted as stopped, and as "Unsure" if it was only stopping, or was left unfinished on the previous list. If the countdown is at zero just then, every server is listed as "Unsure". It makes no difference that it touched zero earlier, and was raised by a newer reading or a correction. If none is listed there's no list, and outages that ended before there were lists have none.

@@ -13,6 +13,7 @@ Its limits:
 - A device can't tell a sleep from a change to its clock, so the page asks the server. If the device slept, and its date jumped both before and after a number was typed with no answer from the server in between, the page can't tell when that was. It refuses the reading and asks for a fresh one. It does the same if the server's times from before and after the typing don't add up, as when the server's own clock was changed.
 - A reading is timed to within a few seconds, plus what a request to the server takes. A clock that's set back during a sleep, by just the length of that sleep, hides it from the page, which can then misdate a reading if it can't reach the server or there's another jump. While it can't reach the server, a jump forward also shortens that device's own countdown.
 - A reading's time can't be corrected, and "Correct" is only offered for the countdown's reading and those in the board's last 12 log entries.
+- A session ends 30 days after signing in, even if it's in use.
 - Nobody can take a name that's in use, but look-alike letters, such as a Latin and a Cyrillic A, count as different. U+202E is refused, but other characters that set the text's direction aren't.
 
 ## What's proved, and what's tested
@@ -96,11 +97,11 @@ The page uses Stet's look, data_table, dialog, menus, toasts and MultiSelect. It
 - relative_time, which goes by the device's clock.
 
 ## Putting it online
-Host it away from the mine, so that it doesn't run on the battery that it's counting down. Keep that host's clock right, since every countdown goes by it, and setting it back during an outage adds time. Stet's pages are experimental. After a deploy, have the people on site reload the page, since an old tab may have its reading refused until they do. Everyone else should reload too, since an old tab can't show what a release adds, such as a correction in the log.
+Host it away from the mine, so that it doesn't run on the battery that it's counting down. Keep that host's clock right, since every countdown goes by it, and setting it back during an outage adds time and shuts out new readings. Stet's pages are experimental. After a deploy, have the people on site reload the page, since an old tab may have its reading refused until they do. Everyone else should reload too, since an old tab can't show what a release adds, such as a correction in the log.
 
 For a hosting service, run `stet release --verify --target x86_64-linux-gnu` and then `stet deploy docker`, which adds a Dockerfile and out/backup. Ship everything in out/, and give it these settings. `stet doc DEPLOY BACKUPS` has the rest.
 - HOST=0.0.0.0 serves other machines, and PORT is 8080 by default. HOSTS lists the names that people call it by, separated by commas, such as battery.example.com. The server refuses any other, apart from an address or a local name such as localhost.
 - STET_BEHIND_PROXY=https says that a proxy in front of it handles TLS. With no proxy, as on a local network, set it to `none`. Passwords and cookies then travel unencrypted.
 - DATA is the folder that it saves in, which has to be on a disk that lasts. After the first start, set DATA_THERE=1, so that it won't start empty if that disk is missing. Back it up with `out/backup --from FOLDER --to NEW_FOLDER`, and never with cp.
 - ADMIN_EMAIL and ADMIN_PASSWORD add the first manager. Use an address that's yours, since its mail can reset the password. If no manager can sign in, a new address adds another. Managers can demote or disable each other.
-- SMTP is the mail relay's HOST:PORT, and SMTP_LOGIN is user:password@HOST if it needs a login. MAIL_FROM is the sender's address, and SITE_URL is where a mail's links lead. If one is missing or wrong, the board still runs but nobody is mailed of an outage, so look for that warning in the log after each start.
+- SMTP is the mail relay's HOST:PORT, and SMTP_LOGIN is user:password@HOST if it needs a login. MAIL_FROM is the sender's address, and SITE_URL is where a mail's links lead. If one is missing or malformed, the board still runs but nobody is mailed of an outage, so look for that warning in the log after each start. A relay that can't be reached gives no warning at start-up.
