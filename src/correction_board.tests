@@ -7,7 +7,7 @@ import ./main { play }
 import ./people { invited }
 import ./planning { add_room }
 import ./power { live_outage, reading }
-import ./restart_list { Mine, at, restore_power, wait_until }
+import ./restart_list { Mine, at, restore_power, untouched_outage, wait_until }
 import ./shutdown { deadlines_on, press, statuses_on }
 
 with scenarios, test_tabs
@@ -198,5 +198,20 @@ test "nobody ends an outage on a number that has been corrected since they press
     press(tab, ["End the outage"])
     expect tab.is_visible("The power is out")
     expect tab.has_text(css("body"), "The reading has just changed")
+  })
+}
+
+test "a correction that's changed back doesn't keep the outage from being ended" {
+  play(() => {
+    ed = untouched_outage().ed
+    (tab, manager) = (ed.open_tab("/"), signed_in("manager"))
+    press(tab, ["Power is back"])
+    for minutes in [24, 30] {
+      _ = manager.send(correction(manager, minutes))
+      wait(2s)
+    }
+
+    press(tab, ["End the outage"])
+    expect tab.is_visible("No outage reported")
   })
 }

@@ -53,3 +53,37 @@ test "a typo that's mended within two minutes keeps its age, however late it's s
     expect runs_out_at(tab, "09:33")
   })
 }
+
+test "a reading is only questioned if it's over ten minutes more than twice what's expected" {
+  play(() => {
+    ed = untouched_outage().ed
+    wait_until("09:04:45")
+    (tab, minutes) = (ed.open_tab("/"), each("61", "60"))
+    tab.type(minutes_field, minutes)
+    tab.click("Send reading")
+    if minutes == "61" {
+      expect tab.is_visible("Does the display really say 61 minutes?")
+      expect tab.is_visible("Going by the last reading, it would say about 25 min.")
+    } else {
+      expect tab.count(css("dialog")) == 0 and runs_out_at(tab, "10:04")
+    }
+  })
+}
+
+test "a reading can be up to 720 minutes old" {
+  play(() => {
+    ed = untouched_outage().ed
+    wait_until("09:05:00")
+    tab = ed.open_tab("/")
+    tab.type(minutes_field, "50")
+    tab.type(age_field, "721")
+    tab.click("Send reading")
+    expect tab.texts(css(".field-error")) == ["Enter a whole number of minutes, from 0 to 720."]
+    expect live_outage(ed).log.size == 1
+
+    tab.type(age_field, "720")
+    tab.click("Send reading")
+    expect tab.has_text(css(".toast"), "there's a newer reading") and runs_out_at(tab, "09:30")
+    expect live_outage(ed).log.size == 2
+  })
+}

@@ -203,3 +203,19 @@ test "a report that's meant takes one press, however soon it follows another" {
     expect statuses_on(tab) == ["Stopped", "Ready", "Stopped", "Waiting"]
   })
 }
+
+test "a press that's ignored doesn't start the two seconds again" {
+  set_time_limit(2m)
+  play(() => {
+    tab = untouched_outage().ann.open_tab("/")
+    point_at_left_half(tab, "Claim Dispatch")
+    press_mouse(tab)
+    expect tab.is_visible("Stopped Dispatch")
+    wait(1.5s)
+    press_mouse(tab)
+    expect statuses_on(tab)[0] == "Ready"
+    wait(1.5s)
+    press_mouse(tab)
+    expect statuses_on(tab)[0] == "Stopped"
+  })
+}
