@@ -3,7 +3,7 @@ import locale
 import ../../share/forecast { Outlook, Status }
 import ../../src/account { Me }
 import ../../src/board { LiveOutage }
-import ../../src/shutdown
+import ./claim_controls { HowToStop, Phase }
 import ./clock
 import ./job_controls { JobControls }
 import ./timeline { Scale, Track }
@@ -50,8 +50,8 @@ pub view JobRow(outlook: Outlook, scale: Scale, outage: LiveOutage, me: Me) {
     <div class="job-time"><Timing outlook={outlook}/></div>
     <div class="job-track"><Track scale={scale} outlook={outlook}/></div>
     <div class="job-holder"><JobControls job={@job} outage={outage} me={me}/></div>
-    if @job.held?.holder_id == me.id and me.duties.has(:stop_machines) {
-      <Instructions machine_id={@job.machine.id}/>
+    if Phase.stopping.is_own(@job.held?.holder_id, me) {
+      <HowToStop machine_id={@job.machine.id}/>
     }
   </li>
 }
@@ -73,11 +73,4 @@ view Timing(outlook: Outlook) {
       if left < 0s { "{exact(left)} overdue" } else { "{exact(left)} to go" }
     </small>
   }
-}
-
-view Instructions(machine_id: Str) {
-  live mine = Server.shutdown.my_instructions()  // The rows share one request.
-  live text = @mine?.get(machine_id) else ""
-
-  if not @text.is_blank() { <p class="job-instructions">{@text}</p> }
 }

@@ -4,7 +4,7 @@ import ../../share/plan { Plan }
 import ../../share/restart_order { Start }
 import ../../src/account { Me }
 import ../../src/board { LiveRestart }
-import ../../src/restart
+import ./claim_controls { HowToStart, Phase }
 import ./log_list { LogList }
 import ./restart_controls { AllRunningButton, RestartControls }
 import ./wording
@@ -88,15 +88,8 @@ view StartRow(start: Start, list: LiveRestart, me: Me) {
     </div>
     <div class="job-status"><span class="badge {@status.tone}">{@status.label}</span></div>
     <div class="job-holder"><RestartControls start={start} list={list} me={me}/></div>
-    if start.listing.held?.holder_id == me.id and me.duties.has(:start_machines) {
-      <Instructions machine_id={start.machine.id}/>
+    if Phase.starting.is_own(start.listing.held?.holder_id, me) {
+      <HowToStart machine_id={start.machine.id}/>
     }
   </li>
-}
-
-view Instructions(machine_id: Str) {
-  live mine = Server.restart.my_instructions()  // The rows share one request.
-  live text = @mine?.get(machine_id) else ""
-
-  if not @text.is_blank() { <p class="job-instructions">{@text}</p> }
 }
