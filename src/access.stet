@@ -5,8 +5,6 @@ import server/backend { Tx, User }
 import server/private_rows
 import ../share/battery { Reading }
 import ../share/plan { Plan }
-import ../share/progress { Claim }
-import ../share/restart_order { Listing, RestartClaim }
 import ./outage_rows { Outage, PastOutage, Restart }
 import ./readings { LoggedReading }
 import ./roles { Role }
@@ -71,42 +69,11 @@ pub fn reading_to_correct(db: State, tx: Tx, outage_id: Str, id: Str) -> Reading
   logged.reading
 }
 
-pub fn own_claim(db: State, tx: Tx, machine_id: Str) -> Claim {
-  held = find_claim(db, tx, machine_id)
-  if held.holder_id != tx.user_id {
-    fail calls.forbidden("Someone else has claimed that server.")
-  }
-
-  held
+// These two are for a claim of either kind, in an outage or on the restart list.
+pub fn permit_report(tx: Tx, holder_id: Str) {
+  if holder_id != tx.user_id { fail calls.forbidden("Someone else has claimed that server.") }
 }
 
-pub fn claim_to_release(db: State, tx: Tx, machine_id: Str) -> Claim {
-  held = find_claim(db, tx, machine_id)
-  if held.holder_id != tx.user_id { permit(tx.role, :free_claims) }
-  held
-}
-
-fn find_claim(db: State, tx: Tx, machine_id: Str) -> Claim {
-  permit(tx.role, :stop_machines)
-  db.claims.get(machine_id)
-    else fail calls.invalid("That claim has been released, or the outage is over.")
-}
-
-pub fn own_restart_claim(tx: Tx, listing: Listing) -> RestartClaim {
-  held = find_restart_claim(listing)
-  if held.holder_id != tx.user_id {
-    fail calls.forbidden("Someone else has claimed that server.")
-  }
-
-  held
-}
-
-pub fn restart_claim_to_release(tx: Tx, listing: Listing) -> RestartClaim {
-  held = find_restart_claim(listing)
-  if held.holder_id != tx.user_id { permit(tx.role, :free_claims) }
-  held
-}
-
-fn find_restart_claim(listing: Listing) -> RestartClaim {
-  listing.held else fail calls.invalid("That claim has been released.")
+pub fn permit_release(tx: Tx, holder_id: Str) {
+  if holder_id != tx.user_id { permit(tx.role, :free_claims) }
 }

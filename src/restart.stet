@@ -62,7 +62,9 @@ export mutation release(
   }
 
   listing = find_listing(db, tx, outage_id, id)
-  seen.check_unchanged(access.restart_claim_to_release(tx, listing))
+  held = claim_on(listing)
+  access.permit_release(tx, held.holder_id)
+  seen.check_unchanged(held)
   set_claim(edit db, id, listing, none)
   outage_log.add(edit db, edit tx, :machine(:released, find_machine(db, id).name))
 }
@@ -99,7 +101,8 @@ export mutation report_back_up(
   }
 
   listing = find_listing(db, tx, outage_id, id)
-  held = access.own_restart_claim(tx, listing)
+  held = claim_on(listing)
+  access.permit_report(tx, held.holder_id)
   seen.check_unchanged(held)
   if listing.is_back_up() { fail calls.invalid("You've already reported that.") }
 
@@ -134,7 +137,8 @@ export mutation undo(
   }
 
   listing = find_listing(db, tx, outage_id, id)
-  held = access.own_restart_claim(tx, listing)
+  held = claim_on(listing)
+  access.permit_report(tx, held.holder_id)
   seen.check_unchanged(held)
   if not listing.is_back_up() { fail calls.invalid("You haven't reported anything yet.") }
 
@@ -160,6 +164,10 @@ fn find_listing(db: State, tx: Tx, outage_id: Str, id: Str) -> Listing {
   access.permit(tx.role, :start_machines)
   check_list_is_open(db, outage_id)
   db.listed.get(id) else fail calls.not_found("That server isn't on the restart list.")
+}
+
+fn claim_on(listing: Listing) -> RestartClaim {
+  listing.held else fail calls.invalid("That claim has been released.")
 }
 
 fn set_claim(edit db: State, id: Str, listing: Listing, held: RestartClaim?) {

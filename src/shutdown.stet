@@ -89,7 +89,9 @@ export mutation release(edit db: State, edit tx: Tx, seen: Seen<Claim>) {
   }
 
   id = seen.value.machine_id
-  seen.check_unchanged(access.claim_to_release(db, tx, id))
+  held = find_claim(db, tx, id)
+  access.permit_release(tx, held.holder_id)
+  seen.check_unchanged(held)
   db.claims.remove(id)
   outage_log.add(edit db, edit tx, :machine(:released, find_machine(db, id).name))
 }
@@ -113,7 +115,8 @@ export mutation report_started(
   }
 
   id = seen.value.machine_id
-  held = access.own_claim(db, tx, id)
+  held = find_claim(db, tx, id)
+  access.permit_report(tx, held.holder_id)
   seen.check_unchanged(held)
   if held.has_begun() { fail calls.invalid("You've already reported that.") }
 
@@ -143,7 +146,8 @@ export mutation report_stopped(
   }
 
   id = seen.value.machine_id
-  held = access.own_claim(db, tx, id)
+  held = find_claim(db, tx, id)
+  access.permit_report(tx, held.holder_id)
   seen.check_unchanged(held)
   if held.stopped_at is not none { fail calls.invalid("You've already reported that.") }
 
@@ -168,13 +172,19 @@ export mutation undo(edit db: State, edit tx: Tx, seen: Seen<Claim>) {
   }
 
   id = seen.value.machine_id
-  var held = access.own_claim(db, tx, id)
+  var held = find_claim(db, tx, id)
+  access.permit_report(tx, held.holder_id)
   seen.check_unchanged(held)
   if not held.has_begun() { fail calls.invalid("You haven't reported anything yet.") }
 
   if held.stopped_at is none { held.started_at = none } else { held.stopped_at = none }
   db.claims.put(id, held)
   outage_log.add(edit db, edit tx, :machine(:undone, find_machine(db, id).name))
+}
+
+fn find_claim(db: State, tx: Tx, id: Str) -> Claim {
+  access.permit(tx.role, :stop_machines)
+  db.claims.get(id) else fail calls.invalid("That claim has been released, or the outage is over.")
 }
 
 // Returns whether all that the machine waits for has stopped.
