@@ -71,7 +71,9 @@ pub fn reading_to_correct(db: State, tx: Tx, outage_id: Str, id: Str) -> Reading
 
 // These two are for a claim of either kind, in an outage or on the restart list.
 pub fn permit_report(tx: Tx, holder_id: Str) {
-  if holder_id != tx.user_id { fail calls.forbidden("Someone else has claimed that server.") }
+  if holder_id != tx.user_id {
+    fail calls.forbidden("Someone else has claimed that server.")
+  }
 }
 
 pub fn permit_release(tx: Tx, holder_id: Str) {

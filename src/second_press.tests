@@ -184,6 +184,37 @@ test "a second press doesn't answer the question that the first one brought up" 
   })
 }
 
+test "a second press on Send reading doesn't answer a question about it, however slow the link" {
+  set_time_limit(2m)
+  play(() => {
+    ed = untouched_outage().ed
+    (pause, yes) = each((1m, "Yes, send it"), (31m, "New power failure"))
+    wait(pause)
+    tab = ed.open_tab("/")
+    tab.resize(390, 800)
+    tab.type("Minutes on the display", "300")
+
+    // This scrolls the button to where the answer is going to be.
+    press(tab, ["Send reading"])
+    answer = tab.bounding_box(yes)
+    press(tab, ["Cancel"])
+    tab.scroll_by(css("html"), 0.0, tab.bounding_box("Send reading").y - answer.y)
+    wait(3s)
+    button = tab.bounding_box("Send reading")
+    tab.point_at("Send reading", answer.x - button.x + answer.width / 2.0, answer.height / 2.0)
+
+    tab.set_network(:late_reply(1.5s), optional: true)
+    press_mouse(tab)
+    expect becomes_true(10s, () => tab.is_visible(yes))
+    wait(1.5s)
+    press_mouse(tab)
+    expect tab.is_visible(yes) and live_outage(ed).reading.minutes == 30
+    wait(1s)
+    press_mouse(tab)
+    expect live_outage(ed).reading.minutes == 300
+  })
+}
+
 test "a report that's meant takes one press, however soon it follows another" {
   set_time_limit(2m)
   play(() => {

@@ -1,7 +1,6 @@
 // The first screen, which everyone watches during an outage.
 import calls { Seen }
 import icons { Icon }
-import widgets/dialog
 import ../../share/battery { Reading }
 import ../../share/deadlines
 import ../../share/plan { Plan }
@@ -17,7 +16,7 @@ import ./layout { Shell }
 import ./log_list { LogList }
 import ./reading_form { ReadingForm }
 import ./restart_board { RestartBoard }
-import ./second_press { SecondPressGuard }
+import ./second_press { Question, SecondPressGuard }
 import ./shutdown_order { ShutdownOrder }
 import ./wording
 
@@ -131,14 +130,15 @@ view PowerBackButton(outage_id: Text, reading: Reading) {
       // allow(unchecked-edit): readings keep coming as they watch, and the question names this one.
       seen = Seen.of(reading)
       latest = "The latest reading was taken at {wording.time_of_day(reading.read_at)}."
-      is_sure = await dialog.confirm(
-        "Is the power back?",
+      question = Question {
+        title: "Is the power back?",
         detail: "{latest} This ends the countdown and all claims, for everyone. It can't be undone.",
         accept: "End the outage",
-      )
-      if is_sure {
-        await second_press.guard(() => await Server.power.end_outage(outage_id, seen))
       }
+      await second_press.ask_and_send(
+        question,
+        () => await Server.power.end_outage(outage_id, seen),
+      )
     }
   >
     <Icon name={icons.plug_zap}/>"Power is back"

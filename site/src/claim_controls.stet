@@ -3,13 +3,14 @@
 import avatar { Avatar }
 import calls { Seen }
 import icons { Icon }
-import widgets/dialog
-import widgets/menus { Menu, MenuItem }
+import locale
+import widgets/menus { Menu }
+import ../../share/plan { Machine }
 import ../../src/access { Duty }
 import ../../src/account { Me }
 import ../../src/restart
 import ../../src/shutdown
-import ./second_press
+import ./second_press { Question, ReportButton, ReportItem }
 
 pub table Phase | duty: Duty      | once_released: Str {
   stopping      | :stop_machines  | "It will count as running"
@@ -27,18 +28,18 @@ pub data Holding<C> { held: C, holder_id: Text, is_finished: Bool, undo_label: T
 // `reports` draws the holder's buttons while the claim is unfinished.
 pub view ClaimControls<C: Copy + Owned + Equal>(
   phase: Phase,
-  name: Str,
+  machine: Machine,
   holding: Holding<C>?,
   holders: Map<Text, Text>,
   me: Me,
   reports: view(Seen<C>),
-  on.claim,
+  on.claim: Text,
   on.undo: Seen<C>,
   on.release: Seen<C>,
 ) {
   match holding {
     some(own) if phase.is_own(own.holder_id, me) => <OwnClaim
-      name={name}
+      name={machine.name}
       holding={own}
       on.undo={await on.undo(value)}
       on.release={await on.release(value)}
@@ -46,19 +47,20 @@ pub view ClaimControls<C: Copy + Owned + Equal>(
       view buttons(seen) { reports(seen) }
     </OwnClaim>
     some(other) => <OthersClaim
-      name={name}
+      name={machine.name}
       held={other.held}
       holder={holders.get(other.holder_id) else ""}
       may_release={me.duties.has(:free_claims)}
       once_released={phase.once_released}
       on.release={await on.release(value)}
     />
-    none if me.duties.has(phase.duty) => <button
-      aria-label="Claim {name}"
-      on.click={await second_press.guard(() => await on.claim())}
+    none if me.duties.has(phase.duty) => <ReportButton
+      aria-label="Claim {machine.name}"
+      about={machine.id}
+      on.report={await on.claim(value)}
     >
       <Icon name={icons.hand}/>"Claim"
-    </button>
+    </ReportButton>
     none => <span class="muted">"Unclaimed"</span>
   }
 }
@@ -75,14 +77,12 @@ view OwnClaim<C: Copy + Owned + Equal>(
   if holding.is_finished { <span>"You"</span> } else { buttons(@decision.seen) }
   <MoreMenu name={name}>
     if holding.undo_label is some(label) {
-      <MenuItem on.click={await second_press.guard(() => await on.undo(@decision.seen))}>
-        {label}
-      </MenuItem>
+      <ReportItem about={@decision.seen} on.report={await on.undo(value)}>{label}</ReportItem>
     }
     if not holding.is_finished {
-      <MenuItem on.click={await second_press.guard(() => await on.release(@decision.seen))}>
+      <ReportItem about={@decision.seen} on.report={await on.release(value)}>
         "Release my claim"
-      </MenuItem>
+      </ReportItem>
     }
   </MoreMenu>
 }
@@ -97,21 +97,22 @@ view OthersClaim<C: Copy + Owned + Equal>(
 ) {
   live decision = calls.deciding_on(held)
 
-  fn release(seen: Seen<C>) {
-    is_sure = await dialog.confirm(
-      "Release {holder}'s claim on {name}?",
-      detail: "{once_released}, and any administrator can claim it.",
-      accept: "Release",
-      is_destructive: true,
-    )
-    if is_sure { await second_press.guard(() => await on.release(seen)) }
-  }
-
   <span>{holder}</span>
   <Avatar name={holder}/>
   if may_release {
     <MoreMenu name={name}>
-      <MenuItem on.click={await release(@decision.seen)}>"Release their claim"</MenuItem>
+      <ReportItem
+        about={@decision.seen}
+        question={Question {
+          title: "Release {holder}'s claim on {name}?",
+          detail: "{once_released}, and any administrator can claim it.",
+          accept: "Release",
+          is_destructive: true,
+        }}
+        on.report={await on.release(value)}
+      >
+        "Release their claim"
+      </ReportItem>
     </MoreMenu>
   }
 }
@@ -121,6 +122,20 @@ view MoreMenu(name: Str, children: view()) {
     view label() { <Icon name={icons.ellipsis}/> }
     children()
   </Menu>
+}
+
+// What a holder sees as they report on their claim.
+pub data Report<C> { seen: Seen<C>, is_out_of_turn: Bool }
+
+// None if there's nothing to wait for. `until` ends the sentence that names what there is.
+pub fn out_of_turn(title: Str, blockers: [Text], until: Str) -> Question? {
+  if blockers.is_empty() { return none }
+  Question {
+    title,
+    detail: "It should wait for {locale.list(blockers)} {until}.",
+    accept: "Go ahead",
+    is_destructive: true,
+  }
 }
 
 // Draw one of these two under each server that the reader holds. The rows share one request.

@@ -24,7 +24,8 @@ pub view CorrectionDialog(outage: LiveOutage, chosen: Chosen, on.close) {
   live decision = calls.deciding_on(@reading)
 
   fn send(seen: Seen<Reading>, minutes: BatteryMinutes) {
-    is_followed = await second_press.guard(
+    // Saving is never held up, but the dialog then closes, and may uncover a report on that spot.
+    is_followed = await second_press.time_from_result(
       () => await Server.correcting.correct_reading(outage.id, chosen.id, seen, minutes)
     )
     if is_followed {

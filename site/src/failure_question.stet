@@ -1,6 +1,7 @@
 // Asking whether a reading that comes long after the last one is of a new power failure.
 import widgets/dialog
 import ../../src/power { Choice, Question }
+import ./second_press { AnswerButton }
 import ./wording
 
 var asked: Question? = none
@@ -35,8 +36,8 @@ pub view FailureQuestion() {
       </p>
       <div class="confirm-buttons">
         <button type="button" autofocus on.click={close(none)}>"Cancel"</button>
-        <button type="button" on.click={close(:same_outage)}>"Same outage"</button>
-        <button type="button" on.click={close(:new_failure)}>"New power failure"</button>
+        <AnswerButton on.click={close(:same_outage)}>"Same outage"</AnswerButton>
+        <AnswerButton on.click={close(:new_failure)}>"New power failure"</AnswerButton>
       </div>
     </dialog.AlertDialog>
   }

@@ -1,41 +1,36 @@
 // The calls and the reports that go with a claim during an outage.
 import calls { Seen }
 import icons { Icon }
-import locale
-import widgets/dialog
 import ../../share/forecast { Job }
 import ../../share/progress { Claim }
 import ../../src/account { Me }
 import ../../src/board { LiveOutage }
 import ../../src/shutdown
-import ./claim_controls { ClaimControls, Holding }
-import ./second_press
+import ./claim_controls { ClaimControls, Holding, Report, out_of_turn }
+import ./second_press { ReportButton }
 
 pub view JobControls(job: Job, outage: LiveOutage, me: Me) {
   if job.held is not none or not job.is_still_off() {
     <ClaimControls
       phase={:stopping}
-      name={job.machine.name}
+      machine={job.machine}
       holding={job.held.map(holding_of)}
       holders={outage.holders}
       me={me}
-      on.claim={await Server.shutdown.claim_machine(outage.id, job.machine.id)}
+      on.claim={await Server.shutdown.claim_machine(outage.id, value)}
       on.undo={await Server.shutdown.undo(value)}
       on.release={await Server.shutdown.release(value)}
     >
       view reports(seen) { <StopButtons job={job} seen={seen}/> }
     </ClaimControls>
   } else if me.duties.has(:stop_machines) {
-    <button
+    <ReportButton
       aria-label="It's running: {job.machine.name}"
-      on.click={
-        await second_press.guard(
-          () => await Server.shutdown.report_running(outage.id, job.machine.id)
-        )
-      }
+      about={job.machine.id}
+      on.report={await Server.shutdown.report_running(outage.id, value)}
     >
       "It's running"
-    </button>
+    </ReportButton>
   }
 }
 
@@ -53,41 +48,34 @@ fn holding_of(held: Claim) -> Holding<Claim> {
 view StopButtons(job: Job, seen: Seen<Claim>) {
   live name = job.machine.name
   live has_begun = seen.value.has_begun()
-  live is_out_of_turn = not @has_begun and not job.blockers.is_empty()
 
-  fn confirm_out_of_turn() -> Bool {
-    await dialog.confirm(
-      "Stop {@name} out of turn?",
-      detail: "It should wait for {locale.list(job.blockers)} to stop.",
-      accept: "Go ahead",
-      is_destructive: true,
-    )
+  // Someone who has started isn't warned again, since it's too late to wait.
+  live warning = if @has_begun {
+    none
+  } else {
+    out_of_turn("Stop {@name} out of turn?", job.blockers, "to stop")
   }
 
-  fn report_started(shown: Seen<Claim>, needs_warning: Bool) {
-    if needs_warning and not await confirm_out_of_turn() { return }
-    await second_press.guard(() => await Server.shutdown.report_started(shown, needs_warning))
-  }
-
-  fn report_stopped(shown: Seen<Claim>, needs_warning: Bool) {
-    if needs_warning and not await confirm_out_of_turn() { return }
-    await second_press.guard(() => await Server.shutdown.report_stopped(shown, needs_warning))
-  }
+  live report = Report { seen, is_out_of_turn: @warning is not none }
 
   if not @has_begun {
-    <button
-      class.primary={not @is_out_of_turn}
+    <ReportButton
+      class.primary={@warning is none}
       aria-label="Starting to stop {@name}"
-      on.click={await report_started(seen, @is_out_of_turn)}
+      about={@report}
+      question={@warning}
+      on.report={await Server.shutdown.report_started(value.seen, value.is_out_of_turn)}
     >
       "Starting"
-    </button>
+    </ReportButton>
   }
-  <button
+  <ReportButton
     class.primary={@has_begun}
     aria-label="Stopped {@name}"
-    on.click={await report_stopped(seen, @is_out_of_turn)}
+    about={@report}
+    question={@warning}
+    on.report={await Server.shutdown.report_stopped(value.seen, value.is_out_of_turn)}
   >
     <Icon name={icons.check}/>"Stopped"
-  </button>
+  </ReportButton>
 }

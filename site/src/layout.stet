@@ -3,11 +3,11 @@ import avatar { Avatar }
 import icons { Icon }
 import router
 import tab
-import widgets/dialog
 import widgets/toasts
 import ../../src/account
 import ./clock
 import ./countdown { OutageBanner }
+import ./second_press
 import ./sign_in { SignInAgain }
 
 // Goes around every screen.
@@ -74,7 +74,7 @@ pub view Shell(children: view()) in Layout {
     </main>
   </div>
   <clock.Clockwork/>
-  <dialog.ConfirmDialog/>
+  <second_press.Questions/>
   <toasts.ToastList/>
 }
 

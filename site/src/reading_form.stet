@@ -79,13 +79,17 @@ fn clear_old_advice() {
   }
 }
 
+// Sending is never held up, so that a refused reading can be sent again at once. But its result may
+// put a question's "yes" or a server's button on the same spot, so `second_press` hears of each
+// wait.
 action send(outage_id: Text?, followed: Reading?, minutes: BatteryMinutes, ago: MinutesAgo?) {
   skip if running
 
   clear_old_advice()
-  read_at = await second_press.guard(() => await time_of_reading(ago else 0))
+  read_at = await second_press.time_from_result(() => await time_of_reading(ago else 0))
   entered = Reading { minutes, read_at }
-  if await second_press.guard(() => await to_check_against(entered, followed)) is some(current)
+  if await second_press.time_from_result(() => await to_check_against(entered, followed))
+        is some(current)
       and is_surprising(entered, current) {
     expected = wording.minutes(current.time_left(entered.read_at))
     is_sure = await dialog.confirm(
@@ -96,13 +100,13 @@ action send(outage_id: Text?, followed: Reading?, minutes: BatteryMinutes, ago: 
     if not is_sure { return }
   }
 
-  var receipt = await second_press.guard(
+  var receipt = await second_press.time_from_result(
     () => await Server.power.enter_reading(outage_id, minutes, read_at, none)
   )
   while copy receipt is :unsaved(question) {
     choice = await failure_question.ask(question) else return
     answer = Answer { last: question.last, choice }
-    receipt = await second_press.guard(
+    receipt = await second_press.time_from_result(
       () => await Server.power.enter_reading(outage_id, minutes, question.entered.read_at, answer)
     )
   }
