@@ -5,13 +5,15 @@ import server/two_worlds
 import ../share/progress { Claim }
 import ../share/restart_order { RestartClaim }
 import ./account { signed_in }
-import ./correcting { correction }
+import ./helpers/requests {
+  add_machine, bring_up, correction, cut_power, edit_machine, power_back, reading, releasing,
+  remove_machine, seen_claim, stop, take_on, undoing,
+}
 import ./main { play }
 import ./people { id_of, invited }
-import ./planning { Details, add_machine, edit_machine, remove_machine }
-import ./power { cut_power, power_back, reading }
-import ./restart { bring_up, releasing, undoing }
-import ./shutdown { seen_claim, stop, take_on }
+import ./planning { Details }
+import ./restart
+import ./shutdown
 
 // This finds each export by itself, and fails if a role can use one that isn't listed for it.
 test "each role can use only its own routes" with scenarios {

@@ -1,11 +1,10 @@
 import server/scenarios { checkpoint, last_as_reply, set_peer, start, wait }
 import ./account { signed_in }
+import ./helpers/requests { cut_power, power_back, reading, restore_power, stop }
 import ./main { play }
 import ./people { id_of, invited }
 import ./planning { add_room }
-import ./power { cut_power, power_back, reading }
-import ./restart_list { Mine, restart_scene, restore_power, untouched_outage }
-import ./shutdown { stop }
+import ./restart_list { Mine, restart_scene, untouched_outage }
 
 with scenarios
 

@@ -3,10 +3,10 @@
 import test_tabs { BrowserTab, css, open_blank_tab, role }
 import server/scenarios { becomes_true, move_clock, wait }
 import ./account { sign_in_by_form }
+import ./helpers/requests { cut_power, live_outage, reading }
 import ./main { play }
 import ./people { invited }
 import ./planning { add_room }
-import ./power { cut_power, live_outage, reading }
 
 with scenarios
 

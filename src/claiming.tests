@@ -2,10 +2,12 @@
 import test_tabs { css }
 import server/scenarios { wait }
 import ./account { signed_in }
+import ./helpers/requests {
+  releasing, reporting_up, restore_power, seen_claim, stop, take_on, take_up,
+}
 import ./main { play }
-import ./restart { releasing, reporting_up, take_up }
-import ./restart_list { Mine, restore_power, untouched_outage, wait_until }
-import ./shutdown { press, seen_claim, stop, take_on }
+import ./restart_list { Mine, untouched_outage, wait_until }
+import ./shutdown { press }
 
 with scenarios
 

@@ -4,12 +4,14 @@ import calls { ExportCall }
 import tasks
 import server/scenarios { TestClient, anonymous, checkpoint, kill, start, wait }
 import ./account { signed_in }
+import ./helpers/requests {
+  conditions, correction, live_outage, make_observer, power_back, restore_power, stop, take_on,
+}
+import ./history
 import ./main { play }
 import ./people { id_of, invited }
-import ./power { Answer, live_outage, power_back }
-import ./restart_list { Mine, at, conditions, restore_power, untouched_outage, wait_until }
-import ./shutdown { stop, take_on }
-import ./history
+import ./power { Answer }
+import ./restart_list { Mine, at, untouched_outage, wait_until }
 
 with scenarios
 
@@ -24,18 +26,6 @@ pub fn mistyped_scene() -> Mine {
   send_reading(mine.ed, 4, "09:05:00")
   wait_until("09:06:00")
   mine
-}
-
-// What an up-to-date screen would send to correct the countdown's reading.
-pub fn correction(client: TestClient, minutes: Int) -> ExportCall<Bool> {
-  outage = live_outage(client)
-  id = outage.reading_id else panic("the countdown's reading isn't in the log")
-  Server.correcting.correct_reading(outage.id, id, Seen.of(outage.reading), minutes)
-}
-
-pub fn make_observer(name: Str) {
-  manager = signed_in("manager")
-  manager.send(Server.people.set_role(id_of(manager, name), :observer))
 }
 
 // Who made each correction on the board, and from what to what, oldest first.

@@ -2,12 +2,12 @@
 import test_tabs { BrowserTab, css, role }
 import server/scenarios { checkpoint, wait }
 import ./account { signed_in }
-import ./correcting { correction, make_observer, mistyped_scene, send_reading }
+import ./correcting { mistyped_scene, send_reading }
+import ./helpers/requests { correction, live_outage, make_observer, reading, restore_power }
 import ./main { play }
 import ./people { invited }
 import ./planning { add_room }
-import ./power { live_outage, reading }
-import ./restart_list { Mine, at, restore_power, untouched_outage, wait_until }
+import ./restart_list { Mine, at, untouched_outage, wait_until }
 import ./shutdown { deadlines_on, press, statuses_on }
 
 with scenarios, test_tabs

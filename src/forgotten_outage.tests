@@ -6,12 +6,12 @@ import time
 import server/scenarios { Checkpoint, TestClient, checkpoint, wait }
 import ../share/battery { Reading }
 import ./board { LiveOutage }
+import ./helpers/requests { add_machine, live_outage, power_back, reading, stop }
+import ./history
 import ./main { play }
 import ./people { invited }
-import ./planning { add_machine }
-import ./power { Answer, Question, Receipt, live_outage, power_back, reading }
-import ./shutdown { stop }
-import ./history
+import ./power { Answer, Question, Receipt }
+import ./shutdown
 
 with scenarios
 

@@ -1,13 +1,15 @@
 import test_tabs { css }
 import server/scenarios { anonymous, kill, start, wait }
 import ./account { signed_in }
+import ./helpers/requests {
+  bring_up, cut_power, edit_machine, power_back, remove_machine, restore_power, seen_claim, stop,
+  take_on, take_up,
+}
 import ./main { play }
 import ./people { invited }
-import ./planning { edit_machine, remove_machine }
-import ./power { cut_power, power_back }
-import ./restart { bring_up, take_up }
-import ./restart_list { Mine, restart_scene, restore_power, untouched_outage, wait_until }
-import ./shutdown { Scene, outage_scene, seen_claim, stop, take_on }
+import ./restart
+import ./restart_list { Mine, restart_scene, untouched_outage, wait_until }
+import ./shutdown { Scene, outage_scene }
 
 test "a report shows what happened, whatever becomes of the plan" with scenarios, test_tabs {
   play(() => {

@@ -1,10 +1,10 @@
 // "Must stop first", in the form for a server.
 import test_tabs { BrowserTab, css, role }
 import server/scenarios
+import ./helpers/requests { add_machine, cut_power }
 import ./main { play }
 import ./people { invited }
-import ./planning { add_machine, add_room }
-import ./power { cut_power }
+import ./planning { add_room }
 import ./shutdown { deadlines_on, statuses_on }
 
 with scenarios, test_tabs

@@ -1,8 +1,8 @@
 import test_tabs { css, role }
 import server/scenarios { TestClient, anonymous, kill, start }
+import ./helpers/requests { add_machine, cut_power, edit_machine, live_outage, remove_machine }
 import ./main { play }
 import ./people { invited }
-import ./power { cut_power, live_outage }
 
 pub data Room { dispatch: Text, database: Text, files: Text, storage: Text }
 
@@ -17,35 +17,6 @@ pub fn add_room(administrator: TestClient) -> Room {
   database = add_machine(administrator, "Database", 10, [dispatch])
   storage = add_machine(administrator, "Storage", 6, [database, files])
   Room { dispatch, database, files, storage }
-}
-
-pub fn add_machine(
-  administrator: TestClient,
-  name: Str,
-  minutes: Int,
-  waits_for: List<Text>,
-) -> Text {
-  entered = Details {
-    name,
-    minutes,
-    waits_for,
-    instructions: "ssh {name} poweroff",
-    start_instructions: "ipmi {name} poweron",
-  }
-
-  administrator.send(Server.planning.add(entered))
-}
-
-pub fn edit_machine(administrator: TestClient, id: Str, change: fn(edit Details)) {
-  was = administrator.send(Server.planning.details(id))
-  var edited = copy was
-  change(edit edited)
-  _ = administrator.send(Server.planning.update(id, Edit.of(was, edited)))
-}
-
-pub fn remove_machine(client: TestClient, id: Str) {
-  machine = client.send(Server.planning.current()).machine(id) else panic("it isn't in the plan")
-  client.send(Server.planning.remove(Seen.of(machine)))
 }
 
 test "a new server has an empty plan, which a visitor can't see" with scenarios {

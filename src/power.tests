@@ -2,27 +2,9 @@ import calls { ExportCall, Seen }
 import tasks
 import server/scenarios { TestClient, anonymous, wait }
 import ./board { LiveOutage }
+import ./helpers/requests { cut_power, live_outage, power_back, reading }
 import ./main { play }
 import ./people { invited }
-
-pub fn reading(minutes: Int, ago: Duration = 0s, outage_id: Text? = none) -> ExportCall<Receipt> {
-  Server.power.enter_reading(outage_id, minutes, Clock.now() - ago, none)
-}
-
-pub fn live_outage(client: TestClient) -> LiveOutage {
-  client.send(Server.board.current()).outage else panic("there's no outage")
-}
-
-// What the client would send from an up-to-date screen.
-pub fn power_back(client: TestClient, outage_id: Str) -> ExportCall<()> {
-  Server.power.end_outage(outage_id, Seen.of(live_outage(client).reading))
-}
-
-// Returns the outage's id.
-pub fn cut_power(client: TestClient, minutes: Int) -> Text {
-  _ = client.send(reading(minutes))
-  live_outage(client).id
-}
 
 test "an older reading that's entered late is logged, and changes nothing else" with scenarios {
   play(() => {

@@ -2,10 +2,11 @@
 // 09:00:00.
 import test_tabs { BrowserTab, css }
 import server/scenarios { TestClient, becomes_true, wait }
+import ./helpers/requests { cut_power, live_outage, restore_power }
 import ./main { play }
 import ./people { invited }
-import ./power { cut_power, live_outage }
-import ./restart_list { Mine, at, restore_power, untouched_outage, wait_until }
+import ./power
+import ./restart_list { Mine, at, untouched_outage, wait_until }
 
 with scenarios, test_tabs
 

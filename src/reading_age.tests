@@ -1,8 +1,8 @@
 // "Minutes since it was read", when the number is changed after it. Ed read 30 minutes at 09:00:00.
 import test_tabs { BrowserTab, css }
 import server/scenarios
+import ./helpers/requests { live_outage, reading }
 import ./main { play }
-import ./power { live_outage, reading }
 import ./restart_list { Mine, untouched_outage, wait_until }
 
 with scenarios, test_tabs

@@ -2,43 +2,15 @@
 import calls { ExportCall }
 import server/scenarios { TestClient, kill, start, wait }
 import ./account { signed_in }
+import ./helpers/requests {
+  bring_up, conditions, cut_power, live_list, race, releasing, remove_machine, reporting_up,
+  restore_power, stop, take_up, undoing,
+}
 import ./main { play }
 import ./people { id_of }
-import ./planning { remove_machine }
-import ./power { cut_power }
-import ./restart_list {
-  Mine, conditions, live_list, restart_scene, restore_power, untouched_outage,
-}
-import ./shutdown { race, stop }
+import ./restart_list { Mine, restart_scene, untouched_outage }
 
 with scenarios
-
-pub fn take_up(client: TestClient, id: Str) {
-  client.send(Server.restart.claim_machine(live_list(client).outage_id, id))
-}
-
-fn seen_on_list(client: TestClient, id: Str) -> Seen<RestartClaim> {
-  Seen.of(live_list(client).listed.get(id)?.held else panic("unclaimed"))
-}
-
-// These are what the client would send from an up-to-date screen.
-pub fn releasing(client: TestClient, id: Str) -> ExportCall<()> {
-  Server.restart.release(live_list(client).outage_id, id, seen_on_list(client, id))
-}
-
-pub fn reporting_up(client: TestClient, id: Str, even_out_of_turn: Bool = false) -> ExportCall<()> {
-  outage_id = live_list(client).outage_id
-  Server.restart.report_back_up(outage_id, id, seen_on_list(client, id), even_out_of_turn)
-}
-
-pub fn undoing(client: TestClient, id: Str) -> ExportCall<()> {
-  Server.restart.undo(live_list(client).outage_id, id, seen_on_list(client, id))
-}
-
-pub fn bring_up(client: TestClient, id: Str, even_out_of_turn: Bool = false) {
-  take_up(client, id)
-  client.send(reporting_up(client, id, even_out_of_turn: even_out_of_turn))
-}
 
 test "of two administrators who claim a listed server at once, just one gets it" {
   play(() => {

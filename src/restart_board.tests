@@ -2,14 +2,12 @@
 import test_tabs { BrowserTab, css }
 import server/scenarios { wait }
 import ./account { signed_in }
+import ./helpers/requests {
+  add_machine, cut_power, edit_machine, live_list, restore_power, take_up,
+}
 import ./main { play }
 import ./people { invited }
-import ./planning { add_machine, edit_machine }
-import ./power { cut_power }
-import ./restart { take_up }
-import ./restart_list {
-  Mine, live_list, restart_scene, restore_power, untouched_outage, wait_until,
-}
+import ./restart_list { Mine, restart_scene, untouched_outage, wait_until }
 import ./shutdown { press, statuses_on }
 
 with scenarios, test_tabs

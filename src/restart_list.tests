@@ -2,13 +2,15 @@
 // 09:00:00, Ann reported Dispatch and Files stopped, and Bo had started to stop Database.
 import time
 import server/scenarios { TestClient, kill, start, wait }
-import ../share/restart_order
-import ./board { LiveRestart }
+import ./helpers/requests {
+  add_machine, conditions, cut_power, live_list, live_outage, remove_machine, restore_power,
+  seen_claim, stop, take_on,
+}
 import ./main { play }
 import ./people { invited }
-import ./planning { Room, add_machine, add_room, remove_machine }
-import ./power { Answer, cut_power, live_outage, power_back }
-import ./shutdown { seen_claim, stop, take_on }
+import ./planning { Room, add_room }
+import ./power { Answer }
+import ./shutdown
 
 with scenarios
 
@@ -38,19 +40,6 @@ pub fn restart_scene(power_back_at: Str = "09:12:00") -> Mine {
   wait_until(power_back_at)
   restore_power(ed)
   mine
-}
-
-pub fn restore_power(client: TestClient) { client.send(power_back(client, live_outage(client).id)) }
-
-pub fn live_list(client: TestClient) -> LiveRestart {
-  client.send(Server.board.current()).restart else panic("there's no list")
-}
-
-// Each listed server and its condition, in the order that they're shown. It's none with no list.
-pub fn conditions(client: TestClient) -> List<Text>? {
-  board = client.send(Server.board.current())
-  starts = restart_order.starts(board.plan, (try board.restart).listed)
-  starts.map(it => "{it.machine.name} {it.listing.condition.name}")
 }
 
 test "the power coming back lists what's off and what was stopping, even after a crash" {

@@ -7,11 +7,11 @@ import ../share/battery { Reading }
 import ../share/progress { Claim }
 import ../share/restart_order { Condition, RestartClaim }
 import ./account { signed_in }
+import ./helpers/requests { add_machine, live_outage, power_back }
 import ./main { play }
 import ./outage_rows { Happening, Step }
 import ./people { invited }
-import ./planning { add_machine }
-import ./power { Answer, Choice, Question, Receipt, live_outage, power_back }
+import ./power { Answer, Choice, Question, Receipt }
 
 // Ed is an electrician, and Ann and Bo are administrators.
 type Person = ann | bo | manager | ed

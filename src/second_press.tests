@@ -2,10 +2,10 @@
 import test_tabs { BrowserTab, css, role }
 import server/scenarios { becomes_true, wait }
 import ./board
+import ./helpers/requests { cut_power, live_list, live_outage, restore_power, stop, take_on }
 import ./main { play }
-import ./power { cut_power, live_outage }
-import ./restart_list { Mine, live_list, restore_power, untouched_outage }
-import ./shutdown { press, statuses_on, stop, take_on }
+import ./restart_list { Mine, untouched_outage }
+import ./shutdown { press, statuses_on }
 
 with scenarios, test_tabs
 

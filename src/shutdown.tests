@@ -3,12 +3,15 @@ import tasks
 import test_tabs { BrowserTab, css, role }
 import server/scenarios { TestClient, becomes_true, kill, start, wait }
 import ./account { signed_in }
+import ./board
+import ./helpers/requests {
+  cut_power, edit_machine, live_outage, power_back, race, reading, remove_machine, seen_claim, stop,
+  take_on,
+}
+import ./history
 import ./main { play }
 import ./people { id_of, invited }
-import ./planning { Room, add_room, edit_machine, remove_machine }
-import ./power { cut_power, live_outage, power_back, reading }
-import ./board
-import ./history
+import ./planning { Room, add_room }
 
 // Ann and Bo are administrators.
 pub data Scene { ann: TestClient, bo: TestClient, room: Room, outage_id: Text }
@@ -17,21 +20,6 @@ pub fn outage_scene(minutes: Int = 30) -> Scene {
   (ann, bo) = (invited("ann", :administrator), invited("bo", :administrator))
   room = add_room(ann)
   Scene { ann, bo, room, outage_id: cut_power(invited("ed", :electrician), minutes) }
-}
-
-pub fn take_on(client: TestClient, id: Str) {
-  client.send(Server.shutdown.claim_machine(live_outage(client).id, id))
-}
-
-pub fn seen_claim(client: TestClient, id: Str) -> Seen<Claim> {
-  Seen.of(
-    live_outage(client).claims.first_where(held => held.machine_id == id) else panic("unclaimed")
-  )
-}
-
-pub fn stop(client: TestClient, id: Str, even_out_of_turn: Bool = false) {
-  take_on(client, id)
-  client.send(Server.shutdown.report_stopped(seen_claim(client, id), even_out_of_turn))
 }
 
 test "of four administrators who claim a server at once, just one gets it" with scenarios {
@@ -46,17 +34,6 @@ test "of four administrators who claim a server at once, just one gets it" with 
       expect seen_claim(ann, room.files).value.holder_id == winner.id
     })
   })
-}
-
-// Sends each call from its own client at once, and returns which were accepted.
-pub fn race(calls_by_client: [(TestClient, ExportCall<()>)]) -> List<Bool> {
-  statuses = tasks.map_index(calls_by_client.size, i => {
-    (client, call) = calls_by_client[i]
-    client.post_call(call).status()
-  })
-
-  expect statuses.all(status => status < 500)
-  statuses.map(status => status == 200)
 }
 
 test "a server that's claimed as it's removed is one or the other" with scenarios {

@@ -3,14 +3,17 @@ import tasks
 import test_tabs { css, role }
 import server/scenarios { TestClient, kill, start, wait }
 import ./account { signed_in }
-import ./main { play }
-import ./planning { remove_machine }
-import ./power { Answer, cut_power, live_outage, power_back, reading }
-import ./restart { bring_up, releasing, take_up, undoing }
-import ./restart_list { Mine, at, conditions, live_list, restart_scene, restore_power, wait_until }
-import ./shutdown { deadlines_on, press, statuses_on, stop, take_on }
 import ./board
+import ./helpers/requests {
+  bring_up, conditions, cut_power, live_list, live_outage, power_back, reading, releasing,
+  remove_machine, restore_power, stop, take_on, take_up, undoing,
+}
 import ./history
+import ./main { play }
+import ./power { Answer }
+import ./restart
+import ./restart_list { Mine, at, restart_scene, wait_until }
+import ./shutdown { deadlines_on, press, statuses_on }
 
 with scenarios
 
