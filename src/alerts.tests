@@ -1,10 +1,9 @@
 import server/scenarios { checkpoint, last_as_reply, set_peer, start, wait }
 import ./account { signed_in }
 import ./helpers/requests { cut_power, power_back, reading, restore_power, stop }
+import ./helpers/scenes { Scene, add_room, outage_scene, restart_scene }
 import ./main { play }
 import ./people { id_of, invited }
-import ./planning { add_room }
-import ./restart_list { Mine, restart_scene, untouched_outage }
 
 with scenarios
 
@@ -111,7 +110,7 @@ test "each administrator is mailed the restart list's names once" {
 
 test "nobody is mailed if there's no restart list" {
   play(() => {
-    ed = untouched_outage().ed
+    ed = outage_scene().ed
     wait(1m)
     since = checkpoint()
     restore_power(ed)
@@ -122,7 +121,7 @@ test "nobody is mailed if there's no restart list" {
 
 test "a list's mail that's held up is sent later, unless the power has failed again" {
   play(() => {
-    Mine { ann, ed, room, .. } = untouched_outage()
+    Scene { ann, ed, room, .. } = outage_scene()
     stop(ann, room.files)
     wait(1m)
     set_peer("smtp", :down)

@@ -4,9 +4,9 @@ import test_tabs { BrowserTab, css, open_blank_tab, role }
 import server/scenarios { becomes_true, move_clock, wait }
 import ./account { sign_in_by_form }
 import ./helpers/requests { cut_power, live_outage, reading }
+import ./helpers/scenes { add_room }
 import ./main { play }
 import ./people { invited }
-import ./planning { add_room }
 
 with scenarios
 

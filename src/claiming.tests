@@ -5,15 +5,15 @@ import ./account { signed_in }
 import ./helpers/requests {
   releasing, reporting_up, restore_power, seen_claim, stop, take_on, take_up,
 }
+import ./helpers/scenes { Scene, outage_scene, wait_until }
 import ./main { play }
-import ./restart_list { Mine, untouched_outage, wait_until }
 import ./shutdown { press }
 
 with scenarios
 
 test "a manager is told what releasing someone's claim will do" with test_tabs {
   play(() => {
-    Mine { ann, ed, room, .. } = untouched_outage()
+    Scene { ann, ed, room, .. } = outage_scene()
     take_on(ann, room.dispatch)
     tab = signed_in("manager").open_tab("/")
     press(tab, ["More for Dispatch", "Release their claim"])
@@ -34,7 +34,7 @@ test "a manager is told what releasing someone's claim will do" with test_tabs {
 
 test "a report that's out of turn asks first, and names what it should wait for" with test_tabs {
   play(() => {
-    Mine { ann, ed, .. } = untouched_outage()
+    Scene { ann, ed, .. } = outage_scene()
     tab = ann.open_tab("/")
     press(tab, ["Claim Storage", "Stopped Storage"])
     expect tab.is_visible("Stop Storage out of turn?")
@@ -54,7 +54,7 @@ test "a report that's out of turn asks first, and names what it should wait for"
 
 test "someone who doesn't hold a server, or no longer does, is told why they can't act on it" {
   play(() => {
-    Mine { ann, bo, ed, room, .. } = untouched_outage()
+    Scene { ann, bo, ed, room, .. } = outage_scene()
     (release, report, once_freed) = if each(true, false) {
       take_on(ann, room.dispatch)
       seen = seen_claim(ann, room.dispatch)
@@ -85,7 +85,7 @@ test "someone who doesn't hold a server, or no longer does, is told why they can
 test "a manager's first try at a release is stopped if the holder has reported meanwhile"
     with test_tabs {
   play(() => {
-    Mine { ann, ed, room, .. } = untouched_outage()
+    Scene { ann, ed, room, .. } = outage_scene()
     is_restart = each(false, true)
     if is_restart {
       for id in [room.dispatch, room.files] { stop(ann, id) }

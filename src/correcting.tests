@@ -1,32 +1,17 @@
-// Correcting a reading, through the server. Most scenes go on from the ticket's: Ed read 30 minutes
-// at 09:00:00, and Ann claimed Dispatch. At 09:05:00 he read 24 but sent 4, and it's now 09:06:00.
-import calls { ExportCall }
+// Correcting a reading, through the server.
 import tasks
 import server/scenarios { TestClient, anonymous, checkpoint, kill, start, wait }
 import ./account { signed_in }
 import ./helpers/requests {
-  conditions, correction, live_outage, make_observer, power_back, restore_power, stop, take_on,
+  conditions, correction, live_outage, make_observer, power_back, restore_power, stop,
 }
+import ./helpers/scenes { Scene, at, mistyped_scene, read_battery, wait_until }
 import ./history
 import ./main { play }
-import ./people { id_of, invited }
+import ./people { invited }
 import ./power { Answer }
-import ./restart_list { Mine, at, untouched_outage, wait_until }
 
 with scenarios
-
-pub fn send_reading(client: TestClient, minutes: Int, time_of_day: Str) {
-  _ = client.send(Server.power.enter_reading(none, minutes, at(time_of_day), none))
-}
-
-pub fn mistyped_scene() -> Mine {
-  mine = untouched_outage()
-  take_on(mine.ann, mine.room.dispatch)
-  wait_until("09:05:00")
-  send_reading(mine.ed, 4, "09:05:00")
-  wait_until("09:06:00")
-  mine
-}
 
 // Who made each correction on the board, and from what to what, oldest first.
 fn corrections(client: TestClient) -> List<Text> {
@@ -40,7 +25,7 @@ fn runs_out(client: TestClient) -> Moment { live_outage(client).reading.empty_at
 
 test "a correction moves the countdown and is logged, and nothing else changes" {
   play(() => {
-    Mine { ann, ed, room, .. } = mistyped_scene()
+    Scene { ann, ed, room, .. } = mistyped_scene()
     stop(ann, room.files)
     (before, since) = (live_outage(ed), checkpoint())
     expect ed.send(correction(ed, 24))
@@ -59,7 +44,7 @@ test "a correction moves the countdown and is logged, and nothing else changes" 
 
 test "only its sender, while they may enter readings, or a manager can correct a reading" {
   play(() => {
-    Mine { ann, ed, .. } = mistyped_scene()
+    Scene { ann, ed, .. } = mistyped_scene()
     correcting = correction(ed, 24)
     make_observer("ed")
     for client in [ann, invited("flo", :electrician), invited("olive"), copy ed] {
@@ -105,7 +90,7 @@ test "correcting an older reading leaves the countdown on the newer one" {
     ed = mistyped_scene().ed
     minutes = each(0, 24)
     correcting = correction(ed, minutes)
-    send_reading(ed, 23, "09:06:00")
+    read_battery(ed, 23, "09:06:00")
     expect not ed.send(correcting) and corrections(ed) == ["ed 4 to {minutes}"]
     expect live_outage(ed).reading == Reading { minutes: 23, read_at: at("09:06:00") }
   })
@@ -113,8 +98,8 @@ test "correcting an older reading leaves the countdown on the newer one" {
 
 test "of two readings from one instant, the lower counts after a correction too" {
   play(() => {
-    Mine { ann, ed, outage_id, .. } = mistyped_scene()
-    send_reading(ann, 23, "09:05:00")
+    Scene { ann, ed, outage_id, .. } = mistyped_scene()
+    read_battery(ann, 23, "09:05:00")
     anns = live_outage(ann).log[0].id
     expect not ed.send(correction(ed, 24))
     expect (runs_out(ed), live_outage(ed).reader) == (at("09:28:00"), "ann")
@@ -131,7 +116,7 @@ test "of two readings from one instant, the lower counts after a correction too"
 
 test "only a reading of the outage that's going on can be corrected" {
   play(() => {
-    Mine { ed, outage_id, .. } = mistyped_scene()
+    Scene { ed, outage_id, .. } = mistyped_scene()
     (manager, outage) = (signed_in("manager"), live_outage(ed))
     (seen, reading_line, claim_line) = (Seen.of(outage.reading), outage.log[0].id, outage.log[1].id)
     for id in [claim_line, ""] {
@@ -153,7 +138,7 @@ test "only a reading of the outage that's going on can be corrected" {
 
 test "the restart list and the report go by the corrected reading, and a late correction is refused" {
   play(() => {
-    Mine { ann, ed, room, outage_id, .. } = mistyped_scene()
+    Scene { ann, ed, room, outage_id, .. } = mistyped_scene()
     _ = ed.send(correction(ed, 24))
     late = correction(ed, 25)
     stop(ann, room.dispatch)
@@ -171,7 +156,7 @@ test "the restart list and the report go by the corrected reading, and a late co
 // Ed has sent 4, and there's nothing else.
 fn lone_reading() -> TestClient {
   ed = invited("ed", :electrician)
-  send_reading(ed, 4, "09:00:00")
+  read_battery(ed, 4, "09:00:00")
   ed
 }
 

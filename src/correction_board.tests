@@ -1,13 +1,13 @@
-// Correcting a reading, through the page. Its scenes are described in correcting.tests.
+// Correcting a reading, through the page.
 import test_tabs { BrowserTab, css, role }
 import server/scenarios { checkpoint, wait }
 import ./account { signed_in }
-import ./correcting { mistyped_scene, send_reading }
 import ./helpers/requests { correction, live_outage, make_observer, reading, restore_power }
+import ./helpers/scenes {
+  Scene, add_room, at, mistyped_scene, outage_scene, read_battery, wait_until,
+}
 import ./main { play }
 import ./people { invited }
-import ./planning { add_room }
-import ./restart_list { Mine, at, untouched_outage, wait_until }
 import ./shutdown { deadlines_on, press, statuses_on }
 
 with scenarios, test_tabs
@@ -39,8 +39,8 @@ fn offers_on(tab: BrowserTab) -> (Int, Int) {
 test "Ed corrects 4 to 24, and everyone's deadlines are worked out again" {
   set_time_limit(2m)
   play(() => {
-    mine = mistyped_scene()
-    (ann, ed, since) = (mine.ann.open_tab("/"), mine.ed.open_tab("/"), checkpoint())
+    scene = mistyped_scene()
+    (ann, ed, since) = (scene.ann.open_tab("/"), scene.ed.open_tab("/"), checkpoint())
     expect statuses_on(ann) == ["Late", "Late", "Late", "Late"]
     press(ed, [each("Correct", "Correct the reading of 4 min at 09:05")])
     expect ed.is_visible("It says 4 min, read at 09:05.") and ed.count(css("dialog input")) == 1
@@ -63,12 +63,12 @@ test "Ed corrects 4 to 24, and everyone's deadlines are worked out again" {
 test "only its sender and a manager are offered a reading to correct" {
   set_time_limit(2m)
   play(() => {
-    mine = mistyped_scene()
-    (ann, ed) = (mine.ann.open_tab("/"), mine.ed.open_tab("/"))
+    scene = mistyped_scene()
+    (ann, ed) = (scene.ann.open_tab("/"), scene.ed.open_tab("/"))
     expect offers_on(ed) == (1, 2) and offers_on(ann) == (0, 0)
     expect offers_on(invited("olive").open_tab("/")) == (0, 0)
 
-    send_reading(mine.ann, 28, "09:02:00")
+    read_battery(scene.ann, 28, "09:02:00")
     make_observer("ed")
     wait(2s)
     expect offers_on(ed) == (0, 0) and offers_on(ann) == (0, 1)
@@ -115,7 +115,7 @@ test "correcting a first reading of 300 to 15 shows what's late, and keeps the o
   play(() => {
     _ = add_room(invited("ann", :administrator))
     ed = invited("ed", :electrician)
-    send_reading(ed, 300, "09:00:00")
+    read_battery(ed, 300, "09:00:00")
     wait_until("09:02:00")
     tab = ed.open_tab("/")
     correct(tab, "15")
@@ -127,7 +127,7 @@ test "correcting a first reading of 300 to 15 shows what's late, and keeps the o
 
 test "a correction that arrives after the outage is refused, and the report has the earlier one" {
   play(() => {
-    Mine { ed, outage_id, .. } = mistyped_scene()
+    Scene { ed, outage_id, .. } = mistyped_scene()
     tab = ed.open_tab("/")
     correct(tab, "24")
     press(tab, ["Correct"])
@@ -148,8 +148,8 @@ test "a correction that arrives after the outage is refused, and the report has 
 
 test "the countdown's reading can be corrected once it has left the log" {
   play(() => {
-    Mine { bo, ed, .. } = mistyped_scene()
-    for _ in 0..12 { send_reading(bo, 29, "09:01:00") }
+    Scene { bo, ed, .. } = mistyped_scene()
+    for _ in 0..12 { read_battery(bo, 29, "09:01:00") }
     tab = ed.open_tab("/")
     expect offers_on(tab) == (1, 0)
     correct(tab, "24")
@@ -159,7 +159,7 @@ test "the countdown's reading can be corrected once it has left the log" {
 
 test "a correction stays on its reading while others come in, and shows someone else's" {
   play(() => {
-    Mine { bo, ed, .. } = mistyped_scene()
+    Scene { bo, ed, .. } = mistyped_scene()
     (tab, managers) = (ed.open_tab("/"), correction(ed, 42))
     press(tab, ["Correct"])
     for _ in 0..12 { _ = bo.send(reading(20)) }
@@ -203,7 +203,7 @@ test "nobody ends an outage on a number that has been corrected since they press
 
 test "a correction that's changed back doesn't keep the outage from being ended" {
   play(() => {
-    ed = untouched_outage().ed
+    ed = outage_scene().ed
     (tab, manager) = (ed.open_tab("/"), signed_in("manager"))
     press(tab, ["Power is back"])
     for minutes in [24, 30] {

@@ -2,42 +2,17 @@
 import calls { ExportCall }
 import tasks
 import test_tabs { BrowserTab, css }
-import time
-import server/scenarios { Checkpoint, TestClient, checkpoint, wait }
+import server/scenarios { Checkpoint, checkpoint, wait }
 import ../share/battery { Reading }
 import ./board { LiveOutage }
-import ./helpers/requests { add_machine, live_outage, power_back, reading, stop }
+import ./helpers/requests { live_outage, power_back, reading }
+import ./helpers/scenes { Scene, at, forgotten_scene, wait_until }
 import ./history
 import ./main { play }
-import ./people { invited }
 import ./power { Answer, Question, Receipt }
-import ./shutdown
+import ./shutdown { deadlines_on }
 
 with scenarios
-
-fn march(day: Int, time_of_day: Str) -> Moment {
-  time.parse("2027-03-0{day}T{time_of_day}Z") else panic("not a time")
-}
-
-fn wait_until(at: Moment) { wait(at - Clock.now()) }
-
-data Forgotten {
-  ann: TestClient,
-  bo: TestClient,
-  ed: TestClient,
-  outage: LiveOutage,
-  mail: Checkpoint,
-}
-
-// Ed read 45 minutes at 09:00 on 1 March, and Ann has reported Database stopped.
-fn forgotten_outage() -> Forgotten {
-  (ann, bo) = (invited("ann", :administrator), invited("bo", :administrator))
-  (ed, database) = (invited("ed", :electrician), add_machine(ann, "Database", 10, []))
-  _ = ed.send(Server.power.enter_reading(none, 45, march(1, "09:00:00"), none))
-  stop(ann, database)
-  wait(1m)
-  Forgotten { ann, bo, ed, outage: live_outage(ed), mail: checkpoint() }
-}
 
 fn send_reading(tab: BrowserTab, minutes: Str) {
   tab.type("Minutes on the display", minutes)
@@ -59,10 +34,7 @@ const joined = "Your reading joined the outage that's going on."
 
 test "a reading that comes the next day doesn't join the old outage unasked" {
   play(() => {
-    (ann, ed) = (invited("ann", :administrator), invited("ed", :electrician))
-    database = add_machine(ann, "Database", 10, [])
-    _ = ed.send(reading(45))
-    stop(ann, database)
+    ed = forgotten_scene().ed
     before = live_outage(ed)
     wait(20h)
     _ = ed.send(reading(40, outage_id: each(none, some(before.id))))
@@ -72,8 +44,9 @@ test "a reading that comes the next day doesn't join the old outage unasked" {
 
 test "a new power failure starts afresh, and sends the old outage to History" with test_tabs {
   play(() => {
-    Forgotten { ed, outage, mail, .. } = forgotten_outage()
-    wait_until(march(4, "14:00:01"))
+    ed = forgotten_scene().ed
+    (outage, mail) = (live_outage(ed), checkpoint())
+    wait_until("14:00:01", day: 4)
     tab = ed.open_tab("/")
     tab.type("Minutes since it was read", "2")
     send_reading(tab, "40")
@@ -85,16 +58,21 @@ test "a new power failure starts afresh, and sends the old outage to History" wi
     tab.click("New power failure")
     expect runs_out_at(tab, "14:38") and tab.value("Minutes on the display") == ""
     expect tab.has_text(css(".toast"), "The countdown now follows your reading.")
-    expect live_outage(ed).claims.is_empty() and tab.has_text(css(".job-time"), "14:28")
-    expect tab.has_text(css("main"), "0 of 1")
+    expect live_outage(ed).claims.is_empty() and deadlines_on(tab)[0] == "Start by 14:18"
+    expect tab.has_text(css("main"), "0 of 4")
     expect tab.texts(css(".log p")) == ["ed entered 40 min, read at 13:58."]
     expect each_administrator_was_mailed_once(mail)
 
     tab.click("History")
-    expect tab.texts(css("tbody tr")) == ["Mar 1, 2027 at 09:00 End not reported 1 of 1"]
+    expect tab.texts(css("tbody tr")) == ["Mar 1, 2027 at 09:00 End not reported 1 of 4"]
     tab.click("Mar 1, 2027 at 09:00")
-    expect tab.texts(css(".stats dd")) == ["End not reported", "1 of 1"]
-    expect tab.texts(css("tbody tr")) == ["Database ann 09:00 10 min Not timed"]
+    expect tab.texts(css(".stats dd")) == ["End not reported", "1 of 4"]
+    expect tab.texts(css("tbody tr")) == [
+      "Dispatch ann 09:00 4 min Not timed",
+      "Files Nobody Not stopped 3 min Not timed",
+      "Database Nobody Not stopped 10 min Not timed",
+      "Storage Nobody Not stopped 6 min Not timed",
+    ]
     expect tab.texts(css(".log p")).last()
       == "ed closed this outage, since there was a new power failure on Mar 4, 2027 at 13:58."
   })
@@ -102,8 +80,9 @@ test "a new power failure starts afresh, and sends the old outage to History" wi
 
 test "dismissing the question saves nothing, and the same outage keeps its reports" with test_tabs {
   play(() => {
-    Forgotten { ed, outage, mail, .. } = forgotten_outage()
-    wait_until(march(1, "09:50:01"))
+    ed = forgotten_scene().ed
+    (outage, mail) = (live_outage(ed), checkpoint())
+    wait_until("09:50:01")
     tab = ed.open_tab("/")
     send_reading(tab, "20")
     if each(true, false) { tab.click("Cancel") } else { tab.press("escape") }
@@ -122,22 +101,25 @@ test "dismissing the question saves nothing, and the same outage keeps its repor
 
 test "the question goes by when the two were read, and not by when they were sent" {
   play(() => {
-    Forgotten { ed, outage, .. } = forgotten_outage()
-    later = Reading { minutes: 15, read_at: march(1, "09:30:01") }
+    ed = forgotten_scene().ed
+    outage = live_outage(ed)
+    later = Reading { minutes: 15, read_at: at("09:30:01") }
     (read_at, sent_at, expected) = each(
       ("09:30:00", "09:45:00", Receipt.followed),
       ("09:30:01", "09:45:00", Receipt.unsaved(Question { entered: later, last: outage.reading })),
       ("08:20:00", "11:00:00", Receipt.outdated),
     )
-    wait_until(march(1, sent_at))
-    expect ed.send(Server.power.enter_reading(outage.id, 15, march(1, read_at), none)) == expected
+    wait_until(sent_at)
+    expect ed.send(Server.power.enter_reading(outage.id, 15, at(read_at), none)) == expected
   })
 }
 
 test "two people who both say that it's a new failure start one outage" with test_tabs {
+  set_time_limit(2m)
   play(() => {
-    Forgotten { bo, ed, mail, .. } = forgotten_outage()
-    wait_until(march(4, "14:00:01"))
+    Scene { bo, ed, .. } = forgotten_scene()
+    mail = checkpoint()
+    wait_until("14:00:01", day: 4)
     (site, office) = (ed.open_tab("/"), bo.open_tab("/"))
     send_reading(site, "40")
     wait(1m)
@@ -155,8 +137,9 @@ test "two people who both say that it's a new failure start one outage" with tes
 
 test "an answer closes nothing once the countdown has moved on" with test_tabs {
   play(() => {
-    Forgotten { bo, ed, outage, .. } = forgotten_outage()
-    wait_until(march(4, "14:00:01"))
+    Scene { bo, ed, .. } = forgotten_scene()
+    outage = live_outage(ed)
+    wait_until("14:00:01", day: 4)
     (site, office) = (ed.open_tab("/"), bo.open_tab("/"))
     send_reading(site, "40")
     wait(1m)
@@ -173,8 +156,8 @@ test "an answer closes nothing once the countdown has moved on" with test_tabs {
 
 test "the question shows up a slip of the thumb" with test_tabs {
   play(() => {
-    Forgotten { ed, .. } = forgotten_outage()
-    wait_until(march(1, "09:30:05"))
+    ed = forgotten_scene().ed
+    wait_until("09:30:05")
     tab = ed.open_tab("/")
     send_reading(tab, "140")
     expect tab.is_visible(
@@ -185,8 +168,8 @@ test "the question shows up a slip of the thumb" with test_tabs {
 
 test "a screen that has missed a reading doesn't ask, and still checks for a slip" with test_tabs {
   play(() => {
-    Forgotten { bo, ed, .. } = forgotten_outage()
-    wait_until(march(1, "09:29:55"))
+    Scene { bo, ed, .. } = forgotten_scene()
+    wait_until("09:29:55")
     tab = ed.open_tab("/")
     tab.set_network(:offline)
     _ = bo.send(reading(20))
@@ -204,8 +187,9 @@ test "a screen that has missed a reading doesn't ask, and still checks for a sli
 test "an answer is saved once and keeps its reading's time, whatever the network does"
     with test_tabs {
   play(() => {
-    Forgotten { ed, mail, .. } = forgotten_outage()
-    wait_until(march(4, "14:00:01"))
+    ed = forgotten_scene().ed
+    mail = checkpoint()
+    wait_until("14:00:01", day: 4)
     tab = ed.open_tab("/")
     send_reading(tab, "40")
     tab.set_network(each(:lost_request(1), :lost_reply(1), :repeat(5s)))
@@ -217,8 +201,9 @@ test "an answer is saved once and keeps its reading's time, whatever the network
 
 test "an answer that comes after the power is reported back is refused" with test_tabs {
   play(() => {
-    Forgotten { bo, ed, outage, .. } = forgotten_outage()
-    wait_until(march(4, "14:00:01"))
+    Scene { bo, ed, .. } = forgotten_scene()
+    outage = live_outage(ed)
+    wait_until("14:00:01", day: 4)
     tab = ed.open_tab("/")
     send_reading(tab, "40")
     bo.send(power_back(bo, outage.id))
@@ -237,7 +222,8 @@ fn new_failure(outage: LiveOutage, minutes: Int, ago: Duration = 0s) -> ExportCa
 
 test "three answers at the same moment start one outage, which follows the newest reading" {
   play(() => {
-    Forgotten { ann, bo, ed, outage, mail } = forgotten_outage()
+    Scene { ann, bo, ed, .. } = forgotten_scene()
+    (outage, mail) = (live_outage(ed), checkpoint())
     wait(20h)
     crew = [copy ed, copy ann, copy bo]
     simulate(only: [], () => {
@@ -254,7 +240,8 @@ test "three answers at the same moment start one outage, which follows the newes
 
 test "a crash or a failed disk leaves the old outage, or else its record and the new one" {
   play(() => {
-    Forgotten { ed, outage, .. } = forgotten_outage()
+    ed = forgotten_scene().ed
+    outage = live_outage(ed)
     wait(1h)
     _ = simulate(() => ed.post_call(new_failure(outage, 40)))
     (current, records) = (live_outage(ed), ed.send(Server.history.list()).map(it => it.id))
@@ -268,7 +255,8 @@ test "a crash or a failed disk leaves the old outage, or else its record and the
 
 test "a press that was meant for the closed outage doesn't land on the new one" {
   play(() => {
-    Forgotten { ann, ed, outage, .. } = forgotten_outage()
+    Scene { ann, ed, .. } = forgotten_scene()
+    outage = live_outage(ed)
     wait(1h)
     expect ed.send(new_failure(outage, 40)) is :followed
     claiming = Server.shutdown.claim_machine(outage.id, outage.claims[0].machine_id)
@@ -281,7 +269,7 @@ test "a press that was meant for the closed outage doesn't land on the new one" 
 
 test "a tab from a release that couldn't ask is told to reload, and not that it has saved" {
   play(() => {
-    Forgotten { ed, .. } = forgotten_outage()
+    ed = forgotten_scene().ed
     wait(1h)
     old_address = "/_calls/power/enter_reading?stet-names=329a14.3ed29d"
     reply = ed.post(old_address, "\{\"minutes\": 40, \"read_at\": \"{Clock.now()}\"}")

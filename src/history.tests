@@ -5,15 +5,15 @@ import ./helpers/requests {
   bring_up, cut_power, edit_machine, power_back, remove_machine, restore_power, seen_claim, stop,
   take_on, take_up,
 }
+import ./helpers/scenes { Scene, outage_scene, restart_scene, wait_until }
 import ./main { play }
 import ./people { invited }
 import ./restart
-import ./restart_list { Mine, restart_scene, untouched_outage, wait_until }
-import ./shutdown { Scene, outage_scene }
+import ./shutdown
 
 test "a report shows what happened, whatever becomes of the plan" with scenarios, test_tabs {
   play(() => {
-    Scene { ann, bo, room, outage_id } = outage_scene()
+    Scene { ann, bo, room, outage_id, .. } = outage_scene()
     take_on(ann, room.dispatch)
     ann.send(Server.shutdown.report_started(seen_claim(ann, room.dispatch), false))
     wait(2m)
@@ -64,7 +64,7 @@ test "past outages are listed newest first" with scenarios, test_tabs {
 test "a report gains the restart, and what it says of the outage stays as it was"
     with scenarios, test_tabs {
   play(() => {
-    Mine { ann, bo, ed, room, outage_id } = restart_scene()
+    Scene { ann, bo, ed, room, outage_id } = restart_scene()
     before = ed.send(Server.history.report(outage_id))
     expect before.all_back_up_at is none
     for (time_of_day, client, id) in [
@@ -98,7 +98,7 @@ test "a report gains the restart, and what it says of the outage stays as it was
 test "a report has a time if a manager ended the list, and none if the power failed again"
     with scenarios, test_tabs {
   play(() => {
-    Mine { bo, ed, room, outage_id, .. } = restart_scene(power_back_at: "09:30:00")
+    Scene { bo, ed, room, outage_id, .. } = restart_scene(power_back_at: "09:30:00")
     take_up(bo, room.storage)
     wait_until("09:35:00")
     (is_confirmed, last_line) = each(
@@ -119,7 +119,7 @@ test "a report has a time if a manager ended the list, and none if the power fai
 
 test "a report says nothing of a restart if there was no list" with scenarios, test_tabs {
   play(() => {
-    Mine { ed, outage_id, .. } = untouched_outage()
+    Scene { ed, outage_id, .. } = outage_scene()
     restore_power(ed)
     tab = ed.open_tab("/outages/{outage_id}")
     expect tab.texts(css("h2")) == ["Servers", "Log"]

@@ -2,9 +2,10 @@
 import test_tabs { BrowserTab, css, role }
 import server/scenarios
 import ./helpers/requests { add_machine, cut_power }
+import ./helpers/scenes { add_room }
 import ./main { play }
 import ./people { invited }
-import ./planning { add_room }
+import ./planning
 import ./shutdown { deadlines_on, statuses_on }
 
 with scenarios, test_tabs

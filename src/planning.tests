@@ -1,23 +1,9 @@
 import test_tabs { css, role }
-import server/scenarios { TestClient, anonymous, kill, start }
+import server/scenarios { anonymous, kill, start }
 import ./helpers/requests { add_machine, cut_power, edit_machine, live_outage, remove_machine }
+import ./helpers/scenes { add_room }
 import ./main { play }
 import ./people { invited }
-
-pub data Room { dispatch: Text, database: Text, files: Text, storage: Text }
-
-// Most scenes use this plan. Dispatch has to start 20 minutes before the battery runs out, Database
-// 16, Files 9 and Storage 6.
-//
-//     Dispatch (4) → Database (10) → Storage (6)
-//                        Files (3) ↗
-pub fn add_room(administrator: TestClient) -> Room {
-  dispatch = add_machine(administrator, "Dispatch", 4, [])
-  files = add_machine(administrator, "Files", 3, [])
-  database = add_machine(administrator, "Database", 10, [dispatch])
-  storage = add_machine(administrator, "Storage", 6, [database, files])
-  Room { dispatch, database, files, storage }
-}
 
 test "a new server has an empty plan, which a visitor can't see" with scenarios {
   play(() => {

@@ -1,7 +1,6 @@
-import calls { ExportCall, Seen }
 import tasks
-import server/scenarios { TestClient, anonymous, wait }
-import ./board { LiveOutage }
+import server/scenarios { anonymous, wait }
+import ./board
 import ./helpers/requests { cut_power, live_outage, power_back, reading }
 import ./main { play }
 import ./people { invited }

@@ -3,10 +3,10 @@
 import test_tabs { BrowserTab, css }
 import server/scenarios { TestClient, becomes_true, wait }
 import ./helpers/requests { cut_power, live_outage, restore_power }
+import ./helpers/scenes { Scene, at, outage_scene, wait_until }
 import ./main { play }
 import ./people { invited }
 import ./power
-import ./restart_list { Mine, at, untouched_outage, wait_until }
 
 with scenarios, test_tabs
 
@@ -29,7 +29,7 @@ fn send_late(tab: BrowserTab) {
 test "a reading from before the power came back is met with a request for a fresh one" {
   set_time_limit(2m)
   play(() => {
-    Mine { ann, ed, .. } = untouched_outage()
+    Scene { ann, ed, .. } = outage_scene()
     wait_until("09:05:00")
     tab = ed.open_tab("/")
     tab.set_network(:offline)
@@ -49,7 +49,7 @@ test "a reading from before the power came back is met with a request for a fres
 test "a reading from after the power came back can be sent again" {
   set_time_limit(2m)
   play(() => {
-    Mine { ann, ed, .. } = untouched_outage()
+    Scene { ann, ed, .. } = outage_scene()
     wait_until("09:05:00")
     tab = ed.open_tab("/")
     tab.set_network(:offline)

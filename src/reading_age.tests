@@ -2,8 +2,8 @@
 import test_tabs { BrowserTab, css }
 import server/scenarios
 import ./helpers/requests { live_outage, reading }
+import ./helpers/scenes { Scene, outage_scene, wait_until }
 import ./main { play }
-import ./restart_list { Mine, untouched_outage, wait_until }
 
 with scenarios, test_tabs
 
@@ -18,7 +18,7 @@ fn runs_out_at(tab: BrowserTab, time_of_day: Str) -> Bool {
 test "an age that was left in the form doesn't date a fresh number" {
   set_time_limit(2m)
   play(() => {
-    Mine { ann, ed, .. } = untouched_outage()
+    Scene { ann, ed, .. } = outage_scene()
     wait_until("09:10:00")
     tab = ed.open_tab("/")
     tab.type(minutes_field, "25")
@@ -41,7 +41,7 @@ test "an age that was left in the form doesn't date a fresh number" {
 
 test "a typo that's mended within two minutes keeps its age, however late it's sent" {
   play(() => {
-    ed = untouched_outage().ed
+    ed = outage_scene().ed
     wait_until("09:10:00")
     tab = ed.open_tab("/")
     tab.type(minutes_field, "52")
@@ -56,7 +56,7 @@ test "a typo that's mended within two minutes keeps its age, however late it's s
 
 test "a reading is only questioned if it's over ten minutes more than twice what's expected" {
   play(() => {
-    ed = untouched_outage().ed
+    ed = outage_scene().ed
     wait_until("09:04:45")
     (tab, minutes) = (ed.open_tab("/"), each("61", "60"))
     tab.type(minutes_field, minutes)
@@ -72,7 +72,7 @@ test "a reading is only questioned if it's over ten minutes more than twice what
 
 test "a reading can be up to 720 minutes old" {
   play(() => {
-    ed = untouched_outage().ed
+    ed = outage_scene().ed
     wait_until("09:05:00")
     tab = ed.open_tab("/")
     tab.type(minutes_field, "50")

@@ -1,20 +1,19 @@
-// Claims and reports on the restart list. Its scenes are described in restart_list.tests.
-import calls { ExportCall }
-import server/scenarios { TestClient, kill, start, wait }
+// Claims and reports on the restart list.
+import server/scenarios { kill, start, wait }
 import ./account { signed_in }
 import ./helpers/requests {
   bring_up, conditions, cut_power, live_list, race, releasing, remove_machine, reporting_up,
   restore_power, stop, take_up, undoing,
 }
+import ./helpers/scenes { Scene, outage_scene, restart_scene }
 import ./main { play }
 import ./people { id_of }
-import ./restart_list { Mine, restart_scene, untouched_outage }
 
 with scenarios
 
 test "of two administrators who claim a listed server at once, just one gets it" {
   play(() => {
-    Mine { ann, bo, room, outage_id, .. } = restart_scene()
+    Scene { ann, bo, room, outage_id, .. } = restart_scene()
     claiming = Server.restart.claim_machine(outage_id, room.database)
     simulate(only: [], () => {
       [has_ann_won, has_bo_won] = race([(ann, claiming), (bo, claiming)]) else never
@@ -26,7 +25,7 @@ test "of two administrators who claim a listed server at once, just one gets it"
 
 test "nobody else can take a listed server or report on it, even after a crash" {
   play(() => {
-    Mine { ann, bo, ed, room, .. } = restart_scene()
+    Scene { ann, bo, ed, room, .. } = restart_scene()
     take_up(ann, room.files)
     kill()
     start([])
@@ -45,7 +44,7 @@ test "nobody else can take a listed server or report on it, even after a crash" 
 
 test "a demoted holder can't report, and a manager frees the server unless they've missed a report" {
   play(() => {
-    Mine { ann, bo, room, .. } = restart_scene()
+    Scene { ann, bo, room, .. } = restart_scene()
     take_up(ann, room.files)
     (manager, stale) = (signed_in("manager"), releasing(ann, room.files))
     ann.send(reporting_up(ann, room.files))
@@ -59,7 +58,7 @@ test "a demoted holder can't report, and a manager frees the server unless they'
 
 test "reporting out of turn has to be deliberate, and is logged as such" {
   play(() => {
-    Mine { ann, room, .. } = restart_scene()
+    Scene { ann, room, .. } = restart_scene()
     expect bring_up(ann, room.dispatch) fails e
       and e.message == "Dispatch has to wait for Database."
     bring_up(ann, room.dispatch, even_out_of_turn: true)
@@ -71,7 +70,7 @@ test "reporting out of turn has to be deliberate, and is logged as such" {
 
 test "a server that's back up is left off the next list, unless that was taken back" {
   play(() => {
-    Mine { ann, ed, room, .. } = restart_scene()
+    Scene { ann, ed, room, .. } = restart_scene()
     for id in [room.database, room.files] { bring_up(ann, id) }
     ann.send(undoing(ann, room.files))
     wait(1h)
@@ -83,7 +82,7 @@ test "a server that's back up is left off the next list, unless that was taken b
 
 test "only a manager can say that all are running, and nothing is then carried over" {
   play(() => {
-    Mine { ann, bo, ed, room, outage_id } = restart_scene()
+    Scene { ann, bo, ed, room, outage_id } = restart_scene()
     take_up(bo, room.database)
     confirming = Server.restart.confirm_all_running(outage_id)
     expect ann.send(confirming) fails e and e.kind is :forbidden
@@ -98,7 +97,7 @@ test "only a manager can say that all are running, and nothing is then carried o
 
 test "a press that was meant for an ended list doesn't land on the next" {
   play(() => {
-    Mine { ed, room, outage_id, .. } = restart_scene()
+    Scene { ed, room, outage_id, .. } = restart_scene()
     manager = signed_in("manager")
     take_up(manager, room.files)
     stale = [
@@ -119,7 +118,7 @@ test "a press that was meant for an ended list doesn't land on the next" {
 
 test "a server waits for one beyond a running server, until that's released and removed" {
   play(() => {
-    Mine { ann, bo, ed, room, .. } = untouched_outage()
+    Scene { ann, bo, ed, room, .. } = outage_scene()
     stop(ann, room.dispatch)
     stop(ann, room.storage, even_out_of_turn: true)
     restore_power(ed)
@@ -137,7 +136,7 @@ test "a server waits for one beyond a running server, until that's released and 
 
 test "an administrator is sent how to start the servers that they hold and that aren't up" {
   play(() => {
-    Mine { ann, bo, ed, room, .. } = restart_scene()
+    Scene { ann, bo, ed, room, .. } = restart_scene()
     take_up(ann, room.dispatch)
     bring_up(ann, room.files)
     take_up(bo, room.database)

@@ -1,13 +1,13 @@
-// The restart list, through the page. Its scenes are described in restart_list.tests.
+// The restart list, through the page.
 import test_tabs { BrowserTab, css }
 import server/scenarios { wait }
 import ./account { signed_in }
 import ./helpers/requests {
   add_machine, cut_power, edit_machine, live_list, restore_power, take_up,
 }
+import ./helpers/scenes { Scene, outage_scene, restart_scene, wait_until }
 import ./main { play }
 import ./people { invited }
-import ./restart_list { Mine, restart_scene, untouched_outage, wait_until }
 import ./shutdown { press, statuses_on }
 
 with scenarios, test_tabs
@@ -30,7 +30,7 @@ test "everyone sees what to start, and in what order" {
 
 test "with nothing to start, the board is as quiet as before" {
   play(() => {
-    ed = untouched_outage().ed
+    ed = outage_scene().ed
     restore_power(ed)
     tab = ed.open_tab("/")
     expect tab.is_visible("No outage reported") and not tab.is_visible("Restart list")
@@ -39,7 +39,7 @@ test "with nothing to start, the board is as quiet as before" {
 
 test "after a flat battery every server is listed, and the order follows an edit to the plan" {
   play(() => {
-    Mine { ann, ed, room, .. } = restart_scene(power_back_at: "09:30:00")
+    Scene { ann, ed, room, .. } = restart_scene(power_back_at: "09:30:00")
     tab = ed.open_tab("/")
     expect rows_on(tab) == [
       "Storage Unsure Ready Unclaimed",
@@ -89,8 +89,8 @@ test "a row names the highest three that it waits for, and has no condition whil
 test "the servers are brought up in turn, and the list then ends" {
   set_time_limit(2m)
   play(() => {
-    mine = restart_scene()
-    (ann, bo, ed) = (mine.ann.open_tab("/"), mine.bo.open_tab("/"), mine.ed.open_tab("/"))
+    scene = restart_scene()
+    (ann, bo, ed) = (scene.ann.open_tab("/"), scene.bo.open_tab("/"), scene.ed.open_tab("/"))
     press(bo, ["Claim Database"])
     press(ann, ["Claim Dispatch", "Back up Dispatch"])
     expect ann.is_visible("It should wait for Database to be back up.")
@@ -150,7 +150,7 @@ test "a claim or a report on the list counts once, even if its reply is lost" {
 
 test "a manager frees a listed server, or confirms that all are running while one is held" {
   play(() => {
-    Mine { bo, room, .. } = restart_scene(power_back_at: "09:30:00")
+    Scene { bo, room, .. } = restart_scene(power_back_at: "09:30:00")
     for id in [room.storage, room.files] { take_up(bo, id) }
     tab = signed_in("manager").open_tab("/")
     press(tab, ["More for Files", "Release their claim", "Release", "All are running", "Cancel"])
@@ -162,7 +162,7 @@ test "a manager frees a listed server, or confirms that all are running while on
 
 test "a question that was asked about one list can't be answered for the next" {
   play(() => {
-    Mine { ed, room, .. } = restart_scene()
+    Scene { ed, room, .. } = restart_scene()
     manager = signed_in("manager")
     take_up(manager, room.dispatch)
     tab = manager.open_tab("/")

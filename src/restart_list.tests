@@ -1,46 +1,14 @@
-// The restart list, through the server. The scenes go on from the ticket's: Ed read 30 minutes at
-// 09:00:00, Ann reported Dispatch and Files stopped, and Bo had started to stop Database.
-import time
-import server/scenarios { TestClient, kill, start, wait }
+// The restart list, through the server.
+import server/scenarios { kill, start, wait }
 import ./helpers/requests {
   add_machine, conditions, cut_power, live_list, live_outage, remove_machine, restore_power,
-  seen_claim, stop, take_on,
+  take_on,
 }
+import ./helpers/scenes { Scene, outage_scene, restart_scene }
 import ./main { play }
-import ./people { invited }
-import ./planning { Room, add_room }
 import ./power { Answer }
-import ./shutdown
 
 with scenarios
-
-pub data Mine { ann: TestClient, bo: TestClient, ed: TestClient, room: Room, outage_id: Text }
-
-// A time on the scene's first day.
-pub fn at(time_of_day: Str) -> Moment {
-  time.parse("2027-03-01T{time_of_day}Z") else panic("not a time")
-}
-
-pub fn wait_until(time_of_day: Str) { wait(at(time_of_day) - Clock.now()) }
-
-pub fn untouched_outage() -> Mine {
-  (ann, bo) = (invited("ann", :administrator), invited("bo", :administrator))
-  (ed, room) = (invited("ed", :electrician), add_room(ann))
-  _ = ed.send(Server.power.enter_reading(none, 30, at("09:00:00"), none))
-  Mine { ann, bo, ed, room, outage_id: live_outage(ed).id }
-}
-
-pub fn restart_scene(power_back_at: Str = "09:12:00") -> Mine {
-  mine = untouched_outage()
-  Mine { ann, bo, ed, room, .. } = mine
-  stop(ann, room.dispatch)
-  stop(ann, room.files)
-  take_on(bo, room.database)
-  bo.send(Server.shutdown.report_started(seen_claim(bo, room.database), false))
-  wait_until(power_back_at)
-  restore_power(ed)
-  mine
-}
 
 test "the power coming back lists what's off and what was stopping, even after a crash" {
   play(() => {
@@ -54,7 +22,7 @@ test "the power coming back lists what's off and what was stopping, even after a
 
 test "there's no list if nobody reported on a server" {
   play(() => {
-    Mine { ann, ed, room, .. } = untouched_outage()
+    Scene { ann, ed, room, .. } = outage_scene()
     take_on(ann, room.files)
     restore_power(ed)
     expect conditions(ed) is none
@@ -102,7 +70,7 @@ test "a new power failure forgets what was unfinished" {
 
 test "removing a server takes it off the list, and removing the last ends the list" {
   play(() => {
-    Mine { ann, room, .. } = restart_scene()
+    Scene { ann, room, .. } = restart_scene()
     remove_machine(ann, room.storage)
     remove_machine(ann, room.files)
     _ = add_machine(ann, "Switch", 1, [])

@@ -3,8 +3,8 @@ import test_tabs { BrowserTab, css, role }
 import server/scenarios { becomes_true, wait }
 import ./board
 import ./helpers/requests { cut_power, live_list, live_outage, restore_power, stop, take_on }
+import ./helpers/scenes { Scene, outage_scene }
 import ./main { play }
-import ./restart_list { Mine, untouched_outage }
 import ./shutdown { press, statuses_on }
 
 with scenarios, test_tabs
@@ -34,7 +34,7 @@ fn press_twice(tab: BrowserTab, target: Str, delay: Duration, has_result: fn() -
 test "a second press on Claim reports nothing, in an outage or on the restart list" {
   set_time_limit(2m)
   play(() => {
-    Mine { ann, ed, .. } = untouched_outage()
+    Scene { ann, ed, .. } = outage_scene()
     (tab, delay) = (ann.open_tab("/"), each(1ms, 700ms))
     tab.resize(each(390, 1280), 800)
     press_twice(tab, "Claim Dispatch", delay, () => tab.is_visible("Stopped Dispatch"))
@@ -56,7 +56,7 @@ test "a second press on Claim reports nothing, in an outage or on the restart li
 test "a second press on Stopped doesn't report the server whose row has moved up" {
   set_time_limit(2m)
   play(() => {
-    Mine { ann, room, .. } = untouched_outage()
+    Scene { ann, room, .. } = outage_scene()
     stop(ann, room.dispatch)
     for id in [room.database, room.files] { take_on(ann, id) }
     tab = ann.open_tab("/")
@@ -121,7 +121,7 @@ test "pressing twice on one spot never changes more than the first press did" (
 ) {
   set_time_limit(2m)
   play(() => {
-    Mine { ann, ed, room, .. } = untouched_outage()
+    Scene { ann, ed, room, .. } = outage_scene()
     if first is :saying_it_runs {
       stop(ann, room.dispatch)
       restore_power(ed)
@@ -161,7 +161,7 @@ test "pressing twice on one spot never changes more than the first press did" (
 test "a second press doesn't answer the question that the first one brought up" {
   set_time_limit(2m)
   play(() => {
-    Mine { ann, room, .. } = untouched_outage()
+    Scene { ann, room, .. } = outage_scene()
     take_on(ann, room.storage)
     tab = ann.open_tab("/")
     tab.resize(390, 800)
@@ -187,7 +187,7 @@ test "a second press doesn't answer the question that the first one brought up" 
 test "a second press on Send reading doesn't answer a question about it, however slow the link" {
   set_time_limit(2m)
   play(() => {
-    ed = untouched_outage().ed
+    ed = outage_scene().ed
     (pause, yes) = each((1m, "Yes, send it"), (31m, "New power failure"))
     wait(pause)
     tab = ed.open_tab("/")
@@ -218,7 +218,7 @@ test "a second press on Send reading doesn't answer a question about it, however
 test "a report that's meant takes one press, however soon it follows another" {
   set_time_limit(2m)
   play(() => {
-    ann = untouched_outage().ann
+    ann = outage_scene().ann
     tab = ann.open_tab("/")
     for label in ["Claim Dispatch", "Claim Files", "Starting to stop Dispatch"] {
       tab.click(label)
@@ -238,7 +238,7 @@ test "a report that's meant takes one press, however soon it follows another" {
 test "a press that's ignored doesn't start the two seconds again" {
   set_time_limit(2m)
   play(() => {
-    tab = untouched_outage().ann.open_tab("/")
+    tab = outage_scene().ann.open_tab("/")
     point_at_left_half(tab, "Claim Dispatch")
     press_mouse(tab)
     expect tab.is_visible("Stopped Dispatch")

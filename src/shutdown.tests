@@ -1,30 +1,22 @@
-import calls { Edit, ExportCall }
+import calls { Edit }
 import tasks
 import test_tabs { BrowserTab, css, role }
-import server/scenarios { TestClient, becomes_true, kill, start, wait }
+import server/scenarios { becomes_true, kill, start, wait }
 import ./account { signed_in }
 import ./board
 import ./helpers/requests {
   cut_power, edit_machine, live_outage, power_back, race, reading, remove_machine, seen_claim, stop,
   take_on,
 }
+import ./helpers/scenes { Scene, outage_scene, wait_until }
 import ./history
 import ./main { play }
 import ./people { id_of, invited }
-import ./planning { Room, add_room }
-
-// Ann and Bo are administrators.
-pub data Scene { ann: TestClient, bo: TestClient, room: Room, outage_id: Text }
-
-pub fn outage_scene(minutes: Int = 30) -> Scene {
-  (ann, bo) = (invited("ann", :administrator), invited("bo", :administrator))
-  room = add_room(ann)
-  Scene { ann, bo, room, outage_id: cut_power(invited("ed", :electrician), minutes) }
-}
+import ./planning
 
 test "of four administrators who claim a server at once, just one gets it" with scenarios {
   play(() => {
-    Scene { ann, bo, room, outage_id } = outage_scene()
+    Scene { ann, bo, room, outage_id, .. } = outage_scene()
     rivals = [copy ann, copy bo, invited("cy", :administrator), signed_in("manager")]
     claiming = Server.shutdown.claim_machine(outage_id, room.files)
     simulate(only: [], () => {
@@ -38,7 +30,7 @@ test "of four administrators who claim a server at once, just one gets it" with 
 
 test "a server that's claimed as it's removed is one or the other" with scenarios {
   play(() => {
-    Scene { ann, bo, room, outage_id } = outage_scene()
+    Scene { ann, bo, room, outage_id, .. } = outage_scene()
     storage = bo.send(Server.planning.current()).machine(room.storage) else never
     claiming = Server.shutdown.claim_machine(outage_id, room.storage)
     removing = Server.planning.remove(Seen.of(storage))
@@ -55,7 +47,7 @@ test "a server that's claimed as it's removed is one or the other" with scenario
 test "a stop that's reported as the power comes back is in the record, or else refused"
     with scenarios {
   play(() => {
-    Scene { ann, bo, room, outage_id } = outage_scene()
+    Scene { ann, bo, room, outage_id, .. } = outage_scene()
     take_on(ann, room.files)
     stopping = Server.shutdown.report_stopped(seen_claim(ann, room.files), false)
     ending = power_back(bo, outage_id)
@@ -186,7 +178,7 @@ test "claims end with their outage" with scenarios {
 }
 
 // ## Through the page
-// Each scene's reading is from just after 09:00, so its 30 minutes run out at 09:30.
+// Each scene's reading is from 09:00:00, so its 30 minutes run out at 09:30.
 
 pub fn deadlines_on(tab: BrowserTab) -> List<Text> { tab.texts(css(".job-time strong")) }
 pub fn statuses_on(tab: BrowserTab) -> List<Text> { tab.texts(css(".job-status")) }
@@ -233,11 +225,6 @@ test "everyone sees each server's deadline, and what's running late" with scenar
   })
 }
 
-// Waits until this long after the battery was read.
-fn wait_until(client: TestClient, elapsed: Duration) {
-  wait(live_outage(client).reading.read_at + elapsed - Clock.now())
-}
-
 // The first row's status, and the class that gives it its color.
 fn first_badge(tab: BrowserTab) -> (Text, Text) {
   badge = css(".job-headings + .job .badge")
@@ -250,13 +237,13 @@ test "a server turns to Start now and then to Late, within seconds of the time"
     // With 24 minutes of battery, Dispatch has to start by 09:04.
     ann = outage_scene(minutes: 24).ann
     tab = ann.open_tab("/")
-    for (elapsed, label, tone) in [
-      (1m - 2s, "Ready", "active"),
-      (1m + 2s, "Start now", "warning"),
-      (4m - 2s, "Start now", "warning"),
-      (4m + 2s, "Late", "danger"),
+    for (time_of_day, label, tone) in [
+      ("09:00:58", "Ready", "active"),
+      ("09:01:02", "Start now", "warning"),
+      ("09:03:58", "Start now", "warning"),
+      ("09:04:02", "Late", "danger"),
     ] {
-      wait_until(ann, elapsed)
+      wait_until(time_of_day)
       expect first_badge(tab) == (label, "badge {tone}")
     }
   })
@@ -268,16 +255,16 @@ test "a server that's stopping turns slow, and then late, within seconds of the 
     // With 21 minutes of battery, Dispatch has to be off by 09:05. It takes four minutes.
     Scene { ann, room, .. } = outage_scene(minutes: 21)
     take_on(ann, room.dispatch)
-    wait_until(ann, 30s)
+    wait_until("09:00:30")
     ann.send(Server.shutdown.report_started(seen_claim(ann, room.dispatch), false))
     tab = ann.open_tab("/")
-    for (elapsed, label, tone) in [
-      (4m + 28s, "Stopping", "active"),
-      (4m + 32s, "Slow to stop", "warning"),
-      (5m - 2s, "Slow to stop", "warning"),
-      (5m + 2s, "Stopping late", "danger"),
+    for (time_of_day, label, tone) in [
+      ("09:04:28", "Stopping", "active"),
+      ("09:04:32", "Slow to stop", "warning"),
+      ("09:04:58", "Slow to stop", "warning"),
+      ("09:05:02", "Stopping late", "danger"),
     ] {
-      wait_until(ann, elapsed)
+      wait_until(time_of_day)
       expect first_badge(tab) == (label, "badge {tone}")
     }
 
@@ -292,7 +279,7 @@ test "the summary warns once the margin is being used, and counts all that's lat
     _ = ann.send(Server.planning.set_margin(Edit.of(0, 5)))
     tab = ann.open_tab("/")
     expect tab.texts(css(".stats dd.success")) == ["5 min of battery to spare"]
-    wait_until(ann, 1m + 2s)
+    wait_until("09:01:02")
     expect tab.texts(css(".stats dd.warning")) == ["4 min of battery to spare"]
     expect tab.count(css(".countdown.critical")) == 0
 

@@ -1,4 +1,4 @@
-// The power fails again before the servers are back up. The scenes go on from restart_list.tests.
+// The power fails again before the servers are back up.
 import tasks
 import test_tabs { css, role }
 import server/scenarios { TestClient, kill, start, wait }
@@ -8,11 +8,11 @@ import ./helpers/requests {
   bring_up, conditions, cut_power, live_list, live_outage, power_back, reading, releasing,
   remove_machine, restore_power, stop, take_on, take_up, undoing,
 }
+import ./helpers/scenes { Scene, read_battery, restart_scene, wait_until }
 import ./history
 import ./main { play }
 import ./power { Answer }
 import ./restart
-import ./restart_list { Mine, at, restart_scene, wait_until }
 import ./shutdown { deadlines_on, press, statuses_on }
 
 with scenarios
@@ -22,21 +22,22 @@ fn still_off(client: TestClient) -> List<Text> {
   board.plan.names_of(board.outage?.still_off else panic("there's no outage"))
 }
 
-// At 09:13 Bo claims Files and releases it, and at 09:15 Ed reads 18 minutes.
-fn second_outage() -> Mine {
-  mine = restart_scene()
+// This goes on from `restart_scene`. At 09:13 Bo claims Files and releases it, and at 09:15 Ed
+// reads 18 minutes.
+fn second_outage() -> Scene {
+  scene = restart_scene()
   wait_until("09:13:00")
-  take_up(mine.bo, mine.room.files)
-  mine.bo.send(releasing(mine.bo, mine.room.files))
+  take_up(scene.bo, scene.room.files)
+  scene.bo.send(releasing(scene.bo, scene.room.files))
   wait_until("09:15:00")
-  _ = mine.ed.send(Server.power.enter_reading(none, 18, at("09:15:00"), none))
-  mine
+  read_battery(scene.ed, 18, "09:15:00")
+  scene
 }
 
 test "a server that's still off counts as stopped, until someone says that it's running"
     with test_tabs {
   play(() => {
-    Mine { ann, ed, .. } = second_outage()
+    Scene { ann, ed, .. } = second_outage()
     (city, site) = (ann.open_tab("/"), ed.open_tab("/"))
     expect site.texts(css(".job-name")) == [
       "Dispatch Takes 4 min",
@@ -64,7 +65,7 @@ test "a server that's still off counts as stopped, until someone says that it's 
 
 test "a server that's still off can't be claimed and holds nothing up, even after a crash" {
   play(() => {
-    Mine { ann, room, .. } = second_outage()
+    Scene { ann, room, .. } = second_outage()
     kill()
     start([])
     expect take_on(ann, room.dispatch) fails e and e.message.starts_with("Dispatch is still off.")
@@ -75,7 +76,7 @@ test "a server that's still off can't be claimed and holds nothing up, even afte
 
 test "saying that a server is running counts as back up, and can't undo a later stop" {
   play(() => {
-    Mine { ann, bo, ed, room, outage_id } = second_outage()
+    Scene { ann, bo, ed, room, outage_id } = second_outage()
     running = Server.shutdown.report_running(live_outage(ann).id, room.dispatch)
     expect ed.send(running) fails e and e.kind is :forbidden
     expect ann.send(Server.shutdown.report_running(outage_id, room.dispatch)) fails e
@@ -95,7 +96,7 @@ test "saying that a server is running counts as back up, and can't undo a later 
 test "a server that's still off is on the next list as off, and is marked in History"
     with test_tabs {
   play(() => {
-    Mine { bo, ed, room, outage_id, .. } = second_outage()
+    Scene { bo, ed, room, outage_id, .. } = second_outage()
     wait_until("09:16:00")
     restore_power(ed)
     expect conditions(ed) == ["Database unsure", "Files unsure", "Dispatch off"]
@@ -163,7 +164,7 @@ type Touch = held | back_up | taken_back | all_running | removed
 
 test "a server that anyone has touched on the list isn't still off" {
   play(() => {
-    Mine { ann, ed, room, outage_id, .. } = restart_scene()
+    Scene { ann, ed, room, outage_id, .. } = restart_scene()
     touch = each(Touch.all)
     match touch {
       :held => take_up(ann, room.files)
@@ -185,7 +186,7 @@ test "a server that anyone has touched on the list isn't still off" {
 
 test "a server that's claimed as the power fails again counts as running, or the claim is refused" {
   play(() => {
-    Mine { ann, ed, room, outage_id, .. } = restart_scene()
+    Scene { ann, ed, room, outage_id, .. } = restart_scene()
     wait(1m)
     requests = [
       ann.new_call(Server.restart.claim_machine(outage_id, room.files)),
