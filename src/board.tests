@@ -1,30 +1,23 @@
 // The countdown and the form for readings, through the page. Each scene starts just after 09:00
 // UTC.
-import test_tabs { BrowserTab, css, open_blank_tab, role }
+import test_tabs { css, open_blank_tab, role }
 import server/scenarios { becomes_true, move_clock, wait }
 import ./account { sign_in_by_form }
 import ./helpers/requests { cut_power, live_outage, reading }
 import ./helpers/scenes { add_room }
+import ./helpers/tabs { age_field, log_on, minutes_field, send_reading, shows_left }
 import ./main { play }
 import ./people { invited }
 
 with scenarios
-
-// The page ticks once a second, and each step of a scene takes a moment.
-fn shows_left(tab: BrowserTab, expected: Duration) -> Bool {
-  shown = tab.texts(role(:timer))
-  (minutes, seconds) = shown[0].cut(':')
-  left = 1m * (minutes.to_int() else never) + 1s * (seconds?.to_int() else never)
-  (left - expected).abs() <= 3s
-}
 
 test "the countdown runs from when the display was read, on everyone's screen" with test_tabs {
   play(() => {
     _ = add_room(invited("ann", :administrator))
     (site, office) = (invited("ed", :electrician).open_tab("/"), invited("olive").open_tab("/"))
     expect office.is_visible("Stopping 4 servers in order needs 20 min of battery.")
-    site.type("Minutes on the display", "40")
-    site.type("Minutes since it was read", "4")
+    site.type(minutes_field, "40")
+    site.type(age_field, "4")
     expect site.is_visible("This counts from 08:56.")
     site.click("Start the countdown")
 
@@ -44,14 +37,13 @@ test "someone whose reading is out of date is told so" with test_tabs {
   play(() => {
     _ = cut_power(invited("flo", :electrician), 20)
     tab = invited("ed", :electrician).open_tab("/")
-    tab.type("Minutes on the display", "5000")
-    tab.click("Send reading")
+    send_reading(tab, "5000")
     expect tab.is_visible("Enter the minutes on the display, from 0 to 1,440.")
-    tab.type("Minutes on the display", "50")
-    tab.type("Minutes since it was read", "3")
+    tab.type(minutes_field, "50")
+    tab.type(age_field, "3")
     tab.click("Send reading")
     expect tab.has_text(css(".toast"), "there's a newer reading") and shows_left(tab, 20m)
-    expect tab.texts(css(".log p")) == [
+    expect log_on(tab) == [
       "ed entered 50 min, read at 08:57, but a newer reading still stands.",
       "flo entered 20 min, read at 09:00.",
     ]
@@ -61,7 +53,7 @@ test "someone whose reading is out of date is told so" with test_tabs {
 test "a reading that can't get through for five minutes keeps its time" with test_tabs {
   play(() => {
     tab = invited("ed", :electrician).open_tab("/")
-    tab.type("Minutes on the display", "30")
+    tab.type(minutes_field, "30")
     tab.set_network(:offline)
     tab.click("Start the countdown")
     wait(5m)
@@ -74,13 +66,13 @@ test "a reading that can't get through for five minutes keeps its time" with tes
 test "a typed reading isn't made to look fresh by going back, or by a reload" with test_tabs {
   play(() => {
     tab = invited("ed", :electrician).open_tab("/")
-    tab.type("Minutes on the display", "30")
+    tab.type(minutes_field, "30")
     tab.click("Plan")
     wait(5m)
     tab.back()
     expect tab.is_visible("This counts from 09:00.")
     tab.reload()
-    expect tab.value("Minutes on the display") == ""
+    expect tab.value(minutes_field) == ""
   })
 }
 
@@ -88,25 +80,24 @@ test "correcting a digit doesn't let an old reading replace a newer one" with te
   play(() => {
     (ed, flo) = (invited("ed", :electrician), invited("flo", :electrician))
     tab = ed.open_tab("/")
-    tab.type("Minutes on the display", "43")
-    tab.type("Minutes since it was read", "2")
+    tab.type(minutes_field, "43")
+    tab.type(age_field, "2")
     wait(1m)
     _ = cut_power(flo, 20)
     wait(50s)
-    tab.type("Minutes on the display", "34")
+    tab.type(minutes_field, "34")
     wait(4m + 10s)
     tab.click("Send reading")
     expect live_outage(ed).reader == "flo" and shows_left(tab, 15m)
-    expect tab.texts(css(".log p"))[0]
-      == "ed entered 34 min, read at 08:58, but a newer reading still stands."
+    expect log_on(tab)[0] == "ed entered 34 min, read at 08:58, but a newer reading still stands."
   })
 }
 
 test "the form says when a reading counts from, however its age is spaced" with test_tabs {
   play(() => {
     tab = invited("ed", :electrician).open_tab("/")
-    tab.type("Minutes on the display", "40")
-    tab.type("Minutes since it was read", each("5 ", " 5"))
+    tab.type(minutes_field, "40")
+    tab.type(age_field, each("5 ", " 5"))
     expect tab.is_visible("This counts from 08:55.")
     tab.click("Start the countdown")
     expect shows_left(tab, 35m)
@@ -117,12 +108,12 @@ test "a reading is logged once, whatever the network does" with test_tabs {
   play(() => {
     ed = invited("ed", :electrician)
     tab = ed.open_tab("/")
-    tab.type("Minutes on the display", "30")
+    tab.type(minutes_field, "30")
     tab.set_network(each(:lost_request(1), :lost_reply(1), :repeat(5s)))
     tab.click("Start the countdown")
     wait(1m)
     expect live_outage(ed).log.size == 1 and shows_left(tab, 29m)
-    expect tab.value("Minutes on the display") == ""
+    expect tab.value(minutes_field) == ""
   })
 }
 
@@ -178,7 +169,7 @@ test "the page keeps the true time, whatever happens to the device's clock" (eve
 
       wait(2s)
       expect shows_left(tab, 200m - skipped - (Clock.monotonic() - started))
-      tab.type("Minutes on the display", "{minutes}")
+      tab.type(minutes_field, "{minutes}")
       minute = skipped / 1m
       expect tab.is_visible(
         "This counts from {(9 + minute / 60).zero_pad(2)}:{(minute % 60).zero_pad(2)}."
@@ -251,16 +242,14 @@ test "a reading that looks like a slip of the thumb has to be confirmed" with te
     ed = invited("ed", :electrician)
     _ = cut_power(ed, 45)
     tab = ed.open_tab("/")
-    tab.type("Minutes on the display", "440")
-    tab.click("Send reading")
+    send_reading(tab, "440")
     expect tab.is_visible("Does the display really say 440 minutes?")
     (answer, left) = each(("Cancel", 45m), ("Yes, send it", 440m))
     tab.click(answer)
     expect shows_left(tab, left)
 
     wait(1s)
-    tab.type("Minutes on the display", "60")
-    tab.click("Send reading")
+    send_reading(tab, "60")
     expect shows_left(tab, 60m)
   })
 }

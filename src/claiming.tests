@@ -6,8 +6,9 @@ import ./helpers/requests {
   releasing, reporting_up, restore_power, seen_claim, stop, take_on, take_up,
 }
 import ./helpers/scenes { Scene, outage_scene, wait_until }
+import ./helpers/tabs { log_on, press }
 import ./main { play }
-import ./shutdown { press }
+import ./shutdown
 
 with scenarios
 
@@ -39,7 +40,7 @@ test "a report that's out of turn asks first, and names what it should wait for"
     press(tab, ["Claim Storage", "Stopped Storage"])
     expect tab.is_visible("Stop Storage out of turn?")
     press(tab, ["Cancel"])
-    expect tab.texts(css(".log p"))[0] == "ann claimed Storage."
+    expect log_on(tab)[0] == "ann claimed Storage."
     tab.close()
 
     wait_until("09:31:00")

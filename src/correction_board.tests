@@ -6,9 +6,9 @@ import ./helpers/requests { correction, live_outage, make_observer, reading, res
 import ./helpers/scenes {
   Scene, add_room, at, mistyped_scene, outage_scene, read_battery, wait_until,
 }
+import ./helpers/tabs { deadlines_on, log_on, press, runs_out_at, statuses_on }
 import ./main { play }
 import ./people { invited }
-import ./shutdown { deadlines_on, press, statuses_on }
 
 with scenarios, test_tabs
 
@@ -24,12 +24,6 @@ fn correct(tab: BrowserTab, minutes: Str, button: Str = "Correct") {
   save(tab, minutes)
   expect not tab.is_visible(role(:dialog))
 }
-
-fn runs_out_at(tab: BrowserTab, time_of_day: Str) -> Bool {
-  tab.has_text(css(".source"), "Runs out at {time_of_day}.")
-}
-
-fn log_on(tab: BrowserTab) -> List<Text> { tab.texts(css(".log p")) }
 
 // How many "Correct" buttons are beside the countdown, and how many are in the log.
 fn offers_on(tab: BrowserTab) -> (Int, Int) {

@@ -1,27 +1,19 @@
 // A reading that comes long after the last one, when nobody has said that the power was back.
 import calls { ExportCall }
 import tasks
-import test_tabs { BrowserTab, css }
+import test_tabs { css }
 import server/scenarios { Checkpoint, checkpoint, wait }
 import ../share/battery { Reading }
 import ./board { LiveOutage }
 import ./helpers/requests { live_outage, power_back, reading }
 import ./helpers/scenes { Scene, at, forgotten_scene, wait_until }
+import ./helpers/tabs { age_field, deadlines_on, log_on, minutes_field, runs_out_at, send_reading }
 import ./history
 import ./main { play }
 import ./power { Answer, Question, Receipt }
-import ./shutdown { deadlines_on }
+import ./shutdown
 
 with scenarios
-
-fn send_reading(tab: BrowserTab, minutes: Str) {
-  tab.type("Minutes on the display", minutes)
-  tab.click("Send reading")
-}
-
-fn runs_out_at(tab: BrowserTab, time_of_day: Str) -> Bool {
-  tab.has_text(css(".source"), "Runs out at {time_of_day}.")
-}
 
 fn each_administrator_was_mailed_once(since: Checkpoint) -> Bool {
   wait(1m)
@@ -48,7 +40,7 @@ test "a new power failure starts afresh, and sends the old outage to History" wi
     (outage, mail) = (live_outage(ed), checkpoint())
     wait_until("14:00:01", day: 4)
     tab = ed.open_tab("/")
-    tab.type("Minutes since it was read", "2")
+    tab.type(age_field, "2")
     send_reading(tab, "40")
     expect tab.is_visible(question)
     expect tab.is_visible("The last reading was taken on Mar 1, 2027 at 09:00.")
@@ -56,11 +48,11 @@ test "a new power failure starts afresh, and sends the old outage to History" wi
     expect live_outage(ed) == outage and mail.outgoing_calls("MAIL").is_empty()
 
     tab.click("New power failure")
-    expect runs_out_at(tab, "14:38") and tab.value("Minutes on the display") == ""
+    expect runs_out_at(tab, "14:38") and tab.value(minutes_field) == ""
     expect tab.has_text(css(".toast"), "The countdown now follows your reading.")
     expect live_outage(ed).claims.is_empty() and deadlines_on(tab)[0] == "Start by 14:18"
     expect tab.has_text(css("main"), "0 of 4")
-    expect tab.texts(css(".log p")) == ["ed entered 40 min, read at 13:58."]
+    expect log_on(tab) == ["ed entered 40 min, read at 13:58."]
     expect each_administrator_was_mailed_once(mail)
 
     tab.click("History")
@@ -73,7 +65,7 @@ test "a new power failure starts afresh, and sends the old outage to History" wi
       "Database Nobody Not stopped 10 min Not timed",
       "Storage Nobody Not stopped 6 min Not timed",
     ]
-    expect tab.texts(css(".log p")).last()
+    expect log_on(tab).last()
       == "ed closed this outage, since there was a new power failure on Mar 4, 2027 at 13:58."
   })
 }
@@ -87,7 +79,7 @@ test "dismissing the question saves nothing, and the same outage keeps its repor
     send_reading(tab, "20")
     if each(true, false) { tab.click("Cancel") } else { tab.press("escape") }
     expect not tab.is_visible(question) and live_outage(ed) == outage
-    expect tab.value("Minutes on the display") == "20"
+    expect tab.value(minutes_field) == "20"
 
     wait(2m)
     tab.click("Send reading")
@@ -136,6 +128,7 @@ test "two people who both say that it's a new failure start one outage" with tes
 }
 
 test "an answer closes nothing once the countdown has moved on" with test_tabs {
+  set_time_limit(2m)
   play(() => {
     Scene { bo, ed, .. } = forgotten_scene()
     outage = live_outage(ed)
@@ -148,8 +141,7 @@ test "an answer closes nothing once the countdown has moved on" with test_tabs {
     wait(5s)
     site.click("New power failure")
     expect site.has_text(css(".toast"), joined) and runs_out_at(site, "14:39")
-    expect site.texts(css(".log p"))[0]
-      == "ed entered 40 min, read at 14:00, but a newer reading still stands."
+    expect log_on(site)[0] == "ed entered 40 min, read at 14:00, but a newer reading still stands."
     expect live_outage(ed).id == outage.id and ed.send(Server.history.list()).is_empty()
   })
 }
@@ -210,7 +202,7 @@ test "an answer that comes after the power is reported back is refused" with tes
     wait(5s)
     tab.click(each("New power failure", "Same outage"))
     expect tab.has_text(css("body"), "The power was reported back after that reading.")
-    expect tab.is_visible("The power is back") and tab.value("Minutes on the display") == "40"
+    expect tab.is_visible("The power is back") and tab.value(minutes_field) == "40"
   })
 }
 

@@ -3,10 +3,10 @@ import test_tabs { BrowserTab, css, role }
 import server/scenarios
 import ./helpers/requests { add_machine, cut_power }
 import ./helpers/scenes { add_room }
+import ./helpers/tabs { deadlines_on, statuses_on }
 import ./main { play }
 import ./people { invited }
 import ./planning
-import ./shutdown { deadlines_on, statuses_on }
 
 with scenarios, test_tabs
 

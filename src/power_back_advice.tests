@@ -4,13 +4,12 @@ import test_tabs { BrowserTab, css }
 import server/scenarios { TestClient, becomes_true, wait }
 import ./helpers/requests { cut_power, live_outage, restore_power }
 import ./helpers/scenes { Scene, at, outage_scene, wait_until }
+import ./helpers/tabs { minutes_field, runs_out_at }
 import ./main { play }
 import ./people { invited }
 import ./power
 
 with scenarios, test_tabs
-
-const minutes_field = "Minutes on the display"
 
 // The advice that's anywhere on the screen.
 fn advice_on(tab: BrowserTab) -> List<Text> {
@@ -42,7 +41,7 @@ test "a reading from before the power came back is met with a request for a fres
     wait_until("09:07:00.500")
     tab.type(minutes_field, "12")
     tab.click("Start the countdown")
-    expect tab.has_text(css(".source"), "Runs out at 09:19.") and advice_on(tab).is_empty()
+    expect runs_out_at(tab, "09:19") and advice_on(tab).is_empty()
   })
 }
 

@@ -1,19 +1,14 @@
-// "Minutes since it was read", when the number is changed after it. Ed read 30 minutes at 09:00:00.
-import test_tabs { BrowserTab, css }
+// age_field, when the number is changed after it. Ed read 30 minutes at 09:00:00.
+import test_tabs { css }
 import server/scenarios
 import ./helpers/requests { live_outage, reading }
 import ./helpers/scenes { Scene, outage_scene, wait_until }
+import ./helpers/tabs { age_field, minutes_field, runs_out_at, send_reading }
 import ./main { play }
 
 with scenarios, test_tabs
 
-const minutes_field = "Minutes on the display"
-const age_field = "Minutes since it was read"
 const refusal = "Check how long ago this was read."
-
-fn runs_out_at(tab: BrowserTab, time_of_day: Str) -> Bool {
-  tab.has_text(css(".source"), "Runs out at {time_of_day}.")
-}
 
 test "an age that was left in the form doesn't date a fresh number" {
   set_time_limit(2m)
@@ -26,8 +21,7 @@ test "an age that was left in the form doesn't date a fresh number" {
     wait_until("09:13:00")
     _ = ann.send(reading(18))
     wait_until("09:20:00.500")
-    tab.type(minutes_field, "4")
-    tab.click("Send reading")
+    send_reading(tab, "4")
     expect live_outage(ed).log.size == 2 and tab.texts(css(".field-error")) == [refusal]
     expect tab.value(minutes_field) == "4" and tab.value(age_field) == "2"
 
@@ -59,8 +53,7 @@ test "a reading is only questioned if it's over ten minutes more than twice what
     ed = outage_scene().ed
     wait_until("09:04:45")
     (tab, minutes) = (ed.open_tab("/"), each("61", "60"))
-    tab.type(minutes_field, minutes)
-    tab.click("Send reading")
+    send_reading(tab, minutes)
     if minutes == "61" {
       expect tab.is_visible("Does the display really say 61 minutes?")
       expect tab.is_visible("Going by the last reading, it would say about 25 min.")

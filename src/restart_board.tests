@@ -6,9 +6,9 @@ import ./helpers/requests {
   add_machine, cut_power, edit_machine, live_list, restore_power, take_up,
 }
 import ./helpers/scenes { Scene, outage_scene, restart_scene, wait_until }
+import ./helpers/tabs { log_on, press, statuses_on }
 import ./main { play }
 import ./people { invited }
-import ./shutdown { press, statuses_on }
 
 with scenarios, test_tabs
 
@@ -125,7 +125,7 @@ test "a holder reports out of turn, takes that back, and releases the server" {
     }
 
     expect tab.is_visible("0 of 3 back up") and tab.is_visible("Claim Dispatch")
-    expect tab.texts(css(".log p")).reversed()[1..] == [
+    expect log_on(tab).reversed()[1..] == [
       "ann claimed Dispatch.",
       "ann reported Dispatch back up, out of turn.",
       "ann took back their last report on Dispatch.",

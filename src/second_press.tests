@@ -4,8 +4,8 @@ import server/scenarios { becomes_true, wait }
 import ./board
 import ./helpers/requests { cut_power, live_list, live_outage, restore_power, stop, take_on }
 import ./helpers/scenes { Scene, outage_scene }
+import ./helpers/tabs { log_on, minutes_field, press, statuses_on }
 import ./main { play }
-import ./shutdown { press, statuses_on }
 
 with scenarios, test_tabs
 
@@ -38,8 +38,7 @@ test "a second press on Claim reports nothing, in an outage or on the restart li
     (tab, delay) = (ann.open_tab("/"), each(1ms, 700ms))
     tab.resize(each(390, 1280), 800)
     press_twice(tab, "Claim Dispatch", delay, () => tab.is_visible("Stopped Dispatch"))
-    expect tab.texts(css(".log p"))
-      == ["ann claimed Dispatch.", "ed entered 30 min, read at 09:00."]
+    expect log_on(tab) == ["ann claimed Dispatch.", "ed entered 30 min, read at 09:00."]
 
     wait(3s)
     press_mouse(tab)
@@ -143,13 +142,11 @@ test "pressing twice on one spot never changes more than the first press did" (
     }
 
     // The two seconds run from when the result is shown, and not from the press.
-    (log, is_sent) = (tab.texts(css(".log p")), first is not :opening_a_menu)
+    (log, is_sent) = (log_on(tab), first is not :opening_a_menu)
     if is_sent { tab.set_network(:late_reply(1.5s)) }
     spot = press_first(tab, first.target, input)
     after = ann.send(Server.board.current())
-    if is_sent {
-      expect becomes_true(2s, () => tab.texts(css(".log p")) != log)
-    }
+    if is_sent { expect becomes_true(2s, () => log_on(tab) != log) }
 
     wait(1.8s)
     press_again(tab, spot, input)
@@ -192,7 +189,7 @@ test "a second press on Send reading doesn't answer a question about it, however
     wait(pause)
     tab = ed.open_tab("/")
     tab.resize(390, 800)
-    tab.type("Minutes on the display", "300")
+    tab.type(minutes_field, "300")
 
     // This scrolls the button to where the answer is going to be.
     press(tab, ["Send reading"])

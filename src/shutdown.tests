@@ -9,6 +9,7 @@ import ./helpers/requests {
   take_on,
 }
 import ./helpers/scenes { Scene, outage_scene, wait_until }
+import ./helpers/tabs { deadlines_on, log_on, press, statuses_on }
 import ./history
 import ./main { play }
 import ./people { id_of, invited }
@@ -180,9 +181,6 @@ test "claims end with their outage" with scenarios {
 // ## Through the page
 // Each scene's reading is from 09:00:00, so its 30 minutes run out at 09:30.
 
-pub fn deadlines_on(tab: BrowserTab) -> List<Text> { tab.texts(css(".job-time strong")) }
-pub fn statuses_on(tab: BrowserTab) -> List<Text> { tab.texts(css(".job-status")) }
-
 test "everyone sees each server's deadline, and what's running late" with scenarios, test_tabs {
   play(() => {
     Scene { ann, room, .. } = outage_scene()
@@ -315,16 +313,9 @@ fn first_row_style(tab: BrowserTab, selector: Str) -> Text {
   tab.attribute(css(".job-headings + .job {selector}"), "style") else ""
 }
 
-// The page drops a second press that comes hard on the heels of the first.
-pub fn press(tab: BrowserTab, labels: [Str]) {
-  for label in labels {
-    wait(1s)
-    tab.click(label)
-  }
-}
-
 test "an administrator claims a server and stops it, while another watches"
     with scenarios, test_tabs {
+  set_time_limit(2m)
   play(() => {
     scene = outage_scene()
     (ann, bo) = (scene.ann.open_tab("/"), scene.bo.open_tab("/"))
@@ -343,7 +334,7 @@ test "an administrator claims a server and stops it, while another watches"
     }
 
     expect becomes_true(2s, () => bo.is_visible("Claim Dispatch"))
-    expect bo.texts(css(".log p")).reversed() == [
+    expect log_on(bo).reversed() == [
       "ed entered 30 min, read at 09:00.",
       "ann claimed Dispatch.",
       "ann started to stop Dispatch.",
@@ -392,7 +383,7 @@ test "stopping a server out of turn asks first" with scenarios, test_tabs {
     press(tab, ["Cancel"])
     expect statuses_on(tab)[3] == "Waiting"
     press(tab, [report, "Go ahead"])
-    expect tab.texts(css(".log p"))[0].ends_with("out of turn.")
+    expect log_on(tab)[0].ends_with("out of turn.")
   })
 }
 

@@ -9,11 +9,12 @@ import ./helpers/requests {
   remove_machine, restore_power, stop, take_on, take_up, undoing,
 }
 import ./helpers/scenes { Scene, read_battery, restart_scene, wait_until }
+import ./helpers/tabs { deadlines_on, press, statuses_on }
 import ./history
 import ./main { play }
 import ./power { Answer }
 import ./restart
-import ./shutdown { deadlines_on, press, statuses_on }
+import ./shutdown
 
 with scenarios
 

@@ -3,6 +3,7 @@ import json { Json }
 import test_server { TestRequest, TestResponse, text_response }
 import test_tabs { open_tab, role, wait }
 import time
+import ../../src/helpers/tabs { age_field, minutes_field }
 
 // It starts at 09:30, when the device says 09:00. The battery was read as 40 minutes at 09:20.
 type LaterServer { started: MonotonicTime, sent_reading: Text = "" }
@@ -65,9 +66,6 @@ type Delay =
   | visits_another_screen
 
 type Delays = List<Delay> where it.size <= 6
-
-pub const minutes_field = "Minutes on the display"
-pub const age_field = "Minutes since it was read"
 
 // The person types only what's true as they type it.
 test "a reading is sent with the time when the display was read, whatever comes between" (

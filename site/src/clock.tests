@@ -3,8 +3,9 @@
 import json
 import test_server { TestRequest, TestResponse }
 import test_tabs { BrowserTab, css, open_tab, role, wait }
-import time
-import ./app { SentReading, age_field, board_reply, electrician, json_reply, minutes_field }
+import ../../src/helpers/scenes { at }
+import ../../src/helpers/tabs { age_field, minutes_field }
+import ./app { SentReading, board_reply, electrician, json_reply }
 
 with test_tabs, Server = TrueServer {}, DeviceDate = WrongDate {}
 
@@ -33,10 +34,6 @@ TrueServer is Server {
       else => none
     }
   }
-}
-
-fn at(time_of_day: Str) -> Moment {
-  time.parse("2027-03-01T{time_of_day}Z") else panic("not a time")
 }
 
 fn true_now() -> Moment { Clock.now() + Server.slept }
