@@ -1,60 +1,18 @@
-// In a scene the page's clock always agrees with the server's, so this uses a fake server.
-import json { Json }
-import test_server { TestRequest, TestResponse, text_response }
 import test_tabs { open_tab, role, wait }
-import time
+import ../../src/helpers/scenes { at }
 import ../../src/helpers/tabs { age_field, minutes_field }
+import ./fake_server { FakeServer, true_now }
 
-// It starts at 09:30, when the device says 09:00. The battery was read as 40 minutes at 09:20.
-type LaterServer { started: MonotonicTime, sent_reading: Text = "" }
+// It's just after 09:30, when the device says 09:00.
+with test_tabs, Server = FakeServer { ahead_by: 30m + 500ms }
 
-fn LaterServer.new() -> LaterServer { LaterServer { started: Clock.monotonic() } }
-
-fn true_time(started: MonotonicTime) -> Moment {
-  (time.parse("2027-03-01T09:30:00.500Z") else never) + (Clock.monotonic() - started)
-}
-
-LaterServer is Server {
-  fn handle(edit self, request: TestRequest) -> TestResponse? {
-    match request.path {
-      "/_calls/board/time" => json_reply(json.encode(true_time(@started)))
-      "/_calls/board/current" => json_reply(board_reply)
-      "/_calls/account/me" => json_reply(electrician)
-      "/_calls/session" => json_reply(`{"account": "ed"}`)
-      "/_calls/power/enter_reading" => {
-        @sent_reading = request.bytes().utf8_lossy()
-        json_reply(`"followed"`)
-      }
-      else => none
-    }
-  }
-}
-
-pub fn json_reply(body: Str) -> TestResponse {
-  TestResponse { ..text_response(200, body), headers: [("content-type", "application/json")] }
-}
-
-pub const electrician =
-  `{"id": "ed", "name": "Ed", "role": "electrician", "duties": ["report_power"]}`
-
-pub const board_reply =
-  `{"plan": {"machines": [], "margin": 0}, "outage": {"id": "1", "reader": "Ed", `
-    + `"started_at": "2027-03-01T09:20:00.000Z", "claims": [], "holders": {}, "log": [], `
-    + `"still_off": [], "correctable": {}, `
-    + `"reading": {"minutes": 40, "read_at": "2027-03-01T09:20:00.000Z"}}}`
-
-test "a device whose clock is wrong counts down and times its reading by the server's"
-    with test_tabs, Server = LaterServer() {
+test "a device whose clock is wrong counts down and times its reading by the server's" {
   tab = open_tab("/")
-  expect tab.texts(role(:timer)) == ["29:59"]
-  tab.type("Minutes on the display", "25")
+  expect tab.texts(role(:timer)) == ["09:59"]
+  tab.type(minutes_field, "25")
   tab.click("Send reading")
-  expect Server.sent_reading.contains("2027-03-01T09:30:00")
+  expect Server.sent.map(read_at => read_at.round_down(1s)) == [at("09:30:00")]
 }
-
-pub data SentReading { read_at: Moment }
-
-pub SentReading is Json
 
 // What someone may do between reading the display and getting that through.
 type Delay =
@@ -70,10 +28,10 @@ type Delays = List<Delay> where it.size <= 6
 // The person types only what's true as they type it.
 test "a reading is sent with the time when the display was read, whatever comes between" (
   delays: Delays,
-) with test_tabs, Server = LaterServer() {
+) {
   set_time_limit(5m)
   tab = open_tab("/")
-  var read_at = true_time(Server.started), has_age = false
+  var read_at = true_now(), has_age = false
   tab.type(minutes_field, "9")
   for i, delay in delays {
     wait(4s)
@@ -81,8 +39,8 @@ test "a reading is sent with the time when the display was read, whatever comes 
       :waits => {}
       :gives_its_age => {
         // The field takes whole minutes, so this waits until one is exactly true.
-        age = (true_time(Server.started) - read_at) / 1m + 1
-        wait(read_at + 1m * age - true_time(Server.started))
+        age = (true_now() - read_at) / 1m + 1
+        wait(read_at + 1m * age - true_now())
         tab.type(age_field, "{age}")
         has_age = true
       }
@@ -97,7 +55,7 @@ test "a reading is sent with the time when the display was read, whatever comes 
           tab.type(age_field, if leaves_a_zero { "0" } else { "" })
         }
 
-        (read_at, has_age) = (true_time(Server.started), false)
+        (read_at, has_age) = (true_now(), false)
         tab.type(minutes_field, "{i}")
       }
       :visits_another_screen => {
@@ -108,5 +66,5 @@ test "a reading is sent with the time when the display was read, whatever comes 
   }
 
   tab.click("Send reading")
-  expect (json.decode<SentReading>(Server.sent_reading).read_at - read_at).abs() <= 2s
+  expect Server.sent is [sent] and (sent - read_at).abs() <= 2s
 }

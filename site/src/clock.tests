@@ -1,76 +1,28 @@
-// What a reading is dated when the device sleeps, or its clock is changed. A scene can't change the
-// device's clock without the server's, so this uses a fake server.
-import json
-import test_server { TestRequest, TestResponse }
-import test_tabs { BrowserTab, css, open_tab, role, wait }
+// What a reading is dated when the device sleeps, or its clock is changed.
+import test_tabs { BrowserTab, css, open_tab, role }
 import ../../src/helpers/scenes { at }
 import ../../src/helpers/tabs { age_field, minutes_field }
-import ./app { SentReading, board_reply, electrician, json_reply }
-
-with test_tabs, Server = TrueServer {}, DeviceDate = WrongDate {}
-
-shared type WrongDate { ahead_by: Duration = 0s }
-
-WrongDate is DeviceDate {
-  fn now(self) -> Moment { Clock.now() + @ahead_by }
+import ./fake_server {
+  FakeServer, WrongDate, pass, pass_until, sleep_for, true_now, was_sent_once_as,
 }
 
-// The battery was read as 40 minutes at 09:00. `slept` is the time that has passed while the
-// device's timers stood still.
-shared type TrueServer { slept: Duration = 0s, sent: List<Moment> = [] }
-
-TrueServer is Server {
-  fn handle(edit self, request: TestRequest) -> TestResponse? {
-    match request.path {
-      "/_calls/board/time" => json_reply(json.encode(Clock.now() + @slept))
-      "/_calls/board/current" => json_reply(board_reply.replace("09:20", "09:00"))
-      "/_calls/account/me" => json_reply(electrician)
-      "/_calls/session" => json_reply(`{"account": "ed"}`)
-      "/_calls/power/enter_reading" => {
-        sent = json.decode<SentReading>(request.bytes().utf8_lossy()) catch _ { return none }
-        @sent.push(sent.read_at)
-        json_reply(`"followed"`)
-      }
-      else => none
-    }
-  }
-}
-
-fn true_now() -> Moment { Clock.now() + Server.slept }
-
-// The fakes' clock only catches up with the page's between steps, so a longer step would look to
-// the page like a jump.
-fn pass(length: Duration) {
-  end = true_now() + length
-  while true_now() < end { wait(min(end - true_now(), 500ms)) }
-}
-
-fn wait_until(time_of_day: Str) { pass(at(time_of_day) - true_now()) }
-
-fn sleep_for(length: Duration) {
-  Server.slept += length
-  DeviceDate.ahead_by += length
-}
-
-fn was_sent_once_as(read_at: Moment) -> Bool {
-  Server.sent is [sent] and (sent - read_at).abs() <= 1s
-}
+with test_tabs, Server = FakeServer {}, DeviceDate = WrongDate {}
 
 test "a reading keeps its time if a slow clock is put right just before or after it's typed" {
   set_time_limit(2m)
   DeviceDate.ahead_by = -10m
   tab = open_tab("/")
   is_put_right_first = each(false, true)
-  wait_until("09:04:55")
+  pass_until("09:04:55")
   tab.set_network(each(:ok, :offline))
   if is_put_right_first { DeviceDate.ahead_by = 0s }
-  wait_until("09:05:00.500")
+  pass_until("09:05:00.500")
   tab.type(minutes_field, "12")
-  wait_until("09:05:10")
+  pass_until("09:05:10")
   DeviceDate.ahead_by = 0s
-  wait_until("09:05:30")
+  pass_until("09:05:30")
   tab.set_network(:ok)
-  wait_until("09:06:10")
+  pass_until("09:06:10")
   tab.click("Send reading")
   expect was_sent_once_as(at("09:05:00.500"))
 }
@@ -78,7 +30,7 @@ test "a reading keeps its time if a slow clock is put right just before or after
 test "time that the device spends asleep still counts" {
   set_time_limit(2m)
   tab = open_tab("/")
-  wait_until("09:05:00")
+  pass_until("09:05:00")
   tab.type(minutes_field, "12")
   pass(10s)
   sleep_for(9m + 50s)
@@ -90,7 +42,7 @@ test "the countdown is put right as soon as the device's clock jumps" {
   set_time_limit(2m)
   DeviceDate.ahead_by = -10m
   tab = open_tab("/")
-  wait_until("09:05:10.500")
+  pass_until("09:05:10.500")
   DeviceDate.ahead_by = 0s
   pass(2s)
   expect tab.texts(role(:timer)) == ["34:47"]
@@ -171,7 +123,7 @@ test "a sleep that the clock hides doesn't misdate a reading" {
   DeviceDate.ahead_by = 10m
   tab = open_tab("/")
   pass(5s)
-  Server.slept += 10m  // The clock is put right meanwhile, so its date doesn't jump.
+  Server.ahead_by += 10m  // The clock is put right meanwhile, so its date doesn't jump.
   tab.type(minutes_field, "9")
   pass(1s)
   tab.click("Send reading")
