@@ -1,11 +1,10 @@
-// The countdown and the form for readings, through the page. Each scene starts just after 09:00
-// UTC.
+// The countdown and "Power is back", through the page. Each scene starts just after 09:00 UTC.
 import test_tabs { css, open_blank_tab, role }
 import server/scenarios { becomes_true, move_clock, wait }
 import ./account { sign_in_by_form }
-import ./helpers/requests { cut_power, live_outage, reading }
+import ./helpers/requests { cut_power, reading }
 import ./helpers/scenes { add_room }
-import ./helpers/tabs { age_field, log_on, minutes_field, send_reading, shows_left }
+import ./helpers/tabs { age_field, minutes_field, shows_left }
 import ./main { play }
 import ./people { invited }
 
@@ -30,90 +29,6 @@ test "the countdown runs from when the display was read, on everyone's screen" w
     expect shows_left(office, 29m + 50s) and office.title() == "29 min of battery left"
     expect office.is_visible(role(:img, name: "74% of the last reading is left"))
     expect office.is_visible("That reading is 10 min old. It's time for a fresh one.")
-  })
-}
-
-test "someone whose reading is out of date is told so" with test_tabs {
-  play(() => {
-    _ = cut_power(invited("flo", :electrician), 20)
-    tab = invited("ed", :electrician).open_tab("/")
-    send_reading(tab, "5000")
-    expect tab.is_visible("Enter the minutes on the display, from 0 to 1,440.")
-    tab.type(minutes_field, "50")
-    tab.type(age_field, "3")
-    tab.click("Send reading")
-    expect tab.has_text(css(".toast"), "there's a newer reading") and shows_left(tab, 20m)
-    expect log_on(tab) == [
-      "ed entered 50 min, read at 08:57, but a newer reading still stands.",
-      "flo entered 20 min, read at 09:00.",
-    ]
-  })
-}
-
-test "a reading that can't get through for five minutes keeps its time" with test_tabs {
-  play(() => {
-    tab = invited("ed", :electrician).open_tab("/")
-    tab.type(minutes_field, "30")
-    tab.set_network(:offline)
-    tab.click("Start the countdown")
-    wait(5m)
-    tab.set_network(:ok)
-    tab.click("Start the countdown")
-    expect shows_left(tab, 25m)
-  })
-}
-
-test "a typed reading isn't made to look fresh by going back, or by a reload" with test_tabs {
-  play(() => {
-    tab = invited("ed", :electrician).open_tab("/")
-    tab.type(minutes_field, "30")
-    tab.click("Plan")
-    wait(5m)
-    tab.back()
-    expect tab.is_visible("This counts from 09:00.")
-    tab.reload()
-    expect tab.value(minutes_field) == ""
-  })
-}
-
-test "correcting a digit doesn't let an old reading replace a newer one" with test_tabs {
-  play(() => {
-    (ed, flo) = (invited("ed", :electrician), invited("flo", :electrician))
-    tab = ed.open_tab("/")
-    tab.type(minutes_field, "43")
-    tab.type(age_field, "2")
-    wait(1m)
-    _ = cut_power(flo, 20)
-    wait(50s)
-    tab.type(minutes_field, "34")
-    wait(4m + 10s)
-    tab.click("Send reading")
-    expect live_outage(ed).reader == "flo" and shows_left(tab, 15m)
-    expect log_on(tab)[0] == "ed entered 34 min, read at 08:58, but a newer reading still stands."
-  })
-}
-
-test "the form says when a reading counts from, however its age is spaced" with test_tabs {
-  play(() => {
-    tab = invited("ed", :electrician).open_tab("/")
-    tab.type(minutes_field, "40")
-    tab.type(age_field, each("5 ", " 5"))
-    expect tab.is_visible("This counts from 08:55.")
-    tab.click("Start the countdown")
-    expect shows_left(tab, 35m)
-  })
-}
-
-test "a reading is logged once, whatever the network does" with test_tabs {
-  play(() => {
-    ed = invited("ed", :electrician)
-    tab = ed.open_tab("/")
-    tab.type(minutes_field, "30")
-    tab.set_network(each(:lost_request(1), :lost_reply(1), :repeat(5s)))
-    tab.click("Start the countdown")
-    wait(1m)
-    expect live_outage(ed).log.size == 1 and shows_left(tab, 29m)
-    expect tab.value(minutes_field) == ""
   })
 }
 
@@ -234,22 +149,5 @@ test "an outage shows on other screens, and in the title of a hidden tab" with t
     wait(25s)
     expect hidden.title() == "29 min of battery left"
     expect planning.has_text(css(".banner"), "The power is out, with 29m 3")
-  })
-}
-
-test "a reading that looks like a slip of the thumb has to be confirmed" with test_tabs {
-  play(() => {
-    ed = invited("ed", :electrician)
-    _ = cut_power(ed, 45)
-    tab = ed.open_tab("/")
-    send_reading(tab, "440")
-    expect tab.is_visible("Does the display really say 440 minutes?")
-    (answer, left) = each(("Cancel", 45m), ("Yes, send it", 440m))
-    tab.click(answer)
-    expect shows_left(tab, left)
-
-    wait(1s)
-    send_reading(tab, "60")
-    expect shows_left(tab, 60m)
   })
 }

@@ -1,7 +1,7 @@
 import tasks
-import server/scenarios { anonymous, wait }
+import server/scenarios { TestClient, anonymous, wait }
 import ./board
-import ./helpers/requests { cut_power, live_outage, power_back, reading }
+import ./helpers/requests { cut_power, live_outage, power_back, reading, restore_power }
 import ./main { play }
 import ./people { invited }
 
@@ -111,4 +111,49 @@ test "an observer can only watch, and a visitor can't even do that" with scenari
     expect anonymous().send(Server.board.current()) fails e and e.kind is :signed_out
     expect anonymous().send(reading(5)) fails e and e.kind is :signed_out
   })
+}
+
+type Minutes = Int where 0 <= it <= 4
+
+// How long each outage lasts, and how long the power then stays on.
+type Outages = List<(Minutes, Minutes)> where 1 <= it.size <= 2
+
+test "someone is only told to send a reading again if it's then accepted" (
+  outages: Outages,
+  age: Minutes,
+  saw_an_outage: Bool,
+) with scenarios {
+  play(() => {
+    ed = invited("ed", :electrician)
+    var ids = List<Text>(), back_at = Clock.now()
+    for (off_for, on_for) in outages {
+      ids.push(cut_power(ed, 30))
+      wait(1m * off_for)
+      restore_power(ed)
+      back_at = Clock.now()
+      wait(1m * on_for + 1s)
+    }
+
+    read_at = Clock.now() - 1m * age
+    seen = if saw_an_outage { ids.first() } else { none }
+    advice = refusal_of(ed, seen, read_at) else {
+      expect read_at > back_at and not saw_an_outage
+      return
+    }
+
+    if advice.contains("send this again") {
+      expect refusal_of(ed, none, read_at) is none
+    } else {
+      expect advice.contains("read the display again") and read_at < back_at
+      expect refusal_of(ed, none, Clock.now()) is none
+    }
+  })
+}
+
+fn refusal_of(client: TestClient, outage_id: Text?, read_at: Moment) -> Text? {
+  _ = client.send(Server.power.enter_reading(outage_id, 14, read_at, none)) catch refusal {
+    return refusal.message
+  }
+
+  none
 }

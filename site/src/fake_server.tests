@@ -73,3 +73,8 @@ pub fn sleep_for(length: Duration) {
   Server.ahead_by += length
   DeviceDate.ahead_by += length
 }
+
+// The odd seconds keep a change from hiding a sleep exactly, which no page could notice.
+pub fn set_clock(by: Int, is_forward: Bool) {
+  DeviceDate.ahead_by += (1m * by + 17s) * (if is_forward { 1 } else { -1 })
+}
