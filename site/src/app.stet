@@ -2,7 +2,7 @@
 // import that file here.
 import calls { CallError }
 import site
-import ./clock { DeviceDate, SystemDate }
+import ./device_clock { DeviceDate, SystemDate }
 import ./layout { Layout }
 import ./account_screen
 import ./board_screen

@@ -1,47 +1,57 @@
 // The server's time, so that everyone sees the same countdown even if their device's clock is
-// wrong.
+// wrong. Each of the server's answers is kept in two shapes, since there are two needs:
+//
+// - The countdown needs a time at once, even with the link down, and can be put right later. So
+//   `now` is the device's date plus `offset`, and takes a jump forward for a sleep until the server
+//   says otherwise.
+// - A reading needs the time when it was typed, and is saved for good. An offset only fits the
+//   present, so that's worked out afterward from the `checks` on each side of it, or not at all.
 import ../../src/board
-import ./timing { Check, Look, Stamp }
+import ./device_clock { DeviceDate, look }
+import ./timing { Check, Stamp }
 
-// The date that the device shows. It's a port so that a test can change it, and not the server's.
-pub port DeviceDate {
-  now() -> Moment
-}
+// ## The time now
 
-pub data SystemDate {}
-
-pub SystemDate is DeviceDate {
-  fn now(self) -> Moment { Clock.now() }
-}
-
-// How far the server's clock is ahead of `device_time`.
+// How far the server's clock is ahead of the date that `look` gives.
 var offset = 0s
 var device_now = DeviceDate.now()
 
 pub live now = @device_now + @offset
 
-var last_look = (DeviceDate.now(), Clock.monotonic())
-var set_back_by = 0s
-var jumps = 0
+// ## The time when something happened
+// Take a `stamp` as it happens. When the time is needed, `confirm` the stamp, and then ask for its
+// `time_of`. Until then, `likely_time_of` is good enough to show.
 
-// The device's time, as it would be if its clock had never been set back. The monotonic clock alone
-// won't do, since it may stop while the device sleeps.
-fn device_time() -> Moment {
-  (date, ticks) = (DeviceDate.now(), Clock.monotonic())
-  lost = (ticks - @last_look.1) - (date - @last_look.0)
-  if lost.abs() > 1s {  // Less is only the two clocks' rounding.
-    @set_back_by += max(lost, 0s)
-    @jumps += 1
+pub fn stamp() -> Stamp {
+  (seen, on_device) = look()
+  Stamp { look: seen, guess: on_device + @offset }
+}
+
+// Asks the server for its time, unless that's been done since these stamps were made. If it can't
+// be reached and the stamps can't be timed without it, this keeps trying for as long as a save
+// does.
+pub fn confirm(stamps: [Stamp]) {
+  give_up_at = Clock.monotonic() + 30s
+  while not stamps.all(made => is_confirmed(made)) {
+    await check_with_server() catch failure {
+      if stamps.all(made => time_of(made) is not none) { return }
+      if Clock.monotonic() >= give_up_at { fail failure }
+      await sleep(1s)
+    }
   }
-
-  @last_look = (date, ticks)
-  date + @set_back_by
 }
 
-fn look() -> (Look, Moment) {
-  on_device = device_time()
-  (Look { jumps: @jumps, ticks: @last_look.1 }, on_device)
+fn is_confirmed(stamp: Stamp) -> Bool { @checks.any(check => check.sent >= stamp.look) }
+
+// The server's time at the stamp, if that's known.
+pub fn time_of(stamp: Stamp) -> Moment? { timing.time_of(stamp, @checks) }
+
+// The same, with the stamp's guess standing in until the server has been asked.
+pub fn likely_time_of(stamp: Stamp) -> Moment? {
+  if is_confirmed(stamp) { time_of(stamp) } else { time_of(stamp) else stamp.guess }
 }
+
+// ## Asking the server
 
 // The last day's, since no older reading is accepted.
 var checks: List<Check> = []
@@ -60,52 +70,17 @@ fn check_with_server() {
   }
 }
 
-pub var page_opened = Stamp {
-  look: Look { jumps: 0, ticks: Clock.monotonic() },
-  guess: DeviceDate.now(),
-}
-
-// Notes this moment, so that `time_of` can give it later.
-pub fn stamp() -> Stamp {
-  (seen, on_device) = look()
-  Stamp { look: seen, guess: on_device + @offset }
-}
-
-// The server's time at the stamp, if that's known. Call `confirm` before relying on it.
-pub fn time_of(stamp: Stamp) -> Moment? { timing.time_of(stamp, @checks) }
-
-fn is_confirmed(stamp: Stamp) -> Bool { @checks.any(check => check.sent >= stamp.look) }
-
-// The same, with the page's guess standing in until the server has been asked.
-pub fn likely_time_of(stamp: Stamp) -> Moment? {
-  if is_confirmed(stamp) { time_of(stamp) } else { time_of(stamp) else stamp.guess }
-}
-
-// Asks the server for its time, unless that's been done since these stamps were made. If it can't
-// be reached and the stamps can't be timed without it, this keeps trying for as long as a save
-// does.
-pub fn confirm(stamps: [Stamp]) {
-  give_up_at = Clock.monotonic() + 30s
-  while not stamps.all(made => is_confirmed(made)) {
-    await check_with_server() catch failure {
-      if stamps.all(made => time_of(made) is not none) { return }
-      if Clock.monotonic() >= give_up_at { fail failure }
-      await sleep(1s)
-    }
-  }
-}
-
 // The clock runs while this is drawn.
 pub view Clockwork() {
   task tick {
     loop {
-      @device_now = device_time()
+      @device_now = look().1
       await sleep(1s)
     }
   }
 
   task set_by_server {
-    restart on @jumps
+    restart on device_clock.jumps
 
     loop {
       await check_with_server() catch _ {

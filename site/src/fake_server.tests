@@ -4,7 +4,7 @@ import json { Json }
 import test_server { TestRequest, TestResponse, text_response }
 import test_tabs { wait }
 import ../../src/helpers/scenes { at }
-import ./clock { DeviceDate }
+import ./device_clock { DeviceDate }
 
 with test_tabs, Server = FakeServer {}, DeviceDate = WrongDate {}
 
@@ -39,11 +39,10 @@ fn json_reply(body: Str) -> TestResponse {
 
 const electrician = `{"id": "ed", "name": "Ed", "role": "electrician", "duties": ["report_power"]}`
 
-const board_reply =
-  `{"plan": {"machines": [], "margin": 0}, "outage": {"id": "1", "reader": "Ed", `
-    + `"started_at": "2027-03-01T09:00:00.000Z", "claims": [], "holders": {}, "log": [], `
-    + `"still_off": [], "correctable": {}, `
-    + `"reading": {"minutes": 40, "read_at": "2027-03-01T09:00:00.000Z"}}}`
+const board_reply = `{"plan": {"machines": [], "margin": 0}, "outage": {"id": "1", "reader": "Ed", `
+  + `"started_at": "2027-03-01T09:00:00.000Z", "claims": [], "holders": {}, "log": [], `
+  + `"still_off": [], "correctable": {}, `
+  + `"reading": {"minutes": 40, "read_at": "2027-03-01T09:00:00.000Z"}}}`
 
 pub fn true_now() -> Moment { Clock.now() + Server.ahead_by }
 

@@ -18,11 +18,11 @@ type MinutesAgo = Int where 0 <= it <= 720, "Enter a whole number of minutes, fr
 // outlast the form, so that leaving the screen doesn't part a number from its time.
 var typed_minutes = ""
 var typed_ago = ""
-var minutes_typed_at = clock.page_opened
-var ago_typed_at = clock.page_opened
+var minutes_typed_at: Stamp? = none
+var ago_typed_at: Stamp? = none
 
 // An age was true when it was typed, so correcting the number later doesn't make it any fresher.
-fn counted_from(minutes_ago: MinutesAgo) -> Stamp {
+fn counted_from(minutes_ago: MinutesAgo) -> Stamp? {
   if minutes_ago == 0 { @minutes_typed_at } else { @ago_typed_at }
 }
 
@@ -30,20 +30,20 @@ fn counted_from(minutes_ago: MinutesAgo) -> Stamp {
 const age_holds_for = 2m
 
 fn time_of_reading(minutes_ago: MinutesAgo) -> Moment {
-  (number, start) = (@minutes_typed_at, counted_from(minutes_ago))
+  (some(number), some(start)) = (@minutes_typed_at, counted_from(minutes_ago)) else fail untimed()
   await clock.confirm([number, start])
   if number.look > start.look {
-    changed_at = when_typed(number)
+    changed_at = clock.time_of(number) else fail untimed()
     if clock.time_of(start).map(age_at => changed_at - age_at > age_holds_for) else true {
       fail calls.invalid("Check how long ago this was read.", field: "ago")
     }
   }
 
-  when_typed(start) - 1m * minutes_ago
+  (clock.time_of(start) else fail untimed()) - 1m * minutes_ago
 }
 
-fn when_typed(stamp: Stamp) -> Moment {
-  clock.time_of(stamp) else fail calls.invalid(
+fn untimed() -> calls.CallError {
+  calls.invalid(
     "This device can't tell when that was typed. Read the display again, and type it afresh.",
     field: "minutes",
   )
@@ -53,7 +53,7 @@ fn when_typed(stamp: Stamp) -> Moment {
 fn time_as_typed() -> Moment? {
   if @typed_minutes.is_blank() { return none }
   ago = try MinutesAgo.of(if @typed_ago.is_blank() { 0 } else { try @typed_ago.trim().to_int() })
-  clock.likely_time_of(counted_from(ago)).map(typed_at => typed_at - 1m * ago)
+  clock.likely_time_of(try counted_from(ago)).map(typed_at => typed_at - 1m * ago)
 }
 
 // A battery does last longer as servers stop. But 450 in place of 45 would hide all that's late.

@@ -3,7 +3,7 @@
 import test_tabs { BrowserTab, css, open_tab, wait }
 import ../../src/helpers/scenes { at }
 import ../../src/helpers/tabs { age_field, minutes_field }
-import ./clock { DeviceDate }
+import ./device_clock { DeviceDate }
 import ./fake_server {
   FakeServer, WrongDate, pass, pass_until, set_clock, sleep_for, true_now, was_sent_once_as,
 }

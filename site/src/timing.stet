@@ -1,17 +1,12 @@
-// When something happened on the device, by the server's clock. The device's date is no guide,
-// since a jump forward may be a sleep or a change of its clock. Its monotonic clock can't be
-// changed, but may stop while it sleeps.
-
-// A look at the device's clocks. `jumps` counts the times that its date has parted from its
-// monotonic clock, so it hasn't slept between two looks that have the same count.
-pub data Look { jumps: Int, ticks: MonotonicTime }
-
-pub Look is Ordered
+// The arithmetic behind `clock.time_of`. The device's date is no guide here, since a jump forward
+// may be a sleep or a change of its clock, so this counts from the server's answers by `Look`s.
+import ./device_clock { Look }
 
 // The server read its clock at some time between `sent` and `received`, with no jump between them.
 pub data Check { sent: Look, received: Look, server_time: Moment }
 
-// `guess` is what the page took the server's time to be at that look.
+// A moment to be timed later. `guess` is what `clock.now` took the time to be then, which only
+// settles where it falls between the limits that the checks give.
 pub data Stamp { look: Look, guess: Moment }
 
 // This allows for the two clocks running at slightly different speeds.
