@@ -7,7 +7,7 @@ import ./alerts
 import ./correction_rules { reading_in }
 import ./outage_log
 import ./outage_rows { Outage }
-import ./power
+import ./outages
 import ./readings
 import ./roles { Role }
 import ./state { State }
@@ -57,7 +57,7 @@ export mutation correct_reading(
   claim if present?.read_at != (old db).outage?.reading.read_at { db.outage == (old db).outage }
 
   access.permit(tx.role, :report_power)
-  outage = power.find_outage(db, outage_id)
+  outage = outages.find(db, outage_id)
   was = access.reading_to_correct(db, tx, outage_id, id)
   if minutes != was.minutes {
     seen.check_unchanged(

@@ -5,7 +5,8 @@ import server/backend { User }
 import ./access
 import ./account
 import ./outage_log { LogEntry }
-import ./outage_rows { Outcome, PastOutage }
+import ./outage_rows { Outage, Outcome, PastOutage }
+import ./restart_list
 import ./state { State }
 
 // `lasted` is none if nobody reported the power back.
@@ -54,6 +55,23 @@ export query report(user: User, db: State, id: Text) -> Report {
     all_back_up_at: restart_log.last_where(entry => entry.what is :all_back_up | :all_running)?.at,
     restart_log,
   }
+}
+
+// Call this while the outage's claims, and its machines that are still off, stand as they were.
+pub fn record(edit db: State, outage: Outage, ended_at: Moment?) {
+  outcomes = db.plan.machines.map(machine => Outcome {
+    name: machine.name,
+    minutes: machine.minutes,
+    held: db.claims.get(machine.id),
+    is_still_off: restart_list.is_still_off(db, machine.id),
+  })
+
+  db.past_outages.insert(outage.id, PastOutage {
+    started_at: outage.started_at,
+    ended_at,
+    last_reading: outage.reading,
+    outcomes,
+  })
 }
 
 fn Overview.new(id: Str, past: PastOutage) -> Overview {

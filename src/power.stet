@@ -5,8 +5,7 @@ import server/backend { Tx }
 import ../share/battery { BatteryMinutes, Reading }
 import ./access
 import ./alerts
-import ./outage_log
-import ./outage_rows { Outage, Outcome, PastOutage }
+import ./outages
 import ./restart_list
 import ./roles { Role }
 import ./state { State }
@@ -125,7 +124,7 @@ export mutation enter_reading(
   outage = db.outage else {
     check_power_is_still_off(db, outage_id, reading)
     restart_list.interrupt(edit db, edit tx, reading.read_at)
-    start_outage(edit db, edit tx, reading)
+    outages.start(edit db, edit tx, reading)
     return :followed
   }
 
@@ -136,17 +135,14 @@ export mutation enter_reading(
     }
 
     if answer?.choice is some(:new_failure) {
-      outage_log.add(edit db, edit tx, :new_failure(reading.read_at))
-      add_to_history(edit db, outage, none)
-      clear_outage(edit db)
-      db.listed.clear()  // Days may have passed, so nothing that's known of a machine still holds.
-      start_outage(edit db, edit tx, reading)
+      outages.close_forgotten(edit db, edit tx, outage, reading.read_at)
+      outages.start(edit db, edit tx, reading)
       return :followed
     }
   }
 
   // Two people may both report that the power has failed. The second joins the first one's outage.
-  is_followed = follow_if_newer(edit db, edit tx, outage, reading)
+  is_followed = outages.follow_if_newer(edit db, edit tx, outage, reading)
   if is_overtaken { return :joined(is_followed) }
   if is_followed { :followed } else { :outdated }
 }
@@ -179,7 +175,7 @@ export mutation end_outage(edit db: State, edit tx: Tx, outage_id: Text, seen: S
   }
 
   access.permit(tx.role, :report_power)
-  outage = find_outage(db, outage_id)
+  outage = outages.find(db, outage_id)
   news = if seen.value.read_at == outage.reading.read_at {
     "The reading has just changed"
   } else {
@@ -191,42 +187,7 @@ export mutation end_outage(edit db: State, edit tx: Tx, outage_id: Text, seen: S
     message: "{news}, so the countdown goes on. Check that the power is still back.",
   )
 
-  outage_log.add(edit db, edit tx, :power_back)
-  add_to_history(edit db, outage, tx.now)
-  restart_list.draw_up(edit db, tx.now >= outage.reading.empty_at())
-  clear_outage(edit db)
-  restart_list.open(edit db, edit tx, outage.id)
-}
-
-// Keeps a press that was meant for one outage from landing on the next.
-pub fn find_outage(db: State, id: Str) -> Outage {
-  if db.outage is some(outage) and outage.id == id { return outage }
-  if db.past_outages.get(id) is some(past) and past.ended_at is none {
-    fail calls.invalid("That outage is over, since a new power failure was reported.")
-  }
-
-  fail calls.invalid("That outage is over, since the power was reported back.")
-}
-
-fn add_to_history(edit db: State, outage: Outage, ended_at: Moment?) {
-  outcomes = db.plan.machines.map(machine => Outcome {
-    name: machine.name,
-    minutes: machine.minutes,
-    held: db.claims.get(machine.id),
-    is_still_off: restart_list.is_still_off(db, machine.id),
-  })
-
-  db.past_outages.insert(outage.id, PastOutage {
-    started_at: outage.started_at,
-    ended_at,
-    last_reading: outage.reading,
-    outcomes,
-  })
-}
-
-fn clear_outage(edit db: State) {
-  db.outage = none
-  db.claims.clear()
+  outages.end(edit db, edit tx, outage)
 }
 
 fn check_time_of_reading(read_at: Moment, now: Moment) {
@@ -252,24 +213,4 @@ fn check_power_is_still_off(db: State, outage_id: Text?, reading: Reading) {
     fail calls.invalid("The power has been reported back. If it's still off, send this again.")
       .with_code(battery.power_back_code)
   }
-}
-
-fn start_outage(edit db: State, edit tx: Tx, reading: Reading) {
-  id = tx.new_id()
-  if db.past_outages.has(id) { panic("the store gave out an id twice") }
-  alerts.queue_for_administrators(edit tx, :outage, id)
-  db.outage = Outage { id, started_at: reading.read_at, reading, reader_id: tx.user_id }
-
-  outage_log.add(edit db, edit tx, :reading(reading))
-}
-
-fn follow_if_newer(edit db: State, edit tx: Tx, outage: Outage, reading: Reading) -> Bool {
-  if not reading.replaces(outage.reading) {
-    outage_log.add(edit db, edit tx, :outdated_reading(reading))
-    return false
-  }
-
-  db.outage = Outage { ..outage, reading, reader_id: tx.user_id }
-  outage_log.add(edit db, edit tx, :reading(reading))
-  true
 }

@@ -7,8 +7,8 @@ import ./access
 import ./account
 import ./outage_log
 import ./outage_rows { Step }
+import ./outages
 import ./planning { find_machine }
-import ./power
 import ./restart_list
 import ./roles { Role }
 import ./state { State }
@@ -38,7 +38,7 @@ export mutation claim_machine(edit db: State, edit tx: Tx, outage_id: Text, id: 
   }
 
   access.permit(tx.role, :stop_machines)
-  _ = power.find_outage(db, outage_id)
+  _ = outages.find(db, outage_id)
   machine = find_machine(db, id)
   if restart_list.is_still_off(db, id) {
     fail calls.invalid("{machine.name} is still off. If it isn't, report that it's running first.")
@@ -69,7 +69,7 @@ export mutation report_running(edit db: State, edit tx: Tx, outage_id: Text, id:
   }
 
   access.permit(tx.role, :stop_machines)
-  _ = power.find_outage(db, outage_id)
+  _ = outages.find(db, outage_id)
   machine = find_machine(db, id)
   if not restart_list.is_still_off(db, id) {
     fail calls.invalid("{machine.name} is no longer marked as still off.")
