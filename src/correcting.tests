@@ -1,6 +1,7 @@
 // Correcting a reading, through the server.
 import tasks
 import server/scenarios { TestClient, anonymous, checkpoint, kill, start, wait }
+import ../share/receipts { Answer }
 import ./account { signed_in }
 import ./helpers/requests {
   conditions, correction, live_outage, make_observer, power_back, restore_power, stop,
@@ -9,7 +10,7 @@ import ./helpers/scenes { Scene, at, mistyped_scene, read_battery, wait_until }
 import ./history
 import ./main { play }
 import ./people { invited }
-import ./power { Answer }
+import ./power
 
 with scenarios
 

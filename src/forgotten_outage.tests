@@ -4,13 +4,14 @@ import tasks
 import test_tabs { css }
 import server/scenarios { Checkpoint, checkpoint, wait }
 import ../share/battery { Reading }
+import ../share/receipts { Answer, Question, Receipt }
 import ./board { LiveOutage }
 import ./helpers/requests { live_outage, power_back, reading }
 import ./helpers/scenes { Scene, at, forgotten_scene, wait_until }
 import ./helpers/tabs { age_field, deadlines_on, log_on, minutes_field, runs_out_at, send_reading }
 import ./history
 import ./main { play }
-import ./power { Answer, Question, Receipt }
+import ./power
 import ./shutdown
 
 with scenarios

@@ -49,12 +49,13 @@ pub fn end(edit db: State, edit tx: Tx, outage: Outage) {
   restart_list.open(edit db, edit tx, outage.id)
 }
 
-// The power came back without anyone saying so, and had failed again by `read_at`.
-pub fn close_forgotten(edit db: State, edit tx: Tx, outage: Outage, read_at: Moment) {
-  outage_log.add(edit db, edit tx, :new_failure(read_at))
-  history.record(edit db, outage, none)
+// Closes an outage whose end nobody reported, and starts another from this reading.
+pub fn start_afresh(edit db: State, edit tx: Tx, forgotten: Outage, reading: Reading) {
+  outage_log.add(edit db, edit tx, :new_failure(reading.read_at))
+  history.record(edit db, forgotten, none)
   clear(edit db)
   db.listed.clear()  // Days may have passed, so nothing that's known of a machine still holds.
+  start(edit db, edit tx, reading)
 }
 
 fn clear(edit db: State) {

@@ -3,8 +3,10 @@
 import calls { Seen }
 import server/backend { Tx }
 import ../share/battery { BatteryMinutes, Reading }
+import ../share/receipts { Answer, Question, Receipt }
 import ./access
 import ./alerts
+import ./outage_rows { Outage }
 import ./outages
 import ./restart_list
 import ./roles { Role }
@@ -13,21 +15,6 @@ import ./state { State }
 // A page sets its clock by the server's, but only to within the time that a request takes.
 const clock_tolerance = 30s
 const max_reading_age = 24h
-
-// Is `entered` of a new power failure? `last` is the reading that the countdown follows.
-pub data Question { entered: Reading, last: Reading }
-
-pub type Choice = new_failure | same_outage
-
-// `last` is the reading that the question named.
-pub data Answer { last: Reading, choice: Choice }
-
-// What became of a reading.
-pub type Receipt =
-  | followed
-  | outdated                   // It's logged, but the countdown follows a newer one.
-  | joined(is_followed: Bool)  // Its answer was set aside, since the countdown had moved on.
-  | unsaved(Question)
 
 // `outage_id` is the outage that the person's screen showed, if any. `answer` has no default, so
 // that a page which can't ask the question is told to reload, and doesn't take :unsaved for a save.
@@ -78,15 +65,7 @@ export mutation enter_reading(
 
   // It ends the restart list, and a new power failure forgets that list's servers.
   claim if succeeds and (old db).is_valid() {
-    db.restart is none and every id: Text {
-      db.listed.row(id) == match (old db).restart {
-        some(list) => restart_list.row_after_list(
-          (old db).listed.row(id),
-          entered.read_at <= list.opened_at + 30m,
-        )
-        none => if starts_outage { none } else { (old db).listed.row(id) }
-      }
-    }
+    restart_list.is_carried_over(old db, db, entered.read_at, starts_outage)
   }
 
   // During an outage, a timely reading from an electrician or above is never turned away.
@@ -96,38 +75,38 @@ export mutation enter_reading(
 
   // Nor is the first of an outage, if it was read since the last one ended.
   claim if (old tx).role >= Role.electrician.rank and is_timely and outage_id is none {
-    succeeds or any past in (old db).past_outages.entries() {
-      past.1.ended_at is some(end) and entered.read_at < end
-    }
+    succeeds or has_ended_since(old db, entered.read_at)
   }
 
   // The countdown follows just what was entered, or else stays as it was, and the reply says which.
   claim if succeeds {
-    if result is :followed | :joined(true) {
-      db.outage?.reading == entered
-    } else {
-      db.outage == (old db).outage
-    }
+    if result.is_followed() { db.outage?.reading == entered } else { db.outage == (old db).outage }
   }
 
   claim if succeeds and result is not :unsaved(_) {
-    (result is :followed | :joined(true)) == match last {
-      some(was) =>
-        entered.read_at > was.read_at or (entered.read_at == was.read_at and minutes < was.minutes)
-      none => true
-    }
+    result.is_followed() == is_newest(entered, last)
   }
 
   access.permit(tx.role, :report_power)
   check_time_of_reading(read_at, tx.now)
   reading = Reading { minutes, read_at: min(read_at, tx.now) }
-  outage = db.outage else {
-    check_power_is_still_off(db, outage_id, reading)
-    restart_list.interrupt(edit db, edit tx, reading.read_at)
-    outages.start(edit db, edit tx, reading)
-    return :followed
+  if copy db.outage is some(outage) {
+    return enter_during(edit db, edit tx, outage, reading, answer)
   }
 
+  check_power_is_still_off(db, outage_id, reading)
+  restart_list.interrupt(edit db, edit tx, reading.read_at)
+  outages.start(edit db, edit tx, reading)
+  :followed
+}
+
+fn enter_during(
+  edit db: State,
+  edit tx: Tx,
+  outage: Outage,
+  reading: Reading,
+  answer: Answer?,
+) -> Receipt {
   is_overtaken = answer is some(given) and given.last != outage.reading
   if reading.is_long_after(outage.reading) {
     if answer is none or is_overtaken {
@@ -135,8 +114,7 @@ export mutation enter_reading(
     }
 
     if answer?.choice is some(:new_failure) {
-      outages.close_forgotten(edit db, edit tx, outage, reading.read_at)
-      outages.start(edit db, edit tx, reading)
+      outages.start_afresh(edit db, edit tx, outage, reading)
       return :followed
     }
   }
@@ -213,4 +191,15 @@ fn check_power_is_still_off(db: State, outage_id: Text?, reading: Reading) {
     fail calls.invalid("The power has been reported back. If it's still off, send this again.")
       .with_code(battery.power_back_code)
   }
+}
+
+// This doesn't use `Reading.replaces`, which it's here to check.
+spec fn is_newest(entered: Reading, last: Reading?) -> Bool {
+  was = last else return true
+  entered.read_at > was.read_at
+    or (entered.read_at == was.read_at and entered.minutes < was.minutes)
+}
+
+spec fn has_ended_since(db: State, read_at: Moment) -> Bool {
+  any past in db.past_outages.entries() { past.1.ended_at is some(end) and read_at < end }
 }

@@ -117,11 +117,26 @@ fn carry_over(edit db: State, is_recent: Bool) {
 }
 
 // What NOTES.md says that the next outage starts with.
-pub spec fn row_after_list(row: Listing?, is_recent: Bool) -> Listing? {
+spec fn row_after_list(row: Listing?, is_recent: Bool) -> Listing? {
   listing = row else return none
   if listing.held?.back_up_at is not none { return none }
   is_trusted = listing.condition is :off and not listing.was_claimed and is_recent
   Listing { condition: if is_trusted { :off } else { :unsure } }
+}
+
+// What a reading from `read_at` leaves of the list.
+pub spec fn is_carried_over(
+  before: State,
+  after: State,
+  read_at: Moment,
+  starts_outage: Bool,
+) -> Bool {
+  after.restart is none and every id: Text {
+    after.listed.row(id) == match before.restart {
+      some(list) => row_after_list(before.listed.row(id), read_at <= list.opened_at + 30m)
+      none => if starts_outage { none } else { before.listed.row(id) }
+    }
+  }
 }
 
 // This is only for an outage that's going on.

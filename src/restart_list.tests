@@ -1,12 +1,13 @@
 // The restart list, through the server.
 import server/scenarios { kill, start, wait }
+import ../share/receipts { Answer }
 import ./helpers/requests {
   add_machine, conditions, cut_power, live_list, live_outage, remove_machine, restore_power,
   take_on,
 }
 import ./helpers/scenes { Scene, outage_scene, restart_scene }
 import ./main { play }
-import ./power { Answer }
+import ./power
 
 with scenarios
 

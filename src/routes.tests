@@ -5,13 +5,14 @@ import calls { Seen }
 import server/scenarios { TestClient, checkpoint, kill, last_as_reply, start, wait }
 import ../share/battery { Reading }
 import ../share/progress { Claim }
+import ../share/receipts { Answer, Choice, Question, Receipt }
 import ../share/restart_order { Condition, RestartClaim }
 import ./account { signed_in }
 import ./helpers/requests { add_machine, live_outage, power_back }
 import ./main { play }
 import ./outage_rows { Happening, Step }
 import ./people { invited }
-import ./power { Answer, Choice, Question, Receipt }
+import ./power
 
 // Ed is an electrician, and Ann and Bo are administrators.
 type Person = ann | bo | manager | ed

@@ -2,6 +2,7 @@
 import tasks
 import test_tabs { css, role }
 import server/scenarios { TestClient, kill, start, wait }
+import ../share/receipts { Answer }
 import ./account { signed_in }
 import ./board
 import ./helpers/requests {
@@ -12,7 +13,7 @@ import ./helpers/scenes { Scene, read_battery, restart_scene, wait_until }
 import ./helpers/tabs { deadlines_on, press, statuses_on }
 import ./history
 import ./main { play }
-import ./power { Answer }
+import ./power
 import ./restart
 import ./shutdown
 

@@ -1,6 +1,6 @@
 // Asking whether a reading that comes long after the last one is of a new power failure.
 import widgets/dialog
-import ../../src/power { Choice, Question }
+import ../../share/receipts { Choice, Question }
 import ./second_press { AnswerButton }
 import ./wording
 

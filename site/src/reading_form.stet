@@ -4,8 +4,9 @@ import notices
 import widgets/dialog
 import widgets/toasts
 import ../../share/battery { BatteryMinutes, Reading }
+import ../../share/receipts { Answer, Receipt }
 import ../../src/board
-import ../../src/power { Answer, Receipt }
+import ../../src/power
 import ./clock
 import ./failure_question
 import ./second_press { time_from_result }
@@ -175,7 +176,7 @@ fn announce(receipt: Receipt) {
     ""
   }
 
-  if receipt is :followed | :joined(true) {
+  if receipt.is_followed() {
     toasts.show("{joined}The countdown now follows your reading.", kind: :success)
   } else {
     toasts.show("{joined}Logged, but there's a newer reading, which still stands.", kind: :warning)

@@ -3,13 +3,14 @@ import calls { Edit, ExportCall, Seen }
 import tasks
 import server/scenarios { TestClient }
 import ../../share/progress { Claim }
+import ../../share/receipts { Receipt }
 import ../../share/restart_order { RestartClaim }
 import ../account { signed_in }
 import ../board { LiveOutage, LiveRestart }
 import ../correcting
 import ../people { id_of }
 import ../planning { Details }
-import ../power { Receipt }
+import ../power
 import ../restart
 import ../shutdown
 
