@@ -34,8 +34,13 @@ pub fn Reading.replaces(self, current: Reading) -> Bool {
   @read_at > current.read_at or (@read_at == current.read_at and @minutes < current.minutes)
 }
 
-// After this long, the power may have come back and failed again without anyone saying so.
-pub fn Reading.is_long_after(self, last: Reading) -> Bool { @read_at > last.read_at + 30m }
+// After a longer gap between readings, the power may have come back and failed again without anyone
+// saying so. This has nothing to do with how long a server stays "Still off".
+const longest_unquestioned_gap = 30m
+
+pub fn Reading.is_long_after(self, last: Reading) -> Bool {
+  @read_at > last.read_at + longest_unquestioned_gap
+}
 
 // Whichever of two readings arrives first, the countdown ends up the same.
 pub proof fn order_of_entry_is_irrelevant(first: Reading, second: Reading) {

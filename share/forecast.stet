@@ -85,7 +85,7 @@ spec fn has_own_claim(job: Job, claims: [Claim]) -> Bool {
   }
 }
 
-// Supposes that from now on every machine starts as soon as it may, and takes its listed time.
+// Supposes that from now on every machine starts as soon as it may, and takes its planned time.
 pub fn work_forward(in_order: [Job], now: Moment) -> List<Outlook> {
   claim result.size == in_order.size
   claim every i, outlook in result { outlook.job == in_order[i] }

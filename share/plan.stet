@@ -18,7 +18,7 @@ pub type MarginMinutes = Int where 0 <= it <= 60, "Enter a whole number of minut
 // `waits_for` has the ids of the machines that must have stopped before this one starts to.
 pub data Machine { key id: Text, name: MachineName, minutes: StopMinutes, waits_for: List<Text> }
 
-// Everything should be off `margin` minutes before the battery runs out. Each machine is listed
+// Everything should be off `margin` minutes before the battery runs out. Each machine comes
 // after all that it waits for, so a plan that has a circle in it can't be made, let alone saved.
 pub data Plan { machines: List<Machine> = [], margin: MarginMinutes = 0 }
   where machines.size <= max_machines and is_in_order(machines)
@@ -53,7 +53,7 @@ pub spec fn comes_after(plan: Plan, later: Int, earlier: Int) -> Bool {
   }
 }
 
-// Each machine waits only for machines that are listed above it, so no chain leads back to its
+// Each machine waits only for machines that come before it, so no chain leads back to its
 // start, and `comes_after` misses none.
 pub proof fn has_no_circle(plan: Plan, later: Size, earlier: Size) {
   require later < plan.machines.size and earlier < plan.machines.size

@@ -22,15 +22,15 @@ pub fn with_machine(plan: Plan, machine: Machine) -> Plan {
   }
 
   claim if succeeds {
-    every listed in result.machines { listed == machine or plan.machines.has(listed) }
+    every other in result.machines { other == machine or plan.machines.has(other) }
   }
 
   // A name that the machine already has stays, even if an earlier release let another share it.
   claim if succeeds and plan.machine(machine.id)?.name != machine.name {
     not names.is_blank(machine.name)
       and not names.has_override(machine.name)
-      and every listed in result.machines {
-        listed == machine or names.key(listed.name) != names.key(machine.name)
+      and every other in result.machines {
+        other == machine or names.key(other.name) != names.key(machine.name)
       }
   }
 
@@ -57,7 +57,7 @@ pub fn without_machine(plan: Plan, id: Str) -> Plan {
   }
 
   claim if succeeds {
-    every listed in result.machines { listed.id != id and plan.machines.has(listed) }
+    every other in result.machines { other.id != id and plan.machines.has(other) }
   }
 
   waiting = plan.machines.filter(it => it.waits_for.has(id)).map(it => Text(it.name))

@@ -31,7 +31,7 @@ pub fn are_logged(before: State, after: State) -> Bool {
   after.corrections.all_changes(before.corrections, (key, _, new_minutes) => {
     (some(was), some(minutes)) = (reading_in(before, key), new_minutes) else return false
     before.outage?.id == key.0
-      and state_rules.logs(
+      and state_rules.adds_to_outage_log(
         before,
         after,
         key.0,

@@ -9,7 +9,8 @@ import ./outage_rows { Outage, Outcome, PastOutage }
 import ./restart_list
 import ./state { State }
 
-// `lasted` is none if nobody reported the power back.
+// `lasted` is none if nobody reported the power back. `listed` counts the servers in the plan, and
+// not those on a restart list. It keeps that name because open tabs go by it.
 pub data Overview { key id: Text, started_at: Moment, lasted: Seconds?, stopped: Int, listed: Int }
 
 // `took` is none unless the machine's start and its stop were both reported.

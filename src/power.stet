@@ -94,7 +94,7 @@ export mutation enter_reading(
     return enter_during(edit db, edit tx, outage, reading, answer)
   }
 
-  check_power_is_still_off(db, outage_id, reading)
+  check_may_start_outage(db, outage_id, reading)
   restart_list.interrupt(edit db, edit tx, reading.read_at)
   outages.start(edit db, edit tx, reading)
   :followed
@@ -178,7 +178,8 @@ fn check_time_of_reading(read_at: Moment, now: Moment) {
   }
 }
 
-fn check_power_is_still_off(db: State, outage_id: Text?, reading: Reading) {
+// Refuses a reading that belongs to an outage that's over, by its time or by its sender's screen.
+fn check_may_start_outage(db: State, outage_id: Text?, reading: Reading) {
   previous = db.past_outages.all().reversed().limit(1).values()
   if previous.any(past => past.ended_at is some(end) and reading.read_at < end) {
     fail calls.invalid(

@@ -8,7 +8,7 @@ import ./outage_log
 import ./outage_rows { Happening, Restart }
 import ./state { State }
 
-// After this long, someone may well have started a machine without saying so.
+// This long after "Power is back", someone may well have started a machine without saying so.
 const off_is_trusted_for = 30m
 
 // Lists the machines that may not be running. Call this while the outage's claims still stand.

@@ -43,7 +43,8 @@ fn is_none_off(db: State) -> Bool {
 
 pub fn listed_machines_are_remembered(before: State, after: State, tx: Tx) -> Bool {
   is_new_failure = ends_outage(before, after) and after.outage is not none
-  are_all_running = tx.role >= Role.manager.rank and logs(before, after, :all_running)
+  are_all_running =
+    tx.role >= Role.manager.rank and adds_to_restart_log(before, after, :all_running)
   after.listed.all_changes(before.listed, (id, old_row, new_row) => {
     (some(listing), none) = (old_row, new_row) else return true
     listing.is_back_up()
@@ -60,17 +61,16 @@ fn is_reported_running(before: State, after: State, tx: Tx, id: Str, listing: Li
   if tx.role < Role.administrator.rank { return false }
   if before.outage is some(outage) {
     return listing.condition is :off
-      and state_rules.logs(before, after, outage.id, :machine(:running, name))
+      and state_rules.adds_to_outage_log(before, after, outage.id, :machine(:running, name))
   }
 
   // The last report ends the list, so it's never saved in its row.
   listing.held?.holder_id == tx.user_id
-    and (logs(before, after, :machine(:back_up, name))
-      or logs(before, after, :machine(:back_up_out_of_turn, name)))
+    and (adds_to_restart_log(before, after, :machine(:back_up, name))
+      or adds_to_restart_log(before, after, :machine(:back_up_out_of_turn, name)))
 }
 
-// Whether the change adds this line to a restart's log.
-fn logs(before: State, after: State, what: Happening) -> Bool {
+fn adds_to_restart_log(before: State, after: State, what: Happening) -> Bool {
   not after.restart_log.all_changes(before.restart_log, (_, _, event) => event?.what != what)
 }
 

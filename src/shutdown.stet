@@ -202,8 +202,8 @@ fn check_turn(db: State, machine: Machine, even_out_of_turn: Bool) -> Bool {
     every id: Text { stopped.has(id) == is_stopped(db, id) }
   }
 
-  prove every i, listed in db.plan.machines {
-    if listed.id == machine.id {
+  prove every i, planned in db.plan.machines {
+    if planned.id == machine.id {
       running.is_empty() == every j in 0..i {
         if comes_after(db.plan, i, j) { stopped.has(db.plan.machines[j].id) }
       }

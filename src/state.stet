@@ -103,7 +103,8 @@ pub State is saved_state.Stored {
   // This runs after every change, and nothing is saved if a rule is broken. Each `proved require`
   // has the prover show that no mutation ever breaks one.
   fn rules(before: State, after: State, edit tx: saved_state.Tx) {
-    // A new table won't compile until it's listed here. Give it a rule in state_rules.stet.
+    // A new table won't compile until it's named here. Its rules go in correction_rules.stet if
+    // they're about corrections, restart_rules.stet for the restart list, or else state_rules.stet.
     State {
       names: _,
       plan: _,
@@ -118,6 +119,16 @@ pub State is saved_state.Stored {
       corrections: _,
     } = after
 
+    // ## The plan
+
+    kept_plan = tx.keeps_rule(
+      "only an administrator can change the plan",
+      state_rules.only_administrators_plan(before, after, tx),
+    )
+    proved require kept_plan
+
+    // ## Names
+
     kept_names = tx.keeps_rule(
       "only an administrator can set someone else's name",
       state_rules.names_are_own(before, after, tx),
@@ -130,12 +141,6 @@ pub State is saved_state.Stored {
     )
     proved require kept_user_names
 
-    kept_plan = tx.keeps_rule(
-      "only an administrator can change the plan",
-      state_rules.only_administrators_plan(before, after, tx),
-    )
-    proved require kept_plan
-
     kept_machine_names = tx.keeps_rule(
       "no server is given a blank name, or another's",
       state_rules.machine_names_are_distinct(before, after),
@@ -147,6 +152,8 @@ pub State is saved_state.Stored {
       state_rules.new_names_have_no_override(before, after),
     )
     proved require kept_direction
+
+    // ## The countdown
 
     kept_power = tx.keeps_rule(
       "an observer can't report on the power",
@@ -165,6 +172,14 @@ pub State is saved_state.Stored {
       state_rules.countdown_is_logged(before, after, tx),
     )
     proved require kept_logged
+
+    kept_past = tx.keeps_rule(
+      "no reading is dated in the future",
+      state_rules.reading_is_not_ahead(before, after, tx),
+    )
+    proved require kept_past
+
+    // ## Corrections
 
     kept_correcting = tx.keeps_rule(
       "only the person who entered a reading, or a manager, can correct it",
@@ -190,11 +205,7 @@ pub State is saved_state.Stored {
     )
     proved require kept_corrected
 
-    kept_past = tx.keeps_rule(
-      "no reading is dated in the future",
-      state_rules.reading_is_not_ahead(before, after, tx),
-    )
-    proved require kept_past
+    // ## History
 
     kept_history = tx.keeps_rule(
       "the record of an outage is only added to",
@@ -220,6 +231,8 @@ pub State is saved_state.Stored {
     )
     proved require kept_records
 
+    // ## Claims during an outage
+
     kept_claiming = tx.keeps_rule(
       "only an administrator can claim a server, and only for themselves",
       state_rules.claims_are_own(before, after, tx),
@@ -237,6 +250,8 @@ pub State is saved_state.Stored {
       state_rules.reports_are_dated_now(before, after, tx),
     )
     proved require kept_dating
+
+    // ## The restart list, and what's still off
 
     kept_opening = tx.keeps_rule(
       "a restart list opens as its outage ends",
@@ -286,11 +301,11 @@ pub State is saved_state.Stored {
     )
     proved require kept_keys
 
-    kept_listing = checks.keeps_rule(
+    kept_in_plan = checks.keeps_rule(
       "a claimed server is in the plan",
-      state_rules.claimed_machines_are_listed(before, after),
+      state_rules.claimed_machines_are_in_plan(before, after),
     )
-    proved require kept_listing
+    proved require kept_in_plan
 
     kept_lapsing = checks.keeps_rule(
       "claims end with their outage",

@@ -1,5 +1,6 @@
-// What `State.rules` and `State.invariants` ask of every change. These don't use access.stet, so
-// that one slip can't get past both.
+// What `State.rules` and `State.invariants` ask of every change, apart from what's in
+// correction_rules.stet and restart_rules.stet. These don't use access.stet, so that one slip can't
+// get past both.
 import server/saved_state { Tx }
 import ../share/battery { Reading }
 import ../share/names
@@ -90,12 +91,12 @@ fn prevails(followed: Reading, other: Reading) -> Bool {
 pub fn countdown_is_logged(before: State, after: State, tx: Tx) -> Bool {
   outage = after.outage else return true
   before.outage == outage
-    or (outage.reader_id == tx.user_id and logs(before, after, outage.id, :reading(outage.reading)))
+    or (outage.reader_id == tx.user_id
+      and adds_to_outage_log(before, after, outage.id, :reading(outage.reading)))
     or corrects_countdown(before, after)
 }
 
-// Whether the change adds this line to that outage's log.
-pub fn logs(before: State, after: State, outage_id: Str, what: Happening) -> Bool {
+pub fn adds_to_outage_log(before: State, after: State, outage_id: Str, what: Happening) -> Bool {
   not after.log.all_changes(
     before.log,
     (key, _, event) => key.0 != outage_id or event?.what != what,
@@ -135,7 +136,7 @@ pub fn outages_end_on_record(before: State, after: State) -> Bool {
     none => :power_back
   }
 
-  logs(before, after, earlier.id, reason)
+  adds_to_outage_log(before, after, earlier.id, reason)
     and after.past_outages.has(earlier.id)
     and not before.past_outages.has(earlier.id)
 }
@@ -227,7 +228,7 @@ pub fn claims_match_their_keys(before: State, after: State) -> Bool {
 }
 
 // This can be broken by adding a claim, or by removing a server.
-pub fn claimed_machines_are_listed(before: State, after: State) -> Bool {
+pub fn claimed_machines_are_in_plan(before: State, after: State) -> Bool {
   after.claims.all_changes(
     before.claims,
     (id, old_claim, _) => old_claim is not none or has_id(after.plan.machines, id),

@@ -213,14 +213,14 @@ proof fn board_fits(
   require is_board(all, plan, reading, claims, still_off, now)
   claim all_fit(all, plan, cutoff_micros(plan, reading), now)
 
-  spec listed = jobs(plan, reading, claims, still_off)
-  prove all == work_forward(listed, now)
-  prove all.size == plan.machines.size and listed.size == all.size
+  spec paired = jobs(plan, reading, claims, still_off)
+  prove all == work_forward(paired, now)
+  prove all.size == plan.machines.size and paired.size == all.size
   prove every i in 0..all.size {
-    all[i].job == listed[i] and listed[i].machine == plan.machines[i]
+    all[i].job == paired[i] and paired[i].machine == plan.machines[i]
   }
 
-  prove listed.all_distinct(job => job.machine.id)
+  prove paired.all_distinct(job => job.machine.id)
   prove every i in 0..all.size {
     (all[i].status is :stopped) == counts_as_stopped(claims, still_off.ids, plan.machines[i].id)
   }
